@@ -1,0 +1,23 @@
+# Notes
+
+## Open questions
+SPEC.md is a brief, so these were decided without the owner.
+
+- **Which cutoffs are plausible?** The researcher has to give them. An automatic threshold assumes
+  two materials in fair amounts, and would cut a nearly solid rib's bone in half.
+- **Is bone always brighter than the rock?** It's taken to be. A scan in which it's darker has to be
+  inverted first.
+- **Are two scans' brightnesses comparable?** A comparison uses the same cutoffs for every specimen,
+  so it assumes that they were calibrated alike. Only a different value for white can be noticed.
+- **What is a whole specimen's compactness?** It's all of its bone over all of its intact area, so a
+  large slice weighs more than a small one. The mean of the slices' fractions could rank otherwise.
+
+## Rules that must always hold
+1. Pixel counts and integer moments match the plain, pixel-by-pixel version exactly.
+2. Damaged areas count as neither bone nor cavity: what the scan shows under a damage mask, or
+   outside the outline, changes no number.
+3. One specimen is called more compact than another only if that holds at every cutoff tested.
+4. Every pixel of a section is in exactly one ring, so the profile from core to surface and the
+   profile along the rib add up to the same bone.
+5. No slice or mask is passed over in silence. One that can't be read or paired stops the run.
+6. Where there's nothing to measure, no number is printed.
