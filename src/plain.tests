@@ -29,3 +29,37 @@ pub fn enclosed(outline: Grid) -> List<List<Bool>> {
 fn has(pixels: [List<Bool>], x: Int, y: Int) -> Bool {
   0 <= y < pixels.size and 0 <= x < pixels[y].size and pixels[y][x]
 }
+
+// Each pixel's ring, from 1 at the core, or 0 if it's outside. Returns none if there's no core.
+pub fn ring_numbers(inside: [List<Bool>], count: Int) -> Grid? {
+  var pixels = List<(Int, Int)>()
+  for y, row in inside {
+    for x, is_inside in row {
+      if is_inside { pixels.push((x, y)) }
+    }
+  }
+
+  var numbers = inside.map(row => List.filled(row.size, 0))
+  if pixels.is_empty() { return numbers }
+  center_x = mean_to_half_pixel(pixels.map(pixel => pixel.0))
+  center_y = mean_to_half_pixel(pixels.map(pixel => pixel.1))
+  if not has(inside, landing(0, center_x, 0, 1), landing(0, center_y, 0, 1)) { return none }
+
+  for (x, y) in pixels {
+    var k = 1
+    while not has(inside, landing(x, center_x, count, k), landing(y, center_y, count, k)) { k += 1 }
+    numbers[y][x] = k
+  }
+
+  numbers
+}
+
+fn mean_to_half_pixel(positions: [Int]) -> F64 {
+  (2.0 * positions.sum(p => F64(p) + 0.5) / F64(positions.size)).round() / 2.0
+}
+
+// The pixel reached by moving count/k times as far from the center. The floats are exact wherever
+// the answer is on a pixel's edge, since they then hold halves.
+fn landing(pixel: Int, center: F64, count: Int, k: Int) -> Int {
+  (center + (F64(pixel) + 0.5 - center) * F64(count) / F64(k)).floor().to_int() else panic("finite")
+}
