@@ -1,5 +1,7 @@
 // The plain version, which works pixel by pixel from README.md's definitions. It calls none of the
 // program's code, and has to stay that way, or one slip could change both.
+import ./counts { Counts }
+import ./moments { Moments }
 import ./samples { Grid }
 
 // Whether each pixel is marked or enclosed by marked ones.
@@ -62,4 +64,41 @@ fn mean_to_half_pixel(positions: [Int]) -> F64 {
 // the answer is on a pixel's edge, since they then hold halves.
 fn landing(pixel: Int, center: F64, count: Int, k: Int) -> Int {
   (center + (F64(pixel) + 0.5 - center) * F64(count) / F64(k)).floor().to_int() else panic("finite")
+}
+
+// The counts for each ring and the moments at each cutoff, or none if the outline has no core.
+pub fn measure(
+  scan: Grid,
+  outline: Grid,
+  damage: Grid,
+  cutoffs: [u16],
+  ring_count: Int,
+) -> (List<Counts>, List<Moments>)? {
+  numbers = try ring_numbers(enclosed(outline), ring_count)
+  var rings = List.filled(ring_count, Counts { intact: 0, damaged: 0, bone: cutoffs.map(_ => 0) })
+  var sums = cutoffs.map(_ => Moments {})
+  for y, row in scan {
+    for x, brightness in row {
+      if numbers[y][x] == 0 { continue }
+      ring = numbers[y][x] - 1
+      if damage[y][x] != 0 {
+        rings[ring].damaged += 1
+        continue
+      }
+
+      rings[ring].intact += 1
+      for i, cutoff in cutoffs {
+        if brightness < cutoff { continue }
+        rings[ring].bone[i] += 1
+        sums[i].count += 1
+        sums[i].x += x
+        sums[i].y += y
+        sums[i].xx += x * x
+        sums[i].xy += x * y
+        sums[i].yy += y * y
+      }
+    }
+  }
+
+  (rings, sums)
 }

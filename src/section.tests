@@ -1,0 +1,63 @@
+import random
+import ./counts { Counts }
+import ./moments { Moments }
+import ./plain
+import ./region { Region }
+import ./rings { NoCore, RingCount }
+import ./samples { Grid, drawn, picture_of, speckled }
+
+fn measured(scan: Grid, outline: Grid, damage: Grid, cutoffs: [u16], rings: RingCount) -> Section {
+  inside = Region.marked_in(picture_of(outline)).filled()
+  measure(picture_of(scan, 65_535), inside, Region.marked_in(picture_of(damage)), cutoffs, rings)
+}
+
+fn noise(edit rng: random.Rng, width: Size, height: Size, levels: Int) -> Grid {
+  List.filled_by(height, _ => List.filled_by(width, _ => rng.below(levels)))
+}
+
+test "a small slice, counted by hand" {
+  found =
+    measured(drawn("9959 9199 9999"), drawn("###. ###. ###."), drawn("#... .... ...#"), [50, 51], 1)
+  expect found.rings == [Counts { intact: 8, damaged: 1, bone: [7, 6] }]
+  expect found.moments[0] == Moments { count: 7, x: 8, y: 8, xx: 14, xy: 8, yy: 14 }
+}
+
+test "counts and moments match the plain version" (seed: Int) {
+  var rng = random.new(seed)
+  (width, height) = (1 + rng.below([12, 160][rng.below(2)]), 1 + rng.below(9))
+  levels = [4, 256, 65_536][rng.below(3)]
+  scan = noise(edit rng, width, height, levels)
+  outline = speckled(edit rng, width, height, [0.0, 0.6, 0.9, 1.0][rng.below(4)])
+  damage = speckled(edit rng, width, height, [0.0, 0.02, 0.5, 1.0][rng.below(4)])
+  cutoffs = List.filled_by([1, 5, 16, 17, 33][rng.below(5)], _ => u16(rng.below(levels)))
+  ring_count = [1, 2, 5, 10][rng.below(4)]
+
+  if plain.measure(scan, outline, damage, cutoffs, ring_count) is some((rings, sums)) {
+    expect measured(scan, outline, damage, cutoffs, ring_count) == Section { rings, moments: sums }
+  } else {
+    expect measured(scan, outline, damage, cutoffs, ring_count) fails NoCore {}
+  }
+}
+
+test "what the scan shows under damage or outside the outline changes nothing" (seed: Int) {
+  var rng = random.new(seed)
+  outline = drawn("..####... .######.. ########. .######.. ..###....")
+  damage = speckled(edit rng, 9, 5, 0.3)
+  scan = noise(edit rng, 9, 5, 256)
+  paint = each(0, 65_535)
+  painted = List.filled_by(5, y => List.filled_by(9, x => {
+    if damage[y][x] != 0 or outline[y][x] == 0 { paint } else { scan[y][x] }
+  }))
+
+  cutoffs: List<u16> = [0, 100, 200]
+  found = measured(scan, outline, damage, cutoffs, 3)
+  expect measured(painted, outline, damage, cutoffs, 3) == found
+
+  // Damage isn't cavity either: if all that's intact is bone, the section is solid.
+  total = found.total()
+  expect total.bone[0] == total.intact and total.intact + total.damaged == 27
+
+  // The rings add up to the whole.
+  expect measured(scan, outline, damage, cutoffs, 1).rings == [total]
+  expect found.moments.map(sums => sums.count) == total.bone.map(count => Int(count))
+}
