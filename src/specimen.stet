@@ -1,0 +1,156 @@
+// Reads and measures a specimen's folder, which has slices/, outlines/ and damage/ in it. A slice's
+// outline and damage mask have its name, though their extensions may differ.
+import cores
+import io
+import ./counts { Counts }
+import ./pgm
+import ./picture { Picture }
+import ./region { Region }
+import ./rings { NoCore, RingCount }
+import ./section { Section }
+
+// A file or folder that can't be measured as it is, and why not.
+pub data Refused { path: Text, reason: Text }
+
+pub data Scan { name: Text, white: u16, section: Section }
+
+// The slices are in order along the rib.
+pub data Specimen { slices: List<Scan> } where slices.size > 0
+
+pub fn Specimen.white(self) -> u16 { @slices[0].white }
+pub fn Specimen.total(self) -> Counts { counts.total(@slices.map(slice => slice.section.total())) }
+
+// Each ring's counts over the whole length of the rib.
+pub fn Specimen.rings(self) -> List<Counts> {
+  List.filled_by(@slices[0].section.rings.size, ring => {
+    counts.total(@slices.map(slice => slice.section.rings[ring]))
+  })
+}
+
+// One slice's name, and the names of its files.
+data Files { name: Text, scan: Text, outline: Text, damage: Text? }
+
+pub fn measure(folder: Path, cutoffs: [u16], ring_count: RingCount) -> Specimen {
+  slices = cores.map(pair_files(folder), files => measure_slice(folder, files, cutoffs, ring_count))
+  for slice in slices {
+    check_same_white("{folder}/slices/{slice.name}", slice.white, slices[0].name, slices[0].white)
+  }
+
+  Specimen { slices }
+}
+
+// A cutoff means something else on another scale of brightness.
+pub fn check_same_white(path: Str, white: u16, first: Str, first_white: u16) {
+  if white != first_white {
+    fail Refused { path, reason: "its white is {white}, but that of {first} is {first_white}" }
+  }
+}
+
+// damage/ has to exist even if it's empty, and a mask without a slice is refused. Otherwise a slip
+// in a name would have a damaged area counted as bone or cavity.
+fn pair_files(folder: Path) -> List<Files> {
+  scans = files_by_name("{folder}/slices")
+  if scans.is_empty() {
+    fail Refused { path: "{folder}/slices", reason: "it has no slices" }
+  }
+
+  outlines = masks_by_name("{folder}/outlines", scans)
+  damage = masks_by_name("{folder}/damage", scans)
+
+  var paired = List<Files>()
+  for name, scan in scans {
+    outline = outlines.get(name)
+      else fail Refused { path: "{folder}/slices/{scan}", reason: "it has no outline" }
+    paired.push(Files { name, scan, outline, damage: damage.get(name) })
+  }
+
+  paired.sorted_by(files => natural_key(files.name))
+}
+
+fn masks_by_name(folder: Path, scans: Map<Text, Text>) -> Map<Text, Text> {
+  found = files_by_name(folder)
+  for name, file in found {
+    if not scans.has(name) {
+      fail Refused { path: "{folder}/{file}", reason: "it has no slice" }
+    }
+  }
+
+  found
+}
+
+// The files that aren't hidden, by their names without extensions.
+fn files_by_name(folder: Path) -> Map<Text, Text> {
+  var found = Map<Text, Text>()
+  for file in io.list_names(folder) {
+    if file.starts_with(".") { continue }
+    (name, _) = file.cut_last('.')
+    if found.get(name) is some(other) {
+      fail Refused { path: "{folder}/{file}", reason: "it's for the same slice as {other}" }
+    }
+
+    found[name] = file
+  }
+
+  found
+}
+
+const digits = ascii_set("0123456789")
+
+// A key by which "rib9" sorts before "rib10": each number is written after its count of digits.
+fn natural_key(name: [u8]) -> List<u8> {
+  var key = List<u8>(), at: Size = 0
+  while at < name.size {
+    end = name.skip(at, digits)
+    if end == at {
+      key.push(name[at])
+      at += 1
+    } else {
+      number = name[name.skip(at, "0")..end]
+      key.extend(concat([number.size.zero_pad(4), number]))
+      at = end
+    }
+  }
+
+  key
+}
+
+fn measure_slice(folder: Path, files: Files, cutoffs: [u16], ring_count: RingCount) -> Scan {
+  scan_path: Path = "{folder}/slices/{files.scan}"
+  scan = read_picture(scan_path)
+  if cutoffs.first_where(cutoff => cutoff > scan.white) is some(cutoff) {
+    fail Refused {
+      path: "{scan_path}",
+      reason: "the cutoff {cutoff} is above its white, {scan.white}",
+    }
+  }
+
+  outline_path: Path = "{folder}/outlines/{files.outline}"
+  outline = read_mask(outline_path, scan).filled()
+  damage = if files.damage is some(file) {
+    read_mask("{folder}/damage/{file}", scan)
+  } else {
+    Region.empty(scan.width, scan.height)
+  }
+
+  measured = section.measure(scan, outline, damage, cutoffs, ring_count) catch NoCore(_) {
+    reason = "it doesn't surround its own center. Draw one closed line around the whole section"
+    fail Refused { path: "{outline_path}", reason }
+  }
+
+  Scan { name: files.name, white: scan.white, section: measured }
+}
+
+fn read_mask(path: Path, scan: Picture) -> Region {
+  mask = read_picture(path)
+  if mask.width != scan.width or mask.height != scan.height {
+    reason = "it's {mask.width} by {mask.height}, but its slice is {scan.width} by {scan.height}"
+    fail Refused { path: "{path}", reason }
+  }
+
+  Region.marked_in(mask)
+}
+
+fn read_picture(path: Path) -> Picture {
+  bytes = io.read(path)
+  pgm.decode(bytes) catch problem { fail Refused { path: "{path}", reason: problem.message } }
+}

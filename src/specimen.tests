@@ -1,0 +1,66 @@
+import system { FakeDisk }
+import ./counts { Counts }
+import ./samples { drawn, pgm_file }
+
+// Slice 9 has a line for its outline, and a damaged corner.
+fn disk_with_rib() -> FakeDisk {
+  var disk = FakeDisk.new()
+  for (path, art) in [
+    ("slices/s10.pgm", "99 91"),
+    ("outlines/s10.pgm", "## ##"),
+    ("slices/s9.pgm", "999 959 999"),
+    ("outlines/s9.PGM", "### #.# ###"),
+    ("damage/s9.pgm", "#.. ... ..."),
+  ] {
+    disk.files["rib/{path}"] = pgm_file(drawn(art))
+  }
+
+  disk.files["rib/slices/.DS_Store"] = []
+  disk
+}
+
+with Fs, Disk, FileInfo, FileControl = disk_with_rib()
+
+fn refusal(cutoff: u16 = 50) -> Text {
+  _ = measure("rib", [cutoff], 1) catch Refused(e) { return "{e.path}: {e.reason}" }
+  "accepted"
+}
+
+test "slices are paired with their masks, and put in order" {
+  rib = measure("rib", [50, 60], 1)
+  expect rib.slices.map(slice => slice.name) == ["s9", "s10"]
+  expect rib.total() == Counts { intact: 12, damaged: 1, bone: [11, 10] }
+  expect rib.rings() == [rib.total()]
+}
+
+test "numbers in names sort by value" {
+  names = ["0", "1", "02", "2a", "2b", "10", "a", "a00", "a9-2", "a9-10", "a010", "b1"]
+  expect names.reversed().sorted_by(name => natural_key(name)) == names
+}
+
+test "no file is passed over" {
+  (path, contents, reason) = each(
+    ("damage/s09.pgm", "", "it has no slice"),
+    ("outlines/s11.pgm", "", "it has no slice"),
+    ("slices/s11.pgm", "", "it has no outline"),
+    ("damage/s9.tif", "", "it's for the same slice as s9.pgm"),
+    ("damage/s10.pgm", "P2 2 1 1 0 0", "it's 2 by 1, but its slice is 2 by 2"),
+    ("outlines/s10.pgm", "P2 1 2 1 1 1", "it's 1 by 2, but its slice is 2 by 2"),
+    ("damage/s10.pgm", "P5 2 2 255\nabc", "it's cut short"),
+  )
+
+  Fs.files["rib/{path}"] = copy contents.bytes
+  expect refusal() == "rib/{path}: {reason}"
+}
+
+test "an outline with a gap is refused" {
+  Fs.files["rib/outlines/s9.PGM"] = pgm_file(drawn("### #.. ###"))
+  expect refusal().starts_with("rib/outlines/s9.PGM: it doesn't surround its own center")
+}
+
+test "cutoffs and slices have to share a scale of brightness" {
+  expect refusal(255) == "accepted"
+  expect refusal(256) == "rib/slices/s9.pgm: the cutoff 256 is above its white, 255"
+  Fs.files["rib/slices/s10.pgm"] = pgm_file(drawn("99 91"), 4095)
+  expect refusal() == "rib/slices/s10: its white is 4095, but that of s9 is 255"
+}
