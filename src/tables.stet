@@ -1,0 +1,61 @@
+// The pieces of the printed tables, which have a column for each cutoff.
+import unicode
+import ./counts { Counts }
+
+// Stands where there's nothing to measure.
+pub const missing = "-"
+
+const bar_width = 20
+
+pub fn percent(part: Size, whole: Size) -> F64? {
+  if whole == 0 { none } else { 100.0 * F64(part) / F64(whole) }
+}
+
+pub fn fixed(value: F64?, places: Int) -> Text { value.map(v => v.to_fixed(places)) else missing }
+
+// The gap between the highest and lowest value, or none unless every cutoff has one.
+pub fn spread(values: [F64?]) -> F64? {
+  known = values.filter_map(value => value)
+  if known.size < values.size { return none }
+  (try known.max_by(value => value)) - (try known.min_by(value => value))
+}
+
+pub fn header(before: [Text], cutoffs: [u16], after: [Text]) -> List<Text> {
+  copy before + cutoffs.map(cutoff => "{cutoff}") + after
+}
+
+// The first column has names, and the others have numbers.
+pub fn titled(title: Str, rows: [List<Text>]) -> Text {
+  alignments = List.filled_by(rows[0].size, i => if i == 0 { unicode.Align.left } else { :right })
+  "{title}\n{unicode.format_table(rows, alignments)}"
+}
+
+// A row for each named area, with its compactness at each cutoff.
+pub fn compactness(title: Str, heading: Str, cutoffs: [u16], areas: [(Text, Counts)]) -> Text {
+  var rows: List<List<Text>> = [header([heading, "damaged"], cutoffs, ["spread"])]
+  for (name, area) in areas {
+    percents = area.bone.map(bone => percent(bone, area.intact))
+    var row: List<Text> = [name, fixed(percent(area.damaged, area.intact + area.damaged), 1)]
+    row.append(percents.map(value => fixed(value, 1)))
+    row.push(fixed(spread(percents), 1))
+    if bar(area) is some(drawn) { row.push(drawn) }
+    rows.push(row)
+  }
+
+  titled(title, rows)
+}
+
+pub const bar_legend = "█ bone at every cutoff   ▒ depends on the cutoff   · never bone"
+
+fn bar(area: Counts) -> Text? {
+  if area.intact == 0 { return none }
+  always = cells(try area.bone.min(), area.intact)
+  ever = cells(try area.bone.max(), area.intact)
+  "█".repeat(always) + "▒".repeat(ever - always) + "·".repeat(bar_width - ever)
+}
+
+fn cells(bone: Size, intact: Size) -> Size { (2 * bar_width * bone + intact) / (2 * intact) }
+
+expect bar(Counts { intact: 40, damaged: 9, bone: [30, 10] }) == "█████▒▒▒▒▒▒▒▒▒▒·····"
+expect spread([3.0, 7.5, 4.0]) == 4.5
+expect spread([3.0, none]) is none
