@@ -2,7 +2,7 @@ import cli
 import io
 import system
 import ./cutoffs { Cutoffs }
-import ./profile
+import ./profile { Scale }
 import ./rings { RingCount }
 import ./specimen { Refused }
 
@@ -19,16 +19,21 @@ type Command =
 
 data Profile {
   rings: RingCount = 10,  // how many rings lie between the center and the surface
+  pixel_mm: PixelSize?,   // a pixel's side in millimeters. Without it, lengths are in pixels
 }
 
+type PixelSize = F64 where 1e-6 <= it <= 1000.0, "must be from 0.000001 to 1000"
+
 Options is cli.Cli { cutoffs as "-c --cutoffs LIST", command as "COMMAND" }
-Profile is cli.Cli { rings as "--rings N" }
+Profile is cli.Cli { rings as "--rings N", pixel_mm as "--pixel-mm MM" }
 
 fn run(options: Options) -> Text {
   levels = options.cutoffs.values
   match options.command {
     :profile(folder, wanted) => {
-      profile.report(specimen.measure(folder.path(), levels, wanted.rings), levels)
+      rib = specimen.measure(folder.path(), levels, wanted.rings)
+      scale = if wanted.pixel_mm is some(pixel) { Scale { unit: "mm", pixel } } else { Scale {} }
+      profile.report(rib, levels, scale)
     }
   }
 }

@@ -33,6 +33,7 @@ fn refused(exit_code: u8, message: Str) -> CommandResult {
   CommandResult { exit_code, stderr: "bonefold: {message}\n" }
 }
 
+// At the cutoff 60, slice 1 is an 8 by 4 box with a 4 by 2 hole, whose strengths are 40 and 20.
 test "a profile" with scenarios {
   expected = """
     Compactness from core to surface, % by cutoff
@@ -48,11 +49,47 @@ test "a profile" with scenarios {
     whole rib     23.1   85.0  75.0    10.0  ███████████████▒▒···
     █ bone at every cutoff   ▒ depends on the cutoff   · never bone
 
+    Bending strength in the stiffest direction, px³ by cutoff
+    slice  damaged     40     60  spread
+    1          0.0  39.71  40.00    0.29
+    2         50.0   5.33   1.80    3.53
+    3        100.0      -      -       -
+
+    Bending strength across the stiffest direction, px³ by cutoff
+    slice  damaged     40     60  spread
+    1          0.0  19.64  20.00    0.36
+    2         50.0   0.89   0.67    0.22
+    3        100.0      -      -       -
+
+    Stiffest direction, degrees counterclockwise from the right by cutoff
+    slice  damaged     40    60  spread  ratio
+    1          0.0  179.6   0.0     0.4   4.00
+    2         50.0   90.0  90.0     0.0   2.25
+    3        100.0      -     -       -      -
+    ratio: stiffest over least stiff, at its lowest. Near 1, the direction means little.
+
+    Center of the bone, x,y in px from the top left by cutoff
+    slice  damaged       40       60   spread
+    1          0.0  3.9,2.0  4.0,2.0  0.1,0.0
+    2         50.0  1.0,2.0  1.0,1.5  0.0,0.5
+    3        100.0        -        -        -
+
     """
 
   with_ribs(() => {
     expect run_command("profile rib --cutoffs 60,40 --rings 2")
       == CommandResult { stdout: expected }
+  })
+}
+
+test "a pixel's size scales lengths once, and strengths three times" with scenarios {
+  with_ribs(() => {
+    report = run_command("profile rib -c 60 --pixel-mm 0.5").stdout
+    expect report.contains(
+      "mm³ by cutoff\nslice  damaged     60  spread\n1          0.0  5.000   0.000"
+    )
+    expect report.contains("1          0.0  2.00,1.00  0.00,0.00")
+    expect run_command("profile rib -c 60 --pixel-mm 0").exit_code == 2
   })
 }
 

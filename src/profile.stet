@@ -1,12 +1,20 @@
 // The report on one specimen.
+import ./bending { Bending }
 import ./counts { Counts }
 import ./specimen { Specimen }
-import ./tables
+import ./tables { fixed, spread }
 
-pub fn report(rib: Specimen, cutoffs: [u16]) -> Text {
+// The unit of length, and how many of it a pixel's side is.
+pub data Scale { unit: Text = "px", pixel: F64 = 1.0 }
+
+pub fn report(rib: Specimen, cutoffs: [u16], scale: Scale) -> Text {
   parts: List<Text> = [
     core_to_surface(rib, cutoffs),
     along_the_rib(rib, cutoffs) + "{tables.bar_legend}\n",
+    strength("in the stiffest direction", rib, cutoffs, scale, bent => bent.stiffest.strength),
+    strength("across the stiffest direction", rib, cutoffs, scale, bent => bent.across.strength),
+    direction(rib, cutoffs),
+    center(rib, cutoffs, scale),
   ]
 
   parts.join("\n")
@@ -28,4 +36,88 @@ fn along_the_rib(rib: Specimen, cutoffs: [u16]) -> Text {
   var areas: List<(Text, Counts)> = rib.slices.map(slice => (slice.name, slice.section.total()))
   areas.push(("whole rib", rib.total()))
   tables.compactness("Compactness along the rib, % by cutoff", "slice", cutoffs, areas)
+}
+
+// A row for each slice. Damage adds no strength, so each row says how much of it there is.
+fn by_slice(
+  title: Str,
+  rib: Specimen,
+  cutoffs: [u16],
+  after: [Text],
+  cells: fn([Bending?]) -> List<Text>,
+) -> Text {
+  var rows: List<List<Text>> = [tables.header(["slice", "damaged"], cutoffs, after)]
+  for slice in rib.slices {
+    var row: List<Text> = [slice.name, tables.damaged(slice.section.total())]
+    row.append(cells(slice.bending))
+    rows.push(row)
+  }
+
+  tables.titled(title, rows)
+}
+
+fn strength(
+  way: Str,
+  rib: Specimen,
+  cutoffs: [u16],
+  scale: Scale,
+  pick: fn(Bending) -> F64,
+) -> Text {
+  volume = scale.pixel.powi(3)
+  places = places_for(
+    rib.slices.flat_map(slice => slice.bending.filter_map(bent => bent.map(b => pick(b) * volume)))
+  )
+  by_slice("Bending strength {way}, {scale.unit}³ by cutoff", rib, cutoffs, ["spread"], all => {
+    values = all.map(bent => bent.map(b => pick(b) * volume))
+    values.map(value => fixed(value, places)) + [fixed(spread(values), places)]
+  })
+}
+
+// Enough decimal places to give the largest value four digits.
+fn places_for(values: [F64]) -> Int {
+  largest = values.max_by(value => value) else return 0
+  var places = 0
+  while largest * 10.0.powi(places) < 1000.0 { places += 1 }
+  places
+}
+
+fn direction(rib: Specimen, cutoffs: [u16]) -> Text {
+  title = "Stiffest direction, degrees counterclockwise from the right by cutoff"
+  by_slice(title, rib, cutoffs, ["spread", "ratio"], all => {
+    angles = all.map(bent => bent?.direction)
+    ratios = all.filter_map(bent => bent.map(b => b.stiffest.stiffness / b.across.stiffness))
+    angles.map(angle => fixed(angle.map(degrees => degrees.round_to(1) % 180.0), 1))
+      + [fixed(arc(angles), 1), fixed(ratios.min_by(ratio => ratio), 2)]
+  }) + "ratio: stiffest over least stiff, at its lowest. Near 1, the direction means little.\n"
+}
+
+// The narrowest fan that holds every direction, given that 179 degrees is next to 0.
+fn arc(angles: [F64?]) -> F64? {
+  known = angles.filter_map(angle => angle).sorted_by(angle => angle)
+  if known.size < angles.size { return none }
+  var narrowest = (try known.last()) - known[0]
+  for i in 1..known.size {
+    narrowest = min(narrowest, 180.0 - (known[i] - known[i - 1]))
+  }
+
+  narrowest
+}
+
+expect arc([178.0, 3.0, 1.0]) == 5.0
+expect arc([100.0, 80.0]) == 20.0
+expect arc([100.0, none]) is none
+
+fn center(rib: Specimen, cutoffs: [u16], scale: Scale) -> Text {
+  places = max(places_for([scale.pixel]) - 2, 0)  // A tenth of a pixel shows.
+  title = "Center of the bone, x,y in {scale.unit} from the top left by cutoff"
+  by_slice(title, rib, cutoffs, ["spread"], all => {
+    xs = all.map(bent => bent.map(b => b.center_x * scale.pixel))
+    ys = all.map(bent => bent.map(b => b.center_y * scale.pixel))
+    List.filled_by(all.size, i => point(xs[i], ys[i], places))
+      + [point(spread(xs), spread(ys), places)]
+  })
+}
+
+fn point(x: F64?, y: F64?, places: Int) -> Text {
+  if x is none { tables.missing } else { "{fixed(x, places)},{fixed(y, places)}" }
 }

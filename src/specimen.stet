@@ -2,6 +2,7 @@
 // outline and damage mask have its name, though their extensions may differ.
 import cores
 import io
+import ./bending { Bending }
 import ./counts { Counts }
 import ./pgm
 import ./picture { Picture }
@@ -12,7 +13,12 @@ import ./section { Section }
 // A file or folder that can't be measured as it is, and why not.
 pub data Refused { path: Text, reason: Text }
 
-pub data Scan { name: Text, white: u16, section: Section }
+pub data Scan {
+  name: Text,
+  white: u16,
+  section: Section,
+  bending: List<Bending?>,  // At each cutoff.
+}
 
 // The slices are in order along the rib.
 pub data Specimen { slices: List<Scan> } where slices.size > 0
@@ -137,7 +143,8 @@ fn measure_slice(folder: Path, files: Files, cutoffs: [u16], ring_count: RingCou
     fail Refused { path: "{outline_path}", reason }
   }
 
-  Scan { name: files.name, white: scan.white, section: measured }
+  by_cutoff = measured.moments.map(bone => Bending.of(bone, outline))
+  Scan { name: files.name, white: scan.white, section: measured, bending: by_cutoff }
 }
 
 fn read_mask(path: Path, scan: Picture) -> Region {

@@ -13,6 +13,9 @@ pub fn percent(part: Size, whole: Size) -> F64? {
 
 pub fn fixed(value: F64?, places: Int) -> Text { value.map(v => v.to_fixed(places)) else missing }
 
+// The damaged share of an area, as a percentage.
+pub fn damaged(area: Counts) -> Text { fixed(percent(area.damaged, area.intact + area.damaged), 1) }
+
 // The gap between the highest and lowest value, or none unless every cutoff has one.
 pub fn spread(values: [F64?]) -> F64? {
   known = values.filter_map(value => value)
@@ -35,7 +38,7 @@ pub fn compactness(title: Str, heading: Str, cutoffs: [u16], areas: [(Text, Coun
   var rows: List<List<Text>> = [header([heading, "damaged"], cutoffs, ["spread"])]
   for (name, area) in areas {
     percents = area.bone.map(bone => percent(bone, area.intact))
-    var row: List<Text> = [name, fixed(percent(area.damaged, area.intact + area.damaged), 1)]
+    var row: List<Text> = [name, damaged(area)]
     row.append(percents.map(value => fixed(value, 1)))
     row.push(fixed(spread(percents), 1))
     if bar(area) is some(drawn) { row.push(drawn) }
