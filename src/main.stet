@@ -1,6 +1,8 @@
 import cli
 import io
 import system
+import ./comparison
+import ./counts { Counts }
 import ./cutoffs { Cutoffs }
 import ./profile { Scale }
 import ./rings { RingCount }
@@ -16,6 +18,9 @@ data Options {
 
 type Command =
   | profile(specimen: cli.File, Profile)  // print profiles from core to surface and along the rib
+  | compare(specimens: Several)           // say which specimens are more compact at every cutoff
+
+type Several = List<cli.File> where it.size >= 2, "needs two specimens or more"
 
 data Profile {
   rings: RingCount = 10,  // how many rings lie between the center and the surface
@@ -35,7 +40,21 @@ fn run(options: Options) -> Text {
       scale = if wanted.pixel_mm is some(pixel) { Scale { unit: "mm", pixel } } else { Scale {} }
       profile.report(rib, levels, scale)
     }
+    :compare(folders) => compare(folders, levels)
   }
+}
+
+fn compare(folders: Several, levels: [u16]) -> Text {
+  var totals = List<(Text, Counts)>(), first_white: u16? = none
+  for folder in folders {
+    rib = specimen.measure(folder.path(), levels, 1)
+    white = first_white else rib.white()
+    specimen.check_same_white(folder.text(), rib.white(), folders[0].text(), white)
+    first_white = white
+    totals.push((folder.text(), rib.total()))
+  }
+
+  comparison.report(totals, levels)
 }
 
 // Prints the message on standard error, with any control characters escaped, and returns the code.

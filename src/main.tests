@@ -16,6 +16,15 @@ fn with_ribs(scene: fn()) {
     file("rib/slices/3.pgm", "99 99"),
     file("rib/outlines/3.pgm", "## ##"),
     file("rib/damage/3.pgm", "## ##"),
+    file("solid/slices/1.pgm", "99 99"),
+    file("solid/outlines/1.pgm", "## ##"),
+    file("solid/damage/1.pgm", ".. .."),
+    file("dim/slices/1.pgm", "55 59"),
+    file("dim/outlines/1.pgm", "## ##"),
+    file("dim/damage/1.pgm", ".. .."),
+    ("deep/slices/1.pgm", pgm_file([[900]], 65_535)),
+    file("deep/outlines/1.pgm", "#"),
+    file("deep/damage/1.pgm", "."),
     file("misnamed/slices/1.pgm", "9"),
     file("misnamed/outlines/1.pgm", "#"),
     file("misnamed/masks/1.pgm", "#"),
@@ -90,6 +99,29 @@ test "a pixel's size scales lengths once, and strengths three times" with scenar
     )
     expect report.contains("1          0.0  2.00,1.00  0.00,0.00")
     expect run_command("profile rib -c 60 --pixel-mm 0").exit_code == 2
+  })
+}
+
+test "a comparison" with scenarios {
+  expected = """
+    Compactness, % by cutoff
+    specimen  damaged     40     60  spread
+    rib          23.1   85.0   75.0    10.0  ███████████████▒▒···
+    solid         0.0  100.0  100.0     0.0  ████████████████████
+    dim           0.0  100.0   25.0    75.0  █████▒▒▒▒▒▒▒▒▒▒▒▒▒▒▒
+    █ bone at every cutoff   ▒ depends on the cutoff   · never bone
+
+    solid is more compact than rib at every cutoff, by 15.0 to 25.0 points.
+    No call on rib and dim: rib leads at 60; dim leads at 40.
+    No call on solid and dim: solid leads at 60; they tie at 40.
+
+    """
+
+  with_ribs(() => {
+    expect run_command("compare rib solid dim -c 40,60") == CommandResult { stdout: expected }
+    expect run_command("compare rib deep -c 40")
+      == refused(1, "deep: its white is 65535, but that of rib is 255")
+    expect run_command("compare rib -c 40").exit_code == 2
   })
 }
 

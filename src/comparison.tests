@@ -1,0 +1,47 @@
+import random
+import ./counts { Counts }
+
+fn said(a: (Size, List<Size>), b: (Size, List<Size>)) -> Text {
+  sentence(
+    "a",
+    Counts { intact: a.0, damaged: 0, bone: a.1 },
+    "b",
+    Counts { intact: b.0, damaged: 7, bone: b.1 },
+    [90, 110, 130],
+  )
+}
+
+test "each kind of verdict" {
+  expect said((10, [9, 8, 7]), (100, [85, 70, 69]))
+    == "a is more compact than b at every cutoff, by 1.0 to 10.0 points."
+  expect said((100_000, [49_999, 49_999, 49_999]), (2, [1, 1, 1]))
+    == "b is more compact than a at every cutoff, by under 0.1 points."
+  expect said((10, [9, 8, 7]), (100, [90, 80, 70]))
+    == "No call on a and b: they tie at every cutoff."
+  expect said((10, [9, 8, 7]), (100, [85, 70, 71]))
+    == "No call on a and b: a leads at 90, 110; b leads at 130."
+  expect said((10, [10, 8, 7]), (100, [100, 81, 71]))
+    == "No call on a and b: b leads at 110, 130; they tie at 90."
+  expect said((10, [9, 8, 7]), (0, [0, 0, 0])) == "No call on a and b: b has no intact pixels."
+  expect said((0, [0, 0, 0]), (10, [9, 8, 7])) == "No call on a and b: a has no intact pixels."
+}
+
+test "a specimen is printed as more compact just when it is at every cutoff" (seed: Int) {
+  var rng = random.new(seed)
+  specimens: List<(Text, Counts)> = List.filled_by(4, i => {
+    intact = rng.below(6)
+    (
+      "s{i}",
+      Counts { intact, damaged: rng.below(9), bone: List.filled_by(2, _ => rng.below(intact + 1)) },
+    )
+  })
+
+  text = report(specimens, [1, 2])
+  for (a_name, a) in specimens {
+    for (b_name, b) in specimens {
+      // With no intact pixels a fraction is NaN, which is neither more nor less than any other.
+      holds = [0, 1].all(i => F64(a.bone[i]) / F64(a.intact) > F64(b.bone[i]) / F64(b.intact))
+      expect text.count("{a_name} is more compact than {b_name}") == Int(holds)
+    }
+  }
+}
