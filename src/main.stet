@@ -4,6 +4,7 @@ import system
 import ./comparison
 import ./counts { Counts }
 import ./cutoffs { Cutoffs }
+import ./export { Sheet }
 import ./profile { Scale }
 import ./rings { RingCount }
 import ./specimen { Refused }
@@ -24,13 +25,17 @@ type Several = List<cli.File> where it.size >= 2, "needs two specimens or more"
 
 data Profile {
   rings: RingCount = 10,  // how many rings lie between the center and the surface
-  pixel_mm: PixelSize?,   // a pixel's side in millimeters. Without it, lengths are in pixels
+  pixel_mm: PixelSize?,  // a pixel's side in millimeters. Without it, lengths are in pixels
+  csv: Sheet?,  // print CSV with a row for each slice, or each of its rings, at each cutoff
 }
 
 type PixelSize = F64 where 1e-6 <= it <= 1000.0, "must be from 0.000001 to 1000"
 
 Options is cli.Cli { cutoffs as "-c --cutoffs LIST", command as "COMMAND" }
-Profile is cli.Cli { rings as "--rings N", pixel_mm as "--pixel-mm MM" }
+
+Profile is cli.Cli {
+  rings as "--rings N", pixel_mm as "--pixel-mm MM", csv as "--csv"
+}
 
 fn run(options: Options) -> Text {
   levels = options.cutoffs.values
@@ -38,6 +43,7 @@ fn run(options: Options) -> Text {
     :profile(folder, wanted) => {
       rib = specimen.measure(folder.path(), levels, wanted.rings)
       scale = if wanted.pixel_mm is some(pixel) { Scale { unit: "mm", pixel } } else { Scale {} }
+      if wanted.csv is some(sheet) { return export.text(sheet, rib, levels, scale) }
       profile.report(rib, levels, scale)
     }
     :compare(folders) => compare(folders, levels)

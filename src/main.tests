@@ -102,6 +102,33 @@ test "a pixel's size scales lengths once, and strengths three times" with scenar
   })
 }
 
+test "CSV of the slices, and of their rings" with scenarios {
+  slices = """
+    slice,cutoff,bone,cavity,damaged,compactness,sum_x,sum_y,sum_xx,sum_xy,sum_yy,center_x,center_y,direction,i_max,i_min,z_stiffest,z_across,unit
+    1,60,24,8,0,0.75,84,36,452,126,92,2,1,0,10,2.5,5,2.5,mm
+    2,60,6,2,8,0.75,3,6,3,3,10,0.5,0.75,90,0.28125,0.125,0.225,0.08333333333333333,mm
+    3,60,0,0,4,,0,0,0,0,0,,,,,,,,mm
+
+    """
+
+  rings = """
+    slice,ring,cutoff,bone,cavity,damaged,compactness
+    1,1,60,0,8,0,0
+    1,2,60,24,0,0,1
+    2,1,60,2,0,2,1
+    2,2,60,4,2,6,0.6666666666666666
+    3,1,60,0,0,1,
+    3,2,60,0,0,3,
+
+    """
+
+  with_ribs(() => {
+    expect run_command("profile rib -c 60 --pixel-mm 0.5 --csv slices")
+      == CommandResult { stdout: slices }
+    expect run_command("profile rib -c 60 --rings 2 --csv rings") == CommandResult { stdout: rings }
+  })
+}
+
 test "a comparison" with scenarios {
   expected = """
     Compactness, % by cutoff
