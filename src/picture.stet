@@ -12,12 +12,16 @@ pub table Encoding | sample_size: Size {
 
 // Why a file can't be read as a picture.
 pub table Problem | message: Str {
-  unknown_format  | "it isn't a PGM picture"
+  unknown_format  | "it isn't a PGM or TIFF picture"
   bad_header      | "its header is damaged"
   bad_size        | "its sides have to be from 1 to 65,535 pixels"
   bad_sample      | "a pixel isn't a number from 0 to the header's maximum"
   truncated       | "it's cut short"
   several         | "there's more after its first picture, and a file has to hold just one"
+  not_plain_gray  | "it has to be gray, with unsigned samples of 8 or 16 bits"
+  packed          | "it's compressed or tiled. Save it as a plain TIFF"
+  turned          | "it's stored turned or flipped. Save it with its first row at the top"
+  inverted        | "it has 0 for white. Save it with 0 for black"
 }
 
 pub type Picture {

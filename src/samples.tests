@@ -39,3 +39,63 @@ pub fn speckled(edit rng: random.Rng, width: Size, height: Size, chance: F64) ->
     List.filled_by(width, _ => if rng.chance(chance) { 1 + rng.below(255) } else { 0 })
   })
 }
+
+pub data TiffLayout {
+  is_big_endian: Bool = false,
+  sample_size: Int = 1,
+  rows_per_strip: Int = 2,
+  tags: List<(Int, Int)> = [],  // These are added to the usual ones, or replace them.
+}
+
+// A TIFF file with these rows. Its strips are stored last first, with a spare byte after each.
+pub fn tiff_file(rows: Grid, layout: TiffLayout = TiffLayout {}) -> List<u8> {
+  var body = List<u8>(), offsets = List<Int>(), sizes = List<Int>()
+  for strip in reverse rows.chunks(layout.rows_per_strip).list() {
+    start = body.size
+    for row in strip {
+      for sample in row { layout.put(edit body, sample, layout.sample_size) }
+    }
+
+    offsets.insert(0, 8 + start)
+    sizes.insert(0, body.size - start)
+    body.push(0xee)
+  }
+
+  var tags = Map<Int, List<Int>>()
+  usual = [(256, rows[0].size), (257, rows.size), (258, 8 * layout.sample_size), (262, 1)]
+  for (code, value) in usual { tags[code] = [value] }
+  tags[273] = offsets
+  tags[278] = [layout.rows_per_strip]
+  tags[279] = sizes
+  for (code, value) in layout.tags { tags[code] = [value] }
+
+  var directory = List<u8>()
+  layout.put(edit directory, tags.size, 2)
+  for code in tags.keys().sorted() {
+    values = tags[code]
+    size = if code == 273 or values.any(value => value > 65_535) { 4 } else { 2 }
+    var packed = List<u8>()
+    for value in values { layout.put(edit packed, value, size) }
+    layout.put(edit directory, code, 2)
+    layout.put(edit directory, if size == 2 { 3 } else { 4 }, 2)
+    layout.put(edit directory, values.size, 4)
+    if packed.size <= 4 {
+      packed.grow_to(4, 0)
+      directory.append(packed)
+    } else {
+      layout.put(edit directory, 8 + body.size, 4)
+      body.append(packed)
+    }
+  }
+
+  var header = concat([if layout.is_big_endian { "MM" } else { "II" }])
+  layout.put(edit header, 42, 2)
+  layout.put(edit header, 8 + body.size, 4)
+  directory.put_le32(0)
+  header + body + directory
+}
+
+fn TiffLayout.put(self, edit out: List<u8>, value: Int, size: Int) {
+  bytes = u32(value).le_bytes()
+  out.append(if @is_big_endian { bytes[..size].reversed() } else { copy bytes[..size] })
+}

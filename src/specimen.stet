@@ -9,6 +9,7 @@ import ./picture { Picture }
 import ./region { Region }
 import ./rings { NoCore, RingCount }
 import ./section { Section }
+import ./tiff
 
 // A file or folder that can't be measured as it is, and why not.
 pub data Refused { path: Text, reason: Text }
@@ -159,5 +160,7 @@ fn read_mask(path: Path, scan: Picture) -> Region {
 
 fn read_picture(path: Path) -> Picture {
   bytes = io.read(path)
-  pgm.decode(bytes) catch problem { fail Refused { path: "{path}", reason: problem.message } }
+  (if tiff.is_tiff(bytes) { tiff.decode(bytes) } else { pgm.decode(bytes) }) catch problem {
+    fail Refused { path: "{path}", reason: problem.message }
+  }
 }

@@ -1,6 +1,6 @@
 import system { FakeDisk }
 import ./counts { Counts }
-import ./samples { drawn, pgm_file }
+import ./samples { drawn, pgm_file, tiff_file }
 
 // Slice 9 has a line for its outline, and a damaged corner.
 fn disk_with_rib() -> FakeDisk {
@@ -31,6 +31,13 @@ test "slices are paired with their masks, and put in order" {
   expect rib.slices.map(slice => slice.name) == ["s9", "s10"]
   expect rib.total() == Counts { intact: 12, damaged: 1, bone: [11, 10] }
   expect rib.rings() == [rib.total()]
+}
+
+test "a TIFF slice can have PGM masks" {
+  expected = measure("rib", [50, 60], 2).rings()
+  _ = Fs.files.swap_remove("rib/slices/s9.pgm")
+  Fs.files["rib/slices/s9.tif"] = tiff_file(drawn("999 959 999"))
+  expect measure("rib", [50, 60], 2).rings() == expected
 }
 
 test "numbers in names sort by value" {

@@ -1,0 +1,72 @@
+import random
+import ./picture { Problem }
+import ./samples { Grid, TiffLayout, grid_of, tiff_file }
+
+fn read(file: [u8]) -> Grid { grid_of(decode(copy file)) }
+
+const rows: Grid = [[1, 2, 3], [4, 5, 6], [7, 8, 9]]
+
+test "every layout reads back" (seed: Int, is_big_endian: Bool) {
+  var rng = random.new(seed)
+  sample_size = each(1, 2)
+  width = 1 + rng.below(70)
+  grid = List.filled_by(
+    1 + rng.below(7),
+    _ => List.filled_by(width, _ => rng.below(1 << (8 * sample_size))),
+  )
+  file =
+    tiff_file(grid, TiffLayout { is_big_endian, sample_size, rows_per_strip: 1 + rng.below(8) })
+  expect read(file) == grid
+  expect decode(file).white == (1 << (8 * sample_size)) - 1
+}
+
+test "a picture that would be misread is refused" {
+  (tag, problem) = each(
+    ((258, 32), Problem.not_plain_gray),
+    ((259, 5), Problem.packed),
+    ((262, 0), Problem.inverted),
+    ((262, 3), Problem.not_plain_gray),
+    ((274, 4), Problem.turned),
+    ((277, 3), Problem.not_plain_gray),
+    ((322, 16), Problem.packed),
+    ((339, 2), Problem.not_plain_gray),
+    ((256, 0), Problem.bad_size),
+    ((257, 65_536), Problem.bad_size),
+    ((278, 0), Problem.bad_header),
+    ((278, 1), Problem.bad_header),
+    ((256, 4), Problem.truncated),
+    ((256, 65_535), Problem.truncated),
+  )
+
+  _ = read(tiff_file(rows, TiffLayout { tags: [tag] })) catch found {
+    expect found == problem
+    return
+  }
+
+  panic("it was accepted")
+}
+
+test "a stack in one file is refused" {
+  var file = tiff_file(rows)
+  file[file.size - 4] = 8
+  expect read(file) fails Problem.several
+}
+
+test "a file that's cut short is refused" {
+  file = tiff_file(rows)
+  for size in 4..file.size { expect read(file[..size]) fails Problem.truncated }
+  past_the_end = TiffLayout { rows_per_strip: 3, tags: [(273, file.size)] }
+  expect read(tiff_file(rows, past_the_end)) fails Problem.truncated
+}
+
+test "no damaged byte causes a panic, or makes a picture larger than its file" {
+  file = tiff_file(rows, TiffLayout { is_big_endian: each(false, true), sample_size: 2 })
+  for at in 0..file.size {
+    for byte in [u8(0), 1, 4, 128, 255] {
+      var damaged = copy file
+      damaged[at] = byte
+      grid = read(damaged) catch _ { continue }
+      expect grid.size * grid[0].size <= file.size
+    }
+  }
+}
