@@ -45,6 +45,7 @@ pub data TiffLayout {
   sample_size: Int = 1,
   rows_per_strip: Int = 2,
   tags: List<(Int, Int)> = [],  // These are added to the usual ones, or replace them.
+  description: Text = "",
 }
 
 // A TIFF file with these rows. Its strips are stored last first, with a spare byte after each.
@@ -69,15 +70,24 @@ pub fn tiff_file(rows: Grid, layout: TiffLayout = TiffLayout {}) -> List<u8> {
   tags[279] = sizes
   for (code, value) in layout.tags { tags[code] = [value] }
 
+  if not layout.description.is_empty() { tags[270] = layout.description.bytes.map(c => Int(c)) }
+
   var directory = List<u8>()
   layout.put(edit directory, tags.size, 2)
   for code in tags.keys().sorted() {
     values = tags[code]
-    size = if code == 273 or values.any(value => value > 65_535) { 4 } else { 2 }
+    size = if code == 270 {
+      1
+    } else if code == 273 or values.any(value => value > 65_535) {
+      4
+    } else {
+      2
+    }
+
     var packed = List<u8>()
     for value in values { layout.put(edit packed, value, size) }
     layout.put(edit directory, code, 2)
-    layout.put(edit directory, if size == 2 { 3 } else { 4 }, 2)
+    layout.put(edit directory, if size == 1 { 2 } else if size == 2 { 3 } else { 4 }, 2)
     layout.put(edit directory, values.size, 4)
     if packed.size <= 4 {
       packed.grow_to(4, 0)

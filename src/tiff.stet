@@ -25,6 +25,7 @@ type ByteOrder = little | big
 const entry_size = 12
 const short_type = 3
 const long_type = 4
+const description_code = 270
 
 pub fn is_tiff(bytes: [u8]) -> Bool {
   bytes.starts_with("II*\u{0}") or bytes.starts_with("MM\u{0}*")
@@ -61,12 +62,22 @@ fn read_directory(bytes: [u8], order: ByteOrder) -> Directory {
   var values = Map<Tag, List<u32>>()
   for entry in start + 2..end by entry_size {
     code = number_at(bytes, entry, 2, order)
+    if code == description_code and describes_stack(bytes, entry, order) { fail Problem.several }
     tag = Tag.all.first_where(known => known.code == code) else continue
     if values.has(tag) { fail Problem.bad_header }
     values[tag] = entry_values(bytes, entry, order)
   }
 
   Directory { values }
+}
+
+// ImageJ gives a stack of over 4 GB just one directory, so only its description shows the rest.
+fn describes_stack(bytes: [u8], entry: Int, order: ByteOrder) -> Bool {
+  size = number_at(bytes, entry + 4, 4, order)
+  if size <= 4 { return false }
+  start = number_at(bytes, entry + 8, 4, order)
+  text = bytes.slice(start, start + size) else fail Problem.truncated
+  text.contains("\nimages=") and not text.contains("\nimages=1\n")
 }
 
 fn entry_values(bytes: [u8], entry: Int, order: ByteOrder) -> List<u32> {

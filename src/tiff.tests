@@ -52,6 +52,15 @@ test "a stack in one file is refused" {
   expect read(file) fails Problem.several
 }
 
+test "so is a stack that only ImageJ's description tells of" {
+  expect read(tiff_file(rows, TiffLayout {
+    description: "ImageJ=1.54\nimages=12\n",
+  })) fails Problem.several
+
+  description = each("a", "ImageJ=1.54\nunit=mm\n", "ImageJ=1.11a\nimages=1\n")
+  expect read(tiff_file(rows, TiffLayout { description })) == rows
+}
+
 test "a file that's cut short is refused" {
   file = tiff_file(rows)
   for size in 4..file.size { expect read(file[..size]) fails Problem.truncated }
