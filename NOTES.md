@@ -21,3 +21,19 @@ SPEC.md is a brief, so these were decided without the owner.
    profile along the rib add up to the same bone.
 5. No slice or mask is passed over in silence. One that can't be read or paired stops the run.
 6. Where there's nothing to measure, no number is printed.
+
+## Other rules
+- A tie at any cutoff withholds the call, as when both specimens are solid at the lowest one.
+- Cutoffs are sorted, and each is tested once. One above a slice's white is refused.
+- All the slices in a run have to have the same value for white. Masks may have any.
+- A mask with no slice, or two files for one slice, is refused. Names that start with a dot are
+  ignored, and so is anything beside the three folders.
+- A link inside a specimen's folder can't lead out of it.
+- An outline has to surround its own center, which is taken to the nearest half pixel. So a line with
+  a gap is refused, and a broken rib needs one outline, with the break masked as damage.
+- An all-black outline is a slice with nothing to measure. Such a number is `-`, or empty in CSV. A
+  spread is `-` unless every cutoff has a number.
+- A section that's equally stiff in every direction has no stiffest one. Its two strengths are for
+  loads from the side and from above.
+- A TIFF that's signed, turned or has 0 for white is refused, and not converted.
+- Slices are taken to be evenly spaced, with square pixels of one size.
