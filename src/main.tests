@@ -25,6 +25,9 @@ fn with_ribs(scene: fn()) {
     ("deep/slices/1.pgm", pgm_file([[900]], 65_535)),
     file("deep/outlines/1.pgm", "#"),
     file("deep/damage/1.pgm", "."),
+    file("blank/slices/1.pgm", "99"),
+    file("blank/outlines/1.pgm", ".."),
+    file("blank/damage/1.pgm", "#."),
     file("misnamed/slices/1.pgm", "9"),
     file("misnamed/outlines/1.pgm", "#"),
     file("misnamed/masks/1.pgm", "#"),
@@ -149,6 +152,14 @@ test "a comparison" with scenarios {
     expect run_command("compare rib deep -c 40")
       == refused(1, "deep: its white is 65535, but that of rib is 255")
     expect run_command("compare rib -c 40").exit_code == 2
+  })
+}
+
+test "an empty outline has no numbers, and gets no verdict" with scenarios {
+  with_ribs(() => {
+    expect run_command("profile blank -c 50").stdout.contains("whole rib        -   -       -\n")
+    expect run_command("compare solid blank -c 50").stdout
+      .ends_with("blank has no intact pixels.\n")
   })
 }
 
