@@ -95,9 +95,9 @@ pixels on a side, which is as far as 64-bit moments reach.
 
 **Proved,** for any pixel counts: the verdict is "more compact" exactly when both specimens have
 intact pixels and the first one's fraction of bone is strictly greater at every cutoff, with no
-rounding. The order in which two are named doesn't matter, verdicts never go in a circle, and a
-larger or more damaged copy of a specimen never beats it. Getting those counts from the pictures,
-and wording the verdict, are only tested.
+rounding. The order in which two are named doesn't matter, verdicts never go in a circle, and scaling
+up a specimen's counts or changing only its count of damaged pixels never makes it beat the
+original. Getting those counts from the pictures, and wording the verdict, are only tested.
 
 **Tested:**
 - The vector code's counts and moments equal those of a plain pixel-by-pixel version
@@ -114,6 +114,6 @@ apart from the vector sums, which are tested at the widest row instead.
 
 ## Speed
 
-A vector holds 16 cutoffs, so 16 cost the same as one. Each core takes one slice at a time, and needs
+A vector holds 16 cutoffs, so 16 cost about the same as one. Each core takes one slice at a time, and needs
 the memory for that slice and one mask. On four cores, 200 cached 16-bit slices of 2048 by 2048, with
 both masks, took 0.7 s and 55 MB at nine cutoffs. One slice of the largest size took 16 s and 8 GB.

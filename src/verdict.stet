@@ -57,7 +57,7 @@ pub proof fn order_of_naming_does_not_matter(a: Counts, b: Counts) {
   claim not (of(a, b) is :more_compact and of(b, a) is :more_compact)
 }
 
-// A specimen that's only a larger or more damaged copy of another never wins.
+// With bone and cavity in the same proportions, neither size nor the count of damaged pixels wins.
 pub proof fn size_and_damage_win_nothing(a: Counts, b: Counts, times: Size) {
   require a.bone.size == b.bone.size
   require a.intact == times * b.intact, every i in 0..a.bone.size { a.bone[i] == times * b.bone[i] }
