@@ -2,7 +2,8 @@
 //
 // The header is the form's name, the width, the height and the value of white, with blanks or
 // comments between them. In P5 one blank follows, and then the samples, high byte first.
-import ./picture { Encoding, Picture, Problem, Side }
+import ./picture { Encoding, Picture, Problem, Side, Strips }
+import ./source { Source }
 
 const blanks = ascii_set(" \t\r\n")
 const line_ends = ascii_set("\r\n")
@@ -10,7 +11,8 @@ const digits = ascii_set("0123456789")
 
 pub fn is_pgm(bytes: [u8]) -> Bool { bytes.starts_with("P5") or bytes.starts_with("P2") }
 
-pub fn decode(take bytes: List<u8>) -> Picture {
+pub fn decode(take file: Source) -> Picture {
+  bytes = read_past_header(file)
   if not is_pgm(bytes) { fail Problem.unknown_format }
   var at: Size = 2
   width = picture.side(next_number(bytes, edit at, :bad_header))
@@ -18,26 +20,37 @@ pub fn decode(take bytes: List<u8>) -> Picture {
   white = u16.of(next_number(bytes, edit at, :bad_header)) else fail Problem.bad_header
   if white == 0 { fail Problem.bad_header }
 
-  if bytes.starts_with("P2") { return decode_text(bytes[at..], width, height, white) }
+  if bytes.starts_with("P2") {
+    text = file.read_up_to(at, file.size())
+    file.check_unchanged()
+    return decode_text(text, width, height, white)
+  }
+
   separator = bytes.get(at) else fail Problem.truncated
   if not blanks.has(separator) { fail Problem.bad_header }
-  decode_binary(bytes, at + 1, width, height, white)
+  decode_binary(file, at + 1, width, height, white)
 }
 
-fn decode_binary(
-  take bytes: List<u8>,
-  start: Size,
-  width: Side,
-  height: Side,
-  white: u16,
-) -> Picture {
+// Returns enough of the file's start to hold its header and one more byte. Comments may be long.
+fn read_past_header(file: Source) -> List<u8> {
+  var size: Size = 256
+  loop {
+    bytes = file.read_up_to(0, size)
+    if bytes.size < size { return bytes }
+    var at: Size = 2
+    for _ in 0..3 { at = bytes.skip(skip_blanks(bytes, at), digits) }
+    if at < size { return bytes }
+    size *= 2
+  }
+}
+
+fn decode_binary(take file: Source, start: Size, width: Side, height: Side, white: u16) -> Picture {
   encoding: Encoding = if white < 256 { :one_byte } else { :big_endian }
   row_size = width * encoding.sample_size
 
   // Even one extra byte is refused. A header that ends in CR LF would shift every sample.
-  if bytes.size > start + height * row_size { fail Problem.several }
-  decoded =
-    Picture(width, white, encoding, bytes, List.filled_by(height, y => start + y * row_size))
+  if file.size() > start + height * row_size { fail Problem.several }
+  decoded = Picture(width, height, white, encoding, file, Strips { rows: height, starts: [start] })
   if white != 255 and white != 65_535 and decoded.brightest() > white { fail Problem.bad_sample }
   decoded
 }
@@ -51,7 +64,10 @@ fn decode_text(text: [u8], width: Side, height: Side, white: u16) -> Picture {
   }
 
   if skip_blanks(text, at) < text.size { fail Problem.several }
-  Picture(width, white, :little_endian, samples, List.filled_by(height, y => y * width * 2))
+  Picture(width, height, white, :little_endian, :held(samples), Strips {
+    rows: height,
+    starts: [0],
+  })
 }
 
 // Reads the number at or after `at`, and fails with `otherwise` if something else is there.

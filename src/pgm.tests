@@ -2,7 +2,7 @@ import random
 import ./picture { Problem }
 import ./samples { grid_of, pgm_file }
 
-fn read(file: [u8]) -> samples.Grid { grid_of(decode(copy file)) }
+fn read(file: [u8]) -> samples.Grid { grid_of(decode(:held(copy file))) }
 
 test "both forms read back" (seed: Int, width: u8, height: u8) {
   var rng = random.new(seed)
@@ -16,6 +16,10 @@ test "both forms read back" (seed: Int, width: u8, height: u8) {
 }
 
 expect read("P2\r\n# by hand\r\n2 1 # wide\r\n9\r\n3 9 # the end") == [[3, 9]]
+
+test "a header can be of any length" {
+  expect read("P5 #{"-".repeat(each(235..255) + each(0, 256))}\n2 1 255\nab") == [[97, 98]]
+}
 
 // These samples look like blanks and a comment.
 expect read("P5 3 1 255\n\n #") == [[10, 32, 35]]

@@ -1,6 +1,7 @@
-// A grayscale picture. Its samples stay where they are in the file's bytes, and are converted a
-// row at a time, so a large slice is never copied.
+// A grayscale picture. Its samples stay in its file, and are read a few rows at a time, so they're
+// still in the processor's cache when they're used.
 import ./moments { max_side }
+import ./source { Source }
 
 pub type Side = Int where 1 <= it <= max_side
 
@@ -28,58 +29,121 @@ pub type Picture {
   pub readonly width: Side,
   pub readonly height: Side,
   pub readonly white: u16,  // The brightest value that the format allows.
-  encoding: Encoding,
-  bytes: List<u8>,
-  row_starts: List<Size>,
+  pub readonly encoding: Encoding,
+  source: Source,
+  strips: Strips,
 }
+
+// Where the rows are in a file. Each strip has `rows` of them end to end, or fewer if it's the
+// last.
+pub data Strips { rows: Side, starts: List<Size> }
 
 pub fn side(pixels: Int) -> Side { Side.of(pixels) else fail Problem.bad_size }
 
-// `row_starts` has the offset in `bytes` of each row, from the top.
 pub fn Picture.new(
   width: Side,
+  height: Side,
   white: u16,
   encoding: Encoding,
-  take bytes: List<u8>,
-  take row_starts: List<Size>,
+  take source: Source,
+  take strips: Strips,
 ) -> Picture {
-  last_start = bytes.size - width * encoding.sample_size
-  if row_starts.any(start => start > last_start) { fail Problem.truncated }
-  Picture { width, height: side(row_starts.size), white, encoding, bytes, row_starts }
+  require strips.starts.size == height.ceil_div(strips.rows)
+
+  size = source.size()
+  for i, start in strips.starts {
+    rows = min(strips.rows, height - i * strips.rows)
+    if start + rows * width * encoding.sample_size > size { fail Problem.truncated }
+  }
+
+  Picture { width, height, white, encoding, source, strips }
 }
 
-// Fills `row` with the samples of row `y`.
-pub simd fn Picture.read_row(self, y: Size, edit row: [u16]) {
-  require y < @height, row.size == @width
+// In bytes.
+pub fn Picture.row_size(self) -> Size { @width * @encoding.sample_size }
 
-  stored = @bytes[@row_starts[y]..]
-  match @encoding {
-    :one_byte => widen(stored[..row.size], edit row)
-    :big_endian => join_pairs(stored[..2 * row.size], 0, edit row)
-    :little_endian => join_pairs(stored[..2 * row.size], 1, edit row)
+// Reads of this many bytes are the fastest. Smaller ones take more calls, and larger ones more
+// cache.
+const best_read_size = 128 * 1024
+
+// How many rows to read at once, to go through the whole picture.
+pub fn Picture.rows_per_read(self) -> Side { min(best_read_size / @row_size(), @height) }
+
+// Puts the rows `top..bottom` at the start of `into`, as they're stored.
+pub fn Picture.read_rows(self, top: Size, bottom: Size, edit into: [u8]) {
+  require top <= bottom <= @height
+
+  (rows, row_size) = (@strips.rows, @row_size())
+  starts = @strips.starts
+  var y = top
+  while y < bottom {
+    var strip = y / rows
+    start = starts[strip] + y % rows * row_size
+
+    // Strips that follow each other in the file take one read.
+    while (strip + 1) * rows < bottom and starts[strip + 1] == starts[strip] + rows * row_size {
+      strip += 1
+    }
+
+    end = min((strip + 1) * rows, bottom)
+    @source.read_into(start, edit into[(y - top) * row_size..(end - top) * row_size])
+    y = end
   }
 }
 
-inline fn widen(stored: [u8], edit row: [u16]) {
-  require stored.size == row.size
-
-  for x in 0..row.size { row[x] = stored[x] }
+// Like `read_rows`, but leaves one byte for each pixel, which is 0 only if the pixel is black.
+pub fn Picture.read_mask_rows(self, top: Size, bottom: Size, edit into: [u8]) {
+  @read_rows(top, bottom, edit into)
+  if @encoding is not :one_byte { merge_pairs(edit into[..(bottom - top) * @row_size()]) }
 }
 
-// `high` says which byte of each pair is the high one.
-inline fn join_pairs(stored: [u8], high: Size, edit row: [u16]) {
-  require stored.size == 2 * row.size, high <= 1
+simd fn merge_pairs(edit bytes: [u8]) {
+  var at: Size = 0
+  while 2 * at + 64 <= bytes.size {
+    var merged = [u8(0); 32]
+    for k in 0..32 {
+      merged[k] = if bytes.load_le16(2 * (at + k)) == 0 { 0 } else { 1 }
+    }
 
-  for x in 0..row.size {
-    row[x] = (u16(stored[2 * x + high]) << 8) | stored[2 * x + 1 - high]
+    for k in 0..32 { bytes[at + k] = merged[k] }
+    at += 32
+  }
+
+  for i in at..bytes.size / 2 { bytes[i] = bytes[2 * i] | bytes[2 * i + 1] }
+}
+
+pub fn Picture.check_unchanged(self) { @source.check_unchanged() }
+
+// Sample `i` of some stored rows.
+pub inline fn Encoding.sample(self, stored: [u8], i: Size) -> u16 {
+  match self {
+    :one_byte => stored[i]
+    :big_endian => stored.load_be16(2 * i)
+    :little_endian => stored.load_le16(2 * i)
   }
 }
 
-pub simd fn Picture.brightest(self) -> u16 {
-  var row = List.filled(@width, u16(0)), brightest = u16(0)
-  for y in 0..@height {
-    @read_row(y, edit row)
-    for sample in row { brightest = max(brightest, sample) }
+pub fn Picture.brightest(self) -> u16 {
+  var stored = List.filled(@rows_per_read() * @row_size(), u8(0)), brightest = u16(0)
+  for top in 0..@height by @rows_per_read() {
+    bottom = min(top + @rows_per_read(), @height)
+    @read_rows(top, bottom, edit stored)
+    brightest = max(brightest, brightest_of(stored[..(bottom - top) * @row_size()], @encoding))
+  }
+
+  brightest
+}
+
+simd fn brightest_of(stored: [u8], encoding: Encoding) -> u16 {
+  var brightest = u16(0)
+  match encoding {
+    :one_byte => for sample in stored { brightest = max(brightest, sample) }
+    :big_endian => for i in 0..stored.size / 2 {
+      brightest = max(brightest, stored.load_be16(2 * i))
+    }
+    :little_endian => for i in 0..stored.size / 2 {
+      brightest = max(brightest, stored.load_le16(2 * i))
+    }
   }
 
   brightest

@@ -17,33 +17,36 @@ pub fn Region.empty(width: Coordinate, height: Coordinate) -> Region {
 
 // The pixels of a mask that aren't black.
 pub fn Region.marked_in(mask: Picture) -> Region {
-  // At least one black pixel follows the row, so every run ends.
-  var padded = List.filled((mask.width + 1).round_up(32), u16(0))
-  var rows = List<List<Run>>()
-  for y in 0..mask.height {
-    mask.read_row(y, edit padded[..mask.width])
-    rows.push(marked_runs(padded))
+  (width, step) = (mask.width, mask.rows_per_read())
+  var pixels = List.filled(step * mask.row_size() + 64, u8(0)), rows = List<List<Run>>()
+  for top in 0..mask.height by step {
+    bottom = min(top + step, mask.height)
+    mask.read_mask_rows(top, bottom, edit pixels)
+    for i in 0..bottom - top { rows.push(marked_runs(pixels[i * width..], width)) }
   }
 
-  Region { width: mask.width, rows }
+  mask.check_unchanged()
+  Region { width, rows }
 }
 
-simd fn marked_runs(row: [u16]) -> List<Run> {
+// `row` has to go on for 64 bytes past `width`.
+simd fn marked_runs(row: [u8], width: Coordinate) -> List<Run> {
+  require width + 64 <= row.size
+
   var runs = List<Run>(), from: Coordinate = 0, previous = u64(0)
-  var at: Size = 0
-  while at + 32 <= row.size {
-    marked = u64(masks.bitmask_x32(k => row[at + k] != 0))
+  for at in 0..width + 1 by 64 {
+    var marked = masks.bitmask_x64(k => row[at + k] != 0)
+    if width - at < 64 { marked &= (u64(1) << (width - at)) - 1 }
 
     // An edge is a pixel that differs from the one to its left.
-    var edges = (marked ^ ((marked << 1) | previous)) & 0xffff_ffff
+    var edges = marked ^ ((marked <<% 1) | previous)
     while edges != 0 {
       x = at + masks.first_set_bit(edges)
-      if row[x] != 0 { from = x } else { runs.push(Run { from, to: x }) }
+      if x < width and row[x] != 0 { from = x } else { runs.push(Run { from, to: x }) }
       edges = masks.clear_first_set_bit(edges)
     }
 
-    previous = marked >> 31
-    at += 32
+    previous = marked >> 63
   }
 
   runs

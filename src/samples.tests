@@ -19,13 +19,15 @@ pub fn pgm_file(rows: Grid, white: Int = 255) -> List<u8> {
 
 pub fn grid_of(picture: Picture) -> Grid {
   List.filled_by(picture.height, y => {
-    var row = List.filled(picture.width, u16(0))
-    picture.read_row(y, edit row)
-    row.map(sample => Int(sample))
+    var stored = List.filled(picture.row_size(), u8(0))
+    picture.read_rows(y, y + 1, edit stored)
+    List.filled_by(picture.width, x => Int(picture.encoding.sample(stored, x)))
   })
 }
 
-pub fn picture_of(rows: Grid, white: Int = 255) -> Picture { pgm.decode(pgm_file(rows, white)) }
+pub fn picture_of(rows: Grid, white: Int = 255) -> Picture {
+  pgm.decode(:held(pgm_file(rows, white)))
+}
 
 // Reads rows such as "#.# ###", in which `#` is 255, `.` is 0 and a digit is ten times its value.
 pub fn drawn(art: Str) -> Grid {
@@ -44,22 +46,25 @@ pub data TiffLayout {
   is_big_endian: Bool = false,
   sample_size: Int = 1,
   rows_per_strip: Int = 2,
+  is_in_order: Bool = false,  // If not, strips are stored last first, with a spare byte after each.
   tags: List<(Int, Int)> = [],  // These are added to the usual ones, or replace them.
   description: Text = "",
 }
 
-// A TIFF file with these rows. Its strips are stored last first, with a spare byte after each.
+// A TIFF file with these rows.
 pub fn tiff_file(rows: Grid, layout: TiffLayout = TiffLayout {}) -> List<u8> {
   var body = List<u8>(), offsets = List<Int>(), sizes = List<Int>()
-  for strip in reverse rows.chunks(layout.rows_per_strip).list() {
+  strips = rows.chunks(layout.rows_per_strip).list()
+  for strip in if layout.is_in_order { strips } else { strips.reversed() } {
     start = body.size
     for row in strip {
       for sample in row { layout.put(edit body, sample, layout.sample_size) }
     }
 
-    offsets.insert(0, 8 + start)
-    sizes.insert(0, body.size - start)
-    body.push(0xee)
+    place = if layout.is_in_order { offsets.size } else { 0 }
+    offsets.insert(place, 8 + start)
+    sizes.insert(place, body.size - start)
+    if not layout.is_in_order { body.push(0xee) }
   }
 
   var tags = Map<Int, List<Int>>()

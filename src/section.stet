@@ -1,7 +1,7 @@
 // Measures one slice at every cutoff, in a single pass over its rows.
 import ./counts { Counts }
 import ./moments { Coordinate, Moments }
-import ./picture { Picture }
+import ./picture { Encoding, Picture }
 import ./region { Region, Run }
 import ./rings { RingCount, Rings }
 import ./tally { RowSums, lanes }
@@ -49,6 +49,14 @@ fn Group.end_row(edit self, y: Coordinate) {
   @row = RowSums {}
 }
 
+simd fn decode_row(stored: [u8], encoding: Encoding, edit row: [u16]) {
+  if encoding is :little_endian and 2 * row.size <= stored.size {
+    for x in 0..row.size { row[x] = stored.load_le16(2 * x) }
+  } else {
+    for x in 0..row.size { row[x] = encoding.sample(stored, x) }
+  }
+}
+
 // `outline` has to be filled already. A pixel is bone if it's at least as bright as the cutoff.
 pub fn measure(
   scan: Picture,
@@ -64,9 +72,16 @@ pub fn measure(
   var intact_by_ring = List.filled(ring_count, 0), damaged_by_ring = List.filled(ring_count, 0)
   if Rings.of(outline, ring_count) is some(layout) {
     var row = List.filled(scan.width, u16(0)), intact = List<Run>(), damaged = List<Run>()
+    step = scan.rows_per_read()
+    var stored = List.filled(step * scan.row_size(), u8(0)), top: Size = 0, bottom: Size = 0
     for y in 0..scan.height {
       if outline.rows[y].is_empty() { continue }
-      scan.read_row(y, edit row)
+      if y >= bottom {
+        (top, bottom) = (y, min(y + step, scan.height))
+        scan.read_rows(top, bottom, edit stored)
+      }
+
+      decode_row(stored[(y - top) * scan.row_size()..], scan.encoding, edit row)
       layout.each_in_row(y, (ring, runs) => {
         region.split(runs, damage.rows[y], edit damaged, edit intact)
         intact_by_ring[ring] += intact.sum(run => run.size())
@@ -78,6 +93,7 @@ pub fn measure(
     }
   }
 
+  scan.check_unchanged()
   Section {
     rings: List.filled_by(ring_count, ring => Counts {
       intact: intact_by_ring[ring],

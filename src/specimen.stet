@@ -5,10 +5,11 @@ import io
 import ./bending { Bending }
 import ./counts { Counts }
 import ./pgm
-import ./picture { Picture }
+import ./picture { Picture, Problem }
 import ./region { Region }
 import ./rings { NoCore, RingCount }
 import ./section { Section }
+import ./source
 import ./tiff
 
 // A file or folder that can't be measured as it is, and why not.
@@ -38,7 +39,10 @@ pub fn Specimen.rings(self) -> List<Counts> {
 data Files { name: Text, scan: Text, outline: Text, damage: Text? }
 
 pub fn measure(folder: Path, cutoffs: [u16], ring_count: RingCount) -> Specimen {
-  slices = cores.map(pair_files(folder), files => measure_slice(folder, files, cutoffs, ring_count))
+  slices = cores.map(pair_files(folder), files => {
+    again_if_changed(() => measure_slice(folder, files, cutoffs, ring_count))
+  })
+
   for slice in slices {
     check_same_white("{folder}/slices/{slice.name}", slice.white, slices[0].name, slices[0].white)
   }
@@ -121,6 +125,15 @@ fn natural_key(name: [u8]) -> List<u8> {
   key
 }
 
+// A slice is measured afresh if a file is rewritten meanwhile, unless that keeps happening.
+fn again_if_changed(attempt: fn() -> Scan fails Refused | io.Error) -> Scan {
+  for _ in 0..3 {
+    return attempt() catch io.Error { reason: :changed, .. } { continue }
+  }
+
+  attempt()
+}
+
 fn measure_slice(folder: Path, files: Files, cutoffs: [u16], ring_count: RingCount) -> Scan {
   scan_path: Path = "{folder}/slices/{files.scan}"
   scan = read_picture(scan_path)
@@ -159,8 +172,8 @@ fn read_mask(path: Path, scan: Picture) -> Region {
 }
 
 fn read_picture(path: Path) -> Picture {
-  bytes = io.read(path)
-  (if tiff.is_tiff(bytes) { tiff.decode(bytes) } else { pgm.decode(bytes) }) catch problem {
+  file = source.open(path)
+  (if tiff.is_tiff(file) { tiff.decode(file) } else { pgm.decode(file) }) catch Problem(problem) {
     fail Refused { path: "{path}", reason: problem.message }
   }
 }

@@ -71,3 +71,18 @@ test "cutoffs and slices have to share a scale of brightness" {
   Fs.files["rib/slices/s10.pgm"] = pgm_file(drawn("99 91"), 4095)
   expect refusal() == "rib/slices/s10: its white is 4095, but that of s9 is 255"
 }
+
+test "a file that changes while it's open is noticed" {
+  mask = read_picture("rib/outlines/s10.pgm")
+  Fs.files["rib/outlines/s10.pgm"] = pgm_file(drawn(each("##", "## ## ##")))
+  expect Region.marked_in(mask) fails io.Error { reason: :changed, .. }
+}
+
+test "a slice is read again if it was being rewritten, but not forever" {
+  expected = measure("rib", [50], 1).total()
+  Disk.read_at.answer_next(:ok(0))
+  expect measure("rib", [50], 1).total() == expected
+
+  for _ in 0..4 { Disk.read_at.answer_next(:ok(0)) }
+  expect measure("rib", [50], 1) fails io.Error { reason: :changed, .. }
+}

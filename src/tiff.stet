@@ -3,7 +3,8 @@
 //
 // A file's header points to a directory of 12-byte entries. Each has a tag, a type, a count, and
 // either its values or, if they take more than four bytes, their offset.
-import ./picture { Encoding, Picture, Problem }
+import ./picture { Encoding, Picture, Problem, Side, Strips }
+import ./source { Source }
 
 table Tag         | code: u16 {
   width           | 256
@@ -27,14 +28,17 @@ const short_type = 3
 const long_type = 4
 const description_code = 270
 
-pub fn is_tiff(bytes: [u8]) -> Bool {
-  bytes.starts_with("II*\u{0}") or bytes.starts_with("MM\u{0}*")
+pub fn is_tiff(file: Source) -> Bool { byte_order(file.read_up_to(0, 4)) is not none }
+
+fn byte_order(header: [u8]) -> ByteOrder? {
+  if header.starts_with("II*\u{0}") { return :little }
+  if header.starts_with("MM\u{0}*") { :big } else { none }
 }
 
-pub fn decode(take bytes: List<u8>) -> Picture {
-  if not is_tiff(bytes) { fail Problem.unknown_format }
-  order: ByteOrder = if bytes[0] == 'I' { :little } else { :big }
-  directory = read_directory(bytes, order)
+pub fn decode(take file: Source) -> Picture {
+  header = file.read_up_to(0, 8)
+  order = byte_order(header) else fail Problem.unknown_format
+  directory = read_directory(file, number_at(header, 4, 4, order), order)
   directory.check_is_plain_gray()
   (white, encoding) = match directory.one(:bits_per_sample, 1) {
     8 => (u16(255), Encoding.one_byte)
@@ -47,41 +51,39 @@ pub fn decode(take bytes: List<u8>) -> Picture {
   row_size = width * encoding.sample_size
 
   // Strips could overlap, and so make a huge picture out of a small file.
-  if height * row_size > bytes.size { fail Problem.truncated }
-  row_starts = directory.row_starts(height, row_size)
-  Picture(width, white, encoding, bytes, row_starts)
+  if height * row_size > file.size() { fail Problem.truncated }
+  Picture(width, height, white, encoding, file, directory.strips(height, row_size))
 }
 
 type Directory { values: Map<Tag, List<u32>> }
 
-fn read_directory(bytes: [u8], order: ByteOrder) -> Directory {
-  start = number_at(bytes, 4, 4, order)
-  end = start + 2 + entry_size * number_at(bytes, start, 2, order)
-  if number_at(bytes, end, 4, order) != 0 { fail Problem.several }
+fn read_directory(file: Source, start: Size, order: ByteOrder) -> Directory {
+  size = entry_size * number_at(read_exact(file, start, 2), 0, 2, order)
+  entries = read_exact(file, start + 2, size + 4)
+  if number_at(entries, size, 4, order) != 0 { fail Problem.several }
 
   var values = Map<Tag, List<u32>>()
-  for entry in start + 2..end by entry_size {
-    code = number_at(bytes, entry, 2, order)
-    if code == description_code and describes_stack(bytes, entry, order) { fail Problem.several }
+  for entry in entries[..size].chunks(entry_size) {
+    code = number_at(entry, 0, 2, order)
+    if code == description_code and describes_stack(file, entry, order) { fail Problem.several }
     tag = Tag.all.first_where(known => known.code == code) else continue
     if values.has(tag) { fail Problem.bad_header }
-    values[tag] = entry_values(bytes, entry, order)
+    values[tag] = entry_values(file, entry, order)
   }
 
   Directory { values }
 }
 
 // ImageJ gives a stack of over 4 GB just one directory, so only its description shows the rest.
-fn describes_stack(bytes: [u8], entry: Int, order: ByteOrder) -> Bool {
-  size = number_at(bytes, entry + 4, 4, order)
+fn describes_stack(file: Source, entry: [u8], order: ByteOrder) -> Bool {
+  size = number_at(entry, 4, 4, order)
   if size <= 4 { return false }
-  start = number_at(bytes, entry + 8, 4, order)
-  text = bytes.slice(start, start + size) else fail Problem.truncated
+  text = read_exact(file, number_at(entry, 8, 4, order), size)
   text.contains("\nimages=") and not text.contains("\nimages=1\n")
 }
 
-fn entry_values(bytes: [u8], entry: Int, order: ByteOrder) -> List<u32> {
-  kind = number_at(bytes, entry + 2, 2, order)
+fn entry_values(file: Source, entry: [u8], order: ByteOrder) -> List<u32> {
+  kind = number_at(entry, 2, 2, order)
   size = if kind == short_type {
     2
   } else if kind == long_type {
@@ -90,27 +92,30 @@ fn entry_values(bytes: [u8], entry: Int, order: ByteOrder) -> List<u32> {
     fail Problem.bad_header
   }
 
-  count = number_at(bytes, entry + 4, 4, order)
-  start = if count * size <= 4 { entry + 8 } else { number_at(bytes, entry + 8, 4, order) }
-  if start + count * size > bytes.size { fail Problem.truncated }
-
-  var values = List<u32>()
-  for i in 0..count {
-    values.push(u32(number_at(bytes, start + i * size, size, order)))
+  count = number_at(entry, 4, 4, order)
+  stored = if count * size <= 4 {
+    copy entry[8..]
+  } else {
+    read_exact(file, number_at(entry, 8, 4, order), count * size)
   }
 
+  var values = List<u32>()
+  for i in 0..count { values.push(u32(number_at(stored, i * size, size, order))) }
   values
 }
 
-// Reads a number of two or four bytes.
-fn number_at(bytes: [u8], at: Int, size: Int, order: ByteOrder) -> Size {
-  field = bytes.slice(at, at + size) else fail Problem.truncated
-  var number = 0
-  for i in 0..size {
-    number = number * 256 + field[if order is :big { i } else { size - 1 - i }]
-  }
+fn read_exact(file: Source, at: Size, size: Size) -> List<u8> {
+  if at + size > file.size() { fail Problem.truncated }
+  file.read_up_to(at, size)
+}
 
-  number
+// Reads a number of two or four bytes.
+inline fn number_at(bytes: [u8], at: Int, size: Int, order: ByteOrder) -> Size {
+  if at + size > bytes.size { fail Problem.truncated }
+  match order {
+    :little => if size == 2 { bytes.load_le16(at) } else { bytes.load_le32(at) }
+    :big => if size == 2 { bytes.load_be16(at) } else { bytes.load_be32(at) }
+  }
 }
 
 // The value of a tag that has just one. A tag with no `standard` value has to be there.
@@ -131,20 +136,16 @@ fn Directory.check_is_plain_gray(self) {
   }
 }
 
-fn Directory.row_starts(self, height: Size, row_size: Size) -> List<Size> {
+fn Directory.strips(self, height: Side, row_size: Size) -> Strips {
   offsets = @values.get(:strip_offsets) else fail Problem.bad_header
   sizes = @values.get(:strip_sizes) else fail Problem.bad_header
-  rows_per_strip = Int(@one(:rows_per_strip, u32.max_value()))
-  if rows_per_strip == 0 { fail Problem.bad_header }
-  strip_count = height.ceil_div(rows_per_strip)
+  rows = min(Int(@one(:rows_per_strip, u32.max_value())), height)
+  if rows == 0 { fail Problem.bad_header }
+  strip_count = height.ceil_div(rows)
   if offsets.size != strip_count or sizes.size != strip_count { fail Problem.bad_header }
-
-  var starts = List<Size>()
-  for y in 0..height {
-    (strip, within) = (y / rows_per_strip, y % rows_per_strip * row_size)
-    if within + row_size > sizes[strip] { fail Problem.truncated }
-    starts.push(offsets[strip] + within)
+  for i, size in sizes {
+    if min(rows, height - i * rows) * row_size > size { fail Problem.truncated }
   }
 
-  starts
+  Strips { rows, starts: offsets.map(offset => Size(offset)) }
 }

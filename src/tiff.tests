@@ -2,7 +2,7 @@ import random
 import ./picture { Problem }
 import ./samples { Grid, TiffLayout, grid_of, tiff_file }
 
-fn read(file: [u8]) -> Grid { grid_of(decode(copy file)) }
+fn read(file: [u8]) -> Grid { grid_of(decode(:held(copy file))) }
 
 const rows: Grid = [[1, 2, 3], [4, 5, 6], [7, 8, 9]]
 
@@ -17,7 +17,20 @@ test "every layout reads back" (seed: Int, is_big_endian: Bool) {
   file =
     tiff_file(grid, TiffLayout { is_big_endian, sample_size, rows_per_strip: 1 + rng.below(8) })
   expect read(file) == grid
-  expect decode(file).white == (1 << (8 * sample_size)) - 1
+  expect decode(:held(file)).white == (1 << (8 * sample_size)) - 1
+}
+
+test "any range of rows reads back, across strips" (is_in_order: Bool) {
+  column = List.filled_by(7, y => List.filled(1, y))
+  layout = TiffLayout { is_in_order, rows_per_strip: each(1, 2, 3, 9) }
+  decoded = decode(:held(tiff_file(column, layout)))
+  for top in 0..7 {
+    for bottom in top..=7 {
+      var stored = List.filled(bottom - top, u8(99))
+      decoded.read_rows(top, bottom, edit stored)
+      expect stored == List.filled_by(bottom - top, i => u8(top + i))
+    }
+  }
 }
 
 test "a picture that would be misread is refused" {
@@ -38,7 +51,7 @@ test "a picture that would be misread is refused" {
     ((256, 65_535), Problem.truncated),
   )
 
-  _ = read(tiff_file(rows, TiffLayout { tags: [tag] })) catch found {
+  _ = read(tiff_file(rows, TiffLayout { tags: [tag] })) catch Problem(found) {
     expect found == problem
     return
   }
