@@ -21,7 +21,7 @@ pub data Resistance {
 }
 
 // Returns none if there's no bone.
-pub fn Bending.of(bone: Moments, outline: Region) -> Bending? {
+pub fn Bending.of(bone: Moments, surface: Surface) -> Bending? {
   if bone.count == 0 { return none }
   area = F64(bone.count)
   center_x = F64(bone.x) / area + 0.5
@@ -48,8 +48,8 @@ pub fn Bending.of(bone: Moments, outline: Region) -> Bending? {
     } else {
       (180.0 - angle.to_degrees()).floor_mod(180.0)
     },
-    stiffest: resistance(mean + radius, reach(outline, center_x, center_y, cos, sin)),
-    across: resistance(mean - radius, reach(outline, center_x, center_y, -sin, cos)),
+    stiffest: resistance(mean + radius, surface.reach(center_x, center_y, cos, sin)),
+    across: resistance(mean - radius, surface.reach(center_x, center_y, -sin, cos)),
   }
 }
 
@@ -57,16 +57,44 @@ fn resistance(stiffness: F64, distance: F64) -> Resistance {
   Resistance { stiffness, strength: stiffness / distance }
 }
 
-// How far the outline extends from a point, either way along the unit vector (dx, dy).
-fn reach(outline: Region, from_x: F64, from_y: F64, dx: F64, dy: F64) -> F64 {
-  var farthest = 0.0
-  for y, runs in outline.rows {
-    if runs.is_empty() { continue }
-    down = (F64(y) + 0.5 - from_y) * dy
-    for x in [runs[0].from, runs[runs.size - 1].to] {
-      farthest = max(farthest, ((F64(x) - from_x) * dx + down).abs())
+const lanes = 16
+
+// The two ends of each of an outline's rows, halfway down the row. The last point is repeated to
+// fill a vector.
+pub type Surface { xs: List<F64>, ys: List<F64> } where xs.size == ys.size
+
+pub fn Surface.of(outline: Region) -> Surface {
+  var xs = List<F64>(), ys = List<F64>()
+  for y in 0..outline.height() {
+    extent = outline.extent(y) else continue
+    for x in [extent.from, extent.to] {
+      xs.push(F64(x))
+      ys.push(F64(y) + 0.5)
     }
   }
+
+  while xs.size % lanes != 0 {
+    xs.push(xs[xs.size - 1])
+    ys.push(ys[ys.size - 1])
+  }
+
+  Surface { xs, ys }
+}
+
+// How far the surface extends from a point, either way along the unit vector (dx, dy).
+simd fn Surface.reach(self, from_x: F64, from_y: F64, dx: F64, dy: F64) -> F64 {
+  var by_lane = [0.0; lanes], at: Size = 0
+  while at + lanes <= @xs.size {
+    for k in 0..lanes {
+      distance = ((@xs[at + k] - from_x) * dx + (@ys[at + k] - from_y) * dy).abs()
+      by_lane[k] = if distance > by_lane[k] { distance } else { by_lane[k] }
+    }
+
+    at += lanes
+  }
+
+  var farthest = 0.0
+  for distance in by_lane { farthest = max(farthest, distance) }
 
   // That was along the middle of each row, and a corner is half a pixel above or below it.
   farthest + dy.abs() / 2.0

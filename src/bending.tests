@@ -13,7 +13,7 @@ fn bend(bone: Grid) -> Bending? {
     }
   }
 
-  Bending.of(sums, Region.marked_in(picture_of(bone)).filled())
+  Bending.of(sums, Surface.of(Region.marked_in(picture_of(bone)).filled()))
 }
 
 fn bent(bone: Grid) -> Bending { bend(bone) else panic("no bone") }
@@ -91,12 +91,12 @@ test "no direction is stiffer than the stiffest" (seed: Int) {
 }
 
 test "a small square in the far corner keeps its shape" {
-  var sums = Moments {}, outline = Region.empty(65_535, 65_535)
+  var sums = Moments {}, rows = List.filled(65_535, List<Run>())
   for y in 65_532..65_535 {
-    outline.rows[y].push(Run { from: 65_532, to: 65_535 })
+    rows[y].push(Run { from: 65_532, to: 65_535 })
     for x in 65_532..65_535 { sums.add_row(y, 1, x, x * x) }
   }
 
-  found = Bending.of(sums, outline) else panic("no bone")
+  found = Bending.of(sums, Surface.of(Region.of_rows(65_535, rows))) else panic("no bone")
   expect found.direction is none and found.stiffest == Resistance { stiffness: 6.75, strength: 4.5 }
 }

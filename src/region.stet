@@ -9,47 +9,76 @@ pub data Run { from: Coordinate, to: Coordinate } where from <= to
 
 pub fn Run.size(self) -> Size { @to - @from }
 
-pub data Region { width: Coordinate, rows: List<List<Run>> }
+// All the runs are in one list, from the top row down. `starts` has the index of each row's first
+// run, and then the list's size.
+pub type Region { pub readonly width: Coordinate, runs: List<Run> = [], starts: List<u32> = [0] }
 
-pub fn Region.empty(width: Coordinate, height: Coordinate) -> Region {
-  Region { width, rows: List.filled(height, List<Run>()) }
+pub Region is Equal
+
+pub fn Region.of_rows(width: Coordinate, rows: [List<Run>]) -> Region {
+  var region = Region { width }
+  for row in rows {
+    region.runs.extend(row)
+    region.end_row()
+  }
+
+  region
+}
+
+fn Region.end_row(edit self) { @starts.push(u32(@runs.size)) }
+
+pub fn Region.height(self) -> Coordinate { @starts.size - 1 }
+pub inline fn Region.row(self, y: Size) -> [Run] { @runs[@starts[y]..@starts[y + 1]] }
+
+// From the first pixel in a row to its last, or none if the row is empty.
+pub inline fn Region.extent(self, y: Size) -> Run? {
+  runs = @row(y)
+  if runs.is_empty() { none } else { Run { from: runs[0].from, to: runs[runs.size - 1].to } }
 }
 
 // The pixels of a mask that aren't black.
 pub fn Region.marked_in(mask: Picture) -> Region {
   (width, step) = (mask.width, mask.rows_per_read())
-  var pixels = List.filled(step * mask.row_size() + 64, u8(0)), rows = List<List<Run>>()
+  var pixels = List.filled(step * mask.row_size() + 64, u8(0)), region = Region { width }
   for top in 0..mask.height by step {
     bottom = min(top + step, mask.height)
     mask.read_mask_rows(top, bottom, edit pixels)
-    for i in 0..bottom - top { rows.push(marked_runs(pixels[i * width..], width)) }
+    for i in 0..bottom - top {
+      add_marked_runs(pixels[i * width..], width, edit region.runs)
+      region.end_row()
+    }
   }
 
   mask.check_unchanged()
-  Region { width, rows }
+  region
 }
 
 // `row` has to go on for 64 bytes past `width`.
-simd fn marked_runs(row: [u8], width: Coordinate) -> List<Run> {
+simd fn add_marked_runs(row: [u8], width: Coordinate, edit runs: List<Run>) {
   require width + 64 <= row.size
 
-  var runs = List<Run>(), from: Coordinate = 0, previous = u64(0)
-  for at in 0..width + 1 by 64 {
+  // Every bit of `previous` is the last pixel's.
+  var from: Coordinate = 0, previous = u64(0), at: Size = 0
+  while at <= width {
     var marked = masks.bitmask_x64(k => row[at + k] != 0)
+    while marked == previous and at + 64 <= width {
+      at += 64
+      marked = masks.bitmask_x64(k => row[at + k] != 0)
+    }
+
     if width - at < 64 { marked &= (u64(1) << (width - at)) - 1 }
 
     // An edge is a pixel that differs from the one to its left.
-    var edges = marked ^ ((marked <<% 1) | previous)
+    var edges = marked ^ ((marked <<% 1) | (previous & 1))
     while edges != 0 {
       x = at + masks.first_set_bit(edges)
-      if x < width and row[x] != 0 { from = x } else { runs.push(Run { from, to: x }) }
+      if previous == 0 { from = x } else { runs.push(Run { from, to: x }) }
+      previous = ~previous
       edges = masks.clear_first_set_bit(edges)
     }
 
-    previous = marked >> 63
+    at += 64
   }
-
-  runs
 }
 
 // Replaces `inside` with the parts of `runs` that `cover` has, and `outside` with the rest.
@@ -76,44 +105,65 @@ pub fn split(runs: [Run], cover: [Run], edit inside: List<Run>, edit outside: Li
 
 // Returns the region with all that it encloses, so an outline may be a line or a filled shape.
 // The outside spreads from the picture's edges, and never diagonally, so a thin line holds it back.
-pub fn Region.filled(self) -> Region {
-  gaps = @rows.map(runs => complement(runs, @width))
-  var is_outside = gaps.map(row => List.filled(row.size, false))
-  var pending = List<(Size, Size)>()
-  for y, row in gaps {
-    for i, gap in row {
-      if y == 0 or y == gaps.size - 1 or gap.from == 0 or gap.to == @width {
-        is_outside[y][i] = true
-        pending.push((y, i))
+pub fn Region.filled(take self) -> Region {
+  if not @has_gaps() { return self }
+  is_open = @open_gaps()
+  var filled = Region { width: @width }
+  for y in 0..@height() {
+    var first = Int(@starts[y])
+    for i in first..@starts[y + 1] {
+      if is_open[i] or i + 1 == @starts[y + 1] {
+        filled.runs.push(Run { from: @runs[first].from, to: @runs[i].to })
+        first = i + 1
       }
     }
+
+    filled.end_row()
   }
 
-  while pending.pop() is some((y, i)) {
-    gap = gaps[y][i]
-    for near in [y - 1, y + 1] {
-      row = gaps.get(near) else continue
-      for j in row.partition_point(other => other.to <= gap.from)..row.size {
-        if row[j].from >= gap.to { break }
-        if not replace(edit is_outside[near][j], true) { pending.push((near, j)) }
-      }
-    }
-  }
-
-  rows = List.filled_by(gaps.size, y => {
-    var outside = List<Run>()
-    for i, gap in gaps[y] {
-      if is_outside[y][i] { outside.push(gap) }
-    }
-
-    complement(outside, @width)
-  })
-
-  Region { width: @width, rows }
+  filled
 }
 
-fn complement(runs: [Run], width: Coordinate) -> List<Run> {
-  var covered = List<Run>(), rest = List<Run>()
-  split([Run { from: 0, to: width }], runs, edit covered, edit rest)
-  rest
+// Gap i is what's between runs i and i + 1, if they're in the same row.
+fn Region.has_gaps(self) -> Bool {
+  for y in 0..@height() {
+    if @starts[y + 1] > @starts[y] + 1 { return true }
+  }
+
+  false
+}
+
+// Whether the outside reaches each gap.
+fn Region.open_gaps(self) -> List<Bool> {
+  var is_open = List.filled(@runs.size, false), pending = List<(Size, Size)>()
+  for y in 0..@height() {
+    for gap in Int(@starts[y])..Int(@starts[y + 1]) - 1 {
+      if @juts_past(gap, y - 1) or @juts_past(gap, y + 1) {
+        is_open[gap] = true
+        pending.push((y, gap))
+      }
+    }
+  }
+
+  while pending.pop() is some((y, gap)) {
+    (from, to) = (@runs[gap].to, @runs[gap + 1].from)
+    for near in [y - 1, y + 1] {
+      if not (0 <= near < @height()) { continue }
+      row = @row(near)
+      for i in max(row.partition_point(run => run.from <= from) - 1, 0)..row.size - 1 {
+        if row[i].to >= to { break }
+        other = @starts[near] + i
+        if not replace(edit is_open[other], true) { pending.push((near, other)) }
+      }
+    }
+  }
+
+  is_open
+}
+
+// Whether a gap goes beyond the extent of row `y`, which may be off the picture.
+inline fn Region.juts_past(self, gap: Size, y: Int) -> Bool {
+  if not (0 <= y < @height()) { return true }
+  extent = @extent(y) else return true
+  @runs[gap].to < extent.from or @runs[gap + 1].from > extent.to
 }

@@ -4,6 +4,8 @@ import ./samples { Grid, drawn, picture_of, speckled }
 
 fn region_of(mask: Grid) -> Region { Region.marked_in(picture_of(mask)) }
 
+fn Region.rows(self) -> List<List<Run>> { List.filled_by(@height(), y => copy @row(y)) }
+
 // Also checks that the runs are in order, and that none is empty.
 fn pixels(runs: [Run], width: Size) -> List<Bool> {
   for i, run in runs {
@@ -15,17 +17,24 @@ fn pixels(runs: [Run], width: Size) -> List<Bool> {
 
 test "a mask's runs hold just its marked pixels" (seed: Int) {
   var rng = random.new(seed)
-  width = each(1, 31, 32, 33, 64, 100)
+  width = each(1, 31, 32, 33, 63, 64, 65, 100, 192)
   mask = speckled(edit rng, width, 2, each(0.0, 0.5, 0.95, 1.0))
-  for y, runs in region_of(mask).rows { expect pixels(runs, width) == mask[y].map(v => v != 0) }
+  for y, runs in region_of(mask).rows() { expect pixels(runs, width) == mask[y].map(v => v != 0) }
 }
 
-expect Region.marked_in(picture_of([[0, 256, 1]], 65_535)).rows == [[Run { from: 1, to: 3 }]]
+expect Region.marked_in(picture_of([[0, 256, 1]], 65_535)).rows() == [[Run { from: 1, to: 3 }]]
+
+test "a 16-bit mask is marked by either byte" (seed: Int) {
+  var rng = random.new(seed)
+  mask = speckled(edit rng, 1 + rng.below(100), 3, 0.5)
+  deep = mask.map(row => row.map(value => value << (8 * rng.below(2))))
+  expect Region.marked_in(picture_of(deep, 65_535)) == region_of(mask)
+}
 
 test "splitting puts each pixel on its own side" (seed: Int) {
   var rng = random.new(seed)
   mask = speckled(edit rng, 24, 2, each(0.2, 0.8))
-  rows = region_of(mask).rows
+  rows = region_of(mask).rows()
   var inside = copy rows[0], outside = copy rows[1]  // These have to be replaced.
   split(rows[0], rows[1], edit inside, edit outside)
   expect pixels(inside, 24) == List.filled_by(24, x => mask[0][x] != 0 and mask[1][x] != 0)
@@ -35,7 +44,7 @@ test "splitting puts each pixel on its own side" (seed: Int) {
 test "filling matches the plain version" (seed: Int, width: u8, height: u8) {
   var rng = random.new(seed)
   mask = speckled(edit rng, width % 14 + 1, height % 14 + 1, each(0.3, 0.45, 0.7))
-  expect region_of(mask).filled().rows.map(runs => pixels(runs, mask[0].size))
+  expect region_of(mask).filled().rows().map(runs => pixels(runs, mask[0].size))
     == plain.enclosed(mask)
 }
 

@@ -17,8 +17,8 @@ pub type Rings { outline: read Region, count: RingCount, center_x: Int, center_y
 // Returns none for an empty outline.
 pub fn Rings.of(outline: Region, count: RingCount) -> Rings? {
   var area = 0, xs = 0, ys = 0
-  for y, runs in outline.rows {
-    for run in runs {
+  for y in 0..outline.height() {
+    for run in outline.row(y) {
       area += run.size()
       xs += run.size() * (run.from + run.to)
       ys += run.size() * (2 * y + 1)
@@ -27,7 +27,7 @@ pub fn Rings.of(outline: Region, count: RingCount) -> Rings? {
 
   if area == 0 { return none }
   (center_x, center_y) = (nearest(xs, area), nearest(ys, area))
-  if not outline.rows[center_y / 2].any(run => run.from <= center_x / 2 < run.to) { fail NoCore {} }
+  if not outline.row(center_y / 2).any(run => run.from <= center_x / 2 < run.to) { fail NoCore {} }
   Rings { outline, count, center_x, center_y }
 }
 
@@ -35,7 +35,7 @@ fn nearest(total: Int, count: Int) -> Int { (2 * total + count) / (2 * count) }
 
 // Calls `visit` with each ring's index, from 0 at the core, and with its runs in row `y`.
 pub fn Rings.each_in_row(self, y: Coordinate, visit: fn(Size, [Run])) {
-  var remaining = copy @outline.rows[y]
+  var remaining = copy @outline.row(y)
   var zone = List<Run>(), ring = List<Run>(), rest = List<Run>()
   for k in 1..=@count {
     @zone_row(k, y, edit zone)
@@ -51,8 +51,8 @@ pub fn Rings.each_in_row(self, y: Coordinate, visit: fn(Size, [Run])) {
 fn Rings.zone_row(self, k: RingCount, y: Coordinate, edit zone: List<Run>) {
   zone.clear()
   source_y = (@center_y * k + (2 * y + 1 - @center_y) * @count).floor_div(2 * k)
-  source = @outline.rows.get(source_y) else return
-  for run in source {
+  if not (0 <= source_y < @outline.height()) { return }
+  for run in @outline.row(source_y) {
     zone.push(Run { from: @shrunk(run.from, k), to: @shrunk(run.to, k) })
   }
 }

@@ -65,8 +65,8 @@ pub fn measure(
   cutoffs: [u16],
   ring_count: RingCount,
 ) -> Section {
-  require outline.width == scan.width, outline.rows.size == scan.height
-  require damage.width == scan.width, damage.rows.size == scan.height
+  require outline.width == scan.width, outline.height() == scan.height
+  require damage.width == scan.width, damage.height() == scan.height
 
   var groups = cutoffs.chunks(lanes).map(chunk => Group(chunk, ring_count))
   var intact_by_ring = List.filled(ring_count, 0), damaged_by_ring = List.filled(ring_count, 0)
@@ -75,7 +75,7 @@ pub fn measure(
     step = scan.rows_per_read()
     var stored = List.filled(step * scan.row_size(), u8(0)), top: Size = 0, bottom: Size = 0
     for y in 0..scan.height {
-      if outline.rows[y].is_empty() { continue }
+      if outline.row(y).is_empty() { continue }
       if y >= bottom {
         (top, bottom) = (y, min(y + step, scan.height))
         scan.read_rows(top, bottom, edit stored)
@@ -83,7 +83,7 @@ pub fn measure(
 
       decode_row(stored[(y - top) * scan.row_size()..], scan.encoding, edit row)
       layout.each_in_row(y, (ring, runs) => {
-        region.split(runs, damage.rows[y], edit damaged, edit intact)
+        region.split(runs, damage.row(y), edit damaged, edit intact)
         intact_by_ring[ring] += intact.sum(run => run.size())
         damaged_by_ring[ring] += damaged.sum(run => run.size())
         for edit group in groups { group.add_runs(row, intact, ring) }

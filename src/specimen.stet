@@ -2,7 +2,7 @@
 // outline and damage mask have its name, though their extensions may differ.
 import cores
 import io
-import ./bending { Bending }
+import ./bending { Bending, Surface }
 import ./counts { Counts }
 import ./pgm
 import ./picture { Picture, Problem }
@@ -149,7 +149,7 @@ fn measure_slice(folder: Path, files: Files, cutoffs: [u16], ring_count: RingCou
   damage = if files.damage is some(file) {
     read_mask("{folder}/damage/{file}", scan)
   } else {
-    Region.empty(scan.width, scan.height)
+    Region.of_rows(scan.width, List.filled(scan.height, List<region.Run>()))
   }
 
   measured = section.measure(scan, outline, damage, cutoffs, ring_count) catch NoCore(_) {
@@ -157,7 +157,8 @@ fn measure_slice(folder: Path, files: Files, cutoffs: [u16], ring_count: RingCou
     fail Refused { path: "{outline_path}", reason }
   }
 
-  by_cutoff = measured.moments.map(bone => Bending.of(bone, outline))
+  surface = Surface.of(outline)
+  by_cutoff = measured.moments.map(bone => Bending.of(bone, surface))
   Scan { name: files.name, white: scan.white, section: measured, bending: by_cutoff }
 }
 
