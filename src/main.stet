@@ -7,6 +7,7 @@ import ./cutoffs { Cutoffs }
 import ./export { Sheet }
 import ./profile { Scale }
 import ./rings { RingCount }
+import ./section { Plan }
 import ./specimen { Refused }
 
 // Measures how solid a fossil bone is, at several brightness cutoffs for bone.
@@ -41,7 +42,7 @@ fn run(options: Options) -> Text {
   levels = options.cutoffs.values
   match options.command {
     :profile(folder, wanted) => {
-      rib = specimen.measure(folder.path(), levels, wanted.rings)
+      rib = specimen.measure(folder.path(), plan_for(wanted, levels))
       scale = if wanted.pixel_mm is some(pixel) { Scale { unit: "mm", pixel } } else { Scale {} }
       if wanted.csv is some(sheet) { return export.text(sheet, rib, levels, scale) }
       profile.report(rib, levels, scale)
@@ -50,10 +51,24 @@ fn run(options: Options) -> Text {
   }
 }
 
+// Only what's printed is measured.
+fn plan_for(wanted: Profile, levels: [u16]) -> Plan {
+  Plan {
+    cutoffs: levels,
+    ring_count: if wanted.csv == :slices { 1 } else { wanted.rings },
+    wants_moments: wanted.csv != :rings,
+  }
+}
+
 fn compare(folders: Several, levels: [u16]) -> Text {
   var totals = List<(Text, Counts)>(), first_white: u16? = none
   for folder in folders {
-    rib = specimen.measure(folder.path(), levels, 1)
+    rib = specimen.measure(folder.path(), Plan {
+      cutoffs: levels,
+      ring_count: 1,
+      wants_moments: false,
+    })
+
     white = first_white else rib.white()
     specimen.check_same_white(folder.text(), rib.white(), folders[0].text(), white)
     first_white = white

@@ -81,28 +81,6 @@ simd fn add_marked_runs(row: [u8], width: Coordinate, edit runs: List<Run>) {
   }
 }
 
-// Replaces `inside` with the parts of `runs` that `cover` has, and `outside` with the rest.
-pub fn split(runs: [Run], cover: [Run], edit inside: List<Run>, edit outside: List<Run>) {
-  inside.clear()
-  outside.clear()
-  var next: Size = 0
-  for run in runs {
-    var from = run.from
-    while from < run.to {
-      while next < cover.size and cover[next].to <= from { next += 1 }
-      if next == cover.size {
-        outside.push(Run { from, to: run.to })
-        break
-      }
-
-      is_covered = cover[next].from <= from
-      to = min(run.to, if is_covered { cover[next].to } else { cover[next].from })
-      if is_covered { inside.push(Run { from, to }) } else { outside.push(Run { from, to }) }
-      from = to
-    }
-  }
-}
-
 // Returns the region with all that it encloses, so an outline may be a line or a filled shape.
 // The outside spreads from the picture's edges, and never diagonally, so a thin line holds it back.
 pub fn Region.filled(take self) -> Region {

@@ -31,16 +31,6 @@ test "a 16-bit mask is marked by either byte" (seed: Int) {
   expect Region.marked_in(picture_of(deep, 65_535)) == region_of(mask)
 }
 
-test "splitting puts each pixel on its own side" (seed: Int) {
-  var rng = random.new(seed)
-  mask = speckled(edit rng, 24, 2, each(0.2, 0.8))
-  rows = region_of(mask).rows()
-  var inside = copy rows[0], outside = copy rows[1]  // These have to be replaced.
-  split(rows[0], rows[1], edit inside, edit outside)
-  expect pixels(inside, 24) == List.filled_by(24, x => mask[0][x] != 0 and mask[1][x] != 0)
-  expect pixels(outside, 24) == List.filled_by(24, x => mask[0][x] != 0 and mask[1][x] == 0)
-}
-
 test "filling matches the plain version" (seed: Int, width: u8, height: u8) {
   var rng = random.new(seed)
   mask = speckled(edit rng, width % 14 + 1, height % 14 + 1, each(0.3, 0.45, 0.7))

@@ -1,24 +1,43 @@
 import random
+import ./levels { Grader, max_cutoffs }
 import ./plain
 import ./region { Region }
 import ./samples { Grid, drawn, picture_of, speckled }
 
+// Finds the pixels' rings a few at a time, by giving those pixels levels that no others have.
 fn ring_numbers(mask: Grid, count: RingCount) -> Grid {
   outline = Region.marked_in(picture_of(mask)).filled()
   var numbers = mask.map(row => List.filled(row.size, 0))
   rings = Rings.of(outline, count) else return numbers
-  for y in 0..mask.size {
-    rings.each_in_row(y, (ring, runs) => {
-      for run in runs {
-        for x in run.from..run.to {
-          expect numbers[y][x] == 0  // No pixel is in two rings.
-          numbers[y][x] = ring + 1
-        }
+  (width, grader) = (mask[0].size, Grader(List.filled_by(max_cutoffs, i => u16(i + 1))))
+  for first in 0..width * mask.size by max_cutoffs {
+    scan = picture_of(List.filled_by(mask.size, y => List.filled_by(width, x => {
+      level = y * width + x - first + 1
+      if 1 <= level <= max_cutoffs { level } else { 0 }
+    })))
+
+    var band = Band(scan, none), gathered = Gathered()
+    band.load(0, scan, outline, none, grader)
+    rings.each_in_band(edit band, edit gathered, (ring, pixels) => {
+      for level in pixels {
+        if not (1 <= level <= max_cutoffs) { continue }
+        (y, x) = ((first + level - 1) / width, (first + level - 1) % width)
+        expect numbers[y][x] == 0  // No pixel is in two rings.
+        numbers[y][x] = ring + 1
       }
     })
   }
 
   numbers
+}
+
+test "a ramp divides exactly, even just short of its largest result" {
+  for divisor in 1..=2000 {
+    for quotient in [1, 65_535] {
+      ramp = Ramp(1, quotient * divisor - 1, divisor)
+      expect ramp.at(0) == quotient - 1 and ramp.at(1) == quotient
+    }
+  }
 }
 
 test "rings follow the shape of the outline" {

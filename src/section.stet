@@ -1,105 +1,101 @@
-// Measures one slice at every cutoff, in a single pass over its rows.
+// Measures one slice, in one pass over its rows for every 29 cutoffs.
+import ./band { Band, band_height }
+import ./counter { Counter, Marks, batch_size }
 import ./counts { Counts }
-import ./moments { Coordinate, Moments }
-import ./picture { Encoding, Picture }
-import ./region { Region, Run }
-import ./rings { RingCount, Rings }
-import ./tally { RowSums, lanes }
+import ./levels { Grader, lanes }
+import ./moments { Moments }
+import ./picture { Picture }
+import ./projections { Projections }
+import ./region { Region }
+import ./rings { Gathered, RingCount, Rings }
+
+// What to measure. A pixel is bone if it's at least as bright as the cutoff.
+pub data Plan { cutoffs: [u16], ring_count: RingCount, wants_moments: Bool = true }
 
 pub data Section {
   rings: List<Counts>,     // From the core to the surface.
-  moments: List<Moments>,  // The bone's, at each cutoff.
+  moments: List<Moments>,  // The bone's at each cutoff, if they were wanted.
 }
 
 pub fn Section.total(self) -> Counts { counts.total(@rings) }
 
-// The running totals for up to `lanes` cutoffs. The lanes that are left over are never read.
-type Group {
-  cutoffs: [u16; lanes],
-  row: RowSums = RowSums {},
-  moments: [Moments; lanes] = [Moments {}; lanes],
-  bone_by_ring: List<[u32; lanes]>,
+// The marks that are counted. Bone has one for each cutoff.
+const intact_mark = 0
+const damaged_mark = 1
+const first_bone_mark = 2
+
+fn marks_for(grader: Grader, cutoffs: [u16]) -> Marks {
+  Marks(first_bone_mark + cutoffs.size, (level, mark) => {
+    if mark == intact_mark { return level < levels.damaged }
+    if mark == damaged_mark { return level == levels.damaged }
+    grader.is_bone(level, cutoffs[mark - first_bone_mark])
+  })
 }
 
-fn Group.new(cutoffs: [u16], ring_count: RingCount) -> Group {
-  var padded = [u16(0); lanes]
-  padded[..cutoffs.size].copy_from(cutoffs)
-  Group { cutoffs: padded, bone_by_ring: List.filled(ring_count, [u32(0); lanes]) }
-}
-
-// No sum wraps, since even the largest picture has fewer than 2^32 pixels.
-simd fn Group.add_runs(edit self, row: [u16], runs: [Run], ring: Size) {
-  edit bone = @bone_by_ring[ring]
-  for run in runs {
-    sums = tally.sum_run(row, run.from, run.to, @cutoffs)
-    for lane in 0..lanes {
-      bone[lane] = bone[lane] +% sums.count[lane]
-      @row.count[lane] = @row.count[lane] +% sums.count[lane]
-      @row.x[lane] = @row.x[lane] +% sums.x[lane]
-      @row.xx[lane] = @row.xx[lane] +% sums.xx[lane]
-    }
-  }
-}
-
-fn Group.end_row(edit self, y: Coordinate) {
-  for lane in 0..lanes {
-    @moments[lane].add_row(y, @row.count[lane], @row.x[lane], Int(@row.xx[lane]))
-  }
-
-  @row = RowSums {}
-}
-
-simd fn decode_row(stored: [u8], encoding: Encoding, edit row: [u16]) {
-  if encoding is :little_endian and 2 * row.size <= stored.size {
-    for x in 0..row.size { row[x] = stored.load_le16(2 * x) }
-  } else {
-    for x in 0..row.size { row[x] = encoding.sample(stored, x) }
-  }
-}
-
-// `outline` has to be filled already. A pixel is bone if it's at least as bright as the cutoff.
-pub fn measure(
-  scan: Picture,
-  outline: Region,
-  damage: Region,
-  cutoffs: [u16],
-  ring_count: RingCount,
-) -> Section {
+// `outline` has to be filled already.
+pub fn measure(scan: Picture, outline: Region, damage: Picture?, plan: Plan) -> Section {
   require outline.width == scan.width, outline.height() == scan.height
-  require damage.width == scan.width, damage.height() == scan.height
+  require if damage is some(mask) { mask.width == scan.width and mask.height == scan.height }
 
-  var groups = cutoffs.chunks(lanes).map(chunk => Group(chunk, ring_count))
-  var intact_by_ring = List.filled(ring_count, 0), damaged_by_ring = List.filled(ring_count, 0)
-  if Rings.of(outline, ring_count) is some(layout) {
-    var row = List.filled(scan.width, u16(0)), intact = List<Run>(), damaged = List<Run>()
-    step = scan.rows_per_read()
-    var stored = List.filled(step * scan.row_size(), u8(0)), top: Size = 0, bottom: Size = 0
-    for y in 0..scan.height {
-      if outline.row(y).is_empty() { continue }
-      if y >= bottom {
-        (top, bottom) = (y, min(y + step, scan.height))
-        scan.read_rows(top, bottom, edit stored)
+  layout = Rings.of(outline, plan.ring_count)
+  var band = Band(scan, damage), by_ring = List.filled(plan.ring_count, List<Size>())
+  var by_cutoff = List<Moments>()
+  for cutoffs in plan.cutoffs.chunks(levels.max_cutoffs) {
+    grader = Grader(cutoffs)
+    var tally = Tally(marks_for(grader, cutoffs), scan, plan)
+    if layout is some(found) {
+      for top in found.top..found.bottom by band_height {
+        band.load(top, scan, outline, damage, grader)
+        tally.add(edit band, found)
       }
+    }
 
-      decode_row(stored[(y - top) * scan.row_size()..], scan.encoding, edit row)
-      layout.each_in_row(y, (ring, runs) => {
-        region.split(runs, damage.row(y), edit damaged, edit intact)
-        intact_by_ring[ring] += intact.sum(run => run.size())
-        damaged_by_ring[ring] += damaged.sum(run => run.size())
-        for edit group in groups { group.add_runs(row, intact, ring) }
-      })
-
-      for edit group in groups { group.end_row(y) }
+    (totals, sums) = tally.finish()
+    by_cutoff.extend(sums)
+    for i, edit ring in by_ring {
+      ring.extend(totals[i][if ring.is_empty() { 0 } else { first_bone_mark }..])
     }
   }
 
   scan.check_unchanged()
+  if damage is some(mask) { mask.check_unchanged() }
   Section {
-    rings: List.filled_by(ring_count, ring => Counts {
-      intact: intact_by_ring[ring],
-      damaged: damaged_by_ring[ring],
-      bone: List.filled_by(cutoffs.size, i => groups[i / lanes].bone_by_ring[ring][i % lanes]),
+    rings: by_ring.map(ring => Counts {
+      intact: ring[intact_mark],
+      damaged: ring[damaged_mark],
+      bone: ring[first_bone_mark..],
     }),
-    moments: List.filled_by(cutoffs.size, i => groups[i / lanes].moments[i % lanes]),
+    moments: by_cutoff,
   }
+}
+
+// The running counts of one pass. If there are projections, they can count a single ring too.
+type Tally { marks: Marks, projections: Projections?, by_ring: List<Counter>, gathered: Gathered }
+
+fn Tally.new(take marks: Marks, scan: Picture, plan: Plan) -> Tally {
+  ring_count = if plan.wants_moments and plan.ring_count == 1 { 0 } else { plan.ring_count }
+  Tally {
+    marks,
+    projections: if plan.wants_moments { Projections(scan.width, scan.height) } else { none },
+    by_ring: List.filled(ring_count, Counter()),
+    gathered: Gathered(),
+  }
+}
+
+fn Tally.add(edit self, edit band: Band, layout: Rings) {
+  // This has to come first, since gathering rings erases some of the band.
+  if edit @projections is some(projections) { projections.add(band, @marks) }
+  if @by_ring.is_empty() { return }
+  layout.each_in_band(edit band, edit @gathered, (ring, pixels) => {
+    for batch in pixels.chunks(batch_size * lanes) { @by_ring[ring].add(@marks, batch, lanes) }
+  })
+}
+
+// Returns each ring's count of each mark, and any moments of the bone.
+fn Tally.finish(self) -> (List<List<Size>>, List<Moments>) {
+  var totals = @by_ring.map(ring => ring.totals(@marks))
+  projections = @projections else return (totals, [])
+  by_mark = projections.moments(@marks)
+  if totals.is_empty() { totals.push(by_mark.map(sums => Size(sums.count))) }
+  (totals, copy by_mark[first_bone_mark..])
 }

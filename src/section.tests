@@ -8,7 +8,11 @@ import ./samples { Grid, drawn, picture_of, speckled }
 
 fn measured(scan: Grid, outline: Grid, damage: Grid, cutoffs: [u16], rings: RingCount) -> Section {
   inside = Region.marked_in(picture_of(outline)).filled()
-  measure(picture_of(scan, 65_535), inside, Region.marked_in(picture_of(damage)), cutoffs, rings)
+  (picture, mask) = (picture_of(scan, 65_535), some(picture_of(damage)))
+  plan = Plan { cutoffs, ring_count: rings }
+  found = measure(picture, inside, mask, plan)
+  expect measure(picture, inside, mask, Plan { ..plan, wants_moments: false }).rings == found.rings
+  found
 }
 
 fn noise(edit rng: random.Rng, width: Size, height: Size, levels: Int) -> Grid {
@@ -24,12 +28,13 @@ test "a small slice, counted by hand" {
 
 test "counts and moments match the plain version" (seed: Int) {
   var rng = random.new(seed)
-  (width, height) = (1 + rng.below([12, 160][rng.below(2)]), 1 + rng.below(9))
+  (widest, tallest) = [(12, 9), (160, 9), (12, 80)][rng.below(3)]
+  (width, height) = (1 + rng.below(widest), 1 + rng.below(tallest))
   levels = [4, 256, 65_536][rng.below(3)]
   scan = noise(edit rng, width, height, levels)
   outline = speckled(edit rng, width, height, [0.0, 0.6, 0.9, 1.0][rng.below(4)])
   damage = speckled(edit rng, width, height, [0.0, 0.02, 0.5, 1.0][rng.below(4)])
-  cutoffs = List.filled_by([1, 5, 16, 17, 33][rng.below(5)], _ => u16(rng.below(levels)))
+  cutoffs = List.filled_by([1, 5, 16, 17, 29, 33][rng.below(6)], _ => u16(rng.below(levels)))
   ring_count = [1, 2, 5, 10][rng.below(4)]
 
   if plain.measure(scan, outline, damage, cutoffs, ring_count) is some((rings, sums)) {

@@ -7,8 +7,8 @@ import ./counts { Counts }
 import ./pgm
 import ./picture { Picture, Problem }
 import ./region { Region }
-import ./rings { NoCore, RingCount }
-import ./section { Section }
+import ./rings { NoCore }
+import ./section { Plan, Section }
 import ./source
 import ./tiff
 
@@ -19,7 +19,7 @@ pub data Scan {
   name: Text,
   white: u16,
   section: Section,
-  bending: List<Bending?>,  // At each cutoff.
+  bending: List<Bending?>,  // At each cutoff, if moments were wanted.
 }
 
 // The slices are in order along the rib.
@@ -38,9 +38,9 @@ pub fn Specimen.rings(self) -> List<Counts> {
 // One slice's name, and the names of its files.
 data Files { name: Text, scan: Text, outline: Text, damage: Text? }
 
-pub fn measure(folder: Path, cutoffs: [u16], ring_count: RingCount) -> Specimen {
+pub fn measure(folder: Path, plan: Plan) -> Specimen {
   slices = cores.map(pair_files(folder), files => {
-    again_if_changed(() => measure_slice(folder, files, cutoffs, ring_count))
+    again_if_changed(() => measure_slice(folder, files, plan))
   })
 
   for slice in slices {
@@ -134,10 +134,10 @@ fn again_if_changed(attempt: fn() -> Scan fails Refused | io.Error) -> Scan {
   attempt()
 }
 
-fn measure_slice(folder: Path, files: Files, cutoffs: [u16], ring_count: RingCount) -> Scan {
+fn measure_slice(folder: Path, files: Files, plan: Plan) -> Scan {
   scan_path: Path = "{folder}/slices/{files.scan}"
   scan = read_picture(scan_path)
-  if cutoffs.first_where(cutoff => cutoff > scan.white) is some(cutoff) {
+  if plan.cutoffs.first_where(cutoff => cutoff > scan.white) is some(cutoff) {
     fail Refused {
       path: "{scan_path}",
       reason: "the cutoff {cutoff} is above its white, {scan.white}",
@@ -145,14 +145,10 @@ fn measure_slice(folder: Path, files: Files, cutoffs: [u16], ring_count: RingCou
   }
 
   outline_path: Path = "{folder}/outlines/{files.outline}"
-  outline = read_mask(outline_path, scan).filled()
-  damage = if files.damage is some(file) {
-    read_mask("{folder}/damage/{file}", scan)
-  } else {
-    Region.of_rows(scan.width, List.filled(scan.height, List<region.Run>()))
-  }
+  outline = Region.marked_in(read_mask(outline_path, scan)).filled()
+  damage = if files.damage is some(file) { read_mask("{folder}/damage/{file}", scan) } else { none }
 
-  measured = section.measure(scan, outline, damage, cutoffs, ring_count) catch NoCore(_) {
+  measured = section.measure(scan, outline, damage, plan) catch NoCore(_) {
     reason = "it doesn't surround its own center. Draw one closed line around the whole section"
     fail Refused { path: "{outline_path}", reason }
   }
@@ -162,14 +158,14 @@ fn measure_slice(folder: Path, files: Files, cutoffs: [u16], ring_count: RingCou
   Scan { name: files.name, white: scan.white, section: measured, bending: by_cutoff }
 }
 
-fn read_mask(path: Path, scan: Picture) -> Region {
+fn read_mask(path: Path, scan: Picture) -> Picture {
   mask = read_picture(path)
   if mask.width != scan.width or mask.height != scan.height {
     reason = "it's {mask.width} by {mask.height}, but its slice is {scan.width} by {scan.height}"
     fail Refused { path: "{path}", reason }
   }
 
-  Region.marked_in(mask)
+  mask
 }
 
 fn read_picture(path: Path) -> Picture {

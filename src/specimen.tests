@@ -21,23 +21,27 @@ fn disk_with_rib() -> FakeDisk {
 
 with Fs, Disk, FileInfo, FileControl = disk_with_rib()
 
+fn measured(cutoffs: [u16], ring_count: Int) -> Specimen {
+  measure("rib", Plan { cutoffs, ring_count })
+}
+
 fn refusal(cutoff: u16 = 50) -> Text {
-  _ = measure("rib", [cutoff], 1) catch Refused(e) { return "{e.path}: {e.reason}" }
+  _ = measured([cutoff], 1) catch Refused(e) { return "{e.path}: {e.reason}" }
   "accepted"
 }
 
 test "slices are paired with their masks, and put in order" {
-  rib = measure("rib", [50, 60], 1)
+  rib = measured([50, 60], 1)
   expect rib.slices.map(slice => slice.name) == ["s9", "s10"]
   expect rib.total() == Counts { intact: 12, damaged: 1, bone: [11, 10] }
   expect rib.rings() == [rib.total()]
 }
 
 test "a TIFF slice can have PGM masks" {
-  expected = measure("rib", [50, 60], 2).rings()
+  expected = measured([50, 60], 2).rings()
   _ = Fs.files.swap_remove("rib/slices/s9.pgm")
   Fs.files["rib/slices/s9.tif"] = tiff_file(drawn("999 959 999"))
-  expect measure("rib", [50, 60], 2).rings() == expected
+  expect measured([50, 60], 2).rings() == expected
 }
 
 test "numbers in names sort by value" {
@@ -79,10 +83,10 @@ test "a file that changes while it's open is noticed" {
 }
 
 test "a slice is read again if it was being rewritten, but not forever" {
-  expected = measure("rib", [50], 1).total()
+  expected = measured([50], 1).total()
   Disk.read_at.answer_next(:ok(0))
-  expect measure("rib", [50], 1).total() == expected
+  expect measured([50], 1).total() == expected
 
   for _ in 0..4 { Disk.read_at.answer_next(:ok(0)) }
-  expect measure("rib", [50], 1) fails io.Error { reason: :changed, .. }
+  expect measured([50], 1) fails io.Error { reason: :changed, .. }
 }
