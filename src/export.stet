@@ -1,77 +1,93 @@
 // One specimen's measurements as CSV, with nothing rounded. A cell is empty where there's nothing
 // to measure.
+import cores
 import csv
 import ./counts { Counts }
 import ./profile { Scale }
-import ./specimen { Specimen }
+import ./specimen { Scan, Specimen }
 
 pub type Sheet = slices | rings
 
-pub fn text(sheet: Sheet, rib: Specimen, cutoffs: [u16], scale: Scale) -> Text {
-  var out = csv.Writer.for_programs(',', :lf)
+// A sheet can be very long, so each slice's rows are made on any core, and printed in their turn.
+pub fn print(sheet: Sheet, rib: Specimen, cutoffs: [u16], scale: Scale) {
+  Stdout.write(header(sheet))
+  _ = cores.fold(
+    rib.slices,
+    :in_order,
+    0,
+    slice => match sheet {
+      :slices => slice_rows(slice, cutoffs, scale)
+      :rings => ring_rows(slice, cutoffs)
+    },
+    (edit _, take rows) => Stdout.write(rows),
+  )
+}
+
+const count_columns = "cutoff,bone,cavity,damaged,compactness"
+const moment_columns = "sum_x,sum_y,sum_xx,sum_xy,sum_yy"
+const bending_columns = "center_x,center_y,direction,i_max,i_min,z_stiffest,z_across,unit"
+
+fn header(sheet: Sheet) -> Text {
   match sheet {
-    :slices => write_slices(edit out, rib, cutoffs, scale)
-    :rings => write_rings(edit out, rib, cutoffs)
+    :slices => "slice,{count_columns},{moment_columns},{bending_columns}\n"
+    :rings => "slice,ring,{count_columns}\n"
   }
-
-  out.take_text()
 }
 
-const count_columns = "cutoff bone cavity damaged compactness"
-const moment_columns = "sum_x sum_y sum_xx sum_xy sum_yy"
-const bending_columns = "center_x center_y direction i_max i_min z_stiffest z_across unit"
+// A row's first cell and the comma after it. No other cell can need quotes.
+fn name_cell(name: Str) -> Text {
+  var writer = csv.Writer.for_programs(',', :lf)
+  writer.write_row([name, ""])
+  writer.take_text().trim_suffix("\n")
+}
 
-fn write_slices(edit out: csv.Writer, rib: Specimen, cutoffs: [u16], scale: Scale) {
-  write_header(edit out, "slice {count_columns} {moment_columns} {bending_columns}")
-  for slice in rib.slices {
-    total = slice.section.total()
+fn slice_rows(slice: Scan, cutoffs: [u16], scale: Scale) -> Text {
+  var out = ""
+  (name, total) = (name_cell(slice.name), slice.section.total())
+  for i, cutoff in cutoffs {
+    out.add(name)
+    add_counts(edit out, total, i, cutoff)
+    sums = slice.section.moments[i]
+    for sum in [sums.x, sums.y, sums.xx, sums.xy, sums.yy] { out.add(",{sum}") }
+
+    // Each number has the power of length that it's scaled by.
+    bent = slice.bending[i]
+    for (value, power) in [
+      (bent?.center_x, 1),
+      (bent?.center_y, 1),
+      (bent?.direction, 0),
+      (bent.map(b => b.stiffest.stiffness), 4),
+      (bent.map(b => b.across.stiffness), 4),
+      (bent.map(b => b.stiffest.strength), 3),
+      (bent.map(b => b.across.strength), 3),
+    ] {
+      out.push(',')
+      if value is some(number) { out.add_f64(number * scale.pixel.powi(power)) }
+    }
+
+    out.add(",{scale.unit}\n")
+  }
+
+  out
+}
+
+fn ring_rows(slice: Scan, cutoffs: [u16]) -> Text {
+  var out = ""
+  name = name_cell(slice.name)
+  for index, ring in slice.section.rings() {
+    start = "{name}{index + 1},"
     for i, cutoff in cutoffs {
-      out.write_cell(slice.name)
-      write_counts(edit out, total, i, cutoff)
-      sums = slice.section.moments[i]
-      for sum in [sums.x, sums.y, sums.xx, sums.xy, sums.yy] { out.write_cell("{sum}") }
-
-      // Each number has the power of length that it's scaled by.
-      bent = slice.bending[i]
-      for (value, power) in [
-        (bent?.center_x, 1),
-        (bent?.center_y, 1),
-        (bent?.direction, 0),
-        (bent.map(b => b.stiffest.stiffness), 4),
-        (bent.map(b => b.across.stiffness), 4),
-        (bent.map(b => b.stiffest.strength), 3),
-        (bent.map(b => b.across.strength), 3),
-      ] {
-        out.write_cell(value.map(v => "{v * scale.pixel.powi(power)}") else "")
-      }
-
-      out.write_cell(scale.unit)
-      out.end_row()
+      out.add(start)
+      add_counts(edit out, ring, i, cutoff)
+      out.push('\n')
     }
   }
+
+  out
 }
 
-fn write_rings(edit out: csv.Writer, rib: Specimen, cutoffs: [u16]) {
-  write_header(edit out, "slice ring {count_columns}")
-  for slice in rib.slices {
-    for index, ring in slice.section.rings {
-      for i, cutoff in cutoffs {
-        out.write_cell(slice.name)
-        out.write_cell("{index + 1}")
-        write_counts(edit out, ring, i, cutoff)
-        out.end_row()
-      }
-    }
-  }
-}
-
-fn write_header(edit out: csv.Writer, names: Str) {
-  for name in names.words() { out.write_cell(name) }
-  out.end_row()
-}
-
-fn write_counts(edit out: csv.Writer, area: Counts, i: Size, cutoff: u16) {
+fn add_counts(edit out: Text, area: Counts, i: Size, cutoff: u16) {
   bone = area.bone[i]
-  for count in [Int(cutoff), bone, area.intact - bone, area.damaged] { out.write_cell("{count}") }
-  out.write_cell(if area.intact == 0 { "" } else { "{F64(bone) / F64(area.intact)}" })
+  out.add("{cutoff},{bone},{area.intact - bone},{area.damaged},")
+  if area.intact > 0 { out.add_f64(F64(bone) / F64(area.intact)) }
 }

@@ -38,16 +38,20 @@ Profile is cli.Cli {
   rings as "--rings N", pixel_mm as "--pixel-mm MM", csv as "--csv"
 }
 
-fn run(options: Options) -> Text {
+// Nothing is printed until every slice has been measured.
+fn run(options: Options) {
   levels = options.cutoffs.values
   match options.command {
     :profile(folder, wanted) => {
       rib = specimen.measure(folder.path(), plan_for(wanted, levels))
       scale = if wanted.pixel_mm is some(pixel) { Scale { unit: "mm", pixel } } else { Scale {} }
-      if wanted.csv is some(sheet) { return export.text(sheet, rib, levels, scale) }
-      profile.report(rib, levels, scale)
+      if wanted.csv is some(sheet) {
+        export.print(sheet, rib, levels, scale)
+      } else {
+        Stdout.write(profile.report(rib, levels, scale))
+      }
     }
-    :compare(folders) => compare(folders, levels)
+    :compare(folders) => Stdout.write(compare(folders, levels))
   }
 }
 
@@ -85,14 +89,15 @@ fn report_error(exit_code: u8, message: Str) -> u8 {
 
 fn main() -> u8 {
   options = cli.read<Options>("bonefold") catch e { return cli.report(e) }
-  output = run(options) catch e {
+  run(options) catch e {
     return match e {
       Refused(refused) => report_error(1, "{refused.path}: {refused.reason}")
       io.Error(failure) => report_error(1, failure.unquoted())
     }
   }
 
-  io.with_stdout(add => add(output)) catch e {
+  // With nothing more to add, this just fails if any of the output was lost.
+  io.with_stdout(_ => {}) catch e {
     return report_error(3, "the output is incomplete: {e.text()}")
   }
 

@@ -28,6 +28,9 @@ fn with_ribs(scene: fn()) {
     file("blank/slices/1.pgm", "99"),
     file("blank/outlines/1.pgm", ".."),
     file("blank/damage/1.pgm", "#."),
+    file(`named/slices/a,"b".pgm`, "9"),
+    file(`named/outlines/a,"b".pgm`, "#"),
+    file(`named/damage/a,"b".pgm`, "."),
     file("misnamed/slices/1.pgm", "9"),
     file("misnamed/outlines/1.pgm", "#"),
     file("misnamed/masks/1.pgm", "#"),
@@ -129,6 +132,8 @@ test "CSV of the slices, and of their rings" with scenarios {
     expect run_command("profile rib -c 60 --pixel-mm 0.5 --csv slices")
       == CommandResult { stdout: slices }
     expect run_command("profile rib -c 60 --rings 2 --csv rings") == CommandResult { stdout: rings }
+    expect run_command("profile named -c 60 --rings 1 --csv rings").stdout.lines()[1]
+      == `"a,""b""",1,60,1,0,0,1`
   })
 }
 

@@ -12,12 +12,26 @@ import ./rings { Gathered, RingCount, Rings }
 // What to measure. A pixel is bone if it's at least as bright as the cutoff.
 pub data Plan { cutoffs: [u16], ring_count: RingCount, wants_moments: Bool = true }
 
-pub data Section {
-  rings: List<Counts>,     // From the core to the surface.
-  moments: List<Moments>,  // The bone's at each cutoff, if they were wanted.
+pub type Section {
+  ring_count: RingCount,
+  counts: List<u32>,  // Each ring's count of each mark. No picture has 2^32 pixels.
+  pub readonly moments: List<Moments>,  // The bone's at each cutoff, if they were wanted.
 }
 
-pub fn Section.total(self) -> Counts { counts.total(@rings) }
+pub Section is Equal
+
+// Ring 0 is the core.
+pub fn Section.ring(self, index: Size) -> Counts {
+  marks = @counts.chunk(index, @counts.size / @ring_count)
+  Counts {
+    intact: marks[intact_mark],
+    damaged: marks[damaged_mark],
+    bone: marks[first_bone_mark..].map(count => Size(count)),
+  }
+}
+
+pub fn Section.rings(self) -> List<Counts> { List.filled_by(@ring_count, index => @ring(index)) }
+pub fn Section.total(self) -> Counts { counts.total(@rings()) }
 
 // The marks that are counted. Bone has one for each cutoff.
 const intact_mark = 0
@@ -38,8 +52,9 @@ pub fn measure(scan: Picture, outline: Region, damage: Picture?, plan: Plan) -> 
   require if damage is some(mask) { mask.width == scan.width and mask.height == scan.height }
 
   layout = Rings.of(outline, plan.ring_count)
-  var band = Band(scan, damage), by_ring = List.filled(plan.ring_count, List<Size>())
-  var by_cutoff = List<Moments>()
+  mark_count = first_bone_mark + plan.cutoffs.size
+  var by_ring = List.filled(plan.ring_count * mark_count, u32(0)), by_cutoff = List<Moments>()
+  var band = Band(scan, damage), done: Size = 0
   for cutoffs in plan.cutoffs.chunks(levels.max_cutoffs) {
     grader = Grader(cutoffs)
     var tally = Tally(marks_for(grader, cutoffs), scan, plan)
@@ -52,21 +67,19 @@ pub fn measure(scan: Picture, outline: Region, damage: Picture?, plan: Plan) -> 
 
     (totals, sums) = tally.finish()
     by_cutoff.extend(sums)
-    for i, edit ring in by_ring {
-      ring.extend(totals[i][if ring.is_empty() { 0 } else { first_bone_mark }..])
+    for ring, marks in totals {
+      for mark, count in marks {
+        by_ring[ring * mark_count + mark + if mark < first_bone_mark { 0 } else { done }] =
+          u32(count)
+      }
     }
+
+    done += cutoffs.size
   }
 
   scan.check_unchanged()
   if damage is some(mask) { mask.check_unchanged() }
-  Section {
-    rings: by_ring.map(ring => Counts {
-      intact: ring[intact_mark],
-      damaged: ring[damaged_mark],
-      bone: ring[first_bone_mark..],
-    }),
-    moments: by_cutoff,
-  }
+  Section { ring_count: plan.ring_count, counts: by_ring, moments: by_cutoff }
 }
 
 // The running counts of one pass. If there are projections, they can count a single ring too.

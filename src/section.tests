@@ -11,7 +11,8 @@ fn measured(scan: Grid, outline: Grid, damage: Grid, cutoffs: [u16], rings: Ring
   (picture, mask) = (picture_of(scan, 65_535), some(picture_of(damage)))
   plan = Plan { cutoffs, ring_count: rings }
   found = measure(picture, inside, mask, plan)
-  expect measure(picture, inside, mask, Plan { ..plan, wants_moments: false }).rings == found.rings
+  expect measure(picture, inside, mask, Plan { ..plan, wants_moments: false }).rings()
+    == found.rings()
   found
 }
 
@@ -22,7 +23,7 @@ fn noise(edit rng: random.Rng, width: Size, height: Size, levels: Int) -> Grid {
 test "a small slice, counted by hand" {
   found =
     measured(drawn("9959 9199 9999"), drawn("###. ###. ###."), drawn("#... .... ...#"), [50, 51], 1)
-  expect found.rings == [Counts { intact: 8, damaged: 1, bone: [7, 6] }]
+  expect found.rings() == [Counts { intact: 8, damaged: 1, bone: [7, 6] }]
   expect found.moments[0] == Moments { count: 7, x: 8, y: 8, xx: 14, xy: 8, yy: 14 }
 }
 
@@ -38,7 +39,8 @@ test "counts and moments match the plain version" (seed: Int) {
   ring_count = [1, 2, 5, 10][rng.below(4)]
 
   if plain.measure(scan, outline, damage, cutoffs, ring_count) is some((rings, sums)) {
-    expect measured(scan, outline, damage, cutoffs, ring_count) == Section { rings, moments: sums }
+    found = measured(scan, outline, damage, cutoffs, ring_count)
+    expect found.rings() == rings and found.moments == sums
   } else {
     expect measured(scan, outline, damage, cutoffs, ring_count) fails NoCore {}
   }
@@ -63,6 +65,6 @@ test "what the scan shows under damage or outside the outline changes nothing" (
   expect total.bone[0] == total.intact and total.intact + total.damaged == 27
 
   // The rings add up to the whole.
-  expect measured(scan, outline, damage, cutoffs, 1).rings == [total]
+  expect measured(scan, outline, damage, cutoffs, 1).rings() == [total]
   expect found.moments.map(sums => sums.count) == total.bone.map(count => Int(count))
 }

@@ -30,8 +30,8 @@ pub fn Specimen.total(self) -> Counts { counts.total(@slices.map(slice => slice.
 
 // Each ring's counts over the whole length of the rib.
 pub fn Specimen.rings(self) -> List<Counts> {
-  List.filled_by(@slices[0].section.rings.size, ring => {
-    counts.total(@slices.map(slice => slice.section.rings[ring]))
+  List.filled_by(@slices[0].section.rings().size, ring => {
+    counts.total(@slices.map(slice => slice.section.ring(ring)))
   })
 }
 

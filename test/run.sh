@@ -34,3 +34,8 @@ expect_text err '--cutoffs is needed'
 
 expect_exit 0 "$PROGRAM" --help
 expect_text out usage
+
+if [ -w /dev/full ]; then
+  expect_exit 3 sh -c '"$PROGRAM" profile rib --cutoffs 50 --csv rings > /dev/full'
+  expect_text err 'the output is incomplete'
+fi
