@@ -11,10 +11,13 @@ pub const batch_size = 32
 
 type Vector = [u8; lanes]
 
-// Which marks each level has. Mark m is bit m % 8 in table m / 8.
+// Which marks each level has. Mark m is bit m % 8 in table m / 8. A table is padded to a whole
+// vector, which AVX-512 looks up in one instruction.
 pub type Marks { pub readonly count: Size, tables: List<Vector> }
 
 pub fn Marks.new(count: Size, has_mark: fn(u8, Size) -> Bool) -> Marks {
+  require 1 <= count <= 32
+
   var tables = List.filled(count.ceil_div(8), [u8(0); lanes])
   for mark in 0..count {
     for level in 0..level_count {
@@ -43,37 +46,66 @@ pub simd fn Counter.add(edit self, marks: Marks, pixels: [u8], stride: u32) {
   @batches += 1
   (width, depth) = (marks.tables.size, low_digits + u64(@batches).bit_width())
   @digits.grow_to(width * depth, [0; lanes])
-  for t in 0..width {
-    var lookup = [u8(0); lanes], low = [[u8(0); lanes]; low_digits]
-    lookup = marks.tables[t]
-    for d in 0..low_digits { low[d] = @digits[d * width + t] }
+  match width {
+    1 => add_batch<1>(edit @digits, marks.tables, pixels, stride)
+    2 => add_batch<2>(edit @digits, marks.tables, pixels, stride)
+    3 => add_batch<3>(edit @digits, marks.tables, pixels, stride)
+    else => add_batch<4>(edit @digits, marks.tables, pixels, stride)
+  }
+}
 
-    // This is the Harley-Seal tree of adders, in which each digit takes the carries of the last.
-    var carries = [[u8(0); lanes]; 8]
-    for i in 0..8 {
-      var rows = [[u8(0); lanes]; 4]
-      for r in 0..4 {
-        for k in 0..lanes { rows[r][k] = lookup[pixels[(4 * i + r) * stride + k] & 63] }
+// This is the Harley-Seal tree of adders, in which each digit takes the carries of the one below.
+// `width` is the number of tables, and is a constant so that their digits all stay in registers.
+inline fn add_batch<width>(edit digits: [Vector], tables: [Vector], pixels: [u8], stride: u32) {
+  require tables.size == width, digits.size >= low_digits * width
+  require (batch_size - 1) * Int(stride) + lanes <= pixels.size
+
+  var lookup = [[u8(0); lanes]; width], low = [[u8(0); lanes]; 12]
+  for t in 0..width { lookup[t] = tables[t] }
+  for i in 0..3 * width { low[i] = digits[i] }
+
+  var eights = [[[u8(0); lanes]; 4]; width]
+  for i in 0..4 {
+    var rows = [[u8(0); lanes]; 8]
+    for r in 0..8 {
+      for k in 0..lanes { rows[r][k] = pixels[(8 * i + r) * stride + k] }
+    }
+
+    for t in 0..width {
+      var bits = [[u8(0); lanes]; 8]
+      for r in 0..8 {
+        for k in 0..lanes { bits[r][k] = lookup[t][rows[r][k] & 63] }
       }
 
-      first = add_bits(edit low[0], rows[0], rows[1])
-      second = add_bits(edit low[0], rows[2], rows[3])
-      carries[i] = add_bits(edit low[1], first, second)
+      for j in 0..4 {
+        bits[j] = add_bits(edit low[t], bits[2 * j], bits[2 * j + 1])
+      }
+
+      for j in 0..2 {
+        bits[j] = add_bits(edit low[width + t], bits[2 * j], bits[2 * j + 1])
+      }
+
+      eights[t][i] = add_bits(edit low[2 * width + t], bits[0], bits[1])
+    }
+  }
+
+  for i in 0..3 * width { digits[i] = low[i] }
+  var carries = [[u8(0); lanes]; width]
+  for t in 0..width {
+    var digit = digits[3 * width + t]
+    first = add_bits(edit digit, eights[t][0], eights[t][1])
+    second = add_bits(edit digit, eights[t][2], eights[t][3])
+    digits[3 * width + t] = digit
+    carries[t] = add_bits(edit digits[4 * width + t], first, second)
+  }
+
+  var at: Size = low_digits * width
+  while at + width <= digits.size {
+    for t in 0..width {
+      carries[t] = add_bits(edit digits[at + t], carries[t], [0; lanes])
     }
 
-    for i in 0..4 {
-      carries[i] = add_bits(edit low[2], carries[2 * i], carries[2 * i + 1])
-    }
-
-    for i in 0..2 {
-      carries[i] = add_bits(edit low[3], carries[2 * i], carries[2 * i + 1])
-    }
-
-    var carry = add_bits(edit low[4], carries[0], carries[1])
-    for d in 0..low_digits { @digits[d * width + t] = low[d] }
-    for d in low_digits..depth {
-      carry = add_bits(edit @digits[d * width + t], carry, [0; lanes])
-    }
+    at += width
   }
 }
 
@@ -104,18 +136,24 @@ pub simd fn Counter.totals(self, marks: Marks) -> List<Size> {
   totals
 }
 
-// Each lane's count of one mark, modulo 2^16.
+// Each lane's count of one mark, modulo 2^16. Its two bytes are put together one at a time.
 pub inline fn Counter.by_lane(self, marks: Marks, mark: Size) -> [u16; lanes] {
   (width, bit) = (marks.tables.size, u8(1) << (mark % 8))
-  var counts = [u16(0); lanes], worth = u16(1), at = mark / 8
-  while at < @digits.size {
-    for k in 0..lanes {
-      counts[k] |= if (@digits[at][k] & bit) != 0 { worth } else { 0 }
-    }
+  var bytes = [[u8(0); lanes]; 2], at = mark / 8
+  for half in 0..2 {
+    var worth = [u8(1); lanes]
+    end = min(at + 8 * width, @digits.size)
+    while at < end {
+      for k in 0..lanes {
+        bytes[half][k] |= if (@digits[at][k] & bit) != 0 { worth[k] } else { 0 }
+        worth[k] = worth[k] +% worth[k]
+      }
 
-    worth = worth <<% 1
-    at += width
+      at += width
+    }
   }
 
+  var counts = [u16(0); lanes]
+  for k in 0..lanes { counts[k] = u16(bytes[0][k]) | (u16(bytes[1][k]) << 8) }
   counts
 }

@@ -37,6 +37,8 @@ type Sums { count: Int = 0, u: Int = 0, uu: i128 = 0 }
 simd fn Projection.sums(self, marks: Marks) -> List<Sums> {
   simd512.enable()
   var by_mark = List.filled(marks.count, Sums {})
+  var lane = [u32(0); lanes], lane_pairs = [u32(0); lanes]
+  for k in 0..lanes { (lane[k], lane_pairs[k]) = (u32(k), u32(k * (k - 1) / 2)) }
   for i, counter in @counters {
     if counter.is_empty() { continue }
     start = @first + i * lanes
@@ -46,7 +48,7 @@ simd fn Projection.sums(self, marks: Marks) -> List<Sums> {
       var count = u32(0), ks = u32(0), pairs = u32(0)
       for k in 0..lanes {
         count = count +% u32(counts[k])
-        ks = ks +% u32(counts[k]) *% u32(k)
+        ks = ks +% u32(counts[k]) *% lane[k]
         pairs = pairs +% u32(counts[k]) *% lane_pairs[k]
       }
 
@@ -59,8 +61,6 @@ simd fn Projection.sums(self, marks: Marks) -> List<Sums> {
 
   by_mark
 }
-
-const lane_pairs: List<u32> = List.filled_by(lanes, k => u32(k * (k - 1) / 2))
 
 pub type Projections { columns: Projection, plus: Projection, minus: Projection }
 

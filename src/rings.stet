@@ -4,6 +4,7 @@
 // the first zone that has it. So rings follow the rib's shape, and never move with the cutoff or
 // the damage. Positions here are in half pixels: pixel x starts at 2x, and its middle is at 2x + 1.
 import hint
+import masks
 import cpu/simd512
 import ./band { Band, band_height }
 import ./counter { batch_size }
@@ -27,17 +28,17 @@ pub type Rings {
   pub readonly top: Coordinate,
   pub readonly bottom: Coordinate,
 
-  // Each row's only run, or an empty one if it has none or several.
-  only_runs: List<(u16, u16)>,
+  // Each row's only run, with `to` in the high half, or 0 if the row has none or several.
+  only_runs: List<u32>,
 }
 
 // Returns none for an empty outline.
 pub fn Rings.of(outline: Region, count: RingCount) -> Rings? {
   var area = 0, xs = 0, ys = 0, top = outline.height(), bottom: Coordinate = 0
-  var only_runs = List.filled(outline.height(), (u16(0), u16(0)))
+  var only_runs = List.filled(outline.height(), u32(0))
   for y in 0..outline.height() {
     runs = outline.row(y)
-    if runs is [only] { only_runs[y] = (u16(only.from), u16(only.to)) }
+    if runs is [only] { only_runs[y] = u32(only.from) | (u32(only.to) << 16) }
     for run in runs {
       (top, bottom) = (min(top, y), y + 1)
       area += run.size()
@@ -54,19 +55,27 @@ pub fn Rings.of(outline: Region, count: RingCount) -> Rings? {
 
 fn nearest(total: Int, count: Int) -> Int { (2 * total + count) / (2 * count) }
 
-// The function (slope * i + offset) / divisor, rounded down, with a multiplication for the
-// division. It's exact for a divisor of up to 2,000 and a result from 0 to 65,535, since the
-// reciprocal's error then adds up to less than 1 / divisor.
-type Ramp { slope: Int, offset: Int }
+// The function (slope * i + offset) / divisor, rounded down. Vectors can't divide, so it multiplies
+// by a reciprocal of 31 bits. That's exact for a result from 0 to 65,535, where nothing wraps.
+type Ramp { slope: u32, offset: u32, reciprocal: u32, shift: Shift }
 
-const ramp_bits = 40
+type Shift = Int where 0 <= it < 32
 
 fn Ramp.new(slope: Int, offset: Int, divisor: Int) -> Ramp {
-  reciprocal = (1 << ramp_bits) / divisor + 1
-  Ramp { slope: slope * reciprocal, offset: offset * reciprocal }
+  require 2 <= divisor <= 2000
+
+  shift = u32(divisor).bit_width() - 2
+  Ramp {
+    slope: u32(slope),
+    offset: u32(offset),
+    reciprocal: u32((1 << (32 + shift)) / divisor + 1),
+    shift,
+  }
 }
 
-inline fn Ramp.at(self, i: Int) -> Int { (@slope * i + @offset) >> ramp_bits }
+inline fn Ramp.at(self, i: u32) -> u32 {
+  u32((u64(@slope *% i +% @offset) * u64(@reciprocal)) >> 32) >> @shift
+}
 
 // Gives the first pixel of zone `k` that lands at or past the start of pixel i, along one axis. A
 // pixel lands where its middle does when it's moved count/k times as far from the center.
@@ -82,14 +91,15 @@ fn Rings.landing(self, y: Int, k: RingCount) -> Ramp {
 // One ring's pixels in a band, end to end, so that even short runs fill whole vectors.
 pub type Gathered {
   pixels: List<u8> = [],
-  size: Size = 0,
 
   // A stretch of each row that's been gathered for some ring. What was gathered apart from it has
   // been erased from the band, so no pixel is counted twice.
-  taken: [(Int, Int); band_height] = [nothing; band_height],
+  taken_from: Column = [0; band_height],
+  taken_to: Column = [0; band_height],
 }
 
-const nothing = (-1, -1)
+// A number for each of a band's rows.
+type Column = [u32; band_height]
 
 pub fn Gathered.new() -> Gathered { Gathered {} }
 
@@ -97,10 +107,11 @@ pub fn Gathered.new() -> Gathered { Gathered {} }
 // outside ones that make up whole batches. It may erase pixels from the band.
 pub fn Rings.each_in_band(self, edit band: Band, edit ring: Gathered, visit: fn(Size, [u8])) {
   ring.pixels.grow_to(band.pixels.size + batch_size * lanes, outside)
-  ring.taken = [nothing; band_height]
+  (ring.taken_from, ring.taken_to) = ([0; band_height], [0; band_height])
   for k in 1..=@count {
     down = @shrinking(@center_y, k)
-    (top, bottom) = (max(down.at(@top), band.top), min(down.at(@bottom), band.top + band_height))
+    top = max(Int(down.at(u32(@top))), band.top)
+    bottom = min(Int(down.at(u32(@bottom))), band.top + band_height)
     if top >= bottom { continue }
     size = @gather(k, top - band.top, bottom - band.top, edit band, edit ring)
     padded = size.round_up(batch_size * lanes)
@@ -109,7 +120,7 @@ pub fn Rings.each_in_band(self, edit band: Band, edit ring: Gathered, visit: fn(
   }
 }
 
-// Gathers what's new in zone `k` from the band's rows `first..end`, and returns its size.
+// Gathers what's new in zone `k` from the band's rows `first..end`, with a lane for each row.
 simd fn Rings.gather(
   self,
   k: RingCount,
@@ -118,61 +129,107 @@ simd fn Rings.gather(
   edit band: Band,
   edit ring: Gathered,
 ) -> Size {
-  require end <= band_height
+  require first < end <= band_height
 
   simd512.enable()
   (across, source) = (@shrinking(@center_x, k), @landing(band.top + first, k))
-  var size: Size = 0
+  var runs: Column = [0; band_height]
+  for row in first..end { runs[row] = @only_runs[source.at(u32(row - first))] }
+
+  // Nearly always, the zone has one run in a row, and it covers all that's been taken. Then what's
+  // new is one piece on the left and one on the right.
+  var lefts: Column = [0; band_height], left_sizes: Column = [0; band_height]
+  var rights: Column = [0; band_height], right_sizes: Column = [0; band_height]
+  var is_usual: Column = [0; band_height]
+  for row in 0..band_height {
+    (from, to) = (across.at(runs[row] & 0xffff), across.at(runs[row] >> 16))
+    (taken_from, taken_to) = (ring.taken_from[row], ring.taken_to[row])
+    left = if taken_from == taken_to { from } else { taken_from }
+    right = if taken_from == taken_to { from } else { taken_to }
+    covers = (runs[row] != 0) & (from <= left) & (right <= to)
+    is_usual[row] = if covers { 1 } else { 0 }
+    lefts[row] = if covers { from } else { left }
+    left_sizes[row] = left -% lefts[row]
+    rights[row] = right
+    right_sizes[row] = if covers { to -% right } else { 0 }
+  }
+
+  for row in 0..band_height { ring.taken_from[row] = lefts[row] }
+  for row in 0..band_height { ring.taken_to[row] = rights[row] +% right_sizes[row] }
+
+  var size = u32(0), start = u32(band.offset(first, 0))
+  (pixels, stride) = (band.pixels[..], band.stride)
+  edit out = ring.pixels[..]
   for row in first..end {
-    y = source.at(row - first)
-    (from, to) = (across.at(@only_runs[y].0), across.at(@only_runs[y].1))
-    (left, right) = ring.taken[row]
+    append(pixels, start + lefts[row], left_sizes[row], edit out, edit size)
+    append(pixels, start + rights[row], right_sizes[row], edit out, edit size)
+    start += stride
+  }
 
-    // Nearly always, the zone has one run here, which covers all that's been taken.
-    if from <= left and right <= to {
-      start = band.offset(row, 0)
-      size = append(band.pixels, start + from, start + left, edit ring.pixels, size)
-      size = append(band.pixels, start + right, start + to, edit ring.pixels, size)
-      ring.taken[row] = (from, to)
-    } else {
-      hint.cold_path()
-      ring.size = size
-      for run in @outline.row(y) {
-        ring.add_run(edit band, row, across.at(run.from), across.at(run.to))
-      }
-
-      size = ring.size
+  var unusual = u64(masks.bitmask_x32(row => is_usual[row] == 0)) >> first
+  while first + masks.first_set_bit(unusual) < end {
+    i = masks.first_set_bit(unusual)
+    for run in @outline.row(source.at(u32(i))) {
+      size =
+        ring.add_run(size, edit band, first + i, across.at(u32(run.from)), across.at(u32(run.to)))
     }
+
+    unusual = masks.clear_first_set_bit(unusual)
   }
 
   size
 }
 
-// Gathers what's new in any run.
-simd fn Gathered.add_run(edit self, edit band: Band, row: Size, from: Size, to: Size) {
+// Adds what's new in any run to the first `gathered` pixels, and returns how many there are then.
+simd fn Gathered.add_run(
+  edit self,
+  gathered: u32,
+  edit band: Band,
+  row: Size,
+  from: u32,
+  to: u32,
+) -> u32 {
   hint.no_inline()
-  if from == to { return }
-  start = band.offset(row, 0)
-  (left, right) = if @taken[row] == nothing { (Int(from), Int(from)) } else { @taken[row] }
+  var size = gathered, left = @taken_from[row], right = @taken_to[row]
+  if left == right { (left, right) = (from, from) }
+  start = u32(band.offset(row, 0))
   if to < left or right < from {
-    @size = append(band.pixels, start + from, start + to, edit @pixels, @size)
+    append(band.pixels, start + from, to - from, edit @pixels, edit size)
     band.erase(row, from, to)
-    return
+    return size
   }
 
-  @size = append(band.pixels, start + min(from, left), start + left, edit @pixels, @size)
-  @size = append(band.pixels, start + right, start + max(to, right), edit @pixels, @size)
-  @taken[row] = (min(from, left), max(to, right))
+  if from < left {
+    append(band.pixels, start + from, left - from, edit @pixels, edit size)
+  }
+
+  if right < to {
+    append(band.pixels, start + right, to - right, edit @pixels, edit size)
+  }
+
+  (@taken_from[row], @taken_to[row]) = (min(from, left), max(to, right))
+  size
 }
 
-// Copies `pixels[from..to]` to `out[size..]`, and returns the new size. It copies whole vectors, so
-// both need a vector to spare.
-inline fn append(pixels: [u8], from: Size, to: Size, edit out: [u8], size: Size) -> Size {
-  var source = from, target = size
-  loop {
-    out[target..target + lanes].copy_from(pixels[source..source + lanes])
-    source += lanes
-    target += lanes
-    if source >= to { return size + (to - from) }
+// Copies `count` pixels, starting at `from`, to `out[size..]`, and adds them to `size`. It copies
+// whole vectors, so both lists need one to spare.
+inline fn append(pixels: [u8], from: u32, count: u32, edit out: [u8], edit size: u32) {
+  copy_vector(pixels, from, edit out, size)
+  if count > lanes {
+    copy_vector(pixels, Int(from) + lanes, edit out, Int(size) + lanes)
+
+    // A `while` would be unrolled, which costs more than it saves on so few passes.
+    var done: Size = 2 * lanes
+    loop {
+      if done >= count { break }
+      copy_vector(pixels, from + done, edit out, size + done)
+      done += lanes
+    }
   }
+
+  size += count
+}
+
+inline fn copy_vector(pixels: [u8], from: Size, edit out: [u8], to: Size) {
+  out[to..to + lanes].copy_from(pixels[from..from + lanes])
 }

@@ -21,17 +21,28 @@ pub type Section {
 pub Section is Equal
 
 // Ring 0 is the core.
-pub fn Section.ring(self, index: Size) -> Counts {
-  marks = @counts.chunk(index, @counts.size / @ring_count)
+pub fn Section.ring(self, index: Size) -> Counts { counts_of(@counts.chunk(index, @mark_count())) }
+
+pub fn Section.rings(self) -> List<Counts> { List.filled_by(@ring_count, index => @ring(index)) }
+
+pub fn Section.total(self) -> Counts {
+  var sums = List.filled(@mark_count(), u32(0))
+  for ring in @counts.chunks(sums.size) {
+    for mark, count in ring { sums[mark] += count }
+  }
+
+  counts_of(sums)
+}
+
+fn Section.mark_count(self) -> Size { @counts.size / @ring_count }
+
+fn counts_of(marks: [u32]) -> Counts {
   Counts {
     intact: marks[intact_mark],
     damaged: marks[damaged_mark],
     bone: marks[first_bone_mark..].map(count => Size(count)),
   }
 }
-
-pub fn Section.rings(self) -> List<Counts> { List.filled_by(@ring_count, index => @ring(index)) }
-pub fn Section.total(self) -> Counts { counts.total(@rings()) }
 
 // The marks that are counted. Bone has one for each cutoff.
 const intact_mark = 0
@@ -99,6 +110,17 @@ fn Tally.add(edit self, edit band: Band, layout: Rings) {
   // This has to come first, since gathering rings erases some of the band.
   if edit @projections is some(projections) { projections.add(band, @marks) }
   if @by_ring.is_empty() { return }
+
+  // A single ring has the whole band, which can be counted where it is.
+  if @by_ring.size == 1 {
+    extent = band.extent() else return
+    for x in extent.from / lanes * lanes..extent.to by lanes {
+      @by_ring[0].add(@marks, band.pixels[band.offset(0, x)..], band.stride)
+    }
+
+    return
+  }
+
   layout.each_in_band(edit band, edit @gathered, (ring, pixels) => {
     for batch in pixels.chunks(batch_size * lanes) { @by_ring[ring].add(@marks, batch, lanes) }
   })

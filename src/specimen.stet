@@ -153,8 +153,12 @@ fn measure_slice(folder: Path, files: Files, plan: Plan) -> Scan {
     fail Refused { path: "{outline_path}", reason }
   }
 
-  surface = Surface.of(outline)
-  by_cutoff = measured.moments.map(bone => Bending.of(bone, surface))
+  var by_cutoff = List<Bending?>()
+  if plan.wants_moments {
+    surface = Surface.of(outline)
+    by_cutoff = measured.moments.map(bone => Bending.of(bone, surface))
+  }
+
   Scan { name: files.name, white: scan.white, section: measured, bending: by_cutoff }
 }
 
