@@ -1,0 +1,42 @@
+#!/usr/bin/env python3
+"""Checks a solid slice of the largest size against formulas: PROGRAM=tmp/main slow/largest.py
+
+Its files are sparse, but reading them can fill 8 GB of the disk cache, so the gate leaves it out.
+"""
+import csv
+import os
+import subprocess
+import tempfile
+from pathlib import Path
+
+SIDE = 65535
+HEADER = b"P5 %d %d 255\n" % (SIDE, SIDE)
+
+
+def sheet(folder, kind):
+    command = [os.environ["PROGRAM"], "profile", folder, "-c", "0", "--rings", "3", "--csv", kind]
+    return list(csv.DictReader(subprocess.check_output(command, text=True).splitlines()))
+
+
+with tempfile.TemporaryDirectory() as rib:
+    for name in "slices", "outlines", "damage":
+        Path(rib, name).mkdir()
+    with open(Path(rib, "slices/1.pgm"), "wb") as scan:
+        scan.write(HEADER)
+        scan.truncate(len(HEADER) + SIDE * SIDE)
+
+    # The outline is a line around the picture's edge.
+    with open(Path(rib, "outlines/1.pgm"), "wb") as outline:
+        outline.write(HEADER + b"\1" * (SIDE + 1))
+        for _ in range(SIDE - 2):
+            outline.seek(SIDE - 2, os.SEEK_CUR)
+            outline.write(b"\1\1")
+        outline.write(b"\1" * (SIDE - 1))
+
+    xs, squares = sum(range(SIDE)), sum(x * x for x in range(SIDE))
+    [row] = sheet(rib, "slices")
+    found = [int(row[column]) for column in "bone sum_x sum_y sum_xx sum_xy sum_yy".split()]
+    assert found == [SIDE**2, SIDE * xs, SIDE * xs, SIDE * squares, xs**2, SIDE * squares]
+
+    core = (SIDE // 3) ** 2
+    assert [int(ring["bone"]) for ring in sheet(rib, "rings")] == [core, 3 * core, 5 * core]

@@ -1,0 +1,67 @@
+#!/usr/bin/env python3
+"""Checks the built program's rings against counts that are worked out here, pixel by pixel.
+
+The outline is a bent and notched oval, so rows have several runs and shrunken copies stick out.
+"""
+import bisect
+import math
+import os
+import random
+import struct
+import subprocess
+from pathlib import Path
+
+WIDTH, HEIGHT = 523, 301
+rng = random.Random(1)
+pixels = [(x, y) for y in range(HEIGHT) for x in range(WIDTH)]
+
+
+def is_inside(x, y):
+    is_notch = (y < 170 and 330 < x + y // 4 < 350) or (x < 150 and 140 < y < 146)
+    return math.hypot((x - 260) / 258, (y - 150 - 40 * math.sin(x / 70)) / 110) < 1 and not is_notch
+
+
+inside = {pixel for pixel in pixels if is_inside(*pixel)}
+damaged = {pixel for pixel in pixels if rng.random() < 0.05}
+scan = {pixel: rng.randrange(65536) for pixel in pixels}
+for kind, white, samples in [
+    ("slices", 65535, struct.pack(f">{len(pixels)}H", *scan.values())),
+    ("outlines", 1, bytes(pixel in inside for pixel in pixels)),
+    ("damage", 1, bytes(pixel in damaged for pixel in pixels)),
+]:
+    Path("bent", kind).mkdir(parents=True)
+    Path("bent", kind, "1.pgm").write_bytes(b"P5 %d %d %d\n" % (WIDTH, HEIGHT, white) + samples)
+
+# In half pixels.
+center = [math.floor(sum(2 * p + 1 for p in axis) / len(inside) + 0.5) for axis in zip(*inside)]
+
+
+def ring_of(pixel, count):
+    for k in range(1, count + 1):
+        landing = ((c * k + (2 * p + 1 - c) * count) // (2 * k) for p, c in zip(pixel, center))
+        if tuple(landing) in inside:
+            return k
+
+
+def check(count, cutoffs):
+    rings = {k: [] for k in range(1, count + 1)}
+    for pixel in inside:
+        rings[ring_of(pixel, count)].append(pixel)
+
+    expected = []
+    for k, ring in rings.items():
+        intact = sorted(scan[pixel] for pixel in ring if pixel not in damaged)
+        for cutoff in cutoffs:
+            cavity = bisect.bisect_left(intact, cutoff)
+            expected.append([k, cutoff, len(intact) - cavity, cavity, len(ring) - len(intact)])
+
+    command = [os.environ["PROGRAM"], "profile", "bent", "--csv", "rings", "--rings", str(count)]
+    output = subprocess.check_output(command + ["-c", ",".join(map(str, cutoffs))], text=True)
+    found = [list(map(int, line.split(",")[1:6])) for line in output.splitlines()[1:]]
+    assert found == expected, count
+
+
+check(1, [0, 1, 2, 3, 65535])
+check(2, range(26000, 38001, 1500))
+check(50, range(26000, 38001, 600))
+check(7, sorted(rng.sample(range(65536), 70)))
