@@ -23,13 +23,14 @@ pub type Band {
 pub fn Band.new(scan: Picture, damage: Picture?) -> Band {
   // An odd number of cache lines keeps a column's rows from evicting each other.
   stride = (scan.width.round_up(lanes) + 2 * margin) | lanes
-  damage_size = if damage is some(mask) { band_height * mask.row_size() } else { scan.width }
+  rows = min(band_height, scan.height)
+  damage_size = if damage is some(mask) { rows * mask.row_size() } else { scan.width }
   Band {
     pixels: List.filled(band_height * stride, outside),
     stride: u32(stride),
 
     // A row's last vector may reach past its end.
-    stored_scan: List.filled(band_height * scan.row_size() + 2 * lanes, 0),
+    stored_scan: List.filled(rows * scan.row_size() + 2 * lanes, 0),
     stored_damage: List.filled(damage_size + lanes, 0),
   }
 }

@@ -1,4 +1,5 @@
 // The report on one specimen.
+import parallel
 import ./bending { Bending }
 import ./counts { Counts }
 import ./specimen { Specimen }
@@ -7,15 +8,20 @@ import ./tables { fixed, spread }
 // The unit of length, and how many of it a pixel's side is.
 pub data Scale { unit: Text = "px", pixel: F64 = 1.0 }
 
+// The tables, in order.
+type Part = rings | slices | stiffest | across | direction | center
+
 pub fn report(rib: Specimen, cutoffs: [u16], scale: Scale) -> Text {
-  parts: List<Text> = [
-    core_to_surface(rib, cutoffs),
-    along_the_rib(rib, cutoffs) + "{tables.bar_legend}\n",
-    strength("in the stiffest direction", rib, cutoffs, scale, bent => bent.stiffest.strength),
-    strength("across the stiffest direction", rib, cutoffs, scale, bent => bent.across.strength),
-    direction(rib, cutoffs),
-    center(rib, cutoffs, scale),
-  ]
+  parts = parallel.map(Part.all, part => match part {
+    :rings => core_to_surface(rib, cutoffs)
+    :slices => along_the_rib(rib, cutoffs) + "{tables.bar_legend}\n"
+    :stiffest =>
+      strength("in the stiffest direction", rib, cutoffs, scale, b => b.stiffest.strength)
+    :across =>
+      strength("across the stiffest direction", rib, cutoffs, scale, b => b.across.strength)
+    :direction => direction(rib, cutoffs)
+    :center => center(rib, cutoffs, scale)
+  })
 
   parts.join("\n")
 }

@@ -4,7 +4,7 @@ import system { Disk }
 
 pub type Source = open(file: io.File, opened: io.Stat) | held(List<u8>)
 
-// What can't be read at an offset, such as a pipe, is read whole.
+// Anything without a known size is read whole, or else fails with its reason, as a folder does.
 pub fn open(path: Path) -> Source {
   file = io.open(path)
   stat = file.stat()
