@@ -12,36 +12,44 @@ pub const damaged: u8 = 30
 pub const outside: u8 = 31
 pub const max_cutoffs = 29
 
-// A level is found by a guess that's never too high, and then steps up to the right one. The guess
-// is linear in the brightness, so evenly spaced cutoffs take just one step.
+// A guess at a level, which is linear in the brightness. `slope` is in levels per 65,536.
+type Guess { start: u16, slope: u16, highest: u16 }
+
+inline fn Guess.at(self, brightness: u16) -> u16 {
+  min(u16((u32(brightness.saturating_sub(@start)) * u32(@slope)) >> 16), @highest)
+}
+
+// A level is found by a guess that's never too high, and then steps up to the right one. Evenly
+// spaced cutoffs take just one step.
 pub type Grader {
   tops: [u16; level_count],  // The greatest brightness of each level.
-  highest: u16,              // The level of white.
-  slope: u16 = 65_535,       // The levels that are guessed for 65,536 of brightness.
-  steps: Size = 1,           // The most that a guess falls short by.
+  guess: Guess,
+  steps: u8,  // The most that a guess falls short by.
+} where finds_every_level(tops, guess, steps)
+
+fn finds_every_level(tops: [u16; level_count], guess: Guess, steps: u8) -> Bool {
+  for level, top in tops {
+    if guess.at(top) > level { return false }
+    if top < 65_535 and Int(guess.at(top + 1)) + steps <= level { return false }
+  }
+
+  tops.is_sorted() and tops[max_cutoffs] == 65_535
 }
 
 pub fn Grader.new(cutoffs: [u16]) -> Grader {
   require cutoffs.size <= max_cutoffs
 
-  var tops = cutoffs.filter(cutoff => cutoff > 0).map(cutoff => cutoff - 1).sorted()
-  tops.dedup()
-  var grader = Grader { tops: [65_535; level_count], highest: u16(tops.size) }
-  grader.tops[..tops.size].copy_from(tops)
-  for level in 1..tops.size {
-    steepest = ((level + 1) * 65_536 - 1) / (tops[level] - tops[0])
-    grader.slope = u16(min(Int(grader.slope), steepest))
+  var edges = cutoffs.filter(cutoff => cutoff > 0).sorted()
+  edges.dedup()
+  var tops = [u16(65_535); level_count], slope = 65_535, steps = 1
+  for level, edge in edges { tops[level] = edge - 1 }
+  for level in 1..edges.size {
+    slope = min(slope, ((level + 1) * 65_536 - 1) / (tops[level] - tops[0]))
   }
 
-  for level, top in tops {
-    grader.steps = max(grader.steps, level + 1 - grader.guess(top + 1))
-  }
-
-  grader
-}
-
-inline fn Grader.guess(self, brightness: u16) -> u16 {
-  min(u16((u32(brightness.saturating_sub(@tops[0])) * u32(@slope)) >> 16), @highest)
+  guess = Guess { start: tops[0], slope: u16(slope), highest: u16(edges.size) }
+  for level, edge in edges { steps = max(steps, level + 1 - guess.at(edge)) }
+  Grader { tops, guess, steps: u8(steps) }
 }
 
 // Whether a level's pixels are bone at one of the cutoffs.
@@ -83,7 +91,7 @@ inline fn Grader.grade_as(
   while at + lanes <= levels.size {
     var brightness = [u16(0); lanes], level = [u16(0); lanes]
     for k in 0..lanes { brightness[k] = encoding.sample(stored, at + k) }
-    for k in 0..lanes { level[k] = grader.guess(brightness[k]) }
+    for k in 0..lanes { level[k] = grader.guess.at(brightness[k]) }
     for _ in 0..steps {
       // Nothing is brighter than the highest level's top, so a level neither wraps nor passes 31.
       for k in 0..lanes {
