@@ -2,14 +2,14 @@ import math { pi }
 import random
 import ./moments { Moments }
 import ./region { Region, Run }
-import ./samples { Grid, drawn, picture_of, speckled }
+import ./samples { Grid, add_row, drawn, picture_of, speckled }
 
 // Takes the marked pixels as bone, and what they enclose as the outline.
 fn bend(bone: Grid) -> Bending? {
   var sums = Moments {}
   for y, row in bone {
     for x, sample in row {
-      if sample != 0 { sums.add_row(y, 1, x, x * x) }
+      if sample != 0 { add_row(edit sums, y, 1, x, x * x) }
     }
   }
 
@@ -94,7 +94,7 @@ test "a small square in the far corner keeps its shape" {
   var sums = Moments {}, rows = List.filled(65_535, List<Run>())
   for y in 65_532..65_535 {
     rows[y].push(Run { from: 65_532, to: 65_535 })
-    for x in 65_532..65_535 { sums.add_row(y, 1, x, x * x) }
+    for x in 65_532..65_535 { add_row(edit sums, y, 1, x, x * x) }
   }
 
   found = Bending.of(sums, Surface.of(Region.of_rows(65_535, rows))) else panic("no bone")

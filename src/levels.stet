@@ -60,6 +60,7 @@ pub fn Grader.is_bone(self, level: u8, cutoff: u16) -> Bool {
 // Fills `levels`, which is a whole number of vectors, from stored samples and their damage mask.
 pub simd fn Grader.grade(self, stored: [u8], encoding: Encoding, damage: [u8], edit levels: [u8]) {
   require levels.size % lanes == 0
+  require levels.size * encoding.sample_size <= stored.size, levels.size <= damage.size
   tested claim every x in 0..levels.size {
     Int(levels[x]) == if damage[x] != 0 { damaged } else { @level_of(encoding.sample(stored, x)) }
   }

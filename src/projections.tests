@@ -4,7 +4,7 @@ import ./counter { Marks }
 import ./levels { Grader, outside }
 import ./moments { Moments }
 import ./region { Region }
-import ./samples { picture_of, speckled }
+import ./samples { add_row, picture_of, speckled }
 
 test "the moments of any shape, over several bands and vectors" (seed: Int) {
   var rng = random.new(seed)
@@ -13,7 +13,7 @@ test "the moments of any shape, over several bands and vectors" (seed: Int) {
   var expected = Moments {}
   for y, row in mask {
     for x, value in row {
-      if value != 0 { expected.add_row(y, 1, x, x * x) }
+      if value != 0 { add_row(edit expected, y, 1, x, x * x) }
     }
   }
 

@@ -3,7 +3,6 @@
 // Zone k of n is the outline shrunk to k/n of its size about its own center, and a pixel's ring is
 // the first zone that has it. So rings follow the rib's shape, and never move with the cutoff or
 // the damage. Positions here are in half pixels: pixel x starts at 2x, and its middle is at 2x + 1.
-import hint
 import masks
 import cpu/simd512
 import ./band { Band, band_height }
@@ -189,7 +188,6 @@ simd fn Gathered.add_run(
   from: u32,
   to: u32,
 ) -> u32 {
-  hint.no_inline()
   var size = gathered, left = @taken_from[row], right = @taken_to[row]
   if left == right { (left, right) = (from, from) }
   start = u32(band.offset(row, 0))

@@ -1,5 +1,6 @@
 // Helpers that make pictures for the other tests, and read them back.
 import random
+import ./moments { Moments }
 import ./pgm
 import ./picture { Picture }
 
@@ -40,6 +41,16 @@ pub fn speckled(edit rng: random.Rng, width: Size, height: Size, chance: F64) ->
   List.filled_by(height, _ => {
     List.filled_by(width, _ => if rng.chance(chance) { 1 + rng.below(255) } else { 0 })
   })
+}
+
+// Adds `count` pixels of row `y`, given the sums of their x and x².
+pub fn add_row(edit sums: Moments, y: Int, count: Int, x: Int, xx: Int) {
+  sums.count += count
+  sums.x += x
+  sums.y += y * count
+  sums.xx += xx
+  sums.xy += y * x
+  sums.yy += y * y * count
 }
 
 pub data TiffLayout {

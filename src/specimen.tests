@@ -82,6 +82,14 @@ test "a file that changes while it's open is noticed" {
   expect Region.marked_in(mask) fails io.Error { reason: :changed, .. }
 }
 
+test "so is a scan or a damage mask that changes" {
+  (scan, damage) = (read_picture("rib/slices/s9.pgm"), some(read_picture("rib/damage/s9.pgm")))
+  outline = Region.marked_in(scan)
+  Fs.files["rib/{each("slices", "damage")}/s9.pgm"] = pgm_file(drawn("### ### ### ###"))
+  plan = Plan { cutoffs: [50], ring_count: 1 }
+  expect section.measure(scan, outline, damage, plan) fails io.Error { reason: :changed, .. }
+}
+
 test "a slice is read again if it was being rewritten, but not forever" {
   expected = measured([50], 1).total()
   Disk.read_at.answer_next(:ok(0))
