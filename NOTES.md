@@ -28,6 +28,7 @@ SPEC.md is a brief, so these were decided without the owner.
 - All the slices in a run have to have the same value for white. Masks may have any.
 - A mask with no slice, or two files for one slice, is refused. Names that start with a dot are
   ignored, and so is anything beside the three folders.
+- If a file changes while it's being read, its slice is measured again. The fourth time stops the run.
 - A link inside a specimen's folder can't lead out of it.
 - An outline has to surround its own center, which is taken to the nearest half pixel. So a line with
   a gap is refused, and a broken rib needs one outline, with the break masked as damage.

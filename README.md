@@ -101,8 +101,9 @@ original. Getting those counts from the pictures, and wording the verdict, are o
 
 **Tested:**
 - The vector code's counts and moments equal those of a plain pixel-by-pixel version
-  (src/plain.tests) on generated slices. The built program's equal plain sums at full size, and at
-  the greatest width and height (test/large.py).
+  (src/plain.tests) on generated slices. The built program's equal plain sums at full size and at
+  the greatest width and height (test/large.py), ring by ring (test/rings.py), and on a solid slice
+  of the largest size (slow/largest.py, which is run by hand).
 - Repainting a scan under its damage or outside its outline changes nothing, and rings add up to
   their slice.
 - Strength and direction agree with the textbook's rectangle and hollow ellipse.
@@ -110,10 +111,29 @@ original. Getting those counts from the pictures, and wording the verdict, are o
   tests wrote, and none from a real scanner.
 
 **Checked at run time:** no area has more bone than intact pixels, and arithmetic doesn't overflow,
-apart from the vector sums, which are tested at the widest row instead.
+apart from the vector code's, which is tested at the greatest sizes instead.
 
 ## Speed
 
-A vector holds 16 cutoffs, so 16 cost about the same as one. Each core takes one slice at a time, and needs
-the memory for that slice and one mask. On four cores, 200 cached 16-bit slices of 2048 by 2048, with
-both masks, took 0.7 s and 55 MB at nine cutoffs. One slice of the largest size took 16 s and 8 GB.
+bench/make_study.py writes a study of three ribs, each of 500 16-bit slices of 2048 by 2048, and
+bench/study.sh runs its ten commands. These times are for all three ribs, with their files cached,
+on four cores that have AVX-512. Built without AVX-512, the whole study takes about 4 s.
+
+| Command | Time | Memory |
+|-|-|-|
+| `profile`, at 9 cutoffs and 10 rings | 0.39 s | 9 MB |
+| `profile --csv slices`, at 21 cutoffs | 0.37 s | 8 MB |
+| `profile --csv rings`, at 21 cutoffs and 50 rings | 0.38 s | 9 MB |
+| `compare`, at 21 cutoffs | 0.27 s | 6 MB |
+
+Over half of that is the system copying the files' bytes. Each core takes one slice, and goes down
+it in bands of 32 rows, once for every 29 cutoffs:
+
+1. Each pixel becomes one byte, which says how many cutoffs it reaches (src/levels.stet). Evenly
+   spaced cutoffs are the quickest.
+2. Those bytes are counted with one bit for each cutoff (src/counter.stet).
+3. Counts along the columns and both diagonals give the moments (src/projections.stet), and each
+   ring's pixels are gathered and counted together (src/rings.stet).
+
+Only a PGM in the text form is held in memory whole. One 8-bit slice of the largest size takes about
+3 s and 17 MB. A picture that's only a few rows high costs as much as one of 32.
