@@ -7,16 +7,70 @@ import ./verdict { Lead }
 pub fn report(specimens: [(Text, Counts)], cutoffs: [u16]) -> Text {
   var text = tables.compactness("Compactness, % by cutoff", "specimen", cutoffs, specimens)
   text.add("{tables.bar_legend}\n\n")
-  for i, (a_name, a) in specimens {
-    for (b_name, b) in specimens[i + 1..] {
-      text.add("{printf.replace_control_chars(sentence(a_name, a, b_name, b, cutoffs))}\n")
-    }
-  }
-
+  for line in sentences(specimens, cutoffs) { text.add("{printf.replace_control_chars(line)}\n") }
   text
 }
 
-fn sentence(a_name: Str, a: Counts, b_name: Str, b: Counts, cutoffs: [u16]) -> Text {
+// Every pair gets a fair sentence, and nothing else is said.
+fn sentences(specimens: [(Text, Counts)], cutoffs: [u16]) -> List<Text> {
+  claim every j in 0..specimens.size {
+    every i in 0..j { judges(result, specimens[i], specimens[j]) }
+  }
+
+  claim every line in result {
+    any j in 0..specimens.size {
+      any i in 0..j { is_fair(line, specimens[i], specimens[j]) }
+    }
+  }
+
+  var lines = List<Text>()
+  for i, first in specimens {
+    invariant every b in 0..specimens.size {
+      every a in 0..min(b, i) { judges(lines, specimens[a], specimens[b]) }
+    }
+
+    for j in i + 1..specimens.size {
+      invariant every b in 0..specimens.size {
+        every a in 0..min(b, i + Int(b < j)) { judges(lines, specimens[a], specimens[b]) }
+      }
+
+      lines.push(sentence(first, specimens[j], cutoffs))
+    }
+  }
+
+  lines
+}
+
+spec fn judges(lines: [Text], first: (Text, Counts), second: (Text, Counts)) -> Bool {
+  any line in lines { is_fair(line, first, second) }
+}
+
+// This is written apart from the verdict's own terms, so that one slip can't change both.
+spec fn is_more_compact(a: Counts, b: Counts) -> Bool {
+  a.intact > 0
+    and b.intact > 0
+    and 0 < a.bone.size
+    and a.bone.size == b.bone.size
+    and every i in 0..a.bone.size { a.bone[i] * b.intact > b.bone[i] * a.intact }
+}
+
+// Whether a sentence names the one that's more compact first, or else makes no call.
+spec fn is_fair(line: [u8], first: (Text, Counts), second: (Text, Counts)) -> Bool {
+  ((a_name, a), (b_name, b)) = (first, second)
+  if is_more_compact(a, b) {
+    line.starts_with("{a_name} is more compact than {b_name} at every cutoff")
+  } else if is_more_compact(b, a) {
+    line.starts_with("{b_name} is more compact than {a_name} at every cutoff")
+  } else {
+    line.starts_with("No call on {a_name} and {b_name}: ")
+  }
+}
+
+fn sentence(first: (Text, Counts), second: (Text, Counts), cutoffs: [u16]) -> Text {
+  require first.1.bone.size == cutoffs.size, second.1.bone.size == cutoffs.size
+  claim is_fair(result, first, second)
+
+  ((a_name, a), (b_name, b)) = (first, second)
   no_call = "No call on {a_name} and {b_name}"
   match verdict.of(a, b) {
     :more_compact => call(a_name, a, b_name, b)

@@ -4,9 +4,27 @@
 pub data Counts { intact: Size, damaged: Size, bone: List<Size> }
   where every count in bone { count <= intact }
 
+// The marks that a pixel can have, each of which is counted. Bone has one for each cutoff.
+pub const intact_mark = 0
+pub const damaged_mark = 1
+pub const first_bone_mark = 2
+
+pub spec fn Counts.mark_count(self) -> Int { first_bone_mark + @bone.size }
+
+pub spec fn Counts.count(self, mark: Int) -> Int {
+  if mark == intact_mark { return @intact }
+  if mark == damaged_mark { return @damaged }
+  @bone.get(mark - first_bone_mark) else 0
+}
+
 // Adds up separate areas that were measured at the same cutoffs.
 pub fn total(parts: [Counts]) -> Counts {
   require parts.size > 0
+  require every part in parts { part.bone.size == parts[0].bone.size }
+  claim result.bone.size == parts[0].bone.size
+  claim every mark in 0..result.mark_count() {
+    result.count(mark) == parts.sum(part => part.count(mark))
+  }
 
   Counts {
     intact: parts.sum(part => part.intact),

@@ -65,6 +65,15 @@ fn plan_for(wanted: Profile, levels: [u16]) -> Plan {
 }
 
 fn compare(folders: Several, levels: [u16]) -> Text {
+  // Each name is reported with the pooled counts of its own folder, at the cutoffs that were given.
+  claim before comparison.report(named, tested) {
+    tested == levels and named.size == folders.size and every i, (name, pooled) in named {
+      name == folders[i].text() and any specimen.measure(path, plan) returned rib {
+        path == folders[i].path() and plan.cutoffs == levels and rib.is_total(pooled)
+      }
+    }
+  }
+
   var totals = List<(Text, Counts)>(), first_white: u16? = none
   for folder in folders {
     rib = specimen.measure(folder.path(), Plan {

@@ -1,7 +1,7 @@
 // Measures one slice, in one pass over its rows for every 29 cutoffs.
 import ./band { Band, band_height }
 import ./counter { Counter, Marks, batch_size }
-import ./counts { Counts }
+import ./counts { Counts, damaged_mark, first_bone_mark, intact_mark }
 import ./levels { Grader, lanes }
 import ./moments { Moments }
 import ./picture { Picture }
@@ -13,28 +13,48 @@ import ./rings { Gathered, RingCount, Rings }
 pub data Plan { cutoffs: [u16], ring_count: RingCount, wants_moments: Bool = true }
 
 pub type Section {
-  ring_count: RingCount,
+  pub readonly ring_count: RingCount,
+  pub readonly mark_count: Size,
   counts: List<u32>,  // Each ring's count of each mark. No picture has 2^32 pixels.
   pub readonly moments: List<Moments>,  // The bone's at each cutoff, if they were wanted.
-}
+} where mark_count >= first_bone_mark and counts.size == ring_count * mark_count
 
 pub Section is Equal
 
+// How many of a ring's pixels have a mark.
+pub spec fn Section.count(self, ring: Int, mark: Int) -> Int {
+  @counts.get(ring * @mark_count + mark) else 0
+}
+
+pub spec fn Section.total_count(self, mark: Int) -> Int {
+  range_list(0, @ring_count).sum(ring => @count(ring, mark))
+}
+
 // Ring 0 is the core.
-pub fn Section.ring(self, index: Size) -> Counts { counts_of(@counts.chunk(index, @mark_count())) }
+pub fn Section.ring(self, index: Size) -> Counts {
+  require index < @ring_count
+  claim result.mark_count() == @mark_count
+  claim every mark in 0..@mark_count { result.count(mark) == @count(index, mark) }
+
+  counts_of(@counts.chunk(index, @mark_count))
+}
 
 pub fn Section.rings(self) -> List<Counts> { List.filled_by(@ring_count, index => @ring(index)) }
 
 pub fn Section.total(self) -> Counts {
-  var sums = List.filled(@mark_count(), u32(0))
-  for ring in @counts.chunks(sums.size) {
-    for mark, count in ring { sums[mark] += count }
+  claim result.mark_count() == @mark_count
+  claim every mark in 0..@mark_count { result.count(mark) == @total_count(mark) }
+
+  var sums = List.filled(@mark_count, u32(0))
+  for ring in 0..@ring_count {
+    invariant sums.size == @mark_count
+    invariant every m, sum in sums { sum == range_list(0, ring).sum(r => @count(r, m)) }
+
+    for mark, count in @counts.chunk(ring, @mark_count) { sums[mark] += count }
   }
 
   counts_of(sums)
 }
-
-fn Section.mark_count(self) -> Size { @counts.size / @ring_count }
 
 fn counts_of(marks: [u32]) -> Counts {
   Counts {
@@ -43,11 +63,6 @@ fn counts_of(marks: [u32]) -> Counts {
     bone: marks[first_bone_mark..].map(count => Size(count)),
   }
 }
-
-// The marks that are counted. Bone has one for each cutoff.
-const intact_mark = 0
-const damaged_mark = 1
-const first_bone_mark = 2
 
 fn marks_for(grader: Grader, cutoffs: [u16]) -> Marks {
   Marks(first_bone_mark + cutoffs.size, (level, mark) => {
@@ -90,7 +105,7 @@ pub fn measure(scan: Picture, outline: Region, damage: Picture?, plan: Plan) -> 
 
   scan.check_unchanged()
   if damage is some(mask) { mask.check_unchanged() }
-  Section { ring_count: plan.ring_count, counts: by_ring, moments: by_cutoff }
+  Section { ring_count: plan.ring_count, mark_count, counts: by_ring, moments: by_cutoff }
 }
 
 // The running counts of one pass. If there are projections, they can count a single ring too.

@@ -26,13 +26,56 @@ pub data Scan {
 pub data Specimen { slices: List<Scan> } where slices.size > 0
 
 pub fn Specimen.white(self) -> u16 { @slices[0].white }
-pub fn Specimen.total(self) -> Counts { counts.total(@slices.map(slice => slice.section.total())) }
+
+// Whether every slice's pixels are pooled, once each.
+pub spec fn Specimen.is_total(self, pooled: Counts) -> Bool {
+  pooled.mark_count() == @slices[0].section.mark_count and every mark in 0..pooled.mark_count() {
+    pooled.count(mark) == @slices.sum(slice => slice.section.total_count(mark))
+  }
+}
+
+pub fn Specimen.total(self) -> Counts {
+  claim @is_total(result)
+
+  counts.total(@slices.map(slice => slice.section.total()))
+}
 
 // Each ring's counts over the whole length of the rib.
 pub fn Specimen.rings(self) -> List<Counts> {
-  List.filled_by(@slices[0].section.rings().size, ring => {
-    counts.total(@slices.map(slice => slice.section.ring(ring)))
-  })
+  claim result.size == @slices[0].section.ring_count
+  claim every ring, pooled in result { @is_ring(ring, pooled) }
+
+  List.filled_by(@slices[0].section.ring_count, ring => @ring(ring))
+}
+
+spec fn Specimen.is_ring(self, ring: Int, pooled: Counts) -> Bool {
+  pooled.mark_count() == @slices[0].section.mark_count and every mark in 0..pooled.mark_count() {
+    pooled.count(mark) == @slices.sum(slice => slice.section.count(ring, mark))
+  }
+}
+
+fn Specimen.ring(self, ring: Size) -> Counts {
+  claim @is_ring(ring, result)
+
+  counts.total(@slices.map(slice => slice.section.ring(ring)))
+}
+
+// The profile from core to surface and the one along the rib add up to the same pixels.
+pub proof fn profiles_agree(rib: Specimen, by_ring: [Counts], whole: Counts, mark: Size) {
+  require every slice in rib.slices { slice.section.ring_count == by_ring.size }
+  require every ring, pooled in by_ring { rib.is_ring(ring, pooled) }
+  require rib.is_total(whole), mark < whole.mark_count()
+  claim by_ring.sum(ring => ring.count(mark)) == whole.count(mark)
+
+  indexes = range_list(0, by_ring.size)
+  prove by_ring.sum(ring => ring.count(mark)) == indexes.sum(ring => by_ring[ring].count(mark))
+  sum_by_rows_or_columns(
+    rib.slices,
+    indexes,
+    (slice, ring) => slice.section.count(ring, mark),
+    slice => slice.section.total_count(mark),
+    ring => if 0 <= ring < by_ring.size { by_ring[ring].count(mark) } else { 0 },
+  )
 }
 
 // One slice's name, and the names of its files.
