@@ -1,5 +1,7 @@
 // Boils each pixel down to one byte, its level, which says how many cutoffs its brightness reaches,
 // or else that it's damaged or outside the outline.
+part proofs/levels
+
 import cpu/simd512
 import ./picture { Encoding }
 
@@ -28,6 +30,8 @@ pub type Grader {
 } where finds_every_level(tops, guess, steps)
 
 fn finds_every_level(tops: [u16; level_count], guess: Guess, steps: u8) -> Bool {
+  claim result == is_right(tops, guess, steps)
+
   for level, top in tops {
     if guess.at(top) > level { return false }
     if top < 65_535 and Int(guess.at(top + 1)) + steps <= level { return false }
@@ -36,8 +40,33 @@ fn finds_every_level(tops: [u16; level_count], guess: Guess, steps: u8) -> Bool 
   tops.is_sorted() and tops[max_cutoffs] == 65_535
 }
 
+// An intact pixel's level.
+pub spec fn Grader.level_of(self, brightness: u16) -> u8 {
+  opaque
+
+  claim result <= max_cutoffs
+  claim every level in 0..level_count { (level < result) == (@tops[level] < brightness) }
+
+  proof counts_a_prefix(@tops, brightness)
+
+  u8(@tops.count(top => brightness > top))
+}
+
+// The level of a pixel that's inside the outline, given its sample of the damage mask.
+pub spec fn Grader.graded(self, brightness: u16, damage: u8) -> u8 {
+  if damage != 0 { damaged } else { @level_of(brightness) }
+}
+
+// Whether an intact pixel is bone at this cutoff just if its brightness reaches it.
+pub spec fn Grader.splits_at(self, cutoff: u16) -> Bool {
+  every brightness: u16 {
+    @is_bone(@level_of(brightness), cutoff) == (brightness >= cutoff)
+  }
+}
+
 pub fn Grader.new(cutoffs: [u16]) -> Grader {
   require cutoffs.size <= max_cutoffs
+  claim every cutoff in cutoffs { result.splits_at(cutoff) }
 
   var edges = cutoffs.filter(cutoff => cutoff > 0).sorted()
   edges.dedup()
@@ -49,7 +78,13 @@ pub fn Grader.new(cutoffs: [u16]) -> Grader {
 
   guess = Guess { start: tops[0], slope: u16(slope), highest: u16(edges.size) }
   for level, edge in edges { steps = max(steps, level + 1 - guess.at(edge)) }
-  Grader { tops, guess, steps: u8(steps) }
+  grader = Grader { tops, guess, steps: u8(steps) }
+  prove every cutoff in cutoffs { cutoff == 0 or edges.has(cutoff) }
+  prove every cutoff in cutoffs { grader.splits_at(cutoff) } by {
+    splits_above_a_top(grader, cutoff)
+  }
+
+  grader
 }
 
 // Whether a level's pixels are bone at one of the cutoffs.
@@ -61,9 +96,7 @@ pub fn Grader.is_bone(self, level: u8, cutoff: u16) -> Bool {
 pub simd fn Grader.grade(self, stored: [u8], encoding: Encoding, damage: [u8], edit levels: [u8]) {
   require levels.size % lanes == 0
   require levels.size * encoding.sample_size <= stored.size, levels.size <= damage.size
-  tested claim every x in 0..levels.size {
-    Int(levels[x]) == if damage[x] != 0 { damaged } else { @level_of(encoding.sample(stored, x)) }
-  }
+  claim every x in 0..levels.size { levels[x] == @graded(encoding.sample(stored, x), damage[x]) }
 
   simd512.enable()
   match encoding {
@@ -73,8 +106,6 @@ pub simd fn Grader.grade(self, stored: [u8], encoding: Encoding, damage: [u8], e
     :little_endian => @grade_as(stored, :little_endian, damage, @steps, edit levels)
   }
 }
-
-spec fn Grader.level_of(self, brightness: u16) -> Int { @tops.count(top => brightness > top) }
 
 // Each call gets a loop of its own, with its literal arguments built in.
 inline fn Grader.grade_as(
@@ -86,14 +117,27 @@ inline fn Grader.grade_as(
   edit levels: [u8],
 ) {
   require levels.size * encoding.sample_size <= stored.size, levels.size <= damage.size
+  proved require levels.size % lanes == 0, steps == @steps
+  claim every x in 0..levels.size { levels[x] == @graded(encoding.sample(stored, x), damage[x]) }
 
   grader = copy self  // A local stays in registers.
   var at: Size = 0
   while at + lanes <= levels.size {
+    invariant at % lanes == 0 and at <= levels.size
+    invariant every x in 0..at { levels[x] == @graded(encoding.sample(stored, x), damage[x]) }
+
     var brightness = [u16(0); lanes], level = [u16(0); lanes]
     for k in 0..lanes { brightness[k] = encoding.sample(stored, at + k) }
     for k in 0..lanes { level[k] = grader.guess.at(brightness[k]) }
-    for _ in 0..steps {
+    prove every k in 0..lanes { level[k] <= @level_of(brightness[k]) <= level[k] + steps } by {
+      guess_is_close(self, brightness[k])
+    }
+
+    for _step in 0..steps {
+      invariant every k in 0..lanes {
+        level[k] <= @level_of(brightness[k]) <= level[k] + steps - _step
+      }
+
       // Nothing is brighter than the highest level's top, so a level neither wraps nor passes 31.
       for k in 0..lanes {
         level[k] = if brightness[k] > grader.tops[level[k] & 31] { level[k] +% 1 } else { level[k] }

@@ -116,6 +116,12 @@ pub fn Picture.check_unchanged(self) { @source.check_unchanged() }
 
 // Sample `i` of some stored rows.
 pub inline fn Encoding.sample(self, stored: [u8], i: Size) -> u16 {
+  claim result == match self {
+    :one_byte => Int(stored[i])
+    :big_endian => 256 * Int(stored[2 * i]) + stored[2 * i + 1]
+    :little_endian => stored[2 * i] + 256 * Int(stored[2 * i + 1])
+  }
+
   match self {
     :one_byte => stored[i]
     :big_endian => stored.load_be16(2 * i)
