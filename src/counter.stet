@@ -2,9 +2,11 @@
 //
 // A table turns a pixel's level into marks, such as "intact" or "bone at the third cutoff". One
 // vector then holds 8 marks of 64 pixels, and a few logical operations add it to 512 counts.
+part proofs/counter
+
 import masks
 import cpu/simd512
-import ./levels { lanes, level_count }
+import ./levels { lanes, level_count, outside }
 
 // The vectors of levels that are added in one call.
 pub const batch_size = 32
@@ -14,13 +16,54 @@ type Vector = [u8; lanes]
 // Which marks each level has. Mark m is bit m % 8 in table m / 8. A table is padded to a whole
 // vector, which AVX-512 looks up in one instruction.
 pub type Marks { pub readonly count: Size, tables: List<Vector> }
+  claim 1 <= @count <= 32 and @tables.size == (@count + 7) / 8
+
+spec fn bit(byte: u8, b: Int) -> Int {
+  opaque
+
+  claim 0 <= result <= 1
+
+  Int(0 <= b < 8 and (byte >> b) & 1 == 1)
+}
+
+// 1 if a level has a mark, or else 0.
+pub spec fn Marks.of(self, level: u8, mark: Int) -> Int {
+  opaque
+
+  claim 0 <= result <= 1
+
+  if 0 <= mark < @count { bit(@tables[mark / 8][level & 63], mark % 8) } else { 0 }
+}
+
+pub spec fn Marks.ignores_outside(self) -> Bool {
+  every mark in 0..@count { @of(outside, mark) == 0 }
+}
 
 pub fn Marks.new(count: Size, has_mark: fn(u8, Size) -> Bool) -> Marks {
   require 1 <= count <= 32
+  claim result.count == count
+  claim every mark in 0..count {
+    every level in 0..level_count { result.of(u8(level), mark) == Int(has_mark(u8(level), mark)) }
+  }
 
   var tables = List.filled(count.ceil_div(8), [u8(0); lanes])
   for mark in 0..count {
+    invariant tables.size == (count + 7) / 8
+    invariant every m in 0..count {
+      every l in 0..level_count {
+        bit(tables[m / 8][l], m % 8) == Int(m < mark and has_mark(u8(l), m))
+      }
+    }
+
     for level in 0..level_count {
+      invariant tables.size == (count + 7) / 8
+      invariant every m in 0..count {
+        every l in 0..level_count {
+          bit(tables[m / 8][l], m % 8) == Int(m < mark + Int(l < level) and has_mark(u8(l), m))
+        }
+      }
+
+      proof setting_a_bit(tables[mark / 8][level], mark % 8)
       if has_mark(u8(level), mark) { tables[mark / 8][level] |= u8(1) << (mark % 8) }
     }
   }

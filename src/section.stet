@@ -64,7 +64,33 @@ fn counts_of(marks: [u32]) -> Counts {
   }
 }
 
+// Whether a pixel inside the outline is to be counted for a mark, in README.md's terms. Cavity is
+// what's intact and isn't bone, so a damaged pixel is neither.
+spec fn is_counted(mark: Int, brightness: u16, damage: u8, cutoffs: [u16]) -> Bool {
+  if damage != 0 { return mark == damaged_mark }
+  mark == intact_mark
+    or (cutoffs.get(mark - first_bone_mark) is some(cutoff) and brightness >= cutoff)
+}
+
+// Whether grading a pixel and then looking up its level gives it just the marks that it should
+// have.
+spec fn marks_rightly(grader: Grader, marks: Marks, cutoffs: [u16]) -> Bool {
+  every mark in 0..marks.count {
+    every brightness: u16 {
+      every damage: u8 {
+        marks.of(grader.graded(brightness, damage), mark)
+          == Int(is_counted(mark, brightness, damage, cutoffs))
+      }
+    }
+  }
+}
+
 fn marks_for(grader: Grader, cutoffs: [u16]) -> Marks {
+  proved require every cutoff in cutoffs { grader.splits_at(cutoff) }
+  claim result.count == first_bone_mark + cutoffs.size
+  claim marks_rightly(grader, result, cutoffs)
+  claim result.ignores_outside()
+
   Marks(first_bone_mark + cutoffs.size, (level, mark) => {
     if mark == intact_mark { return level < levels.damaged }
     if mark == damaged_mark { return level == levels.damaged }
