@@ -2,7 +2,7 @@
 //
 // A table turns a pixel's level into marks, such as "intact" or "bone at the third cutoff". One
 // vector then holds 8 marks of 64 pixels, and a few logical operations add it to 512 counts.
-part proofs/counter
+part adders, proofs/adders, proofs/counter
 
 import masks
 import cpu/simd512
@@ -75,92 +75,90 @@ pub fn Marks.new(count: Size, has_mark: fn(u8, Size) -> Bool) -> Marks {
 // each of the marks' tables, so a counter always has to be given the same marks.
 pub type Counter { digits: List<Vector> = [], batches: Size = 0 }
 
-pub fn Counter.new() -> Counter { Counter {} }
+// Whether the digits are laid out for these marks, with room for every pixel that's been added.
+pub spec fn Counter.suits(self, marks: Marks) -> Bool {
+  opaque
+
+  @digits.size == marks.tables.size * @depth() and every mark in 0..marks.count {
+    every k in 0..lanes { @count(marks, mark, k) <= batch_size * @batches }
+  }
+}
+
+spec fn Counter.depth(self) -> Int { depth_for(@batches) }
+
+// Lane k's count of a mark.
+pub spec fn Counter.count(self, marks: Marks, mark: Int, k: Int) -> Int {
+  opaque
+
+  claim result >= 0
+
+  number(@digits, marks.tables.size, @depth(), mark / 8, k, mark % 8)
+}
+
+pub spec fn Counter.is_clear(self, marks: Marks) -> Bool {
+  @suits(marks) and every mark in 0..marks.count {
+    every k in 0..lanes { @count(marks, mark, k) == 0 }
+  }
+}
+
+pub fn Counter.new() -> Counter {
+  claim every marks: Marks { result.is_clear(marks) }
+
+  Counter {}
+}
+
 pub fn Counter.is_empty(self) -> Bool { @batches == 0 }
 
 // A batch carries at most 1 out of this many digits.
 const low_digits = 5
 
+// Lane k of one of a batch's rows.
+pub spec fn level_at(pixels: [u8], stride: Int, row: Int, k: Int) -> u8 {
+  opaque
+
+  pixels.get(row * stride + k) else outside
+}
+
+// How many of a batch's pixels in lane k have a mark.
+pub spec fn Marks.in_lane(self, pixels: [u8], stride: Int, mark: Int, k: Int) -> Int {
+  opaque
+
+  claim 0 <= result <= batch_size
+
+  range_list(0, batch_size).sum(row => @of(level_at(pixels, stride, row, k), mark))
+}
+
 // Adds a batch of vectors, which start `stride` apart in `pixels`.
 pub simd fn Counter.add(edit self, marks: Marks, pixels: [u8], stride: u32) {
   require (batch_size - 1) * Int(stride) + lanes <= pixels.size
+  claim if (old self).suits(marks) {
+    @suits(marks) and every mark in 0..marks.count {
+      every k in 0..lanes {
+        @count(marks, mark, k)
+          == (old self).count(marks, mark, k) + marks.in_lane(pixels, stride, mark, k)
+      }
+    }
+  }
 
   simd512.enable()
   @batches += 1
   (width, depth) = (marks.tables.size, low_digits + u64(@batches).bit_width())
   @digits.grow_to(width * depth, [0; lanes])
+  spec grown = @digits
+  prove if (old self).suits(marks) { grown.size == width * depth } by {
+    depth_grows(old @batches, @batches)
+  }
+
   match width {
     1 => add_batch<1>(edit @digits, marks.tables, pixels, stride)
     2 => add_batch<2>(edit @digits, marks.tables, pixels, stride)
     3 => add_batch<3>(edit @digits, marks.tables, pixels, stride)
     else => add_batch<4>(edit @digits, marks.tables, pixels, stride)
   }
-}
 
-// This is the Harley-Seal tree of adders, in which each digit takes the carries of the one below.
-// `width` is the number of tables, and is a constant so that their digits all stay in registers.
-inline fn add_batch<width>(edit digits: [Vector], tables: [Vector], pixels: [u8], stride: u32) {
-  require tables.size == width, digits.size >= low_digits * width
-  require (batch_size - 1) * Int(stride) + lanes <= pixels.size
-
-  var lookup = [[u8(0); lanes]; width], low = [[u8(0); lanes]; 12]
-  for t in 0..width { lookup[t] = tables[t] }
-  for i in 0..3 * width { low[i] = digits[i] }
-
-  var eights = [[[u8(0); lanes]; 4]; width]
-  for i in 0..4 {
-    var rows = [[u8(0); lanes]; 8]
-    for r in 0..8 {
-      for k in 0..lanes { rows[r][k] = pixels[(8 * i + r) * stride + k] }
-    }
-
-    for t in 0..width {
-      var bits = [[u8(0); lanes]; 8]
-      for r in 0..8 {
-        for k in 0..lanes { bits[r][k] = lookup[t][rows[r][k] & 63] }
-      }
-
-      for j in 0..4 {
-        bits[j] = add_bits(edit low[t], bits[2 * j], bits[2 * j + 1])
-      }
-
-      for j in 0..2 {
-        bits[j] = add_bits(edit low[width + t], bits[2 * j], bits[2 * j + 1])
-      }
-
-      eights[t][i] = add_bits(edit low[2 * width + t], bits[0], bits[1])
-    }
+  proof if (old self).suits(marks) {
+    batch_is_counted(self, old self, grown, marks, pixels, stride)
   }
-
-  for i in 0..3 * width { digits[i] = low[i] }
-  var carries = [[u8(0); lanes]; width]
-  for t in 0..width {
-    var digit = digits[3 * width + t]
-    first = add_bits(edit digit, eights[t][0], eights[t][1])
-    second = add_bits(edit digit, eights[t][2], eights[t][3])
-    digits[3 * width + t] = digit
-    carries[t] = add_bits(edit digits[4 * width + t], first, second)
-  }
-
-  var at: Size = low_digits * width
-  while at + width <= digits.size {
-    for t in 0..width {
-      carries[t] = add_bits(edit digits[at + t], carries[t], [0; lanes])
-    }
-
-    at += width
-  }
-}
-
-// Adds each bit of `a` and of `b` to that bit of `sum`, and returns the carries.
-inline fn add_bits(edit sum: Vector, a: Vector, b: Vector) -> Vector {
-  var carry = [u8(0); lanes]
-  for k in 0..lanes {
-    carry[k] = (a[k] & b[k]) | (sum[k] & (a[k] | b[k]))
-    sum[k] = sum[k] ^ a[k] ^ b[k]
-  }
-
-  carry
 }
 
 // Each mark's count, over all the lanes.
