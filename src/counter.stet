@@ -107,7 +107,15 @@ pub fn Counter.new() -> Counter {
   Counter {}
 }
 
-pub fn Counter.is_empty(self) -> Bool { @batches == 0 }
+pub fn Counter.is_empty(self) -> Bool {
+  claim if result {
+    every marks: Marks {
+      if @suits(marks) { @is_clear(marks) }
+    }
+  }
+
+  @batches == 0
+}
 
 // A batch carries at most 1 out of this many digits.
 const low_digits = 5
@@ -161,40 +169,113 @@ pub simd fn Counter.add(edit self, marks: Marks, pixels: [u8], stride: u32) {
   }
 }
 
-// Each mark's count, over all the lanes.
+// A mark's count, over all the lanes.
+pub spec fn Counter.total(self, marks: Marks, mark: Int) -> Int {
+  range_list(0, lanes).sum(k => @count(marks, mark, k))
+}
+
 pub simd fn Counter.totals(self, marks: Marks) -> List<Size> {
+  claim result.size == marks.count
+  claim if @suits(marks) {
+    every mark, total in result { total == @total(marks, mark) }
+  }
+
   simd512.enable()
   var totals = List<Size>.filled(marks.count, 0)
   width = marks.tables.size
   for mark in 0..marks.count {
-    bit = u8(1) << (mark % 8)
-    for d in 0..@digits.size / width {
-      digit = @digits[d * width + mark / 8]
-      totals[mark] += masks.bitmask_x64(k => (digit[k] & bit) != 0).count_ones() << d
+    invariant totals.size == marks.count
+    invariant if @suits(marks) {
+      every m in 0..mark { totals[m] == @total(marks, m) }
     }
+
+    var total: Size = 0
+    for d in 0..@digits.size / width {
+      invariant total == in_all_lanes(@digits, width, d, mark / 8, mark % 8)
+
+      total += lanes_with(@digits[d * width + mark / 8], mark % 8) << d
+      proof a_digit_of_all_lanes(@digits, width, d, mark / 8, mark % 8)
+    }
+
+    totals[mark] = total
+    proof if @suits(marks) { total_is_in_all_lanes(self, marks, mark) }
   }
 
   totals
 }
 
+inline fn lanes_with(digit: Vector, b: Size) -> Size {
+  require b < 8
+  claim result == range_list(0, lanes).sum(k => bit(digit[k], b))
+
+  mask = u8(1) << b
+  set = masks.bitmask_x64(k => (digit[k] & mask) != 0)
+  prove every k in 0..lanes { Int(has_bit(set, k)) == bit(digit[k], b) } by {
+    testing_a_bit(digit[k], b)
+  }
+
+  proof ones_are_set_bits(set)
+  set.count_ones()
+}
+
 // Each lane's count of one mark, modulo 2^16. Its two bytes are put together one at a time.
 pub inline fn Counter.by_lane(self, marks: Marks, mark: Size) -> [u16; lanes] {
-  (width, bit) = (marks.tables.size, u8(1) << (mark % 8))
-  var bytes = [[u8(0); lanes]; 2], at = mark / 8
-  for half in 0..2 {
-    var worth = [u8(1); lanes]
-    end = min(at + 8 * width, @digits.size)
-    while at < end {
-      for k in 0..lanes {
-        bytes[half][k] |= if (@digits[at][k] & bit) != 0 { worth[k] } else { 0 }
-        worth[k] = worth[k] +% worth[k]
-      }
+  claim if @suits(marks) and mark < marks.count {
+    every k in 0..lanes { result[k] == @count(marks, mark, k) % 65_536 }
+  }
 
-      at += width
+  (low, high) = (@byte_by_lane(marks, mark, 0), @byte_by_lane(marks, mark, 8))
+  var counts = [u16(0); lanes]
+  for k in 0..lanes { counts[k] = u16(low[k]) | (u16(high[k]) << 8) }
+  proof if @suits(marks) and mark < marks.count {
+    prove every k in 0..lanes { counts[k] == @count(marks, mark, k) % 65_536 } by {
+      two_bytes(self, marks, mark, k)
     }
   }
 
-  var counts = [u16(0); lanes]
-  for k in 0..lanes { counts[k] = u16(bytes[0][k]) | (u16(bytes[1][k]) << 8) }
   counts
+}
+
+// Eight digits of each lane's count, from digit `first` up.
+inline fn Counter.byte_by_lane(self, marks: Marks, mark: Size, first: Size) -> Vector {
+  claim every k in 0..lanes {
+    result[k]
+      == number(@digits, marks.tables.size, 8, first * marks.tables.size + mark / 8, k, mark % 8)
+  }
+
+  (width, mask) = (marks.tables.size, u8(1) << (mark % 8))
+  start = first * width + mark / 8
+  end = min(start + 8 * width, @digits.size)
+  var byte = [u8(0); lanes], place = [u8(1); lanes], at = start
+  spec var done = 0
+  while at < end {
+    invariant 0 <= done <= 8 and at == done * width + start
+    invariant every k in 0..lanes {
+      place[k] == (1 << done) % 256 and byte[k] == number(@digits, width, done, start, k, mark % 8)
+    }
+
+    spec (had, was) = (byte, place)
+    for k in 0..lanes {
+      byte[k] |= if (@digits[at][k] & mask) != 0 { place[k] } else { 0 }
+      place[k] = place[k] +% place[k]
+    }
+
+    prove done < 8
+    prove every k in 0..lanes {
+      place[k] == (1 << (done + 1)) % 256
+        and byte[k] == number(@digits, width, done + 1, start, k, mark % 8)
+    } by {
+      testing_a_bit(@digits[at][k], mark % 8)
+      placing_a_digit(had[k], was[k], done)
+    }
+
+    spec done += 1
+    at += width
+  }
+
+  prove every k in 0..lanes { byte[k] == number(@digits, width, 8, start, k, mark % 8) } by {
+    no_more_digits(@digits, width, done, 8, start, k, mark % 8)
+  }
+
+  byte
 }

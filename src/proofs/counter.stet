@@ -173,3 +173,93 @@ proof fn batch_is_counted(
     unfold marks.in_lane(pixels, stride, mark, k)
   }
 }
+
+proof fn testing_a_bit(byte: u8, b: Int) {
+  require 0 <= b < 8
+  claim Int((byte & u8(1 << b)) != 0) == bit(byte, b)
+}
+
+proof fn ones_are_set_bits(set: u64) {
+  claim set.count_ones() == range_list(0, lanes).sum(k => Int(has_bit(set, k)))
+}
+
+spec fn in_all_lanes(digits: [Vector], width: Int, depth: Int, t: Int, b: Int) -> Int {
+  range_list(0, lanes).sum(k => number(digits, width, depth, t, k, b))
+}
+
+proof fn a_digit_of_all_lanes(digits: [Vector], width: Int, d: Int, t: Int, b: Int) {
+  require 0 <= d, 0 <= d * width + t < digits.size
+  claim in_all_lanes(digits, width, d + 1, t, b)
+    == in_all_lanes(digits, width, d, t, b)
+      + (range_list(0, lanes).sum(k => bit(digits[d * width + t][k], b)) << d)
+
+  sum_scaled(
+    range_list(0, lanes),
+    1 << d,
+    k => bit_at(digits, d * width + t, k, b),
+    k => worth(bit_at(digits, d * width + t, k, b), d),
+  )
+}
+
+proof fn total_is_in_all_lanes(counter: Counter, marks: Marks, mark: Int) {
+  width = marks.tables.size
+
+  require counter.suits(marks)
+
+  claim counter.total(marks, mark)
+    == in_all_lanes(counter.digits, width, counter.digits.size / width, mark / 8, mark % 8)
+
+  prove counter.digits.size / width == counter.depth()
+}
+
+proof fn placing_a_digit(byte: u8, place: u8, d: Int) {
+  require 0 <= d < 8, byte < 1 << d, place == (1 << d) % 256
+  claim (byte | place) == byte + (1 << d), place +% place == (1 << (d + 1)) % 256
+}
+
+proof fn no_more_digits(
+  digits: [Vector],
+  width: Int,
+  had: Int,
+  depth: Int,
+  t: Int,
+  k: Int,
+  b: Int,
+) {
+  require 0 <= width, 0 <= had <= depth, had == depth or had * width + t >= digits.size
+  decreases depth
+  claim number(digits, width, depth, t, k, b) == number(digits, width, had, t, k, b)
+
+  if had < depth {
+    scaling_keeps_order(had, depth, width)
+    no_more_digits(digits, width, had, depth - 1, t, k, b)
+  }
+}
+
+proof fn above_a_byte(digits: [Vector], width: Int, more: Int, t: Int, k: Int, b: Int) {
+  require 0 <= more
+  decreases more
+  claim number(digits, width, 8 + more, t, k, b)
+    == number(digits, width, 8, t, k, b) + 256 * number(digits, width, more, 8 * width + t, k, b)
+
+  if more > 0 {
+    shift_of_sum(8, more - 1)
+    above_a_byte(digits, width, more - 1, t, k, b)
+  }
+}
+
+proof fn two_bytes(counter: Counter, marks: Marks, mark: Int, k: Int) {
+  digits = counter.digits
+  width = marks.tables.size
+
+  require counter.suits(marks), 0 <= mark < marks.count
+
+  claim counter.count(marks, mark, k) % 65_536
+    == number(digits, width, 8, mark / 8, k, mark % 8)
+      + 256 * number(digits, width, 8, 8 * width + mark / 8, k, mark % 8)
+
+  (depth, t, b) = (counter.depth(), mark / 8, mark % 8)
+  no_more_digits(digits, width, depth, depth + 16, t, k, b)
+  above_a_byte(digits, width, depth + 8, t, k, b)
+  above_a_byte(digits, width, depth, 8 * width + t, k, b)
+}
