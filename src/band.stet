@@ -1,37 +1,103 @@
 // The levels of a few whole rows of a slice, which is measured one band at a time.
+part proofs/band
+
 import ./counter { batch_size }
 import ./levels { Grader, lanes, outside }
 import ./moments { Coordinate, max_side }
-import ./picture { Picture }
-import ./region { Region, Run }
+import ./picture { Encoding, Picture, Side }
+import ./region { Region, Run, are_in_order, covers }
 
 pub const band_height = batch_size
 
 // Each row has this many outside pixels at both ends, so a slanting column of vectors can run off
 // it.
-const margin = 2 * lanes
+pub const margin = 2 * lanes
+
+// A band's rows of the scan and of its damage mask, as they were read.
+pub type Samples {
+  pub readonly width: Side,
+  encoding: Encoding,
+  has_mask: Bool,
+  scan: List<u8>,
+  mask: List<u8>,
+}
+  // With no mask, all the rows share one black row.
+  claim @has_mask or every byte in @mask { byte == 0 }
+
+pub spec fn Samples.brightness(self, row: Int, x: Int) -> u16 {
+  @encoding.value(@scan, row * @width + x)
+}
+
+pub spec fn Samples.damage(self, row: Int, x: Int) -> u8 {
+  if @has_mask { @mask.get(row * @width + x) else 0 } else { 0 }
+}
+
+fn Samples.new(scan: Picture, damage: Picture?) -> Samples {
+  rows = min(band_height, scan.height)
+  mask_size = if damage is some(mask) { rows * mask.row_size() } else { scan.width }
+  Samples {
+    width: scan.width,
+    encoding: scan.encoding,
+    has_mask: damage is not none,
+
+    // A row's last vector may reach past its end.
+    scan: List.filled(rows * scan.row_size() + 2 * lanes, 0),
+    mask: List.filled(mask_size + lanes, 0),
+  }
+}
+
+fn Samples.read(edit self, top: Size, bottom: Size, scan: Picture, damage: Picture?) {
+  require scan.width == @width, scan.encoding == @encoding, (damage is not none) == @has_mask
+
+  scan.read_rows(top, bottom, edit @scan)
+  if damage is some(mask) { mask.read_mask_rows(top, bottom, edit @mask) }
+}
 
 pub type Band {
+  pub readonly width: Side,  // The picture's, as `height` is.
+  pub readonly height: Side,
+  pub readonly samples: Samples,
   pub readonly pixels: List<u8>,
   pub readonly stride: u32,  // From one row to the next, in `pixels`.
   pub readonly top: Coordinate = 0,
   extents: [Run; band_height] = [Run { from: 0, to: 0 }; band_height],  // The rest is outside.
-  stored_scan: List<u8>,
-  stored_damage: List<u8>,
+}
+  claim @samples.width == @width
+  claim @stride >= @width + 2 * margin and @pixels.size == band_height * @stride
+  claim every row, extent in @extents {
+    extent.to <= @width
+      and is_blank_beyond(@pixels, @stride, row, extent)
+      and (@top + row < @height or extent.size() == 0)
+  }
+
+// The level of column `x` in one of the band's rows.
+pub spec fn Band.level(self, row: Int, x: Int) -> u8 {
+  opaque
+
+  claim result == outside or (0 <= x < @width and 0 <= row < band_height and @top + row < @height)
+
+  if 0 <= row < band_height and 0 <= x < @width { cell(@pixels, @stride, row, x) } else { outside }
+}
+
+// Whether two bands differ in nothing but their levels.
+pub spec fn Band.is_like(self, other: Band) -> Bool {
+  @width == other.width
+    and @height == other.height
+    and @stride == other.stride
+    and @top == other.top
 }
 
 pub fn Band.new(scan: Picture, damage: Picture?) -> Band {
+  claim result.width == scan.width, result.height == scan.height
+
   // An odd number of cache lines keeps a column's rows from evicting each other.
   stride = (scan.width.round_up(lanes) + 2 * margin) | lanes
-  rows = min(band_height, scan.height)
-  damage_size = if damage is some(mask) { rows * mask.row_size() } else { scan.width }
   Band {
+    width: scan.width,
+    height: scan.height,
+    samples: Samples(scan, damage),
     pixels: List.filled(band_height * stride, outside),
     stride: u32(stride),
-
-    // A row's last vector may reach past its end.
-    stored_scan: List.filled(rows * scan.row_size() + 2 * lanes, 0),
-    stored_damage: List.filled(damage_size + lanes, 0),
   }
 }
 
@@ -40,18 +106,49 @@ pub inline fn Band.offset(self, row: Size, x: Int) -> Size { row * @stride + mar
 
 // The columns beyond which every pixel is outside, or none if all of them are.
 pub fn Band.extent(self) -> Run? {
+  claim if result is some(found) { found.from < found.to <= @width }
+  claim @is_within(result else Run { from: 0, to: 0 })
+
   var from: Coordinate = max_side, to: Coordinate = 0
-  for extent in @extents {
+  for row, extent in @extents {
+    invariant to <= @width
+    invariant every r in 0..row {
+      @extents[r].size() == 0 or (from <= @extents[r].from and @extents[r].to <= to)
+    }
+
     if extent.size() > 0 { (from, to) = (min(from, extent.from), max(to, extent.to)) }
   }
 
   if from < to { Run { from, to } } else { none }
 }
 
+pub spec fn Band.is_within(self, columns: Run) -> Bool {
+  every row in 0..band_height {
+    every x in 0..@width { columns.from <= x < columns.to or @level(row, x) == outside }
+  }
+}
+
 // Sets the pixels in `from..to`, if there are any, to outside.
 pub fn Band.erase(edit self, row: Size, from: Size, to: Size) {
+  require row < band_height, to <= @width
+  claim @is_like(old self)
+  claim every r in 0..band_height {
+    every x in 0..@width {
+      @level(r, x) == if r == row and from <= x < to { outside } else { (old self).level(r, x) }
+    }
+  }
+
   start = @offset(row, 0)
-  if from < to { @pixels[start + from..start + to].fill(outside) }
+  blank(edit @pixels, start + from, start + to)
+  proof one_row_changes(@pixels, old @pixels, @stride, row)
+}
+
+inline fn blank(edit pixels: [u8], from: Size, to: Size) {
+  claim every x, level in pixels {
+    level == if from <= x < to { outside } else { (old pixels)[x] }
+  }
+
+  if from < to { pixels[from..to].fill(outside) }
 }
 
 // Moves the band to start at row `top`. Any rows below the picture are outside.
@@ -63,36 +160,133 @@ pub fn Band.load(
   damage: Picture?,
   grader: Grader,
 ) {
+  require outline.width == @width, outline.height() == @height
+  proved require outline.is_in_order()
+  claim @width == old @width, @height == old @height
+  claim if succeeds { @top == top and @shows(outline, grader) }
+
+  @samples.read(top, min(top + band_height, @height), scan, damage)
+  @grade(top, outline, grader)
+}
+
+// Whether the pixels inside the outline have their samples' levels, and the rest are outside.
+pub spec fn Band.shows(self, outline: Region, grader: Grader) -> Bool {
+  every row in 0..band_height {
+    every x in 0..@width {
+      @level(row, x)
+        == if outline.has(x, @top + row) { @samples.level(grader, row, x) } else { outside }
+    }
+  }
+}
+
+pub spec fn Samples.level(self, grader: Grader, row: Int, x: Int) -> u8 {
+  opaque
+
+  grader.graded(@brightness(row, x), @damage(row, x))
+}
+
+fn Band.grade(edit self, top: Coordinate, outline: Region, grader: Grader) {
+  require outline.width == @width, outline.height() == @height
+  proved require outline.is_in_order()
+  claim @top == top and @shows(outline, grader)
+
   @top = top
-  bottom = min(top + band_height, scan.height)
-  scan.read_rows(top, bottom, edit @stored_scan)
-  if damage is some(mask) { mask.read_mask_rows(top, bottom, edit @stored_damage) }
-
-  // With no mask, all the rows share one black row.
-  damage_stride = if damage is none { 0 } else { scan.width }
   for row in 0..band_height {
-    previous = replace(edit @extents[row], Run { from: 0, to: 0 })
-    extent = (if top + row < bottom { outline.extent(top + row) } else { none }) else {
-      @erase(row, previous.from, previous.to)
-      continue
+    invariant @pixels.size == band_height * @stride
+    invariant every r in 0..band_height {
+      is_blank_beyond(@pixels, @stride, r, @extents[r]) and @extents[r].to <= @width
     }
 
-    @extents[row] = extent
-    (from, to) = (extent.from / lanes * lanes, extent.to.round_up(lanes))
-    start = @offset(row, 0)
-    grader.grade(
-      @stored_scan[row * scan.row_size() + from * scan.encoding.sample_size..],
-      scan.encoding,
-      @stored_damage[row * damage_stride + from..],
-      edit @pixels[start + from..start + to],
-    )
-
-    var gap = if previous.size() > 0 { min(from, previous.from) } else { from }
-    for run in outline.row(top + row) {
-      @erase(row, gap, run.from)
-      gap = run.to
+    invariant every r in 0..row { top + r < @height or @extents[r].size() == 0 }
+    invariant every r in 0..row {
+      every x in 0..@width {
+        cell(@pixels, @stride, r, x)
+          == if outline.has(x, top + r) { @samples.level(grader, r, x) } else { outside }
+      }
     }
 
-    @erase(row, gap, max(to, previous.to))
+    runs: [Run] = if top + row < @height { outline.row(top + row) } else { [] }
+    (start, end) = (row * @stride + margin, row * @stride + @stride)
+    spec (before, previous) = (@pixels, @extents[row])
+    proof row_starts_blank(before, @stride, row, previous)
+    @samples.grade_row(row, runs, grader, edit @pixels[start..end], edit @extents[row])
+    proof one_row_changes(@pixels, before, @stride, row)
+    proof row_ends_blank(@pixels, before, @stride, row, previous, @extents[row])
+    prove every x in 0..@width {
+      cell(@pixels, @stride, row, x)
+        == if outline.has(x, top + row) { @samples.level(grader, row, x) } else { outside }
+    } by {
+      prove cell(@pixels, @stride, row, x) == @pixels[start..end][x]
+      unfold outline.has(x, top + row)
+    }
+  }
+}
+
+// Replaces one row's levels, which are outside beyond its `extent`.
+inline fn Samples.grade_row(
+  self,
+  row: Size,
+  runs: [Run],
+  grader: Grader,
+  edit line: [u8],
+  edit extent: Run,
+) {
+  proved require are_in_order(runs, @width), is_outside_beyond(line, extent)
+  claim extent.to <= @width, runs.size > 0 or extent.size() == 0, is_outside_beyond(line, extent)
+  claim every x, level in line {
+    level == if covers(runs, x) { @level(grader, row, x) } else { outside }
+  }
+
+  previous = replace(edit extent, Run { from: 0, to: 0 })
+  if runs.is_empty() {
+    blank(edit line, previous.from, previous.to)
+    return
+  }
+
+  extent = Run { from: runs[0].from, to: runs[runs.size - 1].to }
+  (from, to) = (extent.from / lanes * lanes, extent.to.round_up(lanes))
+  @grade_columns(row, from, to, grader, edit line)
+
+  spec graded = line
+  var gap = if previous.size() > 0 { min(from, previous.from) } else { from }
+  for i, run in runs {
+    invariant if i == 0 { gap <= from } else { gap == runs[i - 1].to }
+    invariant every x, level in line {
+      level == if x >= gap or covers(runs, x) { graded[x] } else { outside }
+    }
+
+    prove every x in gap..run.from { not covers(runs, x) }
+    prove every x in run.from..run.to { covers(runs, x) }
+    blank(edit line, gap, run.from)
+    gap = run.to
+  }
+
+  prove every x in 0..line.size {
+    if covers(runs, x) { extent.from <= x < extent.to }
+  }
+
+  blank(edit line, gap, max(to, previous.to))
+}
+
+inline fn Samples.grade_columns(
+  self,
+  row: Size,
+  from: Size,
+  to: Size,
+  grader: Grader,
+  edit line: [u8],
+) {
+  claim every x, level in line {
+    level == if from <= x < to { @level(grader, row, x) } else { (old line)[x] }
+  }
+
+  first = row * @width + from
+  (stored, damage) =
+    (@scan[first * @encoding.sample_size..], @mask[if @has_mask { first } else { from }..])
+  grader.grade(stored, @encoding, damage, edit line[from..to])
+  prove every x in from..to { line[x] == @level(grader, row, x) } by {
+    picture.skipping_samples(@encoding, @scan, first, x - from)
+    prove line[x] == line[from..to][x - from]
+    prove damage[x - from] == @damage(row, x)
   }
 }

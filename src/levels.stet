@@ -96,7 +96,7 @@ pub fn Grader.is_bone(self, level: u8, cutoff: u16) -> Bool {
 pub simd fn Grader.grade(self, stored: [u8], encoding: Encoding, damage: [u8], edit levels: [u8]) {
   require levels.size % lanes == 0
   require levels.size * encoding.sample_size <= stored.size, levels.size <= damage.size
-  claim every x in 0..levels.size { levels[x] == @graded(encoding.sample(stored, x), damage[x]) }
+  claim every x in 0..levels.size { levels[x] == @graded(encoding.value(stored, x), damage[x]) }
 
   simd512.enable()
   match encoding {
@@ -118,13 +118,13 @@ inline fn Grader.grade_as(
 ) {
   require levels.size * encoding.sample_size <= stored.size, levels.size <= damage.size
   proved require levels.size % lanes == 0, steps == @steps
-  claim every x in 0..levels.size { levels[x] == @graded(encoding.sample(stored, x), damage[x]) }
+  claim every x in 0..levels.size { levels[x] == @graded(encoding.value(stored, x), damage[x]) }
 
   grader = copy self  // A local stays in registers.
   var at: Size = 0
   while at + lanes <= levels.size {
     invariant at % lanes == 0 and at <= levels.size
-    invariant every x in 0..at { levels[x] == @graded(encoding.sample(stored, x), damage[x]) }
+    invariant every x in 0..at { levels[x] == @graded(encoding.value(stored, x), damage[x]) }
 
     var brightness = [u16(0); lanes], level = [u16(0); lanes]
     for k in 0..lanes { brightness[k] = encoding.sample(stored, at + k) }

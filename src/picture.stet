@@ -114,13 +114,26 @@ simd fn merge_pairs(edit bytes: [u8]) {
 
 pub fn Picture.check_unchanged(self) { @source.check_unchanged() }
 
-// Sample `i` of some stored rows.
-pub inline fn Encoding.sample(self, stored: [u8], i: Size) -> u16 {
-  claim result == match self {
-    :one_byte => Int(stored[i])
-    :big_endian => 256 * Int(stored[2 * i]) + stored[2 * i + 1]
-    :little_endian => stored[2 * i] + 256 * Int(stored[2 * i + 1])
+// Sample `i` of some stored rows, or 0 if they have none.
+pub spec fn Encoding.value(self, stored: [u8], i: Int) -> u16 {
+  opaque
+
+  if i < 0 or (i + 1) * @sample_size > stored.size { return 0 }
+  match self {
+    :one_byte => u16(stored[i])
+    :big_endian => u16(256 * Int(stored[2 * i]) + stored[2 * i + 1])
+    :little_endian => u16(stored[2 * i] + 256 * Int(stored[2 * i + 1]))
   }
+}
+
+pub proof fn skipping_samples(encoding: Encoding, stored: [u8], skipped: Int, i: Int) {
+  require 0 <= skipped, skipped * encoding.sample_size <= stored.size, 0 <= i
+  claim encoding.value(stored[skipped * encoding.sample_size..], i)
+    == encoding.value(stored, skipped + i)
+}
+
+pub inline fn Encoding.sample(self, stored: [u8], i: Size) -> u16 {
+  claim result == @value(stored, i)
 
   match self {
     :one_byte => stored[i]

@@ -1,7 +1,7 @@
 // Sets of pixels, such as an outline or a damage mask, kept as runs along each row. A mask has
 // millions of pixels but only a few runs in a row, so the geometry costs next to nothing.
 import masks
-import ./moments { Coordinate }
+import ./moments { Coordinate, max_side }
 import ./picture { Picture }
 
 // The pixels in `from..to` of one row. A row's runs are in order, and don't overlap.
@@ -12,6 +12,7 @@ pub fn Run.size(self) -> Size { @to - @from }
 // All the runs are in one list, from the top row down. `starts` has the index of each row's first
 // run, and then the list's size.
 pub type Region { pub readonly width: Coordinate, runs: List<Run> = [], starts: List<u32> = [0] }
+  where 1 <= starts.size <= max_side + 1
 
 pub Region is Equal
 
@@ -28,7 +29,63 @@ pub fn Region.of_rows(width: Coordinate, rows: [List<Run>]) -> Region {
 fn Region.end_row(edit self) { @starts.push(u32(@runs.size)) }
 
 pub fn Region.height(self) -> Coordinate { @starts.size - 1 }
-pub inline fn Region.row(self, y: Size) -> [Run] { @runs[@starts[y]..@starts[y + 1]] }
+
+pub inline fn Region.row(self, y: Size) -> [Run] {
+  claim result == @runs_in(y)
+
+  @runs[@starts[y]..@starts[y + 1]]
+}
+
+// A row's runs, of which there are none off the picture.
+pub spec fn Region.runs_in(self, y: Int) -> [Run] {
+  opaque
+
+  claim result.size == 0 or 0 <= y < @height()
+
+  if 0 <= y < @height() and @starts[y] <= @starts[y + 1] <= @runs.size {
+    @runs[@starts[y]..@starts[y + 1]]
+  } else {
+    []
+  }
+}
+
+pub spec fn covers(runs: [Run], x: Int) -> Bool {
+  any run in runs { run.from <= x < run.to }
+}
+
+pub spec fn Region.has(self, x: Int, y: Int) -> Bool {
+  opaque
+
+  covers(@runs_in(y), x)
+}
+
+pub spec fn are_in_order(runs: [Run], width: Int) -> Bool {
+  every j, run in runs {
+    run.to <= width and every i in 0..j { runs[i].to <= run.from }
+  }
+}
+
+pub spec fn Region.is_in_order(self) -> Bool {
+  every y in 0..@height() { are_in_order(@runs_in(y), @width) }
+}
+
+// How runs are found is only tested, so this checks all that the proofs need of them.
+pub fn Region.check_order(self) {
+  claim @is_in_order()
+
+  for y in 0..@height() {
+    var end: Coordinate = 0
+    runs = @row(y)
+    for i, run in runs {
+      invariant are_in_order(runs[..i], end)
+
+      if run.from < end { panic("a row's runs are in order") }
+      end = run.to
+    }
+
+    if end > @width { panic("a row's runs are on the picture") }
+  }
+}
 
 // From the first pixel in a row to its last, or none if the row is empty.
 pub inline fn Region.extent(self, y: Size) -> Run? {

@@ -103,6 +103,7 @@ pub fn measure(scan: Picture, outline: Region, damage: Picture?, plan: Plan) -> 
   require outline.width == scan.width, outline.height() == scan.height
   require if damage is some(mask) { mask.width == scan.width and mask.height == scan.height }
 
+  outline.check_order()
   layout = Rings.of(outline, plan.ring_count)
   mark_count = first_bone_mark + plan.cutoffs.size
   var by_ring = List.filled(plan.ring_count * mark_count, u32(0)), by_cutoff = List<Moments>()
