@@ -1,9 +1,9 @@
 // The levels of a few whole rows of a slice, which is measured one band at a time.
 part proofs/band
 
-import ./counter { batch_size }
+import ./counter { Marks, batch_size }
 import ./levels { Grader, lanes, outside }
-import ./moments { Coordinate, max_side }
+import ./moments { Coordinate, Term, max_side }
 import ./picture { Encoding, Picture, Side }
 import ./region { Region, Run, are_in_order, covers }
 
@@ -70,6 +70,9 @@ pub type Band {
       and (@top + row < @height or extent.size() == 0)
   }
 
+// The row of the picture that comes after the band.
+pub spec fn Band.bottom(self) -> Int { min(@top + band_height, @height) }
+
 // The level of column `x` in one of the band's rows.
 pub spec fn Band.level(self, row: Int, x: Int) -> u8 {
   opaque
@@ -77,6 +80,20 @@ pub spec fn Band.level(self, row: Int, x: Int) -> u8 {
   claim result == outside or (0 <= x < @width and 0 <= row < band_height and @top + row < @height)
 
   if 0 <= row < band_height and 0 <= x < @width { cell(@pixels, @stride, row, x) } else { outside }
+}
+
+// The plain sum of a term over the band's pixels that have a mark.
+pub spec fn Band.moment(self, marks: Marks, mark: Int, term: Term) -> Int {
+  opaque
+
+  range_list(0, band_height).sum(row => @row_moment(marks, mark, term, row))
+}
+
+pub spec fn Band.row_moment(self, marks: Marks, mark: Int, term: Term, row: Int) -> Int {
+  opaque
+
+  range_list(0, @width)
+    .sum(x => if marks.of(@level(row, x), mark) == 1 { term.at(x, @top + row) } else { 0 })
 }
 
 // Whether two bands differ in nothing but their levels.
