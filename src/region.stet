@@ -59,6 +59,12 @@ pub spec fn Region.has(self, x: Int, y: Int) -> Bool {
   covers(@runs_in(y), x)
 }
 
+pub spec fn Region.is_empty(self) -> Bool {
+  every y in 0..@height() {
+    every run in @runs_in(y) { run.size() == 0 }
+  }
+}
+
 pub spec fn are_in_order(runs: [Run], width: Int) -> Bool {
   every j, run in runs {
     run.to <= width and every i in 0..j { runs[i].to <= run.from }

@@ -3,12 +3,14 @@
 // Zone k of n is the outline shrunk to k/n of its size about its own center, and a pixel's ring is
 // the first zone that has it. So rings follow the rib's shape, and never move with the cutoff or
 // the damage. Positions here are in half pixels: pixel x starts at 2x, and its middle is at 2x + 1.
+part proofs/rings
+
 import masks
 import cpu/simd512
 import ./band { Band, band_height }
 import ./counter { batch_size }
 import ./levels { lanes, outside }
-import ./moments { Coordinate }
+import ./moments { Coordinate, max_side }
 import ./region { Region, Run }
 
 // A thousand rings are each a tenth of a percent of the way out, which is as fine as they print.
@@ -18,8 +20,8 @@ pub type RingCount = Int where 1 <= it <= 1000
 pub data NoCore {}
 
 pub type Rings {
-  outline: read Region,
-  count: RingCount,
+  pub readonly outline: read Region,
+  pub readonly count: RingCount,
   center_x: Int,
   center_y: Int,
 
@@ -30,15 +32,83 @@ pub type Rings {
   // Each row's only run, with `to` in the high half, or 0 if the row has none or several.
   only_runs: List<u32>,
 }
+  claim @outline.is_in_order()
+  claim 0 <= @center_x <= 2 * @outline.width and 0 <= @center_y <= 2 * @outline.height()
+  claim @top <= @outline.height() and @bottom <= @outline.height()
+  claim @only_runs.size == @outline.height()
+  claim every y, packed in @only_runs {
+    describes(@outline.runs_in(y), packed, @top <= y < @bottom)
+  }
+
+// Where a pixel's middle lands, along one axis, when it's moved count/k times as far from the
+// center.
+spec fn lands(center: Int, count: Int, k: Int, pixel: Int) -> Int {
+  opaque
+
+  (center * k + (2 * pixel + 1 - center) * count).floor_div(2 * max(k, 1))
+}
+
+spec fn Rings.is_in_zone(self, k: Int, x: Int, y: Int) -> Bool {
+  opaque
+
+  @outline.has(lands(@center_x, @count, k, x), lands(@center_y, @count, k, y))
+}
+
+// The one ring that a pixel of the section is in, from 0 at the core.
+pub spec fn Rings.ring_of(self, x: Int, y: Int) -> Int {
+  opaque
+
+  claim 0 <= result < @count
+  claim every k in 1..result + 1 { not @is_in_zone(k, x, y) }
+  claim if @outline.has(x, y) { @is_in_zone(result + 1, x, y) }
+
+  proof last_zone_is_the_outline(self, x, y)
+
+  for ring in 0..@count - 1 {
+    if @is_in_zone(ring + 1, x, y) { return ring }
+  }
+
+  @count - 1
+}
 
 // Returns none for an empty outline.
 pub fn Rings.of(outline: Region, count: RingCount) -> Rings? {
+  proved require outline.is_in_order()
+  claim if succeeds {
+    if result is some(rings) {
+      identical(rings.outline, outline) and rings.count == count
+    } else {
+      outline.is_empty()
+    }
+  }
+
   var area = 0, xs = 0, ys = 0, top = outline.height(), bottom: Coordinate = 0
   var only_runs = List.filled(outline.height(), u32(0))
   for y in 0..outline.height() {
+    invariant area >= 0 and xs >= 0 and ys >= 0 and top <= outline.height() and bottom <= y
+    invariant only_runs.size == outline.height()
+      and every r in y..only_runs.size { only_runs[r] == 0 }
+    invariant every r in 0..y {
+      describes(outline.runs_in(r), only_runs[r], top <= r < bottom)
+    }
+
+    invariant if area == 0 {
+      every r in 0..y {
+        every run in outline.runs_in(r) { run.size() == 0 }
+      }
+    }
+
     runs = outline.row(y)
     if runs is [only] { only_runs[y] = u32(only.from) | (u32(only.to) << 16) }
-    for run in runs {
+    prove describes(runs, only_runs[y], true)
+    spec (had, highest, lowest) = (area, top, bottom)
+    for _i, run in runs {
+      invariant area >= had and xs >= 0 and ys >= 0 and top <= highest and lowest <= bottom <= y + 1
+      invariant _i == 0 or top <= y < bottom
+      invariant if area == 0 {
+        every j in 0.._i { runs[j].size() == 0 }
+      }
+
       (top, bottom) = (min(top, y), y + 1)
       area += run.size()
       xs += run.size() * (run.from + run.to)
@@ -56,12 +126,17 @@ fn nearest(total: Int, count: Int) -> Int { (2 * total + count) / (2 * count) }
 
 // The function (slope * i + offset) / divisor, rounded down. Vectors can't divide, so it multiplies
 // by a reciprocal of 31 bits. That's exact for a result from 0 to 65,535, where nothing wraps.
-type Ramp { slope: u32, offset: u32, reciprocal: u32, shift: Shift }
+type Ramp { slope: u32, offset: u32, reciprocal: u32, shift: Shift, divisor: ProofOnly<Int> }
+  claim 2 <= @divisor <= 2000 and @divisor < 4 << @shift
+  claim @reciprocal == (1 << (32 + @shift)) / @divisor + 1
+
+spec fn Ramp.exactly(self, i: Int) -> Int { (@slope * i + @offset) / @divisor }
 
 type Shift = Int where 0 <= it < 32
 
 fn Ramp.new(slope: Int, offset: Int, divisor: Int) -> Ramp {
   require 2 <= divisor <= 2000
+  claim result.slope == slope, result.offset == offset, result.divisor == divisor
 
   shift = u32(divisor).bit_width() - 2
   Ramp {
@@ -69,21 +144,31 @@ fn Ramp.new(slope: Int, offset: Int, divisor: Int) -> Ramp {
     offset: u32(offset),
     reciprocal: u32((1 << (32 + shift)) / divisor + 1),
     shift,
+    divisor: proof_only(divisor),
   }
 }
 
 inline fn Ramp.at(self, i: u32) -> u32 {
+  claim if @exactly(i) <= max_side { result == @exactly(i) }
+
+  proof if @exactly(i) <= max_side {
+    reciprocal_divides(@slope * i + @offset, @divisor, @reciprocal, @shift)
+  }
+
   u32((u64(@slope *% i +% @offset) * u64(@reciprocal)) >> 32) >> @shift
 }
 
-// Gives the first pixel of zone `k` that lands at or past the start of pixel i, along one axis. A
-// pixel lands where its middle does when it's moved count/k times as far from the center.
+// Gives the first pixel of zone `k` that lands at or past the start of pixel i, along one axis.
 fn Rings.shrinking(self, center: Int, k: RingCount) -> Ramp {
+  claim every i in 0..max_side + 1 { result.exactly(i) == shrunk(center, @count, k, i) }
+
   Ramp(2 * k, center * (@count - k) + @count - 1, 2 * @count)
 }
 
 // Gives the row that row `y` + i of zone `k` lands in.
 fn Rings.landing(self, y: Int, k: RingCount) -> Ramp {
+  claim every i in 0..band_height { result.exactly(i) == lands(@center_y, @count, k, y + i) }
+
   Ramp(2 * @count, @center_y * k + (2 * y + 1 - @center_y) * @count, 2 * k)
 }
 
