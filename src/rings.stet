@@ -3,12 +3,12 @@
 // Zone k of n is the outline shrunk to k/n of its size about its own center, and a pixel's ring is
 // the first zone that has it. So rings follow the rib's shape, and never move with the cutoff or
 // the damage. Positions here are in half pixels: pixel x starts at 2x, and its middle is at 2x + 1.
-part proofs/rings
+part gathering, proofs/gathering, proofs/rings
 
 import masks
 import cpu/simd512
-import ./band { Band, band_height }
-import ./counter { batch_size }
+import ./band { Band, band_height, margin, pixel_has_level }
+import ./counter { Marks, batch_size }
 import ./levels { lanes, outside }
 import ./moments { Coordinate, max_side }
 import ./region { Region, Run }
@@ -130,7 +130,11 @@ type Ramp { slope: u32, offset: u32, reciprocal: u32, shift: Shift, divisor: Pro
   claim 2 <= @divisor <= 2000 and @divisor < 4 << @shift
   claim @reciprocal == (1 << (32 + @shift)) / @divisor + 1
 
-spec fn Ramp.exactly(self, i: Int) -> Int { (@slope * i + @offset) / @divisor }
+spec fn Ramp.exactly(self, i: Int) -> Int {
+  opaque
+
+  (@slope * i + @offset) / @divisor
+}
 
 type Shift = Int where 0 <= it < 32
 
@@ -170,149 +174,4 @@ fn Rings.landing(self, y: Int, k: RingCount) -> Ramp {
   claim every i in 0..band_height { result.exactly(i) == lands(@center_y, @count, k, y + i) }
 
   Ramp(2 * @count, @center_y * k + (2 * y + 1 - @center_y) * @count, 2 * k)
-}
-
-// One ring's pixels in a band, end to end, so that even short runs fill whole vectors.
-pub type Gathered {
-  pixels: List<u8> = [],
-
-  // A stretch of each row that's been gathered for some ring. What was gathered apart from it has
-  // been erased from the band, so no pixel is counted twice.
-  taken_from: Column = [0; band_height],
-  taken_to: Column = [0; band_height],
-}
-
-// A number for each of a band's rows.
-type Column = [u32; band_height]
-
-pub fn Gathered.new() -> Gathered { Gathered {} }
-
-// Calls `visit` with each ring's index, from 0 at the core, and with its pixels in the band, among
-// outside ones that make up whole batches. It may erase pixels from the band.
-pub fn Rings.each_in_band(self, edit band: Band, edit ring: Gathered, visit: fn(Size, [u8])) {
-  ring.pixels.grow_to(band.pixels.size + batch_size * lanes, outside)
-  (ring.taken_from, ring.taken_to) = ([0; band_height], [0; band_height])
-  for k in 1..=@count {
-    down = @shrinking(@center_y, k)
-    top = max(Int(down.at(u32(@top))), band.top)
-    bottom = min(Int(down.at(u32(@bottom))), band.top + band_height)
-    if top >= bottom { continue }
-    size = @gather(k, top - band.top, bottom - band.top, edit band, edit ring)
-    padded = size.round_up(batch_size * lanes)
-    ring.pixels[size..padded].fill(outside)
-    visit(k - 1, ring.pixels[..padded])
-  }
-}
-
-// Gathers what's new in zone `k` from the band's rows `first..end`, with a lane for each row.
-simd fn Rings.gather(
-  self,
-  k: RingCount,
-  first: Size,
-  end: Size,
-  edit band: Band,
-  edit ring: Gathered,
-) -> Size {
-  require first < end <= band_height
-
-  simd512.enable()
-  (across, source) = (@shrinking(@center_x, k), @landing(band.top + first, k))
-  var runs: Column = [0; band_height]
-  for row in first..end { runs[row] = @only_runs[source.at(u32(row - first))] }
-
-  // Nearly always, the zone has one run in a row, and it covers all that's been taken. Then what's
-  // new is one piece on the left and one on the right.
-  var lefts: Column = [0; band_height], left_sizes: Column = [0; band_height]
-  var rights: Column = [0; band_height], right_sizes: Column = [0; band_height]
-  var is_usual: Column = [0; band_height]
-  for row in 0..band_height {
-    (from, to) = (across.at(runs[row] & 0xffff), across.at(runs[row] >> 16))
-    (taken_from, taken_to) = (ring.taken_from[row], ring.taken_to[row])
-    left = if taken_from == taken_to { from } else { taken_from }
-    right = if taken_from == taken_to { from } else { taken_to }
-    covers = (runs[row] != 0) & (from <= left) & (right <= to)
-    is_usual[row] = if covers { 1 } else { 0 }
-    lefts[row] = if covers { from } else { left }
-    left_sizes[row] = left -% lefts[row]
-    rights[row] = right
-    right_sizes[row] = if covers { to -% right } else { 0 }
-  }
-
-  for row in 0..band_height { ring.taken_from[row] = lefts[row] }
-  for row in 0..band_height { ring.taken_to[row] = rights[row] +% right_sizes[row] }
-
-  var size = u32(0), start = u32(band.offset(first, 0))
-  (pixels, stride) = (band.pixels[..], band.stride)
-  edit out = ring.pixels[..]
-  for row in first..end {
-    append(pixels, start + lefts[row], left_sizes[row], edit out, edit size)
-    append(pixels, start + rights[row], right_sizes[row], edit out, edit size)
-    start += stride
-  }
-
-  var unusual = u64(masks.bitmask_x32(row => is_usual[row] == 0)) >> first
-  while first + masks.first_set_bit(unusual) < end {
-    i = masks.first_set_bit(unusual)
-    for run in @outline.row(source.at(u32(i))) {
-      size =
-        ring.add_run(size, edit band, first + i, across.at(u32(run.from)), across.at(u32(run.to)))
-    }
-
-    unusual = masks.clear_first_set_bit(unusual)
-  }
-
-  size
-}
-
-// Adds what's new in any run to the first `gathered` pixels, and returns how many there are then.
-simd fn Gathered.add_run(
-  edit self,
-  gathered: u32,
-  edit band: Band,
-  row: Size,
-  from: u32,
-  to: u32,
-) -> u32 {
-  var size = gathered, left = @taken_from[row], right = @taken_to[row]
-  if left == right { (left, right) = (from, from) }
-  start = u32(band.offset(row, 0))
-  if to < left or right < from {
-    append(band.pixels, start + from, to - from, edit @pixels, edit size)
-    band.erase(row, from, to)
-    return size
-  }
-
-  if from < left {
-    append(band.pixels, start + from, left - from, edit @pixels, edit size)
-  }
-
-  if right < to {
-    append(band.pixels, start + right, to - right, edit @pixels, edit size)
-  }
-
-  (@taken_from[row], @taken_to[row]) = (min(from, left), max(to, right))
-  size
-}
-
-// Copies `count` pixels, starting at `from`, to `out[size..]`, and adds them to `size`. It copies
-// whole vectors, so both lists need one to spare.
-inline fn append(pixels: [u8], from: u32, count: u32, edit out: [u8], edit size: u32) {
-  copy_vector(pixels, from, edit out, size)
-  if count > lanes {
-    copy_vector(pixels, Int(from) + lanes, edit out, Int(size) + lanes)
-
-    // A `while` would be unrolled, which costs more than it saves on so few passes.
-    var done: Size = 2 * lanes
-    loop {
-      if done >= count { break }
-      copy_vector(pixels, from + done, edit out, size + done)
-      done += lanes
-    }
-  }
-
-  size += count
-}
-
-inline fn copy_vector(pixels: [u8], from: Size, edit out: [u8], to: Size) {
-  out[to..to + lanes].copy_from(pixels[from..from + lanes])
 }

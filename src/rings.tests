@@ -18,14 +18,17 @@ fn ring_numbers(mask: Grid, count: RingCount) -> Grid {
 
     var band = Band(scan, none), gathered = Gathered()
     band.load(0, scan, outline, none, grader)
-    rings.each_in_band(edit band, edit gathered, (ring, pixels) => {
-      for level in pixels {
+    spec whole = band
+    gathered.start(band, rings)
+    for ring in 0..count {
+      size = gathered.take_ring(rings, ring, edit band, proof_only(whole))
+      for level in gathered.pixels[..size] {
         if not (1 <= level <= max_cutoffs) { continue }
         (y, x) = ((first + level - 1) / width, (first + level - 1) % width)
         expect numbers[y][x] == 0  // No pixel is in two rings.
         numbers[y][x] = ring + 1
       }
-    })
+    }
   }
 
   numbers

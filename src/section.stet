@@ -163,9 +163,14 @@ fn Tally.add(edit self, edit band: Band, layout: Rings) {
     return
   }
 
-  layout.each_in_band(edit band, edit @gathered, (ring, pixels) => {
-    for batch in pixels.chunks(batch_size * lanes) { @by_ring[ring].add(@marks, batch, lanes) }
-  })
+  spec whole = band
+  @gathered.start(band, layout)
+  for ring in 0..layout.count {
+    size = @gathered.take_ring(layout, ring, edit band, proof_only(whole))
+    for batch in @gathered.pixels[..size].chunks(batch_size * lanes) {
+      @by_ring[ring].add(@marks, batch, lanes)
+    }
+  }
 }
 
 // Returns each ring's count of each mark, and any moments of the bone.

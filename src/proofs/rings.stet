@@ -36,9 +36,90 @@ spec fn shrunk(center: Int, count: Int, k: Int, edge: Int) -> Int {
   (2 * k * edge + center * (count - k) + count - 1) / (2 * max(count, 1))
 }
 
+proof fn shrinking_undoes_landing(center: Size, count: Int, k: Int, edge: Size, pixel: Int) {
+  require 1 <= k <= count
+  claim (shrunk(center, count, k, edge) <= pixel) == (edge <= lands(center, count, k, pixel))
+
+  prove center * (count - k) >= 0
+  prove (shrunk(center, count, k, edge) <= pixel)
+    == (2 * k * edge + center * (count - k) + count - 1 < 2 * count * (pixel + 1))
+  prove (edge <= lands(center, count, k, pixel))
+    == (2 * k * edge <= center * k + (2 * pixel + 1 - center) * count)
+}
+
+proof fn shrinking_stays_within(center: Size, count: Int, k: Int, edge: Size, side: Int) {
+  require 1 <= k <= count, center <= 2 * side, edge <= side
+  claim 0 <= shrunk(center, count, k, edge) <= side
+
+  scaling_keeps_order(edge, side, k)
+  scaling_keeps_order(center, 2 * side, count - k)
+}
+
 proof fn last_zone_is_the_outline(rings: Rings, x: Int, y: Int) {
   claim rings.is_in_zone(rings.count, x, y) == rings.outline.has(x, y)
 
   prove lands(rings.center_x, rings.count, rings.count, x) == x
   prove lands(rings.center_y, rings.count, rings.count, y) == y
+}
+
+// The outline's runs that are shrunk to make row `y` of zone `k`.
+spec fn Rings.sources(self, k: Int, y: Int) -> [Run] {
+  @outline.runs_in(lands(@center_y, @count, k, y))
+}
+
+spec fn Rings.across(self, k: Int, edge: Int) -> Int { shrunk(@center_x, @count, k, edge) }
+
+// Whether one of the first `n` runs has column `x`, once it's shrunk.
+spec fn Rings.reaches(self, k: Int, runs: [Run], n: Int, x: Int) -> Bool {
+  require n <= runs.size
+
+  any i in 0..n { @across(k, runs[i].from) <= x < @across(k, runs[i].to) }
+}
+
+proof fn zone_is_shrunken_runs(rings: Rings, k: Int, x: Int, y: Int) {
+  runs = rings.sources(k, y)
+
+  require 1 <= k <= rings.count
+
+  claim rings.is_in_zone(k, x, y) == rings.reaches(k, runs, runs.size, x)
+
+  landed = lands(rings.center_x, rings.count, k, x)
+  prove every run in runs {
+    (rings.across(k, run.from) <= x < rings.across(k, run.to)) == (run.from <= landed < run.to)
+  } by {
+    shrinking_undoes_landing(rings.center_x, rings.count, k, run.from, x)
+    shrinking_undoes_landing(rings.center_x, rings.count, k, run.to, x)
+  }
+}
+
+// Whether a ramp shrinks any edge that's on the picture, and leaves it there.
+spec fn Ramp.shrinks(self, center: Int, count: Int, k: Int, side: Coordinate) -> Bool {
+  every edge in 0..side + 1 {
+    @exactly(edge) == shrunk(center, count, k, edge) and 0 <= @exactly(edge) <= side
+  }
+}
+
+proof fn rows_of_a_zone(rings: Rings, k: Int, y: Int) {
+  center = rings.center_y
+
+  require 1 <= k <= rings.count
+
+  is_near =
+    shrunk(center, rings.count, k, rings.top) <= y < shrunk(center, rings.count, k, rings.bottom)
+  claim if is_near {
+    0 <= lands(center, rings.count, k, y) < rings.outline.height()
+  } else {
+    rings.sources(k, y).size == 0
+  }
+
+  shrinking_undoes_landing(center, rings.count, k, rings.top, y)
+  shrinking_undoes_landing(center, rings.count, k, rings.bottom, y)
+  landed = lands(center, rings.count, k, y)
+  if 0 <= landed < rings.only_runs.size {
+    prove describes(
+      rings.sources(k, y),
+      rings.only_runs[landed],
+      rings.top <= landed < rings.bottom,
+    )
+  }
 }
