@@ -136,17 +136,25 @@ pub spec fn Marks.in_lane(self, pixels: [u8], stride: Int, mark: Int, k: Int) ->
   range_list(0, batch_size).sum(row => @of(level_at(pixels, stride, row, k), mark))
 }
 
+// Whether each lane's count of each mark has gained just a batch's pixels.
+pub spec fn Counter.has_gained(
+  self,
+  was: Counter,
+  marks: Marks,
+  pixels: [u8],
+  stride: Int,
+) -> Bool {
+  @suits(marks) and every mark in 0..marks.count {
+    every k in 0..lanes {
+      @count(marks, mark, k) == was.count(marks, mark, k) + marks.in_lane(pixels, stride, mark, k)
+    }
+  }
+}
+
 // Adds a batch of vectors, which start `stride` apart in `pixels`.
 pub simd fn Counter.add(edit self, marks: Marks, pixels: [u8], stride: u32) {
   require (batch_size - 1) * Int(stride) + lanes <= pixels.size
-  claim if (old self).suits(marks) {
-    @suits(marks) and every mark in 0..marks.count {
-      every k in 0..lanes {
-        @count(marks, mark, k)
-          == (old self).count(marks, mark, k) + marks.in_lane(pixels, stride, mark, k)
-      }
-    }
-  }
+  claim if (old self).suits(marks) { @has_gained(old self, marks, pixels, stride) }
 
   simd512.enable()
   @batches += 1
@@ -171,6 +179,8 @@ pub simd fn Counter.add(edit self, marks: Marks, pixels: [u8], stride: u32) {
 
 // A mark's count, over all the lanes.
 pub spec fn Counter.total(self, marks: Marks, mark: Int) -> Int {
+  opaque
+
   range_list(0, lanes).sum(k => @count(marks, mark, k))
 }
 

@@ -149,13 +149,7 @@ proof fn batch_is_counted(
   require now.digits.size == max(was.digits.size, width * now.depth())
   require has_batch(now.digits, grown, marks.tables, now.depth(), pixels, stride)
 
-  claim now.suits(marks)
-  claim every mark in 0..marks.count {
-    every k in 0..lanes {
-      now.count(marks, mark, k)
-        == was.count(marks, mark, k) + marks.in_lane(pixels, stride, mark, k)
-    }
-  }
+  claim now.has_gained(was, marks, pixels, stride)
 
   depth_grows(was.batches, now.batches)
   unfold was.suits(marks)

@@ -159,13 +159,8 @@ proof fn lanes_follow_lines(
   left = start - slant * band.top
 
   require -lanes - band_height <= left <= band.width + band_height
-  require pixels == band.pixels[margin + left..], now.suits(marks)
-  require every mark in 0..marks.count {
-    every k in 0..lanes {
-      now.count(marks, mark, k)
-        == was.count(marks, mark, k) + marks.in_lane(pixels, Int(band.stride) - slant, mark, k)
-    }
-  }
+  require pixels == band.pixels[margin + left..]
+  require now.has_gained(was, marks, pixels, Int(band.stride) - slant)
 
   claim has_lines(now, was, band, marks, slant, start)
 
@@ -586,4 +581,9 @@ proof fn from_lanes_to_lines(
     prove 2 * ways(k, 2) + k == k * k by { cases k }
     a_square(counts[k], start, k, ways(k, 2))
   }
+}
+
+pub proof fn skipping_rows(all: Projections, marks: Marks, width: Int, height: Int, rows: Size) {
+  require all.suit(marks, width, height, 0)
+  claim all.suit(marks, width, height, rows)
 }

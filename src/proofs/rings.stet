@@ -123,3 +123,11 @@ proof fn rows_of_a_zone(rings: Rings, k: Int, y: Int) {
     )
   }
 }
+
+pub proof fn outline_is_within_its_rows(rings: Rings, x: Int, y: Int) {
+  claim if rings.outline.has(x, y) { rings.top <= y < rings.bottom }
+
+  if 0 <= y < rings.only_runs.size {
+    prove describes(rings.outline.runs_in(y), rings.only_runs[y], rings.top <= y < rings.bottom)
+  }
+}
