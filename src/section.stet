@@ -1,6 +1,6 @@
-// Measures one slice, in one pass over its rows for every 29 cutoffs.
+// One slice's counts and moments.
 import ./counts { Counts, damaged_mark, first_bone_mark, intact_mark }
-import ./levels
+import ./meaning { Pixels, was_read }
 import ./moments { Moments }
 import ./picture { Picture }
 import ./region { Region }
@@ -62,35 +62,100 @@ fn counts_of(marks: [u32]) -> Counts {
   }
 }
 
+// Whether every count and moment is the plain sum over these pixels.
+pub spec fn Section.is_exact(self, pixels: Pixels, rings: Rings, plan: Plan) -> Bool {
+  (if plan.wants_moments { tally.are_moments(@moments, pixels, rings, plan.cutoffs) })
+    and every ring in 0..@ring_count {
+      every mark in 0..@mark_count {
+        @count(ring, mark) == pixels.count(rings, plan.cutoffs, mark, ring, rings.outline.height())
+      }
+    }
+}
+
+pub spec fn Section.is_blank(self) -> Bool {
+  (every count in @counts { count == 0 }) and every sums in @moments { sums == Moments {} }
+}
+
 // `outline` has to be filled already.
 pub fn measure(scan: Picture, outline: Region, damage: Picture?, plan: Plan) -> Section {
   require outline.width == scan.width, outline.height() == scan.height
   require if damage is some(mask) { mask.width == scan.width and mask.height == scan.height }
+  claim if succeeds {
+    result.ring_count == plan.ring_count
+      and result.mark_count == first_bone_mark + plan.cutoffs.size
+  }
 
-  outline.check_order()
-  layout = Rings.of(outline, plan.ring_count)
-  mark_count = first_bone_mark + plan.cutoffs.size
-  var by_ring = List.filled(plan.ring_count * mark_count, u32(0)), by_cutoff = List<Moments>()
-  var done: Size = 0
-  for cutoffs in plan.cutoffs.chunks(levels.max_cutoffs) {
-    (totals, sums) = if layout is some(rings) {
-      tally.one_pass(scan, damage, rings, cutoffs, plan.wants_moments)
-    } else {
-      (List<List<Size>>(), List.filled(cutoffs.size, Moments {}))
-    }
-
-    by_cutoff.extend(sums)
-    for ring, marks in totals {
-      for mark, count in marks {
-        by_ring[ring * mark_count + mark + if mark < first_bone_mark { 0 } else { done }] =
-          u32(count)
+  claim if succeeds {
+    any Rings.of(_, _) returned layout {
+      if layout is some(rings) {
+        identical(rings.outline, outline)
+          and rings.count == plan.ring_count
+          and every pixels: Pixels {
+            if was_read(pixels) { result.is_exact(pixels, rings, plan) }
+          }
+      } else {
+        outline.is_empty() and result.is_blank()
       }
     }
+  }
 
-    done += cutoffs.size
+  outline.check_order()
+  section = if Rings.of(outline, plan.ring_count) is some(rings) {
+    measure_rings(scan, rings, damage, plan)
+  } else {
+    Section.blank(plan)
   }
 
   scan.check_unchanged()
   if damage is some(mask) { mask.check_unchanged() }
-  Section { ring_count: plan.ring_count, mark_count, counts: by_ring, moments: by_cutoff }
+  section
+}
+
+fn measure_rings(scan: Picture, rings: Rings, damage: Picture?, plan: Plan) -> Section {
+  claim if succeeds {
+    result.ring_count == rings.count and result.mark_count == first_bone_mark + plan.cutoffs.size
+  }
+
+  claim every pixels: Pixels {
+    if succeeds and was_read(pixels) { result.is_exact(pixels, rings, plan) }
+  }
+
+  (by_ring, by_cutoff) = tally.all_passes(scan, damage, rings, plan.cutoffs, plan.wants_moments)
+  mark_count = first_bone_mark + plan.cutoffs.size
+  Section {
+    ring_count: rings.count,
+    mark_count,
+    counts: end_to_end(by_ring, mark_count),
+    moments: by_cutoff,
+  }
+}
+
+fn end_to_end(by_ring: [List<Size>], mark_count: Size) -> List<u32> {
+  require every totals in by_ring { totals.size == mark_count }
+  claim every ring, totals in by_ring {
+    every mark, total in totals { result.get(ring * mark_count + mark) == total }
+  }
+
+  var all = List<u32>()
+  all.reserve(by_ring.size * mark_count)
+  for _done, totals in by_ring {
+    invariant all.size == _done * mark_count
+    invariant every ring in 0.._done {
+      every mark, total in by_ring[ring] { all.get(ring * mark_count + mark) == total }
+    }
+
+    all.append(totals.map(total => u32(total)))
+  }
+
+  all
+}
+
+fn Section.blank(plan: Plan) -> Section {
+  mark_count = first_bone_mark + plan.cutoffs.size
+  Section {
+    ring_count: plan.ring_count,
+    mark_count,
+    counts: List.filled(plan.ring_count * mark_count, 0),
+    moments: List.filled(if plan.wants_moments { plan.cutoffs.size } else { 0 }, Moments {}),
+  }
 }

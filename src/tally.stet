@@ -1,10 +1,10 @@
-// One pass over a slice's rows, which counts its pixels at up to 29 cutoffs.
+// Counts a slice's pixels, in one pass over its rows for every 29 cutoffs.
 part proofs/tally
 
 import ./band { Band, band_height, margin, pixel_has_level }
 import ./counter { Counter, Marks, batch_size, level_at }
 import ./counts { damaged_mark, first_bone_mark, intact_mark }
-import ./levels { Grader, lanes, outside }
+import ./levels { Grader, lanes, max_cutoffs, outside }
 import ./meaning { Pixels, is_counted, was_read }
 import ./moments { Moments, Term }
 import ./picture { Picture }
@@ -13,7 +13,66 @@ import ./region { Run }
 import ./rings { Gathered, Mark, Rings, outline_is_within_its_rows }
 
 // Returns each ring's count of each mark, and any moments of the bone at each cutoff.
-pub fn one_pass(
+pub fn all_passes(
+  scan: Picture,
+  damage: Picture?,
+  rings: Rings,
+  cutoffs: [u16],
+  wants_moments: Bool,
+) -> (List<List<Size>>, List<Moments>) {
+  claim every pixels: Pixels {
+    if succeeds and was_read(pixels) {
+      are_exact(result.0, result.1, pixels, rings, cutoffs, wants_moments)
+    }
+  }
+
+  var done = min(max_cutoffs, cutoffs.size)
+  var found = one_pass(scan, damage, rings, cutoffs[..done], wants_moments)
+  while done < cutoffs.size {
+    invariant 0 <= done <= cutoffs.size
+    invariant every pixels: Pixels {
+      if was_read(pixels) {
+        are_exact(found.0, found.1, pixels, rings, cutoffs[..done], wants_moments)
+      }
+    }
+
+    end = min(done + max_cutoffs, cutoffs.size)
+    (by_ring, by_cutoff) = one_pass(scan, damage, rings, cutoffs[done..end], wants_moments)
+    spec had = found
+    add_bone_counts(edit found.0, by_ring)
+    found.1.extend(by_cutoff)
+    prove every pixels: Pixels {
+      if was_read(pixels) {
+        are_exact(found.0, found.1, pixels, rings, cutoffs[..end], wants_moments)
+      }
+    } by {
+      counts_join(found.0, had.0, by_ring, pixels, rings, cutoffs, done, end)
+      if wants_moments {
+        moments_join(found.1, had.1, by_cutoff, pixels, rings, cutoffs, done, end)
+      }
+    }
+
+    done = end
+  }
+
+  found
+}
+
+// Every pass finds the same intact and damaged pixels, so a later one only adds counts of bone.
+fn add_bone_counts(edit by_ring: List<List<Size>>, more: [List<Size>]) {
+  require by_ring.size == more.size
+  claim are_joined(by_ring, old by_ring, more)
+
+  for ring, totals in more {
+    invariant by_ring.size == more.size
+      and every r in ring..more.size { by_ring[r] == (old by_ring)[r] }
+    invariant every r in 0..ring { is_joined(by_ring[r], (old by_ring)[r], more[r]) }
+
+    by_ring[ring].extend(totals[first_bone_mark..])
+  }
+}
+
+fn one_pass(
   scan: Picture,
   damage: Picture?,
   rings: Rings,
@@ -23,8 +82,7 @@ pub fn one_pass(
   require rings.outline.width == scan.width, rings.outline.height() == scan.height
   claim every pixels: Pixels {
     if succeeds and was_read(pixels) {
-      are_counts(result.0, pixels, rings, cutoffs)
-        and if wants_moments { are_moments(result.1, pixels, rings, cutoffs) }
+      are_exact(result.0, result.1, pixels, rings, cutoffs, wants_moments)
     }
   }
 
@@ -62,14 +120,25 @@ pub fn one_pass(
   found = tally.finish(marks)
   prove every pixels: Pixels {
     if was_read(pixels) {
-      are_counts(found.0, pixels, rings, cutoffs)
-        and if wants_moments { are_moments(found.1, pixels, rings, cutoffs) }
+      are_exact(found.0, found.1, pixels, rings, cutoffs, wants_moments)
     }
   } by {
     nothing_is_below(found.0, found.1, tally, min(top, scan.height), pixels, rings, cutoffs, marks)
   }
 
   found
+}
+
+pub spec fn are_exact(
+  by_ring: [List<Size>],
+  by_cutoff: [Moments],
+  pixels: Pixels,
+  rings: Rings,
+  cutoffs: [u16],
+  wants_moments: Bool,
+) -> Bool {
+  are_counts(by_ring, pixels, rings, cutoffs)
+    and if wants_moments { are_moments(by_cutoff, pixels, rings, cutoffs) }
 }
 
 pub spec fn are_counts(

@@ -604,3 +604,117 @@ proof fn nothing_is_below(
     }
   }
 }
+
+// From passes to all the cutoffs
+
+spec fn is_joined(totals: [Size], had: [Size], more: [Size]) -> Bool {
+  more.size >= first_bone_mark and totals == had + more[first_bone_mark..]
+}
+
+spec fn are_joined(by_ring: [List<Size>], had: [List<Size>], more: [List<Size>]) -> Bool {
+  had.size == by_ring.size
+    and more.size == by_ring.size
+    and every ring, totals in by_ring { is_joined(totals, had[ring], more[ring]) }
+}
+
+// A mark means the same in a pass, where it's `mark`, as among all the cutoffs, where it's `same`.
+proof fn same_mark(pixels: Pixels, rings: Rings, part: [u16], mark: Size, all: [u16], same: Size) {
+  (outline, height) = (rings.outline, rings.outline.height())
+
+  require if mark < first_bone_mark {
+    same == mark
+  } else {
+    same >= first_bone_mark and part.get(mark - first_bone_mark) == all.get(same - first_bone_mark)
+  }
+
+  claim every ring in 0..rings.count {
+    pixels.count(rings, part, mark, ring, height) == pixels.count(rings, all, same, ring, height)
+  } by {
+    prove every y in 0..height {
+      pixels.row_count(rings, part, mark, ring, y) == pixels.row_count(rings, all, same, ring, y)
+    }
+  }
+
+  claim every term: Term {
+    pixels.moment(outline, part, mark, term, height)
+      == pixels.moment(outline, all, same, term, height)
+  } by {
+    prove every y in 0..height {
+      pixels.row_moment(outline, part, mark, term, y)
+        == pixels.row_moment(outline, all, same, term, y)
+    }
+  }
+
+  prove every y in 0..height {
+    every x in 0..outline.width {
+      pixels.has_mark(outline, part, mark, x, y) == pixels.has_mark(outline, all, same, x, y)
+    }
+  }
+}
+
+proof fn counts_join(
+  by_ring: [List<Size>],
+  had: [List<Size>],
+  more: [List<Size>],
+  pixels: Pixels,
+  rings: Rings,
+  cutoffs: [u16],
+  done: Size,
+  end: Size,
+) {
+  require done <= end <= cutoffs.size <= 1 << 48, are_joined(by_ring, had, more)
+  require are_counts(had, pixels, rings, cutoffs[..done]),
+    are_counts(more, pixels, rings, cutoffs[done..end])
+  claim are_counts(by_ring, pixels, rings, cutoffs[..end])
+
+  unfold are_counts(had, pixels, rings, cutoffs[..done])
+  unfold are_counts(more, pixels, rings, cutoffs[done..end])
+  prove every ring, totals in by_ring {
+    every mark, total in totals {
+      total == pixels.count(rings, cutoffs[..end], mark, ring, rings.outline.height())
+    }
+  } by {
+    if mark < first_bone_mark + done {
+      same_mark(pixels, rings, cutoffs[..done], mark, cutoffs[..end], mark)
+    } else {
+      same_mark(pixels, rings, cutoffs[done..end], mark - done, cutoffs[..end], mark)
+    }
+  }
+}
+
+proof fn moments_join(
+  by_cutoff: [Moments],
+  had: [Moments],
+  more: [Moments],
+  pixels: Pixels,
+  rings: Rings,
+  cutoffs: [u16],
+  done: Size,
+  end: Size,
+) {
+  require done <= end <= cutoffs.size <= 1 << 48, by_cutoff == had + more
+  require are_moments(had, pixels, rings, cutoffs[..done]),
+    are_moments(more, pixels, rings, cutoffs[done..end])
+  claim are_moments(by_cutoff, pixels, rings, cutoffs[..end])
+
+  unfold are_moments(had, pixels, rings, cutoffs[..done])
+  unfold are_moments(more, pixels, rings, cutoffs[done..end])
+  prove every i, sums in by_cutoff {
+    every term: Term {
+      sums.sum_of(term) == pixels.moment(
+        rings.outline,
+        cutoffs[..end],
+        first_bone_mark + i,
+        term,
+        rings.outline.height(),
+      )
+    }
+  } by {
+    mark = first_bone_mark + i
+    if i < done {
+      same_mark(pixels, rings, cutoffs[..done], mark, cutoffs[..end], mark)
+    } else {
+      same_mark(pixels, rings, cutoffs[done..end], mark - done, cutoffs[..end], mark)
+    }
+  }
+}
