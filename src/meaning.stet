@@ -1,5 +1,7 @@
 // What a slice's counts and moments mean, as plain sums over its pixels. The vector code is proved
 // to give these.
+part proofs/meaning
+
 import ./band { Band, band_height }
 import ./counts { damaged_mark, first_bone_mark, intact_mark }
 import ./moments { Term }
@@ -112,4 +114,85 @@ pub spec fn Pixels.row_moment(
 
   range_list(0, outline.width)
     .sum(x => if @has_mark(outline, cutoffs, mark, x, y) { term.at(x, y) } else { 0 })
+}
+
+// The claims below are about what would mislead a researcher, whatever those definitions say.
+
+// Cavity is what's intact and isn't bone.
+pub proof fn damage_is_neither_bone_nor_cavity(
+  pixels: Pixels,
+  outline: Region,
+  cutoffs: [u16],
+  x: Int,
+  y: Int,
+) {
+  require pixels.damage(x, y) != 0
+  claim not pixels.has_mark(outline, cutoffs, intact_mark, x, y)
+  claim every i in 0..cutoffs.size {
+    not pixels.has_mark(outline, cutoffs, first_bone_mark + i, x, y)
+  }
+
+  claim pixels.has_mark(outline, cutoffs, damaged_mark, x, y) == outline.has(x, y)
+}
+
+pub proof fn intact_is_bone_just_if_it_reaches_the_cutoff(
+  pixels: Pixels,
+  outline: Region,
+  cutoffs: [u16],
+  x: Int,
+  y: Int,
+) {
+  require outline.has(x, y), pixels.damage(x, y) == 0
+  claim pixels.has_mark(outline, cutoffs, intact_mark, x, y)
+  claim not pixels.has_mark(outline, cutoffs, damaged_mark, x, y)
+  claim every i, cutoff in cutoffs {
+    pixels.has_mark(outline, cutoffs, first_bone_mark + i, x, y)
+      == (pixels.brightness(x, y) >= cutoff)
+  }
+}
+
+// What the scan shows under damage, or outside the outline, changes no count and no moment.
+pub proof fn repainting_changes_nothing(
+  pixels: Pixels,
+  painted: Pixels,
+  rings: Rings,
+  cutoffs: [u16],
+  mark: Int,
+) {
+  (outline, height) = (rings.outline, rings.outline.height())
+
+  require painted.mask == pixels.mask
+  require every y in 0..height {
+    every x in 0..outline.width {
+      if outline.has(x, y) and pixels.damage(x, y) == 0 {
+        painted.brightness(x, y) == pixels.brightness(x, y)
+      }
+    }
+  }
+
+  claim counts_alike(rings, painted, cutoffs, mark, pixels, cutoffs, mark)
+
+  same_marks_count_alike(rings, painted, cutoffs, mark, pixels, cutoffs, mark)
+}
+
+// Every pixel is in exactly one ring, so the rings add up to a count that takes no notice of them.
+pub proof fn rings_add_up_to_the_slice(pixels: Pixels, rings: Rings, cutoffs: [u16], mark: Int) {
+  (outline, height, indexes) = (rings.outline, rings.outline.height(), range_list(0, rings.count))
+  claim indexes.sum(ring => pixels.count(rings, cutoffs, mark, ring, height))
+    == pixels.moment(outline, cutoffs, mark, :one, height)
+
+  prove every y in 0..height {
+    indexes.sum(ring => pixels.row_count(rings, cutoffs, mark, ring, y))
+      == pixels.row_moment(outline, cutoffs, mark, :one, y)
+  } by {
+    rings_add_up_to_a_row(pixels, rings, cutoffs, mark, y)
+  }
+
+  sum_by_rows_or_columns(
+    range_list(0, height),
+    indexes,
+    (y, ring) => pixels.row_count(rings, cutoffs, mark, ring, y),
+    y => pixels.row_moment(outline, cutoffs, mark, :one, y),
+    ring => pixels.count(rings, cutoffs, mark, ring, height),
+  )
 }

@@ -619,37 +619,15 @@ spec fn are_joined(by_ring: [List<Size>], had: [List<Size>], more: [List<Size>])
 
 // A mark means the same in a pass, where it's `mark`, as among all the cutoffs, where it's `same`.
 proof fn same_mark(pixels: Pixels, rings: Rings, part: [u16], mark: Size, all: [u16], same: Size) {
-  (outline, height) = (rings.outline, rings.outline.height())
-
   require if mark < first_bone_mark {
     same == mark
   } else {
     same >= first_bone_mark and part.get(mark - first_bone_mark) == all.get(same - first_bone_mark)
   }
 
-  claim every ring in 0..rings.count {
-    pixels.count(rings, part, mark, ring, height) == pixels.count(rings, all, same, ring, height)
-  } by {
-    prove every y in 0..height {
-      pixels.row_count(rings, part, mark, ring, y) == pixels.row_count(rings, all, same, ring, y)
-    }
-  }
+  claim meaning.counts_alike(rings, pixels, part, mark, pixels, all, same)
 
-  claim every term: Term {
-    pixels.moment(outline, part, mark, term, height)
-      == pixels.moment(outline, all, same, term, height)
-  } by {
-    prove every y in 0..height {
-      pixels.row_moment(outline, part, mark, term, y)
-        == pixels.row_moment(outline, all, same, term, y)
-    }
-  }
-
-  prove every y in 0..height {
-    every x in 0..outline.width {
-      pixels.has_mark(outline, part, mark, x, y) == pixels.has_mark(outline, all, same, x, y)
-    }
-  }
+  meaning.same_marks_count_alike(rings, pixels, part, mark, pixels, all, same)
 }
 
 proof fn counts_join(
