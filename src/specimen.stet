@@ -178,6 +178,15 @@ fn again_if_changed(attempt: fn() -> Scan fails Refused | io.Error) -> Scan {
 }
 
 fn measure_slice(folder: Path, files: Files, plan: Plan) -> Scan {
+  // A slice is measured as planned, and its damage mask is never left out.
+  claim if succeeds {
+    any section.measure(_, _, damage, used) returned measured {
+      identical(used, plan)
+        and (damage is none) == (files.damage is none)
+        and identical(result.section, measured)
+    }
+  }
+
   scan_path: Path = "{folder}/slices/{files.scan}"
   scan = read_picture(scan_path)
   if plan.cutoffs.first_where(cutoff => cutoff > scan.white) is some(cutoff) {
