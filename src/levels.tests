@@ -43,3 +43,8 @@ test "a range of cutoffs takes one step" {
   step = each(1, 15, 600, 1500)
   expect Grader(List.filled_by(each(1, 9, 21), i => u16(26_000 + i * step))).steps == 1
 }
+
+test "any cutoffs have a grader" (cutoffs: List<u16>) {
+  grader = Grader(cutoffs.first_items(max_cutoffs))
+  expect grader.steps <= max_cutoffs
+}

@@ -1,6 +1,8 @@
 // These tests run the real main on a simulated machine.
+import random
 import server/scenarios { CommandResult, run_command, start_command }
-import ./samples { drawn, pgm_file }
+import ./plain
+import ./samples { drawn, pgm_file, speckled }
 
 fn file(path: Str, art: Str) -> (Text, List<u8>) { (path, pgm_file(drawn(art))) }
 
@@ -193,4 +195,58 @@ test "a reader that goes away ends the tool with 141" with scenarios {
     process.close_output()
     expect process.wait_for_exit(1m) == 141
   })
+}
+
+// What the plain version finds in a specimen: its pooled counts, and the start of each CSV row.
+type Expected { intact: Int = 0, bone: [Int; 2] = [0, 0], rows: List<Text> = [] }
+
+// Adds the files of a specimen whose slices differ in size, and so in weight.
+fn add_rib(edit rng: random.Rng, name: Str, edit files: List<(Text, List<u8>)>) -> Expected {
+  var expected = Expected {}
+  for slice in 0..1 + rng.below(3) {
+    (width, height) = (1 + rng.below(6), 1 + rng.below(6))
+    scan = speckled(edit rng, width, height, rng.float())
+    outline = List.filled(height, List.filled(width, 1))
+    damage = speckled(edit rng, width, height, 0.3)
+    for (kind, rows) in [("slices", scan), ("outlines", outline), ("damage", damage)] {
+      files.push(("{name}/{kind}/{slice}.pgm", pgm_file(rows)))
+    }
+
+    (rings, _) = plain.measure(scan, outline, damage, [60, 140], 2) else panic("a box has a core")
+    for index, ring in rings {
+      expected.intact += ring.intact
+      for i, cutoff in [60, 140] {
+        bone = ring.bone[i]
+        expected.bone[i] += bone
+        expected.rows.push(
+          "{slice},{index + 1},{cutoff},{bone},{ring.intact - bone},{ring.damaged}"
+        )
+      }
+    }
+  }
+
+  expected
+}
+
+test "from files to what's printed, counts and calls match the plain version" (seed: Int)
+    with scenarios {
+  var rng = random.new(seed), files = List<(Text, List<u8>)>()
+  ribs = ["a", "b", "c"].map(name => (name, add_rib(edit rng, name, edit files)))
+  scenarios.run(
+    main,
+    autostart: false,
+    files: files.map(((path, bytes)) => (path[..], bytes[..])),
+    () => {
+      sheet = run_command("profile a -c 140,60 --rings 2 --csv rings").stdout
+      expect sheet.lines()[1..].map(line => "{line.cut_last(',').0}") == ribs[0].1.rows
+
+      report = run_command("compare a b c -c 140,60").stdout
+      for (a_name, a) in ribs {
+        for (b_name, b) in ribs {
+          holds = [0, 1].all(i => F64(a.bone[i]) / F64(a.intact) > F64(b.bone[i]) / F64(b.intact))
+          expect report.count("{a_name} is more compact than {b_name}") == Int(holds)
+        }
+      }
+    },
+  )
 }

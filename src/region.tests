@@ -44,3 +44,10 @@ test "a thin diagonal line encloses its inside, unless it has a gap" {
   open = region_of(drawn("..#.. .#... #...# .#.#. ..#.."))
   expect open.filled() == open
 }
+
+test "a mask that takes several reads" {
+  mask = List.filled_by(5, y => List.filled_by(60_000, x => Int(y <= x < 59_000 + y)))
+  expect picture_of(mask).rows_per_read() < 5
+  expect region_of(mask).rows()
+    == List.filled_by(5, y => List.filled(1, Run { from: y, to: 59_000 + y }))
+}

@@ -68,3 +68,19 @@ test "what the scan shows under damage or outside the outline changes nothing" (
   expect measured(scan, outline, damage, cutoffs, 1).rings() == [total]
   expect found.moments.map(sums => sums.count) == total.bone.map(count => Int(count))
 }
+
+test "an outline may leave whole bands empty" {
+  outline = List.filled_by(145, y => List.filled(3, Int(y % 72 == 0)))
+  (scan, damage) = (drawn("123 ".repeat(145)), drawn("..# ".repeat(145)))
+  ring_count = each(1, 3)
+  found = measured(scan, outline, damage, [15], ring_count)
+  expect plain.measure(scan, outline, damage, [15], ring_count) == (found.rings(), found.moments)
+}
+
+test "the most rings, on a section with far fewer pixels" {
+  var rng = random.new(1)
+  (scan, damage) = (noise(edit rng, 7, 40, 256), speckled(edit rng, 7, 40, 0.1))
+  outline = List.filled(40, List.filled(7, 1))
+  found = measured(scan, outline, damage, [128], 1000)
+  expect plain.measure(scan, outline, damage, [128], 1000) == (found.rings(), found.moments)
+}

@@ -58,10 +58,21 @@ test "no file is passed over" {
     ("damage/s10.pgm", "P2 2 1 1 0 0", "it's 2 by 1, but its slice is 2 by 2"),
     ("outlines/s10.pgm", "P2 1 2 1 1 1", "it's 1 by 2, but its slice is 2 by 2"),
     ("damage/s10.pgm", "P5 2 2 255\nabc", "it's cut short"),
+    ("damage/s10.pgm", "", "it isn't a PGM or TIFF picture"),
   )
 
   Fs.files["rib/{path}"] = copy contents.bytes
   expect refusal() == "rib/{path}: {reason}"
+}
+
+test "a specimen with no slices is refused" {
+  for name in ["s9", "s10"] { _ = Fs.files.swap_remove("rib/slices/{name}.pgm") }
+  expect refusal() == "rib/slices: it has no slices"
+}
+
+test "a read that fails stops the run" {
+  Disk.read_at.answer_next(:failed(:denied))
+  expect measured([50], 1) fails io.Error { reason: :denied, .. }
 }
 
 test "an outline with a gap is refused" {
