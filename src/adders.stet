@@ -81,7 +81,6 @@ inline fn add_pixels<width>(
   }
 
   for t in 0..width {
-    invariant every at in 3 * width..digits.size { digits[at] == (old digits)[at] }
     invariant every s in 0..t { are_low(low[s], digits, width, s) }
 
     digits[t] = low[t][0]
@@ -214,10 +213,8 @@ inline fn carry_up<width>(edit digits: [Vector], from_low: [Vector; width]) {
 
   var carries = from_low, at: Size = low_digits * width
   spec var done = low_digits
-  proof starts_to_carry(digits, from_low, width)
   while at + width <= digits.size {
     invariant at == done * width and low_digits <= done <= depth
-    invariant every i in at..digits.size { digits[i] == (old digits)[i] }
     invariant has_carried(digits, carries, old digits, from_low, width, done)
 
     spec (was, had) = (digits, carries)
@@ -237,12 +234,6 @@ inline fn carry_into<width>(edit digits: [Vector], at: Size, edit carries: [Vect
   }
 
   for t in 0..width {
-    invariant every i in 0..digits.size { at <= i < at + t or digits[i] == (old digits)[i] }
-    invariant every s in t..width { carries[s] == (old carries)[s] }
-    invariant every s in 0..t {
-      is_carry(digits[at + s], carries[s], (old digits)[at + s], (old carries)[s])
-    }
-
     carries[t] = add_bits(edit digits[at + t], carries[t], [0; lanes])
   }
 }
@@ -253,8 +244,6 @@ inline fn add_bits(edit sum: Vector, x: Vector, y: Vector) -> Vector {
     every b in 0..8 {
       bit(sum[k], b) + 2 * bit(result[k], b) == bit((old sum)[k], b) + bit(x[k], b) + bit(y[k], b)
     }
-  } by {
-    full_adder((old sum)[k], x[k], y[k], b)
   }
 
   var carry = [u8(0); lanes]

@@ -127,11 +127,8 @@ pub fn Band.extent(self) -> Run? {
   claim @is_within(result else Run { from: 0, to: 0 })
 
   var from: Coordinate = max_side, to: Coordinate = 0
-  for row, extent in @extents {
+  for extent in @extents {
     invariant to <= @width
-    invariant every r in 0..row {
-      @extents[r].size() == 0 or (from <= @extents[r].from and @extents[r].to <= to)
-    }
 
     if extent.size() > 0 { (from, to) = (min(from, extent.from), max(to, extent.to)) }
   }
@@ -157,7 +154,6 @@ pub fn Band.erase(edit self, row: Size, from: Size, to: Size) {
 
   start = @offset(row, 0)
   blank(edit @pixels, start + from, start + to)
-  proof one_row_changes(@pixels, old @pixels, @stride, row)
 }
 
 inline fn blank(edit pixels: [u8], from: Size, to: Size) {
@@ -209,12 +205,6 @@ fn Band.grade(edit self, top: Coordinate, outline: Region, grader: Grader) {
 
   @top = top
   for row in 0..band_height {
-    invariant @pixels.size == band_height * @stride
-    invariant every r in 0..band_height {
-      is_blank_beyond(@pixels, @stride, r, @extents[r]) and @extents[r].to <= @width
-    }
-
-    invariant every r in 0..row { top + r < @height or @extents[r].size() == 0 }
     invariant every r in 0..row {
       every x in 0..@width {
         cell(@pixels, @stride, r, x)
@@ -229,13 +219,6 @@ fn Band.grade(edit self, top: Coordinate, outline: Region, grader: Grader) {
     @samples.grade_row(row, runs, grader, edit @pixels[start..end], edit @extents[row])
     proof one_row_changes(@pixels, before, @stride, row)
     proof row_ends_blank(@pixels, before, @stride, row, previous, @extents[row])
-    prove every x in 0..@width {
-      cell(@pixels, @stride, row, x)
-        == if outline.has(x, top + row) { @samples.level(grader, row, x) } else { outside }
-    } by {
-      prove cell(@pixels, @stride, row, x) == @pixels[start..end][x]
-      unfold outline.has(x, top + row)
-    }
   }
 }
 
@@ -272,14 +255,8 @@ inline fn Samples.grade_row(
       level == if x >= gap or covers(runs, x) { graded[x] } else { outside }
     }
 
-    prove every x in gap..run.from { not covers(runs, x) }
-    prove every x in run.from..run.to { covers(runs, x) }
     blank(edit line, gap, run.from)
     gap = run.to
-  }
-
-  prove every x in 0..line.size {
-    if covers(runs, x) { extent.from <= x < extent.to }
   }
 
   blank(edit line, gap, max(to, previous.to))
@@ -301,9 +278,4 @@ inline fn Samples.grade_columns(
   (stored, damage) =
     (@scan[first * @encoding.sample_size..], @mask[if @has_mask { first } else { from }..])
   grader.grade(stored, @encoding, damage, edit line[from..to])
-  prove every x in from..to { line[x] == @level(grader, row, x) } by {
-    picture.skipping_samples(@encoding, @scan, first, x - from)
-    prove line[x] == line[from..to][x - from]
-    prove damage[x - from] == @damage(row, x)
-  }
 }

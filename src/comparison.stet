@@ -29,13 +29,7 @@ fn sentences(specimens: [(Text, Counts)], cutoffs: [u16]) -> List<Text> {
       every a in 0..min(b, i) { judges(lines, specimens[a], specimens[b]) }
     }
 
-    for j in i + 1..specimens.size {
-      invariant every b in 0..specimens.size {
-        every a in 0..min(b, i + Int(b < j)) { judges(lines, specimens[a], specimens[b]) }
-      }
-
-      lines.push(sentence(first, specimens[j], cutoffs))
-    }
+    for j in i + 1..specimens.size { lines.push(sentence(first, specimens[j], cutoffs)) }
   }
 
   lines

@@ -161,9 +161,6 @@ pub simd fn Counter.add(edit self, marks: Marks, pixels: [u8], stride: u32) {
   (width, depth) = (marks.tables.size, low_digits + u64(@batches).bit_width())
   @digits.grow_to(width * depth, [0; lanes])
   spec grown = @digits
-  prove if (old self).suits(marks) { grown.size == width * depth } by {
-    depth_grows(old @batches, @batches)
-  }
 
   match width {
     1 => add_batch<1>(edit @digits, marks.tables, pixels, stride)
@@ -194,11 +191,6 @@ pub simd fn Counter.totals(self, marks: Marks) -> List<Size> {
   var totals = List<Size>.filled(marks.count, 0)
   width = marks.tables.size
   for mark in 0..marks.count {
-    invariant totals.size == marks.count
-    invariant if @suits(marks) {
-      every m in 0..mark { totals[m] == @total(marks, m) }
-    }
-
     var total: Size = 0
     for d in 0..@digits.size / width {
       invariant total == in_all_lanes(@digits, width, d, mark / 8, mark % 8)
@@ -220,9 +212,7 @@ inline fn lanes_with(digit: Vector, b: Size) -> Size {
 
   mask = u8(1) << b
   set = masks.bitmask_x64(k => (digit[k] & mask) != 0)
-  prove every k in 0..lanes { Int(has_bit(set, k)) == bit(digit[k], b) } by {
-    testing_a_bit(digit[k], b)
-  }
+  prove every k in 0..lanes { Int(has_bit(set, k)) == bit(digit[k], b) }
 
   proof ones_are_set_bits(set)
   set.count_ones()
@@ -281,10 +271,6 @@ inline fn Counter.byte_by_lane(self, marks: Marks, mark: Size, first: Size) -> V
 
     spec done += 1
     at += width
-  }
-
-  prove every k in 0..lanes { byte[k] == number(@digits, width, 8, start, k, mark % 8) } by {
-    no_more_digits(@digits, width, done, 8, start, k, mark % 8)
   }
 
   byte

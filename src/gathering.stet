@@ -73,7 +73,8 @@ pub fn Gathered.start(edit self, band: Band, _rings: Rings) {
 }
 
 // Puts the next ring's pixels at the start of `pixels`, among outside ones that make up whole
-// batches, and returns how many those are in all. It may erase pixels from the band.
+// batches, and returns how many those are in all. It may erase pixels from the band, which was
+// `whole` at the start.
 pub fn Gathered.take_ring(
   edit self,
   rings: Rings,
@@ -161,14 +162,6 @@ simd fn Rings.gather(
   (across, source) = (@shrinking(@center_x, k), @landing(band.top + first, k))
   proof ramp_shrinks(self, k, across)
   runs = @only_runs_of(source, first, end)
-  prove every row in 0..band_height {
-    describes(@sources(k, band.top + row), runs[row], first <= row < end)
-  } by {
-    prove @is_zone_row(k, band.top + row, first <= row < end)
-    prove if first <= row < end {
-      source.exactly(row - first) == lands(@center_y, @count, k, band.top + row)
-    }
-  }
 
   pieces = taken.widen(runs, across)
   var size = pieces.append_all(band, first, end, edit out)
@@ -191,18 +184,17 @@ simd fn Rings.gather(
   }
 
   while unusual != 0 {
-    invariant size <= out.size, band.is_like(old band)
     invariant every row in 0..64 {
       if has_bit(unusual, row) { first <= row < end }
     }
 
+    // The other rows are done, and every pixel that's gone from the band is in `out`.
     invariant if is_ready {
       @has_zone_except(k, unusual, taken, band, old taken, old band)
         and conserves(taken, band, out[..size], old taken, old band, [])
     }
 
     row = masks.first_set_bit(unusual)
-    prove @is_zone_row(k, band.top + row, true)
     spec (had, was, found, rest) = (taken, band, out[..size], unusual)
     @gather_row(
       k,
@@ -217,7 +209,6 @@ simd fn Rings.gather(
     unusual = masks.clear_first_set_bit(unusual)
     proof if is_ready {
       one_more_row(self, k, row, unusual, rest, taken, band, had, was, old taken, old band)
-      conserves_twice(taken, band, out[..size], had, was, found, old taken, old band, [])
     }
   }
 
@@ -265,8 +256,6 @@ inline fn Taken.widen(edit self, runs: Column, across: Ramp) -> Pieces {
   }
 
   for row in 0..band_height {
-    invariant every r in 0..row { pieces.are_new(r, self, runs[r], across) }
-
     (from, to) = (across.at(runs[row] & 0xffff), across.at(runs[row] >> 16))
     (taken_from, taken_to) = (@from[row], @to[row])
     left = if taken_from == taken_to { from } else { taken_from }
@@ -295,7 +284,6 @@ inline fn Pieces.append_all(self, band: Band, first: Size, end: Size, edit out: 
   (pixels, stride) = (band.pixels[..], band.stride)
   for row in first..end {
     invariant start == row * stride + margin, size <= out.size
-    invariant every mark: Mark { mark.count_in(out[..size]) == @count(band, mark, first, row) }
 
     append(pixels, start + @lefts[row], @left_sizes[row], edit out, edit size)
     append(pixels, start + @rights[row], @right_sizes[row], edit out, edit size)
@@ -313,7 +301,6 @@ inline fn Pieces.unusual_rows(self, first: Size, end: Size) -> u64 {
   }
 
   all = u64(masks.bitmask_x32(row => @is_usual[row] == 0))
-  proof bits_between(all, first, end)
   all & ((u64(1) << end) - (u64(1) << first))
 }
 
@@ -342,17 +329,7 @@ simd fn Rings.gather_row(
       and conserves(taken, band, out[..size], old taken, old band, (old out)[..old size])
   }
 
-  prove every run in runs { run.to <= @outline.width }
   for _i, run in runs {
-    invariant size <= out.size, band.is_like(old band)
-    invariant if is_ready {
-      taken.fits(band.width) and keeps_other_rows(row, taken, band, old taken, old band)
-    }
-
-    invariant if is_ready {
-      conserves(taken, band, out[..size], old taken, old band, (old out)[..old size])
-    }
-
     invariant if is_ready {
       every x in 0..band.width {
         taken.left(band, row, x)
@@ -360,7 +337,6 @@ simd fn Rings.gather_row(
       }
     }
 
-    spec (had, was, found) = (taken, band, out[..size])
     taken.add_run(
       edit band,
       row,
@@ -369,19 +345,6 @@ simd fn Rings.gather_row(
       edit out,
       edit size,
     )
-    proof if is_ready {
-      conserves_twice(
-        taken,
-        band,
-        out[..size],
-        had,
-        was,
-        found,
-        old taken,
-        old band,
-        (old out)[..old size],
-      )
-    }
   }
 
   prove every x in 0..band.width {

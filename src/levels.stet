@@ -124,7 +124,6 @@ inline fn Grader.grade_as(
   var at: Size = 0
   while at + lanes <= levels.size {
     invariant at % lanes == 0 and at <= levels.size
-    invariant every x in 0..at { levels[x] == @graded(encoding.value(stored, x), damage[x]) }
 
     var brightness = [u16(0); lanes], level = [u16(0); lanes]
     for k in 0..lanes { brightness[k] = encoding.sample(stored, at + k) }

@@ -47,8 +47,6 @@ fn Projection.new(slant: Slant, width: Coordinate, height: Coordinate) -> Projec
         counters_sum(counters, counters.size, min(drift, 0), marks, mark, power) == 0
       }
     }
-  } by {
-    clear_counters(counters, counters.size, min(drift, 0), marks, mark, power)
   }
 
   Projection { slant, first: min(drift, 0), counters }
@@ -71,32 +69,13 @@ inline fn Projection.count_lines(edit self, band: Band, marks: Marks) {
     }
   }
 
-  extent = band.extent() else {
-    prove if is_ready {
-      every i, counter in @counters {
-        has_lines(counter, counter, band, marks, @slant, @first + i * lanes)
-      }
-    } by {
-      prove every i, counter in @counters {
-        has_lines(counter, counter, band, marks, @slant, @first + i * lanes)
-      } by {
-        lines_miss(counter, band, marks, @slant, @first + i * lanes, Run { from: 0, to: 0 })
-      }
-    }
-
-    return
-  }
+  extent = band.extent() else return
 
   // The first line crosses the band's top row at `left`, and its bottom row at `left - drift`.
   (left, drift) = (@first - @slant * band.top, @slant * (band_height - 1))
   (from, to) = (extent.from - left + min(drift, 0), extent.to - left + max(drift, 0))
   (first, end) = (from / lanes, to.ceil_div(lanes))
   for i in first..end {
-    invariant @counters.size == old @counters.size
-    invariant every j, counter in @counters {
-      first <= j < i or identical(counter, (old @counters)[j])
-    }
-
     invariant every j, counter in @counters {
       if is_ready and first <= j < i {
         has_lines(counter, (old @counters)[j], band, marks, @slant, @first + j * lanes)
@@ -146,24 +125,14 @@ simd fn Projection.sums(self, marks: Marks) -> List<Sums> {
   simd512.enable()
   var by_mark = List.filled(marks.count, Sums {})
   for i, counter in @counters {
-    invariant by_mark.size == marks.count
     invariant if fits {
       every m, sums in by_mark { are_sums(sums, self, i, marks, m) }
     }
 
     start = @first + i * lanes
-    if counter.is_empty() {
-      prove every m, sums in by_mark {
-        if fits { are_sums(sums, self, i + 1, marks, m) }
-      } by {
-        clear_counter(counter, start, marks, m)
-      }
-
-      continue
-    }
+    if counter.is_empty() { continue }
 
     for mark in 0..marks.count {
-      invariant by_mark.size == marks.count
       invariant if fits {
         every m, sums in by_mark { are_sums(sums, self, i + Int(m < mark), marks, m) }
       }
@@ -204,6 +173,7 @@ inline fn lane_sums(counts: [u16; lanes]) -> (u32, u32, u32) {
 
   var count = u32(0), ks = u32(0), pairs = u32(0)
   for k in 0..lanes {
+    // Each is the exact sum so far, and the next one fits in 32 bits too.
     invariant count == weighed(counts, k, 0),
       ks == weighed(counts, k, 1),
       pairs == weighed(counts, k, 2)

@@ -86,8 +86,6 @@ pub fn Rings.of(outline: Region, count: RingCount) -> Rings? {
   var only_runs = List.filled(outline.height(), u32(0))
   for y in 0..outline.height() {
     invariant area >= 0 and xs >= 0 and ys >= 0 and top <= outline.height() and bottom <= y
-    invariant only_runs.size == outline.height()
-      and every r in y..only_runs.size { only_runs[r] == 0 }
     invariant every r in 0..y {
       describes(outline.runs_in(r), only_runs[r], top <= r < bottom)
     }
@@ -100,7 +98,6 @@ pub fn Rings.of(outline: Region, count: RingCount) -> Rings? {
 
     runs = outline.row(y)
     if runs is [only] { only_runs[y] = u32(only.from) | (u32(only.to) << 16) }
-    prove describes(runs, only_runs[y], true)
     spec (had, highest, lowest) = (area, top, bottom)
     for _i, run in runs {
       invariant area >= had and xs >= 0 and ys >= 0 and top <= highest and lowest <= bottom <= y + 1

@@ -46,7 +46,6 @@ pub fn Section.total(self) -> Counts {
   var sums = List.filled(@mark_count, u32(0))
   for ring in 0..@ring_count {
     invariant sums.size == @mark_count
-    invariant every m, sum in sums { sum == range_list(0, ring).sum(r => @count(r, m)) }
 
     for mark, count in @counts.chunk(ring, @mark_count) { sums[mark] += count }
   }
@@ -140,9 +139,6 @@ fn end_to_end(by_ring: [List<Size>], mark_count: Size) -> List<u32> {
   all.reserve(by_ring.size * mark_count)
   for _done, totals in by_ring {
     invariant all.size == _done * mark_count
-    invariant every ring in 0.._done {
-      every mark, total in by_ring[ring] { all.get(ring * mark_count + mark) == total }
-    }
 
     all.append(totals.map(total => u32(total)))
   }

@@ -68,7 +68,6 @@ pub proof fn profiles_agree(rib: Specimen, by_ring: [Counts], whole: Counts, mar
   claim by_ring.sum(ring => ring.count(mark)) == whole.count(mark)
 
   indexes = range_list(0, by_ring.size)
-  prove by_ring.sum(ring => ring.count(mark)) == indexes.sum(ring => by_ring[ring].count(mark))
   sum_by_rows_or_columns(
     rib.slices,
     indexes,

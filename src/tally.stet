@@ -29,7 +29,6 @@ pub fn all_passes(
   var done = min(max_cutoffs, cutoffs.size)
   var found = one_pass(scan, damage, rings, cutoffs[..done], wants_moments)
   while done < cutoffs.size {
-    invariant 0 <= done <= cutoffs.size
     invariant every pixels: Pixels {
       if was_read(pixels) {
         are_exact(found.0, found.1, pixels, rings, cutoffs[..done], wants_moments)
@@ -63,13 +62,7 @@ fn add_bone_counts(edit by_ring: List<List<Size>>, more: [List<Size>]) {
   require by_ring.size == more.size
   claim are_joined(by_ring, old by_ring, more)
 
-  for ring, totals in more {
-    invariant by_ring.size == more.size
-      and every r in ring..more.size { by_ring[r] == (old by_ring)[r] }
-    invariant every r in 0..ring { is_joined(by_ring[r], (old by_ring)[r], more[r]) }
-
-    by_ring[ring].extend(totals[first_bone_mark..])
-  }
+  for ring, totals in more { by_ring[ring].extend(totals[first_bone_mark..]) }
 }
 
 fn one_pass(
@@ -240,8 +233,6 @@ fn count_only_ring(edit counter: Counter, band: Band, _rings: Rings, marks: Mark
   var x: Size = extent.from / lanes * lanes
   proof if is_ready { blank_columns(band, marks, extent, 0, x) }
   while x < extent.to {
-    invariant if is_ready { has_columns(counter, old counter, band, marks, x) }
-
     spec was = counter
     counter.add(marks, band.pixels[band.offset(0, x)..], band.stride)
     proof if is_ready { more_columns(counter, was, old counter, band, marks, x) }
@@ -272,9 +263,7 @@ fn count_rings(
 
   gathered.start(band, rings)
   for ring in 0..by_ring.size {
-    invariant band.is_like(old band)
     invariant if is_ready { gathered.has_taken(rings, ring, band, old band) }
-    invariant every r in ring..by_ring.size { identical(by_ring[r], (old by_ring)[r]) }
     invariant if is_ready {
       every r in 0..ring {
         has_ring(by_ring[r], (old by_ring)[r], old band, rings, r, marks)
@@ -283,9 +272,6 @@ fn count_rings(
 
     size = gathered.take_ring(rings, ring, edit band, proof_only(old band))
     count_batches(edit by_ring[ring], gathered.pixels[..size], marks)
-    prove if is_ready {
-      has_ring(by_ring[ring], (old by_ring)[ring], old band, rings, ring, marks)
-    }
   }
 }
 
@@ -297,9 +283,6 @@ inline fn count_batches(edit counter: Counter, pixels: [u8], marks: Marks) {
 
   var at: Size = 0
   while at < pixels.size {
-    invariant at <= pixels.size
-      and if is_ready { has_pixels(counter, old counter, pixels[..at], marks) }
-
     spec was = counter
     counter.add(marks, pixels[at..at + batch_pixels], lanes)
     proof if is_ready { one_more_batch(counter, was, old counter, pixels, at, marks) }

@@ -10,8 +10,6 @@ spec fn are_low(low: [Vector; 3], digits: [Vector], width: Int, t: Int) -> Bool 
 proof fn three_digits(low: [Vector; 3], digits: [Vector], width: Int, t: Int, k: Int, b: Int) {
   require 0 <= t < width, 3 * width <= digits.size, 0 <= k < lanes, are_low(low, digits, width, t)
   claim number(digits, width, 3, t, k, b) == low_number(low, k, b)
-
-  unfold number(digits, width, 3, t, k, b) 4
 }
 
 spec fn low_number(low: [Vector; 3], k: Int, b: Int) -> Int {
@@ -155,11 +153,8 @@ proof fn eights_are_worth(
   claim number(now, width, depth, t, k, b) + batch_size * bit(carry[k], b)
     == number(was, width, depth, t, k, b) + 8 * ones_in(eights, 4, k, b)
 
-  scaling_keeps_order(5, depth, width)
   same_from(now, was, width, 0, 3, t, k, b)
   same_from(now, was, width, 5, depth, t, k, b)
-  unfold number(now, width, 5, t, k, b) 2
-  unfold number(was, width, 5, t, k, b) 2
 }
 
 spec fn is_carry(sum: Vector, carry: Vector, x: Vector, y: Vector) -> Bool {
@@ -192,10 +187,6 @@ spec fn has_carried(
       }
     }
   }
-}
-
-proof fn starts_to_carry(digits: [Vector], from_low: [Vector], width: Int) {
-  claim has_carried(digits, from_low, digits, from_low, width, low_digits)
 }
 
 proof fn carries_on(

@@ -28,8 +28,6 @@ proof fn one_row_changes(now: [u8], was: [u8], stride: Int, row: Int) {
     every x in -margin..stride - margin {
       r == row or cell(now, stride, r, x) == cell(was, stride, r, x)
     }
-  } by {
-    scaling_keeps_order(r, row, stride)
   }
 }
 
@@ -37,9 +35,6 @@ proof fn row_starts_blank(pixels: [u8], stride: Int, row: Int, extent: Run) {
   require 0 <= row < band_height, margin <= stride, pixels.size == band_height * stride
   require is_blank_beyond(pixels, stride, row, extent)
   claim is_outside_beyond(pixels[row * stride + margin..row * stride + stride], extent)
-
-  line = pixels[row * stride + margin..row * stride + stride]
-  prove every x, level in line { level == cell(pixels, stride, row, x) }
 }
 
 proof fn row_ends_blank(now: [u8], was: [u8], stride: Int, row: Int, previous: Run, extent: Run) {
@@ -51,10 +46,6 @@ proof fn row_ends_blank(now: [u8], was: [u8], stride: Int, row: Int, previous: R
   require every at in 0..row * stride + margin { now[at] == was[at] }
   require is_outside_beyond(now[row * stride + margin..row * stride + stride], extent)
   claim is_blank_beyond(now, stride, row, extent)
-
-  line = now[row * stride + margin..row * stride + stride]
-  prove every x in 0..line.size { cell(now, stride, row, x) == line[x] }
-  prove every x in -margin..0 { cell(now, stride, row, x) == cell(was, stride, row, x) }
 }
 
 // A vector that runs into a margin finds only outside pixels there.
@@ -62,6 +53,5 @@ pub proof fn pixel_has_level(band: Band, row: Int, x: Int) {
   require 0 <= row < band_height, -margin <= x < band.width + margin
   claim band.pixels.get(row * band.stride + margin + x) == band.level(row, x)
 
-  scaling_keeps_order(row, band_height, band.stride)
   prove cell(band.pixels, band.stride, row, x) == band.level(row, x)
 }

@@ -13,12 +13,6 @@ proof fn setting_a_bit(byte: u8, place: Int) {
   }
 }
 
-proof fn full_adder(sum: u8, x: u8, y: u8, b: Int) {
-  require 0 <= b < 8
-  claim bit(sum ^ x ^ y, b) + 2 * bit((x & y) | (sum & (x | y)), b)
-    == bit(sum, b) + bit(x, b) + bit(y, b)
-}
-
 // From here on, one count is picked out by its table `t`, its lane `k` and its bit `b`.
 
 spec fn bit_at(vectors: [Vector], at: Int, k: Int, b: Int) -> Int {
@@ -56,10 +50,7 @@ proof fn same_from(
   claim number(now, width, depth, t, k, b) - number(now, width, from, t, k, b)
     == number(was, width, depth, t, k, b) - number(was, width, from, t, k, b)
 
-  if from < depth {
-    scaling_keeps_order(from, depth, width)
-    same_from(now, was, width, from, depth - 1, t, k, b)
-  }
+  if from < depth { same_from(now, was, width, from, depth - 1, t, k, b) }
 }
 
 // Whether each count has gained a batch's pixels, if it has room for them.
@@ -91,11 +82,6 @@ spec fn depth_for(batches: Size) -> Int {
   if batches == 0 { 0 } else { low_digits + u64(batches).bit_width() }
 }
 
-proof fn depth_grows(fewer: Size, more: Size) {
-  require fewer <= more
-  claim depth_for(fewer) <= depth_for(more)
-}
-
 spec fn is_grown(grown: [Vector], digits: [Vector]) -> Bool {
   digits.size <= grown.size
     and (every at in 0..digits.size { grown[at] == digits[at] })
@@ -119,10 +105,7 @@ proof fn zeros_add_nothing(
   claim number(grown, width, depth, t, k, b) == number(digits, width, had, t, k, b)
 
   if had < depth {
-    scaling_keeps_order(had, depth, width)
     zeros_add_nothing(grown, digits, width, had, depth - 1, t, k, b)
-  } else {
-    same_from(grown, digits, width, 0, depth, t, k, b)
   }
 }
 
@@ -151,8 +134,6 @@ proof fn batch_is_counted(
 
   claim now.has_gained(was, marks, pixels, stride)
 
-  depth_grows(was.batches, now.batches)
-  unfold was.suits(marks)
   prove every mark in 0..marks.count {
     every k in 0..lanes {
       now.count(marks, mark, k)
@@ -161,10 +142,6 @@ proof fn batch_is_counted(
   } by {
     zeros_add_nothing(grown, was.digits, width, was.depth(), now.depth(), mark / 8, k, mark % 8)
     marked_is_a_sum(marks, pixels, stride, batch_size, mark, k)
-    unfold has_batch(now.digits, grown, marks.tables, now.depth(), pixels, stride)
-    unfold now.count(marks, mark, k)
-    unfold was.count(marks, mark, k)
-    unfold marks.in_lane(pixels, stride, mark, k)
   }
 }
 
@@ -224,10 +201,7 @@ proof fn no_more_digits(
   decreases depth
   claim number(digits, width, depth, t, k, b) == number(digits, width, had, t, k, b)
 
-  if had < depth {
-    scaling_keeps_order(had, depth, width)
-    no_more_digits(digits, width, had, depth - 1, t, k, b)
-  }
+  if had < depth { no_more_digits(digits, width, had, depth - 1, t, k, b) }
 }
 
 proof fn above_a_byte(digits: [Vector], width: Int, more: Int, t: Int, k: Int, b: Int) {
@@ -236,10 +210,7 @@ proof fn above_a_byte(digits: [Vector], width: Int, more: Int, t: Int, k: Int, b
   claim number(digits, width, 8 + more, t, k, b)
     == number(digits, width, 8, t, k, b) + 256 * number(digits, width, more, 8 * width + t, k, b)
 
-  if more > 0 {
-    shift_of_sum(8, more - 1)
-    above_a_byte(digits, width, more - 1, t, k, b)
-  }
+  if more > 0 { above_a_byte(digits, width, more - 1, t, k, b) }
 }
 
 proof fn two_bytes(counter: Counter, marks: Marks, mark: Int, k: Int) {

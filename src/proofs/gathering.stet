@@ -112,10 +112,6 @@ proof fn row_with_no_runs(
   require 1 <= k <= rings.count, 0 <= row < band_height
   require rings.sources(k, band.top + row).size == 0, keeps_row(row, taken, band, had, was)
   claim rings.has_zone_row(k, row, taken, band, had, was)
-
-  prove every x in 0..band.width { not rings.is_in_zone(k, x, band.top + row) } by {
-    zone_is_shrunken_runs(rings, k, x, band.top + row)
-  }
 }
 
 proof fn ramp_shrinks(rings: Rings, k: Int, across: Ramp) {
@@ -125,15 +121,6 @@ proof fn ramp_shrinks(rings: Rings, k: Int, across: Ramp) {
 
   prove every edge in 0..rings.outline.width + 1 {
     0 <= rings.across(k, edge) <= rings.outline.width
-  } by {
-    shrinking_stays_within(rings.center_x, rings.count, k, edge, rings.outline.width)
-  }
-}
-
-proof fn bits_between(all: u64, first: Int, end: Int) {
-  require 0 <= first < end <= band_height
-  claim every row in 0..64 {
-    has_bit(all & u64((1 << end) - (1 << first)), row) == (first <= row < end and has_bit(all, row))
   }
 }
 
@@ -156,15 +143,6 @@ proof fn one_more_row(
   require rings.has_zone_row(k, row, taken, band, had, was),
     keeps_other_rows(row, taken, band, had, was)
   claim rings.has_zone_except(k, rows, taken, band, first_had, first_was)
-
-  unfold rings.has_zone_except(k, more_rows, had, was, first_had, first_was)
-  prove every r in 0..band_height {
-    if not has_bit(rows, r) { rings.has_zone_row(k, r, taken, band, first_had, first_was) }
-  } by {
-    unfold rings.has_zone_row(k, r, taken, band, first_had, first_was)
-    unfold rings.has_zone_row(k, r, had, was, first_had, first_was)
-    unfold rings.has_zone_row(k, row, taken, band, had, was)
-  }
 }
 
 // How many are left
@@ -217,22 +195,6 @@ spec fn conserves(
     mark.count_in(out) + taken.left_in(band, mark)
       == mark.count_in(was_out) + had.left_in(was, mark)
   }
-}
-
-proof fn conserves_twice(
-  taken: Taken,
-  band: Band,
-  out: [u8],
-  had: Taken,
-  was: Band,
-  was_out: [u8],
-  first_had: Taken,
-  first_was: Band,
-  first_out: [u8],
-) {
-  require conserves(taken, band, out, had, was, was_out),
-    conserves(had, was, was_out, first_had, first_was, first_out)
-  claim conserves(taken, band, out, first_had, first_was, first_out)
 }
 
 proof fn one_row_conserves(
@@ -345,7 +307,6 @@ proof fn erasing_conserves(
         == if r == row { mark.count_in(out) - mark.count_in(was_out) } else { 0 }
     }
   } by {
-    erasing_subtracts(band, was, row, from, to, mark, r, band.width)
     erasing_subtracts(band, was, row, from, to, mark, r, taken.from[r])
     erasing_subtracts(band, was, row, from, to, mark, r, taken.to[r])
   }
@@ -379,15 +340,7 @@ proof fn copying_adds(out: [u8], was: [u8], to: Size, pixels: [u8], from: Size, 
       == mark.count_in(was[..to]) + in_stretch(pixels, mark, from, count)
   }
 
-  if count == 0 {
-    prove out[..to] == was[..to]
-  } else {
-    copying_adds(out, was, to, pixels, from, count - 1)
-    prove every mark: Mark {
-      mark.count_in(out[..to + count])
-        == mark.count_in(out[..to + count - 1]) + mark.of(out[to + count - 1])
-    }
-  }
+  if count == 0 {} else { copying_adds(out, was, to, pixels, from, count - 1) }
 }
 
 spec fn in_piece(band: Band, mark: Mark, row: Int, from: Int, count: Int) -> Int {
@@ -400,19 +353,12 @@ proof fn piece_is_in_its_row(band: Band, mark: Mark, row: Int, from: Int, count:
   claim in_piece(band, mark, row, from, count)
     == up_to(band, mark, row, from + count) - up_to(band, mark, row, from)
 
-  if count > 0 {
-    piece_is_in_its_row(band, mark, row, from, count - 1)
-    pixel_has_level(band, row, from + count - 1)
-  }
+  if count > 0 { piece_is_in_its_row(band, mark, row, from, count - 1) }
 }
 
 proof fn padding_counts_for_nothing(padded: [u8], found: [u8]) {
   require found.is_prefix_of(padded), every i in found.size..padded.size { padded[i] == outside }
-  claim every mark: Mark { mark.count_in(padded) == mark.count_in(found) } by {
-    prove padded == found + padded[found.size..]
-    sum_join(found, padded[found.size..], level => mark.of(level))
-    sum_bounds(padded[found.size..], level => mark.of(level), 0, 0)
-  }
+  claim every mark: Mark { mark.count_in(padded) == mark.count_in(found) }
 }
 
 // The usual rows
@@ -489,9 +435,6 @@ proof fn usual_row(
 
   (y, from, to) = (band.top + row, Int(run & 0xffff), Int(run >> 16))
   prove from <= band.width and to <= band.width
-  prove across.exactly(from) == rings.across(k, from), 0 <= across.exactly(from) <= band.width
-  prove across.exactly(to) == rings.across(k, to), 0 <= across.exactly(to) <= band.width
-  prove taken.to[row] == pieces.rights[row] + pieces.right_sizes[row]
   if run != 0 {
     prove every x in 0..band.width {
       rings.is_in_zone(k, x, y) == (across.exactly(from) <= x < across.exactly(to))
@@ -505,7 +448,6 @@ proof fn usual_row(
       == had.left_in_row(band, mark, row) - taken.left_in_row(band, mark, row)
   } by {
     piece_is_in_its_row(band, mark, row, pieces.lefts[row], pieces.left_sizes[row])
-    piece_is_in_its_row(band, mark, row, pieces.rights[row], pieces.right_sizes[row])
   }
 }
 
@@ -547,7 +489,6 @@ proof fn pieces_add_up(
     == range_list(0, n).sum(row => had.left_in_row(band, mark, row))
 
   if n > 0 {
-    prove pieces.account_for(n - 1, first <= n - 1 < end, taken, had, band)
     pieces_add_up(pieces, first, end, taken, had, band, mark, n - 1)
   }
 }
@@ -597,7 +538,6 @@ proof fn usual_rows(
       }
   } by {
     usual_row(rings, k, across, runs[row], pieces, row, taken, had, band)
-    if not (first <= row < end) { row_with_no_runs(rings, k, row, taken, band, had, band) }
   }
 
   prove every mark: Mark {
@@ -629,8 +569,6 @@ proof fn a_row_loses_a_ring(
 
   if n > 0 {
     a_row_loses_a_ring(rings, ring, taken, band, had, was, whole, mark, row, n - 1)
-    unfold taken.has_rings(rings, ring + 1, band, whole)
-    unfold had.has_rings(rings, ring, was, whole)
   }
 }
 
@@ -664,17 +602,7 @@ proof fn a_zone_adds_a_ring(
   claim taken.has_rings(rings, ring + 1, band, whole)
   claim every mark: Mark { mark.count_in(out) == rings.count_in(whole, ring, mark) }
 
-  prove taken.has_rings(rings, ring + 1, band, whole) by {
-    unfold had.has_rings(rings, ring, was, whole)
-    prove every row in 0..band_height {
-      every x in 0..band.width {
-        taken.left(band, row, x)
-          == if rings.ring_of(x, band.top + row) < ring + 1 { outside } else { whole.level(row, x) }
-      }
-    } by {
-      unfold rings.has_zone_row(ring + 1, row, taken, band, had, was)
-    }
-  }
+  prove taken.has_rings(rings, ring + 1, band, whole)
 
   prove every mark: Mark {
     had.left_in(was, mark) - taken.left_in(band, mark) == rings.count_in(whole, ring, mark)

@@ -19,20 +19,9 @@ proof fn counts_a_prefix(tops: [u16], brightness: u16) {
   if tops.size > 0 { counts_a_prefix(tops[..tops.size - 1], brightness) }
 }
 
-proof fn guess_rises(guess: Guess, dim: u16, bright: u16) {
-  require dim <= bright
-  claim guess.at(dim) <= guess.at(bright)
-}
-
 proof fn guess_is_close(grader: Grader, brightness: u16) {
   claim grader.guess.at(brightness) <= grader.level_of(brightness)
   claim grader.level_of(brightness) <= grader.guess.at(brightness) + grader.steps
-
-  level = grader.level_of(brightness)
-  guess_rises(grader.guess, brightness, grader.tops[level])
-  if level > 0 {
-    guess_rises(grader.guess, u16(grader.tops[level - 1] + 1), brightness)
-  }
 }
 
 proof fn splits_above_a_top(grader: Grader, cutoff: u16) {

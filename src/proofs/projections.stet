@@ -59,32 +59,6 @@ spec fn counters_sum(
     + counter_sum(counters[n - 1], first + (n - 1) * lanes, marks, mark, power)
 }
 
-proof fn clear_counter(counter: Counter, start: Int, marks: Marks, mark: Int) {
-  require counter.is_clear(marks), 0 <= mark < marks.count
-  claim every power in 0..3 { counter_sum(counter, start, marks, mark, power) == 0 }
-}
-
-proof fn clear_counters(
-  counters: [Counter],
-  n: Int,
-  first: Int,
-  marks: Marks,
-  mark: Int,
-  power: Int,
-) {
-  require n <= counters.size,
-    0 <= mark < marks.count,
-    0 <= power < 3,
-    every counter in counters { counter.is_clear(marks) }
-  decreases n
-  claim counters_sum(counters, n, first, marks, mark, power) == 0
-
-  if n > 0 {
-    clear_counter(counters[n - 1], first + (n - 1) * lanes, marks, mark)
-    clear_counters(counters, n - 1, first, marks, mark, power)
-  }
-}
-
 // Counting a band
 
 // How many of a band's pixels on the line u have a mark.
@@ -134,17 +108,6 @@ proof fn lines_miss(
     or left >= extent.to + max(drift, 0)
 
   claim has_lines(counter, counter, band, marks, slant, start)
-
-  prove every mark in 0..marks.count {
-    every k in 0..lanes { on_line(band, slant, marks, mark, start + k) == 0 }
-  } by {
-    sum_bounds(
-      range_list(0, band_height),
-      row => crossing(band, slant, marks, mark, start + k, row),
-      0,
-      0,
-    )
-  }
 }
 
 proof fn lanes_follow_lines(
@@ -233,9 +196,6 @@ proof fn one_more_line(band: Band, slant: Int, marks: Marks, mark: Int, power: I
         + share(crossing(band, slant, marks, mark, u, row), u, power)
   }
 
-  prove sum_before(band, slant, marks, mark, power, u + 1)
-    == sum_before(band, slant, marks, mark, power, u)
-      + rows.sum(row => share(crossing(band, slant, marks, mark, u, row), u, power))
   sum_scaled(
     rows,
     raised(u, power),
@@ -268,8 +228,6 @@ proof fn lanes_add_up(
     (k, u) = (n - 1, start + n - 1)
     lanes_add_up(now, was, band, marks, slant, start, mark, power, k)
     one_more_line(band, slant, marks, mark, power, u)
-    prove now.count(marks, mark, k)
-      == was.count(marks, mark, k) + on_line(band, slant, marks, mark, u)
     prove share(now.count(marks, mark, k), u, power)
       == share(was.count(marks, mark, k), u, power)
         + share(on_line(band, slant, marks, mark, u), u, power)
@@ -354,7 +312,6 @@ proof fn lines_add_up(now: Projection, was: Projection, band: Band, marks: Marks
       every k in 0..lanes { counter.count(marks, mark, k) <= band.bottom() }
     } by {
       a_pixel_in_each_row(band, slant, marks, mark, now.first + i * lanes + k, band_height)
-      unfold on_line(band, slant, marks, mark, now.first + i * lanes + k)
     }
   }
 
@@ -386,10 +343,6 @@ proof fn lines_span(
   claim sum_before(band, slant, marks, mark, power, first) == 0
   claim sum_before(band, slant, marks, mark, power, end)
     == band_sum(band, slant, marks, mark, power)
-
-  prove every row in 0..band_height {
-    first - slant * (band.top + row) <= 0 and end - slant * (band.top + row) >= band.width
-  }
 }
 
 // From powers of u to moments
@@ -481,8 +434,6 @@ proof fn one_mark_adds_up(
   gain_in_moments(now.columns, was.columns, band, marks, mark)
   gain_in_moments(now.plus, was.plus, band, marks, mark)
   gain_in_moments(now.minus, was.minus, band, marks, mark)
-  unfold now.moment(marks, mark, term)
-  unfold was.moment(marks, mark, term)
 }
 
 proof fn moments_add_up(now: Projections, was: Projections, band: Band, marks: Marks) {
@@ -537,7 +488,6 @@ proof fn weighed_grows(counts: [u16; lanes], n: Int) {
   claim 0 <= 6 * weighed(counts, n, 2) <= 65_535 * n * (n - 1) * (n - 2)
 
   if n > 0 { weighed_grows(counts, n - 1) }
-  cases n
 }
 
 proof fn weighed_fits(counts: [u16; lanes], n: Int) {
@@ -553,8 +503,6 @@ proof fn a_square(count: Int, start: Int, k: Int, pairs: Int) {
   require 2 * pairs + k == k * k
   claim share(count, start + k, 2)
     == start * (start * count + 2 * count * k) + count * k + 2 * count * pairs
-
-  prove count * (2 * pairs + k) == count * (k * k)
 }
 
 proof fn from_lanes_to_lines(

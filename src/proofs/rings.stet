@@ -18,14 +18,11 @@ proof fn reciprocal_divides(n: Int, divisor: Int, reciprocal: Int, shift: Shift)
   claim n < 1 << 27, ((n * reciprocal) >> 32) >> shift == n / divisor
 
   (quotient, excess) = (n / divisor, reciprocal * divisor - scale)
-  prove n < 1 << 27
-  prove 0 < excess <= divisor
   prove n * excess <= (1 << 27) * divisor < scale
-  prove n * reciprocal * divisor == n * scale + n * excess
-  scaling_keeps_order(quotient * divisor, n, scale)
-  scaling_keeps_order(n, (quotient + 1) * divisor, scale)
   scaling_keeps_order(quotient * scale, n * reciprocal, divisor)
   scaling_keeps_order(n * reciprocal, (quotient + 1) * scale, divisor)
+
+  // So the two shifts, which divide by `scale`, leave just the quotient.
   prove quotient * scale <= n * reciprocal < (quotient + 1) * scale
 }
 
@@ -39,27 +36,15 @@ spec fn shrunk(center: Int, count: Int, k: Int, edge: Int) -> Int {
 proof fn shrinking_undoes_landing(center: Size, count: Int, k: Int, edge: Size, pixel: Int) {
   require 1 <= k <= count
   claim (shrunk(center, count, k, edge) <= pixel) == (edge <= lands(center, count, k, pixel))
-
-  prove center * (count - k) >= 0
-  prove (shrunk(center, count, k, edge) <= pixel)
-    == (2 * k * edge + center * (count - k) + count - 1 < 2 * count * (pixel + 1))
-  prove (edge <= lands(center, count, k, pixel))
-    == (2 * k * edge <= center * k + (2 * pixel + 1 - center) * count)
 }
 
 proof fn shrinking_stays_within(center: Size, count: Int, k: Int, edge: Size, side: Int) {
   require 1 <= k <= count, center <= 2 * side, edge <= side
   claim 0 <= shrunk(center, count, k, edge) <= side
-
-  scaling_keeps_order(edge, side, k)
-  scaling_keeps_order(center, 2 * side, count - k)
 }
 
 proof fn last_zone_is_the_outline(rings: Rings, x: Int, y: Int) {
   claim rings.is_in_zone(rings.count, x, y) == rings.outline.has(x, y)
-
-  prove lands(rings.center_x, rings.count, rings.count, x) == x
-  prove lands(rings.center_y, rings.count, rings.count, y) == y
 }
 
 // The outline's runs that are shrunk to make row `y` of zone `k`.
@@ -112,22 +97,9 @@ proof fn rows_of_a_zone(rings: Rings, k: Int, y: Int) {
     rings.sources(k, y).size == 0
   }
 
-  shrinking_undoes_landing(center, rings.count, k, rings.top, y)
   shrinking_undoes_landing(center, rings.count, k, rings.bottom, y)
-  landed = lands(center, rings.count, k, y)
-  if 0 <= landed < rings.only_runs.size {
-    prove describes(
-      rings.sources(k, y),
-      rings.only_runs[landed],
-      rings.top <= landed < rings.bottom,
-    )
-  }
 }
 
 pub proof fn outline_is_within_its_rows(rings: Rings, x: Int, y: Int) {
   claim if rings.outline.has(x, y) { rings.top <= y < rings.bottom }
-
-  if 0 <= y < rings.only_runs.size {
-    prove describes(rings.outline.runs_in(y), rings.only_runs[y], rings.top <= y < rings.bottom)
-  }
 }

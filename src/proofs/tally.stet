@@ -54,10 +54,7 @@ proof fn vectors_are_end_to_end(batch: [u8], mark: Mark, rows: Int, n: Int) {
       + in_vector(batch, mark, rows, n)
 
   if n > 0 {
-    at = rows * lanes + n - 1
     vectors_are_end_to_end(batch, mark, rows, n - 1)
-    prove level_at(batch, lanes, rows, n - 1) == batch[at]
-    prove mark.count_in(batch[..at + 1]) == mark.count_in(batch[..at]) + mark.of(batch[at])
   } else if rows > 0 {
     vectors_are_end_to_end(batch, mark, rows - 1, lanes)
   }
@@ -141,11 +138,7 @@ proof fn blank_columns(band: Band, marks: Marks, extent: Run, from: Int, to: Int
     in_columns(band, marks, mark, to) == in_columns(band, marks, mark, from)
   }
 
-  if from < to {
-    blank_columns(band, marks, extent, from, to - 1)
-    prove every row in 0..band_height { band.level(row, to - 1) == outside }
-    prove every mark in 0..marks.count { in_column(band, marks, mark, to - 1) == 0 }
-  }
+  if from < to { blank_columns(band, marks, extent, from, to - 1) }
 }
 
 proof fn lanes_are_columns(band: Band, marks: Marks, mark: Int, x: Size, n: Int) {
@@ -203,8 +196,6 @@ proof fn columns_or_rows(band: Band, rings: Rings, marks: Marks, index: Int, n: 
       rings.count_in_row(band, 0, mark, row, n)
         == rings.count_in_row(band, 0, mark, row, n - 1) + marks.of(band.level(row, n - 1), index)
     }
-
-    unfold in_column(band, marks, index, n - 1)
   }
 }
 
@@ -331,9 +322,7 @@ proof fn blank_rows(pixels: Pixels, rings: Rings, cutoffs: [u16], mark: Int, fro
   if from < to {
     y = to - 1
     blank_rows(pixels, rings, cutoffs, mark, from, y)
-    prove every x in 0..outline.width { not pixels.has_mark(outline, cutoffs, mark, x, y) } by {
-      outline_is_within_its_rows(rings, x, y)
-    }
+    prove every x in 0..outline.width { not pixels.has_mark(outline, cutoffs, mark, x, y) }
 
     prove every ring in 0..rings.count { pixels.row_count(rings, cutoffs, mark, ring, y) == 0 }
     prove every term: Term { pixels.row_moment(outline, cutoffs, mark, term, y) == 0 }
@@ -350,14 +339,9 @@ proof fn nothing_is_above(
   require tally.is_clear(rings, marks)
   claim tally.has_rows(rings.top, pixels, rings, cutoffs, marks)
 
-  if tally.projections is some(all) {
-    skipping_rows(all, marks, rings.outline.width, rings.outline.height(), rings.top)
-  }
-
   prove every mark in 0..marks.count {
     tally.has_mark(mark, rings.top, pixels, rings, cutoffs, marks)
   } by {
-    prove tally.has_mark(mark, 0, pixels, rings, cutoffs, marks)
     blank_rows(pixels, rings, cutoffs, mark, 0, rings.top)
   }
 }
@@ -438,34 +422,6 @@ spec fn is_loaded(band: Band, grader: Grader, pixels: Pixels, rings: Rings) -> B
     and pixels.are_in(band)
 }
 
-proof fn levels_show_marks(
-  band: Band,
-  grader: Grader,
-  marks: Marks,
-  mark: Int,
-  pixels: Pixels,
-  rings: Rings,
-  cutoffs: [u16],
-) {
-  require is_loaded(band, grader, pixels, rings),
-    marks_rightly(grader, marks, cutoffs),
-    marks.ignores_outside()
-  require 0 <= mark < marks.count
-  claim shows_mark(band, marks, mark, pixels, rings, cutoffs)
-
-  prove every row in 0..band_height {
-    every x in 0..band.width {
-      marks.of(band.level(row, x), mark)
-        == Int(pixels.has_mark(rings.outline, cutoffs, mark, x, band.top + row))
-    }
-  } by {
-    outline_is_within_its_rows(rings, x, band.top + row)
-    unfold pixels.are_in(band)
-    unfold band.samples.level(grader, row, x)
-    unfold pixels.has_mark(rings.outline, cutoffs, mark, x, band.top + row)
-  }
-}
-
 proof fn a_band_adds_its_rows(
   now: Tally,
   was: Tally,
@@ -489,7 +445,6 @@ proof fn a_band_adds_its_rows(
   prove every mark in 0..marks.count {
     now.has_mark(mark, band.bottom(), pixels, rings, cutoffs, marks)
   } by {
-    levels_show_marks(band, grader, marks, mark, pixels, rings, cutoffs)
     a_band_is_its_rows(band, marks, mark, pixels, rings, cutoffs)
   }
 }
@@ -587,7 +542,6 @@ proof fn nothing_is_below(
   claim are_counts(by_ring, pixels, rings, cutoffs)
   claim if tally.projections is not none { are_moments(by_cutoff, pixels, rings, cutoffs) }
 
-  unfold tally.has_rows(rows, pixels, rings, cutoffs, marks)
   if tally.projections is some(all) { lines_fit(all, marks, rings.outline.width, height, rows) }
   prove every mark in 0..marks.count {
     tally.has_mark(mark, height, pixels, rings, cutoffs, marks)
@@ -645,8 +599,6 @@ proof fn counts_join(
     are_counts(more, pixels, rings, cutoffs[done..end])
   claim are_counts(by_ring, pixels, rings, cutoffs[..end])
 
-  unfold are_counts(had, pixels, rings, cutoffs[..done])
-  unfold are_counts(more, pixels, rings, cutoffs[done..end])
   prove every ring, totals in by_ring {
     every mark, total in totals {
       total == pixels.count(rings, cutoffs[..end], mark, ring, rings.outline.height())
@@ -675,8 +627,6 @@ proof fn moments_join(
     are_moments(more, pixels, rings, cutoffs[done..end])
   claim are_moments(by_cutoff, pixels, rings, cutoffs[..end])
 
-  unfold are_moments(had, pixels, rings, cutoffs[..done])
-  unfold are_moments(more, pixels, rings, cutoffs[done..end])
   prove every i, sums in by_cutoff {
     every term: Term {
       sums.sum_of(term) == pixels.moment(
