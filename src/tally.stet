@@ -26,8 +26,8 @@ pub fn all_passes(
     }
   }
 
-  var done = min(max_cutoffs, cutoffs.size)
-  var found = one_pass(scan, damage, rings, cutoffs[..done], wants_moments)
+  var band = Band(scan, damage), done = min(max_cutoffs, cutoffs.size)
+  var found = one_pass(edit band, scan, damage, rings, cutoffs[..done], wants_moments)
   while done < cutoffs.size {
     invariant every pixels: Pixels {
       if was_read(pixels) {
@@ -36,7 +36,8 @@ pub fn all_passes(
     }
 
     end = min(done + max_cutoffs, cutoffs.size)
-    (by_ring, by_cutoff) = one_pass(scan, damage, rings, cutoffs[done..end], wants_moments)
+    (by_ring, by_cutoff) =
+      one_pass(edit band, scan, damage, rings, cutoffs[done..end], wants_moments)
     spec had = found
     add_bone_counts(edit found.0, by_ring)
     found.1.extend(by_cutoff)
@@ -66,6 +67,7 @@ fn add_bone_counts(edit by_ring: List<List<Size>>, more: [List<Size>]) {
 }
 
 fn one_pass(
+  edit band: Band,
   scan: Picture,
   damage: Picture?,
   rings: Rings,
@@ -73,6 +75,7 @@ fn one_pass(
   wants_moments: Bool,
 ) -> (List<List<Size>>, List<Moments>) {
   require rings.outline.width == scan.width, rings.outline.height() == scan.height
+  require band.width == scan.width, band.height == scan.height
   claim every pixels: Pixels {
     if succeeds and was_read(pixels) {
       are_exact(result.0, result.1, pixels, rings, cutoffs, wants_moments)
@@ -81,7 +84,7 @@ fn one_pass(
 
   grader = Grader(cutoffs)
   marks = marks_for(grader, cutoffs)
-  var tally = Tally(rings, wants_moments), band = Band(scan, damage), top: Size = rings.top
+  var tally = Tally(rings, wants_moments), top: Size = rings.top
   prove every pixels: Pixels { tally.has_rows(top, pixels, rings, cutoffs, marks) } by {
     nothing_is_above(tally, pixels, rings, cutoffs, marks)
   }
