@@ -123,6 +123,7 @@ simd fn Projection.sums(self, marks: Marks) -> List<Sums> {
   }
 
   simd512.enable()
+  weights = Weights()
   var by_mark = List.filled(marks.count, Sums {})
   for i, counter in @counters {
     invariant if fits {
@@ -137,7 +138,7 @@ simd fn Projection.sums(self, marks: Marks) -> List<Sums> {
         every m, sums in by_mark { are_sums(sums, self, i + Int(m < mark), marks, m) }
       }
 
-      by_mark[mark].add(counter, start, marks, mark)
+      by_mark[mark].add(counter, start, marks, mark, weights)
     }
   }
 
@@ -145,7 +146,14 @@ simd fn Projection.sums(self, marks: Marks) -> List<Sums> {
 }
 
 // Adds a counter's lines, of which the first has u = `start`.
-inline fn Sums.add(edit self, counter: Counter, start: Int, marks: Marks, mark: Size) {
+inline fn Sums.add(
+  edit self,
+  counter: Counter,
+  start: Int,
+  marks: Marks,
+  mark: Size,
+  weights: Weights,
+) {
   spec fits = has_at_most(counter, marks, moments.max_side) and mark < marks.count
   claim if fits {
     @count == old @count + counter_sum(counter, start, marks, mark, 0)
@@ -154,7 +162,7 @@ inline fn Sums.add(edit self, counter: Counter, start: Int, marks: Marks, mark: 
   }
 
   counts = counter.by_lane(marks, mark)
-  (count, ks, pairs) = lane_sums(counts)
+  (count, ks, pairs) = lane_sums(counts, weights)
 
   // u is start + k, and k² is k and twice its pairs.
   @count += count
@@ -165,8 +173,18 @@ inline fn Sums.add(edit self, counter: Counter, start: Int, marks: Marks, mark: 
   }
 }
 
+// These are made once for all the counters, or else each sum would build them again.
+type Weights { lane: [u32; lanes], pairs: [u32; lanes] }
+  claim every k in 0..lanes { @lane[k] == k and @pairs[k] == k * (k - 1) / 2 }
+
+inline fn Weights.new() -> Weights {
+  var lane = [u32(0); lanes], pairs = [u32(0); lanes]
+  for k in 0..lanes { (lane[k], pairs[k]) = (u32(k), u32(k * (k - 1) / 2)) }
+  Weights { lane, pairs }
+}
+
 // The counts' sum, and their sums when lane k weighs k and k(k - 1)/2. None of them wraps.
-inline fn lane_sums(counts: [u16; lanes]) -> (u32, u32, u32) {
+inline fn lane_sums(counts: [u16; lanes], weights: Weights) -> (u32, u32, u32) {
   claim result.0 == weighed(counts, lanes, 0)
   claim result.1 == weighed(counts, lanes, 1)
   claim result.2 == weighed(counts, lanes, 2)
@@ -180,8 +198,8 @@ inline fn lane_sums(counts: [u16; lanes]) -> (u32, u32, u32) {
 
     proof weighed_fits(counts, k + 1)
     count = count +% u32(counts[k])
-    ks = ks +% u32(counts[k]) *% u32(k)
-    pairs = pairs +% u32(counts[k]) *% u32(k * (k - 1) / 2)
+    ks = ks +% u32(counts[k]) *% weights.lane[k]
+    pairs = pairs +% u32(counts[k]) *% weights.pairs[k]
   }
 
   (count, ks, pairs)
