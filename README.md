@@ -93,25 +93,54 @@ pixels on a side, which is as far as 64-bit moments reach.
 
 ## What's proved, and what's tested
 
-**Proved,** for any pixel counts: the verdict is "more compact" exactly when both specimens have
-intact pixels and the first one's fraction of bone is strictly greater at every cutoff, with no
-rounding. The order in which two are named doesn't matter, verdicts never go in a circle, and scaling
-up a specimen's counts or changing only its count of damaged pixels never makes it beat the
-original. Getting those counts from the pictures, and wording the verdict, are only tested.
+**Proved of each slice,** for any samples, outline, cutoffs and number of rings:
+- Every ring's pixel counts, and the bone's integer moments, are exactly the plain sums over its
+  pixels that src/meaning.stet defines. That's the claim on `section.measure`, and it's about the
+  vector code that runs. So no carry, 16-bit count, wrapping sum or division by a reciprocal spoils a
+  number, at any size.
+- An undamaged pixel inside the outline is bone just if it reaches the cutoff, and otherwise cavity.
+- A damaged pixel is neither. What the scan shows under damage or outside the outline changes no
+  count and no moment.
+- Each pixel is counted in exactly one ring, that of the smallest copy of the outline that has it. The
+  rings add up to their slice.
+
+That proof starts from the rows of samples once they're in memory, the filled outline with its
+center, and the list of cutoffs. Getting those from the files and the command line is only tested. It
+supposes that a row is the same each time it's read, and doesn't show that measuring never panics.
+
+**Proved of a specimen and of a comparison:**
+- A specimen's counts, in all and in each ring, are the sums of its slices'. So its two profiles add
+  up to the same pixels.
+- `compare` puts each folder's name with the pooled counts that were measured in that folder.
+- The verdict is "more compact" exactly when both specimens have intact pixels and the first one's
+  fraction of bone is strictly greater at every cutoff, with no rounding.
+- Every pair gets a sentence. It starts "A is more compact than B at every cutoff" if that's so of A,
+  whichever was named first, and starts "No call on" if it's so of neither.
+- The order in which two are named doesn't matter, verdicts never go in a circle, and scaling up a
+  specimen's counts or changing only its count of damaged pixels never makes it beat the original.
+
+Finding all of a folder's slices and pairing them with their masks are only tested. So are the rest of
+a sentence, with its margins or who leads where, and printing the sentences, tables and CSV.
 
 **Tested:**
-- The vector code's counts and moments equal those of a plain pixel-by-pixel version
-  (src/plain.tests) on generated slices. The built program's equal plain sums at full size and at
-  the greatest width and height (test/large.py), ring by ring (test/rings.py), and on a solid slice
-  of the largest size (slow/largest.py, which is run by hand).
-- Repainting a scan under its damage or outside its outline changes nothing, and rings add up to
-  their slice.
-- Strength and direction agree with the textbook's rectangle and hollow ellipse.
-- Damaged, unpaired and mismatched files are refused. The TIFF reader has only met files that the
-  tests wrote, and none from a real scanner.
+- The samples in memory are the picture's, for PGM and for each layout of TIFF. The TIFF reader has
+  only met files that the tests wrote, and none from a real scanner.
+- Filled outlines, rings, counts and moments equal those of a plain pixel-by-pixel version
+  (src/plain.tests) on generated slices. So do the printed ring counts and calls, on generated folders.
+- The built program's numbers equal plain sums at full size and at the greatest width and height
+  (test/large.py), ring by ring (test/rings.py), and on a solid slice of the largest size
+  (slow/largest.py, which is run by hand).
+- Strength and direction, which are worked out in floats, agree with the textbook's rectangle and
+  hollow ellipse.
+- Damaged, unreadable, unpaired and mismatched files are refused, and no number is printed where
+  there's nothing to measure.
 
-**Checked at run time:** no area has more bone than intact pixels, and arithmetic doesn't overflow,
-apart from the vector code's, which is tested at the greatest sizes instead.
+**Checked at run time:** that a grader's first guess is near enough to every level, that an outline's
+runs are in order and on the picture, that no area has more bone than intact pixels, and that other
+arithmetic doesn't overflow. The proofs rely on these checks, and one that fails stops the run.
+
+The claims are beside the code, and their lemmas are in src/proofs/. Proving them all afresh takes
+about two minutes.
 
 ## Speed
 
@@ -133,7 +162,7 @@ it in bands of 32 rows, once for every 29 cutoffs:
    spaced cutoffs are the quickest.
 2. Those bytes are counted with one bit for each cutoff (src/counter.stet).
 3. Counts along the columns and both diagonals give the moments (src/projections.stet), and each
-   ring's pixels are gathered and counted together (src/rings.stet).
+   ring's pixels are gathered and counted together (src/gathering.stet).
 
 Only a PGM in the text form is held in memory whole. One 8-bit slice of the largest size takes about
 3 s and 17 MB. A picture that's only a few rows high costs as much as one of 32.
