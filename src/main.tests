@@ -189,6 +189,16 @@ test "a wrong command line" with scenarios {
   })
 }
 
+// These two tie at 40, so a call would be made only if that cutoff were dropped.
+test "a second list of cutoffs can't replace the first" with scenarios {
+  arguments = each("compare solid dim -c 40 -c 60", "--cutoffs 40 compare solid dim -c 60")
+  with_ribs(() => {
+    outcome = run_command(arguments)
+    expect outcome is CommandResult { exit_code: 2, stdout: "", .. }
+    expect outcome.stderr.contains("was given twice")
+  })
+}
+
 test "a reader that goes away ends the tool with 141" with scenarios {
   with_ribs(() => {
     process = start_command("profile rib -c 50")
