@@ -25,6 +25,7 @@ SPEC.md is a brief, so these were decided without the owner.
 ## Other rules
 - A tie at any cutoff withholds the call, as when both specimens are solid at the lowest one.
 - Cutoffs are sorted, and each is tested once. One above a slice's white is refused.
+- An option that's given twice is refused, so all the cutoffs go in one list.
 - All the slices in a run have to have the same value for white. Masks may have any.
 - A mask with no slice, or two files for one slice, is refused. Names that start with a dot are
   ignored, and so is anything beside the three folders.

@@ -97,7 +97,7 @@ fn report_error(exit_code: u8, message: Str) -> u8 {
 }
 
 fn main() -> u8 {
-  options = cli.read<Options>("bonefold") catch e { return cli.report(e) }
+  options = cli.read<Options>("bonefold", reject_repeats: true) catch e { return cli.report(e) }
   run(options) catch e {
     return match e {
       Refused(refused) => report_error(1, "{refused.path}: {refused.reason}")
