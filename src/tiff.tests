@@ -20,6 +20,22 @@ test "every layout reads back" (seed: Int, is_big_endian: Bool) {
   expect decode(:held(file)).white == (1 << (8 * sample_size)) - 1
 }
 
+// libtiff 4.5 wrote these from `rows`, times 1,000 at 16 bits.
+const by_libtiff: [u8] = embed "../test/libtiff/8-bit.tif"
+const big_by_libtiff: [u8] = embed "../test/libtiff/16-bit-big-endian.tif"
+const little_by_libtiff: [u8] = embed "../test/libtiff/16-bit-little-endian.tif"
+const reversed_by_libtiff: [u8] = embed "../test/libtiff/reversed-bits.tif"
+
+test "libtiff's files read back" {
+  expect read(by_libtiff) == rows
+  deep = rows.map(row => row.map(sample => 1000 * sample))
+  expect read(big_by_libtiff) == deep and read(little_by_libtiff) == deep
+}
+
+test "a file whose bytes have their bits reversed is refused" {
+  expect read(reversed_by_libtiff) fails
+}
+
 test "any range of rows reads back, across strips" (is_in_order: Bool) {
   column = List.filled_by(7, y => List.filled(1, y))
   layout = TiffLayout { is_in_order, rows_per_strip: each(1, 2, 3, 9) }
