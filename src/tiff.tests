@@ -75,6 +75,24 @@ test "a picture that would be misread is refused" {
   panic("it was accepted")
 }
 
+// The fields of TIFF 6.0 that say what a strip's bytes mean, and their values for plain gray:
+// bits, compression, color, order of bits, orientation, channels and kind of number.
+const plain_values =
+  Map<Int, Int>.of_pairs([(258, 8), (259, 1), (262, 1), (266, 1), (274, 1), (277, 1), (339, 1)])
+
+test "a picture is read just if every field on its bytes' meaning is plain" (is_big_endian: Bool) {
+  for code, plain in plain_values {
+    accepted = List.filled_by(33, value => value).filter(value => {
+      file = tiff_file(rows, TiffLayout { is_big_endian, tags: [(code, value)] })
+      found = read(file) catch Problem(_) { return false }
+      expect found == rows
+      true
+    })
+
+    expect accepted == [plain]
+  }
+}
+
 test "a stack in one file is refused" {
   var file = tiff_file(rows)
   file[file.size - 4] = 8
