@@ -37,5 +37,5 @@ SPEC.md is a brief, so these were decided without the owner.
   spread is `-` unless every cutoff has a number.
 - A section that's equally stiff in every direction has no stiffest one. Its two strengths are for
   loads from the side and from above.
-- A TIFF that's signed, turned or has 0 for white is refused, and not converted.
+- A TIFF that's signed or turned, or has reversed bits or 0 for white, is refused, and not converted.
 - Slices are taken to be evenly spaced, with square pixels of one size.

@@ -124,7 +124,7 @@ a sentence, with its margins or who leads where, and printing the sentences, tab
 
 **Tested:**
 - The samples in memory are the picture's, for PGM and for each layout of TIFF. The TIFF reader has
-  only met files that the tests wrote, and none from a real scanner.
+  met files from libtiff (test/libtiff/), but none from a real scanner.
 - Filled outlines, rings, counts and moments equal those of a plain pixel-by-pixel version
   (src/plain.tests) on generated slices. So do the printed ring counts and calls, on generated folders.
 - The built program's numbers equal plain sums at full size and at the greatest width and height

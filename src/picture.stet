@@ -21,6 +21,7 @@ pub table Problem | message: Str {
   several         | "there's more after its first picture, and a file has to hold just one"
   not_plain_gray  | "it has to be gray, with unsigned samples of 8 or 16 bits"
   packed          | "it's compressed or tiled. Save it as a plain TIFF"
+  reversed_bits   | "its bytes have their bits reversed. Save it with a fill order of 1"
   turned          | "it's stored turned or flipped. Save it with its first row at the top"
   inverted        | "it has 0 for white. Save it with 0 for black"
 }

@@ -12,6 +12,7 @@ table Tag         | code: u16 {
   bits_per_sample | 258
   compression     | 259
   photometric     | 262
+  fill_order      | 266
   strip_offsets   | 273
   orientation     | 274
   channels        | 277
@@ -128,6 +129,7 @@ fn Directory.one(self, tag: Tag, standard: u32? = none) -> u32 {
 fn Directory.check_is_plain_gray(self) {
   if @one(:channels, 1) != 1 or @one(:sample_format, 1) != 1 { fail Problem.not_plain_gray }
   if @one(:compression, 1) != 1 or @values.has(:tile_width) { fail Problem.packed }
+  if @one(:fill_order, 1) != 1 { fail Problem.reversed_bits }
   if @one(:orientation, 1) != 1 { fail Problem.turned }
   match @one(:photometric) {
     0 => fail Problem.inverted

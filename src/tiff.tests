@@ -33,7 +33,7 @@ test "libtiff's files read back" {
 }
 
 test "a file whose bytes have their bits reversed is refused" {
-  expect read(reversed_by_libtiff) fails
+  expect read(reversed_by_libtiff) fails Problem.reversed_bits
 }
 
 test "any range of rows reads back, across strips" (is_in_order: Bool) {
