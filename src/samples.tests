@@ -60,6 +60,7 @@ pub data TiffLayout {
   is_in_order: Bool = false,  // If not, strips are stored last first, with a spare byte after each.
   tags: List<(Int, Int)> = [],  // These are added to the usual ones, or replace them.
   description: Text = "",
+  unlisted_size: Size = 0,  // This many bytes follow the strips, and the directory leaves them out.
 }
 
 // A TIFF file with these rows.
@@ -77,6 +78,8 @@ pub fn tiff_file(rows: Grid, layout: TiffLayout = TiffLayout {}) -> List<u8> {
     sizes.insert(place, body.size - start)
     if not layout.is_in_order { body.push(0xee) }
   }
+
+  body.grow_by(layout.unlisted_size, 0xdd)
 
   var tags = Map<Int, List<Int>>()
   usual = [(256, rows[0].size), (257, rows.size), (258, 8 * layout.sample_size), (262, 1)]

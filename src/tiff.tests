@@ -108,6 +108,12 @@ test "so is a stack that only ImageJ's description tells of" {
   expect read(tiff_file(rows, TiffLayout { description })) == rows
 }
 
+test "so is a stack that only tifffile's description tells of" {
+  description = `{"shape": [3, 80, 80], "truncated": true}`
+  layout = TiffLayout { rows_per_strip: 80, description, unlisted_size: 2 * 80 * 80 }
+  expect read(tiff_file(List.filled(80, List.filled(80, 7)), layout)) fails Problem.several
+}
+
 test "a file that's cut short is refused" {
   file = tiff_file(rows)
   for size in 4..file.size { expect read(file[..size]) fails Problem.truncated }
