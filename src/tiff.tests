@@ -114,6 +114,31 @@ test "so is a stack that only tifffile's description tells of" {
   expect read(tiff_file(List.filled(80, List.filled(80, 7)), layout)) fails Problem.several
 }
 
+test "a file is refused just if it has room for more pictures, whoever wrote it" (seed: Int) {
+  var rng = random.new(seed)
+  (width, height, sample_size) = (64 + rng.below(9), 64 + rng.below(9), 1 + rng.below(2))
+  (grid, size) = (List.filled(height, List.filled(width, 7)), width * height * sample_size)
+  layout = TiffLayout {
+    is_big_endian: rng.chance(0.5),
+    sample_size,
+    rows_per_strip: 1 + rng.below(80),
+    is_in_order: true,
+    description: "a".repeat([0, 4, 5, 2 * size][rng.below(4)]),
+  }
+
+  unlisted_size = each(0, size - 1, size, 3 * size)
+  file = tiff_file(grid, TiffLayout { ..layout, unlisted_size })
+  if unlisted_size < size {
+    expect read(file) == grid
+  } else {
+    expect read(file) fails Problem.several
+  }
+}
+
+test "padding isn't taken for more of a tiny picture" {
+  expect read(tiff_file(rows, TiffLayout { unlisted_size: 4095 })) == rows
+}
+
 test "a file that's cut short is refused" {
   file = tiff_file(rows)
   for size in 4..file.size { expect read(file[..size]) fails Problem.truncated }
