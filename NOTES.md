@@ -38,4 +38,6 @@ SPEC.md is a brief, so these were decided without the owner.
 - A section that's equally stiff in every direction has no stiffest one. Its two strengths are for
   loads from the side and from above.
 - A TIFF that's signed or turned, or has reversed bits or 0 for white, is refused, and not converted.
+- A TIFF is refused as a stack if it has a second directory, or if the bytes that its directory doesn't
+  account for could hold another picture and come to 4 KB or more.
 - Slices are taken to be evenly spaced, with square pixels of one size.

@@ -29,6 +29,18 @@ const short_type = 3
 const long_type = 4
 const description_code = 270
 
+// The size of one value of each type. A type that's unknown accounts for no bytes.
+table value_size(kind: Size) -> Size {
+  1 or 2 or 6 or 7   => 1
+  3 or 8             => 2
+  4 or 9 or 11 or 13 => 4
+  5 or 10 or 12      => 8
+  else               => 0
+}
+
+// Fewer spare bytes than this are taken for padding, however small the picture is.
+const padding_limit = 4096
+
 pub fn is_tiff(file: Source) -> Bool { byte_order(file.read_up_to(0, 4)) is not none }
 
 fn byte_order(header: [u8]) -> ByteOrder? {
@@ -52,19 +64,30 @@ pub fn decode(take file: Source) -> Picture {
   row_size = width * encoding.sample_size
 
   // Strips could overlap, and so make a huge picture out of a small file.
-  if height * row_size > file.size() { fail Problem.truncated }
+  picture_size = height * row_size
+  if picture_size > file.size() { fail Problem.truncated }
+
+  // Some programs give a stack just one directory, and each has its own way to tell of the rest.
+  spare_size = file.size() - header.size - directory.size - picture_size
+  if spare_size >= max(picture_size, padding_limit) { fail Problem.several }
   Picture(width, height, white, encoding, file, directory.strips(height, row_size))
 }
 
-type Directory { values: Map<Tag, List<u32>> }
+type Directory {
+  values: Map<Tag, List<u32>>,
+  size: Size,  // In bytes, with all the values that it points to.
+}
 
 fn read_directory(file: Source, start: Size, order: ByteOrder) -> Directory {
   size = entry_size * number_at(read_exact(file, start, 2), 0, 2, order)
   entries = read_exact(file, start + 2, size + 4)
   if number_at(entries, size, 4, order) != 0 { fail Problem.several }
 
-  var values = Map<Tag, List<u32>>()
+  var values = Map<Tag, List<u32>>(), total_size: Size = 2 + entries.size
   for entry in entries[..size].chunks(entry_size) {
+    stored_size = number_at(entry, 4, 4, order) * value_size(number_at(entry, 2, 2, order))
+    if stored_size > 4 { total_size += stored_size }
+
     code = number_at(entry, 0, 2, order)
     if code == description_code and describes_stack(file, entry, order) { fail Problem.several }
     tag = Tag.all.first_where(known => known.code == code) else continue
@@ -72,7 +95,7 @@ fn read_directory(file: Source, start: Size, order: ByteOrder) -> Directory {
     values[tag] = entry_values(file, entry, order)
   }
 
-  Directory { values }
+  Directory { values, size: total_size }
 }
 
 // ImageJ gives a stack of over 4 GB just one directory, so only its description shows the rest.
@@ -85,14 +108,8 @@ fn describes_stack(file: Source, entry: [u8], order: ByteOrder) -> Bool {
 
 fn entry_values(file: Source, entry: [u8], order: ByteOrder) -> List<u32> {
   kind = number_at(entry, 2, 2, order)
-  size = if kind == short_type {
-    2
-  } else if kind == long_type {
-    4
-  } else {
-    fail Problem.bad_header
-  }
-
+  if kind != short_type and kind != long_type { fail Problem.bad_header }
+  size = value_size(kind)
   count = number_at(entry, 4, 4, order)
   stored = if count * size <= 4 {
     copy entry[8..]

@@ -136,7 +136,7 @@ test "a file is refused just if it has room for more pictures, whoever wrote it"
 }
 
 test "padding isn't taken for more of a tiny picture" {
-  expect read(tiff_file(rows, TiffLayout { unlisted_size: 4095 })) == rows
+  expect read(tiff_file(rows, TiffLayout { is_in_order: true, unlisted_size: 4095 })) == rows
 }
 
 test "a file that's cut short is refused" {
