@@ -75,6 +75,25 @@ test "a read that fails stops the run" {
   expect measured([50], 1) fails io.Error { reason: :denied, .. }
 }
 
+// How many times over a TIFF is read, if 100 entries for one tag all point to the same bytes.
+fn times_read(code: u16, kind: u16) -> Int {
+  var file = concat(["II*\u{0}", u32(8).le_bytes(), u16(100).le_bytes()])
+  for _ in 0..100 {
+    file.extend(concat([code.le_bytes(), kind.le_bytes(), u32(1000).le_bytes(), u32(8).le_bytes()]))
+  }
+
+  file.grow_to(5000, 0)
+  Fs.files["odd.tif"] = file
+  earlier = Disk.read_at.calls.size
+  expect read_picture("odd.tif") fails Refused { .. }
+  total = Disk.read_at.calls[earlier..].sum(call => if call.result is :ok(size) { size } else { 0 })
+  total.ceil_div(file.size)
+}
+
+test "a TIFF's description isn't read again for each entry that points to it" {
+  expect 1 <= times_read(270, 2) <= 2
+}
+
 test "an outline with a gap is refused" {
   Fs.files["rib/outlines/s9.PGM"] = pgm_file(drawn("### #.. ###"))
   expect refusal().starts_with("rib/outlines/s9.PGM: it doesn't surround its own center")
