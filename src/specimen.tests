@@ -90,8 +90,9 @@ fn times_read(code: u16, kind: u16) -> Int {
   total.ceil_div(file.size)
 }
 
-test "a TIFF's description isn't read again for each entry that points to it" {
-  expect 1 <= times_read(270, 2) <= 2
+test "no tag has a TIFF read over and over" {
+  kind = u16(each(2, 3, 4, 99))
+  for code in 254..=341 { expect 1 <= times_read(u16(code), kind) <= 2 }
 }
 
 test "an outline with a gap is refused" {
