@@ -88,8 +88,14 @@ fn read_directory(file: Source, start: Size, order: ByteOrder) -> Directory {
     stored_size = number_at(entry, 4, 4, order) * value_size(number_at(entry, 2, 2, order))
     if stored_size > 4 { total_size += stored_size }
 
+    // Values could overlap, and so have a file read thousands of times over.
+    if total_size > file.size() { fail Problem.truncated }
+
     code = number_at(entry, 0, 2, order)
-    if code == description_code and describes_stack(file, entry, order) { fail Problem.several }
+    if code == description_code and describes_stack(file, entry, stored_size, order) {
+      fail Problem.several
+    }
+
     tag = Tag.all.first_where(known => known.code == code) else continue
     if values.has(tag) { fail Problem.bad_header }
     values[tag] = entry_values(file, entry, order)
@@ -98,9 +104,8 @@ fn read_directory(file: Source, start: Size, order: ByteOrder) -> Directory {
   Directory { values, size: total_size }
 }
 
-// ImageJ gives a stack of over 4 GB just one directory, so only its description shows the rest.
-fn describes_stack(file: Source, entry: [u8], order: ByteOrder) -> Bool {
-  size = number_at(entry, 4, 4, order)
+// ImageJ's description tells of a stack even if the rest of it has been cut off.
+fn describes_stack(file: Source, entry: [u8], size: Size, order: ByteOrder) -> Bool {
   if size <= 4 { return false }
   text = read_exact(file, number_at(entry, 8, 4, order), size)
   text.contains("\nimages=") and not text.contains("\nimages=1\n")
