@@ -1,6 +1,6 @@
 import system { FakeDisk }
 import ./counts { Counts }
-import ./samples { drawn, pgm_file, tiff_file }
+import ./samples { Grid, drawn, pgm_file, tiff_file }
 
 // Slice 9 has a line for its outline, and a damaged corner.
 fn disk_with_rib() -> FakeDisk {
@@ -98,6 +98,21 @@ test "no tag has a TIFF read over and over" {
 test "an outline with a gap is refused" {
   Fs.files["rib/outlines/s9.PGM"] = pgm_file(drawn("### #.. ###"))
   expect refusal().starts_with("rib/outlines/s9.PGM: it doesn't surround its own center")
+}
+
+// Makes the only slice one that's all bone, with this outline.
+fn keep_only(outline: Grid) {
+  Fs.files.retain((path, _) => not path.contains("s10"))
+  for (path, sample) in [("slices/s9.pgm", 99), ("damage/s9.pgm", 0)] {
+    Fs.files["rib/{path}"] = pgm_file(outline.map(row => List.filled(row.size, sample)))
+  }
+
+  Fs.files["rib/outlines/s9.PGM"] = pgm_file(outline)
+}
+
+test "so is one with a gap and a mark at its center, or with a speck beside it" {
+  keep_only(drawn(each("##### #...# #.#.. #...# #####", "#####.. #...#.. #...#.. #...#.. #####.#")))
+  expect refusal().starts_with("rib/outlines/s9.PGM: ")
 }
 
 test "cutoffs and slices have to share a scale of brightness" {
