@@ -1,3 +1,4 @@
+import random
 import system { FakeDisk }
 import ./counts { Counts }
 import ./samples { Grid, drawn, pgm_file, tiff_file }
@@ -113,6 +114,35 @@ fn keep_only(outline: Grid) {
 test "so is one with a gap and a mark at its center, or with a speck beside it" {
   keep_only(drawn(each("##### #...# #.#.. #...# #####", "#####.. #...#.. #...#.. #...#.. #####.#")))
   expect refusal().starts_with("rib/outlines/s9.PGM: ")
+}
+
+test "a line is measured just if it's closed, and every separate mark is inside it" (seed: Int) {
+  var rng = random.new(seed), outline = List.filled(21, List.filled(21, 0))
+  (radius, is_square) = (2 + rng.below(7), rng.chance(0.5))
+
+  // The pixels at each distance from the middle make a closed square, or a thin diamond.
+  var loops = List.filled(21, List<(Int, Int)>())
+  for y in 0..21 {
+    for x in 0..21 {
+      (dx, dy) = ((x - 10).abs(), (y - 10).abs())
+      loops[if is_square { max(dx, dy) } else { dx + dy }].push((x, y))
+    }
+  }
+
+  // A square without its corner would still be closed.
+  (has_gap, is_inside) = (each(false, true), each(false, true))
+  sides = loops[radius].filter(((x, y)) => (x - 10).abs() != (y - 10).abs())
+  gap = sides[rng.below(sides.size)]
+  other = loops[if is_inside { rng.below(radius - 1) } else { radius + 2 }]
+  for (x, y) in loops[radius] { outline[y][x] = Int(not has_gap or (x, y) != gap) }
+  for (x, y) in other.first_items(if is_inside { each(0, 1, 99) } else { 1 }) { outline[y][x] = 1 }
+
+  keep_only(outline)
+  if is_inside and not has_gap {
+    expect measured([50], 1).total().intact == loops[..radius + 1].sum(pixels => pixels.size)
+  } else {
+    expect refusal().starts_with("rib/outlines/s9.PGM: ")
+  }
 }
 
 test "cutoffs and slices have to share a scale of brightness" {
