@@ -31,8 +31,9 @@ SPEC.md is a brief, so these were decided without the owner.
   ignored, and so is anything beside the three folders.
 - If a file changes while it's being read, its slice is measured again. The fourth time stops the run.
 - A link inside a specimen's folder can't lead out of it.
-- An outline has to surround its own center, which is taken to the nearest half pixel. So a line with
-  a gap is refused, and a broken rib needs one outline, with the break masked as damage.
+- A filled outline has to be one piece, and to surround its own center, which is taken to the nearest
+  half pixel. So a speck beside it is refused, and so is a line with a gap, unless what's left of it
+  still covers its own center. A broken rib needs one outline, with the break masked as damage.
 - An all-black outline is a slice with nothing to measure. Such a number is `-`, or empty in CSV. A
   spread is `-` unless every cutoff has a number.
 - A section that's equally stiff in every direction has no stiffest one. Its two strengths are for

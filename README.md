@@ -67,7 +67,7 @@ It exits with 1 for input that it can't measure, 2 for a wrong command line and 
 ## A specimen's folder
 
     slices/1.tif     a gray cross-section, in which bone is brighter than rock
-    outlines/1.tif   the section's outer surface, as a closed line or a filled shape
+    outlines/1.tif   the section's outer surface, as one closed line or filled shape
     damage/1.tif     the damaged areas, painted in
 
 Every slice needs an outline of the same name and size. Only damaged slices need a damage mask, but
@@ -125,8 +125,9 @@ a sentence, with its margins or who leads where, and printing the sentences, tab
 **Tested:**
 - The samples in memory are the picture's, for PGM and for each layout of TIFF. The TIFF reader has
   met files from libtiff (test/libtiff/), but none from a real scanner.
-- Filled outlines, rings, counts and moments equal those of a plain pixel-by-pixel version
-  (src/plain.tests) on generated slices. So do the printed ring counts and calls, on generated folders.
+- Filled outlines, their pieces, rings, counts and moments equal those of a plain pixel-by-pixel
+  version (src/plain.tests) on generated slices. So do the printed ring counts and calls, on generated
+  folders.
 - The built program's numbers equal plain sums at full size and at the greatest width and height
   (test/large.py), ring by ring (test/rings.py), and on a solid slice of the largest size
   (slow/largest.py, which is run by hand).

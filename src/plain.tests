@@ -28,6 +28,25 @@ pub fn enclosed(outline: Grid) -> List<List<Bool>> {
   inside
 }
 
+// The first pixel of each piece, from the top left. A piece spreads in all eight directions.
+pub fn pieces(mask: Grid) -> List<(Int, Int)> {
+  var unseen = mask.map(row => row.map(sample => sample != 0)), firsts = List<(Int, Int)>()
+  for top, row in mask {
+    for left in 0..row.size {
+      if not unseen[top][left] { continue }
+      firsts.push((left, top))
+      var pending: List<(Int, Int)> = [(left, top)]
+      while pending.pop() is some((x, y)) {
+        if not has(unseen, x, y) { continue }
+        unseen[y][x] = false
+        for i in 0..9 { pending.push((x + i % 3 - 1, y + i / 3 - 1)) }
+      }
+    }
+  }
+
+  firsts
+}
+
 fn has(pixels: [List<Bool>], x: Int, y: Int) -> Bool {
   0 <= y < pixels.size and 0 <= x < pixels[y].size and pixels[y][x]
 }

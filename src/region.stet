@@ -1,5 +1,6 @@
 // Sets of pixels, such as an outline or a damage mask, kept as runs along each row. A mask has
 // millions of pixels but only a few runs in a row, so the geometry costs next to nothing.
+import graph { UnionFind }
 import masks
 import ./moments { Coordinate, max_side }
 import ./picture { Picture }
@@ -207,4 +208,28 @@ inline fn Region.juts_past(self, gap: Size, y: Int) -> Bool {
   if not (0 <= y < @height()) { return true }
   extent = @extent(y) else return true
   @runs[gap].to < extent.from or @runs[gap + 1].from > extent.to
+}
+
+pub data Pixel { x: Coordinate, y: Coordinate }
+
+// The first pixel of each separate piece. Pixels that touch at a corner are in the same one.
+pub fn Region.pieces(self) -> List<Pixel> {
+  var joined = UnionFind()
+  for y in 1..@height() {
+    var above = @starts[y - 1], below = @starts[y]
+    while above < @starts[y] and below < @starts[y + 1] {
+      (upper, lower) = (@runs[above], @runs[below])
+      if upper.from <= lower.to and lower.from <= upper.to { _ = joined.union(above, below) }
+      if upper.to < lower.to { above += 1 } else { below += 1 }
+    }
+  }
+
+  var firsts = List<Pixel>()
+  for y in 0..@height() {
+    for i in @starts[y]..@starts[y + 1] {
+      if joined.find(i) == i { firsts.push(Pixel { x: @runs[i].from, y }) }
+    }
+  }
+
+  firsts
 }

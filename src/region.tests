@@ -45,6 +45,12 @@ test "a thin diagonal line encloses its inside, unless it has a gap" {
   expect open.filled() == open
 }
 
+test "pieces match the plain version" (seed: Int, width: u8, height: u8) {
+  var rng = random.new(seed)
+  mask = speckled(edit rng, width % 14 + 1, height % 14 + 1, each(0.0, 0.2, 0.4, 0.7))
+  expect region_of(mask).pieces().map(first => (Int(first.x), Int(first.y))) == plain.pieces(mask)
+}
+
 test "a mask that takes several reads" {
   mask = List.filled_by(5, y => List.filled_by(60_000, x => Int(y <= x < 59_000 + y)))
   expect picture_of(mask).rows_per_read() < 5

@@ -176,6 +176,8 @@ fn again_if_changed(attempt: fn() -> Scan fails Refused | io.Error) -> Scan {
   attempt()
 }
 
+const outline_advice = "Draw one closed line around the whole section"
+
 fn measure_slice(folder: Path, files: Files, plan: Plan) -> Scan {
   // A slice is measured as planned, and its damage mask is never left out.
   claim if succeeds {
@@ -196,11 +198,11 @@ fn measure_slice(folder: Path, files: Files, plan: Plan) -> Scan {
   }
 
   outline_path: Path = "{folder}/outlines/{files.outline}"
-  outline = Region.marked_in(read_mask(outline_path, scan)).filled()
+  outline = read_outline(outline_path, scan)
   damage = if files.damage is some(file) { read_mask("{folder}/damage/{file}", scan) } else { none }
 
   measured = section.measure(scan, outline, damage, plan) catch NoCore(_) {
-    reason = "it doesn't surround its own center. Draw one closed line around the whole section"
+    reason = "it doesn't surround its own center. {outline_advice}"
     fail Refused { path: "{outline_path}", reason }
   }
 
@@ -211,6 +213,18 @@ fn measure_slice(folder: Path, files: Files, plan: Plan) -> Scan {
   }
 
   Scan { name: files.name, white: scan.white, section: measured, bending: by_cutoff }
+}
+
+// A second piece could stand in for the core of a line with a gap, or be taken for the farthest
+// point of the surface.
+fn read_outline(path: Path, scan: Picture) -> Region {
+  outline = Region.marked_in(read_mask(path, scan)).filled()
+  if outline.pieces() is [a, b, ..] {
+    reason = "it has separate pieces at {a.x},{a.y} and {b.x},{b.y}. {outline_advice}"
+    fail Refused { path: "{path}", reason }
+  }
+
+  outline
 }
 
 fn read_mask(path: Path, scan: Picture) -> Picture {

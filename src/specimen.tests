@@ -112,13 +112,18 @@ fn keep_only(outline: Grid) {
 }
 
 test "so is one with a gap and a mark at its center, or with a speck beside it" {
-  keep_only(drawn(each("##### #...# #.#.. #...# #####", "#####.. #...#.. #...#.. #...#.. #####.#")))
-  expect refusal().starts_with("rib/outlines/s9.PGM: ")
+  (art, mark) = each(
+    ("##### #...# #.#.. #...# #####", "2,2"),
+    ("#####.. #...#.. #...#.. #...#.. #####.#", "6,4"),
+  )
+
+  keep_only(drawn(art))
+  expect refusal().starts_with("rib/outlines/s9.PGM: it has separate pieces at 0,0 and {mark}.")
 }
 
 test "a line is measured just if it's closed, and every separate mark is inside it" (seed: Int) {
   var rng = random.new(seed), outline = List.filled(21, List.filled(21, 0))
-  (radius, is_square) = (2 + rng.below(7), rng.chance(0.5))
+  (radius, is_square) = (3 + rng.below(6), rng.chance(0.5))
 
   // The pixels at each distance from the middle make a closed square, or a thin diamond.
   var loops = List.filled(21, List<(Int, Int)>())
@@ -133,7 +138,8 @@ test "a line is measured just if it's closed, and every separate mark is inside 
   (has_gap, is_inside) = (each(false, true), each(false, true))
   sides = loops[radius].filter(((x, y)) => (x - 10).abs() != (y - 10).abs())
   gap = sides[rng.below(sides.size)]
-  other = loops[if is_inside { rng.below(radius - 1) } else { radius + 2 }]
+  clearance = if is_square { 2 } else { 3 }  // Any nearer, and two loops would touch.
+  other = loops[if is_inside { rng.below(radius - clearance + 1) } else { radius + clearance }]
   for (x, y) in loops[radius] { outline[y][x] = Int(not has_gap or (x, y) != gap) }
   for (x, y) in other.first_items(if is_inside { each(0, 1, 99) } else { 1 }) { outline[y][x] = 1 }
 
@@ -143,6 +149,12 @@ test "a line is measured just if it's closed, and every separate mark is inside 
   } else {
     expect refusal().starts_with("rib/outlines/s9.PGM: ")
   }
+}
+
+// Nothing tells this from a filled shape with a notch.
+test "a line with a gap is measured as it's drawn, if it's joined to a mark at its center" {
+  keep_only(drawn("..#.. .#... #.#.# .#.#. ..#.."))
+  expect measured([50], 1).total().intact == 10
 }
 
 test "cutoffs and slices have to share a scale of brightness" {
