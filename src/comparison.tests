@@ -24,6 +24,10 @@ test "each kind of verdict" {
   expect said((0, [0, 0, 0]), (10, [9, 8, 7])) == "No call on a and b: a has no intact pixels."
 }
 
+test "a lead of exactly a tenth of a point isn't under 0.1" {
+  expect said((1000, [563, 563, 563]), (1000, [562, 562, 562])).ends_with("by 0.1 points.")
+}
+
 test "a specimen is printed as more compact just when it is at every cutoff" (seed: Int) {
   var rng = random.new(seed)
   specimens: List<(Text, Counts)> = List.filled_by(4, i => {
