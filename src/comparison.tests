@@ -28,6 +28,14 @@ test "a lead of exactly a tenth of a point isn't under 0.1" {
   expect said((1000, [563, 563, 563]), (1000, [562, 562, 562])).ends_with("by 0.1 points.")
 }
 
+test "equal leads are worded alike, however compact or large the two are" (seed: Int) {
+  var rng = random.new(seed)
+  (lead, base, times) = (each(1..=30), rng.below(9970), 1 + rng.below(1 << 30))
+  more = (10_000 * times, List.filled(3, Size((base + lead) * times)))
+  expect said(more, (10_000, List.filled(3, Size(base))))
+    == said((10_000, List.filled(3, Size(lead))), (1, [0, 0, 0]))
+}
+
 test "a specimen is printed as more compact just when it is at every cutoff" (seed: Int) {
   var rng = random.new(seed)
   specimens: List<(Text, Counts)> = List.filled_by(4, i => {
