@@ -90,18 +90,20 @@ fn sentence(first: (Text, Counts), second: (Text, Counts), cutoffs: [u16]) -> Te
 }
 
 fn call(more_name: Str, more: Counts, less_name: Str, less: Counts) -> Text {
-  margins = List
-    .filled_by(more.bone.size, i => {
-      100.0 * (F64(more.bone[i]) / F64(more.intact) - F64(less.bone[i]) / F64(less.intact))
-    })
-    .sorted_by(margin => margin)
-
+  margins = List.filled_by(more.bone.size, i => margin(more, less, i)).sorted()
   (least, most) = (points(margins[0]), points(margins[margins.size - 1]))
   amount = if least == most { least } else { "{least} to {most}" }
   "{more_name} is more compact than {less_name} at every cutoff, by {amount} points."
 }
 
+// The lead at one cutoff, in whole twentieths of a point. That's enough to round it to tenths.
+fn margin(more: Counts, less: Counts, i: Size) -> Int {
+  lead = i128(more.bone[i]) * less.intact - i128(less.bone[i]) * more.intact
+  Int(2000 * lead / (i128(more.intact) * less.intact))
+}
+
 // A lead that's real never prints as 0.0.
-fn points(margin: F64) -> Text {
-  if margin < 0.1 { "under 0.1" } else { margin.to_fixed(1) }
+fn points(twentieths: Int) -> Text {
+  tenths = (twentieths + 1) / 2
+  if twentieths < 2 { "under 0.1" } else { "{tenths / 10}.{tenths % 10}" }
 }
