@@ -76,6 +76,14 @@ test "a read that fails stops the run" {
   expect measured([50], 1) fails io.Error { reason: :denied, .. }
 }
 
+test "a failing disk never changes a number" {
+  expected = measured([50, 60], 2).slices.map(slice => slice.section)
+  simulate(() => {
+    rib = measured([50, 60], 2) catch io.Error(_) { return }
+    expect rib.slices.map(slice => slice.section) == expected
+  })
+}
+
 // How many times over a TIFF is read, if 100 entries for one tag all point to the same bytes.
 fn times_read(code: u16, kind: u16) -> Int {
   var file = concat(["II*\u{0}", u32(8).le_bytes(), u16(100).le_bytes()])
