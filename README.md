@@ -103,10 +103,12 @@ pixels on a side, which is as far as 64-bit moments reach.
   count and no moment.
 - Each pixel is counted in exactly one ring, that of the smallest copy of the outline that has it. The
   rings add up to their slice.
+- Every pass is given the scan and the damage mask that were paired for that slice.
 
 That proof starts from the rows of samples once they're in memory, the filled outline with its
 center, and the list of cutoffs. Getting those from the files and the command line is only tested. It
-supposes that a row is the same each time it's read, and doesn't show that measuring never panics.
+supposes that a row is the same each time it's read. That a good slice is measured at all, with no
+refusal or panic, is only tested too.
 
 **Proved of a specimen and of a comparison:**
 - A specimen's counts, in all and in each ring, are the sums of its slices'. So its two profiles add

@@ -1,4 +1,5 @@
 // One slice's counts and moments.
+import ./band { Band }
 import ./counts { Counts, damaged_mark, first_bone_mark, intact_mark }
 import ./meaning { Pixels, was_read }
 import ./moments { Moments }
@@ -37,7 +38,15 @@ pub fn Section.ring(self, index: Size) -> Counts {
   counts_of(@counts.chunk(index, @mark_count))
 }
 
-pub fn Section.rings(self) -> List<Counts> { List.filled_by(@ring_count, index => @ring(index)) }
+pub fn Section.rings(self) -> List<Counts> {
+  claim result.size == @ring_count
+  claim every index, ring in result {
+    ring.mark_count() == @mark_count
+      and every mark in 0..@mark_count { ring.count(mark) == @count(index, mark) }
+  }
+
+  List.filled_by(@ring_count, index => @ring(index))
+}
 
 pub fn Section.total(self) -> Counts {
   claim result.mark_count() == @mark_count
@@ -96,6 +105,11 @@ pub fn measure(scan: Picture, outline: Region, damage: Picture?, plan: Plan) -> 
         outline.is_empty() and result.is_blank()
       }
     }
+  }
+
+  // Those pixels are read from this scan and this mask, in every pass.
+  claim before Band.load(_, _, from, _, mask, _) {
+    identical(from, scan) and identical(mask, damage)
   }
 
   outline.check_order()

@@ -188,7 +188,19 @@ fn measure_slice(folder: Path, files: Files, plan: Plan) -> Scan {
     }
   }
 
-  scan_path: Path = "{folder}/slices/{files.scan}"
+  // The pictures that are measured are this slice's own scan and damage mask.
+  claim before section.measure(measured, _, damage, _) {
+    (any read_picture(path) returned found {
+      path == path_in(folder, "slices", files.scan) and identical(found, measured)
+    })
+      and if damage is some(mask) and files.damage is some(file) {
+        any read_mask(path, _) returned found {
+          path == path_in(folder, "damage", file) and identical(found, mask)
+        }
+      }
+  }
+
+  scan_path = path_in(folder, "slices", files.scan)
   scan = read_picture(scan_path)
   if plan.cutoffs.first_where(cutoff => cutoff > scan.white) is some(cutoff) {
     fail Refused {
@@ -197,9 +209,13 @@ fn measure_slice(folder: Path, files: Files, plan: Plan) -> Scan {
     }
   }
 
-  outline_path: Path = "{folder}/outlines/{files.outline}"
+  outline_path = path_in(folder, "outlines", files.outline)
   outline = read_outline(outline_path, scan)
-  damage = if files.damage is some(file) { read_mask("{folder}/damage/{file}", scan) } else { none }
+  damage = if files.damage is some(file) {
+    read_mask(path_in(folder, "damage", file), scan)
+  } else {
+    none
+  }
 
   measured = section.measure(scan, outline, damage, plan) catch NoCore(_) {
     reason = "it doesn't surround its own center. {outline_advice}"
@@ -214,6 +230,8 @@ fn measure_slice(folder: Path, files: Files, plan: Plan) -> Scan {
 
   Scan { name: files.name, white: scan.white, section: measured, bending: by_cutoff }
 }
+
+fn path_in(folder: Path, kind: Str, file: Str) -> Path { "{folder}/{kind}/{file}" }
 
 // A second piece could stand in for the core of a line with a gap, or be taken for the farthest
 // point of the surface.
