@@ -11,6 +11,16 @@ SPEC.md is a brief, so these were decided without the owner.
   so it assumes that they were calibrated alike. Only a different value for white can be noticed.
 - **What is a whole specimen's compactness?** It's all of its bone over all of its intact area, so a
   large slice weighs more than a small one. The mean of the slices' fractions could rank otherwise.
+- **How far away is the surface of a damaged slice?** Strength uses the whole outline, so there damage
+  has the same effect as cavity. Using only the intact pixels could make a half-masked slice three
+  times as strong.
+- **Should an all-black outline be refused?** Its slice shows as `-` in a profile, but `compare` leaves
+  it out without a word, so a failed export could change a call.
+- **Should the researcher say whether outlines are lines or filled shapes?** Either is accepted, so a
+  line with a gap passes for a filled shape if it's joined to something that covers its center. And a
+  black shape on white passes for a line around the whole picture.
+- **Can a slice's name be its position?** Each run of digits sorts as a whole number, so `1.5` comes
+  before `1.25`, and `-1` before `-2`. Reading decimals would put `rib1.10` before `rib1.9`.
 
 ## Rules that must always hold
 1. Pixel counts and integer moments match the plain, pixel-by-pixel version exactly.
@@ -29,8 +39,9 @@ SPEC.md is a brief, so these were decided without the owner.
 - All the slices in a run have to have the same value for white. Masks may have any.
 - A mask with no slice, or two files for one slice, is refused. Names that start with a dot are
   ignored, and so is anything beside the three folders.
-- If a file changes while it's being read, its slice is measured again. The fourth time stops the run.
-- A link inside a specimen's folder can't lead out of it.
+- If a file's size or time changes while it's being read, its slice is measured again. The fourth time
+  stops the run, and so does finding the file half written.
+- A link inside a specimen can't lead out of the folder that it's in, such as slices/.
 - A filled outline has to be one piece, and to surround its own center, which is taken to the nearest
   half pixel. So a speck beside it is refused, and so is a line with a gap, unless what's left of it
   still covers its own center. A broken rib needs one outline, with the break masked as damage.

@@ -74,8 +74,8 @@ Every slice needs an outline of the same name and size. Only damaged slices need
 the folder has to be there. In either mask, any pixel that isn't black is marked. Slices go along the
 rib in order of name, with 9 before 10.
 
-A picture is a PGM or an uncompressed gray TIFF, of 8 or 16 bits, one to a file, and up to 65,535
-pixels on a side, which is as far as 64-bit moments reach.
+A picture is a PGM or an uncompressed gray TIFF (not BigTIFF), of 8 or 16 bits, one to a file, and up
+to 65,535 pixels on a side, which is as far as 64-bit moments reach.
 
 ## What the numbers mean
 
@@ -89,7 +89,8 @@ pixels on a side, which is as far as 64-bit moments reach.
 - **Strength** is the section modulus: the bone's second moment of area, over the distance from the
   bending axis to the outline's farthest point. It's of shape alone, and not of material.
 - Nothing is guessed for a damaged area. It's left out of compactness, and adds nothing to the
-  moments, so a damaged slice's center, direction and strength are those of the bone that remains.
+  moments, so a damaged slice's center, direction and second moments are those of the bone that
+  remains. Its strength still uses the distance to the whole outline, damaged or not.
 
 ## What's proved, and what's tested
 
