@@ -6,6 +6,15 @@ import ./samples { drawn, pgm_file, speckled }
 
 fn file(path: Str, art: Str) -> (Text, List<u8>) { (path, pgm_file(drawn(art))) }
 
+// The files of a slice that has no damage mask.
+fn slice_files(rib: Str, name: Str, scan: Str, outline: Str) -> List<(Text, List<u8>)> {
+  [
+    file("{rib}/slices/{name}.pgm", scan),
+    file("{rib}/outlines/{name}.pgm", outline),
+    ("{rib}/damage/.keep", []),
+  ]
+}
+
 // Slice 1 is a tube whose core is partly filled, slice 2 is half damaged, and slice 3 is all
 // damaged.
 fn with_ribs(scene: fn()) {
@@ -38,6 +47,10 @@ fn with_ribs(scene: fn()) {
     file("misnamed/masks/1.pgm", "#"),
   ]
 
+  with_files(files, scene)
+}
+
+fn with_files(files: [(Text, List<u8>)], scene: fn()) {
   scenarios.run(
     main,
     autostart: false,
@@ -179,6 +192,44 @@ test "input that can't be measured prints no report" with scenarios {
   })
 }
 
+test "an outline in black on white is refused, as a shape or as a line" with scenarios {
+  scan = "5555555 555#555 55###55 5##5##5 55###55 555#555 5555555"
+  outline = each(
+    "####### ###.### ##...## #.....# ##...## ###.### #######",
+    "###.### ##.#.## #.###.# #.###.# ##.#.## ###.### #######",
+  )
+
+  reason = "it marks all four corners of the picture. Draw it in white on black"
+  files = slice_files("good", "1", "## #5", "## ##") + slice_files("rib", "1", scan, outline)
+  with_files(files, () => {
+    for arguments in ["profile rib -c 100", "compare good rib -c 100"] {
+      expect run_command(arguments) == refused(1, "rib/outlines/1.pgm: {reason}")
+    }
+  })
+}
+
+test "an outline may mark all, the frame or three corners, and damage all four" with scenarios {
+  var files: List<(Text, List<u8>)> = [file("rib/damage/4.pgm", "#..# .... .... #..#")]
+  whole = "#### #### #### ####"
+  for i, outline in [whole, "#### #..# #..# ####", "#### #### #### ###.", whole] {
+    files.append(slice_files("rib", "{i + 1}", "#### #55# ##5# ####", outline))
+  }
+
+  expected = """
+    slice,ring,cutoff,bone,cavity,damaged,compactness
+    1,1,100,13,3,0,0.8125
+    2,1,100,13,3,0,0.8125
+    3,1,100,12,3,0,0.8
+    4,1,100,9,3,4,0.75
+
+    """
+
+  with_files(files, () => {
+    expect run_command("profile rib -c 100 --rings 1 --csv rings")
+      == CommandResult { stdout: expected }
+  })
+}
+
 test "a wrong command line" with scenarios {
   with_ribs(() => {
     for arguments in ["profile rib", "profile rib -c 9-3", "profile rib -c 9 --rings 0", "-c 9"] {
@@ -242,21 +293,16 @@ test "from files to what's printed, counts and calls match the plain version" (s
     with scenarios {
   var rng = random.new(seed), files = List<(Text, List<u8>)>()
   ribs = ["a", "b", "c"].map(name => (name, add_rib(edit rng, name, edit files)))
-  scenarios.run(
-    main,
-    autostart: false,
-    files: files.map(((path, bytes)) => (path[..], bytes[..])),
-    () => {
-      sheet = run_command("profile a -c 140,60 --rings 2 --csv rings").stdout
-      expect sheet.lines()[1..].map(line => "{line.cut_last(',').0}") == ribs[0].1.rows
+  with_files(files, () => {
+    sheet = run_command("profile a -c 140,60 --rings 2 --csv rings").stdout
+    expect sheet.lines()[1..].map(line => "{line.cut_last(',').0}") == ribs[0].1.rows
 
-      report = run_command("compare a b c -c 140,60").stdout
-      for (a_name, a) in ribs {
-        for (b_name, b) in ribs {
-          holds = [0, 1].all(i => F64(a.bone[i]) / F64(a.intact) > F64(b.bone[i]) / F64(b.intact))
-          expect report.count("{a_name} is more compact than {b_name}") == Int(holds)
-        }
+    report = run_command("compare a b c -c 140,60").stdout
+    for (a_name, a) in ribs {
+      for (b_name, b) in ribs {
+        holds = [0, 1].all(i => F64(a.bone[i]) / F64(a.intact) > F64(b.bone[i]) / F64(b.intact))
+        expect report.count("{a_name} is more compact than {b_name}") == Int(holds)
       }
-    },
-  )
+    }
+  })
 }
