@@ -66,6 +66,25 @@ pub spec fn Region.is_empty(self) -> Bool {
   }
 }
 
+pub spec fn Region.has_corners(self) -> Bool {
+  (right, bottom) = (@width - 1, @height() - 1)
+  @has(0, 0) and @has(right, 0) and @has(0, bottom) and @has(right, bottom)
+}
+
+pub spec fn Region.is_whole(self) -> Bool {
+  every y in 0..@height() {
+    every x in 0..@width { @has(x, y) }
+  }
+}
+
+pub spec fn Region.is_frame(self) -> Bool {
+  every y in 0..@height() {
+    every x in 0..@width {
+      @has(x, y) == (x == 0 or y == 0 or x == @width - 1 or y == @height() - 1)
+    }
+  }
+}
+
 pub spec fn are_in_order(runs: [Run], width: Int) -> Bool {
   every j, run in runs {
     run.to <= width and every i in 0..j { runs[i].to <= run.from }

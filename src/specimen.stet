@@ -200,6 +200,17 @@ fn measure_slice(folder: Path, files: Files, plan: Plan) -> Scan {
       }
   }
 
+  // An outline that marks all four corners is measured only if it's the whole picture or its frame.
+  claim before section.measure(_, inside, _, _) {
+    any Region.marked_in(mask) returned drawn {
+      (if drawn.has_corners() { drawn.is_whole() or drawn.is_frame() })
+        and identical(inside, drawn.filled())
+        and any read_mask(path, _) returned found {
+          path == path_in(folder, "outlines", files.outline) and identical(found, mask)
+        }
+    }
+  }
+
   scan_path = path_in(folder, "slices", files.scan)
   scan = read_picture(scan_path)
   if plan.cutoffs.first_where(cutoff => cutoff > scan.white) is some(cutoff) {

@@ -159,6 +159,29 @@ test "a line is measured just if it's closed, and every separate mark is inside 
   }
 }
 
+test "with four corners, only the whole picture or its frame is measured" (seed: Int) {
+  var rng = random.new(seed)
+  (width, height) = ([1, 2, 3, 4, 7, 64, 65][rng.below(7)], 1 + rng.below(6))
+  whole = List.filled(height, List.filled(width, 1))
+  frame = List.filled_by(height, y => {
+    List.filled_by(width, x => Int(not (0 < x < width - 1 and 0 < y < height - 1)))
+  })
+
+  // The drawings that are nearest to those two are the likeliest to be taken for them.
+  striped = List.filled_by(height, y => if rng.chance(0.5) { whole[y] } else { frame[y] })
+  noise = whole.map(row => row.map(_ => rng.below(2)))
+  var outline = copy [whole, frame, striped, noise][each(0..4)]
+  for _ in 0..each(0, 1, 2) { outline[rng.below(height)][rng.below(width)] ^= 1 }
+
+  keep_only(outline.map(row => row.map(mark => mark * (1 + rng.below(255)))))
+  if outline == whole or outline == frame {
+    expect measured([50], 1).total().intact == width * height
+  } else {
+    has_corners = [0, height - 1].all(y => outline[y][0] == 1 and outline[y][width - 1] == 1)
+    expect refusal().contains("corners") == has_corners
+  }
+}
+
 // Nothing tells this from a filled shape with a notch.
 test "a line with a gap is measured as it's drawn, if it's joined to a mark at its center" {
   keep_only(drawn("..#.. .#... #.#.# .#.#. ..#.."))
