@@ -16,9 +16,6 @@ SPEC.md is a brief, so these were decided without the owner.
   times as strong.
 - **Should an all-black outline be refused?** Its slice shows as `-` in a profile, but `compare` leaves
   it out without a word, so a failed export could change a call.
-- **Should the researcher say whether outlines are lines or filled shapes?** Either is accepted, so a
-  line with a gap passes for a filled shape if it's joined to something that covers its center. And a
-  black shape on white passes for a line around the whole picture.
 - **Can a slice's name be its position?** Each run of digits sorts as a whole number, so `1.5` comes
   before `1.25`, and `-1` before `-2`. Reading decimals would put `rib1.10` before `rib1.9`.
 
@@ -31,6 +28,8 @@ SPEC.md is a brief, so these were decided without the owner.
    profile along the rib add up to the same bone.
 5. No slice or mask is passed over in silence. One that can't be read or paired stops the run.
 6. Where there's nothing to measure, no number is printed.
+7. An outline that marks all four corners is never measured, unless it's the whole picture or just its
+   one-pixel frame.
 
 ## Other rules
 - A tie at any cutoff withholds the call, as when both specimens are solid at the lowest one.
@@ -42,6 +41,8 @@ SPEC.md is a brief, so these were decided without the owner.
 - If a file's size or time changes while it's being read, its slice is measured again. The fourth time
   stops the run, and so does finding the file half written.
 - A link inside a specimen can't lead out of the folder that it's in, such as slices/.
+- An outline may be a line or a filled shape, with no option to say which.
+- Of an outline's faults, the first of these is reported: its size, its corners, its pieces, its center.
 - A filled outline has to be one piece, and to surround its own center, which is taken to the nearest
   half pixel. So a speck beside it is refused, and so is a line with a gap, unless what's left of it
   still covers its own center. A broken rib needs one outline, with the break masked as damage.

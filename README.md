@@ -74,6 +74,10 @@ Every slice needs an outline of the same name and size. Only damaged slices need
 the folder has to be there. In either mask, any pixel that isn't black is marked. Slices go along the
 rib in order of name, with 9 before 10.
 
+Draw both masks in white on black. An outline that marks all four corners of its picture is refused,
+unless it marks every pixel or exactly the one-pixel frame around the edge. Those two mean the whole
+picture. A damage mask may mark anything.
+
 A picture is a PGM or an uncompressed gray TIFF (not BigTIFF), of 8 or 16 bits, one to a file, and up
 to 65,535 pixels on a side, which is as far as 64-bit moments reach.
 

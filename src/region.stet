@@ -164,6 +164,27 @@ simd fn add_marked_runs(row: [u8], width: Coordinate, edit runs: List<Run>) {
   }
 }
 
+// Whether an outline was most likely drawn in black on white. Ask before it's filled.
+pub fn Region.looks_inverted(self) -> Bool {
+  claim if @has_corners() and not result { @is_whole() or @is_frame() }
+  claim if result { @has_corners() }
+
+  (right, bottom) = (@width - 1, @height() - 1)
+  corners = [(0, 0), (right, 0), (0, bottom), (right, bottom)]
+  if not corners.all(((x, y)) => @row(y).any(run => run.from <= x < run.to)) { return false }
+
+  whole_row = Run { from: 0, to: @width }
+  sides = [Run { from: 0, to: 1 }, Run { from: right, to: @width }]
+  var is_whole = true, is_frame = true
+  for y in 0..@height() {
+    is_full = @row(y) == [whole_row]
+    is_whole = is_whole and is_full
+    is_frame = is_frame and if 0 < y < bottom { @row(y) == sides } else { is_full }
+  }
+
+  not (is_whole or is_frame)
+}
+
 // Returns the region with all that it encloses, so an outline may be a line or a filled shape.
 // The outside spreads from the picture's edges, and never diagonally, so a thin line holds it back.
 pub fn Region.filled(take self) -> Region {

@@ -244,10 +244,16 @@ fn measure_slice(folder: Path, files: Files, plan: Plan) -> Scan {
 
 fn path_in(folder: Path, kind: Str, file: Str) -> Path { "{folder}/{kind}/{file}" }
 
-// A second piece could stand in for the core of a line with a gap, or be taken for the farthest
-// point of the surface.
 fn read_outline(path: Path, scan: Picture) -> Region {
-  outline = Region.marked_in(read_mask(path, scan)).filled()
+  drawn = Region.marked_in(read_mask(path, scan))
+  if drawn.looks_inverted() {
+    reason = "it marks all four corners of the picture. Draw it in white on black"
+    fail Refused { path: "{path}", reason }
+  }
+
+  // A second piece could stand in for the core of a line with a gap, or be taken for the farthest
+  // point of the surface.
+  outline = drawn.filled()
   if outline.pieces() is [a, b, ..] {
     reason = "it has separate pieces at {a.x},{a.y} and {b.x},{b.y}. {outline_advice}"
     fail Refused { path: "{path}", reason }

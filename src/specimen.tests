@@ -105,7 +105,7 @@ test "no tag has a TIFF read over and over" {
 }
 
 test "an outline with a gap is refused" {
-  Fs.files["rib/outlines/s9.PGM"] = pgm_file(drawn("### #.. ###"))
+  keep_only(drawn("###. #... ###."))
   expect refusal().starts_with("rib/outlines/s9.PGM: it doesn't surround its own center")
 }
 
@@ -121,12 +121,17 @@ fn keep_only(outline: Grid) {
 
 test "so is one with a gap and a mark at its center, or with a speck beside it" {
   (art, mark) = each(
-    ("##### #...# #.#.. #...# #####", "2,2"),
+    ("#####. #...#. #.#... #...#. #####.", "2,2"),
     ("#####.. #...#.. #...#.. #...#.. #####.#", "6,4"),
   )
 
   keep_only(drawn(art))
   expect refusal().starts_with("rib/outlines/s9.PGM: it has separate pieces at 0,0 and {mark}.")
+}
+
+test "four corners are complained of before a gap or a second piece" {
+  keep_only(drawn(each("### #.. ###", "##### #...# #.#.. #...# #####")))
+  expect refusal().starts_with("rib/outlines/s9.PGM: it marks all four corners")
 }
 
 test "a line is measured just if it's closed, and every separate mark is inside it" (seed: Int) {
