@@ -183,6 +183,57 @@ test "an empty outline has no numbers, and gets no verdict" with scenarios {
   })
 }
 
+test "a comparison names a slice whose outline is all black" with scenarios {
+  expected = """
+    Compactness, % by cutoff
+    specimen  damaged   100   150  spread
+    rib           0.0  75.0  75.0     0.0  ███████████████·····
+    other         0.0  50.0  25.0    25.0  █████▒▒▒▒▒··········
+    █ bone at every cutoff   ▒ depends on the cutoff   · never bone
+    All-black outlines left out of rib: 2.
+
+    rib is more compact than other at every cutoff, by 25.0 to 50.0 points.
+
+    """
+
+  var files = slice_files("rib", "1", "## #5", "## ##") + slice_files("rib", "2", "55 55", ".. ..")
+  files.append([
+    ("other/slices/1.pgm", pgm_file([[200, 120], [50, 50]])),
+    file("other/outlines/1.pgm", "## ##"),
+    ("other/damage/.keep", []),
+  ])
+
+  with_files(files, () => {
+    expect run_command("compare rib other -c 100,150") == CommandResult { stdout: expected }
+  })
+}
+
+test "neighbors that are left out go together, and a wholly damaged one isn't named"
+    with scenarios {
+  expected = """
+    Compactness, % by cutoff
+    specimen  damaged   100  spread
+    rib          50.0  75.0     0.0  ███████████████·····
+    blank           -     -       -
+    █ bone at every cutoff   ▒ depends on the cutoff   · never bone
+    All-black outlines left out of rib: 1 to 4, 7, 9 to 10.
+    All-black outlines left out of blank: a to b.
+
+    No call on rib and blank: blank has no intact pixels.
+
+    """
+
+  var files = slice_files("rib", "5", "## #5", "## ##") + slice_files("rib", "8", "## ##", "## ##")
+  files.push(file("rib/damage/8.pgm", "## ##"))
+  for (rib, names) in [("rib", "1 2 4 7 9 10"), ("blank", "a b")] {
+    for name in names.words() { files.append(slice_files(rib, name, "## ##", ".. ..")) }
+  }
+
+  with_files(files, () => {
+    expect run_command("compare rib blank -c 100") == CommandResult { stdout: expected }
+  })
+}
+
 test "input that can't be measured prints no report" with scenarios {
   with_ribs(() => {
     expect run_command("profile misnamed -c 50")
