@@ -357,3 +357,56 @@ test "from files to what's printed, counts and calls match the plain version" (s
     }
   })
 }
+
+type Kind = intact | damaged | all_black
+
+// Reads a list such as "1 to 3, 7" back into its numbers. Neighbors have to be written together.
+fn numbers_in(list: Str) -> List<Int> {
+  var numbers = List<Int>()
+  for stretch in list.split_text(", ") {
+    ends = stretch.split_text(" to ").map(name => name.to_int() else panic("a name is a number"))
+    (first, last) = (ends[0], ends[ends.size - 1])
+    expect ends.size == 1 + Int(first < last) and numbers.last() != first - 1
+    for number in first..=last { numbers.push(number) }
+  }
+
+  numbers
+}
+
+test "each compared slice is counted or said to be left out, and never both" (seed: Int)
+    with scenarios {
+  var rng = random.new(seed), files = List<(Text, List<u8>)>()
+  ribs = ["b", "a"].map(rib => {
+    (rib, List.filled_by(1 + rng.below(12), _ => Kind.all[rng.below(3)]))
+  })
+
+  // Slice i is one pixel of brightness i, so the cutoffs show which slices were counted.
+  for (rib, kinds) in ribs {
+    for i, kind in kinds {
+      files.push(("{rib}/slices/{i}.pgm", pgm_file([[i]])))
+      files.push(("{rib}/outlines/{i}.pgm", pgm_file([[Int(kind != :all_black)]])))
+      is_masked = kind == :damaged or (kind == :all_black and rng.chance(0.5))
+      files.push(("{rib}/damage/{i}.pgm", pgm_file([[Int(is_masked)]])))
+    }
+  }
+
+  with_files(files, () => {
+    lines = run_command("compare b a -c 0-11/1").stdout.lines()
+    var next = 5  // The line under the legend.
+    for row, (rib, kinds) in ribs {
+      intact = kinds.count(kind => kind == :intact)
+      for cutoff, cell in lines[2 + row].words().list()[2..14] {
+        bone = kinds[min(cutoff, kinds.size)..].count(kind => kind == :intact)
+        expect cell == if intact == 0 { "-" } else { (F64(100 * bone) / F64(intact)).to_fixed(1) }
+      }
+
+      left_out = List.filled_by(kinds.size, i => Int(i)).filter(i => kinds[i] == :all_black)
+      if left_out.is_empty() { continue }
+      list = lines[next].strip_prefix("All-black outlines left out of {rib}: ")?.strip_suffix(".")
+      expect list.map(text => numbers_in(text)) == left_out
+      next += 1
+    }
+
+    expect lines[next] == ""
+  })
+}
