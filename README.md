@@ -25,6 +25,11 @@ Build it, and make three sample ribs:
     No call on solid and infilled: solid leads at 120, 140, 160; infilled leads at 100.
     No call on spongy and infilled: spongy leads at 140, 160; infilled leads at 100, 120.
 
+A slice whose outline is all black adds nothing to its specimen, since a scan often runs on past the
+rib's ends. But a failed export looks the same, so `compare` names them all, under the legend:
+
+    All-black outlines left out of rib: 1 to 3, 7, 9 to 10.
+
 `profile` prints compactness from core to surface and along the rib, and then each slice's strength,
 stiffest direction and center. `spread` is how far a number moves across the cutoffs.
 

@@ -4,11 +4,27 @@ import ./counts { Counts }
 import ./tables
 import ./verdict { Lead }
 
-pub fn report(specimens: [(Text, Counts)], cutoffs: [u16]) -> Text {
-  var text = tables.compactness("Compactness, % by cutoff", "specimen", cutoffs, specimens)
-  text.add("{tables.bar_legend}\n\n")
-  for line in sentences(specimens, cutoffs) { text.add("{printf.replace_control_chars(line)}\n") }
+// `left_out` has the names of the slices that aren't in `pooled`, in stretches of neighbors.
+pub data Compared { name: Text, pooled: Counts, left_out: List<List<Text>> }
+
+pub fn report(specimens: [Compared], cutoffs: [u16]) -> Text {
+  totals: List<(Text, Counts)> = specimens.map(rib => (rib.name, rib.pooled))
+  var text = tables.compactness("Compactness, % by cutoff", "specimen", cutoffs, totals)
+  text.add("{tables.bar_legend}\n")
+  for line in specimens.filter_map(rib => left_out_line(rib)) + [""] + sentences(totals, cutoffs) {
+    text.add("{printf.replace_control_chars(line)}\n")
+  }
+
   text
+}
+
+fn left_out_line(rib: Compared) -> Text? {
+  if rib.left_out.is_empty() { return none }
+  stretches = rib.left_out.map(names => {
+    if names is [only] { "{only}" } else { "{names[0]} to {names[names.size - 1]}" }
+  })
+
+  "All-black outlines left out of {rib.name}: {stretches.join(", ")}."
 }
 
 // Every pair gets a fair sentence, and nothing else is said.

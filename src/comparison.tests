@@ -46,7 +46,7 @@ test "a specimen is printed as more compact just when it is at every cutoff" (se
     )
   })
 
-  text = report(specimens, [1, 2])
+  text = report(specimens.map(((name, pooled)) => Compared { name, pooled, left_out: [] }), [1, 2])
   for (a_name, a) in specimens {
     for (b_name, b) in specimens {
       // With no intact pixels a fraction is NaN, which is neither more nor less than any other.
@@ -54,4 +54,11 @@ test "a specimen is printed as more compact just when it is at every cutoff" (se
       expect text.count("{a_name} is more compact than {b_name}") == Int(holds)
     }
   }
+}
+
+test "names that are left out can't add a line, or reach the terminal" {
+  pooled = Counts { intact: 0, damaged: 0, bone: [0] }
+  rib = Compared { name: "r\tib", pooled, left_out: [["1\n"], ["3", "4", "\u{1b}[2J"]] }
+  expect report([rib], [1])
+    .ends_with("bone\nAll-black outlines left out of r\u{fffd}ib: 1\u{fffd}, 3 to \u{fffd}[2J.\n\n")
 }

@@ -1,8 +1,7 @@
 import cli
 import io
 import system
-import ./comparison
-import ./counts { Counts }
+import ./comparison { Compared }
 import ./cutoffs { Cutoffs }
 import ./export { Sheet }
 import ./profile { Scale }
@@ -67,14 +66,14 @@ fn plan_for(wanted: Profile, levels: [u16]) -> Plan {
 fn compare(folders: Several, levels: [u16]) -> Text {
   // Each name is reported with the pooled counts of its own folder, at the cutoffs that were given.
   claim before comparison.report(named, tested) {
-    tested == levels and named.size == folders.size and every i, (name, pooled) in named {
-      name == folders[i].text() and any specimen.measure(path, plan) returned rib {
-        path == folders[i].path() and plan.cutoffs == levels and rib.is_total(pooled)
+    tested == levels and named.size == folders.size and every i, entry in named {
+      entry.name == folders[i].text() and any specimen.measure(path, plan) returned rib {
+        path == folders[i].path() and plan.cutoffs == levels and rib.is_total(entry.pooled)
       }
     }
   }
 
-  var totals = List<(Text, Counts)>(), first_white: u16? = none
+  var compared = List<Compared>(), first_white: u16? = none
   for folder in folders {
     rib = specimen.measure(folder.path(), Plan {
       cutoffs: levels,
@@ -85,10 +84,10 @@ fn compare(folders: Several, levels: [u16]) -> Text {
     white = first_white else rib.white()
     specimen.check_same_white(folder.text(), rib.white(), folders[0].text(), white)
     first_white = white
-    totals.push((folder.text(), rib.total()))
+    compared.push(Compared { name: folder.text(), pooled: rib.total(), left_out: rib.left_out() })
   }
 
-  comparison.report(totals, levels)
+  comparison.report(compared, levels)
 }
 
 // Prints the message on standard error, with any control characters escaped, and returns the code.

@@ -40,6 +40,20 @@ pub fn Specimen.total(self) -> Counts {
   counts.total(@slices.map(slice => slice.section.total()))
 }
 
+// The names of the slices that have no pixel in the total, in stretches of neighbors.
+pub fn Specimen.left_out(self) -> List<List<Text>> {
+  @slices
+    .chunks_by(slice => slice.has_no_pixels())
+    .filter(stretch => stretch[0].has_no_pixels())
+    .map(stretch => stretch.map(slice => slice.name))
+}
+
+// Every pixel inside an outline is intact or damaged, so only an all-black outline has neither.
+fn Scan.has_no_pixels(self) -> Bool {
+  area = @section.total()
+  area.intact == 0 and area.damaged == 0
+}
+
 // Each ring's counts over the whole length of the rib.
 pub fn Specimen.rings(self) -> List<Counts> {
   claim result.size == @slices[0].section.ring_count
