@@ -152,6 +152,23 @@ test "CSV of the slices, and of their rings" with scenarios {
   })
 }
 
+test "slices that are named by position go by value, unless two have the same" with scenarios {
+  names = each("-2 -1.5 -1.25 0 1.25 1.5 1.500000000000000000001 10", "1.1 1.9 1.10")
+  kinds = [("#5 55", "1,3,0,0.25"), ("## 55", "2,2,0,0.5"), ("## #5", "3,1,0,0.75")]
+  var files = List<(Text, List<u8>)>()
+  var expected = "slice,ring,cutoff,bone,cavity,damaged,compactness\n"
+  for i, name in names.words().list() {
+    (scan, counts) = kinds[i % 3]
+    files.append(slice_files("rib", name, scan, "## ##"))
+    expected.add("{name},1,100,{counts}\n")
+  }
+
+  with_files(files, () => {
+    expect run_command("profile rib -c 100 --rings 1 --csv rings")
+      == CommandResult { stdout: expected }
+  })
+}
+
 test "a comparison" with scenarios {
   expected = """
     Compactness, % by cutoff
