@@ -14,8 +14,6 @@ SPEC.md is a brief, so these were decided without the owner.
 - **How far away is the surface of a damaged slice?** Strength uses the whole outline, so there damage
   has the same effect as cavity. Using only the intact pixels could make a half-masked slice three
   times as strong.
-- **Can a slice's name be its position?** Each run of digits sorts as a whole number, so `1.5` comes
-  before `1.25`, and `-1` before `-2`. Reading decimals would put `rib1.10` before `rib1.9`.
 
 ## Rules that must always hold
 1. Pixel counts and integer moments match the plain, pixel-by-pixel version exactly.
@@ -29,6 +27,7 @@ SPEC.md is a brief, so these were decided without the owner.
 7. An outline that marks all four corners is never measured, unless it's the whole picture or just its
    one-pixel frame.
 8. Every slice of a compared specimen is either in its counts or said to be left out, and never both.
+9. The order of the slices changes no slice's numbers, no total and no call.
 
 ## Other rules
 - A tie at any cutoff withholds the call, as when both specimens are solid at the lowest one.

@@ -76,12 +76,16 @@ It exits with 1 for input that it can't measure, 2 for a wrong command line and 
     damage/1.tif     the damaged areas, painted in
 
 Every slice needs an outline of the same name and size. Only damaged slices need a damage mask, but
-the folder has to be there. In either mask, any pixel that isn't black is marked. Slices go along the
-rib in order of name, with 9 before 10.
+the folder has to be there. In either mask, any pixel that isn't black is marked.
 
 Draw both masks in white on black. An outline that marks all four corners of its picture is refused,
 unless it marks every pixel or exactly the one-pixel frame around the edge. Those two mean the whole
 picture. A damage mask may mark anything.
+
+Slices may be named by position, as in -2, 1.25 and 1.5. If every name in a specimen is a decimal
+number (an optional minus, digits, and optionally a point and more digits), and no two have the same
+value, they go along the rib by exact value, lowest first. Otherwise they go in order of name, with 9
+before 10, so 1.1, 1.9, 1.10 keeps its order.
 
 A picture is a PGM or an uncompressed gray TIFF (not BigTIFF), of 8 or 16 bits, one to a file, and up
 to 65,535 pixels on a side, which is as far as 64-bit moments reach.

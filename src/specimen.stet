@@ -131,7 +131,7 @@ fn pair_files(folder: Path) -> List<Files> {
     paired.push(Files { name, scan, outline, damage: damage.get(name) })
   }
 
-  paired.sorted_by(files => natural_key(files.name))
+  in_order(paired)
 }
 
 fn masks_by_name(folder: Path, scans: Map<Text, Text>) -> Map<Text, Text> {
@@ -161,7 +161,32 @@ fn files_by_name(folder: Path) -> Map<Text, Text> {
   found
 }
 
+// Names go by value if all are decimal numbers and no two are equal, as 1.1 and 1.10 would be.
+fn in_order(slices: [Files]) -> List<Files> {
+  places = slices.map(files => files.name.size).max() else return []
+  values = slices.filter_map(files => decimal_key(files.name, places))
+  if Set.of(values).size == slices.size {
+    slices.sorted_by(files => decimal_key(files.name, places) else panic("each has a value"))
+  } else {
+    slices.sorted_by(files => natural_key(files.name))
+  }
+}
+
 const digits = ascii_set("0123456789")
+
+// A key by which decimal numbers compare exactly: `places` digits on each side of the point, every
+// one with the number's sign. Any other name has none.
+fn decimal_key(name: Str, places: Size) -> List<i8>? {
+  (whole, after_point) = name.trim_prefix("-").cut('.')
+  fraction = after_point else "0"
+  if [whole, fraction].any(side => side.is_empty() or side.skip(0, digits) < side.size) {
+    return none
+  }
+
+  sign = if name.starts_with("-") { -1 } else { 1 }
+  padded = whole.pad_start(places, '0') + fraction.pad_end(places, '0')
+  padded.bytes.map(digit => i8(sign * Int(digit - '0')))
+}
 
 // A key by which "rib9" sorts before "rib10": each number is written after its count of digits.
 fn natural_key(name: [u8]) -> List<u8> {
