@@ -298,6 +298,19 @@ test "an outline may mark all, the frame or three corners, and damage all four" 
   })
 }
 
+test "a BigTIFF is refused as what it is" with scenarios {
+  files: List<(Text, List<u8>)> = [
+    ("rib/slices/1.tif", concat(["II+\u{0}", u32(8).le_bytes(), u64(16).le_bytes(), [0; 16]])),
+    file("rib/outlines/1.pgm", "## ##"),
+    ("rib/damage/.keep", []),
+  ]
+
+  with_files(files, () => {
+    expect run_command("profile rib -c 100")
+      == refused(1, "rib/slices/1.tif: it's a BigTIFF. Save it as an ordinary TIFF")
+  })
+}
+
 test "a wrong command line" with scenarios {
   with_ribs(() => {
     for arguments in ["profile rib", "profile rib -c 9-3", "profile rib -c 9 --rings 0", "-c 9"] {
