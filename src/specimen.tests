@@ -131,6 +131,19 @@ test "a failing disk never changes a number" {
   })
 }
 
+test "a TIFF's version is known in either byte order, as a slice or as a mask" {
+  path = "rib/{each("slices/s9.pgm", "outlines/s9.PGM", "damage/s9.pgm")}"
+  version = u16(each(41..=44))
+  Fs.files[path] = each(concat(["II", version.le_bytes()]), concat(["MM", version.be_bytes()]))
+  reason = match version {
+    42 => "it's cut short"
+    43 => "it's a BigTIFF. Save it as an ordinary TIFF"
+    else => "it isn't a PGM or TIFF picture"
+  }
+
+  expect refusal() == "{path}: {reason}"
+}
+
 // How many times over a TIFF is read, if 100 entries for one tag all point to the same bytes.
 fn times_read(code: u16, kind: u16) -> Int {
   var file = concat(["II*\u{0}", u32(8).le_bytes(), u16(100).le_bytes()])
