@@ -14,6 +14,7 @@ pub table Encoding | sample_size: Size {
 // Why a file can't be read as a picture.
 pub table Problem | message: Str {
   unknown_format  | "it isn't a PGM or TIFF picture"
+  big_tiff        | "it's a BigTIFF. Save it as an ordinary TIFF"
   bad_header      | "its header is damaged"
   bad_size        | "its sides have to be from 1 to 65,535 pixels"
   bad_sample      | "a pixel isn't a number from 0 to the header's maximum"

@@ -41,7 +41,14 @@ table value_size(kind: Size) -> Size {
 // Fewer spare bytes than this are taken for padding, however small the picture is.
 const padding_limit = 4096
 
-pub fn is_tiff(file: Source) -> Bool { byte_order(file.read_up_to(0, 4)) is not none }
+pub fn is_tiff(file: Source) -> Bool {
+  header = file.read_up_to(0, 4)
+  byte_order(header) is not none or is_big_tiff(header)
+}
+
+fn is_big_tiff(header: [u8]) -> Bool {
+  header.starts_with("II+\u{0}") or header.starts_with("MM\u{0}+")
+}
 
 fn byte_order(header: [u8]) -> ByteOrder? {
   if header.starts_with("II*\u{0}") { return :little }
@@ -50,6 +57,7 @@ fn byte_order(header: [u8]) -> ByteOrder? {
 
 pub fn decode(take file: Source) -> Picture {
   header = file.read_up_to(0, 8)
+  if is_big_tiff(header) { fail Problem.big_tiff }
   order = byte_order(header) else fail Problem.unknown_format
   directory = read_directory(file, number_at(header, 4, 4, order), order)
   directory.check_is_plain_gray()
