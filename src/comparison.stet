@@ -8,6 +8,11 @@ import ./verdict { Lead }
 pub data Compared { name: Text, pooled: Counts, left_out: List<List<Text>> }
 
 pub fn report(specimens: [Compared], cutoffs: [u16]) -> Text {
+  // Each name is judged by its own counts.
+  claim before sentences(judged, tested) {
+    tested == cutoffs and judged == specimens.map(rib => (rib.name, rib.pooled))
+  }
+
   totals: List<(Text, Counts)> = specimens.map(rib => (rib.name, rib.pooled))
   var text = tables.compactness("Compactness, % by cutoff", "specimen", cutoffs, totals)
   text.add("{tables.bar_legend}\n")

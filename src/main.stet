@@ -64,11 +64,15 @@ fn plan_for(wanted: Profile, levels: [u16]) -> Plan {
 }
 
 fn compare(folders: Several, levels: [u16]) -> Text {
-  // Each name is reported with the pooled counts of its own folder, at the cutoffs that were given.
+  // Each name is reported with the pooled counts of its own folder, at the cutoffs that were given,
+  // and with the slices that aren't in them.
   claim before comparison.report(named, tested) {
     tested == levels and named.size == folders.size and every i, entry in named {
       entry.name == folders[i].text() and any specimen.measure(path, plan) returned rib {
-        path == folders[i].path() and plan.cutoffs == levels and rib.is_total(entry.pooled)
+        path == folders[i].path()
+          and plan.cutoffs == levels
+          and rib.is_total(entry.pooled)
+          and rib.is_left_out(entry.left_out)
       }
     }
   }

@@ -3,7 +3,7 @@
 import cores
 import io
 import ./bending { Bending, Surface }
-import ./counts { Counts }
+import ./counts { Counts, damaged_mark, first_bone_mark, intact_mark }
 import ./pgm
 import ./picture { Picture, Problem }
 import ./region { Region }
@@ -40,16 +40,40 @@ pub fn Specimen.total(self) -> Counts {
   counts.total(@slices.map(slice => slice.section.total()))
 }
 
+// Whether just the slices that add no pixel to the total are named, once each and in order.
+pub spec fn Specimen.is_left_out(self, stretches: [List<Text>]) -> Bool {
+  stretches.flat_map(names => names)
+    == @slices.filter(slice => not slice.is_counted()).map(slice => slice.name)
+}
+
+spec fn Scan.is_counted(self) -> Bool {
+  @section.total_count(intact_mark) + @section.total_count(damaged_mark) > 0
+}
+
 // The names of the slices that have no pixel in the total, in stretches of neighbors.
 pub fn Specimen.left_out(self) -> List<List<Text>> {
-  @slices
-    .chunks_by(slice => slice.has_no_pixels())
-    .filter(stretch => stretch[0].has_no_pixels())
-    .map(stretch => stretch.map(slice => slice.name))
+  claim @is_left_out(result)
+
+  var stretches = List<List<Text>>(), stretch = List<Text>()
+  for _done, next in @slices {
+    invariant stretches.flat_map(names => names) + stretch
+      == @slices[.._done].filter(slice => not slice.is_counted()).map(slice => slice.name)
+
+    if next.has_no_pixels() {
+      stretch.push(next.name)
+    } else if not stretch.is_empty() {
+      stretches.push(replace(edit stretch, []))
+    }
+  }
+
+  if not stretch.is_empty() { stretches.push(stretch) }
+  stretches
 }
 
 // Every pixel inside an outline is intact or damaged, so only an all-black outline has neither.
 fn Scan.has_no_pixels(self) -> Bool {
+  claim result == not @is_counted()
+
   area = @section.total()
   area.intact == 0 and area.damaged == 0
 }
@@ -89,6 +113,23 @@ pub proof fn profiles_agree(rib: Specimen, by_ring: [Counts], whole: Counts, mar
     slice => slice.section.total_count(mark),
     ring => if 0 <= ring < by_ring.size { by_ring[ring].count(mark) } else { 0 },
   )
+}
+
+// A call is made from the totals alone, so the order can't change one either.
+pub proof fn order_changes_no_total(a: Specimen, b: Specimen, a_total: Counts, b_total: Counts) {
+  require is_permutation(a.slices, b.slices)
+  require every slice in a.slices { slice.section.mark_count == a_total.mark_count() }
+  require a.is_total(a_total), b.is_total(b_total)
+  claim a_total == b_total
+
+  prove a_total.mark_count() == b_total.mark_count()
+  prove every mark in 0..a_total.mark_count() { a_total.count(mark) == b_total.count(mark) } by {
+    permutation_sum(a.slices, b.slices, slice => slice.section.total_count(mark))
+  }
+
+  prove a_total.count(intact_mark) == b_total.count(intact_mark)
+  prove a_total.count(damaged_mark) == b_total.count(damaged_mark)
+  prove every i in 0..a_total.bone.size { a_total.count(first_bone_mark + i) == b_total.bone[i] }
 }
 
 // One slice's name, and the names of its files.
@@ -163,6 +204,8 @@ fn files_by_name(folder: Path) -> Map<Text, Text> {
 
 // Names go by value if all are decimal numbers and no two are equal, as 1.1 and 1.10 would be.
 fn in_order(slices: [Files]) -> List<Files> {
+  claim is_permutation(result, slices)
+
   places = slices.map(files => files.name.size).max() else return []
   values = slices.filter_map(files => decimal_key(files.name, places))
   if Set.of(values).size == slices.size {
