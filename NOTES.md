@@ -1,20 +1,5 @@
 # Notes
 
-## Open questions
-SPEC.md is a brief, so these were decided without the owner.
-
-- **Which cutoffs are plausible?** The researcher has to give them. An automatic threshold assumes
-  two materials in fair amounts, and would cut a nearly solid rib's bone in half.
-- **Is bone always brighter than the rock?** It's taken to be. A scan in which it's darker has to be
-  inverted first.
-- **Are two scans' brightnesses comparable?** A comparison uses the same cutoffs for every specimen,
-  so it assumes that they were calibrated alike. Only a different value for white can be noticed.
-- **What is a whole specimen's compactness?** It's all of its bone over all of its intact area, so a
-  large slice weighs more than a small one. The mean of the slices' fractions could rank otherwise.
-- **How far away is the surface of a damaged slice?** Strength uses the whole outline, so there damage
-  has the same effect as cavity. Using only the intact pixels could make a half-masked slice three
-  times as strong.
-
 ## Rules that must always hold
 1. Pixel counts and integer moments match the plain, pixel-by-pixel version exactly.
 2. Damaged areas count as neither bone nor cavity: what the scan shows under a damage mask, or
@@ -30,6 +15,11 @@ SPEC.md is a brief, so these were decided without the owner.
 9. The order of the slices changes no slice's numbers, no total and no call.
 
 ## Other rules
+- The researcher gives the cutoffs. None is chosen automatically.
+- Bone is brighter than rock. A scan in which it's darker has to be inverted first.
+- Scans that are compared have to be calibrated alike, since they all get the same cutoffs.
+- A whole rib pools the pixels of its slices, so a large slice weighs more than a small one.
+- Strength uses the distance to the whole outline, damaged or not, since that's where the surface was.
 - A tie at any cutoff withholds the call, as when both specimens are solid at the lowest one.
 - Cutoffs are sorted, and each is tested once. One above a slice's white is refused.
 - An option that's given twice is refused, so all the cutoffs go in one list.
@@ -40,7 +30,7 @@ SPEC.md is a brief, so these were decided without the owner.
   stops the run, and so does finding the file half written.
 - A link inside a specimen can't lead out of the folder that it's in, such as slices/.
 - An outline may be a line or a filled shape, with no option to say which.
-- Of an outline's faults, the first of these is reported: its size, its corners, its pieces, its center.
+- Just one of an outline's faults is reported: its size, or else its corners, pieces or center.
 - A filled outline has to be one piece, and to surround its own center, which is taken to the nearest
   half pixel. So a speck beside it is refused, and so is a line with a gap, unless what's left of it
   still covers its own center. A broken rib needs one outline, with the break masked as damage.
@@ -51,4 +41,5 @@ SPEC.md is a brief, so these were decided without the owner.
 - A TIFF that's signed or turned, or has reversed bits or 0 for white, is refused, and not converted.
 - A TIFF is refused as a stack if it has a second directory, or if the bytes that its directory doesn't
   account for could hold another picture and come to 4 KB or more.
+- As names of slices, 1, 01 and 1.0 have the same value, and so do 0 and -0.
 - Slices are taken to be evenly spaced, with square pixels of one size.

@@ -105,6 +105,13 @@ to 65,535 pixels on a side, which is as far as 64-bit moments reach.
   moments, so a damaged slice's center, direction and second moments are those of the bone that
   remains. Its strength still uses the distance to the whole outline, damaged or not.
 
+## Limits
+
+- Scans that are compared have to be calibrated alike. Only a different value for white is noticed.
+- A line with a gap that's joined to a mark over its center is measured as drawn.
+- A damage mask in black on white isn't noticed.
+- The names 1.9 and 1.10 alone are read as decimals, so 1.10 comes first.
+
 ## What's proved, and what's tested
 
 **Proved of each slice,** for any samples, outline, cutoffs and number of rings:
@@ -124,10 +131,17 @@ center, and the list of cutoffs. Getting those from the files and the command li
 supposes that a row is the same each time it's read. That a good slice is measured at all, with no
 refusal or panic, is only tested too.
 
+**Proved of an outline:** one that marks all four corners is never measured, unless it marks every
+pixel or exactly the frame. That starts from its marked pixels. Reading those from its file is only
+tested, and so is accepting those two.
+
 **Proved of a specimen and of a comparison:**
 - A specimen's counts, in all and in each ring, are the sums of its slices'. So its two profiles add
   up to the same pixels.
 - `compare` puts each folder's name with the pooled counts that were measured in that folder.
+- It lists as left out just that folder's slices that add no pixel, intact or damaged, to those counts,
+  once each and in order.
+- Sorting loses and repeats no slice, and the same slices in any order give the same pooled counts.
 - The verdict is "more compact" exactly when both specimens have intact pixels and the first one's
   fraction of bone is strictly greater at every cutoff, with no rounding.
 - Every pair gets a sentence. It starts "A is more compact than B at every cutoff" if that's so of A,
@@ -135,8 +149,10 @@ refusal or panic, is only tested too.
 - The order in which two are named doesn't matter, verdicts never go in a circle, and scaling up a
   specimen's counts or changing only its count of damaged pixels never makes it beat the original.
 
-Finding all of a folder's slices and pairing them with their masks are only tested. So are the rest of
-a sentence, with its margins or who leads where, and printing the sentences, tables and CSV.
+Finding all of a folder's slices, pairing them with their masks and which order they go in are only
+tested. So are the rest of a sentence, with its margins or who leads where, and printing the sentences,
+tables and CSV. That the slices left out are those with all-black outlines is only tested too, as is
+the line that names them.
 
 **Tested:**
 - The samples in memory are the picture's, for PGM and for each layout of TIFF. The TIFF reader has
@@ -149,6 +165,7 @@ a sentence, with its margins or who leads where, and printing the sentences, tab
   (slow/largest.py, which is run by hand).
 - Strength and direction, which are worked out in floats, agree with the textbook's rectangle and
   hollow ellipse.
+- Generated decimal names of up to 66 digits come out in order of value, each with its own counts.
 - Damaged, unreadable, unpaired and mismatched files are refused, and no number is printed where
   there's nothing to measure.
 
