@@ -12,7 +12,13 @@
 7. An outline that marks all four corners is never measured, unless it's the whole picture or just its
    one-pixel frame.
 8. Every slice of a compared specimen is either in its counts or said to be left out, and never both.
-9. The order of the slices changes no slice's numbers, no total and no call.
+   With `--stretches`, its counts include the unused pixels.
+9. The order of the slices changes no slice's numbers. It changes no total and no call either, except
+   by deciding which stretch a slice is in.
+10. Every outlined slice is in exactly one stretch, so the stretches' counts add up to the whole rib's.
+11. With `--stretches`, every specimen is counted over the same zones, in whatever order they're
+    given, and every other zone is said not to be shared.
+12. With `--max-damage 0`, two ribs that differ only in their damage masks get no call anywhere.
 
 ## Other rules
 - The researcher gives the cutoffs. None is chosen automatically.
@@ -43,3 +49,9 @@
   account for could hold another picture and come to 4 KB or more.
 - As names of slices, 1, 01 and 1.0 have the same value, and so do 0 and -0.
 - Slices are taken to be evenly spaced, with square pixels of one size.
+- A slice is outlined unless its outline is all black. So a wholly damaged one can be a rib's end, or
+  the slice that's shown for its stretch.
+- All-black outlines within a rib are among their stretch's slices, both for the names in its row and
+  for finding its middle.
+- If a rib has no outlined slice, all its stretches are empty, so no zone is shared by any specimen
+  that it's compared with.
