@@ -1,11 +1,12 @@
 // The report on several specimens: their compactness, and a verdict on each pair.
 import printf
 import ./counts { Counts }
+import ./runs { Runs }
 import ./tables
 import ./verdict { Lead }
 
-// `left_out` has the names of the slices that aren't in `pooled`, in stretches of neighbors.
-pub data Compared { name: Text, pooled: Counts, left_out: List<List<Text>> }
+// `left_out` has the names of the slices that aren't in `pooled`.
+pub data Compared { name: Text, pooled: Counts, left_out: Runs }
 
 pub fn report(specimens: [Compared], cutoffs: [u16]) -> Text {
   // Each name is judged by its own counts.
@@ -25,11 +26,7 @@ pub fn report(specimens: [Compared], cutoffs: [u16]) -> Text {
 
 fn left_out_line(rib: Compared) -> Text? {
   if rib.left_out.is_empty() { return none }
-  stretches = rib.left_out.map(names => {
-    if names is [only] { "{only}" } else { "{names[0]} to {names[names.size - 1]}" }
-  })
-
-  "All-black outlines left out of {rib.name}: {stretches.join(", ")}."
+  "All-black outlines left out of {rib.name}: {runs.text(rib.left_out)}."
 }
 
 // Every pair gets a fair sentence, and nothing else is said.

@@ -62,6 +62,18 @@ pub fn Section.total(self) -> Counts {
   counts_of(sums)
 }
 
+pub fn Section.has_pixels(self) -> Bool {
+  claim never panics
+  claim result == (@total_count(intact_mark) + @total_count(damaged_mark) > 0)
+
+  for ring in 0..@ring_count {
+    marks = @counts.chunk(ring, @mark_count)
+    if marks[intact_mark] > 0 or marks[damaged_mark] > 0 { return true }
+  }
+
+  false
+}
+
 fn counts_of(marks: [u32]) -> Counts {
   Counts {
     intact: marks[intact_mark],

@@ -8,6 +8,7 @@ import ./pgm
 import ./picture { Picture, Problem }
 import ./region { Region }
 import ./rings { NoCore }
+import ./runs { Runs }
 import ./section { Plan, Section }
 import ./source
 import ./tiff
@@ -41,8 +42,8 @@ pub fn Specimen.total(self) -> Counts {
 }
 
 // Whether just the slices that add no pixel to the total are named, once each and in order.
-pub spec fn Specimen.is_left_out(self, stretches: [List<Text>]) -> Bool {
-  stretches.flat_map(names => names)
+pub spec fn Specimen.is_left_out(self, named: [List<Text>]) -> Bool {
+  named.flat_map(names => names)
     == @slices.filter(slice => not slice.is_counted()).map(slice => slice.name)
 }
 
@@ -50,32 +51,18 @@ spec fn Scan.is_counted(self) -> Bool {
   @section.total_count(intact_mark) + @section.total_count(damaged_mark) > 0
 }
 
-// The names of the slices that have no pixel in the total, in stretches of neighbors.
-pub fn Specimen.left_out(self) -> List<List<Text>> {
+// The names of the slices that have no pixel in the total, in runs of neighbors.
+pub fn Specimen.left_out(self) -> Runs {
   claim @is_left_out(result)
 
-  var stretches = List<List<Text>>(), stretch = List<Text>()
-  for _done, next in @slices {
-    invariant stretches.flat_map(names => names) + stretch
-      == @slices[.._done].filter(slice => not slice.is_counted()).map(slice => slice.name)
-
-    if next.has_no_pixels() {
-      stretch.push(next.name)
-    } else if not stretch.is_empty() {
-      stretches.push(replace(edit stretch, []))
-    }
-  }
-
-  if not stretch.is_empty() { stretches.push(stretch) }
-  stretches
+  runs.of(@slices, slice => not slice.is_outlined(), slice => slice.name)
 }
 
 // Every pixel inside an outline is intact or damaged, so only an all-black outline has neither.
-fn Scan.has_no_pixels(self) -> Bool {
-  claim result == not @is_counted()
+fn Scan.is_outlined(self) -> Bool {
+  claim result == @is_counted()
 
-  area = @section.total()
-  area.intact == 0 and area.damaged == 0
+  @section.has_pixels()
 }
 
 // Each ring's counts over the whole length of the rib.
