@@ -18,10 +18,9 @@ pub spec fn Counts.count(self, mark: Int) -> Int {
 }
 
 // Adds up separate areas that were measured at the same cutoffs.
-pub fn total(parts: [Counts]) -> Counts {
-  require parts.size > 0
-  require every part in parts { part.bone.size == parts[0].bone.size }
-  claim result.bone.size == parts[0].bone.size
+pub fn total(parts: [Counts], cutoff_count: Size) -> Counts {
+  require every part in parts { part.bone.size == cutoff_count }
+  claim result.bone.size == cutoff_count
   claim every mark in 0..result.mark_count() {
     result.count(mark) == parts.sum(part => part.count(mark))
   }
@@ -29,6 +28,6 @@ pub fn total(parts: [Counts]) -> Counts {
   Counts {
     intact: parts.sum(part => part.intact),
     damaged: parts.sum(part => part.damaged),
-    bone: List.filled_by(parts[0].bone.size, i => parts.sum(part => part.bone[i])),
+    bone: List.filled_by(cutoff_count, i => parts.sum(part => part.bone[i])),
   }
 }

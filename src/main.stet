@@ -8,6 +8,7 @@ import ./profile { Scale }
 import ./rings { RingCount }
 import ./section { Plan }
 import ./specimen { Refused }
+import ./stretches { StretchCount }
 
 // Measures how solid a fossil bone is, at several brightness cutoffs for bone.
 //
@@ -25,6 +26,7 @@ type Several = List<cli.File> where it.size >= 2, "needs two specimens or more"
 
 data Profile {
   rings: RingCount = 10,  // how many rings lie between the center and the surface
+  stretches: StretchCount?,  // cut the rib into this many stretches, with a row for each
   pixel_mm: PixelSize?,  // a pixel's side in millimeters. Without it, lengths are in pixels
   csv: Sheet?,  // print CSV with a row for each slice, or each of its rings, at each cutoff
 }
@@ -34,7 +36,7 @@ type PixelSize = F64 where 1e-6 <= it <= 1000.0, "must be from 0.000001 to 1000"
 Options is cli.Cli { cutoffs as "-c --cutoffs LIST", command as "COMMAND" }
 
 Profile is cli.Cli {
-  rings as "--rings N", pixel_mm as "--pixel-mm MM", csv as "--csv"
+  rings as "--rings N", stretches as "--stretches N", pixel_mm as "--pixel-mm MM", csv as "--csv"
 }
 
 // Nothing is printed until every slice has been measured.
@@ -43,11 +45,12 @@ fn run(options: Options) {
   match options.command {
     :profile(folder, wanted) => {
       rib = specimen.measure(folder.path(), plan_for(wanted, levels))
+      cut = wanted.stretches.map(count => stretches.cut(rib, count))
       scale = if wanted.pixel_mm is some(pixel) { Scale { unit: "mm", pixel } } else { Scale {} }
       if wanted.csv is some(sheet) {
         export.print(sheet, rib, levels, scale)
       } else {
-        Stdout.write(profile.report(rib, levels, scale))
+        Stdout.write(profile.report(rib, cut, levels, scale))
       }
     }
     :compare(folders) => Stdout.write(compare(folders, levels))

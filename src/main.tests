@@ -440,3 +440,99 @@ test "each compared slice is counted or said to be left out, and never both" (se
     expect lines[next] == ""
   })
 }
+
+// A scan with three brightnesses: `#` is 200, `+` is 120 and `.` is 20.
+fn shaded(art: Str) -> List<u8> {
+  pgm_file(art.words().map(row => row.bytes.map(c => match c {
+    '#' => 200
+    '+' => 120
+    else => 20
+  })))
+}
+
+// A slice's scan, and what its masks mark. An outline is the whole picture, or else all black.
+type Sketch = clean(Text) | masked(Text, Text) | all_black(Text)
+
+// The files of a specimen whose slices are numbered from 1.
+fn rib_files(rib: Str, slices: [Sketch]) -> List<(Text, List<u8>)> {
+  var files: List<(Text, List<u8>)> = [("{rib}/damage/.keep", [])]
+  for i, slice in slices {
+    scan = match slice {
+      :clean(art) | :masked(art, _) | :all_black(art) => art
+    }
+
+    outline = drawn(scan).map(row => row.map(_ => if slice is :all_black(_) { 0 } else { 255 }))
+    files.push(("{rib}/slices/{i + 1}.pgm", shaded(scan)))
+    files.push(("{rib}/outlines/{i + 1}.pgm", pgm_file(outline)))
+    if slice is :masked(_, damage) { files.push(file("{rib}/damage/{i + 1}.pgm", damage)) }
+  }
+
+  files
+}
+
+// `long` has all-black outlines at both ends and within, and `short` has fewer slices than
+// stretches.
+fn with_stretched_ribs(scene: fn()) {
+  (a, b, c) = ("####+ #..+# ####.", ".#### #+..# #####", "##### #.+.# +###.")
+  long = rib_files("long", [
+    :all_black(a),
+    :clean(a),
+    :clean(b),
+    :clean(c),
+    :clean(a),
+    :masked(b, "##... ..... ....."),
+    :all_black(a),
+    :masked(a, "##... ..... ....."),
+    :masked(b, "..... ..... ..###"),
+    :masked(c, "....# ..... ....."),
+    :all_black(a),
+    :all_black(a),
+  ])
+
+  short = rib_files("short", [:clean(a), :all_black(a), :masked(b, "##### ##### #####")])
+  with_files(long + short + rib_files("blank", [:all_black(a)]), scene)
+}
+
+test "a profile by stretches" with scenarios {
+  expected = """
+    Compactness from core to surface, % by cutoff
+    ring    damaged   100   150  spread
+    0-100%      6.7  79.5  67.9    11.6  ██████████████▒▒····
+
+    Compactness along the rib, % by cutoff
+    stretch            damaged   100   150  spread
+    0-50% (2 to 5)         0.0  80.0  68.3    11.7  ██████████████▒▒····
+    50-100% (6 to 10)     13.3  78.8  67.3    11.5  █████████████▒▒▒····
+    whole rib              6.7  79.5  67.9    11.6  ██████████████▒▒····
+    █ bone at every cutoff   ▒ depends on the cutoff   · never bone
+
+    """
+
+  with_stretched_ribs(() => {
+    expect run_command("profile long -c 100,150 --rings 1 --stretches 2").stdout
+      .starts_with(expected)
+  })
+}
+
+test "a stretch may be empty, or have nothing outlined or nothing intact" with scenarios {
+  expected = """
+    Compactness from core to surface, % by cutoff
+    ring    damaged   100   150  spread
+    0-100%     50.0  80.0  66.7    13.3  █████████████▒▒▒····
+
+    Compactness along the rib, % by cutoff
+    stretch      damaged   100   150  spread
+    0-25% (1)        0.0  80.0  66.7    13.3  █████████████▒▒▒····
+    25-50%             -     -     -       -
+    50-75% (2)         -     -     -       -
+    75-100% (3)    100.0     -     -       -
+    whole rib       50.0  80.0  66.7    13.3  █████████████▒▒▒····
+    █ bone at every cutoff   ▒ depends on the cutoff   · never bone
+
+    """
+
+  with_stretched_ribs(() => {
+    expect run_command("profile short -c 100,150 --rings 1 --stretches 4").stdout
+      .starts_with(expected)
+  })
+}

@@ -3,6 +3,7 @@ import parallel
 import ./bending { Bending }
 import ./counts { Counts }
 import ./specimen { Specimen }
+import ./stretches { Stretch }
 import ./tables { fixed, spread }
 
 // The unit of length, and how many of it a pixel's side is.
@@ -11,10 +12,11 @@ pub data Scale { unit: Text = "px", pixel: F64 = 1.0 }
 // The tables, in order.
 type Part = rings | slices | stiffest | across | direction | center
 
-pub fn report(rib: Specimen, cutoffs: [u16], scale: Scale) -> Text {
+// If the rib has been cut into stretches, they have the rows in place of its slices.
+pub fn report(rib: Specimen, cut: List<Stretch>?, cutoffs: [u16], scale: Scale) -> Text {
   parts = parallel.map(Part.all, part => match part {
     :rings => core_to_surface(rib, cutoffs)
-    :slices => along_the_rib(rib, cutoffs) + "{tables.bar_legend}\n"
+    :slices => along_the_rib(rib, cut, cutoffs) + "{tables.bar_legend}\n"
     :stiffest =>
       strength("in the stiffest direction", rib, cutoffs, scale, b => b.stiffest.strength)
     :across =>
@@ -28,20 +30,30 @@ pub fn report(rib: Specimen, cutoffs: [u16], scale: Scale) -> Text {
 
 fn core_to_surface(rib: Specimen, cutoffs: [u16]) -> Text {
   rings = rib.rings()
-  areas = List.filled_by(rings.size, i => (ring_name(i, rings.size), rings[i]))
+  areas = List.filled_by(rings.size, i => (tables.span_name(i, rings.size), rings[i]))
   tables.compactness("Compactness from core to surface, % by cutoff", "ring", cutoffs, areas)
 }
 
-// Says how far a ring is along the way from the center to the surface.
-fn ring_name(index: Size, count: Size) -> Text {
-  edges = [index, index + 1].map(k => (100.0 * F64(k) / F64(count)).round_to(1))
-  "{edges[0]}-{edges[1]}%"
+fn along_the_rib(rib: Specimen, cut: List<Stretch>?, cutoffs: [u16]) -> Text {
+  var areas: List<(Text, Counts)> = if cut is some(all) {
+    List.filled_by(all.size, i => (stretch_label(rib, all, i), all[i].total(rib)))
+  } else {
+    rib.slices.map(slice => (slice.name, slice.section.total()))
+  }
+
+  areas.push(("whole rib", rib.total()))
+  heading = if cut is none { "slice" } else { "stretch" }
+  tables.compactness("Compactness along the rib, % by cutoff", heading, cutoffs, areas)
 }
 
-fn along_the_rib(rib: Specimen, cutoffs: [u16]) -> Text {
-  var areas: List<(Text, Counts)> = rib.slices.map(slice => (slice.name, slice.section.total()))
-  areas.push(("whole rib", rib.total()))
-  tables.compactness("Compactness along the rib, % by cutoff", "slice", cutoffs, areas)
+fn stretch_label(rib: Specimen, cut: [Stretch], index: Size) -> Text {
+  name = tables.span_name(index, cut.size)
+  slices = rib.slices[cut[index].start..cut[index].end]
+  match slices {
+    [] => name
+    [only] => "{name} ({only.name})"
+    else => "{name} ({slices[0].name} to {slices[slices.size - 1].name})"
+  }
 }
 
 // A row for each slice. Damage adds no strength, so each row says how much of it there is.

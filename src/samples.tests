@@ -3,6 +3,9 @@ import random
 import ./moments { Moments }
 import ./pgm
 import ./picture { Picture }
+import ./region { Region }
+import ./section { Plan }
+import ./specimen { Scan, Specimen }
 
 pub type Grid = List<List<Int>>
 
@@ -41,6 +44,21 @@ pub fn speckled(edit rng: random.Rng, width: Size, height: Size, chance: F64) ->
   List.filled_by(height, _ => {
     List.filled_by(width, _ => if rng.chance(chance) { 1 + rng.below(255) } else { 0 })
   })
+}
+
+// A specimen whose slices have these numbers of intact and damaged pixels.
+pub fn specimen_of(slices: [(Int, Int)]) -> Specimen {
+  var scans = List<Scan>()
+  for index, (intact, damaged) in slices {
+    width = intact + damaged + 1
+    outline = picture_of([List.filled_by(width, x => Int(x < intact + damaged))])
+    damage = picture_of([List.filled_by(width, x => Int(x < damaged))])
+    plan = Plan { cutoffs: [1], ring_count: 1, wants_moments: false }
+    measured = section.measure(outline, Region.marked_in(outline), damage, plan)
+    scans.push(Scan { name: "{index}", white: 255, section: measured, bending: [] })
+  }
+
+  Specimen { slices: scans }
 }
 
 // Adds `count` pixels of row `y`, given the sums of their x and x².

@@ -3,7 +3,7 @@
 import cores
 import io
 import ./bending { Bending, Surface }
-import ./counts { Counts, damaged_mark, intact_mark }
+import ./counts { Counts, damaged_mark, first_bone_mark, intact_mark }
 import ./pgm
 import ./picture { Picture, Problem }
 import ./region { Region }
@@ -28,6 +28,8 @@ pub data Specimen { slices: List<Scan> } where slices.size > 0
 
 pub fn Specimen.white(self) -> u16 { @slices[0].white }
 
+pub fn Specimen.cutoff_count(self) -> Size { @slices[0].section.mark_count - first_bone_mark }
+
 // Whether every slice's pixels are pooled, once each.
 pub spec fn Specimen.is_total(self, pooled: Counts) -> Bool {
   pooled.mark_count() == @slices[0].section.mark_count and every mark in 0..pooled.mark_count() {
@@ -38,7 +40,7 @@ pub spec fn Specimen.is_total(self, pooled: Counts) -> Bool {
 pub fn Specimen.total(self) -> Counts {
   claim @is_total(result)
 
-  counts.total(@slices.map(slice => slice.section.total()))
+  counts.total(@slices.map(slice => slice.section.total()), @cutoff_count())
 }
 
 // Whether just the slices that add no pixel to the total are named, once each and in order.
@@ -47,7 +49,7 @@ pub spec fn Specimen.is_left_out(self, named: [List<Text>]) -> Bool {
     == @slices.filter(slice => not slice.is_counted()).map(slice => slice.name)
 }
 
-spec fn Scan.is_counted(self) -> Bool {
+pub spec fn Scan.is_counted(self) -> Bool {
   @section.total_count(intact_mark) + @section.total_count(damaged_mark) > 0
 }
 
@@ -59,7 +61,7 @@ pub fn Specimen.left_out(self) -> Runs {
 }
 
 // Every pixel inside an outline is intact or damaged, so only an all-black outline has neither.
-fn Scan.is_outlined(self) -> Bool {
+pub fn Scan.is_outlined(self) -> Bool {
   claim result == @is_counted()
 
   @section.has_pixels()
@@ -82,7 +84,7 @@ spec fn Specimen.is_ring(self, ring: Int, pooled: Counts) -> Bool {
 fn Specimen.ring(self, ring: Size) -> Counts {
   claim @is_ring(ring, result)
 
-  counts.total(@slices.map(slice => slice.section.ring(ring)))
+  counts.total(@slices.map(slice => slice.section.ring(ring)), @cutoff_count())
 }
 
 // The profile from core to surface and the one along the rib add up to the same pixels.

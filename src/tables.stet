@@ -23,6 +23,12 @@ pub fn spread(values: [F64?]) -> F64? {
   (try known.max_by(value => value)) - (try known.min_by(value => value))
 }
 
+// Names one of `count` equal rings or stretches by how far along it is.
+pub fn span_name(index: Size, count: Size) -> Text {
+  edges = [index, index + 1].map(k => (100.0 * F64(k) / F64(count)).round_to(1))
+  "{edges[0]}-{edges[1]}%"
+}
+
 pub fn header(before: [Text], cutoffs: [u16], after: [Text]) -> List<Text> {
   copy before + cutoffs.map(cutoff => "{cutoff}") + after
 }

@@ -1,0 +1,34 @@
+// Cuts a rib into stretches of equal length, and pools the slices of each.
+import ./counts { Counts }
+import ./specimen { Specimen }
+
+pub type StretchCount = Int where 1 <= it <= 100
+
+// A specimen's slices from `start` up to, but not including, `end`.
+pub data Stretch { start: Size, end: Size } where start <= end
+
+pub fn Stretch.is_empty(self) -> Bool { @start == @end }
+
+// The rib runs from its first outlined slice to its last.
+pub fn cut(rib: Specimen, count: StretchCount) -> List<Stretch> {
+  whole = extent(rib)
+  List.filled_by(count, index => {
+    Stretch { start: whole.border(index, count), end: whole.border(index + 1, count) }
+  })
+}
+
+fn extent(rib: Specimen) -> Stretch {
+  first = rib.slices.find_where(slice => slice.is_outlined())
+    else return Stretch { start: 0, end: 0 }
+  last = rib.slices.find_last_where(slice => slice.is_outlined()) else panic("there's a first")
+  Stretch { start: first, end: last + 1 }
+}
+
+// The first slice whose middle is at least index/count of the way along.
+fn Stretch.border(self, index: Size, count: StretchCount) -> Size {
+  @start + (2 * index * (@end - @start) + count - 1) / (2 * count)
+}
+
+pub fn Stretch.total(self, rib: Specimen) -> Counts {
+  counts.total(rib.slices[@start..@end].map(slice => slice.section.total()), rib.cutoff_count())
+}
