@@ -506,11 +506,32 @@ test "a profile by stretches" with scenarios {
     whole rib              6.7  79.5  67.9    11.6  ██████████████▒▒····
     █ bone at every cutoff   ▒ depends on the cutoff   · never bone
 
+    Bending strength in the stiffest direction, px³ by cutoff
+    stretch       damaged    100    150  spread
+    0-50% (3)         0.0  9.548  8.707   0.841
+    50-100% (10)      6.7  6.796  5.585   1.212
+
+    Bending strength across the stiffest direction, px³ by cutoff
+    stretch       damaged    100    150  spread
+    0-50% (3)         0.0  5.082  4.853   0.229
+    50-100% (10)      6.7  5.944  3.606   2.339
+
+    Stiffest direction, degrees counterclockwise from the right by cutoff
+    stretch       damaged  100    150  spread  ratio
+    0-50% (3)         0.0  7.3    8.3     1.0   2.62
+    50-100% (10)      6.7  0.0  168.8    11.2   2.18
+    ratio: stiffest over least stiff, at its lowest. Near 1, the direction means little.
+
+    Center of the bone, x,y in px from the top left by cutoff
+    stretch       damaged      100      150   spread
+    0-50% (3)         0.0  2.6,1.6  2.7,1.6  0.1,0.0
+    50-100% (10)      6.7  2.1,1.5  2.3,1.4  0.1,0.1
+
     """
 
   with_stretched_ribs(() => {
-    expect run_command("profile long -c 100,150 --rings 1 --stretches 2").stdout
-      .starts_with(expected)
+    expect run_command("profile long -c 100,150 --rings 1 --stretches 2")
+      == CommandResult { stdout: expected }
   })
 }
 
@@ -529,10 +550,48 @@ test "a stretch may be empty, or have nothing outlined or nothing intact" with s
     whole rib       50.0  80.0  66.7    13.3  █████████████▒▒▒····
     █ bone at every cutoff   ▒ depends on the cutoff   · never bone
 
+    Bending strength in the stiffest direction, px³ by cutoff
+    stretch      damaged    100    150  spread
+    0-25% (1)        0.0  9.548  6.632   2.916
+    75-100% (3)    100.0      -      -       -
+
+    Bending strength across the stiffest direction, px³ by cutoff
+    stretch      damaged    100    150  spread
+    0-25% (1)        0.0  5.082  5.889   0.806
+    75-100% (3)    100.0      -      -       -
+
+    Stiffest direction, degrees counterclockwise from the right by cutoff
+    stretch      damaged  100  150  spread  ratio
+    0-25% (1)        0.0  7.3  0.0     7.3   2.18
+    75-100% (3)    100.0    -    -       -      -
+    ratio: stiffest over least stiff, at its lowest. Near 1, the direction means little.
+
+    Center of the bone, x,y in px from the top left by cutoff
+    stretch      damaged      100      150   spread
+    0-25% (1)        0.0  2.4,1.4  2.1,1.5  0.3,0.1
+    75-100% (3)    100.0        -        -        -
+
     """
 
   with_stretched_ribs(() => {
-    expect run_command("profile short -c 100,150 --rings 1 --stretches 4").stdout
-      .starts_with(expected)
+    expect run_command("profile short -c 100,150 --rings 1 --stretches 4")
+      == CommandResult { stdout: expected }
+  })
+}
+
+test "a rib with no outlined slice has only empty stretches" with scenarios {
+  with_stretched_ribs(() => {
+    report = run_command("profile blank -c 100 --stretches 2").stdout
+    expect report.contains("\n0-50%            -    -       -\n50-100%          -    -       -\n")
+    expect report.ends_with("from the top left by cutoff\nstretch  damaged  100  spread\n")
+  })
+}
+
+test "a slice that isn't shown doesn't set the decimal places" with scenarios {
+  (large, chip) = ("######### ".repeat(9), "#........ " + "......... ".repeat(8))
+  with_files(rib_files("rib", [:masked(large, chip), :clean("## ##")]), () => {
+    expect run_command("profile rib -c 100 --stretches 1").stdout
+        .count("\n0-100% (2)      0.0  1.333   0.000\n")
+      == 2
   })
 }

@@ -2,7 +2,7 @@
 import parallel
 import ./bending { Bending }
 import ./counts { Counts }
-import ./specimen { Specimen }
+import ./specimen { Scan, Specimen }
 import ./stretches { Stretch }
 import ./tables { fixed, spread }
 
@@ -12,17 +12,22 @@ pub data Scale { unit: Text = "px", pixel: F64 = 1.0 }
 // The tables, in order.
 type Part = rings | slices | stiffest | across | direction | center
 
+// The slices whose strength, direction and center are printed, each with its row's label.
+data Selection { heading: Str, slices: List<(Text, read Scan)> }
+
 // If the rib has been cut into stretches, they have the rows in place of its slices.
 pub fn report(rib: Specimen, cut: List<Stretch>?, cutoffs: [u16], scale: Scale) -> Text {
+  heading = if cut is none { "slice" } else { "stretch" }
+  shown = Selection { heading, slices: slices_to_show(rib, cut) }
   parts = parallel.map(Part.all, part => match part {
     :rings => core_to_surface(rib, cutoffs)
-    :slices => along_the_rib(rib, cut, cutoffs) + "{tables.bar_legend}\n"
+    :slices => along_the_rib(rib, cut, heading, cutoffs) + "{tables.bar_legend}\n"
     :stiffest =>
-      strength("in the stiffest direction", rib, cutoffs, scale, b => b.stiffest.strength)
+      strength("in the stiffest direction", shown, cutoffs, scale, b => b.stiffest.strength)
     :across =>
-      strength("across the stiffest direction", rib, cutoffs, scale, b => b.across.strength)
-    :direction => direction(rib, cutoffs)
-    :center => center(rib, cutoffs, scale)
+      strength("across the stiffest direction", shown, cutoffs, scale, b => b.across.strength)
+    :direction => direction(shown, cutoffs)
+    :center => center(shown, cutoffs, scale)
   })
 
   parts.join("\n")
@@ -34,7 +39,7 @@ fn core_to_surface(rib: Specimen, cutoffs: [u16]) -> Text {
   tables.compactness("Compactness from core to surface, % by cutoff", "ring", cutoffs, areas)
 }
 
-fn along_the_rib(rib: Specimen, cut: List<Stretch>?, cutoffs: [u16]) -> Text {
+fn along_the_rib(rib: Specimen, cut: List<Stretch>?, heading: Str, cutoffs: [u16]) -> Text {
   var areas: List<(Text, Counts)> = if cut is some(all) {
     List.filled_by(all.size, i => (stretch_label(rib, all, i), all[i].total(rib)))
   } else {
@@ -42,7 +47,6 @@ fn along_the_rib(rib: Specimen, cut: List<Stretch>?, cutoffs: [u16]) -> Text {
   }
 
   areas.push(("whole rib", rib.total()))
-  heading = if cut is none { "slice" } else { "stretch" }
   tables.compactness("Compactness along the rib, % by cutoff", heading, cutoffs, areas)
 }
 
@@ -56,17 +60,31 @@ fn stretch_label(rib: Specimen, cut: [Stretch], index: Size) -> Text {
   }
 }
 
+fn slices_to_show(rib: Specimen, cut: List<Stretch>?) -> List<(Text, read Scan)> {
+  var labeled = List<(Text, read Scan)>()
+  if cut is some(all) {
+    for index, stretch in all {
+      at = stretch.least_damaged(rib) else continue
+      labeled.push(("{tables.span_name(index, all.size)} ({rib.slices[at].name})", rib.slices[at]))
+    }
+  } else {
+    for slice in rib.slices { labeled.push((slice.name, slice)) }
+  }
+
+  labeled
+}
+
 // A row for each slice. Damage adds no strength, so each row says how much of it there is.
 fn by_slice(
   title: Str,
-  rib: Specimen,
+  shown: Selection,
   cutoffs: [u16],
   after: [Text],
   cells: fn([Bending?]) -> List<Text>,
 ) -> Text {
-  var rows: List<List<Text>> = [tables.header(["slice", "damaged"], cutoffs, after)]
-  for slice in rib.slices {
-    var row: List<Text> = [slice.name, tables.damaged(slice.section.total())]
+  var rows: List<List<Text>> = [tables.header([shown.heading, "damaged"], cutoffs, after)]
+  for (label, slice) in shown.slices {
+    var row: List<Text> = [label, tables.damaged(slice.section.total())]
     row.append(cells(slice.bending))
     rows.push(row)
   }
@@ -76,16 +94,18 @@ fn by_slice(
 
 fn strength(
   way: Str,
-  rib: Specimen,
+  shown: Selection,
   cutoffs: [u16],
   scale: Scale,
   pick: fn(Bending) -> F64,
 ) -> Text {
   volume = scale.pixel.powi(3)
   places = places_for(
-    rib.slices.flat_map(slice => slice.bending.filter_map(bent => bent.map(b => pick(b) * volume)))
+    shown.slices.flat_map(
+      ((_, slice)) => slice.bending.filter_map(bent => bent.map(b => pick(b) * volume))
+    )
   )
-  by_slice("Bending strength {way}, {scale.unit}³ by cutoff", rib, cutoffs, ["spread"], all => {
+  by_slice("Bending strength {way}, {scale.unit}³ by cutoff", shown, cutoffs, ["spread"], all => {
     values = all.map(bent => bent.map(b => pick(b) * volume))
     values.map(value => fixed(value, places)) + [fixed(spread(values), places)]
   })
@@ -99,9 +119,9 @@ fn places_for(values: [F64]) -> Int {
   places
 }
 
-fn direction(rib: Specimen, cutoffs: [u16]) -> Text {
+fn direction(shown: Selection, cutoffs: [u16]) -> Text {
   title = "Stiffest direction, degrees counterclockwise from the right by cutoff"
-  by_slice(title, rib, cutoffs, ["spread", "ratio"], all => {
+  by_slice(title, shown, cutoffs, ["spread", "ratio"], all => {
     angles = all.map(bent => bent?.direction)
     ratios = all.filter_map(bent => bent.map(b => b.stiffest.stiffness / b.across.stiffness))
     angles.map(angle => fixed(angle.map(degrees => degrees.round_to(1) % 180.0), 1))
@@ -125,10 +145,10 @@ expect arc([178.0, 3.0, 1.0]) == 5.0
 expect arc([100.0, 80.0]) == 20.0
 expect arc([100.0, none]) is none
 
-fn center(rib: Specimen, cutoffs: [u16], scale: Scale) -> Text {
+fn center(shown: Selection, cutoffs: [u16], scale: Scale) -> Text {
   places = max(places_for([scale.pixel]) - 2, 0)  // A tenth of a pixel shows.
   title = "Center of the bone, x,y in {scale.unit} from the top left by cutoff"
-  by_slice(title, rib, cutoffs, ["spread"], all => {
+  by_slice(title, shown, cutoffs, ["spread"], all => {
     xs = all.map(bent => bent.map(b => b.center_x * scale.pixel))
     ys = all.map(bent => bent.map(b => b.center_y * scale.pixel))
     List.filled_by(all.size, i => point(xs[i], ys[i], places))

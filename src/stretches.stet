@@ -32,3 +32,26 @@ fn Stretch.border(self, index: Size, count: StretchCount) -> Size {
 pub fn Stretch.total(self, rib: Specimen) -> Counts {
   counts.total(rib.slices[@start..@end].map(slice => slice.section.total()), rib.cutoff_count())
 }
+
+// The position of the outlined slice with the smallest share of damage. Ties go to the one nearest
+// the middle of the stretch, and then to the earlier.
+pub fn Stretch.least_damaged(self, rib: Specimen) -> Size? {
+  var best: Size? = none
+  for at in @start..@end {
+    if not rib.slices[at].is_outlined() { continue }
+    if best is some(earlier) and not @prefers(rib, at, earlier) { continue }
+    best = at
+  }
+
+  best
+}
+
+fn Stretch.prefers(self, rib: Specimen, at: Size, other: Size) -> Bool {
+  (a, b) = (rib.slices[at].section.total(), rib.slices[other].section.total())
+  ours = i128(a.damaged) * (b.intact + b.damaged)
+  theirs = i128(b.damaged) * (a.intact + a.damaged)
+  ours < theirs or (ours == theirs and @off_middle(at) < @off_middle(other))
+}
+
+// How far a slice is from the middle of the stretch, in half slices.
+fn Stretch.off_middle(self, at: Size) -> Int { (2 * at + 1 - @start - @end).abs() }

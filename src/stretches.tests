@@ -29,3 +29,25 @@ test "each slice is in just the stretch that holds its middle" {
     }
   }
 }
+
+// Each slice has these numbers of intact and damaged pixels.
+fn chosen(slices: [(Int, Int)]) -> Size? {
+  Stretch { start: 0, end: slices.size }.least_damaged(specimen_of(slices))
+}
+
+test "the share of damage decides, and not its size or its rounded percentage" {
+  expect chosen([(90, 10), (4, 1), (4, 1)]) == 0
+  expect chosen([(9998, 1), (9998, 1), (9999, 1)]) == 2
+}
+
+test "ties go to the middle, and then to the earlier" {
+  expect chosen([(9, 1), (18, 2), (9, 1)]) == 1
+  expect chosen([(1, 0), (1, 0), (1, 0), (1, 0)]) == 1
+  expect chosen([(1, 0), (1, 1), (1, 0)]) == 0
+  expect chosen([(1, 0), (1, 0), (1, 0), (0, 0), (0, 0)]) == 2
+}
+
+test "an all-black outline is never chosen" {
+  expect chosen([(0, 0), (0, 0), (0, 5)]) == 2
+  expect chosen([(0, 0)]) is none
+}
