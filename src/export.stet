@@ -5,19 +5,20 @@ import csv
 import ./counts { Counts }
 import ./profile { Scale }
 import ./specimen { Scan, Specimen }
+import ./stretches { Stretch }
 
 pub type Sheet = slices | rings
 
 // A sheet can be very long, so each slice's rows are made on any core, and printed in their turn.
-pub fn print(sheet: Sheet, rib: Specimen, cutoffs: [u16], scale: Scale) {
-  Stdout.write(header(sheet))
+pub fn print(sheet: Sheet, rib: Specimen, cut: List<Stretch>?, cutoffs: [u16], scale: Scale) {
+  Stdout.write(header(sheet) + if cut is none { "\n" } else { ",stretch\n" })
   _ = cores.fold(
-    rib.slices,
+    List.filled_by(rib.slices.size, at => at),
     :in_order,
     0,
-    slice => match sheet {
-      :slices => slice_rows(slice, cutoffs, scale)
-      :rings => ring_rows(slice, cutoffs)
+    at => match sheet {
+      :slices => slice_rows(rib.slices[at], cutoffs, scale, row_end(cut, at))
+      :rings => ring_rows(rib.slices[at], cutoffs, row_end(cut, at))
     },
     (edit _, take rows) => Stdout.write(rows),
   )
@@ -29,8 +30,8 @@ const bending_columns = "center_x,center_y,direction,i_max,i_min,z_stiffest,z_ac
 
 fn header(sheet: Sheet) -> Text {
   match sheet {
-    :slices => "slice,{count_columns},{moment_columns},{bending_columns}\n"
-    :rings => "slice,ring,{count_columns}\n"
+    :slices => "slice,{count_columns},{moment_columns},{bending_columns}"
+    :rings => "slice,ring,{count_columns}"
   }
 }
 
@@ -41,7 +42,14 @@ fn name_cell(name: Str) -> Text {
   writer.take_text().trim_suffix("\n")
 }
 
-fn slice_rows(slice: Scan, cutoffs: [u16], scale: Scale) -> Text {
+// If the rib has been cut into stretches, a slice's rows end with the number of its own.
+fn row_end(cut: List<Stretch>?, at: Size) -> Text {
+  all = cut else return "\n"
+  index = all.find_where(stretch => stretch.has(at)) else return ",\n"
+  ",{index + 1}\n"
+}
+
+fn slice_rows(slice: Scan, cutoffs: [u16], scale: Scale, end: Str) -> Text {
   var out = ""
   (name, total) = (name_cell(slice.name), slice.section.total())
   for i, cutoff in cutoffs {
@@ -65,13 +73,13 @@ fn slice_rows(slice: Scan, cutoffs: [u16], scale: Scale) -> Text {
       if value is some(number) { out.add_f64(number * scale.pixel.powi(power)) }
     }
 
-    out.add(",{scale.unit}\n")
+    out.add(",{scale.unit}{end}")
   }
 
   out
 }
 
-fn ring_rows(slice: Scan, cutoffs: [u16]) -> Text {
+fn ring_rows(slice: Scan, cutoffs: [u16], end: Str) -> Text {
   var out = ""
   name = name_cell(slice.name)
   for index, ring in slice.section.rings() {
@@ -79,7 +87,7 @@ fn ring_rows(slice: Scan, cutoffs: [u16]) -> Text {
     for i, cutoff in cutoffs {
       out.add(start)
       add_counts(edit out, ring, i, cutoff)
-      out.push('\n')
+      out.add(end)
     }
   }
 

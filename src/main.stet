@@ -48,7 +48,7 @@ fn run(options: Options) {
       cut = wanted.stretches.map(count => stretches.cut(rib, count))
       scale = if wanted.pixel_mm is some(pixel) { Scale { unit: "mm", pixel } } else { Scale {} }
       if wanted.csv is some(sheet) {
-        export.print(sheet, rib, levels, scale)
+        export.print(sheet, rib, cut, levels, scale)
       } else {
         Stdout.write(profile.report(rib, cut, levels, scale))
       }

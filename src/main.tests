@@ -595,3 +595,39 @@ test "a slice that isn't shown doesn't set the decimal places" with scenarios {
       == 2
   })
 }
+
+test "the CSV of rings numbers the stretch of each slice that's in one" with scenarios {
+  expected = """
+    slice,ring,cutoff,bone,cavity,damaged,compactness,stretch
+    1,1,100,0,0,0,,
+    2,1,100,3,1,0,0.75,1
+    3,1,100,0,0,0,,2
+    4,1,100,1,3,0,0.25,2
+
+    """
+
+  slices: List<Sketch> = [
+    :all_black("#+ .#"),
+    :clean("#+ .#"),
+    :all_black("#+ .#"),
+    :clean("#. .."),
+  ]
+  with_files(rib_files("rib", slices), () => {
+    expect run_command("profile rib -c 100 --rings 1 --stretches 2 --csv rings")
+      == CommandResult { stdout: expected }
+  })
+}
+
+test "either CSV gains a last column, and is otherwise the same" with scenarios {
+  command = "profile long -c 100,150 --rings 2 --csv {each("slices", "rings")}"
+  numbers = ["", "1", "1", "1", "1", "2", "2", "2", "2", "2", "", ""]
+  with_stretched_ribs(() => {
+    expected = run_command(command).stdout.lines().map(line => {
+      slice = line.cut(',').0.to_int() else return "{line},stretch"
+      "{line},{numbers[slice - 1]}"
+    })
+
+    expect expected.size > numbers.size
+    expect run_command("{command} --stretches 2").stdout == expected.join("\n") + "\n"
+  })
+}

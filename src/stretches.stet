@@ -9,6 +9,8 @@ pub data Stretch { start: Size, end: Size } where start <= end
 
 pub fn Stretch.is_empty(self) -> Bool { @start == @end }
 
+pub fn Stretch.has(self, at: Int) -> Bool { @start <= at < @end }
+
 // The rib runs from its first outlined slice to its last.
 pub fn cut(rib: Specimen, count: StretchCount) -> List<Stretch> {
   whole = extent(rib)
