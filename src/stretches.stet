@@ -35,6 +35,16 @@ pub fn Stretch.total(self, rib: Specimen) -> Counts {
   counts.total(rib.slices[@start..@end].map(slice => slice.section.total()), rib.cutoff_count())
 }
 
+// Each ring's counts over the stretch. An empty one has no rings.
+pub fn Stretch.rings(self, rib: Specimen) -> List<Counts> {
+  if @is_empty() { return [] }
+  List.filled_by(rib.slices[0].section.ring_count, ring => @ring(rib, ring))
+}
+
+fn Stretch.ring(self, rib: Specimen, ring: Size) -> Counts {
+  counts.total(rib.slices[@start..@end].map(slice => slice.section.ring(ring)), rib.cutoff_count())
+}
+
 // The position of the outlined slice with the smallest share of damage. Ties go to the one nearest
 // the middle of the stretch, and then to the earlier.
 pub fn Stretch.least_damaged(self, rib: Specimen) -> Size? {
