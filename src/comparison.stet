@@ -4,20 +4,70 @@ import ./counts { Counts }
 import ./runs { Runs }
 import ./tables
 import ./verdict { Lead }
+import ./zones { Sharing, Zones, Zoning }
 
 // `left_out` has the names of the slices that aren't in `pooled`.
 pub data Compared { name: Text, pooled: Counts, left_out: Runs }
 
-pub fn report(specimens: [Compared], cutoffs: [u16]) -> Text {
+// The same, for a comparison stretch by stretch.
+pub data Zoned { name: Text, zones: Zones, left_out: Runs }
+
+// A stretch or the whole rib, in which only shared zones are counted.
+pub data Place { name: Text, unshared_rings: Runs }
+
+// A report for each stretch, and then one for the whole rib.
+pub fn report_by_stretch(specimens: [Zoned], cutoffs: [u16], zoning: Zoning) -> Text {
+  sharing = zoning.sharing(specimens.map(rib => rib.zones))
+  var text = ""
+  for stretch in 0..sharing.size {
+    text.add("{stretch_report(specimens, cutoffs, sharing, stretch)}\n")
+  }
+
+  text + whole_rib_report(specimens, cutoffs, sharing)
+}
+
+fn stretch_report(specimens: [Zoned], cutoffs: [u16], sharing: Sharing, stretch: Size) -> Text {
+  compared = specimens.map(rib => {
+    Compared { name: rib.name, pooled: rib.zones.stretch_total(stretch, sharing), left_out: [] }
+  })
+
+  name = tables.span_name(stretch, sharing.size)
+  report(compared, cutoffs, Place { name, unshared_rings: unshared(sharing[stretch]) })
+}
+
+// Rings are numbered from 1.
+fn unshared(is_shared: [Bool]) -> Runs {
+  rings = List.filled_by(is_shared.size, ring => ring)
+  runs.of(rings, ring => not is_shared[ring], ring => "{ring + 1}")
+}
+
+fn whole_rib_report(specimens: [Zoned], cutoffs: [u16], sharing: Sharing) -> Text {
+  compared = specimens.map(rib => {
+    Compared { name: rib.name, pooled: rib.zones.total(sharing), left_out: rib.left_out }
+  })
+
+  report(compared, cutoffs, Place { name: "Whole rib", unshared_rings: [] })
+}
+
+pub fn report(specimens: [Compared], cutoffs: [u16], place: Place? = none) -> Text {
   // Each name is judged by its own counts.
-  claim before sentences(judged, tested) {
+  claim before sentences(judged, tested, _) {
     tested == cutoffs and judged == specimens.map(rib => (rib.name, rib.pooled))
   }
 
+  is_zoned = place is not none
+  prefix = if place is some(named) { "{named.name}: " } else { "" }
+  uncounted = if is_zoned { "unused" } else { "damaged" }
   totals: List<(Text, Counts)> = specimens.map(rib => (rib.name, rib.pooled))
-  var text = tables.compactness("Compactness, % by cutoff", "specimen", cutoffs, totals)
+  title = "{prefix}Compactness, % by cutoff"
+  var text = tables.compactness(title, "specimen", cutoffs, totals, uncounted)
   text.add("{tables.bar_legend}\n")
-  for line in specimens.filter_map(rib => left_out_line(rib)) + [""] + sentences(totals, cutoffs) {
+  if place?.unshared_rings is some(rings) and not rings.is_empty() {
+    text.add("Rings not shared: {runs.text(rings)}.\n")
+  }
+
+  verdicts = sentences(totals, cutoffs, is_zoned).map(line => "{prefix}{line}")
+  for line in specimens.filter_map(rib => left_out_line(rib)) + [""] + verdicts {
     text.add("{printf.replace_control_chars(line)}\n")
   }
 
@@ -30,7 +80,7 @@ fn left_out_line(rib: Compared) -> Text? {
 }
 
 // Every pair gets a fair sentence, and nothing else is said.
-fn sentences(specimens: [(Text, Counts)], cutoffs: [u16]) -> List<Text> {
+fn sentences(specimens: [(Text, Counts)], cutoffs: [u16], is_zoned: Bool) -> List<Text> {
   claim every j in 0..specimens.size {
     every i in 0..j { judges(result, specimens[i], specimens[j]) }
   }
@@ -47,7 +97,7 @@ fn sentences(specimens: [(Text, Counts)], cutoffs: [u16]) -> List<Text> {
       every a in 0..min(b, i) { judges(lines, specimens[a], specimens[b]) }
     }
 
-    for j in i + 1..specimens.size { lines.push(sentence(first, specimens[j], cutoffs)) }
+    for j in i + 1..specimens.size { lines.push(sentence(first, specimens[j], cutoffs, is_zoned)) }
   }
 
   lines
@@ -78,7 +128,7 @@ spec fn is_fair(line: [u8], first: (Text, Counts), second: (Text, Counts)) -> Bo
   }
 }
 
-fn sentence(first: (Text, Counts), second: (Text, Counts), cutoffs: [u16]) -> Text {
+fn sentence(first: (Text, Counts), second: (Text, Counts), cutoffs: [u16], is_zoned: Bool) -> Text {
   require first.1.bone.size == cutoffs.size, second.1.bone.size == cutoffs.size
   claim is_fair(result, first, second)
 
@@ -88,6 +138,8 @@ fn sentence(first: (Text, Counts), second: (Text, Counts), cutoffs: [u16]) -> Te
     :more_compact => call(a_name, a, b_name, b)
     :less_compact => call(b_name, b, a_name, a)
     :equal => "{no_call}: they tie at every cutoff."
+    // Every specimen has an intact pixel in any zone that's shared.
+    :unmeasured if is_zoned => "{no_call}: no zone is shared."
     :unmeasured => "{no_call}: {if a.intact == 0 { a_name } else { b_name }} has no intact pixels."
     :depends => {
       standings = Lead.all.filter_map(lead => {

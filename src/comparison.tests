@@ -6,6 +6,7 @@ fn said(a: (Size, List<Size>), b: (Size, List<Size>)) -> Text {
     ("a", Counts { intact: a.0, damaged: 0, bone: a.1 }),
     ("b", Counts { intact: b.0, damaged: 7, bone: b.1 }),
     [90, 110, 130],
+    is_zoned: false,
   )
 }
 

@@ -1,14 +1,15 @@
 import cli
 import io
 import system
-import ./comparison { Compared }
+import ./comparison { Compared, Zoned }
 import ./cutoffs { Cutoffs }
 import ./export { Sheet }
 import ./profile { Scale }
 import ./rings { RingCount }
 import ./section { Plan }
-import ./specimen { Refused }
+import ./specimen { Refused, Specimen }
 import ./stretches { StretchCount }
+import ./zones { Percentage, Zoning }
 
 // Measures how solid a fossil bone is, at several brightness cutoffs for bone.
 //
@@ -20,16 +21,27 @@ data Options {
 
 type Command =
   | profile(specimen: cli.File, Profile)  // print profiles from core to surface and along the rib
-  | compare(specimens: Several)           // say which specimens are more compact at every cutoff
+  | compare(specimens: Several, Compare)  // say which specimens are more compact at every cutoff
 
 type Several = List<cli.File> where it.size >= 2, "needs two specimens or more"
 
+const default_rings = 10
+const default_max_damage = 5
+
 data Profile {
-  rings: RingCount = 10,  // how many rings lie between the center and the surface
+  rings: RingCount = default_rings,  // how many rings lie between the center and the surface
   stretches: StretchCount?,  // cut the rib into this many stretches, with a row for each
   pixel_mm: PixelSize?,  // a pixel's side in millimeters. Without it, lengths are in pixels
   csv: Sheet?,  // print CSV with a row for each slice, or each of its rings, at each cutoff
 }
+
+data Compare {
+  stretches: StretchCount?,  // compare this many stretches, over the zones that all specimens share
+  rings: RingCount?,         // how many zones each stretch has from core to surface, 10 by default
+  max_damage: Percentage?,   // the percentage of a shared zone that may be damaged, 5 by default
+}
+  where rings is none or stretches is not none, "--rings needs --stretches",
+    max_damage is none or stretches is not none, "--max-damage needs --stretches"
 
 type PixelSize = F64 where 1e-6 <= it <= 1000.0, "must be from 0.000001 to 1000"
 
@@ -37,6 +49,10 @@ Options is cli.Cli { cutoffs as "-c --cutoffs LIST", command as "COMMAND" }
 
 Profile is cli.Cli {
   rings as "--rings N", stretches as "--stretches N", pixel_mm as "--pixel-mm MM", csv as "--csv"
+}
+
+Compare is cli.Cli {
+  stretches as "--stretches N", rings as "--rings N", max_damage as "--max-damage P"
 }
 
 // Nothing is printed until every slice has been measured.
@@ -53,7 +69,11 @@ fn run(options: Options) {
         Stdout.write(profile.report(rib, cut, levels, scale))
       }
     }
-    :compare(folders) => Stdout.write(compare(folders, levels))
+    :compare(folders, wanted) => if wanted.zoning() is some(zoning) {
+      Stdout.write(compare_by_stretch(folders, levels, zoning))
+    } else {
+      Stdout.write(compare(folders, levels))
+    }
   }
 }
 
@@ -66,10 +86,18 @@ fn plan_for(wanted: Profile, levels: [u16]) -> Plan {
   }
 }
 
+fn Compare.zoning(self) -> Zoning? {
+  Zoning {
+    stretch_count: try @stretches,
+    ring_count: @rings else default_rings,
+    max_damage: @max_damage else default_max_damage,
+  }
+}
+
 fn compare(folders: Several, levels: [u16]) -> Text {
   // Each name is reported with the pooled counts of its own folder, at the cutoffs that were given,
   // and with the slices that aren't in them.
-  claim before comparison.report(named, tested) {
+  claim before comparison.report(named, tested, _) {
     tested == levels and named.size == folders.size and every i, entry in named {
       entry.name == folders[i].text() and any specimen.measure(path, plan) returned rib {
         path == folders[i].path()
@@ -88,13 +116,35 @@ fn compare(folders: Several, levels: [u16]) -> Text {
       wants_moments: false,
     })
 
-    white = first_white else rib.white()
-    specimen.check_same_white(folder.text(), rib.white(), folders[0].text(), white)
-    first_white = white
+    check_white(folders[0].text(), edit first_white, folder.text(), rib)
     compared.push(Compared { name: folder.text(), pooled: rib.total(), left_out: rib.left_out() })
   }
 
   comparison.report(compared, levels)
+}
+
+fn compare_by_stretch(folders: Several, levels: [u16], zoning: Zoning) -> Text {
+  var compared = List<Zoned>(), first_white: u16? = none
+  for folder in folders {
+    rib = specimen.measure(folder.path(), Plan {
+      cutoffs: levels,
+      ring_count: zoning.ring_count,
+      wants_moments: false,
+    })
+
+    check_white(folders[0].text(), edit first_white, folder.text(), rib)
+    pooled = zones.of(rib, zoning.stretch_count)
+    compared.push(Zoned { name: folder.text(), zones: pooled, left_out: rib.left_out() })
+  }
+
+  comparison.report_by_stretch(compared, levels, zoning)
+}
+
+// The first specimen sets the value for white, which the others have to match.
+fn check_white(first_name: Str, edit first_white: u16?, name: Str, rib: Specimen) {
+  white = first_white else rib.white()
+  specimen.check_same_white(name, rib.white(), first_name, white)
+  first_white = white
 }
 
 // Prints the message on standard error, with any control characters escaped, and returns the code.

@@ -631,3 +631,217 @@ test "either CSV gains a last column, and is otherwise the same" with scenarios 
     expect run_command("{command} --stretches 2").stdout == expected.join("\n") + "\n"
   })
 }
+
+const dense = "###### ###+## ##..## ##.+## ###### ######"
+const middling = "###### ##++## #+..+# #...+# ##.+## ######"
+const hollow = "###### #+..+# #....# #....# #+..## ######"
+const crushed_core = "...... ...... ..##.. ..#... ...... ......"
+
+test "a rib with its core masked doesn't beat its own scan" with scenarios {
+  expected = """
+    0-100%: Compactness, % by cutoff
+    specimen  unused    100   150  spread
+    clean       11.1  100.0  96.9     3.1  ███████████████████▒
+    crushed     11.1  100.0  96.9     3.1  ███████████████████▒
+    █ bone at every cutoff   ▒ depends on the cutoff   · never bone
+    Rings not shared: 1.
+
+    0-100%: No call on clean and crushed: they tie at every cutoff.
+
+    Whole rib: Compactness, % by cutoff
+    specimen  unused    100   150  spread
+    clean       11.1  100.0  96.9     3.1  ███████████████████▒
+    crushed     11.1  100.0  96.9     3.1  ███████████████████▒
+    █ bone at every cutoff   ▒ depends on the cutoff   · never bone
+
+    Whole rib: No call on clean and crushed: they tie at every cutoff.
+
+    """
+
+  files = rib_files("clean", [:clean(dense)]) + rib_files("crushed", [:masked(dense, crushed_core)])
+  with_files(files, () => {
+    expect run_command("compare clean crushed -c 100,150 --stretches 1 --rings 3 --max-damage 0")
+      == CommandResult { stdout: expected }
+  })
+}
+
+test "one specimen's damage takes a zone from them all" with scenarios {
+  expected = """
+    0-50%: Compactness, % by cutoff
+    specimen  unused   100   150  spread
+    a            0.0  91.7  86.1     5.6  █████████████████▒··
+    b            0.0  66.7  58.3     8.3  ████████████▒·······
+    c            0.0  83.3  66.7    16.7  █████████████▒▒▒▒···
+    █ bone at every cutoff   ▒ depends on the cutoff   · never bone
+
+    0-50%: a is more compact than b at every cutoff, by 25.0 to 27.8 points.
+    0-50%: a is more compact than c at every cutoff, by 8.3 to 19.4 points.
+    0-50%: c is more compact than b at every cutoff, by 8.3 to 16.7 points.
+
+    50-100%: Compactness, % by cutoff
+    specimen  unused    100    150  spread
+    a           44.4  100.0  100.0     0.0  ████████████████████
+    b           44.4  100.0  100.0     0.0  ████████████████████
+    c           44.4  100.0  100.0     0.0  ████████████████████
+    █ bone at every cutoff   ▒ depends on the cutoff   · never bone
+    Rings not shared: 1 to 2.
+
+    50-100%: No call on a and b: they tie at every cutoff.
+    50-100%: No call on a and c: they tie at every cutoff.
+    50-100%: No call on b and c: they tie at every cutoff.
+
+    Whole rib: Compactness, % by cutoff
+    specimen  unused   100   150  spread
+    a           22.2  94.6  91.1     3.6  ██████████████████▒·
+    b           29.6  84.2  80.3     3.9  ████████████████▒···
+    c           22.2  89.3  78.6    10.7  ████████████████▒▒··
+    █ bone at every cutoff   ▒ depends on the cutoff   · never bone
+    All-black outlines left out of a: 1, 4 to 5.
+
+    Whole rib: a is more compact than b at every cutoff, by 10.4 to 10.8 points.
+    Whole rib: a is more compact than c at every cutoff, by 5.4 to 12.5 points.
+    Whole rib: No call on b and c: b leads at 150; c leads at 100.
+
+    """
+
+  chips = "...... .#.... ..#... ...... ...... ......"
+  var files = rib_files("a", [
+    :all_black(hollow),
+    :clean(dense),
+    :clean(hollow),
+    :all_black(hollow),
+    :all_black(hollow),
+  ])
+  files.append(rib_files("b", [:clean(hollow), :clean(dense), :clean(middling)]))
+  files.append(rib_files("c", [:clean(middling), :masked(middling, chips)]))
+  with_files(files, () => {
+    expect run_command("compare a b c -c 100,150 --stretches 2 --rings 3")
+      == CommandResult { stdout: expected }
+  })
+}
+
+test "by default, a zone is shared if at most 5% of its pooled pixels are damaged" with scenarios {
+  expected = """
+    0-100%: Compactness, % by cutoff
+    specimen  unused   100   150  spread
+    a           36.1  87.0  82.6     4.3  █████████████████···
+    b           33.3  83.3  83.3     0.0  █████████████████···
+    █ bone at every cutoff   ▒ depends on the cutoff   · never bone
+    Rings not shared: 2.
+
+    0-100%: No call on a and b: a leads at 100; b leads at 150.
+
+    Whole rib: Compactness, % by cutoff
+    specimen  unused   100   150  spread
+    a           36.1  87.0  82.6     4.3  █████████████████···
+    b           33.3  83.3  83.3     0.0  █████████████████···
+    █ bone at every cutoff   ▒ depends on the cutoff   · never bone
+
+    Whole rib: No call on a and b: a leads at 100; b leads at 150.
+
+    """
+
+  chips = "##.... .##... ...... ...... ...... ......"
+  files =
+    rib_files("a", [:masked(dense, chips), :clean(dense)]) + rib_files("b", [:clean(middling)])
+  with_files(files, () => {
+    expect run_command("compare a b -c 100,150 --stretches 1 --rings 3")
+      == CommandResult { stdout: expected }
+  })
+}
+
+test "a zone that's empty or wholly damaged is never shared" with scenarios {
+  expected = """
+    0-33.3%: Compactness, % by cutoff
+    specimen  unused    100   150  spread
+    short       11.1  100.0  96.9     3.1  ███████████████████▒
+    long        11.1   93.8  75.0    18.8  ███████████████▒▒▒▒·
+    █ bone at every cutoff   ▒ depends on the cutoff   · never bone
+    Rings not shared: 1.
+
+    0-33.3%: short is more compact than long at every cutoff, by 6.3 to 21.9 points.
+
+    33.3-66.7%: Compactness, % by cutoff
+    specimen  unused  100  150  spread
+    short          -    -    -       -
+    long       100.0    -    -       -
+    █ bone at every cutoff   ▒ depends on the cutoff   · never bone
+    Rings not shared: 1 to 3.
+
+    33.3-66.7%: No call on short and long: no zone is shared.
+
+    66.7-100%: Compactness, % by cutoff
+    specimen  unused    100   150  spread
+    short        8.3  100.0  93.9     6.1  ███████████████████▒
+    long         0.0   66.7  58.3     8.3  ████████████▒·······
+    █ bone at every cutoff   ▒ depends on the cutoff   · never bone
+
+    66.7-100%: short is more compact than long at every cutoff, by 33.3 to 35.6 points.
+
+    Whole rib: Compactness, % by cutoff
+    specimen  unused    100   150  spread
+    short        9.7  100.0  95.4     4.6  ███████████████████▒
+    long        37.0   79.4  66.2    13.2  █████████████▒▒▒····
+    █ bone at every cutoff   ▒ depends on the cutoff   · never bone
+
+    Whole rib: short is more compact than long at every cutoff, by 20.6 to 29.2 points.
+
+    """
+
+  whole_core = "...... ...... ..##.. ..##.. ...... ......"
+  var files = rib_files("short", [:masked(dense, whole_core), :masked(dense, crushed_core)])
+  files.append(rib_files("long", [:clean(middling), :clean(dense), :clean(hollow)]))
+  with_files(files, () => {
+    expect run_command("compare short long -c 100,150 --stretches 3 --rings 3 --max-damage 100")
+      == CommandResult { stdout: expected }
+  })
+}
+
+test "a rib with no outlined slice leaves no zone to share" with scenarios {
+  expected = """
+    All-black outlines left out of blank: 1.
+
+    Whole rib: No call on solid and dim: no zone is shared.
+    Whole rib: No call on solid and blank: no zone is shared.
+    Whole rib: No call on dim and blank: no zone is shared.
+
+    """
+
+  with_ribs(() => {
+    report = run_command("compare solid dim blank -c 60 --stretches 1").stdout
+    expect report.contains("bone\nRings not shared: 1 to 10.\n\n") and report.ends_with(expected)
+  })
+}
+
+test "stretches aren't compared across different values for white" with scenarios {
+  with_ribs(() => {
+    expect run_command("compare rib deep -c 40 --stretches 2")
+      == refused(1, "deep: its white is 65535, but that of rib is 255")
+  })
+}
+
+test "a comparison's rings and limit on damage need stretches" with scenarios {
+  (option, value) = each(("--max-damage", 5), ("--rings", 10))
+  with_ribs(() => {
+    outcome = run_command("compare solid dim -c 100 {option} {value}")
+    expect outcome is CommandResult { exit_code: 2, stdout: "", .. }
+    expect outcome.stderr.contains("{option} needs --stretches")
+  })
+}
+
+test "the ranges of stretches, rings and damage" with scenarios {
+  (command, low, high) = each(
+    ("profile rib --stretches", 1, 100),
+    ("compare rib dim --stretches", 1, 100),
+    ("compare rib dim --stretches 2 --rings", 1, 1000),
+    ("compare rib dim --stretches 2 --max-damage", 0, 100),
+  )
+
+  with_ribs(() => {
+    for value in [low, high] { expect run_command("{command} {value} -c 60").exit_code == 0 }
+    for value in ["{low - 1}", "{high + 1}", "2.5"] {
+      expect run_command("{command} {value} -c 60")
+        is CommandResult { exit_code: 2, stdout: "", .. }
+    }
+  })
+}

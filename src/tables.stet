@@ -40,8 +40,14 @@ pub fn titled(title: Str, rows: [List<Text>]) -> Text {
 }
 
 // A row for each named area, with its compactness at each cutoff.
-pub fn compactness(title: Str, heading: Str, cutoffs: [u16], areas: [(Text, Counts)]) -> Text {
-  var rows: List<List<Text>> = [header([heading, "damaged"], cutoffs, ["spread"])]
+pub fn compactness(
+  title: Str,
+  heading: Str,
+  cutoffs: [u16],
+  areas: [(Text, Counts)],
+  damaged_heading: Str = "damaged",
+) -> Text {
+  var rows: List<List<Text>> = [header([heading, damaged_heading], cutoffs, ["spread"])]
   for (name, area) in areas {
     percents = area.bone.map(bone => percent(bone, area.intact))
     var row: List<Text> = [name, damaged(area)]
