@@ -2,7 +2,8 @@
 import random
 import server/scenarios { CommandResult, run_command, start_command }
 import ./plain
-import ./samples { drawn, pgm_file, speckled }
+import ./samples { Grid, drawn, pgm_file, speckled }
+import ./counts { Counts }
 
 fn file(path: Str, art: Str) -> (Text, List<u8>) { (path, pgm_file(drawn(art))) }
 
@@ -843,5 +844,138 @@ test "the ranges of stretches, rings and damage" with scenarios {
       expect run_command("{command} {value} -c 60")
         is CommandResult { exit_code: 2, stdout: "", .. }
     }
+  })
+}
+
+// A slice's scan and outline.
+type Drawing = (Grid, Grid)
+
+// Slices of several sizes, some with all-black outlines.
+fn any_slices(edit rng: random.Rng) -> List<Drawing> {
+  List.filled_by(1 + rng.below(9), _ => {
+    (width, height) = (2 + rng.below(5), 2 + rng.below(5))
+    outline = List.filled(height, List.filled(width, Int(rng.chance(0.75))))
+    (speckled(edit rng, width, height, rng.float()), outline)
+  })
+}
+
+// Adds their files, with new damage masks, and returns the plain version's counts for three rings.
+fn add_damaged(
+  edit rng: random.Rng,
+  name: Str,
+  slices: [Drawing],
+  edit files: List<(Text, List<u8>)>,
+) -> plain.Rib {
+  var rib = List<List<Counts>>()
+  for at, (scan, outline) in slices {
+    chance = [0.0, 0.0, 0.0, 0.03, 0.2, 1.0][rng.below(6)]
+    damage = speckled(edit rng, scan[0].size, scan.size, chance)
+    for (kind, rows) in [("slices", scan), ("outlines", outline), ("damage", damage)] {
+      files.push(("{name}/{kind}/{at}.pgm", pgm_file(rows)))
+    }
+
+    (rings, _) = plain.measure(scan, outline, damage, [60, 140], 3) else panic("a box has a core")
+    rib.push(rings)
+  }
+
+  rib
+}
+
+fn share(part: Int, whole: Int) -> F64 { F64(100 * part) / F64(whole) }
+
+// With no intact pixels this is NaN, which is neither more nor less than any other.
+fn compactness(areas: [Counts], cutoff: Int) -> F64 {
+  share(areas.sum(area => area.bone[cutoff]), areas.sum(area => area.intact))
+}
+
+// Checks a row's share of pixels that weren't counted, and its compactness at both cutoffs.
+fn expect_row(line: Str, label: Str, counted: [Counts], all: [Counts]) {
+  pixels = plain.pixels_in(all)
+  unused = share(pixels - counted.sum(area => area.intact), pixels)
+  cells = [unused, compactness(counted, 0), compactness(counted, 1)].map(
+    value => if value.is_nan() { "-" } else { value.to_fixed(1) }
+  )
+  expect line.words().list().join(" ").starts_with("{label} {cells.join(" ")} ")
+}
+
+test "a profile's stretches match the plain version" (seed: Int) with scenarios {
+  var rng = random.new(seed), files = List<(Text, List<u8>)>()
+  (slices, count) = (any_slices(edit rng), [1, 2, 4, 5][rng.below(4)])
+  rib = add_damaged(edit rng, "a", slices, edit files)
+  with_files(files, () => {
+    report = run_command("profile a -c 60,140 --stretches {count}").stdout
+    parts = report.split_text("\n\n").map(part => part.lines())
+    var shown = List<Text>(), pooled = List<Counts>()
+    for stretch in 0..count {
+      name = "{100 * stretch / count}-{100 * (stretch + 1) / count}%"
+      inside = plain.slices_in(rib, stretch, count)
+      ends = [inside.first(), inside.last()].filter_map(end => end.map(at => "{at}"))
+      label = if inside.is_empty() { name } else { "{name} ({Set.of(ends).keys().join(" to ")})" }
+      areas = inside.flat_map(at => rib[at])
+      expect_row(parts[1][2 + stretch], label, areas, areas)
+      pooled.append(areas)
+      if plain.least_damaged(rib, inside) is some(at) { shown.push("{name} ({at}") }
+    }
+
+    expect_row(parts[1][2 + count], "whole rib", pooled, pooled)
+    for part in parts[2..6] {
+      expect part.filter(line => line.contains("%")).map(line => "{line.cut(')').0}") == shown
+    }
+  })
+}
+
+test "a comparison's zones, counts and calls match the plain version" (seed: Int) with scenarios {
+  var rng = random.new(seed), files = List<(Text, List<u8>)>()
+  names = ["a", "b", "c"]
+  ribs = names.map(name => add_damaged(edit rng, name, any_slices(edit rng), edit files))
+  (count, limit) = (1 + rng.below(4), [0, 5, 25, 50, 100][rng.below(5)])
+  var order = [0, 1, 2]
+  rng.shuffle(edit order)
+  options = "-c 60,140 --rings 3 --stretches {count} --max-damage {limit}"
+  with_files(files, () => {
+    report = run_command("compare {order.map(i => names[i]).join(" ")} {options}").stdout
+    parts = report.split_text("\n\n").map(part => part.lines())
+    expect parts.size == 2 * (count + 1)
+
+    // The last place is the whole rib.
+    for place in 0..=count {
+      var counted = ribs.map(_ => List<Counts>()), all = ribs.map(_ => List<Counts>())
+      var unshared = List<Int>()
+      for stretch in 0..count {
+        if place != stretch and place != count { continue }
+        for ring in 0..3 {
+          is_shared = plain.is_shared(ribs, stretch, count, ring, limit)
+          if not is_shared and place == stretch { unshared.push(ring + 1) }
+          for i, rib in ribs {
+            all[i].append(plain.zone(rib, stretch, count, ring))
+            if is_shared { counted[i].append(plain.zone(rib, stretch, count, ring)) }
+          }
+        }
+      }
+
+      (rows, verdicts) = (parts[2 * place], parts[2 * place + 1])
+      listed = rows.filter_map(line => line.strip_prefix("Rings not shared: ")?.strip_suffix("."))
+      expect listed.flat_map(list => numbers_in(list)) == unshared
+      for row, a in order {
+        expect_row(rows[2 + row], names[a], counted[a], all[a])
+        for b in order {
+          holds = [0, 1].all(i => compactness(counted[a], i) > compactness(counted[b], i))
+          call = ": {names[a]} is more compact than {names[b]}"
+          expect verdicts.count(line => line.contains(call)) == Int(holds)
+        }
+      }
+    }
+  })
+}
+
+test "with no damage allowed, masks alone never make a call" (seed: Int) with scenarios {
+  var rng = random.new(seed), files = List<(Text, List<u8>)>()
+  (slices, count) = (any_slices(edit rng), 1 + rng.below(6))
+  for name in ["a", "b"] { _ = add_damaged(edit rng, name, slices, edit files) }
+  options = "-c {rng.below(256)} --stretches {count} --rings {1 + rng.below(6)} --max-damage 0"
+  with_files(files, () => {
+    report = run_command("compare a b {options}").stdout
+    expect report.count(": No call on a and b: ") == count + 1
+    expect not report.contains("more compact") and not report.contains("leads")
   })
 }

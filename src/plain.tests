@@ -121,3 +121,48 @@ pub fn measure(
 
   (rings, sums)
 }
+
+// A specimen's slices, each as the counts of its rings.
+pub type Rib = List<List<Counts>>
+
+pub fn pixels_in(areas: [Counts]) -> Int { areas.sum(area => area.intact + area.damaged) }
+
+// The positions of the slices whose middles are in a stretch, which is numbered from 0.
+pub fn slices_in(rib: Rib, stretch: Int, count: Int) -> List<Int> {
+  outlined = List.filled_by(rib.size, at => Int(at)).filter(at => pixels_in(rib[at]) > 0)
+  if outlined.is_empty() { return [] }
+  (first, last) = (outlined[0], outlined[outlined.size - 1])
+  var found = List<Int>()
+  for at in first..=last {
+    middle = (F64(at - first) + 0.5) * F64(count) / F64(last + 1 - first)
+    if F64(stretch) <= middle < F64(stretch + 1) { found.push(at) }
+  }
+
+  found
+}
+
+// The slice that stands for these, which are one stretch's.
+pub fn least_damaged(rib: Rib, slices: [Int]) -> Int? {
+  middle = F64(slices.sum()) / F64(slices.size)
+  ranked = slices
+    .filter(at => pixels_in(rib[at]) > 0)
+    .sorted_by(at => { (percent_damaged(rib[at]), (F64(at) - middle).abs(), at) })
+
+  ranked.first()
+}
+
+fn percent_damaged(areas: [Counts]) -> F64 {
+  F64(100 * areas.sum(area => area.damaged)) / F64(pixels_in(areas))
+}
+
+// One ring of each slice in a stretch.
+pub fn zone(rib: Rib, stretch: Int, count: Int, ring: Int) -> List<Counts> {
+  slices_in(rib, stretch, count).map(at => rib[at][ring])
+}
+
+pub fn is_shared(ribs: [Rib], stretch: Int, count: Int, ring: Int, max_damage: Int) -> Bool {
+  ribs.all(rib => {
+    areas = zone(rib, stretch, count, ring)
+    areas.any(area => area.intact > 0) and percent_damaged(areas) <= F64(max_damage)
+  })
+}
