@@ -17,6 +17,19 @@ pub data Place { name: Text, unshared_rings: Runs }
 
 // A report for each stretch, and then one for the whole rib.
 pub fn report_by_stretch(specimens: [Zoned], cutoffs: [u16], zoning: Zoning) -> Text {
+  // Every report is on all the specimens, and on the zones that all of them share.
+  claim before stretch_report(ribs, tested, used, _) {
+    ribs == specimens
+      and tested == cutoffs
+      and zoning.is_sharing(specimens.map(rib => rib.zones), used)
+  }
+
+  claim before whole_rib_report(ribs, tested, used) {
+    ribs == specimens
+      and tested == cutoffs
+      and zoning.is_sharing(specimens.map(rib => rib.zones), used)
+  }
+
   sharing = zoning.sharing(specimens.map(rib => rib.zones))
   var text = ""
   for stretch in 0..sharing.size {
@@ -27,6 +40,20 @@ pub fn report_by_stretch(specimens: [Zoned], cutoffs: [u16], zoning: Zoning) -> 
 }
 
 fn stretch_report(specimens: [Zoned], cutoffs: [u16], sharing: Sharing, stretch: Size) -> Text {
+  require stretch < sharing.size, every rib in specimens { stretch < rib.zones.by_stretch.size }
+
+  // Each name has its own counts over the shared rings, and the others are listed.
+  claim before report(named, tested, place) {
+    tested == cutoffs
+      and place is some(here)
+      and lists_unshared(sharing[stretch], here.unshared_rings)
+      and named.size == specimens.size
+      and every i, rib in specimens {
+        named[i].name == rib.name
+          and zones.is_pooled(rib.zones.by_stretch[stretch], sharing[stretch], named[i].pooled)
+      }
+  }
+
   compared = specimens.map(rib => {
     Compared { name: rib.name, pooled: rib.zones.stretch_total(stretch, sharing), left_out: [] }
   })
@@ -36,12 +63,32 @@ fn stretch_report(specimens: [Zoned], cutoffs: [u16], sharing: Sharing, stretch:
 }
 
 // Rings are numbered from 1.
-fn unshared(is_shared: [Bool]) -> Runs {
-  rings = List.filled_by(is_shared.size, ring => ring)
-  runs.of(rings, ring => not is_shared[ring], ring => "{ring + 1}")
+spec fn lists_unshared(is_shared: [Bool], listed: Runs) -> Bool {
+  listed.flat_map(run => run)
+    == range_list(1, is_shared.size + 1)
+      .filter(number => is_shared.get(number - 1) == false)
+      .map(number => ring_name(number))
 }
 
+fn unshared(is_shared: [Bool]) -> Runs {
+  claim lists_unshared(is_shared, result)
+
+  numbers = List.filled_by(is_shared.size, ring => ring + 1)
+  prove identical(numbers, range_list(1, is_shared.size + 1))
+  runs.of(numbers, number => not is_shared[number - 1], number => ring_name(number))
+}
+
+fn ring_name(number: Int) -> Text { "{number}" }
+
 fn whole_rib_report(specimens: [Zoned], cutoffs: [u16], sharing: Sharing) -> Text {
+  claim before report(named, tested, _) {
+    tested == cutoffs and named.size == specimens.size and every i, rib in specimens {
+      named[i].name == rib.name
+        and named[i].left_out == rib.left_out
+        and rib.zones.is_total(sharing, named[i].pooled)
+    }
+  }
+
   compared = specimens.map(rib => {
     Compared { name: rib.name, pooled: rib.zones.total(sharing), left_out: rib.left_out }
   })

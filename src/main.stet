@@ -124,6 +124,19 @@ fn compare(folders: Several, levels: [u16]) -> Text {
 }
 
 fn compare_by_stretch(folders: Several, levels: [u16], zoning: Zoning) -> Text {
+  // Each name is reported with the zones of its own folder, and with the slices that are left out.
+  claim before comparison.report_by_stretch(named, tested, used) {
+    tested == levels and used == zoning and named.size == folders.size and every i, entry in named {
+      entry.name == folders[i].text() and any specimen.measure(path, plan) returned rib {
+        path == folders[i].path()
+          and plan.cutoffs == levels
+          and plan.ring_count == zoning.ring_count
+          and entry.zones.are_of(rib, stretches.cut(rib, zoning.stretch_count))
+          and rib.is_left_out(entry.left_out)
+      }
+    }
+  }
+
   var compared = List<Zoned>(), first_white: u16? = none
   for folder in folders {
     rib = specimen.measure(folder.path(), Plan {
@@ -133,7 +146,7 @@ fn compare_by_stretch(folders: Several, levels: [u16], zoning: Zoning) -> Text {
     })
 
     check_white(folders[0].text(), edit first_white, folder.text(), rib)
-    pooled = zones.of(rib, zoning.stretch_count)
+    pooled = zones.of(rib, stretches.cut(rib, zoning.stretch_count))
     compared.push(Zoned { name: folder.text(), zones: pooled, left_out: rib.left_out() })
   }
 

@@ -1,9 +1,9 @@
 // Decides which parts of several ribs are sound enough in all of them to be compared. A zone is one
 // ring of one stretch, pooled over its slices.
-import ./counts { Counts }
+import ./counts { Counts, damaged_mark }
 import ./rings { RingCount }
 import ./specimen { Specimen }
-import ./stretches { StretchCount }
+import ./stretches { Stretch, StretchCount }
 
 pub type Percentage = Int where 0 <= it <= 100
 
@@ -16,12 +16,37 @@ pub data Zones { cutoff_count: Size, by_stretch: List<List<Counts>> }
 // Whether each ring of each stretch is shared.
 pub type Sharing = List<List<Bool>>
 
-pub fn of(rib: Specimen, stretch_count: StretchCount) -> Zones {
-  by_stretch = stretches.cut(rib, stretch_count).map(stretch => stretch.rings(rib))
-  Zones { cutoff_count: rib.cutoff_count(), by_stretch }
+pub spec fn Zones.are_of(self, rib: Specimen, cut: [Stretch]) -> Bool {
+  @by_stretch.size == cut.size
+    and every index, stretch in cut { stretch.are_rings(rib, @by_stretch[index]) }
+}
+
+pub fn of(rib: Specimen, cut: [Stretch]) -> Zones {
+  claim result.are_of(rib, cut)
+
+  Zones { cutoff_count: rib.cutoff_count(), by_stretch: cut.map(stretch => stretch.rings(rib)) }
+}
+
+// Whether just those zones are shared that have an intact pixel in every specimen, and no more than
+// the allowed share of damage in any.
+pub spec fn Zoning.is_sharing(self, specimens: [Zones], sharing: Sharing) -> Bool {
+  sharing.size == @stretch_count and every stretch, rings in sharing {
+    rings.size == @ring_count and every ring, is_shared in rings {
+      is_shared == every rib in specimens { @accepts(rib, stretch, ring) }
+    }
+  }
+}
+
+spec fn Zoning.accepts(self, rib: Zones, stretch: Int, ring: Int) -> Bool {
+  (rib.by_stretch.get(stretch) else []).get(ring) is some(zone)
+    and zone.intact >= 1
+    and (100 - @max_damage) * zone.damaged <= @max_damage * zone.intact
 }
 
 pub fn Zoning.sharing(self, specimens: [Zones]) -> Sharing {
+  require every rib in specimens { rib.by_stretch.size == @stretch_count }
+  claim @is_sharing(specimens, result)
+
   List.filled_by(@stretch_count, stretch => {
     List.filled_by(@ring_count, ring => {
       specimens.all(rib => rib.is_sound(stretch, ring, @max_damage))
@@ -34,8 +59,27 @@ fn Zones.is_sound(self, stretch: Size, ring: Size, max_damage: Percentage) -> Bo
   zone.intact > 0 and 100 * i128(zone.damaged) <= i128(max_damage) * (zone.intact + zone.damaged)
 }
 
+// Whether just the shared zones' intact pixels and bone are counted, and every other pixel is
+// unused.
+pub spec fn is_pooled(rings: [Counts], is_shared: [Bool], pooled: Counts) -> Bool {
+  pooled.intact + pooled.damaged == rings.sum(zone => zone.intact + zone.damaged)
+    and every mark in 0..pooled.mark_count() {
+      mark == damaged_mark or pooled.count(mark) == shared_count(rings, is_shared, mark)
+    }
+}
+
+spec fn shared_count(rings: [Counts], is_shared: [Bool], mark: Int) -> Int {
+  range_list(0, rings.size).sum(ring => {
+    if rings.get(ring) is some(zone) and is_shared.get(ring) == true { zone.count(mark) } else { 0 }
+  })
+}
+
 // A zone that isn't shared counts as if it were all masked, so `damaged` has every unused pixel.
 pub fn Zones.stretch_total(self, stretch: Size, sharing: Sharing) -> Counts {
+  require stretch < @by_stretch.size, stretch < sharing.size
+  claim result.bone.size == @cutoff_count
+  claim is_pooled(@by_stretch[stretch], sharing[stretch], result)
+
   rings = @by_stretch[stretch]
   parts = List.filled_by(rings.size, ring => {
     if sharing[stretch][ring] { rings[ring] } else { all_masked(rings[ring]) }
@@ -48,7 +92,36 @@ fn all_masked(zone: Counts) -> Counts {
   Counts { intact: 0, damaged: zone.intact + zone.damaged, bone: List.filled(zone.bone.size, 0) }
 }
 
+pub spec fn Zones.is_total(self, sharing: Sharing, pooled: Counts) -> Bool {
+  pooled.intact + pooled.damaged
+      == @by_stretch.sum(rings => rings.sum(zone => zone.intact + zone.damaged))
+    and every mark in 0..pooled.mark_count() {
+      mark == damaged_mark
+        or pooled.count(mark) == range_list(0, @by_stretch.size).sum(stretch => {
+          shared_count(@by_stretch.get(stretch) else [], sharing.get(stretch) else [], mark)
+        })
+    }
+}
+
 pub fn Zones.total(self, sharing: Sharing) -> Counts {
+  require sharing.size == @by_stretch.size
+  claim result.bone.size == @cutoff_count
+  claim @is_total(sharing, result)
+
   parts = List.filled_by(@by_stretch.size, stretch => @stretch_total(stretch, sharing))
   counts.total(parts, @cutoff_count)
+}
+
+// The claims below are about what would mislead a researcher, whatever the rule is.
+
+pub proof fn order_changes_no_zone(
+  zoning: Zoning,
+  given: [Zones],
+  shuffled: [Zones],
+  a: Sharing,
+  b: Sharing,
+) {
+  require is_permutation(given, shuffled)
+  require zoning.is_sharing(given, a), zoning.is_sharing(shuffled, b)
+  claim a == b
 }
