@@ -196,3 +196,44 @@ pub proof fn rings_add_up_to_the_slice(pixels: Pixels, rings: Rings, cutoffs: [u
     ring => pixels.count(rings, cutoffs, mark, ring, height),
   )
 }
+
+// A ring has the same number of pixels under any damage mask.
+pub proof fn masks_change_no_size(a: Pixels, b: Pixels, rings: Rings, cutoffs: [u16], ring: Int) {
+  height = rings.outline.height()
+  claim a.count(rings, cutoffs, intact_mark, ring, height)
+      + a.count(rings, cutoffs, damaged_mark, ring, height)
+    == b.count(rings, cutoffs, intact_mark, ring, height)
+      + b.count(rings, cutoffs, damaged_mark, ring, height)
+
+  prove every y in 0..height {
+    a.row_count(rings, cutoffs, intact_mark, ring, y)
+        + a.row_count(rings, cutoffs, damaged_mark, ring, y)
+      == b.row_count(rings, cutoffs, intact_mark, ring, y)
+        + b.row_count(rings, cutoffs, damaged_mark, ring, y)
+  }
+}
+
+// Damage in other rings changes none of a ring's counts.
+pub proof fn masks_change_only_their_rings(
+  a: Pixels,
+  b: Pixels,
+  rings: Rings,
+  cutoffs: [u16],
+  ring: Int,
+  mark: Int,
+) {
+  height = rings.outline.height()
+
+  require a.scan == b.scan
+  require a.count(rings, cutoffs, damaged_mark, ring, height) == 0
+  require b.count(rings, cutoffs, damaged_mark, ring, height) == 0
+
+  claim a.count(rings, cutoffs, mark, ring, height) == b.count(rings, cutoffs, mark, ring, height)
+
+  prove every y in 0..height {
+    a.row_count(rings, cutoffs, mark, ring, y) == b.row_count(rings, cutoffs, mark, ring, y)
+  } by {
+    no_count_no_mark(a, rings, cutoffs, damaged_mark, ring, y)
+    no_count_no_mark(b, rings, cutoffs, damaged_mark, ring, y)
+  }
+}

@@ -68,7 +68,7 @@ pub spec fn is_pooled(rings: [Counts], is_shared: [Bool], pooled: Counts) -> Boo
     }
 }
 
-spec fn shared_count(rings: [Counts], is_shared: [Bool], mark: Int) -> Int {
+pub spec fn shared_count(rings: [Counts], is_shared: [Bool], mark: Int) -> Int {
   range_list(0, rings.size).sum(ring => {
     if rings.get(ring) is some(zone) and is_shared.get(ring) == true { zone.count(mark) } else { 0 }
   })

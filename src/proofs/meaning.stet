@@ -93,3 +93,33 @@ proof fn rings_add_up_to_a_row(pixels: Pixels, rings: Rings, cutoffs: [u16], mar
     ring => pixels.row_count(rings, cutoffs, mark, ring, y),
   )
 }
+
+proof fn no_count_no_mark(
+  pixels: Pixels,
+  rings: Rings,
+  cutoffs: [u16],
+  mark: Int,
+  ring: Int,
+  y: Int,
+) {
+  (outline, height) = (rings.outline, rings.outline.height())
+
+  require 0 <= y < height, pixels.count(rings, cutoffs, mark, ring, height) == 0
+
+  claim every x in 0..outline.width {
+    not (pixels.has_mark(outline, cutoffs, mark, x, y) and rings.ring_of(x, y) == ring)
+  }
+
+  prove every row in 0..height { pixels.row_count(rings, cutoffs, mark, ring, row) >= 0 }
+  sum_without(range_list(0, height), y, row => pixels.row_count(rings, cutoffs, mark, ring, row))
+  prove pixels.row_count(rings, cutoffs, mark, ring, y) == 0
+  prove every x in 0..outline.width {
+    not (pixels.has_mark(outline, cutoffs, mark, x, y) and rings.ring_of(x, y) == ring)
+  } by {
+    sum_without(
+      range_list(0, outline.width),
+      x,
+      at => Int(pixels.has_mark(outline, cutoffs, mark, at, y) and rings.ring_of(at, y) == ring),
+    )
+  }
+}
