@@ -89,8 +89,6 @@ proof fn stretch_agrees(
   prove every ring, zone in a_rings {
     if zone.damaged == 0 and b_rings[ring].damaged == 0 { zone == b_rings[ring] }
   } by {
-    prove zone.count(damaged_mark) == zone.damaged
-      and b_rings[ring].count(damaged_mark) == b_rings[ring].damaged
     prove every mark in 0..zone.mark_count() {
       if zone.damaged == 0 and b_rings[ring].damaged == 0 {
         zone.count(mark) == b_rings[ring].count(mark)
@@ -178,7 +176,4 @@ pub proof fn agreeing_zones_get_no_call(
   }
 
   prove a_pooled.count(intact_mark) == b_pooled.count(intact_mark)
-  prove every i, bone in a_pooled.bone { bone == b_pooled.bone[i] } by {
-    prove a_pooled.count(first_bone_mark + i) == b_pooled.count(first_bone_mark + i)
-  }
 }

@@ -110,16 +110,5 @@ proof fn no_count_no_mark(
     not (pixels.has_mark(outline, cutoffs, mark, x, y) and rings.ring_of(x, y) == ring)
   }
 
-  prove every row in 0..height { pixels.row_count(rings, cutoffs, mark, ring, row) >= 0 }
   sum_without(range_list(0, height), y, row => pixels.row_count(rings, cutoffs, mark, ring, row))
-  prove pixels.row_count(rings, cutoffs, mark, ring, y) == 0
-  prove every x in 0..outline.width {
-    not (pixels.has_mark(outline, cutoffs, mark, x, y) and rings.ring_of(x, y) == ring)
-  } by {
-    sum_without(
-      range_list(0, outline.width),
-      x,
-      at => Int(pixels.has_mark(outline, cutoffs, mark, at, y) and rings.ring_of(at, y) == ring),
-    )
-  }
 }
