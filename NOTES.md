@@ -1,5 +1,9 @@
 # Notes
 
+## Open questions
+- Should `Whole rib` weigh the shared zones alike in every specimen? It pools their pixels, as asked.
+  So if two ribs are thickest in different stretches, its call can go against that of every stretch.
+
 ## Rules that must always hold
 1. Pixel counts and integer moments match the plain, pixel-by-pixel version exactly.
 2. Damaged areas count as neither bone nor cavity: what the scan shows under a damage mask, or

@@ -979,3 +979,16 @@ test "with no damage allowed, masks alone never make a call" (seed: Int) with sc
     expect not report.contains("more compact") and not report.contains("leads")
   })
 }
+
+test "the whole rib pools pixels, so its call can go against every stretch's" with scenarios {
+  var files = rib_files("a", [:clean("##"), :clean("#... #...")])
+  files.append(rib_files("b", [:clean("###. ###."), :clean("..")]))
+  with_files(files, () => {
+    lines = run_command("compare a b -c 100 --stretches 2 --rings 1").stdout.lines()
+    expect lines.filter(line => line.contains("more compact")) == [
+      "0-50%: a is more compact than b at every cutoff, by 25.0 points.",
+      "50-100%: a is more compact than b at every cutoff, by 25.0 points.",
+      "Whole rib: b is more compact than a at every cutoff, by 20.0 points.",
+    ]
+  })
+}
