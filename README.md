@@ -63,11 +63,66 @@ stiffest direction and center. `spread` is how far a number moves across the cut
 | Option | Meaning |
 |-|-|
 | `-c`, `--cutoffs LIST` | Required. Brightnesses such as `90,110,130`, or `90-150/15` for a range in steps of 15. Both ends are tested. Span what lies between your brightest rock and your dimmest bone. |
-| `--rings N` | Rings from core to surface, from 1 to 1,000. The default is 10. |
+| `--rings N` | Rings from core to surface, from 1 to 1,000. The default is 10. `compare` takes it only with `--stretches`. |
+| `--stretches N` | Cuts each rib into N equal stretches, from 1 to 100. |
+| `--max-damage P` | For `compare --stretches`: how much of a shared zone may be damaged, as a whole percentage from 0 to 100. The default is 5. |
 | `--pixel-mm MM` | A pixel's side. Without it, lengths are in pixels. |
 | `--csv slices`, `--csv rings` | Unrounded CSV in place of the tables. `slices` has the integer moments, which are always in pixels, the second moments of area (`i_`) and the section moduli (`z_`). |
 
 It exits with 1 for input that it can't measure, 2 for a wrong command line and 3 if output was lost.
+
+## Stretch by stretch
+
+Where the damage lies can decide a call: mask a rib's spongy core, and what's left looks more compact.
+`compare --stretches` counts every rib over the same parts. It reports on each stretch, and then on the
+whole rib. With three stretches, the second is the midshaft:
+
+    $ ../../out/bonefold compare solid spongy -c 100-160/20 --stretches 3
+    …
+
+    33.3-66.7%: Compactness, % by cutoff
+    specimen  unused   100   120   140   160  spread
+    solid       14.5  93.2  93.2  93.2  92.8     0.4  ███████████████████·
+    spongy      14.5  72.2  72.2  72.2  71.9     0.3  ██████████████······
+    █ bone at every cutoff   ▒ depends on the cutoff   · never bone
+    Rings not shared: 7.
+
+    33.3-66.7%: solid is more compact than spongy at every cutoff, by 20.9 to 21.0 points.
+
+    …
+
+- A rib runs from its first outlined slice to its last. All-black outlines between those count toward
+  its length, and those beyond are in no stretch. Each slice goes to the **stretch** that holds its
+  middle, or on a border to the later one. A stretch may be empty.
+- A **zone** is one ring of one stretch, pooled over its slices. Rings are numbered from 1 at the core.
+- A zone is **shared** if, in every specimen given, it has an intact pixel and no more damage than
+  `--max-damage`. Only the intact pixels of shared zones are counted, and `unused` is the percentage
+  of a specimen's pixels in that place that aren't.
+
+`profile --stretches` pools compactness over each stretch. A chip can turn the stiffest direction, so
+strength, direction and center are those of the stretch's outlined slice with the smallest share of
+damage. Ties go to the one nearest the middle, and then to the earlier.
+
+    $ ../../out/bonefold profile infilled -c 100-160/20 --stretches 3 --pixel-mm 0.25
+    …
+
+    Compactness along the rib, % by cutoff
+    stretch              damaged   100   120   140   160  spread
+    0-33.3% (1)              0.0  99.9  88.0  66.1  61.4    38.5  ████████████▒▒▒▒▒▒▒▒
+    33.3-66.7% (2 to 3)      2.6  99.8  86.4  62.5  57.5    42.4  ███████████▒▒▒▒▒▒▒▒▒
+    66.7-100% (4)            0.0  99.8  85.4  59.8  53.9    45.8  ███████████▒▒▒▒▒▒▒▒▒
+    whole rib                1.3  99.8  86.5  62.5  57.3    42.6  ███████████▒▒▒▒▒▒▒▒▒
+    █ bone at every cutoff   ▒ depends on the cutoff   · never bone
+
+    Bending strength in the stiffest direction, mm³ by cutoff
+    stretch         damaged   100   120   140   160  spread
+    0-33.3% (1)         0.0  2678  2534  2280  2227     452
+    33.3-66.7% (2)      0.0  3197  3003  2671  2584     613
+    66.7-100% (4)       0.0  4421  4086  3490  3358    1063
+
+    …
+
+Either CSV keeps all its rows, and gains a last column, `stretch`: its number from 1, or empty.
 
 ## A specimen's folder
 
@@ -109,7 +164,12 @@ to 65,535 pixels on a side, which is as far as 64-bit moments reach.
 
 - Scans that are compared have to be calibrated alike. Only a different value for white is noticed.
 - A line with a gap that's joined to a mark over its center is measured as drawn.
-- A damage mask in black on white isn't noticed.
+- A damage mask in black on white isn't noticed. Nor is a black-on-white outline whose section covers
+  a corner of the picture.
+- To be compared by stretches, ribs have to be scanned whole and from the same end.
+- Damage within `--max-damage P` can still move a compactness by up to P points.
+- `Whole rib` weighs each shared zone by the specimen's own pixels in it. So if two ribs are thickest
+  in different stretches, its call can go against that of every stretch.
 - The names 1.9 and 1.10 alone are read as decimals, so 1.10 comes first.
 
 ## What's proved, and what's tested
@@ -141,7 +201,8 @@ tested, and so is accepting those two.
 - `compare` puts each folder's name with the pooled counts that were measured in that folder.
 - It lists as left out just that folder's slices that add no pixel, intact or damaged, to those counts,
   once each and in order.
-- Sorting loses and repeats no slice, and the same slices in any order give the same pooled counts.
+- Sorting loses and repeats no slice, and the same slices in any order give the same pooled counts
+  when they aren't cut into stretches.
 - The verdict is "more compact" exactly when both specimens have intact pixels and the first one's
   fraction of bone is strictly greater at every cutoff, with no rounding.
 - Every pair gets a sentence. It starts "A is more compact than B at every cutoff" if that's so of A,
@@ -154,12 +215,28 @@ tested. So are the rest of a sentence, with its margins or who leads where, and 
 tables and CSV. That the slices left out are those with all-black outlines is only tested too, as is
 the line that names them.
 
+**Proved of stretches and zones:**
+- Each slice of a rib is in just the stretch that holds its middle. Every outlined slice is in exactly
+  one, a stretch's counts are the sums of its slices', and the stretches add up to the whole rib.
+- A zone is shared exactly when the rule above says so, in whatever order the specimens are given.
+- Each report of `compare --stretches` is made from every specimen's own counts over those same zones,
+  with all its other pixels there as unused. A stretch's list of rings has just those that aren't
+  shared. The verdicts and sentences are the ones proved above, before the place is put in front.
+- With `--max-damage 0`, two ribs that differ only in their damage masks get no call, in any stretch or
+  in the whole rib (src/remasking.stet). That starts from the same samples and rings in memory.
+
+Reading the options, choosing the slice that's shown for a stretch, and printing a report, row or CSV
+number for each stretch are only tested. So is the line that lists the rings.
+
 **Tested:**
 - The samples in memory are the picture's, for PGM and for each layout of TIFF. The TIFF reader has
   met files from libtiff (test/libtiff/), but none from a real scanner.
 - Filled outlines, their pieces, rings, counts and moments equal those of a plain pixel-by-pixel
   version (src/plain.tests) on generated slices. So do the printed ring counts and calls, on generated
   folders.
+- The printed stretches, the slices shown for them, the rings not shared, and each place's compactness
+  and calls equal the plain version's, on generated ribs. test/stretches.py cuts 1,500 slices into 100
+  stretches of 1,000 rings.
 - The built program's numbers equal plain sums at full size and at the greatest width and height
   (test/large.py), ring by ring (test/rings.py), and on a solid slice of the largest size
   (slow/largest.py, which is run by hand).
