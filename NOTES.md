@@ -1,14 +1,16 @@
 # Notes
 
 ## Open questions
-- Should `Whole rib` weigh the shared zones alike in every specimen? It pools their pixels, as asked.
-  So if two ribs are thickest in different stretches, its call can go against that of every stretch.
+- Is "can't be told apart" meant to cover every pair that gets no call? It's taken so, since ` > ` by
+  means alone would break rule 3. So one rib that gets no call against two others puts all three in
+  one rank, even if one of those two is more compact than the other. Their sentence still says so.
 
 ## Rules that must always hold
 1. Pixel counts and integer moments match the plain, pixel-by-pixel version exactly.
 2. Damaged areas count as neither bone nor cavity: what the scan shows under a damage mask, or
    outside the outline, changes no number.
-3. One specimen is called more compact than another only if that holds at every cutoff tested.
+3. One specimen is called more compact than another only if that holds at every cutoff tested. In a
+   ranking, that goes for every name before a ` > ` against every name after it.
 4. Every pixel of a section is in exactly one ring, so the profile from core to surface and the
    profile along the rib add up to the same bone.
 5. No slice or mask is passed over in silence. One that can't be read or paired stops the run.
@@ -23,12 +25,19 @@
 11. With `--stretches`, every specimen is counted over the same zones, in whatever order they're
     given, and every other zone is said not to be shared.
 12. With `--max-damage 0`, two ribs that differ only in their damage masks get no call anywhere.
+13. With `--rank`, in each report, every specimen given is either ranked once or said to have nothing
+    to rank, and never both.
+14. The order in which specimens are given changes no specimen's rank.
 
 ## Other rules
 - The researcher gives the cutoffs. None is chosen automatically.
 - Bone is brighter than rock. A scan in which it's darker has to be inverted first.
 - Scans that are compared have to be calibrated alike, since they all get the same cutoffs.
 - A whole rib pools the pixels of its slices, so a large slice weighs more than a small one.
+- `Whole rib` pools the pixels of the shared zones, and doesn't weigh the zones alike, since the whole
+  rib's share of bone is what bears on buoyancy.
+- A ranking has a ` > ` wherever rule 3 allows one.
+- A folder that's given twice is two specimens, so a ranking names it twice.
 - Strength uses the distance to the whole outline, damaged or not, since that's where the surface was.
 - A tie at any cutoff withholds the call, as when both specimens are solid at the lowest one.
 - Cutoffs are sorted, and each is tested once. One above a slice's white is refused.
