@@ -166,3 +166,31 @@ pub fn is_shared(ribs: [Rib], stretch: Int, count: Int, ring: Int, max_damage: I
     areas.any(area => area.intact > 0) and percent_damaged(areas) <= F64(max_damage)
   })
 }
+
+// The positions of the specimens in each rank. The next rank is the fewest of those left that are
+// each more compact than all the others. Floats are exact enough for the small counts in tests.
+pub fn ranks(specimens: [Counts]) -> List<List<Int>> {
+  var left = List
+    .filled_by(specimens.size, at => Int(at))
+    .filter(at => specimens[at].intact > 0)
+    .sorted_by(at => (-F64(specimens[at].bone.sum()) / F64(specimens[at].intact), at))
+  var found = List<List<Int>>()
+  while not left.is_empty() {
+    var rank: List<Int> = [left.remove(0)]
+    while not rank.all(a => left.all(b => is_more_compact(specimens[a], specimens[b]))) {
+      rank.push(left.remove(0))
+    }
+
+    found.push(rank)
+  }
+
+  found
+}
+
+fn is_more_compact(a: Counts, b: Counts) -> Bool {
+  for i, bone in a.bone {
+    if F64(bone) / F64(a.intact) <= F64(b.bone[i]) / F64(b.intact) { return false }
+  }
+
+  true
+}
