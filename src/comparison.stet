@@ -1,6 +1,7 @@
-// The report on several specimens: their compactness, and a verdict on each pair.
+// The report on several specimens: their compactness, and a verdict on each pair or a ranking.
 import printf
 import ./counts { Counts }
+import ./ranking { Ranking }
 import ./runs { Runs }
 import ./tables
 import ./verdict { Lead }
@@ -16,16 +17,23 @@ pub data Zoned { name: Text, zones: Zones, left_out: Runs }
 pub data Place { name: Text, unshared_rings: Runs }
 
 // A report for each stretch, and then one for the whole rib.
-pub fn report_by_stretch(specimens: [Zoned], cutoffs: [u16], zoning: Zoning) -> Text {
+pub fn report_by_stretch(
+  specimens: [Zoned],
+  cutoffs: [u16],
+  zoning: Zoning,
+  wants_ranking: Bool,
+) -> Text {
   // Every report is on all the specimens, and on the zones that all of them share.
-  claim before stretch_report(ribs, tested, used, _) {
+  claim before stretch_report(ribs, tested, used, _, is_ranked) {
     ribs == specimens
+      and is_ranked == wants_ranking
       and tested == cutoffs
       and zoning.is_sharing(specimens.map(rib => rib.zones), used)
   }
 
-  claim before whole_rib_report(ribs, tested, used) {
+  claim before whole_rib_report(ribs, tested, used, is_ranked) {
     ribs == specimens
+      and is_ranked == wants_ranking
       and tested == cutoffs
       and zoning.is_sharing(specimens.map(rib => rib.zones), used)
   }
@@ -33,18 +41,25 @@ pub fn report_by_stretch(specimens: [Zoned], cutoffs: [u16], zoning: Zoning) -> 
   sharing = zoning.sharing(specimens.map(rib => rib.zones))
   var text = ""
   for stretch in 0..sharing.size {
-    text.add("{stretch_report(specimens, cutoffs, sharing, stretch)}\n")
+    text.add("{stretch_report(specimens, cutoffs, sharing, stretch, wants_ranking)}\n")
   }
 
-  text + whole_rib_report(specimens, cutoffs, sharing)
+  text + whole_rib_report(specimens, cutoffs, sharing, wants_ranking)
 }
 
-fn stretch_report(specimens: [Zoned], cutoffs: [u16], sharing: Sharing, stretch: Size) -> Text {
+fn stretch_report(
+  specimens: [Zoned],
+  cutoffs: [u16],
+  sharing: Sharing,
+  stretch: Size,
+  wants_ranking: Bool,
+) -> Text {
   require stretch < sharing.size, every rib in specimens { stretch < rib.zones.by_stretch.size }
 
   // Each name has its own counts over the shared rings, and the others are listed.
-  claim before report(named, tested, place) {
+  claim before report(named, tested, place, is_ranked) {
     tested == cutoffs
+      and is_ranked == wants_ranking
       and place is some(here)
       and lists_unshared(sharing[stretch], here.unshared_rings)
       and named.size == specimens.size
@@ -59,7 +74,12 @@ fn stretch_report(specimens: [Zoned], cutoffs: [u16], sharing: Sharing, stretch:
   })
 
   name = tables.span_name(stretch, sharing.size)
-  report(compared, cutoffs, Place { name, unshared_rings: unshared(sharing[stretch]) })
+  report(
+    compared,
+    cutoffs,
+    Place { name, unshared_rings: unshared(sharing[stretch]) },
+    wants_ranking,
+  )
 }
 
 // Rings are numbered from 1.
@@ -80,26 +100,41 @@ fn unshared(is_shared: [Bool]) -> Runs {
 
 fn ring_name(number: Int) -> Text { "{number}" }
 
-fn whole_rib_report(specimens: [Zoned], cutoffs: [u16], sharing: Sharing) -> Text {
-  claim before report(named, tested, _) {
-    tested == cutoffs and named.size == specimens.size and every i, rib in specimens {
-      named[i].name == rib.name
-        and named[i].left_out == rib.left_out
-        and rib.zones.is_total(sharing, named[i].pooled)
-    }
+fn whole_rib_report(
+  specimens: [Zoned],
+  cutoffs: [u16],
+  sharing: Sharing,
+  wants_ranking: Bool,
+) -> Text {
+  claim before report(named, tested, _, is_ranked) {
+    tested == cutoffs
+      and is_ranked == wants_ranking
+      and named.size == specimens.size
+      and every i, rib in specimens {
+        named[i].name == rib.name
+          and named[i].left_out == rib.left_out
+          and rib.zones.is_total(sharing, named[i].pooled)
+      }
   }
 
   compared = specimens.map(rib => {
     Compared { name: rib.name, pooled: rib.zones.total(sharing), left_out: rib.left_out }
   })
 
-  report(compared, cutoffs, Place { name: "Whole rib", unshared_rings: [] })
+  report(compared, cutoffs, Place { name: "Whole rib", unshared_rings: [] }, wants_ranking)
 }
 
-pub fn report(specimens: [Compared], cutoffs: [u16], place: Place? = none) -> Text {
+pub fn report(
+  specimens: [Compared],
+  cutoffs: [u16],
+  place: Place? = none,
+  wants_ranking: Bool = false,
+) -> Text {
   // Each name is judged by its own counts.
-  claim before sentences(judged, tested, _) {
-    tested == cutoffs and judged == specimens.map(rib => (rib.name, rib.pooled))
+  claim before conclusions(judged, tested, _, is_ranked) {
+    tested == cutoffs
+      and is_ranked == wants_ranking
+      and judged == specimens.map(rib => (rib.name, rib.pooled))
   }
 
   is_zoned = place is not none
@@ -113,7 +148,7 @@ pub fn report(specimens: [Compared], cutoffs: [u16], place: Place? = none) -> Te
     text.add("Rings not shared: {runs.text(rings)}.\n")
   }
 
-  verdicts = sentences(totals, cutoffs, is_zoned).map(line => "{prefix}{line}")
+  verdicts = conclusions(totals, cutoffs, is_zoned, wants_ranking).map(line => "{prefix}{line}")
   for line in specimens.filter_map(rib => left_out_line(rib)) + [""] + verdicts {
     text.add("{printf.replace_control_chars(line)}\n")
   }
@@ -126,25 +161,78 @@ fn left_out_line(rib: Compared) -> Text? {
   "All-black outlines left out of {rib.name}: {runs.text(rib.left_out)}."
 }
 
-// Every pair gets a fair sentence, and nothing else is said.
-fn sentences(specimens: [(Text, Counts)], cutoffs: [u16], is_zoned: Bool) -> List<Text> {
+fn conclusions(
+  specimens: [(Text, Counts)],
+  cutoffs: [u16],
+  is_zoned: Bool,
+  wants_ranking: Bool,
+) -> List<Text> {
+  // Any ranking is of these specimens' own counts. With none, every pair gets a sentence.
+  claim before sentences(judged, tested, _, used) {
+    judged == specimens
+      and tested == cutoffs
+      and (used is not none) == wants_ranking
+      and if used is some(found) { found == ranking.of(specimens.map(rib => rib.1)) }
+  }
+
+  if not wants_ranking { return sentences(specimens, cutoffs, is_zoned, none) }
+  ranked = ranking.of(specimens.map(rib => rib.1))
+  names = specimens.map(rib => tables.shown_name(rib.0))
+  ranking_lines(names, ranked) + sentences(specimens, cutoffs, is_zoned, ranked)
+}
+
+fn ranking_lines(names: [Text], ranked: Ranking) -> List<Text> {
+  ranks = ranked.by_rank().map(rank => name_list(names, rank))
+  unranked = ranked.unranked()
+  var lines = List<Text>()
+  if not ranks.is_empty() { lines.push("Most to least compact: {ranks.join(" > ")}.") }
+  if not unranked.is_empty() {
+    lines.push("Nothing to rank in {name_list(names, unranked)}.")
+  }
+
+  lines
+}
+
+fn name_list(names: [Text], positions: [Size]) -> Text { positions.map(at => names[at]).join(", ") }
+
+// A ranking stands in for the sentences, except within a rank.
+fn needs_sentence(ranked: Ranking?, i: Size, j: Size) -> Bool { ranked?.share_rank(i, j) else true }
+
+// Every pair that needs one gets a fair sentence, and nothing else is said.
+fn sentences(
+  specimens: [(Text, Counts)],
+  cutoffs: [u16],
+  is_zoned: Bool,
+  ranked: Ranking?,
+) -> List<Text> {
+  require if ranked is some(found) { found.ranks.size == specimens.size }
   claim every j in 0..specimens.size {
-    every i in 0..j { judges(result, specimens[i], specimens[j]) }
+    every i in 0..j {
+      if needs_sentence(ranked, i, j) { judges(result, specimens[i], specimens[j]) }
+    }
   }
 
   claim every line in result {
     any j in 0..specimens.size {
-      any i in 0..j { is_fair(line, specimens[i], specimens[j]) }
+      any i in 0..j {
+        needs_sentence(ranked, i, j) and is_fair(line, specimens[i], specimens[j])
+      }
     }
   }
 
   var lines = List<Text>()
   for i, first in specimens {
     invariant every b in 0..specimens.size {
-      every a in 0..min(b, i) { judges(lines, specimens[a], specimens[b]) }
+      every a in 0..min(b, i) {
+        if needs_sentence(ranked, a, b) { judges(lines, specimens[a], specimens[b]) }
+      }
     }
 
-    for j in i + 1..specimens.size { lines.push(sentence(first, specimens[j], cutoffs, is_zoned)) }
+    for j in i + 1..specimens.size {
+      if needs_sentence(ranked, i, j) {
+        lines.push(sentence(first, specimens[j], cutoffs, is_zoned))
+      }
+    }
   }
 
   lines

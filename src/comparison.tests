@@ -63,3 +63,15 @@ test "names that are left out can't add a line, or reach the terminal" {
   expect report([rib], [1])
     .ends_with("bone\nAll-black outlines left out of r\u{fffd}ib: 1\u{fffd}, 3 to \u{fffd}[2J.\n\n")
 }
+
+test "a ranking names specimens as the table does" {
+  (name, shown) =
+    each(("a\n\u{1b}b", "a\u{fffd}\u{fffd}b"), ("ضلع\u{200f}7", "ضلع7"), (" a/ ", " a/ "))
+  ribs = [1, 0].map(intact => {
+    Compared { name, pooled: Counts { intact, damaged: 0, bone: [0] }, left_out: [] }
+  })
+
+  text = report(ribs, [1], wants_ranking: true)
+  expect text.count("\n{shown}  ") == 2
+  expect text.ends_with("\n\nMost to least compact: {shown}.\nNothing to rank in {shown}.\n")
+}

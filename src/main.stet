@@ -37,8 +37,9 @@ data Profile {
 
 data Compare {
   stretches: StretchCount?,  // compare this many stretches, over the zones that all specimens share
-  rings: RingCount?,         // how many zones each stretch has from core to surface, 10 by default
-  max_damage: Percentage?,   // the percentage of a shared zone that may be damaged, 5 by default
+  rings: RingCount?,  // how many zones each stretch has from core to surface, 10 by default
+  max_damage: Percentage?,  // the percentage of a shared zone that may be damaged, 5 by default
+  rank: Bool,  // rank the specimens in one line, with sentences only for pairs that share a rank
 }
   where rings is none or stretches is not none, "--rings needs --stretches",
     max_damage is none or stretches is not none, "--max-damage needs --stretches"
@@ -52,7 +53,10 @@ Profile is cli.Cli {
 }
 
 Compare is cli.Cli {
-  stretches as "--stretches N", rings as "--rings N", max_damage as "--max-damage P"
+  stretches as "--stretches N",
+  rings as "--rings N",
+  max_damage as "--max-damage P",
+  rank as "--rank"
 }
 
 // Nothing is printed until every slice has been measured.
@@ -70,9 +74,9 @@ fn run(options: Options) {
       }
     }
     :compare(folders, wanted) => if wanted.zoning() is some(zoning) {
-      Stdout.write(compare_by_stretch(folders, levels, zoning))
+      Stdout.write(compare_by_stretch(folders, levels, zoning, wanted.rank))
     } else {
-      Stdout.write(compare(folders, levels))
+      Stdout.write(compare(folders, levels, wanted.rank))
     }
   }
 }
@@ -94,18 +98,21 @@ fn Compare.zoning(self) -> Zoning? {
   }
 }
 
-fn compare(folders: Several, levels: [u16]) -> Text {
+fn compare(folders: Several, levels: [u16], wants_ranking: Bool) -> Text {
   // Each name is reported with the pooled counts of its own folder, at the cutoffs that were given,
   // and with the slices that aren't in them.
-  claim before comparison.report(named, tested, _) {
-    tested == levels and named.size == folders.size and every i, entry in named {
-      entry.name == folders[i].text() and any specimen.measure(path, plan) returned rib {
-        path == folders[i].path()
-          and plan.cutoffs == levels
-          and rib.is_total(entry.pooled)
-          and rib.is_left_out(entry.left_out)
+  claim before comparison.report(named, tested, _, is_ranked) {
+    tested == levels
+      and is_ranked == wants_ranking
+      and named.size == folders.size
+      and every i, entry in named {
+        entry.name == folders[i].text() and any specimen.measure(path, plan) returned rib {
+          path == folders[i].path()
+            and plan.cutoffs == levels
+            and rib.is_total(entry.pooled)
+            and rib.is_left_out(entry.left_out)
+        }
       }
-    }
   }
 
   var compared = List<Compared>(), first_white: u16? = none
@@ -120,21 +127,30 @@ fn compare(folders: Several, levels: [u16]) -> Text {
     compared.push(Compared { name: folder.text(), pooled: rib.total(), left_out: rib.left_out() })
   }
 
-  comparison.report(compared, levels)
+  comparison.report(compared, levels, none, wants_ranking)
 }
 
-fn compare_by_stretch(folders: Several, levels: [u16], zoning: Zoning) -> Text {
+fn compare_by_stretch(
+  folders: Several,
+  levels: [u16],
+  zoning: Zoning,
+  wants_ranking: Bool,
+) -> Text {
   // Each name is reported with the zones of its own folder, and with the slices that are left out.
-  claim before comparison.report_by_stretch(named, tested, used) {
-    tested == levels and used == zoning and named.size == folders.size and every i, entry in named {
-      entry.name == folders[i].text() and any specimen.measure(path, plan) returned rib {
-        path == folders[i].path()
-          and plan.cutoffs == levels
-          and plan.ring_count == zoning.ring_count
-          and entry.zones.are_of(rib, stretches.cut(rib, zoning.stretch_count))
-          and rib.is_left_out(entry.left_out)
+  claim before comparison.report_by_stretch(named, tested, used, is_ranked) {
+    tested == levels
+      and is_ranked == wants_ranking
+      and used == zoning
+      and named.size == folders.size
+      and every i, entry in named {
+        entry.name == folders[i].text() and any specimen.measure(path, plan) returned rib {
+          path == folders[i].path()
+            and plan.cutoffs == levels
+            and plan.ring_count == zoning.ring_count
+            and entry.zones.are_of(rib, stretches.cut(rib, zoning.stretch_count))
+            and rib.is_left_out(entry.left_out)
+        }
       }
-    }
   }
 
   var compared = List<Zoned>(), first_white: u16? = none
@@ -150,7 +166,7 @@ fn compare_by_stretch(folders: Several, levels: [u16], zoning: Zoning) -> Text {
     compared.push(Zoned { name: folder.text(), zones: pooled, left_out: rib.left_out() })
   }
 
-  comparison.report_by_stretch(compared, levels, zoning)
+  comparison.report_by_stretch(compared, levels, zoning, wants_ranking)
 }
 
 // The first specimen sets the value for white, which the others have to match.

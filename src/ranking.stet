@@ -22,6 +22,10 @@ pub fn Ranking.unranked(self) -> List<Size> {
   positions(@ranks.size).filter(at => @ranks[at] is none)
 }
 
+pub fn Ranking.share_rank(self, a: Size, b: Size) -> Bool {
+  @ranks[a] is not none and @ranks[a] == @ranks[b]
+}
+
 fn positions(count: Size) -> List<Size> { List.filled_by(count, at => at) }
 
 fn by_mean(specimens: [Counts]) -> List<Size> {

@@ -39,6 +39,9 @@ pub fn titled(title: Str, rows: [List<Text>]) -> Text {
   "{title}\n{unicode.format_table(rows, alignments)}"
 }
 
+// A name as a table shows it, which is without control characters or direction marks.
+pub fn shown_name(name: Str) -> Text { unicode.format_table([[name]], []).trim_suffix("\n") }
+
 // A row for each named area, with its compactness at each cutoff.
 pub fn compactness(
   title: Str,
