@@ -924,6 +924,41 @@ test "a profile's stretches match the plain version" (seed: Int) with scenarios 
   })
 }
 
+fn paragraphs(arguments: Str) -> List<List<Text>> {
+  report = run_command(arguments).stdout
+  report.split_text("\n\n").map(part => part.lines().map(line => "{line}"))
+}
+
+// What `--rank` should print in place of one place's sentences.
+fn plain_ranking(names: [Text], counted: [List<Counts>], sentences: [Text]) -> List<Text> {
+  pooled = counted.map(areas => Counts {
+    intact: areas.sum(area => area.intact),
+    damaged: 0,
+    bone: [0, 1].map(i => areas.sum(area => area.bone[i])),
+  })
+
+  place = sentences[0].cut(':').0
+  ranks = plain.ranks(pooled).map(rank => rank.map(at => names[at]))
+  unranked = names.filter(name => not ranks.any(rank => rank.has(name)))
+  var lines = List<Text>(), next = 0
+  if not ranks.is_empty() {
+    lines.push("{place}: Most to least compact: {ranks.map(rank => rank.join(", ")).join(" > ")}.")
+  }
+
+  if not unranked.is_empty() {
+    lines.push("{place}: Nothing to rank in {unranked.join(", ")}.")
+  }
+
+  for i, a in names {
+    for b in names[i + 1..] {
+      if ranks.any(rank => rank.has(a) and rank.has(b)) { lines.push(sentences[next]) }
+      next += 1
+    }
+  }
+
+  lines
+}
+
 test "a comparison's zones, counts and calls match the plain version" (seed: Int) with scenarios {
   var rng = random.new(seed), files = List<(Text, List<u8>)>()
   names = ["a", "b", "c"]
@@ -933,9 +968,10 @@ test "a comparison's zones, counts and calls match the plain version" (seed: Int
   rng.shuffle(edit order)
   options = "-c 60,140 --rings 3 --stretches {count} --max-damage {limit}"
   with_files(files, () => {
-    report = run_command("compare {order.map(i => names[i]).join(" ")} {options}").stdout
-    parts = report.split_text("\n\n").map(part => part.lines())
-    expect parts.size == 2 * (count + 1)
+    given = order.map(i => "{names[i]}")
+    parts = paragraphs("compare {given.join(" ")} {options}")
+    ranked_parts = paragraphs("compare {given.join(" ")} {options} --rank")
+    expect parts.size == 2 * (count + 1) and ranked_parts.size == parts.size
 
     // The last place is the whole rib.
     for place in 0..=count {
@@ -964,6 +1000,10 @@ test "a comparison's zones, counts and calls match the plain version" (seed: Int
           expect verdicts.count(line => line.contains(call)) == Int(holds)
         }
       }
+
+      expect ranked_parts[2 * place] == rows
+      expect ranked_parts[2 * place + 1]
+        == plain_ranking(given, order.map(i => counted[i]), verdicts)
     }
   })
 }
@@ -1133,5 +1173,80 @@ test "a profile has no ranking" with scenarios {
     outcome = run_command("profile a -c 100 --rank")
     expect outcome is CommandResult { exit_code: 2, stdout: "", .. }
     expect outcome.stderr.contains("--rank")
+  })
+}
+
+test "each stretch and the whole rib get their own ranking" with scenarios {
+  expected = """
+    0-50%: Compactness, % by cutoff
+    specimen  unused    100   150  spread
+    a            0.0  100.0  87.5    12.5  ██████████████████▒▒
+    b            0.0   62.5  50.0    12.5  ██████████▒▒▒·······
+    c            0.0   37.5  25.0    12.5  █████▒▒▒············
+    █ bone at every cutoff   ▒ depends on the cutoff   · never bone
+
+    0-50%: Most to least compact: a > b > c.
+
+    50-100%: Compactness, % by cutoff
+    specimen  unused   100   150  spread
+    a            0.0  50.0  37.5    12.5  ████████▒▒··········
+    b            0.0  37.5  25.0    12.5  █████▒▒▒············
+    c            0.0  87.5  75.0    12.5  ███████████████▒▒▒··
+    █ bone at every cutoff   ▒ depends on the cutoff   · never bone
+
+    50-100%: Most to least compact: c > a > b.
+
+    Whole rib: Compactness, % by cutoff
+    specimen  unused   100   150  spread
+    a            0.0  75.0  62.5    12.5  █████████████▒▒·····
+    b            0.0  50.0  37.5    12.5  ████████▒▒··········
+    c            0.0  62.5  50.0    12.5  ██████████▒▒▒·······
+    █ bone at every cutoff   ▒ depends on the cutoff   · never bone
+
+    Whole rib: Most to least compact: a > c > b.
+
+    """
+
+  files = filled_rib("a", [14, 6]) + filled_rib("b", [8, 4]) + filled_rib("c", [4, 12])
+  with_files(files, () => {
+    expect run_command("compare a b c -c 100,150 --stretches 2 --rings 1 --rank")
+      == CommandResult { stdout: expected }
+  })
+}
+
+test "a stretch with no shared zone has nothing to rank" with scenarios {
+  expected = """
+    0-50%: Compactness, % by cutoff
+    specimen  unused  100  150  spread
+    a          100.0    -    -       -
+    b          100.0    -    -       -
+    █ bone at every cutoff   ▒ depends on the cutoff   · never bone
+    Rings not shared: 1.
+
+    0-50%: Nothing to rank in a, b.
+
+    50-100%: Compactness, % by cutoff
+    specimen  unused   100   150  spread
+    a            0.0  50.0  37.5    12.5  ████████▒▒··········
+    b            0.0  62.5  50.0    12.5  ██████████▒▒▒·······
+    █ bone at every cutoff   ▒ depends on the cutoff   · never bone
+
+    50-100%: Most to least compact: b > a.
+
+    Whole rib: Compactness, % by cutoff
+    specimen  unused   100   150  spread
+    a           50.0  50.0  37.5    12.5  ████████▒▒··········
+    b           50.0  62.5  50.0    12.5  ██████████▒▒▒·······
+    █ bone at every cutoff   ▒ depends on the cutoff   · never bone
+
+    Whole rib: Most to least compact: b > a.
+
+    """
+
+  files = rib_files("a", [:masked(filled(14), "#### .... .... ...."), :clean(filled(6))])
+    + filled_rib("b", [2, 8])
+  with_files(files, () => {
+    expect run_command("compare a b -c 100,150 --stretches 2 --rings 1 --rank")
+      == CommandResult { stdout: expected }
   })
 }
