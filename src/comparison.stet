@@ -1,6 +1,6 @@
 // The report on several specimens: their compactness, and a verdict on each pair or a ranking.
 import printf
-import ./counts { Counts }
+import ./counts { Counts, is_more_compact }
 import ./ranking { Ranking }
 import ./runs { Runs }
 import ./tables
@@ -175,6 +175,11 @@ fn conclusions(
       and if used is some(found) { found == ranking.of(specimens.map(rib => rib.1)) }
   }
 
+  claim before ranking_lines(named, used) {
+    named == specimens.map(rib => tables.shown_name(rib.0))
+      and used == ranking.of(specimens.map(rib => rib.1))
+  }
+
   if not wants_ranking { return sentences(specimens, cutoffs, is_zoned, none) }
   ranked = ranking.of(specimens.map(rib => rib.1))
   names = specimens.map(rib => tables.shown_name(rib.0))
@@ -240,15 +245,6 @@ fn sentences(
 
 spec fn judges(lines: [Text], first: (Text, Counts), second: (Text, Counts)) -> Bool {
   any line in lines { is_fair(line, first, second) }
-}
-
-// This is written apart from the verdict's own terms, so that one slip can't change both.
-spec fn is_more_compact(a: Counts, b: Counts) -> Bool {
-  a.intact > 0
-    and b.intact > 0
-    and 0 < a.bone.size
-    and a.bone.size == b.bone.size
-    and every i in 0..a.bone.size { a.bone[i] * b.intact > b.bone[i] * a.intact }
 }
 
 // Whether a sentence names the one that's more compact first, or else makes no call.

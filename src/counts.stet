@@ -17,6 +17,15 @@ pub spec fn Counts.count(self, mark: Int) -> Int {
   @bone.get(mark - first_bone_mark) else 0
 }
 
+// This is written apart from the verdict's own terms, so that one slip can't change both.
+pub spec fn is_more_compact(a: Counts, b: Counts) -> Bool {
+  a.intact > 0
+    and b.intact > 0
+    and 0 < a.bone.size
+    and a.bone.size == b.bone.size
+    and every i in 0..a.bone.size { a.bone[i] * b.intact > b.bone[i] * a.intact }
+}
+
 // Adds up separate areas that were measured at the same cutoffs.
 pub fn total(parts: [Counts], cutoff_count: Size) -> Counts {
   require every part in parts { part.bone.size == cutoff_count }
