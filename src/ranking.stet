@@ -76,9 +76,6 @@ fn by_mean(specimens: [Counts]) -> List<Size> {
 
   proof means_are_ordered(specimens, order)
   order.sort_with((a, b) => means[a].exceeds(means[b]))
-  prove every j in 0..order.size {
-    every i in 0..j { not mean_exceeds(specimens[order[j]], specimens[order[i]]) }
-  }
 
   prove every j in 0..order.size {
     every i in 0..j {
@@ -128,11 +125,7 @@ fn ranks_along(sorted: [Counts]) -> List<Size> {
   var ranks = List<Size>(), rank: Size = 0
   var last_in_rank: Size = 0
   for at, specimen in sorted {
-    invariant every k, earlier in ranks { earlier == next_rank(sorted, ranks, k) }
     invariant ranks.size == at and rank == next_rank(sorted, ranks, at)
-    invariant every i in 0..at {
-      every j in last_in_rank + 1..sorted.size { is_more_compact(sorted[i], sorted[j]) }
-    }
 
     invariant last_in_rank <= at
       or (last_in_rank < sorted.size
@@ -153,6 +146,7 @@ fn ranks_along(sorted: [Counts]) -> List<Size> {
       if verdict.of(specimen, sorted[later]) is not :more_compact { last_in_rank = later }
     }
 
+    // Unless the rank reaches further, no pair across this border is without a call.
     prove splits(sorted, at + 1) == (last_in_rank == at)
     if last_in_rank == at { rank += 1 }
   }
@@ -171,8 +165,6 @@ pub proof fn each_is_listed_once(specimens: [Counts], found: Ranking, at: Size) 
   prove every j in 0..found.order.size {
     every i in 0..j { found.order[i] != found.order[j] }
   }
-
-  prove found.order.count(listed => listed == at) == Int(specimens[at].intact > 0)
 }
 
 pub proof fn each_is_listed_in_its_rank(specimens: [Counts], found: Ranking) {

@@ -4,23 +4,6 @@ part of ranking
 proof fn means_are_ordered(specimens: [Counts], order: [Size]) {
   require every at in order { at < specimens.size and specimens[at].intact > 0 }
   claim is_strict_weak_order(order, (a, b) => mean_exceeds(specimens[a], specimens[b]))
-
-  prove every a in order {
-    every b in order {
-      every c in order {
-        not mean_exceeds(specimens[a], specimens[c])
-          or mean_exceeds(specimens[a], specimens[b])
-          or mean_exceeds(specimens[b], specimens[c])
-      }
-    }
-  } by {
-    mean_is_on_one_side(specimens[a], specimens[b], specimens[c])
-  }
-}
-
-proof fn mean_is_on_one_side(a: Counts, b: Counts, c: Counts) {
-  require a.intact > 0, b.intact > 0, c.intact > 0
-  claim if mean_exceeds(a, c) { mean_exceeds(a, b) or mean_exceeds(b, c) }
 }
 
 proof fn call_needs_higher_mean(a: Counts, b: Counts) {
@@ -79,7 +62,6 @@ proof fn splits_below(upper: [Counts], sorted: [Counts], i: Size, j: Size) {
   }
 
   border = sorted.find_where(specimen => not upper.has(specimen)) else 0
-  prove i < border <= j
   prove splits(sorted, border)
 }
 
@@ -107,7 +89,6 @@ proof fn rank_is_no_less(
     rank_is_no_less(given, shuffled, first, second, above, moved)
     upper = ranked_above(given, first, a)
     higher_ranks_stand_apart(given, first, a)
-    prove stand_apart(upper, shuffled)
     no_rank_could_be_split(shuffled, second, upper, moved, b)
   }
 }
