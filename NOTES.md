@@ -36,12 +36,12 @@
 - A whole rib pools the pixels of its slices, so a large slice weighs more than a small one.
 - `Whole rib` pools the pixels of the shared zones, and doesn't weigh the zones alike, since the whole
   rib's share of bone is what bears on buoyancy.
-- A ranking has a ` > ` wherever rule 3 allows one.
 - A folder that's given twice is two specimens, so a ranking names it twice.
 - Strength uses the distance to the whole outline, damaged or not, since that's where the surface was.
 - A tie at any cutoff withholds the call, as when both specimens are solid at the lowest one.
 - Cutoffs are sorted, and each is tested once. One above a slice's white is refused.
-- An option that's given twice is refused, so all the cutoffs go in one list.
+- An option with a value is refused if it's given twice, so all the cutoffs go in one list. A second
+  `--rank` changes nothing.
 - All the slices in a run have to have the same value for white. Masks may have any.
 - A mask with no slice, or two files for one slice, is refused. Names that start with a dot are
   ignored, and so is anything beside the three folders.

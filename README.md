@@ -66,10 +66,42 @@ stiffest direction and center. `spread` is how far a number moves across the cut
 | `--rings N` | Rings from core to surface, from 1 to 1,000. The default is 10. `compare` takes it only with `--stretches`. |
 | `--stretches N` | Cuts each rib into N equal stretches, from 1 to 100. |
 | `--max-damage P` | For `compare --stretches`: how much of a shared zone may be damaged, as a whole percentage from 0 to 100. The default is 5. |
+| `--rank` | For `compare`: ranks the specimens in one line, with sentences only for pairs that share a rank. |
 | `--pixel-mm MM` | A pixel's side. Without it, lengths are in pixels. |
 | `--csv slices`, `--csv rings` | Unrounded CSV in place of the tables. `slices` has the integer moments, which are always in pixels, the second moments of area (`i_`) and the section moduli (`z_`). |
 
 It exits with 1 for input that it can't measure, 2 for a wrong command line and 3 if output was lost.
+
+## A ranking
+
+`compare --rank` puts the specimens in one line:
+
+    $ ../../out/bonefold compare solid spongy infilled -c 120-160/20 --rank
+    Compactness, % by cutoff
+    specimen  damaged   120   140   160  spread
+    solid         1.3  94.1  94.1  93.7     0.4  ███████████████████·
+    spongy        1.3  75.7  75.7  75.3     0.3  ███████████████·····
+    infilled      1.3  86.5  62.5  57.3    29.2  ███████████▒▒▒▒▒▒···
+    █ bone at every cutoff   ▒ depends on the cutoff   · never bone
+
+    Most to least compact: solid > spongy, infilled.
+    No call on spongy and infilled: spongy leads at 140, 160; infilled leads at 120.
+
+- Specimens go by their mean compactness over the cutoffs, highest first, with no rounding. Equal
+  means keep the order given.
+- There's a ` > ` just where every specimen before it is more compact than every one after it, at
+  every cutoff. So two that get no call share a rank, along with any that lie between them.
+- Only pairs that share a rank get a sentence.
+- Specimens with no intact pixels counted are named on a line of their own: `Nothing to rank in f, e.`
+- With `--stretches`, each stretch and the whole rib get their own ranking, as in
+  `0-50%: Most to least compact: a > b.`
+
+There can still be a call within a rank. With the cutoff 100 too, `infilled` gets no call against
+either of the others, so there's nowhere to put a ` > `:
+
+    Most to least compact: solid, infilled, spongy.
+    solid is more compact than spongy at every cutoff, by 18.3 to 18.4 points.
+    …
 
 ## Stretch by stretch
 
@@ -170,6 +202,7 @@ to 65,535 pixels on a side, which is as far as 64-bit moments reach.
 - Damage within `--max-damage P` can still move a compactness by up to P points.
 - `Whole rib` weighs each shared zone by the specimen's own pixels in it. So if two ribs are thickest
   in different stretches, its call can go against that of every stretch.
+- A ranking doesn't quote names, so one that has `, ` or ` > ` in it reads as two.
 - The names 1.9 and 1.10 alone are read as decimals, so 1.10 comes first.
 
 ## What's proved, and what's tested
@@ -205,8 +238,9 @@ tested, and so is accepting those two.
   when they aren't cut into stretches.
 - The verdict is "more compact" exactly when both specimens have intact pixels and the first one's
   fraction of bone is strictly greater at every cutoff, with no rounding.
-- Every pair gets a sentence. It starts "A is more compact than B at every cutoff" if that's so of A,
-  whichever was named first, and starts "No call on" if it's so of neither.
+- Every pair gets a sentence, or with `--rank` just those that share a rank. It starts "A is more
+  compact than B at every cutoff" if that's so of A, whichever was named first, and starts "No call on"
+  if it's so of neither.
 - The order in which two are named doesn't matter, verdicts never go in a circle, and scaling up a
   specimen's counts or changing only its count of damaged pixels never makes it beat the original.
 
@@ -228,6 +262,16 @@ the line that names them.
 Reading the options, choosing the slice that's shown for a stretch, and printing a report, row or CSV
 number for each stretch are only tested. So is the line that lists the rings.
 
+**Proved of a ranking,** which is made from the counts of its own report:
+- Each specimen is ranked once if it has intact pixels, and otherwise listed once as having nothing to
+  rank, and never both.
+- A specimen is more compact at every cutoff than each one in a lower rank. No rank could be split
+  with that still true.
+- Specimens go by their exact means, and equal means keep the order given.
+- The same counts in any order get the same ranks.
+
+Reading `--rank`, and writing the two lines from those ranks and that list, are only tested.
+
 **Tested:**
 - The samples in memory are the picture's, for PGM and for each layout of TIFF. The TIFF reader has
   met files from libtiff (test/libtiff/), but none from a real scanner.
@@ -237,6 +281,8 @@ number for each stretch are only tested. So is the line that lists the rings.
 - The printed stretches, the slices shown for them, the rings not shared, and each place's compactness
   and calls equal the plain version's, on generated ribs. test/stretches.py cuts 1,500 slices into 100
   stretches of 1,000 rings.
+- Rankings equal the plain version's, on generated counts and as printed for generated ribs.
+  test/ranking.py checks 300 ribs, and 12 at 65,535 cutoffs, against exact fractions.
 - The built program's numbers equal plain sums at full size and at the greatest width and height
   (test/large.py), ring by ring (test/rings.py), and on a solid slice of the largest size
   (slow/largest.py, which is run by hand).
