@@ -201,7 +201,11 @@ fn ranking_lines(names: [Text], ranked: Ranking) -> List<Text> {
 fn name_list(names: [Text], positions: [Size]) -> Text { positions.map(at => names[at]).join(", ") }
 
 // A ranking stands in for the sentences, except within a rank.
-fn needs_sentence(ranked: Ranking?, i: Size, j: Size) -> Bool { ranked?.share_rank(i, j) else true }
+fn needs_sentence(ranked: Ranking?, i: Size, j: Size) -> Bool {
+  claim result == (ranked is none or (ranked is some(found) and found.share_rank(i, j)))
+
+  ranked?.share_rank(i, j) else true
+}
 
 // Every pair that needs one gets a fair sentence, and nothing else is said.
 fn sentences(
