@@ -207,70 +207,69 @@ to 65,535 pixels on a side, which is as far as 64-bit moments reach.
 
 ## What's proved, and what's tested
 
-**Proved of each slice,** for any samples, outline, cutoffs and number of rings:
-- Every ring's pixel counts, and the bone's integer moments, are exactly the plain sums over its
-  pixels that src/meaning.stet defines. That's the claim on `section.measure`, and it's about the
-  vector code that runs. So no carry, 16-bit count, wrapping sum or division by a reciprocal spoils a
-  number, at any size.
-- An undamaged pixel inside the outline is bone just if it reaches the cutoff, and otherwise cavity.
+The proofs cover counting pixels, pooling the counts and comparing them. What comes before and after
+that is **only tested, for every rule below:**
+- Reading the command line.
+- Finding all of a folder's slices, pairing them with their masks, choosing their order and having
+  each one measured.
+- Reading pixels from a file, and filling an outline and finding its center. The proofs suppose that
+  a row of pixels is the same each time it's read.
+- That good input gets an answer, with no refusal or panic.
+- Printing the results with the right labels: the tables and their percentages, CSV, sentences,
+  rankings, and the lines on slices left out and rings not shared.
+
+**Proved of each slice,** for any pixels, outline, cutoffs and number of rings:
+- Every ring's pixel counts, and the bone's integer moments, are exactly the plain pixel-by-pixel sums
+  (src/meaning.stet). That's proved of the fast code that runs (`section.measure`), at any size.
+- An undamaged pixel inside the outline is bone if it reaches the cutoff, and otherwise cavity.
 - A damaged pixel is neither. What the scan shows under damage or outside the outline changes no
   count and no moment.
-- Each pixel is counted in exactly one ring, that of the smallest copy of the outline that has it. The
-  rings add up to their slice.
-- Every pass is given the scan and the damage mask that were paired for that slice.
+- Each pixel inside the outline is counted in exactly one ring, that of the smallest copy of the
+  outline that has it. The rings add up to their slice.
+- A slice is measured with the scan, outline and damage mask that were paired for it.
+- An outline that marks all four corners is never measured, unless it marks every pixel or exactly
+  the frame.
 
-That proof starts from the rows of samples once they're in memory, the filled outline with its
-center, and the list of cutoffs. Getting those from the files and the command line is only tested. It
-supposes that a row is the same each time it's read. That a good slice is measured at all, with no
-refusal or panic, is only tested too.
-
-**Proved of an outline:** one that marks all four corners is never measured, unless it marks every
-pixel or exactly the frame. That starts from its marked pixels. Reading those from its file is only
-tested, and so is accepting those two.
+Working out strength, direction and center from the moments is only tested.
 
 **Proved of a specimen and of a comparison:**
 - A specimen's counts, in all and in each ring, are the sums of its slices'. So its two profiles add
   up to the same pixels.
-- `compare` puts each folder's name with the pooled counts that were measured in that folder.
-- It lists as left out just that folder's slices that add no pixel, intact or damaged, to those counts,
-  once each and in order.
-- Sorting loses and repeats no slice, and the same slices in any order give the same pooled counts
-  when they aren't cut into stretches.
-- The verdict is "more compact" exactly when both specimens have intact pixels and the first one's
-  fraction of bone is strictly greater at every cutoff, with no rounding.
+- Sorting loses and repeats no slice. Without `--stretches`, the same slices in any order give the
+  same totals.
+- `compare` puts each folder's name with that folder's counts.
+- The slices listed as left out are just those that add no pixel, intact or damaged, once each and in
+  order. That these are the ones with all-black outlines is only tested.
+- A is called more compact than B exactly when both have intact pixels and A's fraction of bone is
+  greater at every cutoff, with no rounding. It doesn't matter which is named first, and calls never
+  go in a circle.
 - Every pair gets a sentence, or with `--rank` just those that share a rank. It starts "A is more
-  compact than B at every cutoff" if that's so of A, whichever was named first, and starts "No call on"
-  if it's so of neither.
-- The order in which two are named doesn't matter, verdicts never go in a circle, and scaling up a
-  specimen's counts or changing only its count of damaged pixels never makes it beat the original.
-
-Finding all of a folder's slices, pairing them with their masks and which order they go in are only
-tested. So are the rest of a sentence, with its margins or who leads where, and printing the sentences,
-tables and CSV. That the slices left out are those with all-black outlines is only tested too, as is
-the line that names them.
+  compact than B at every cutoff" if there's a call, and otherwise "No call on". The rest of it, with
+  the margins or who leads where, is only tested.
+- Two specimens with the same fractions of bone get no call, whatever their sizes or amounts of
+  damage. But a damage mask can change those fractions, and so decide a call.
 
 **Proved of stretches and zones:**
-- Each slice of a rib is in just the stretch that holds its middle. Every outlined slice is in exactly
-  one, a stretch's counts are the sums of its slices', and the stretches add up to the whole rib.
-- A zone is shared exactly when the rule above says so, in whatever order the specimens are given.
-- Each report of `compare --stretches` is made from every specimen's own counts over those same zones,
-  with all its other pixels there as unused. A stretch's list of rings has just those that aren't
-  shared. The verdicts and sentences are the ones proved above, before the place is put in front.
-- With `--max-damage 0`, two ribs that differ only in their damage masks get no call, in any stretch or
-  in the whole rib (src/remasking.stet). That starts from the same samples and rings in memory.
+- Every outlined slice is in exactly one stretch, the one that holds its middle. Slices are taken to
+  be evenly spaced, even if their names are uneven positions.
+- A stretch's counts are the sums of its slices', and the stretches add up to the whole rib.
+- A zone is shared exactly when, in every specimen, it has an intact pixel and no more damage than
+  `--max-damage`. The order of the specimens doesn't matter.
+- In each report of `compare --stretches`, every specimen is counted over those same zones, and all
+  its other pixels there are unused. The rules above for calls and sentences hold of those counts.
+- The rings listed for a stretch are just those that aren't shared.
+- With `--max-damage 0`, which isn't the default, two ribs that differ only in their damage masks get
+  no call, in any stretch or in the whole rib (src/remasking.stet).
 
-Reading the options, choosing the slice that's shown for a stretch, and printing a report, row or CSV
-number for each stretch are only tested. So is the line that lists the rings.
+Choosing the slice that `profile` shows for a stretch is only tested.
 
 **Proved of a ranking,** which is made from the counts of its own report:
-- Each specimen is ranked once if it has intact pixels, and otherwise listed once as having nothing to
-  rank, and never both.
+- Each specimen is ranked once if it has intact pixels counted, and otherwise listed once as having
+  nothing to rank, and never both.
 - A specimen is more compact at every cutoff than each one in a lower rank. No rank could be split
   with that still true.
 - Specimens go by their exact means, and equal means keep the order given.
-- The same counts in any order get the same ranks.
-
-Reading `--rank`, and writing the two lines from those ranks and that list, are only tested.
+- The order in which specimens are given changes no specimen's rank.
 
 **Tested:**
 - The samples in memory are the picture's, for PGM and for each layout of TIFF. The TIFF reader has
@@ -292,9 +291,10 @@ Reading `--rank`, and writing the two lines from those ranks and that list, are 
 - Damaged, unreadable, unpaired and mismatched files are refused, and no number is printed where
   there's nothing to measure.
 
-**Checked at run time:** that a grader's first guess is near enough to every level, that an outline's
-runs are in order and on the picture, that no area has more bone than intact pixels, and that other
-arithmetic doesn't overflow. The proofs rely on these checks, and one that fails stops the run.
+**Checked on every run:** that the shortcut for comparing a pixel with many cutoffs suits the cutoffs
+given, that an outline's pixels are stored in order and lie on the picture, that no area has more bone
+than intact pixels, and that other arithmetic doesn't overflow. The proofs rely on these checks, and
+one that fails stops the run.
 
 The claims are beside the code, and their lemmas are in src/proofs/. Proving them all afresh takes
 about two minutes.
