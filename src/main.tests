@@ -299,6 +299,21 @@ test "an outline may mark all, the frame or three corners, and damage all four" 
   })
 }
 
+test "an outline or a damage mask of labels is refused" with scenarios {
+  (scan, outline) = ("55555 5###5 5#5#5 5###5 55555", "..... .###. .###. .###. .....")
+  path = "rib/{each("outlines", "damage")}/1.pgm"
+  var files = slice_files("good", "1", scan, outline) + slice_files("rib", "1", scan, outline)
+  files.retain(((other, _)) => other != path)
+  files.push((path, pgm_file(drawn(outline).map(row => row.map(mark => 1 + Int(mark > 0))))))
+
+  reason = "it has no black pixel, and more than one value. The background has to be black"
+  with_files(files, () => {
+    for arguments in ["profile rib -c 100", "compare good rib -c 100"] {
+      expect run_command(arguments) == refused(1, "{path}: {reason}")
+    }
+  })
+}
+
 test "a BigTIFF is refused as what it is" with scenarios {
   files: List<(Text, List<u8>)> = [
     ("rib/slices/1.tif", concat(["II+\u{0}", u32(8).le_bytes(), u64(16).le_bytes(), [0; 16]])),
