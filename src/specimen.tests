@@ -1,7 +1,7 @@
 import random
 import system { FakeDisk }
 import ./counts { Counts }
-import ./samples { Grid, drawn, pgm_file, tiff_file }
+import ./samples { Grid, TiffLayout, drawn, pgm_file, picture_of, tiff_file }
 
 // Slice 9 has a line for its outline, and a damaged corner.
 fn disk_with_rib() -> FakeDisk {
@@ -245,6 +245,55 @@ test "with four corners, only the whole picture or its frame is measured" (seed:
     has_corners = [0, height - 1].all(y => outline[y][0] == 1 and outline[y][width - 1] == 1)
     expect refusal().contains("corners") == has_corners
   }
+}
+
+// Gives the only slice this outline or damage mask. Otherwise its outline is just one pixel.
+fn expect_black_or_one_value(kind: Str, mask: Grid, file: [u8]) {
+  var dot = mask.map(row => List.filled(row.size, 0))
+  dot[0][0] = 1
+  keep_only(dot)
+  path = if kind == "outline" { "rib/outlines/s9.PGM" } else { "rib/damage/s9.pgm" }
+  Fs.files[path] = copy file
+
+  samples = mask.flat_map(row => row)
+  if samples.has(0) {
+    expect not refusal().contains("background")
+  } else if samples.any(sample => sample != samples[0]) {
+    expect refusal().starts_with("{path}: it has no black pixel")
+  } else if kind == "outline" {
+    expect measured([50], 1).total()
+      == Counts { intact: samples.size, damaged: 0, bone: [samples.size] }
+  } else {
+    expect measured([50], 1).total() == Counts { intact: 0, damaged: 1, bone: [0] }
+  }
+}
+
+test "a mask with no black in it is measured just if it's all one value" (seed: Int) {
+  var rng = random.new(seed)
+  (width, height, sample_size) = (1 + rng.below(70), 1 + rng.below(4), 1 + rng.below(2))
+
+  // Some of these differ in just one byte, or have one that's 0.
+  values: List<Int> = if sample_size == 1 { [0, 1, 2, 255] } else { [0, 1, 256, 257, 513, 65_535] }
+  var mask = List.filled(height, List.filled(width, values[rng.below(values.size)]))
+  for _ in 0..each(0, 1, 2) {
+    mask[rng.below(height)][rng.below(width)] = values[rng.below(values.size)]
+  }
+
+  file = if rng.chance(0.3) {
+    pgm_file(mask, values[values.size - 1])
+  } else {
+    tiff_file(mask, TiffLayout { is_big_endian: rng.chance(0.5), sample_size })
+  }
+
+  expect_black_or_one_value(each("outline", "damage"), mask, file)
+}
+
+test "that goes for every row of a mask that takes several reads" {
+  var mask = List.filled(4, List.filled(22_000, 1))
+  expect picture_of(mask, 65_535).rows_per_read() == 2
+  mask[each(0..4)].fill(2)
+  if each(false, true) { mask[3][21_999] = 0 }
+  expect_black_or_one_value("damage", mask, pgm_file(mask, 65_535))
 }
 
 // Nothing tells this from a filled shape with a notch.
