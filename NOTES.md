@@ -28,6 +28,7 @@
 13. With `--rank`, in each report, every specimen given is either ranked once or said to have nothing
     to rank, and never both.
 14. The order in which specimens are given changes no specimen's rank.
+15. A mask with no black in it is measured only if it's all one value.
 
 ## Other rules
 - The researcher gives the cutoffs. None is chosen automatically.
@@ -49,7 +50,8 @@
   stops the run, and so does finding the file half written.
 - A link inside a specimen can't lead out of the folder that it's in, such as slices/.
 - An outline may be a line or a filled shape, with no option to say which.
-- Just one of an outline's faults is reported: its size, or else its corners, pieces or center.
+- Just one of an outline's faults is reported: its size, or else its background, corners, pieces or
+  center.
 - A filled outline has to be one piece, and to surround its own center, which is taken to the nearest
   half pixel. So a speck beside it is refused, and so is a line with a gap, unless what's left of it
   still covers its own center. A broken rib needs one outline, with the break masked as damage.

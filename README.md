@@ -165,9 +165,10 @@ Either CSV keeps all its rows, and gains a last column, `stretch`: its number fr
 Every slice needs an outline of the same name and size. Only damaged slices need a damage mask, but
 the folder has to be there. In either mask, any pixel that isn't black is marked.
 
-Draw both masks in white on black. An outline that marks all four corners of its picture is refused,
-unless it marks every pixel or exactly the one-pixel frame around the edge. Those two mean the whole
-picture. A damage mask may mark anything.
+Draw both masks in white on black. One that has no black pixel is refused unless it's all one value,
+so labels such as 1 for the background and 2 for the section won't do. An outline that marks all four
+corners of its picture is refused, unless it marks every pixel or exactly the one-pixel frame around
+the edge. Those two mean the whole picture. A damage mask may mark any pixels.
 
 Slices may be named by position, as in -2, 1.25 and 1.5. If every name in a specimen is a decimal
 number (an optional minus, digits, and optionally a point and more digits), and no two have the same
@@ -288,6 +289,7 @@ Choosing the slice that `profile` shows for a stretch is only tested.
 - Strength and direction, which are worked out in floats, agree with the textbook's rectangle and
   hollow ellipse.
 - Generated decimal names of up to 66 digits come out in order of value, each with its own counts.
+- A generated mask with no black in it, of either kind, is measured just if it's all one value.
 - Damaged, unreadable, unpaired and mismatched files are refused, and no number is printed where
   there's nothing to measure.
 

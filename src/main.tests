@@ -2,7 +2,7 @@
 import random
 import server/scenarios { CommandResult, run_command, start_command }
 import ./plain
-import ./samples { Grid, drawn, pgm_file, speckled }
+import ./samples { Grid, allowed, drawn, pgm_file, speckled }
 import ./counts { Counts }
 
 fn file(path: Str, art: Str) -> (Text, List<u8>) { (path, pgm_file(drawn(art))) }
@@ -365,7 +365,7 @@ fn add_rib(edit rng: random.Rng, name: Str, edit files: List<(Text, List<u8>)>) 
     (width, height) = (1 + rng.below(6), 1 + rng.below(6))
     scan = speckled(edit rng, width, height, rng.float())
     outline = List.filled(height, List.filled(width, 1))
-    damage = speckled(edit rng, width, height, 0.3)
+    damage = allowed(speckled(edit rng, width, height, 0.3))
     for (kind, rows) in [("slices", scan), ("outlines", outline), ("damage", damage)] {
       files.push(("{name}/{kind}/{slice}.pgm", pgm_file(rows)))
     }
@@ -884,7 +884,7 @@ fn add_damaged(
   var rib = List<List<Counts>>()
   for at, (scan, outline) in slices {
     chance = [0.0, 0.0, 0.0, 0.03, 0.2, 1.0][rng.below(6)]
-    damage = speckled(edit rng, scan[0].size, scan.size, chance)
+    damage = allowed(speckled(edit rng, scan[0].size, scan.size, chance))
     for (kind, rows) in [("slices", scan), ("outlines", outline), ("damage", damage)] {
       files.push(("{name}/{kind}/{at}.pgm", pgm_file(rows)))
     }

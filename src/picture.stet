@@ -25,6 +25,7 @@ pub table Problem | message: Str {
   reversed_bits   | "its bytes have their bits reversed. Save it with a fill order of 1"
   turned          | "it's stored turned or flipped. Save it with its first row at the top"
   inverted        | "it has 0 for white. Save it with 0 for black"
+  no_background   | "it has no black pixel, and more than one value. The background has to be black"
 }
 
 pub type Picture {
@@ -32,6 +33,7 @@ pub type Picture {
   pub readonly height: Side,
   pub readonly white: u16,  // The brightest value that the format allows.
   pub readonly encoding: Encoding,
+  pub readonly is_all_marked: Bool = false,  // `as_mask` found no black, so it isn't read again.
   source: Source,
   strips: Strips,
 }
@@ -93,8 +95,34 @@ pub fn Picture.read_rows(self, top: Size, bottom: Size, edit into: [u8]) {
   }
 }
 
+// Refuses a picture that has no black, unless it's all one value. Labels such as 1 for the
+// background and 2 for the section would mark every pixel.
+pub fn Picture.as_mask(take self) -> Picture {
+  var stored = List<u8>(), darkest = u16.max_value(), brightest = u16(0), top: Size = 0
+  while top < @height {
+    // Nearly every mask has black in its first row, so that's read by itself.
+    bottom = if top == 0 { 1 } else { min(top + @rows_per_read(), @height) }
+    size = (bottom - top) * @row_size()
+    stored.grow_to(size, 0)
+    @read_rows(top, bottom, edit stored)
+    (low, high) = extremes(stored[..size], @encoding)
+    if low == 0 { return self }
+    (darkest, brightest) = (min(darkest, low), max(brightest, high))
+    top = bottom
+  }
+
+  @check_unchanged()
+  if darkest != brightest { fail Problem.no_background }
+  Picture { ..self, is_all_marked: true }
+}
+
 // Like `read_rows`, but leaves one byte for each pixel, which is 0 only if the pixel is black.
 pub fn Picture.read_mask_rows(self, top: Size, bottom: Size, edit into: [u8]) {
+  if @is_all_marked {
+    into[..(bottom - top) * @width].fill(1)
+    return
+  }
+
   @read_rows(top, bottom, edit into)
   if @encoding is not :one_byte { merge_pairs(edit into[..(bottom - top) * @row_size()]) }
 }
@@ -149,23 +177,31 @@ pub fn Picture.brightest(self) -> u16 {
   for top in 0..@height by @rows_per_read() {
     bottom = min(top + @rows_per_read(), @height)
     @read_rows(top, bottom, edit stored)
-    brightest = max(brightest, brightest_of(stored[..(bottom - top) * @row_size()], @encoding))
+    brightest = max(brightest, extremes(stored[..(bottom - top) * @row_size()], @encoding).1)
   }
 
   brightest
 }
 
-simd fn brightest_of(stored: [u8], encoding: Encoding) -> u16 {
-  var brightest = u16(0)
+// The darkest of some stored samples, and the brightest.
+simd fn extremes(stored: [u8], encoding: Encoding) -> (u16, u16) {
+  var darkest = u16.max_value(), brightest = u16(0)
   match encoding {
-    :one_byte => for sample in stored { brightest = max(brightest, sample) }
+    :one_byte => {
+      // Twice as many of these fit in a vector.
+      var low = u8.max_value(), high = u8(0)
+      for sample in stored { (low, high) = (min(low, sample), max(high, sample)) }
+      (darkest, brightest) = (low, high)
+    }
     :big_endian => for i in 0..stored.size / 2 {
-      brightest = max(brightest, stored.load_be16(2 * i))
+      sample = stored.load_be16(2 * i)
+      (darkest, brightest) = (min(darkest, sample), max(brightest, sample))
     }
     :little_endian => for i in 0..stored.size / 2 {
-      brightest = max(brightest, stored.load_le16(2 * i))
+      sample = stored.load_le16(2 * i)
+      (darkest, brightest) = (min(darkest, sample), max(brightest, sample))
     }
   }
 
-  brightest
+  (darkest, brightest)
 }

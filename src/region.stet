@@ -122,6 +122,10 @@ pub inline fn Region.extent(self, y: Size) -> Run? {
 // The pixels of a mask that aren't black.
 pub fn Region.marked_in(mask: Picture) -> Region {
   (width, step) = (mask.width, mask.rows_per_read())
+  if mask.is_all_marked {
+    return Region.of_rows(width, List.filled(mask.height, [Run { from: 0, to: width }]))
+  }
+
   var pixels = List.filled(step * mask.row_size() + 64, u8(0)), region = Region { width }
   for top in 0..mask.height by step {
     bottom = min(top + step, mask.height)

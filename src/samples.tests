@@ -46,6 +46,11 @@ pub fn speckled(edit rng: random.Rng, width: Size, height: Size, chance: F64) ->
   })
 }
 
+// The same marks, but all of one value if there's no black, so that the mask isn't refused.
+pub fn allowed(take mask: Grid) -> Grid {
+  if mask.any(row => row.has(0)) { mask } else { mask.map(row => row.map(_ => mask[0][0])) }
+}
+
 // A specimen whose slices have these numbers of intact and damaged pixels.
 pub fn specimen_of(slices: [(Int, Int)]) -> Specimen {
   var scans = List<Scan>()

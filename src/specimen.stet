@@ -334,7 +334,7 @@ fn read_mask(path: Path, scan: Picture) -> Picture {
     fail Refused { path: "{path}", reason }
   }
 
-  mask
+  mask.as_mask() catch Problem(problem) { fail Refused { path: "{path}", reason: problem.message } }
 }
 
 fn read_picture(path: Path) -> Picture {

@@ -1,7 +1,7 @@
 import random
 import system { FakeDisk }
 import ./counts { Counts }
-import ./samples { Grid, TiffLayout, drawn, pgm_file, picture_of, tiff_file }
+import ./samples { Grid, TiffLayout, allowed, drawn, pgm_file, picture_of, tiff_file }
 
 // Slice 9 has a line for its outline, and a damaged corner.
 fn disk_with_rib() -> FakeDisk {
@@ -238,7 +238,7 @@ test "with four corners, only the whole picture or its frame is measured" (seed:
   var outline = copy [whole, frame, striped, noise][each(0..4)]
   for _ in 0..each(0, 1, 2) { outline[rng.below(height)][rng.below(width)] ^= 1 }
 
-  keep_only(outline.map(row => row.map(mark => mark * (1 + rng.below(255)))))
+  keep_only(allowed(outline.map(row => row.map(mark => mark * (1 + rng.below(255))))))
   if outline == whole or outline == frame {
     expect measured([50], 1).total().intact == width * height
   } else {
