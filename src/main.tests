@@ -170,6 +170,56 @@ test "slices that are named by position go by value, unless two have the same" w
   })
 }
 
+test "files that are named by position need no ending" with scenarios {
+  files: List<(Text, List<u8>)> = [
+    file("rib/slices/-1.5", "#555"),
+    file("rib/outlines/-1.5", "####"),
+    file("rib/slices/-0.5", "##55"),
+    file("rib/outlines/-0.5.pnm", "####"),
+    file("rib/slices/0.5", "###5"),
+    file("rib/outlines/0.5", "####"),
+    file("rib/damage/0.5.pgm", "#..."),
+    file("rib/slices/1.5.PGM", "####"),
+    file("rib/outlines/1.5", "####"),
+    ("rib/slices/._1.5.PGM", []),
+    ("rib/outlines/.1.5.swp", []),
+  ]
+
+  expected = """
+    slice,ring,cutoff,bone,cavity,damaged,compactness,stretch
+    -1.5,1,100,1,3,0,0.25,1
+    -0.5,1,100,2,2,0,0.5,2
+    0.5,1,100,2,1,1,0.6666666666666666,3
+    1.5,1,100,4,0,0,1,4
+
+    """
+
+  with_files(files, () => {
+    expect run_command("profile rib -c 100 --rings 1 --stretches 4 --csv rings")
+      == CommandResult { stdout: expected }
+  })
+}
+
+test "a mask isn't put on a slice whose name just starts alike" with scenarios {
+  (slice, mask) = each(("1.25", "1.75"), ("1.pgm", "1.old"))
+  files = [
+    file("rib/slices/{slice}", "#5"),
+    file("rib/outlines/{slice}", "##"),
+    file("rib/damage/{mask}", ".#"),
+  ]
+
+  with_files(files, () => {
+    expect run_command("profile rib -c 100") == refused(1, "rib/damage/{mask}: it has no slice")
+  })
+}
+
+test "a position that starts with its point isn't taken for a hidden file" with scenarios {
+  reason = "its name is just a point and digits, so put a 0 first, as in 0.5.pgm"
+  with_files([".5", "1", "1.5"].flat_map(name => slice_files("rib", name, "#5", "##")), () => {
+    expect run_command("profile rib -c 100") == refused(1, "rib/slices/.5.pgm: {reason}")
+  })
+}
+
 test "a comparison" with scenarios {
   expected = """
     Compactness, % by cutoff
