@@ -116,7 +116,17 @@ pub proof fn order_changes_no_total(a: Specimen, b: Specimen, a_total: Counts, b
 }
 
 // One slice's name, and the names of its files.
-data Files { name: Text, scan: Text, outline: Text, damage: Text? }
+type Files { name: Text, scan: Text, outline: Text, damage: Text? }
+  // A mask is used only for the slice that has its name.
+  claim is_named(@scan, @name) and is_named(@outline, @name)
+  claim if @damage is some(mask) { is_named(mask, @name) }
+
+// Whether a file has this name, with nothing after it but a picture's ending.
+spec fn is_named(file: [u8], name: [u8]) -> Bool {
+  name.is_prefix_of(file) and any ending in ["", ".pgm", ".pnm", ".tif", ".tiff"] {
+    file[name.size..].equals_no_case_ascii(ending)
+  }
+}
 
 pub fn measure(folder: Path, plan: Plan) -> Specimen {
   slices = cores.map(pair_files(folder), files => {
@@ -171,6 +181,10 @@ fn masks_by_name(folder: Path, scans: Map<Text, Text>) -> Map<Text, Text> {
 
 // The files that aren't hidden, by their names without extensions.
 fn files_by_name(folder: Path) -> Map<Text, Text> {
+  claim if succeeds {
+    every name, file in result { is_named(file, name) }
+  }
+
   var found = Map<Text, Text>()
   for file in io.list_names(folder) {
     if file.starts_with(".") { continue }

@@ -97,6 +97,53 @@ test "1.9 and 1.10 alone are read as decimals" {
   expect order_of(["1.9", "1.10"]) == ["1.10", "1.9"]
 }
 
+const stems: List<Text> = [
+  "1", "1.2", "1.7", "1.old", "1.", "-.5", "1pgm", "1.tif.x", "1.tiffs", "é",
+]
+
+const spellings: List<Text> = ["", ".pgm", ".pnm", ".tif", ".tiff", ".PGM", ".Pnm", ".tIF", ".TIFF"]
+
+// Each of the two slices is two pixels of bone, and the mask marks one.
+test "a mask is used just for the slice that has its name" (seed: Int) {
+  var rng = random.new(seed)
+  names = List.filled_by(3, _ => stems[rng.below(stems.size)] + ["", ".pgm"][rng.below(2)])
+
+  // A name that has an ending of its own needs another.
+  files = List.filled_by(5, i => {
+    (name, least) = (names[i / 2], Int(names[i / 2].ends_with(".pgm")))
+    name + spellings[least + rng.below(spellings.size - least)]
+  })
+
+  if names[0] == names[1] { return }
+  Fs.files.clear()
+  for i, kind in ["slices", "outlines", "slices", "outlines", "damage"] {
+    Fs.files["rib/{kind}/{files[i]}"] = pgm_file(drawn(if kind == "damage" { "#." } else { "##" }))
+  }
+
+  if names[..2].has(names[2]) {
+    expect measured([50], 1).slices
+        .map(slice => (slice.name, slice.section.total().damaged))
+        .sorted()
+      == names[..2].map(name => (name, Size(Int(name == names[2])))).sorted()
+  } else {
+    expect refusal() == "rib/damage/{files[4]}: it has no slice"
+  }
+}
+
+test "a name that starts with a point is refused if the rest is digits, and otherwise ignored" {
+  (kind, ending) = (each("slices", "outlines", "damage"), each(spellings))
+  expected = measured([50], 1).total()
+  for name in [".", ".x", "..5", ".5.", ".5x", ".-5", ".5.5", ".5.old", ".٥", "._5", ".5.pgm.x"] {
+    if name + ending != "." { Fs.files["rib/{kind}/{name}{ending}"] = [] }
+  }
+
+  expect measured([50], 1).total() == expected
+
+  file = each(".5", ".0", ".0123456789") + ending
+  Fs.files["rib/{kind}/{file}"] = []
+  expect refusal().starts_with("rib/{kind}/{file}: its name is just a point and digits")
+}
+
 test "no file is passed over" {
   (path, contents, reason) = each(
     ("damage/s09.pgm", "", "it has no slice"),
