@@ -29,6 +29,7 @@
     to rank, and never both.
 14. The order in which specimens are given changes no specimen's rank.
 15. A mask with no black in it is measured only if it's all one value.
+16. A mask is used only for the slice that has its name.
 
 ## Other rules
 - The researcher gives the cutoffs. None is chosen automatically.
@@ -44,8 +45,9 @@
 - An option with a value is refused if it's given twice, so all the cutoffs go in one list. A second
   `--rank` changes nothing.
 - All the slices in a run have to have the same value for white. Masks may have any.
-- A mask with no slice, or two files for one slice, is refused. Names that start with a dot are
-  ignored, and so is anything beside the three folders.
+- A mask with no slice, or two files for one slice, is refused. Anything beside the three folders is
+  ignored.
+- Only an ending may differ in capitals. `A.pgm` and `a.pgm` are two slices.
 - If a file's size or time changes while it's being read, its slice is measured again. The fourth time
   stops the run, and so does finding the file half written.
 - A link inside a specimen can't lead out of the folder that it's in, such as slices/.

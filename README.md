@@ -165,6 +165,10 @@ Either CSV keeps all its rows, and gains a last column, `stretch`: its number fr
 Every slice needs an outline of the same name and size. Only damaged slices need a damage mask, but
 the folder has to be there. In either mask, any pixel that isn't black is marked.
 
+A file's slice name is its whole name, less one ending of `.pgm`, `.pnm`, `.tif` or `.tiff`, in capitals
+or not. It needs no ending. Names that start with a dot are ignored, but a slice name that's just a
+point and digits, such as `.5`, is refused in all three folders. Write `0.5`.
+
 Draw both masks in white on black. One that has no black pixel is refused unless it's all one value,
 so labels such as 1 for the background and 2 for the section won't do. An outline that marks all four
 corners of its picture is refused, unless it marks every pixel or exactly the one-pixel frame around
@@ -211,8 +215,7 @@ to 65,535 pixels on a side, which is as far as 64-bit moments reach.
 The proofs cover counting pixels, pooling the counts and comparing them. What comes before and after
 that is **only tested, for every rule below:**
 - Reading the command line.
-- Finding all of a folder's slices, pairing them with their masks, choosing their order and having
-  each one measured.
+- Finding all of a folder's slices and masks, choosing their order and having each one measured.
 - Reading pixels from a file, and filling an outline and finding its center. The proofs suppose that
   a row of pixels is the same each time it's read.
 - That good input gets an answer, with no refusal or panic.
@@ -227,7 +230,9 @@ that is **only tested, for every rule below:**
   count and no moment.
 - Each pixel inside the outline is counted in exactly one ring, that of the smallest copy of the
   outline that has it. The rings add up to their slice.
-- A slice is measured with the scan, outline and damage mask that were paired for it.
+- A slice is measured with the scan, outline and damage mask that were paired for it. Each of
+  those files has the slice's name, with nothing after it but one of the four endings. That no mask
+  is missed, and that an ending is never kept as part of the name, is only tested.
 - An outline that marks all four corners is never measured, unless it marks every pixel or exactly
   the frame.
 

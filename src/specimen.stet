@@ -1,5 +1,5 @@
 // Reads and measures a specimen's folder, which has slices/, outlines/ and damage/ in it. A slice's
-// outline and damage mask have its name, though their extensions may differ.
+// outline and damage mask have its name, though their endings may differ.
 import cores
 import io
 import ./bending { Bending, Surface }
@@ -179,7 +179,7 @@ fn masks_by_name(folder: Path, scans: Map<Text, Text>) -> Map<Text, Text> {
   found
 }
 
-// The files that aren't hidden, by their names without extensions.
+// The files that aren't hidden, by their slice names.
 fn files_by_name(folder: Path) -> Map<Text, Text> {
   claim if succeeds {
     every name, file in result { is_named(file, name) }
@@ -187,8 +187,13 @@ fn files_by_name(folder: Path) -> Map<Text, Text> {
 
   var found = Map<Text, Text>()
   for file in io.list_names(folder) {
+    name = slice_name(file)
+    if name.strip_prefix(".") is some(rest) and is_digits(rest) {
+      reason = "its name is just a point and digits, so put a 0 first, as in 0{file}"
+      fail Refused { path: "{folder}/{file}", reason }
+    }
+
     if file.starts_with(".") { continue }
-    (name, _) = file.cut_last('.')
     if found.get(name) is some(other) {
       fail Refused { path: "{folder}/{file}", reason: "it's for the same slice as {other}" }
     }
@@ -197,6 +202,17 @@ fn files_by_name(folder: Path) -> Map<Text, Text> {
   }
 
   found
+}
+
+// Only a picture's ending is dropped, since a name such as 1.25 may have a point of its own.
+fn slice_name(file: Str) -> Str {
+  for ending in [".pgm", ".pnm", ".tif", ".tiff"] {
+    if file.last_bytes(ending.size).equals_no_case_ascii(ending) {
+      return file[..file.size - ending.size]
+    }
+  }
+
+  file
 }
 
 // Names go by value if all are decimal numbers and no two are equal, as 1.1 and 1.10 would be.
@@ -214,14 +230,14 @@ fn in_order(slices: [Files]) -> List<Files> {
 
 const digits = ascii_set("0123456789")
 
+fn is_digits(text: Str) -> Bool { not text.is_empty() and text.skip(0, digits) == text.size }
+
 // A key by which decimal numbers compare exactly: `places` digits on each side of the point, every
 // one with the number's sign. Any other name has none.
 fn decimal_key(name: Str, places: Size) -> List<i8>? {
   (whole, after_point) = name.trim_prefix("-").cut('.')
   fraction = after_point else "0"
-  if [whole, fraction].any(side => side.is_empty() or side.skip(0, digits) < side.size) {
-    return none
-  }
+  if not (is_digits(whole) and is_digits(fraction)) { return none }
 
   sign = if name.starts_with("-") { -1 } else { 1 }
   padded = whole.pad_start(places, '0') + fraction.pad_end(places, '0')
