@@ -1233,6 +1233,68 @@ test "a call within a rank is left to its sentence" with scenarios {
   })
 }
 
+test "a cracked rib ties with its mirror image" with scenarios {
+  crack = "...... ...... ..##.. ...... ...... ......"
+  var files = rib_files("left", [:masked("###### ###### #..### #..### ###### ######", crack)])
+  files.append(rib_files("right", [:masked("###### ###### ###..# ###..# ###### ######", crack)]))
+  expected = """
+    0-100%: Compactness, % by cutoff
+    specimen  unused    100  spread
+    left        44.4  100.0     0.0  ████████████████████
+    right       44.4  100.0     0.0  ████████████████████
+    █ bone at every cutoff   ▒ depends on the cutoff   · never bone
+    Rings not shared: 1.
+
+    0-100%: Most to least compact: left, right.
+    0-100%: No call on left and right: they tie at every cutoff.
+
+    Whole rib: Compactness, % by cutoff
+    specimen  unused    100  spread
+    left        44.4  100.0     0.0  ████████████████████
+    right       44.4  100.0     0.0  ████████████████████
+    █ bone at every cutoff   ▒ depends on the cutoff   · never bone
+
+    Whole rib: Most to least compact: left, right.
+    Whole rib: No call on left and right: they tie at every cutoff.
+
+    """
+
+  with_files(files, () => {
+    expect run_command("compare left right -c 100 --stretches 1 --rings 2 --rank")
+      == CommandResult { stdout: expected }
+  })
+}
+
+// The first two have a center that's halfway to an edge, and the others have it on a corner.
+test "a tie in where the center is goes the same way in a mirror" with scenarios {
+  var files = List<(Text, List<u8>)>()
+  for i, art in ["#55 ###", "55# ###", "#5 ##", "## #5"] {
+    files.append(slice_files("rib", "{i + 1}", art, art.replace("5", ".")))
+  }
+
+  expected = """
+    slice,ring,cutoff,bone,cavity,damaged,compactness
+    1,1,100,1,0,0,1
+    1,2,100,3,0,0,1
+    1,3,100,0,0,0,
+    2,1,100,1,0,0,1
+    2,2,100,3,0,0,1
+    2,3,100,0,0,0,
+    3,1,100,0,0,0,
+    3,2,100,3,0,0,1
+    3,3,100,0,0,0,
+    4,1,100,0,0,0,
+    4,2,100,3,0,0,1
+    4,3,100,0,0,0,
+
+    """
+
+  with_files(files, () => {
+    expect run_command("profile rib -c 100 --rings 3 --csv rings")
+      == CommandResult { stdout: expected }
+  })
+}
+
 test "a profile has no ranking" with scenarios {
   with_files(filled_rib("a", [8]), () => {
     outcome = run_command("profile a -c 100 --rank")
