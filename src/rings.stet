@@ -3,7 +3,7 @@
 // Zone k of n is the outline shrunk to k/n of its size about its own center, and a pixel's ring is
 // the first zone that has it. So rings follow the rib's shape, and never move with the cutoff or
 // the damage. Positions here are in half pixels: pixel x starts at 2x, and its middle is at 2x + 1.
-part gathering, proofs/gathering, proofs/rings
+part gathering, symmetry, proofs/gathering, proofs/rings
 
 import masks
 import cpu/simd512

@@ -51,6 +51,18 @@ pub fn allowed(take mask: Grid) -> Grid {
   if mask.any(row => row.has(0)) { mask } else { mask.map(row => row.map(_ => mask[0][0])) }
 }
 
+// The picture flipped or turned in each of the seven other ways that it can lie.
+pub fn moved(rows: Grid) -> List<Grid> {
+  swapped = List.filled_by(rows[0].size, x => rows.map(row => row[x]))
+  var found = List<Grid>()
+  for grid in [rows, swapped] {
+    mirrored = grid.map(row => row.reversed())
+    found.extend([grid, grid.reversed(), mirrored, mirrored.reversed()])
+  }
+
+  copy found[1..]
+}
+
 // A specimen whose slices have these numbers of intact and damaged pixels.
 pub fn specimen_of(slices: [(Int, Int)]) -> Specimen {
   var scans = List<Scan>()

@@ -1,7 +1,9 @@
 import random
 import system { FakeDisk }
 import ./counts { Counts }
-import ./samples { Grid, TiffLayout, allowed, drawn, pgm_file, picture_of, tiff_file }
+import ./samples {
+  Grid, TiffLayout, allowed, drawn, moved, pgm_file, picture_of, speckled, tiff_file,
+}
 
 // Slice 9 has a line for its outline, and a damaged corner.
 fn disk_with_rib() -> FakeDisk {
@@ -341,6 +343,34 @@ test "that goes for every row of a mask that takes several reads" {
   mask[each(0..4)].fill(2)
   if each(false, true) { mask[3][21_999] = 0 }
   expect_black_or_one_value("damage", mask, pgm_file(mask, 65_535))
+}
+
+// The rings of a rib whose only slice has these pictures, or none if it's refused.
+fn rings_of(scan: Grid, outline: Grid, damage: Grid, ring_count: Int) -> List<Counts>? {
+  Fs.files.clear()
+  for (kind, rows) in [("slices", scan), ("outlines", outline), ("damage", damage)] {
+    Fs.files["rib/{kind}/1.pgm"] = pgm_file(rows)
+  }
+
+  rib = measured([60, 140], ring_count) catch Refused(_) { return none }
+  rib.rings()
+}
+
+// Calls are made from these counts alone. Ties are commonest in small pictures.
+test "flipping or turning a slice changes no ring, and not whether it's refused" (seed: Int) {
+  var rng = random.new(seed)
+  (widest, tallest) = [(4, 4), (8, 8), (5, 40)][rng.below(3)]
+  (width, height) = (1 + rng.below(widest), 1 + rng.below(tallest))
+  scan = speckled(edit rng, width, height, 1.0)
+  outline = allowed(speckled(edit rng, width, height, each(0.5, 0.8, 1.0)))
+  damage = speckled(edit rng, width, height, 0.2)
+  ring_count = [2, 3, 4, 7, 10][rng.below(5)]
+
+  expected = rings_of(scan, outline, damage, ring_count)
+  (outlines, masks) = (moved(outline), moved(damage))
+  for i, other in moved(scan) {
+    expect rings_of(other, outlines[i], masks[i], ring_count) == expected
+  }
 }
 
 // Nothing tells this from a filled shape with a notch.
