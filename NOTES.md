@@ -30,6 +30,8 @@
 14. The order in which specimens are given changes no specimen's rank.
 15. A mask with no black in it is measured only if it's all one value.
 16. A mask is used only for the slice that has its name.
+17. Flipping a slice along with its masks, or turning it by a quarter, changes no ring's counts, no
+    call, and not whether it's refused.
 
 ## Other rules
 - The researcher gives the cutoffs. None is chosen automatically.
@@ -54,9 +56,10 @@
 - An outline may be a line or a filled shape, with no option to say which.
 - Just one of an outline's faults is reported: its size, or else its background, corners, pieces or
   center.
-- A filled outline has to be one piece, and to surround its own center, which is taken to the nearest
-  half pixel. So a speck beside it is refused, and so is a line with a gap, unless what's left of it
-  still covers its own center. A broken rib needs one outline, with the break masked as damage.
+- A filled outline has to be one piece, and to surround its own center. A center on its very edge,
+  even at a corner, counts as surrounded. So a speck beside it is refused, and so is a line with a gap,
+  unless what's left of it still touches its own center. A broken rib needs one outline, with the break
+  masked as damage.
 - An all-black outline is a slice with nothing to measure. Such a number is `-`, or empty in CSV. A
   spread is `-` unless every cutoff has a number.
 - A section that's equally stiff in every direction has no stiffest one. Its two strengths are for

@@ -37,9 +37,9 @@ stiffest direction and center. `spread` is how far a number moves across the cut
     Compactness from core to surface, % by cutoff
     ring     damaged    100   120   140   160  spread
     0-20%        0.0   99.6  66.8  12.1   1.0    98.6  ▒▒▒▒▒▒▒▒▒▒▒▒▒▒▒▒▒▒▒▒
-    20-40%       0.0   99.7  69.8  15.1   4.0    95.7  █▒▒▒▒▒▒▒▒▒▒▒▒▒▒▒▒▒▒▒
-    40-60%       0.0   99.6  73.3  27.2  17.4    82.2  ███▒▒▒▒▒▒▒▒▒▒▒▒▒▒▒▒▒
-    60-80%       2.8   99.8  89.1  68.9  64.3    35.5  █████████████▒▒▒▒▒▒▒
+    20-40%       0.0   99.7  69.8  15.2   4.1    95.6  █▒▒▒▒▒▒▒▒▒▒▒▒▒▒▒▒▒▒▒
+    40-60%       0.0   99.6  73.3  27.3  17.5    82.2  ███▒▒▒▒▒▒▒▒▒▒▒▒▒▒▒▒▒
+    60-80%       2.8   99.8  89.2  69.2  64.7    35.1  █████████████▒▒▒▒▒▒▒
     80-100%      1.4  100.0  99.7  99.2  98.7     1.3  ████████████████████
 
     Compactness along the rib, % by cutoff
@@ -188,7 +188,10 @@ to 65,535 pixels on a side, which is as far as 64-bit moments reach.
   other undamaged pixels inside are **cavity**.
 - **Compactness** is bone / (bone + cavity). A whole rib's pools the pixels of all its slices.
 - **Rings** are the bands between copies of the outline that are shrunk to 1/N, 2/N and so on about
-  its center. A pixel goes by its middle, and belongs to the smallest copy that has it.
+  its center. A pixel goes by its middle, and belongs to the smallest copy that has it. A middle
+  that's exactly on a copy's edge goes as a point just nearer the center would. The outline's center
+  is taken to the nearest half pixel, and halfway between a pixel's middle and its edge, to the middle.
+  So flipping a slice along with its masks, or turning it by a quarter, changes no ring's counts.
 - **Center** is the bone's centroid. **Stiffest direction** is the line along which a load bends the
   rib least, as the picture is seen on screen.
 - **Strength** is the section modulus: the bone's second moment of area, over the distance from the
@@ -230,6 +233,9 @@ that is **only tested, for every rule below:**
   count and no moment.
 - Each pixel inside the outline is counted in exactly one ring, that of the smallest copy of the
   outline that has it. The rings add up to their slice.
+- If an outline and its center are flipped or turned, every pixel stays in its ring (src/symmetry.stet).
+  Rounding the center favors neither side. That the whole slice then has the same counts, or the same
+  refusal, is only tested.
 - A slice is measured with the scan, outline and damage mask that were paired for it. Each of
   those files has the slice's name, with nothing after it but one of the four endings. That no mask
   is missed, and that an ending is never kept as part of the name, is only tested.
@@ -283,6 +289,8 @@ Choosing the slice that `profile` shows for a stretch is only tested.
 - Filled outlines, their pieces, rings, counts and moments equal those of a plain pixel-by-pixel
   version (src/plain.tests) on generated slices. So do the printed ring counts and calls, on generated
   folders.
+- Generated slices have the same ring counts, or are refused alike, in all eight ways that they can
+  be flipped or turned.
 - The printed stretches, the slices shown for them, the rings not shared, and each place's compactness
   and calls equal the plain version's, on generated ribs. test/stretches.py cuts 1,500 slices into 100
   stretches of 1,000 rings.

@@ -69,8 +69,8 @@ test "a profile" with scenarios {
   expected = """
     Compactness from core to surface, % by cutoff
     ring     damaged     40    60  spread
-    0-50%       23.1   40.0  20.0    20.0  ████▒▒▒▒············
-    50-100%     23.1  100.0  93.3     6.7  ███████████████████▒
+    0-50%       37.5   40.0  20.0    20.0  ████▒▒▒▒············
+    50-100%     16.7  100.0  93.3     6.7  ███████████████████▒
 
     Compactness along the rib, % by cutoff
     slice      damaged     40    60  spread
@@ -139,8 +139,8 @@ test "CSV of the slices, and of their rings" with scenarios {
     1,2,60,24,0,0,1
     2,1,60,2,0,2,1
     2,2,60,4,2,6,0.6666666666666666
-    3,1,60,0,0,1,
-    3,2,60,0,0,3,
+    3,1,60,0,0,4,
+    3,2,60,0,0,0,
 
     """
 

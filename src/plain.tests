@@ -64,7 +64,7 @@ pub fn ring_numbers(inside: [List<Bool>], count: Int) -> Grid? {
   if pixels.is_empty() { return numbers }
   center_x = mean_to_half_pixel(pixels.map(pixel => pixel.0))
   center_y = mean_to_half_pixel(pixels.map(pixel => pixel.1))
-  if not has(inside, landing(0, center_x, 0, 1), landing(0, center_y, 0, 1)) { return none }
+  if not pixels.any(((x, y)) => touches(x, center_x) and touches(y, center_y)) { return none }
 
   for (x, y) in pixels {
     var k = 1
@@ -75,14 +75,20 @@ pub fn ring_numbers(inside: [List<Bool>], count: Int) -> Grid? {
   numbers
 }
 
+// The middle of the pixel that the mean is in, unless one of its edges is nearer.
 fn mean_to_half_pixel(positions: [Int]) -> F64 {
-  (2.0 * positions.sum(p => F64(p) + 0.5) / F64(positions.size)).round() / 2.0
+  mean = positions.sum(p => F64(p) + 0.5) / F64(positions.size)
+  middle = mean.floor() + 0.5
+  if (mean - middle).abs() <= 0.25 { middle } else { mean.round() }
 }
 
-// The pixel reached by moving count/k times as far from the center. The floats are exact wherever
-// the answer is on a pixel's edge, since they then hold halves.
+fn touches(pixel: Int, position: F64) -> Bool { F64(pixel) <= position <= F64(pixel + 1) }
+
+// The pixel reached by moving count/k times as far from the center. It starts just nearer the
+// center than the pixel's middle, by too little to matter unless that would land on an edge.
 fn landing(pixel: Int, center: F64, count: Int, k: Int) -> Int {
-  (center + (F64(pixel) + 0.5 - center) * F64(count) / F64(k)).floor().to_int() else panic("finite")
+  distance = (F64(pixel) + 0.5 - center) * (1.0 - 1e-10)
+  (center + distance * F64(count) / F64(k)).floor().to_int() else panic("finite")
 }
 
 // The counts for each ring and the moments at each cutoff, or none if the outline has no core.

@@ -41,11 +41,12 @@ pub type Rings {
   }
 
 // Where a pixel's middle lands, along one axis, when it's moved count/k times as far from the
-// center.
+// center. If that's on an edge, it goes to the pixel that's nearer the center.
 spec fn lands(center: Int, count: Int, k: Int, pixel: Int) -> Int {
   opaque
 
-  (center * k + (2 * pixel + 1 - center) * count).floor_div(2 * max(k, 1))
+  distance = 2 * pixel + 1 - center
+  (center * k + distance * count - Int(distance > 0)).floor_div(2 * max(k, 1))
 }
 
 spec fn Rings.is_in_zone(self, k: Int, x: Int, y: Int) -> Bool {
@@ -115,34 +116,62 @@ pub fn Rings.of(outline: Region, count: RingCount) -> Rings? {
 
   if area == 0 { return none }
   (center_x, center_y) = (nearest(xs, area), nearest(ys, area))
-  if not outline.row(center_y / 2).any(run => run.from <= center_x / 2 < run.to) { fail NoCore {} }
+  if not surrounds(outline, center_x, center_y) { fail NoCore {} }
   Rings { outline, count, center_x, center_y, top, bottom, only_runs }
 }
 
-fn nearest(total: Int, count: Int) -> Int { (2 * total + count) / (2 * count) }
+// The mean, to the nearest half pixel. One that's halfway goes to the pixel's middle, which is odd.
+fn nearest(total: Int, count: Int) -> Int {
+  rounded_up = (2 * total + count) / (2 * count)
+  is_halfway = (2 * total + count) % (2 * count) == 0
+  if is_halfway and rounded_up % 2 == 0 { rounded_up - 1 } else { rounded_up }
+}
+
+// Whether a point is in the outline or on its very edge, even at a corner.
+fn surrounds(outline: Region, x: Int, y: Int) -> Bool {
+  [(y - 1) / 2, y / 2].any(row => outline.row(row).any(run => 2 * run.from <= x <= 2 * run.to))
+}
 
 // The function (slope * i + offset) / divisor, rounded down. Vectors can't divide, so it multiplies
 // by a reciprocal of 31 bits. That's exact for a result from 0 to 65,535, where nothing wraps.
-type Ramp { slope: u32, offset: u32, reciprocal: u32, shift: Shift, divisor: ProofOnly<Int> }
+//
+// Ties go the other way past the center, so from i = `turn` on, the offset has `nudge` added.
+type Ramp {
+  slope: u32,
+  offset: u32,
+  turn: u32,
+  nudge: i32,
+  reciprocal: u32,
+  shift: Shift,
+  divisor: ProofOnly<Int>,
+}
+  claim @slope * @turn + @offset + @nudge >= 0
   claim 2 <= @divisor <= 2000 and @divisor < 4 << @shift
   claim @reciprocal == (1 << (32 + @shift)) / @divisor + 1
 
 spec fn Ramp.exactly(self, i: Int) -> Int {
   opaque
 
-  (@slope * i + @offset) / @divisor
+  @dividend(i) / @divisor
+}
+
+spec fn Ramp.dividend(self, i: Int) -> Int {
+  @slope * i + @offset + if i < @turn { 0 } else { @nudge }
 }
 
 type Shift = Int where 0 <= it < 32
 
-fn Ramp.new(slope: Int, offset: Int, divisor: Int) -> Ramp {
-  require 2 <= divisor <= 2000
+fn Ramp.new(slope: Int, offset: Int, divisor: Int, turn: Int, nudge: i32) -> Ramp {
+  require 2 <= divisor <= 2000, slope * turn + offset + nudge >= 0
   claim result.slope == slope, result.offset == offset, result.divisor == divisor
+  claim result.turn == turn, result.nudge == nudge
 
   shift = u32(divisor).bit_width() - 2
   Ramp {
     slope: u32(slope),
     offset: u32(offset),
+    turn: u32(turn),
+    nudge,
     reciprocal: u32((1 << (32 + shift)) / divisor + 1),
     shift,
     divisor: proof_only(divisor),
@@ -153,22 +182,25 @@ inline fn Ramp.at(self, i: u32) -> u32 {
   claim if @exactly(i) <= max_side { result == @exactly(i) }
 
   proof if @exactly(i) <= max_side {
-    reciprocal_divides(@slope * i + @offset, @divisor, @reciprocal, @shift)
+    reciprocal_divides(@dividend(i), @divisor, @reciprocal, @shift)
   }
 
-  u32((u64(@slope *% i +% @offset) * u64(@reciprocal)) >> 32) >> @shift
+  offset = if i < @turn { @offset } else { @offset +% u32.wrap(@nudge) }
+  u32((u64(@slope *% i +% offset) * u64(@reciprocal)) >> 32) >> @shift
 }
 
 // Gives the first pixel of zone `k` that lands at or past the start of pixel i, along one axis.
-fn Rings.shrinking(self, center: Int, k: RingCount) -> Ramp {
+fn Rings.shrinking(self, center: Size, k: RingCount) -> Ramp {
   claim every i in 0..max_side + 1 { result.exactly(i) == shrunk(center, @count, k, i) }
 
-  Ramp(2 * k, center * (@count - k) + @count - 1, 2 * @count)
+  offset = center * (@count - k) + @count - 1
+  Ramp(2 * k, offset, 2 * @count, turn: center / 2 + 1, nudge: 1)
 }
 
 // Gives the row that row `y` + i of zone `k` lands in.
 fn Rings.landing(self, y: Int, k: RingCount) -> Ramp {
   claim every i in 0..band_height { result.exactly(i) == lands(@center_y, @count, k, y + i) }
 
-  Ramp(2 * @count, @center_y * k + (2 * y + 1 - @center_y) * @count, 2 * k)
+  offset = @center_y * k + (2 * y + 1 - @center_y) * @count
+  Ramp(2 * @count, offset, 2 * k, turn: max((@center_y + 1) / 2 - y, 0), nudge: -1)
 }

@@ -37,7 +37,7 @@ fn ring_numbers(mask: Grid, count: RingCount) -> Grid {
 test "a ramp divides exactly, even just short of its largest result" {
   for divisor in 2..=2000 {
     for quotient in [1, 65_535] {
-      ramp = Ramp(1, quotient * divisor - 1, divisor)
+      ramp = Ramp(1, quotient * divisor - 1, divisor, turn: 0, nudge: 0)
       expect ramp.at(0) == quotient - 1 and ramp.at(1) == quotient
     }
   }

@@ -32,13 +32,20 @@ for kind, white, samples in [
     Path("bent", kind).mkdir(parents=True)
     Path("bent", kind, "1.pgm").write_bytes(b"P5 %d %d %d\n" % (WIDTH, HEIGHT, white) + samples)
 
-# In half pixels.
-center = [math.floor(sum(2 * p + 1 for p in axis) / len(inside) + 0.5) for axis in zip(*inside)]
+
+def to_half_pixel(mean):
+    middle = math.floor(mean) + 0.5
+    return middle if abs(mean - middle) <= 0.25 else round(mean)
+
+
+center = [to_half_pixel(sum(axis) / len(inside) + 0.5) for axis in zip(*inside)]
+JUST_NEARER = 1 - 1e-10
 
 
 def ring_of(pixel, count):
     for k in range(1, count + 1):
-        landing = ((c * k + (2 * p + 1 - c) * count) // (2 * k) for p, c in zip(pixel, center))
+        scale = JUST_NEARER * count / k
+        landing = (math.floor(c + (p + 0.5 - c) * scale) for p, c in zip(pixel, center))
         if tuple(landing) in inside:
             return k
 

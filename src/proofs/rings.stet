@@ -30,7 +30,7 @@ proof fn reciprocal_divides(n: Int, divisor: Int, reciprocal: Int, shift: Shift)
 spec fn shrunk(center: Int, count: Int, k: Int, edge: Int) -> Int {
   opaque
 
-  (2 * k * edge + center * (count - k) + count - 1) / (2 * max(count, 1))
+  (2 * k * edge + center * (count - k) + count - 1 + Int(2 * edge > center)) / (2 * max(count, 1))
 }
 
 proof fn shrinking_undoes_landing(center: Size, count: Int, k: Int, edge: Size, pixel: Int) {
