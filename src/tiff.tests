@@ -135,6 +135,32 @@ test "a file is refused just if it has room for more pictures, whoever wrote it"
   }
 }
 
+// A tag, a type, a count, and a value or its offset.
+type Entry = (Int, Int, Int, Int)
+
+// A file of 8-bit rows of 64, with `body` from offset 8, and then a directory with these entries
+// too.
+fn file_with(body: [u8], height: Int, more: [Entry]) -> List<u8> {
+  usual: List<Entry> = [(256, 4, 1, 64), (257, 4, 1, height), (258, 3, 1, 8), (262, 3, 1, 1)]
+  var file = concat(["II*\u{0}", u32(8 + body.size).le_bytes(), body])
+  file.put_le16(u16(usual.size + more.size))
+  for (code, kind, count, value) in usual + more {
+    for short in [code, kind] { file.put_le16(u16(short)) }
+    for long in [count, value] { file.put_le32(u32(long)) }
+  }
+
+  file.put_le32(0)
+  file
+}
+
+test "a stack is refused even if its two resolutions are one value" {
+  resolution = concat([u32(72).le_bytes(), u32(1).le_bytes()])
+  (first, second) = (List.filled(4096, u8(120)), List.filled(4096, u8(50)))
+  entries = [(273, 4, 1, 16), (278, 4, 1, 64), (279, 4, 1, 4096), (282, 5, 1, 8), (283, 5, 1, 8)]
+  expect read(file_with(resolution + first + second, 64, entries)) fails Problem.several
+  expect read(file_with(resolution + first, 64, entries)) == List.filled(64, List.filled(64, 120))
+}
+
 test "padding isn't taken for more of a tiny picture" {
   expect read(tiff_file(rows, TiffLayout { is_in_order: true, unlisted_size: 4095 })) == rows
 }
