@@ -161,6 +161,46 @@ test "a stack is refused even if its two resolutions are one value" {
   expect read(file_with(resolution + first, 64, entries)) == List.filled(64, List.filled(64, 120))
 }
 
+// Values and strips may lie on each other, on the header or on the directory, or past the file's
+// end.
+test "the room for another picture is just the bytes that nothing points to" (seed: Int) {
+  var rng = random.new(seed)
+  body_size = 4096 + rng.below(2000)
+  strips = List.filled_by(2, _ => (rng.below(body_size - 2048), 2048))
+  values = List.filled_by(3, _ => {
+    size = 5 + rng.below([20, body_size][rng.below(2)])
+    (rng.below(body_size + 50 - size), size)
+  })
+
+  var entries: List<Entry> = [(273, 4, 2, 8), (278, 4, 1, 32), (279, 4, 2, 16)]
+  var used: List<(Int, Int)> = strips + [(0, 24)]
+  for i in 0..rng.below(8) {
+    // The description may be given several times too.
+    which = rng.below(3)
+    (start, size) = values[which]
+    entries.push((if which == 0 { 270 } else { 40_000 + i }, 2, size, start))
+    used.push((start, size))
+  }
+
+  if rng.chance(0.3) { entries.push((50_000, 2, 100, 1_000_000)) }
+
+  var body = List<u8>()
+  for long in [strips[0].0, strips[1].0, 2048, 2048] { body.put_le32(u32(long)) }
+  body.grow_to(body_size, 7)
+  var file = file_with(body, 64, entries)
+  unused = List
+    .filled_by(8 + body_size, at => Int(at))
+    .count(at => not used.any(((start, size)) => start <= at < start + size))
+
+  room = each(4095, 4096)
+  file.grow_by(room - unused, 0)
+  if room < 4096 {
+    expect decode(:held(file)).height == 64
+  } else {
+    expect decode(:held(file)) fails Problem.several
+  }
+}
+
 test "padding isn't taken for more of a tiny picture" {
   expect read(tiff_file(rows, TiffLayout { is_in_order: true, unlisted_size: 4095 })) == rows
 }
