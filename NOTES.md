@@ -66,7 +66,10 @@
   loads from the side and from above.
 - A TIFF that's signed or turned, or has reversed bits or 0 for white, is refused, and not converted.
 - A TIFF is refused as a stack if it has a second directory, or if the bytes that its directory doesn't
-  account for could hold another picture and come to 4 KB or more.
+  account for could hold another picture and come to 4 KB or more. Bytes that are pointed to twice
+  are accounted for just once, whether as values or as strips.
+- A TIFF is refused as cut short if its strips, or the values that have to be read, come to more than
+  the file, even by overlapping. A description that's given twice counts once.
 - As names of slices, 1, 01 and 1.0 have the same value, and so do 0 and -0.
 - Slices are taken to be evenly spaced, with square pixels of one size.
 - A slice is outlined unless its outline is all black. So a wholly damaged one can be a rib's end, or

@@ -193,11 +193,12 @@ test "a TIFF's version is known in either byte order, as a slice or as a mask" {
   expect refusal() == "{path}: {reason}"
 }
 
-// How many times over a TIFF is read, if 100 entries for one tag all point to the same bytes.
-fn times_read(code: u16, kind: u16) -> Int {
+// How many times over a TIFF is read, if 100 entries for one tag point to bytes `step` apart.
+fn times_read(code: u16, kind: u16, step: Int) -> Int {
   var file = concat(["II*\u{0}", u32(8).le_bytes(), u16(100).le_bytes()])
-  for _ in 0..100 {
-    file.extend(concat([code.le_bytes(), kind.le_bytes(), u32(1000).le_bytes(), u32(8).le_bytes()]))
+  for i in 0..100 {
+    file.extend(concat([code.le_bytes(), kind.le_bytes(), u32(1000).le_bytes()]))
+    file.put_le32(u32(8 + i * step))
   }
 
   file.grow_to(5000, 0)
@@ -209,8 +210,8 @@ fn times_read(code: u16, kind: u16) -> Int {
 }
 
 test "no tag has a TIFF read over and over" {
-  kind = u16(each(2, 3, 4, 99))
-  for code in 254..=341 { expect 1 <= times_read(u16(code), kind) <= 2 }
+  (kind, step) = (u16(each(2, 3, 4, 99)), each(0, 1))
+  for code in 254..=341 { expect 1 <= times_read(u16(code), kind, step) <= 2 }
 }
 
 test "an outline with a gap is refused" {

@@ -76,14 +76,38 @@ pub fn decode(take file: Source) -> Picture {
   if picture_size > file.size() { fail Problem.truncated }
 
   // Some programs give a stack just one directory, and each has its own way to tell of the rest.
-  spare_size = file.size() - header.size - directory.size - picture_size
-  if spare_size >= max(picture_size, padding_limit) { fail Problem.several }
-  Picture(width, height, white, encoding, file, directory.strips(height, row_size))
+  // A file with room for more, wherever its strips lie, is called a stack even if they're damaged.
+  (file_size, room) = (file.size(), max(picture_size, padding_limit))
+  var used = directory.spans + [Span { start: 0, size: header.size }]
+  if file_size - covered_size(used, file_size) - picture_size >= room { fail Problem.several }
+
+  strips = directory.strips(height, row_size)
+  for i, start in strips.starts {
+    used.push(Span { start, size: min(strips.rows, height - i * strips.rows) * row_size })
+  }
+
+  decoded = Picture(width, height, white, encoding, file, strips)
+  if file_size - covered_size(used, file_size) >= room { fail Problem.several }
+  decoded
+}
+
+// Some of a file's bytes. It may run past the file's end.
+data Span { start: Size, size: Size }
+
+// How many of the bytes before `limit` are in any of the spans.
+fn covered_size(spans: [Span], limit: Int) -> Int {
+  var covered = 0, reached = 0
+  for span in spans.sorted_by(span => span.start) {
+    (from, to) = (max(span.start, reached), min(span.start + span.size, limit))
+    if from < to { (covered, reached) = (covered + to - from, to) }
+  }
+
+  covered
 }
 
 type Directory {
   values: Map<Tag, List<u32>>,
-  size: Size,  // In bytes, with all the values that it points to.
+  spans: List<Span>,  // Its own bytes, and those of all the values that it points to.
 }
 
 fn read_directory(file: Source, start: Size, order: ByteOrder) -> Directory {
@@ -91,31 +115,36 @@ fn read_directory(file: Source, start: Size, order: ByteOrder) -> Directory {
   entries = read_exact(file, start + 2, size + 4)
   if number_at(entries, size, 4, order) != 0 { fail Problem.several }
 
-  var values = Map<Tag, List<u32>>(), total_size: Size = 2 + entries.size
+  var values = Map<Tag, List<u32>>(), spans: List<Span> = [Span { start, size: 2 + entries.size }]
+  var descriptions = Set<Span>(), read_size: Size = 0
   for entry in entries[..size].chunks(entry_size) {
     stored_size = number_at(entry, 4, 4, order) * value_size(number_at(entry, 2, 2, order))
-    if stored_size > 4 { total_size += stored_size }
-
-    // Values could overlap, and so have a file read thousands of times over.
-    if total_size > file.size() { fail Problem.truncated }
+    span = Span { start: number_at(entry, 8, 4, order), size: stored_size }
+    if stored_size > 4 { spans.push(span) }
 
     code = number_at(entry, 0, 2, order)
-    if code == description_code and describes_stack(file, entry, stored_size, order) {
+    known = Tag.all.first_where(tag => tag.code == code)
+    is_new_description = code == description_code and stored_size > 4 and descriptions.add(span)
+    if known is none and not is_new_description { continue }
+
+    // Values could overlap, and so have a file read thousands of times over.
+    read_size += stored_size
+    if read_size > file.size() { fail Problem.truncated }
+
+    if known is some(tag) {
+      if values.has(tag) { fail Problem.bad_header }
+      values[tag] = entry_values(file, entry, order)
+    } else if describes_stack(read_exact(file, span.start, span.size)) {
       fail Problem.several
     }
-
-    tag = Tag.all.first_where(known => known.code == code) else continue
-    if values.has(tag) { fail Problem.bad_header }
-    values[tag] = entry_values(file, entry, order)
   }
 
-  Directory { values, size: total_size }
+  if covered_size(spans, Int.max_value()) > file.size() { fail Problem.truncated }
+  Directory { values, spans }
 }
 
 // ImageJ's description tells of a stack even if the rest of it has been cut off.
-fn describes_stack(file: Source, entry: [u8], size: Size, order: ByteOrder) -> Bool {
-  if size <= 4 { return false }
-  text = read_exact(file, number_at(entry, 8, 4, order), size)
+fn describes_stack(text: [u8]) -> Bool {
   text.contains("\nimages=") and not text.contains("\nimages=1\n")
 }
 

@@ -201,6 +201,12 @@ test "the room for another picture is just the bytes that nothing points to" (se
   }
 }
 
+test "a stack that lists the strips of both its pictures is called a stack" {
+  lists = [8 + 16, 8 + 16 + 4096, 4096, 4096].flat_map(long => copy u32(long).le_bytes()[..])
+  file = file_with(lists + List.filled(8192, 7), 64, [(273, 4, 2, 8), (279, 4, 2, 16)])
+  expect read(file) fails Problem.several
+}
+
 test "padding isn't taken for more of a tiny picture" {
   expect read(tiff_file(rows, TiffLayout { is_in_order: true, unlisted_size: 4095 })) == rows
 }
@@ -210,6 +216,12 @@ test "a file that's cut short is refused" {
   for size in 4..file.size { expect read(file[..size]) fails Problem.truncated }
   past_the_end = TiffLayout { rows_per_strip: 3, tags: [(273, file.size)] }
   expect read(tiff_file(rows, past_the_end)) fails Problem.truncated
+}
+
+test "so is one with a strip or a value that it can't hold, and it isn't taken for a stack" {
+  (offset, other) = each((5000, (40_000, 2, 1, 0)), (8, (40_000, 2, 5000, 8)))
+  entries = [(273, 4, 1, offset), (279, 4, 1, 4096), other]
+  expect read(file_with([7; 4096], 64, entries)) fails Problem.truncated
 }
 
 test "no damaged byte causes a panic, or makes a picture larger than its file" {
