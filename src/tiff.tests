@@ -114,6 +114,16 @@ test "so is a stack that only tifffile's description tells of" {
   expect read(tiff_file(List.filled(80, List.filled(80, 7)), layout)) fails Problem.several
 }
 
+test "a description isn't taken for a stack's just because it mentions images" {
+  description = each(
+    "[projections]\nimages=1800\n\u{0}",
+    "ImageJ=1.54\nimages=1\u{0}",
+    "ImageJ=1.54\r\nimages=1\r\n\u{0}",
+  )
+
+  expect read(tiff_file(rows, TiffLayout { description })) == rows
+}
+
 test "a file is refused just if it has room for more pictures, whoever wrote it" (seed: Int) {
   var rng = random.new(seed)
   (width, height, sample_size) = (64 + rng.below(9), 64 + rng.below(9), 1 + rng.below(2))
