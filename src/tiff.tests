@@ -124,6 +124,31 @@ test "a description isn't taken for a stack's just because it mentions images" {
   expect read(tiff_file(rows, TiffLayout { description })) == rows
 }
 
+test "a description tells of a stack just if it's ImageJ's, with over one image" (seed: Int) {
+  var rng = random.new(seed)
+  several = ["2", "10", "11", "1800", "002", "1" + "0".repeat(30)].map(count => "images={count}")
+  others = [
+    "images=1", "images=0", "images=01", "images=", "images=-2", "images=2x", "images=2.5",
+    "num_images=2", "Images=2", "x images=2", "slices=2", "unit=µm", "ImageJ=1.54", "",
+  ]
+  lines = List.filled_by(rng.below(4), _ => {
+    if rng.chance(0.3) { several[rng.below(several.size)] } else { others[rng.below(others.size)] }
+  })
+
+  first = each("ImageJ=1.54", "ImageJ=", "ImageJ 1.54", " ImageJ=1.54", "imagej=1", "images=2", "")
+  var description = "{first}"
+  for line in lines { description.add(["\n", "\r\n"][rng.below(2)] + line) }
+
+  // A zero byte ends the text, and may have anything after it.
+  description.add(each("", "\n", "\r\n") + each("", "\u{0}", "\u{0}\u{0}", "\u{0}\nimages=2\n"))
+  file = tiff_file(rows, TiffLayout { description })
+  if first.starts_with("ImageJ=") and lines.any(line => several.has(line)) {
+    expect read(file) fails Problem.several
+  } else {
+    expect read(file) == rows
+  }
+}
+
 test "a file is refused just if it has room for more pictures, whoever wrote it" (seed: Int) {
   var rng = random.new(seed)
   (width, height, sample_size) = (64 + rng.below(9), 64 + rng.below(9), 1 + rng.below(2))
