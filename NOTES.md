@@ -68,6 +68,8 @@
 - A TIFF is refused as a stack if it has a second directory, or if the bytes that its directory doesn't
   account for could hold another picture and come to 4 KB or more. Bytes that are pointed to twice
   are accounted for just once, whether as values or as strips.
+- A TIFF's description tells of a stack only if it starts with `ImageJ=` and has a line `images=N`, where
+  N is all digits and above 1. A line ends in LF, in CR LF or with the text, which ends at a zero byte.
 - A TIFF is refused as cut short if its strips, or the values that have to be read, come to more than
   the file, even by overlapping. A description that's given twice counts once.
 - As names of slices, 1, 01 and 1.0 have the same value, and so do 0 and -0.

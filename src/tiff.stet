@@ -144,8 +144,17 @@ fn read_directory(file: Source, start: Size, order: ByteOrder) -> Directory {
 }
 
 // ImageJ's description tells of a stack even if the rest of it has been cut off.
-fn describes_stack(text: [u8]) -> Bool {
-  text.contains("\nimages=") and not text.contains("\nimages=1\n")
+fn describes_stack(description: [u8]) -> Bool {
+  text = description[..description.find_or_end(0)]
+  text.starts_with("ImageJ=") and text.replace("\r\n", "\n").split('\n').any(line => {
+    line.strip_prefix("images=") is some(count) and is_above_one(count)
+  })
+}
+
+// A number may have any count of digits.
+fn is_above_one(number: [u8]) -> Bool {
+  digits = number[number.skip(0, "0")..]
+  digits.all(byte => byte.is_digit()) and digits != "" and digits != "1"
 }
 
 fn entry_values(file: Source, entry: [u8], order: ByteOrder) -> List<u32> {
