@@ -1,9 +1,7 @@
 # Notes
 
 ## Open questions
-- Is "can't be told apart" meant to cover every pair that gets no call? It's taken so, since ` > ` by
-  means alone would break rule 3. So one rib that gets no call against two others puts all three in
-  one rank, even if one of those two is more compact than the other. Their sentence still says so.
+None.
 
 ## Rules that must always hold
 1. Pixel counts and integer moments match the plain, pixel-by-pixel version exactly.
@@ -32,6 +30,9 @@
 16. A mask is used only for the slice that has its name.
 17. Flipping a slice along with its masks, or turning it by a quarter, changes no ring's counts, no
     call, and not whether it's refused.
+18. "Can't be told apart" covers every pair that gets no call, so such a pair shares a rank. One rib that
+    gets no call against two others puts all three in one rank, even if one of those two is more
+    compact than the other. Their sentence still says so.
 
 ## Other rules
 - The researcher gives the cutoffs. None is chosen automatically.

@@ -204,14 +204,20 @@ to 65,535 pixels on a side, which is as far as 64-bit moments reach.
 
 - Scans that are compared have to be calibrated alike. Only a different value for white is noticed.
 - A line with a gap that's joined to a mark over its center is measured as drawn.
+- An all-white outline means the whole picture. A crack from cavity to surface in an outline leaves
+  the cavity out, and a stray stroke lowers the strength.
 - A damage mask in black on white isn't noticed. Nor is a black-on-white outline whose section covers
   a corner of the picture.
 - To be compared by stretches, ribs have to be scanned whole and from the same end.
+- With `--stretches`, adding a specimen can change the shared zones, and so reverse a call between
+  others.
+- A stretch's least damaged slice may be the rib's tip.
 - Damage within `--max-damage P` can still move a compactness by up to P points.
 - `Whole rib` weighs each shared zone by the specimen's own pixels in it. So if two ribs are thickest
   in different stretches, its call can go against that of every stretch.
 - A ranking doesn't quote names, so one that has `, ` or ` > ` in it reads as two.
 - The names 1.9 and 1.10 alone are read as decimals, so 1.10 comes first.
+- Positions such as `1.5mm`, `+1` or `-.5` go by name.
 
 ## What's proved, and what's tested
 
