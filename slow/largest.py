@@ -38,5 +38,7 @@ with tempfile.TemporaryDirectory() as rib:
     found = [int(row[column]) for column in "bone sum_x sum_y sum_xx sum_xy sum_yy".split()]
     assert found == [SIDE**2, SIDE * xs, SIDE * xs, SIDE * squares, xs**2, SIDE * squares]
 
-    core = (SIDE // 3) ** 2
-    assert [int(ring["bone"]) for ring in sheet(rib, "rings")] == [core, 3 * core, 5 * core]
+    # The second copy's edges run through pixels' middles, and it has those on both sides.
+    core, second = (SIDE // 3) ** 2, (2 * SIDE // 3 + 1) ** 2
+    found = [int(ring["bone"]) for ring in sheet(rib, "rings")]
+    assert found == [core, second - core, SIDE**2 - second]
