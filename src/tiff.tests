@@ -140,7 +140,8 @@ test "a description tells of a stack just if it's ImageJ's, with over one image"
   for line in lines { description.add(["\n", "\r\n"][rng.below(2)] + line) }
 
   // A zero byte ends the text, and may have anything after it.
-  description.add(each("", "\n", "\r\n") + each("", "\u{0}", "\u{0}\u{0}", "\u{0}\nimages=2\n"))
+  description.add(["", "\n", "\r\n"][rng.below(3)])
+  description.add(["", "\u{0}", "\u{0}\u{0}", "\u{0}\nimages=2\n"][rng.below(4)])
   file = tiff_file(rows, TiffLayout { description })
   if first.starts_with("ImageJ=") and lines.any(line => several.has(line)) {
     expect read(file) fails Problem.several
