@@ -308,8 +308,8 @@ Choosing the slice that `profile` shows for a stretch is only tested.
 - Strength and direction, which are worked out in floats, agree with the textbook's rectangle and
   hollow ellipse.
 - Generated decimal names of up to 66 digits come out in order of value, each with its own counts.
-- Generated TIFFs are refused as stacks just if the bytes that nothing points to could hold another
-  picture, or ImageJ's description counts more than one.
+- Generated TIFFs with one directory are refused as stacks just if the bytes that nothing points to
+  come to 4 KB and could hold another picture, or ImageJ's description counts more than one.
 - A generated mask with no black in it, of either kind, is measured just if it's all one value.
 - Damaged, unreadable, unpaired and mismatched files are refused, and no number is printed where
   there's nothing to measure.

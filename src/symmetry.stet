@@ -1,4 +1,4 @@
-// Flipping a slice or turning it moves no pixel to another ring, whatever the rules for ties are.
+// Flipping a slice or turning it moves no pixel to another ring, so no tie may favor a side.
 part of rings
 
 // Any of the eight ways to lay a picture down. Rows and columns swap before either is reversed, so
