@@ -2,7 +2,7 @@
 import random
 import server/scenarios { CommandResult, run_command, start_command }
 import ./plain
-import ./samples { Grid, allowed, drawn, pgm_file, speckled }
+import ./samples { Grid, valid_mask, drawn, pgm_file, speckled }
 import ./counts { Counts }
 
 fn file(path: Str, art: Str) -> (Text, List<u8>) { (path, pgm_file(drawn(art))) }
@@ -415,7 +415,7 @@ fn add_rib(edit rng: random.Rng, name: Str, edit files: List<(Text, List<u8>)>) 
     (width, height) = (1 + rng.below(6), 1 + rng.below(6))
     scan = speckled(edit rng, width, height, rng.float())
     outline = List.filled(height, List.filled(width, 1))
-    damage = allowed(speckled(edit rng, width, height, 0.3))
+    damage = valid_mask(speckled(edit rng, width, height, 0.3))
     for (kind, rows) in [("slices", scan), ("outlines", outline), ("damage", damage)] {
       files.push(("{name}/{kind}/{slice}.pgm", pgm_file(rows)))
     }
@@ -507,15 +507,6 @@ test "each compared slice is counted or said to be left out, and never both" (se
   })
 }
 
-// A scan with three brightnesses: `#` is 200, `+` is 120 and `.` is 20.
-fn shaded(art: Str) -> List<u8> {
-  pgm_file(art.words().map(row => row.bytes.map(c => match c {
-    '#' => 200
-    '+' => 120
-    else => 20
-  })))
-}
-
 // A slice's scan, and what its masks mark. An outline is the whole picture, or else all black.
 type Sketch = clean(Text) | masked(Text, Text) | all_black(Text)
 
@@ -528,7 +519,7 @@ fn rib_files(rib: Str, slices: [Sketch]) -> List<(Text, List<u8>)> {
     }
 
     outline = drawn(scan).map(row => row.map(_ => if slice is :all_black(_) { 0 } else { 255 }))
-    files.push(("{rib}/slices/{i + 1}.pgm", shaded(scan)))
+    files.push(file("{rib}/slices/{i + 1}.pgm", scan))
     files.push(("{rib}/outlines/{i + 1}.pgm", pgm_file(outline)))
     if slice is :masked(_, damage) { files.push(file("{rib}/damage/{i + 1}.pgm", damage)) }
   }
@@ -934,7 +925,7 @@ fn add_damaged(
   var rib = List<List<Counts>>()
   for at, (scan, outline) in slices {
     chance = [0.0, 0.0, 0.0, 0.03, 0.2, 1.0][rng.below(6)]
-    damage = allowed(speckled(edit rng, scan[0].size, scan.size, chance))
+    damage = valid_mask(speckled(edit rng, scan[0].size, scan.size, chance))
     for (kind, rows) in [("slices", scan), ("outlines", outline), ("damage", damage)] {
       files.push(("{name}/{kind}/{at}.pgm", pgm_file(rows)))
     }
@@ -1099,14 +1090,14 @@ test "the whole rib pools pixels, so its call can go against every stretch's" wi
 }
 
 // A scan of 4 by 4, in which this many pixels are bone at 150, and two more are at 100.
-fn filled(bright: Size) -> Text {
+fn scan_with_bone(bright: Size) -> Text {
   pixels = ("#".repeat(bright) + "++").pad_end(16, '.')
   List.filled_by(4, row => "{pixels[4 * row..4 * row + 4]}").join(" ")
 }
 
 // The files of a specimen that has such a scan for each slice.
-fn filled_rib(rib: Str, slices: [Size]) -> List<(Text, List<u8>)> {
-  rib_files(rib, slices.map(bright => Sketch.clean(filled(bright))))
+fn rib_with_bone(rib: Str, slices: [Size]) -> List<(Text, List<u8>)> {
+  rib_files(rib, slices.map(bright => Sketch.clean(scan_with_bone(bright))))
 }
 
 const all_damaged = "#### #### #### ####"
@@ -1124,7 +1115,7 @@ test "a ranking takes the place of the sentences" with scenarios {
 
     """
 
-  files = filled_rib("a", [8]) + filled_rib("b", [12]) + filled_rib("c", [4])
+  files = rib_with_bone("a", [8]) + rib_with_bone("b", [12]) + rib_with_bone("c", [4])
   with_files(files, () => {
     expect run_command("compare a b c -c 100,150 --rank") == CommandResult { stdout: expected }
   })
@@ -1145,8 +1136,10 @@ test "ribs that tie share a rank in the order given, and keep their sentence" wi
 
     """
 
-  files =
-    filled_rib("a", [6, 10]) + filled_rib("b", [12]) + filled_rib("c", [4]) + filled_rib("d", [8])
+  files = rib_with_bone("a", [6, 10])
+    + rib_with_bone("b", [12])
+    + rib_with_bone("c", [4])
+    + rib_with_bone("d", [8])
   with_files(files, () => {
     expect run_command("compare d c b a -c 100,150 --rank") == CommandResult { stdout: expected }
   })
@@ -1187,9 +1180,9 @@ test "ribs with no intact pixels aren't ranked, and one with no bone is" with sc
 
     """
 
-  var files = rib_files("a", [:clean(".... .... .... ....")]) + filled_rib("b", [12])
-  files.append(rib_files("e", [:all_black(filled(8))]))
-  files.append(rib_files("f", [:masked(filled(8), all_damaged)]))
+  var files = rib_files("a", [:clean(".... .... .... ....")]) + rib_with_bone("b", [12])
+  files.append(rib_files("e", [:all_black(scan_with_bone(8))]))
+  files.append(rib_files("f", [:masked(scan_with_bone(8), all_damaged)]))
   with_files(files, () => {
     expect run_command("compare f a e b -c 100,150 --rank") == CommandResult { stdout: expected }
   })
@@ -1208,7 +1201,7 @@ test "a ranking may have just one name" with scenarios {
 
     """
 
-  files = rib_files("a", [:masked(filled(8), all_damaged)]) + filled_rib("b", [12])
+  files = rib_files("a", [:masked(scan_with_bone(8), all_damaged)]) + rib_with_bone("b", [12])
   with_files(files, () => {
     expect run_command("compare a b -c 100,150 --rank") == CommandResult { stdout: expected }
   })
@@ -1224,8 +1217,8 @@ test "a call within a rank is left to its sentence" with scenarios {
 
     """
 
-  var files = filled_rib("a", [6]) + filled_rib("b", [8])
-  files.append(filled_rib("top", [14]) + filled_rib("end", [1]))
+  var files = rib_with_bone("a", [6]) + rib_with_bone("b", [8])
+  files.append(rib_with_bone("top", [14]) + rib_with_bone("end", [1]))
   files.append(rib_files("murky", [:clean("###+ ++++ ++++ +...")]))
   with_files(files, () => {
     report = run_command("compare a end b top murky -c 100,150 --rank").stdout
@@ -1296,7 +1289,7 @@ test "a tie in where the center is goes the same way in a mirror" with scenarios
 }
 
 test "a profile has no ranking" with scenarios {
-  with_files(filled_rib("a", [8]), () => {
+  with_files(rib_with_bone("a", [8]), () => {
     outcome = run_command("profile a -c 100 --rank")
     expect outcome is CommandResult { exit_code: 2, stdout: "", .. }
     expect outcome.stderr.contains("--rank")
@@ -1334,7 +1327,7 @@ test "each stretch and the whole rib get their own ranking" with scenarios {
 
     """
 
-  files = filled_rib("a", [14, 6]) + filled_rib("b", [8, 4]) + filled_rib("c", [4, 12])
+  files = rib_with_bone("a", [14, 6]) + rib_with_bone("b", [8, 4]) + rib_with_bone("c", [4, 12])
   with_files(files, () => {
     expect run_command("compare a b c -c 100,150 --stretches 2 --rings 1 --rank")
       == CommandResult { stdout: expected }
@@ -1370,8 +1363,10 @@ test "a stretch with no shared zone has nothing to rank" with scenarios {
 
     """
 
-  files = rib_files("a", [:masked(filled(14), "#### .... .... ...."), :clean(filled(6))])
-    + filled_rib("b", [2, 8])
+  files = rib_files("a", [
+    :masked(scan_with_bone(14), "#### .... .... ...."),
+    :clean(scan_with_bone(6)),
+  ]) + rib_with_bone("b", [2, 8])
   with_files(files, () => {
     expect run_command("compare a b -c 100,150 --stretches 2 --rings 1 --rank")
       == CommandResult { stdout: expected }

@@ -33,10 +33,18 @@ pub fn picture_of(rows: Grid, white: Int = 255) -> Picture {
   pgm.decode(:held(pgm_file(rows, white)))
 }
 
-// Reads rows such as "#.# ###", in which `#` is 255, `.` is 0 and a digit is ten times its value.
+// Reads rows such as "#.# #+#", for a scan or a mask.
 pub fn drawn(art: Str) -> Grid {
-  art.words()
-    .map(row => row.bytes.map(c => if c == '#' { 255 } else { 10 * (c.to_digit(10) else 0) }))
+  art.words().map(row => row.bytes.map(symbol => brightness(symbol)))
+}
+
+fn brightness(symbol: u8) -> Int {
+  match symbol {
+    '#' => 255
+    '+' => 120
+    '.' => 0
+    else => 10 * (symbol.to_digit(10) else panic("any other symbol is a digit"))
+  }
 }
 
 // A mask in which each pixel is marked, with any value but 0, by the given chance.
@@ -47,12 +55,12 @@ pub fn speckled(edit rng: random.Rng, width: Size, height: Size, chance: F64) ->
 }
 
 // The same marks, but all of one value if there's no black, so that the mask isn't refused.
-pub fn allowed(take mask: Grid) -> Grid {
+pub fn valid_mask(take mask: Grid) -> Grid {
   if mask.any(row => row.has(0)) { mask } else { mask.map(row => row.map(_ => mask[0][0])) }
 }
 
 // The picture flipped or turned in each of the seven other ways that it can lie.
-pub fn moved(rows: Grid) -> List<Grid> {
+pub fn flips_and_turns(rows: Grid) -> List<Grid> {
   swapped = List.filled_by(rows[0].size, x => rows.map(row => row[x]))
   var found = List<Grid>()
   for grid in [rows, swapped] {

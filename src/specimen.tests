@@ -2,7 +2,7 @@ import random
 import system { FakeDisk }
 import ./counts { Counts }
 import ./samples {
-  Grid, TiffLayout, allowed, drawn, moved, pgm_file, picture_of, speckled, tiff_file,
+  Grid, TiffLayout, valid_mask, drawn, flips_and_turns, pgm_file, picture_of, speckled, tiff_file,
 }
 
 // Slice 9 has a line for its outline, and a damaged corner.
@@ -288,7 +288,7 @@ test "with four corners, only the whole picture or its frame is measured" (seed:
   var outline = copy [whole, frame, striped, noise][each(0..4)]
   for _ in 0..each(0, 1, 2) { outline[rng.below(height)][rng.below(width)] ^= 1 }
 
-  keep_only(allowed(outline.map(row => row.map(mark => mark * (1 + rng.below(255))))))
+  keep_only(valid_mask(outline.map(row => row.map(mark => mark * (1 + rng.below(255))))))
   if outline == whole or outline == frame {
     expect measured([50], 1).total().intact == width * height
   } else {
@@ -363,13 +363,13 @@ test "flipping or turning a slice changes no ring, and not whether it's refused"
   (widest, tallest) = [(4, 4), (8, 8), (5, 40)][rng.below(3)]
   (width, height) = (1 + rng.below(widest), 1 + rng.below(tallest))
   scan = speckled(edit rng, width, height, 1.0)
-  outline = allowed(speckled(edit rng, width, height, each(0.5, 0.8, 1.0)))
+  outline = valid_mask(speckled(edit rng, width, height, each(0.5, 0.8, 1.0)))
   damage = speckled(edit rng, width, height, 0.2)
   ring_count = [2, 3, 4, 7, 10][rng.below(5)]
 
   expected = rings_of(scan, outline, damage, ring_count)
-  (outlines, masks) = (moved(outline), moved(damage))
-  for i, other in moved(scan) {
+  (outlines, masks) = (flips_and_turns(outline), flips_and_turns(damage))
+  for i, other in flips_and_turns(scan) {
     expect rings_of(other, outlines[i], masks[i], ring_count) == expected
   }
 }
