@@ -2,56 +2,35 @@
 import random
 import server/scenarios { CommandResult, run_command, start_command }
 import ./plain
-import ./samples { Grid, valid_mask, drawn, pgm_file, speckled }
+import ./sketches { File, Sketch, all_black, clean, drawn_file, masked, outlined, rib_files }
+import ./samples { Grid, valid_mask, drawn, painted_over, pgm_file, speckled }
 import ./counts { Counts }
 
-fn file(path: Str, art: Str) -> (Text, List<u8>) { (path, pgm_file(drawn(art))) }
-
-// The files of a slice that has no damage mask.
-fn slice_files(rib: Str, name: Str, scan: Str, outline: Str) -> List<(Text, List<u8>)> {
-  [
-    file("{rib}/slices/{name}.pgm", scan),
-    file("{rib}/outlines/{name}.pgm", outline),
-    ("{rib}/damage/.keep", []),
-  ]
-}
-
-// Slice 1 is a tube whose core is partly filled, slice 2 is half damaged, and slice 3 is all
-// damaged.
+// In `rib`, slice 1 is a tube whose core is partly filled, slice 2 is half damaged, and slice 3 is
+// all damaged.
 fn with_ribs(scene: fn()) {
-  files = [
-    file("rib/slices/1.pgm", "99999999 99551199 99111199 99999999"),
-    file("rib/outlines/1.pgm", "######## #......# #......# ########"),
-    file("rib/slices/2.pgm", "9900 9900 9900 5500"),
-    file("rib/outlines/2.pgm", "#### #### #### ####"),
-    file("rib/damage/2.pgm", "..## ..## ..## ..##"),
-    file("rib/slices/3.pgm", "99 99"),
-    file("rib/outlines/3.pgm", "## ##"),
-    file("rib/damage/3.pgm", "## ##"),
-    file("solid/slices/1.pgm", "99 99"),
-    file("solid/outlines/1.pgm", "## ##"),
-    file("solid/damage/1.pgm", ".. .."),
-    file("dim/slices/1.pgm", "55 59"),
-    file("dim/outlines/1.pgm", "## ##"),
-    file("dim/damage/1.pgm", ".. .."),
-    ("deep/slices/1.pgm", pgm_file([[900]], 65_535)),
-    file("deep/outlines/1.pgm", "#"),
-    file("deep/damage/1.pgm", "."),
-    file("blank/slices/1.pgm", "99"),
-    file("blank/outlines/1.pgm", ".."),
-    file("blank/damage/1.pgm", "#."),
-    file(`named/slices/a,"b".pgm`, "9"),
-    file(`named/outlines/a,"b".pgm`, "#"),
-    file(`named/damage/a,"b".pgm`, "."),
-    file("misnamed/slices/1.pgm", "9"),
-    file("misnamed/outlines/1.pgm", "#"),
-    file("misnamed/masks/1.pgm", "#"),
+  rib = rib_files("rib", [
+    outlined("99999999 99551199 99111199 99999999", "######## #......# #......# ########"),
+    masked("9900 9900 9900 5500", "..## ..## ..## ..##"),
+    masked("99 99", "## ##"),
+  ])
+
+  others = rib_files("solid", [masked("99 99", ".. ..")])
+    + rib_files("dim", [masked("55 59", ".. ..")])
+    + rib_files("deep", [Sketch { scan: [[900]], outline: [[255]], damage: [[0]], white: 65_535 }])
+    + rib_files("blank", [Sketch { ..all_black("99"), damage: drawn("#.") }])
+    + rib_files("named", [masked("9", ".").named(`a,"b"`)])
+
+  misnamed = [
+    drawn_file("misnamed/slices/1.pgm", "9"),
+    drawn_file("misnamed/outlines/1.pgm", "#"),
+    drawn_file("misnamed/masks/1.pgm", "#"),
   ]
 
-  with_files(files, scene)
+  with_files(rib + others + misnamed, scene)
 }
 
-fn with_files(files: [(Text, List<u8>)], scene: fn()) {
+fn with_files(files: [File], scene: fn()) {
   scenarios.run(
     main,
     autostart: false,
@@ -156,31 +135,31 @@ test "CSV of the slices, and of their rings" with scenarios {
 test "slices that are named by position go by value, unless two have the same" with scenarios {
   names = each("-2 -1.5 -1.25 0 1.25 1.5 1.500000000000000000001 10", "1.1 1.9 1.10")
   kinds = [("#5 55", "1,3,0,0.25"), ("## 55", "2,2,0,0.5"), ("## #5", "3,1,0,0.75")]
-  var files = List<(Text, List<u8>)>()
+  var slices = List<Sketch>()
   var expected = "slice,ring,cutoff,bone,cavity,damaged,compactness\n"
   for i, name in names.words().list() {
     (scan, counts) = kinds[i % 3]
-    files.append(slice_files("rib", name, scan, "## ##"))
+    slices.push(clean(scan).named(name))
     expected.add("{name},1,100,{counts}\n")
   }
 
-  with_files(files, () => {
+  with_files(rib_files("rib", slices), () => {
     expect run_command("profile rib -c 100 --rings 1 --csv rings")
       == CommandResult { stdout: expected }
   })
 }
 
 test "files that are named by position need no ending" with scenarios {
-  files: List<(Text, List<u8>)> = [
-    file("rib/slices/-1.5", "#555"),
-    file("rib/outlines/-1.5", "####"),
-    file("rib/slices/-0.5", "##55"),
-    file("rib/outlines/-0.5.pnm", "####"),
-    file("rib/slices/0.5", "###5"),
-    file("rib/outlines/0.5", "####"),
-    file("rib/damage/0.5.pgm", "#..."),
-    file("rib/slices/1.5.PGM", "####"),
-    file("rib/outlines/1.5", "####"),
+  files: List<File> = [
+    drawn_file("rib/slices/-1.5", "#555"),
+    drawn_file("rib/outlines/-1.5", "####"),
+    drawn_file("rib/slices/-0.5", "##55"),
+    drawn_file("rib/outlines/-0.5.pnm", "####"),
+    drawn_file("rib/slices/0.5", "###5"),
+    drawn_file("rib/outlines/0.5", "####"),
+    drawn_file("rib/damage/0.5.pgm", "#..."),
+    drawn_file("rib/slices/1.5.PGM", "####"),
+    drawn_file("rib/outlines/1.5", "####"),
     ("rib/slices/._1.5.PGM", []),
     ("rib/outlines/.1.5.swp", []),
   ]
@@ -203,9 +182,9 @@ test "files that are named by position need no ending" with scenarios {
 test "a mask isn't put on a slice whose name just starts alike" with scenarios {
   (slice, mask) = each(("1.25", "1.75"), ("1.pgm", "1.old"))
   files = [
-    file("rib/slices/{slice}", "#5"),
-    file("rib/outlines/{slice}", "##"),
-    file("rib/damage/{mask}", ".#"),
+    drawn_file("rib/slices/{slice}", "#5"),
+    drawn_file("rib/outlines/{slice}", "##"),
+    drawn_file("rib/damage/{mask}", ".#"),
   ]
 
   with_files(files, () => {
@@ -215,7 +194,7 @@ test "a mask isn't put on a slice whose name just starts alike" with scenarios {
 
 test "a position that starts with its point isn't taken for a hidden file" with scenarios {
   reason = "its name is just a point and digits, so put a 0 first, as in 0.5.pgm"
-  with_files([".5", "1", "1.5"].flat_map(name => slice_files("rib", name, "#5", "##")), () => {
+  with_files(rib_files("rib", [".5", "1", "1.5"].map(name => clean("#5").named(name))), () => {
     expect run_command("profile rib -c 100") == refused(1, "rib/slices/.5.pgm: {reason}")
   })
 }
@@ -264,13 +243,8 @@ test "a comparison names a slice whose outline is all black" with scenarios {
 
     """
 
-  var files = slice_files("rib", "1", "## #5", "## ##") + slice_files("rib", "2", "55 55", ".. ..")
-  files.append([
-    ("other/slices/1.pgm", pgm_file([[200, 120], [50, 50]])),
-    file("other/outlines/1.pgm", "## ##"),
-    ("other/damage/.keep", []),
-  ])
-
+  files =
+    rib_files("rib", [clean("## #5"), all_black("55 55")]) + rib_files("other", [clean("#+ 55")])
   with_files(files, () => {
     expect run_command("compare rib other -c 100,150") == CommandResult { stdout: expected }
   })
@@ -291,12 +265,10 @@ test "neighbors that are left out go together, and a wholly damaged one isn't na
 
     """
 
-  var files = slice_files("rib", "5", "## #5", "## ##") + slice_files("rib", "8", "## ##", "## ##")
-  files.push(file("rib/damage/8.pgm", "## ##"))
-  for (rib, names) in [("rib", "1 2 4 7 9 10"), ("blank", "a b")] {
-    for name in names.words() { files.append(slice_files(rib, name, "## ##", ".. ..")) }
-  }
-
+  counted = [clean("## #5").named("5"), masked("## ##", "## ##").named("8")]
+  black = all_black("## ##")
+  files = rib_files("rib", [1, 2, 4, 7, 9, 10].map(number => black.named("{number}")) + counted)
+    + rib_files("blank", [black.named("a"), black.named("b")])
   with_files(files, () => {
     expect run_command("compare rib blank -c 100") == CommandResult { stdout: expected }
   })
@@ -319,7 +291,7 @@ test "an outline in black on white is refused, as a shape or as a line" with sce
   )
 
   reason = "it marks all four corners of the picture. Draw it in white on black"
-  files = slice_files("good", "1", "## #5", "## ##") + slice_files("rib", "1", scan, outline)
+  files = rib_files("good", [clean("## #5")]) + rib_files("rib", [outlined(scan, outline)])
   with_files(files, () => {
     for arguments in ["profile rib -c 100", "compare good rib -c 100"] {
       expect run_command(arguments) == refused(1, "rib/outlines/1.pgm: {reason}")
@@ -328,11 +300,13 @@ test "an outline in black on white is refused, as a shape or as a line" with sce
 }
 
 test "an outline may mark all, the frame or three corners, and damage all four" with scenarios {
-  var files: List<(Text, List<u8>)> = [file("rib/damage/4.pgm", "#..# .... .... #..#")]
-  whole = "#### #### #### ####"
-  for i, outline in [whole, "#### #..# #..# ####", "#### #### #### ###.", whole] {
-    files.append(slice_files("rib", "{i + 1}", "#### #55# ##5# ####", outline))
-  }
+  scan = "#### #55# ##5# ####"
+  files = rib_files("rib", [
+    clean(scan),
+    outlined(scan, "#### #..# #..# ####"),
+    outlined(scan, "#### #### #### ###."),
+    masked(scan, "#..# .... .... #..#"),
+  ])
 
   expected = """
     slice,ring,cutoff,bone,cavity,damaged,compactness
@@ -352,7 +326,7 @@ test "an outline may mark all, the frame or three corners, and damage all four" 
 test "an outline or a damage mask of labels is refused" with scenarios {
   (scan, outline) = ("55555 5###5 5#5#5 5###5 55555", "..... .###. .###. .###. .....")
   path = "rib/{each("outlines", "damage")}/1.pgm"
-  var files = slice_files("good", "1", scan, outline) + slice_files("rib", "1", scan, outline)
+  var files = ["good", "rib"].flat_map(rib => rib_files(rib, [outlined(scan, outline)]))
   files.retain(((other, _)) => other != path)
   files.push((path, pgm_file(drawn(outline).map(row => row.map(mark => 1 + Int(mark > 0))))))
 
@@ -365,9 +339,9 @@ test "an outline or a damage mask of labels is refused" with scenarios {
 }
 
 test "a BigTIFF is refused as what it is" with scenarios {
-  files: List<(Text, List<u8>)> = [
+  files: List<File> = [
     ("rib/slices/1.tif", concat(["II+\u{0}", u32(8).le_bytes(), u64(16).le_bytes(), [0; 16]])),
-    file("rib/outlines/1.pgm", "## ##"),
+    drawn_file("rib/outlines/1.pgm", "## ##"),
     ("rib/damage/.keep", []),
   ]
 
@@ -405,49 +379,43 @@ test "a reader that goes away ends the tool with 141" with scenarios {
   })
 }
 
-// What the plain version finds in a specimen: its pooled counts, and the start of each CSV row.
-type Expected { intact: Int = 0, bone: [Int; 2] = [0, 0], rows: List<Text> = [] }
-
-// Adds the files of a specimen whose slices differ in size, and so in weight.
-fn add_rib(edit rng: random.Rng, name: Str, edit files: List<(Text, List<u8>)>) -> Expected {
-  var expected = Expected {}
-  for slice in 0..1 + rng.below(3) {
+// Slices that differ in size, and so in weight. Each is outlined, and has a damage mask.
+fn any_damaged_slices(edit rng: random.Rng) -> List<Sketch> {
+  List.filled_by(1 + rng.below(3), _ => {
     (width, height) = (1 + rng.below(6), 1 + rng.below(6))
     scan = speckled(edit rng, width, height, rng.float())
-    outline = List.filled(height, List.filled(width, 1))
     damage = valid_mask(speckled(edit rng, width, height, 0.3))
-    for (kind, rows) in [("slices", scan), ("outlines", outline), ("damage", damage)] {
-      files.push(("{name}/{kind}/{slice}.pgm", pgm_file(rows)))
-    }
-
-    (rings, _) = plain.measure(scan, outline, damage, [60, 140], 2) else panic("a box has a core")
-    for index, ring in rings {
-      expected.intact += ring.intact
-      for i, cutoff in [60, 140] {
-        bone = ring.bone[i]
-        expected.bone[i] += bone
-        expected.rows.push(
-          "{slice},{index + 1},{cutoff},{bone},{ring.intact - bone},{ring.damaged}"
-        )
-      }
-    }
-  }
-
-  expected
+    Sketch { scan, outline: painted_over(scan, 1), damage }
+  })
 }
 
 test "from files to what's printed, counts and calls match the plain version" (seed: Int)
     with scenarios {
-  var rng = random.new(seed), files = List<(Text, List<u8>)>()
-  ribs = ["a", "b", "c"].map(name => (name, add_rib(edit rng, name, edit files)))
+  var rng = random.new(seed), files = List<File>()
+  names = ["a", "b", "c"]
+  specimens = names.map(_ => any_damaged_slices(edit rng))
+  for i, name in names { files.append(rib_files(name, specimens[i])) }
+  counted = specimens.map(slices => plain_rib(slices, 2))
+
+  var rows = List<Text>()
+  for at, rings in counted[0] {
+    for index, ring in rings {
+      for i, cutoff in [60, 140] {
+        bone = ring.bone[i]
+        rows.push("{at + 1},{index + 1},{cutoff},{bone},{ring.intact - bone},{ring.damaged}")
+      }
+    }
+  }
+
   with_files(files, () => {
     sheet = run_command("profile a -c 140,60 --rings 2 --csv rings").stdout
-    expect sheet.lines()[1..].map(line => "{line.cut_last(',').0}") == ribs[0].1.rows
+    expect sheet.lines()[1..].map(line => "{line.cut_last(',').0}") == rows
 
     report = run_command("compare a b c -c 140,60").stdout
-    for (a_name, a) in ribs {
-      for (b_name, b) in ribs {
-        holds = [0, 1].all(i => F64(a.bone[i]) / F64(a.intact) > F64(b.bone[i]) / F64(b.intact))
+    areas = counted.map(rib => rib.flat_map(rings => rings))
+    for a, a_name in names {
+      for b, b_name in names {
+        holds = [0, 1].all(i => compactness(areas[a], i) > compactness(areas[b], i))
         expect report.count("{a_name} is more compact than {b_name}") == Int(holds)
       }
     }
@@ -471,19 +439,18 @@ fn numbers_in(list: Str) -> List<Int> {
 
 test "each compared slice is counted or said to be left out, and never both" (seed: Int)
     with scenarios {
-  var rng = random.new(seed), files = List<(Text, List<u8>)>()
+  var rng = random.new(seed), files = List<File>()
   ribs = ["b", "a"].map(rib => {
     (rib, List.filled_by(1 + rng.below(12), _ => Kind.all[rng.below(3)]))
   })
 
   // Slice i is one pixel of brightness i, so the cutoffs show which slices were counted.
   for (rib, kinds) in ribs {
-    for i, kind in kinds {
-      files.push(("{rib}/slices/{i}.pgm", pgm_file([[i]])))
-      files.push(("{rib}/outlines/{i}.pgm", pgm_file([[Int(kind != :all_black)]])))
-      is_masked = kind == :damaged or (kind == :all_black and rng.chance(0.5))
-      files.push(("{rib}/damage/{i}.pgm", pgm_file([[Int(is_masked)]])))
-    }
+    files.append(rib_files(rib, List.filled_by(kinds.size, i => {
+      is_outlined = kinds[i] != :all_black
+      is_masked = kinds[i] == :damaged or (not is_outlined and rng.chance(0.5))
+      Sketch { name: "{i}", scan: [[i]], outline: [[Int(is_outlined)]], damage: [[Int(is_masked)]] }
+    })))
   }
 
   with_files(files, () => {
@@ -507,47 +474,27 @@ test "each compared slice is counted or said to be left out, and never both" (se
   })
 }
 
-// A slice's scan, and what its masks mark. An outline is the whole picture, or else all black.
-type Sketch = clean(Text) | masked(Text, Text) | all_black(Text)
-
-// The files of a specimen whose slices are numbered from 1.
-fn rib_files(rib: Str, slices: [Sketch]) -> List<(Text, List<u8>)> {
-  var files: List<(Text, List<u8>)> = [("{rib}/damage/.keep", [])]
-  for i, slice in slices {
-    scan = match slice {
-      :clean(art) | :masked(art, _) | :all_black(art) => art
-    }
-
-    outline = drawn(scan).map(row => row.map(_ => if slice is :all_black(_) { 0 } else { 255 }))
-    files.push(file("{rib}/slices/{i + 1}.pgm", scan))
-    files.push(("{rib}/outlines/{i + 1}.pgm", pgm_file(outline)))
-    if slice is :masked(_, damage) { files.push(file("{rib}/damage/{i + 1}.pgm", damage)) }
-  }
-
-  files
-}
-
 // `long` has all-black outlines at both ends and within, and `short` has fewer slices than
 // stretches.
 fn with_stretched_ribs(scene: fn()) {
   (a, b, c) = ("####+ #..+# ####.", ".#### #+..# #####", "##### #.+.# +###.")
   long = rib_files("long", [
-    :all_black(a),
-    :clean(a),
-    :clean(b),
-    :clean(c),
-    :clean(a),
-    :masked(b, "##... ..... ....."),
-    :all_black(a),
-    :masked(a, "##... ..... ....."),
-    :masked(b, "..... ..... ..###"),
-    :masked(c, "....# ..... ....."),
-    :all_black(a),
-    :all_black(a),
+    all_black(a),
+    clean(a),
+    clean(b),
+    clean(c),
+    clean(a),
+    masked(b, "##... ..... ....."),
+    all_black(a),
+    masked(a, "##... ..... ....."),
+    masked(b, "..... ..... ..###"),
+    masked(c, "....# ..... ....."),
+    all_black(a),
+    all_black(a),
   ])
 
-  short = rib_files("short", [:clean(a), :all_black(a), :masked(b, "##### ##### #####")])
-  with_files(long + short + rib_files("blank", [:all_black(a)]), scene)
+  short = rib_files("short", [clean(a), all_black(a), masked(b, "##### ##### #####")])
+  with_files(long + short + rib_files("blank", [all_black(a)]), scene)
 }
 
 test "a profile by stretches" with scenarios {
@@ -646,7 +593,7 @@ test "a rib with no outlined slice has only empty stretches" with scenarios {
 
 test "a slice that isn't shown doesn't set the decimal places" with scenarios {
   (large, chip) = ("######### ".repeat(9), "#........ " + "......... ".repeat(8))
-  with_files(rib_files("rib", [:masked(large, chip), :clean("## ##")]), () => {
+  with_files(rib_files("rib", [masked(large, chip), clean("## ##")]), () => {
     expect run_command("profile rib -c 100 --stretches 1").stdout
         .count("\n0-100% (2)      0.0  1.333   0.000\n")
       == 2
@@ -663,12 +610,7 @@ test "the CSV of rings numbers the stretch of each slice that's in one" with sce
 
     """
 
-  slices: List<Sketch> = [
-    :all_black("#+ .#"),
-    :clean("#+ .#"),
-    :all_black("#+ .#"),
-    :clean("#. .."),
-  ]
+  slices: List<Sketch> = [all_black("#+ .#"), clean("#+ .#"), all_black("#+ .#"), clean("#. ..")]
   with_files(rib_files("rib", slices), () => {
     expect run_command("profile rib -c 100 --rings 1 --stretches 2 --csv rings")
       == CommandResult { stdout: expected }
@@ -715,7 +657,7 @@ test "a rib with its core masked doesn't beat its own scan" with scenarios {
 
     """
 
-  files = rib_files("clean", [:clean(dense)]) + rib_files("crushed", [:masked(dense, crushed_core)])
+  files = rib_files("clean", [clean(dense)]) + rib_files("crushed", [masked(dense, crushed_core)])
   with_files(files, () => {
     expect run_command("compare clean crushed -c 100,150 --stretches 1 --rings 3 --max-damage 0")
       == CommandResult { stdout: expected }
@@ -763,14 +705,14 @@ test "one specimen's damage takes a zone from them all" with scenarios {
 
   chips = "...... .#.... ..#... ...... ...... ......"
   var files = rib_files("a", [
-    :all_black(hollow),
-    :clean(dense),
-    :clean(hollow),
-    :all_black(hollow),
-    :all_black(hollow),
+    all_black(hollow),
+    clean(dense),
+    clean(hollow),
+    all_black(hollow),
+    all_black(hollow),
   ])
-  files.append(rib_files("b", [:clean(hollow), :clean(dense), :clean(middling)]))
-  files.append(rib_files("c", [:clean(middling), :masked(middling, chips)]))
+  files.append(rib_files("b", [clean(hollow), clean(dense), clean(middling)]))
+  files.append(rib_files("c", [clean(middling), masked(middling, chips)]))
   with_files(files, () => {
     expect run_command("compare a b c -c 100,150 --stretches 2 --rings 3")
       == CommandResult { stdout: expected }
@@ -799,8 +741,7 @@ test "by default, a zone is shared if at most 5% of its pooled pixels are damage
     """
 
   chips = "##.... .##... ...... ...... ...... ......"
-  files =
-    rib_files("a", [:masked(dense, chips), :clean(dense)]) + rib_files("b", [:clean(middling)])
+  files = rib_files("a", [masked(dense, chips), clean(dense)]) + rib_files("b", [clean(middling)])
   with_files(files, () => {
     expect run_command("compare a b -c 100,150 --stretches 1 --rings 3")
       == CommandResult { stdout: expected }
@@ -846,8 +787,8 @@ test "a zone that's empty or wholly damaged is never shared" with scenarios {
     """
 
   whole_core = "...... ...... ..##.. ..##.. ...... ......"
-  var files = rib_files("short", [:masked(dense, whole_core), :masked(dense, crushed_core)])
-  files.append(rib_files("long", [:clean(middling), :clean(dense), :clean(hollow)]))
+  var files = rib_files("short", [masked(dense, whole_core), masked(dense, crushed_core)])
+  files.append(rib_files("long", [clean(middling), clean(dense), clean(hollow)]))
   with_files(files, () => {
     expect run_command("compare short long -c 100,150 --stretches 3 --rings 3 --max-damage 100")
       == CommandResult { stdout: expected }
@@ -903,38 +844,32 @@ test "the ranges of stretches, rings and damage" with scenarios {
   })
 }
 
-// A slice's scan and outline.
-type Drawing = (Grid, Grid)
-
 // Slices of several sizes, some with all-black outlines.
-fn any_slices(edit rng: random.Rng) -> List<Drawing> {
+fn any_slices(edit rng: random.Rng) -> List<Sketch> {
   List.filled_by(1 + rng.below(9), _ => {
     (width, height) = (2 + rng.below(5), 2 + rng.below(5))
     outline = List.filled(height, List.filled(width, Int(rng.chance(0.75))))
-    (speckled(edit rng, width, height, rng.float()), outline)
+    Sketch { scan: speckled(edit rng, width, height, rng.float()), outline }
   })
 }
 
-// Adds their files, with new damage masks, and returns the plain version's counts for three rings.
-fn add_damaged(
-  edit rng: random.Rng,
-  name: Str,
-  slices: [Drawing],
-  edit files: List<(Text, List<u8>)>,
-) -> plain.Rib {
-  var rib = List<List<Counts>>()
-  for at, (scan, outline) in slices {
+// The same slices, with new damage masks.
+fn with_any_damage(edit rng: random.Rng, slices: [Sketch]) -> List<Sketch> {
+  slices.map(slice => {
     chance = [0.0, 0.0, 0.0, 0.03, 0.2, 1.0][rng.below(6)]
-    damage = valid_mask(speckled(edit rng, scan[0].size, scan.size, chance))
-    for (kind, rows) in [("slices", scan), ("outlines", outline), ("damage", damage)] {
-      files.push(("{name}/{kind}/{at}.pgm", pgm_file(rows)))
-    }
+    damage = valid_mask(speckled(edit rng, slice.scan[0].size, slice.scan.size, chance))
+    Sketch { ..slice, damage }
+  })
+}
 
-    (rings, _) = plain.measure(scan, outline, damage, [60, 140], 3) else panic("a box has a core")
-    rib.push(rings)
-  }
-
-  rib
+// The plain version's counts, at the cutoffs 60 and 140.
+fn plain_rib(slices: [Sketch], ring_count: Int) -> plain.Rib {
+  slices.map(slice => {
+    damage = slice.damage else painted_over(slice.scan, 0)
+    (rings, _) = plain.measure(slice.scan, slice.outline, damage, [60, 140], ring_count)
+      else panic("a box has a core")
+    rings
+  })
 }
 
 fn share(part: Int, whole: Int) -> F64 { F64(100 * part) / F64(whole) }
@@ -955,22 +890,22 @@ fn expect_row(line: Str, label: Str, counted: [Counts], all: [Counts]) {
 }
 
 test "a profile's stretches match the plain version" (seed: Int) with scenarios {
-  var rng = random.new(seed), files = List<(Text, List<u8>)>()
-  (slices, count) = (any_slices(edit rng), [1, 2, 4, 5][rng.below(4)])
-  rib = add_damaged(edit rng, "a", slices, edit files)
-  with_files(files, () => {
+  var rng = random.new(seed)
+  slices = with_any_damage(edit rng, any_slices(edit rng))
+  (rib, count) = (plain_rib(slices, 3), [1, 2, 4, 5][rng.below(4)])
+  with_files(rib_files("a", slices), () => {
     report = run_command("profile a -c 60,140 --stretches {count}").stdout
     parts = report.split_text("\n\n").map(part => part.lines())
     var shown = List<Text>(), pooled = List<Counts>()
     for stretch in 0..count {
       name = "{100 * stretch / count}-{100 * (stretch + 1) / count}%"
       inside = plain.slices_in(rib, stretch, count)
-      ends = [inside.first(), inside.last()].filter_map(end => end.map(at => "{at}"))
+      ends = [inside.first(), inside.last()].filter_map(end => end.map(at => "{at + 1}"))
       label = if inside.is_empty() { name } else { "{name} ({Set.of(ends).keys().join(" to ")})" }
       areas = inside.flat_map(at => rib[at])
       expect_row(parts[1][2 + stretch], label, areas, areas)
       pooled.append(areas)
-      if plain.least_damaged(rib, inside) is some(at) { shown.push("{name} ({at}") }
+      if plain.least_damaged(rib, inside) is some(at) { shown.push("{name} ({at + 1}") }
     }
 
     expect_row(parts[1][2 + count], "whole rib", pooled, pooled)
@@ -1016,9 +951,11 @@ fn plain_ranking(names: [Text], counted: [List<Counts>], sentences: [Text]) -> L
 }
 
 test "a comparison's zones, counts and calls match the plain version" (seed: Int) with scenarios {
-  var rng = random.new(seed), files = List<(Text, List<u8>)>()
+  var rng = random.new(seed), files = List<File>()
   names = ["a", "b", "c"]
-  ribs = names.map(name => add_damaged(edit rng, name, any_slices(edit rng), edit files))
+  specimens = names.map(_ => with_any_damage(edit rng, any_slices(edit rng)))
+  for i, name in names { files.append(rib_files(name, specimens[i])) }
+  ribs = specimens.map(slices => plain_rib(slices, 3))
   (count, limit) = (1 + rng.below(4), [0, 5, 25, 50, 100][rng.below(5)])
   var order = [0, 1, 2]
   rng.shuffle(edit order)
@@ -1065,9 +1002,12 @@ test "a comparison's zones, counts and calls match the plain version" (seed: Int
 }
 
 test "with no damage allowed, masks alone never make a call" (seed: Int) with scenarios {
-  var rng = random.new(seed), files = List<(Text, List<u8>)>()
+  var rng = random.new(seed), files = List<File>()
   (slices, count) = (any_slices(edit rng), 1 + rng.below(6))
-  for name in ["a", "b"] { _ = add_damaged(edit rng, name, slices, edit files) }
+  for name in ["a", "b"] {
+    files.append(rib_files(name, with_any_damage(edit rng, slices)))
+  }
+
   options = "-c {rng.below(256)} --stretches {count} --rings {1 + rng.below(6)} --max-damage 0"
   with_files(files, () => {
     report = run_command("compare a b {options}").stdout
@@ -1077,8 +1017,8 @@ test "with no damage allowed, masks alone never make a call" (seed: Int) with sc
 }
 
 test "the whole rib pools pixels, so its call can go against every stretch's" with scenarios {
-  var files = rib_files("a", [:clean("##"), :clean("#... #...")])
-  files.append(rib_files("b", [:clean("###. ###."), :clean("..")]))
+  var files = rib_files("a", [clean("##"), clean("#... #...")])
+  files.append(rib_files("b", [clean("###. ###."), clean("..")]))
   with_files(files, () => {
     lines = run_command("compare a b -c 100 --stretches 2 --rings 1").stdout.lines()
     expect lines.filter(line => line.contains("more compact")) == [
@@ -1096,8 +1036,8 @@ fn scan_with_bone(bright: Size) -> Text {
 }
 
 // The files of a specimen that has such a scan for each slice.
-fn rib_with_bone(rib: Str, slices: [Size]) -> List<(Text, List<u8>)> {
-  rib_files(rib, slices.map(bright => Sketch.clean(scan_with_bone(bright))))
+fn rib_with_bone(rib: Str, slices: [Size]) -> List<File> {
+  rib_files(rib, slices.map(bright => clean(scan_with_bone(bright))))
 }
 
 const all_damaged = "#### #### #### ####"
@@ -1158,7 +1098,7 @@ test "a ranking doesn't round" with scenarios {
     """
 
   (scan, chip) = ("######## ".repeat(7) + "#######.", "#......." + " ........".repeat(7))
-  files = rib_files("a", [:masked(scan, chip)]) + rib_files("b", [:clean(scan)])
+  files = rib_files("a", [masked(scan, chip)]) + rib_files("b", [clean(scan)])
   with_files(files, () => {
     expect run_command("compare a b -c 100,150 --rank") == CommandResult { stdout: expected }
   })
@@ -1180,9 +1120,9 @@ test "ribs with no intact pixels aren't ranked, and one with no bone is" with sc
 
     """
 
-  var files = rib_files("a", [:clean(".... .... .... ....")]) + rib_with_bone("b", [12])
-  files.append(rib_files("e", [:all_black(scan_with_bone(8))]))
-  files.append(rib_files("f", [:masked(scan_with_bone(8), all_damaged)]))
+  var files = rib_files("a", [clean(".... .... .... ....")]) + rib_with_bone("b", [12])
+  files.append(rib_files("e", [all_black(scan_with_bone(8))]))
+  files.append(rib_files("f", [masked(scan_with_bone(8), all_damaged)]))
   with_files(files, () => {
     expect run_command("compare f a e b -c 100,150 --rank") == CommandResult { stdout: expected }
   })
@@ -1201,7 +1141,7 @@ test "a ranking may have just one name" with scenarios {
 
     """
 
-  files = rib_files("a", [:masked(scan_with_bone(8), all_damaged)]) + rib_with_bone("b", [12])
+  files = rib_files("a", [masked(scan_with_bone(8), all_damaged)]) + rib_with_bone("b", [12])
   with_files(files, () => {
     expect run_command("compare a b -c 100,150 --rank") == CommandResult { stdout: expected }
   })
@@ -1219,7 +1159,7 @@ test "a call within a rank is left to its sentence" with scenarios {
 
   var files = rib_with_bone("a", [6]) + rib_with_bone("b", [8])
   files.append(rib_with_bone("top", [14]) + rib_with_bone("end", [1]))
-  files.append(rib_files("murky", [:clean("###+ ++++ ++++ +...")]))
+  files.append(rib_files("murky", [clean("###+ ++++ ++++ +...")]))
   with_files(files, () => {
     report = run_command("compare a end b top murky -c 100,150 --rank").stdout
     expect report.cut_text("\n\n").1 == expected
@@ -1228,8 +1168,8 @@ test "a call within a rank is left to its sentence" with scenarios {
 
 test "a cracked rib ties with its mirror image" with scenarios {
   crack = "...... ...... ..##.. ...... ...... ......"
-  var files = rib_files("left", [:masked("###### ###### #..### #..### ###### ######", crack)])
-  files.append(rib_files("right", [:masked("###### ###### ###..# ###..# ###### ######", crack)]))
+  var files = rib_files("left", [masked("###### ###### #..### #..### ###### ######", crack)])
+  files.append(rib_files("right", [masked("###### ###### ###..# ###..# ###### ######", crack)]))
   expected = """
     0-100%: Compactness, % by cutoff
     specimen  unused    100  spread
@@ -1260,11 +1200,8 @@ test "a cracked rib ties with its mirror image" with scenarios {
 
 // The first two have a center that's halfway to an edge, and the others have it on a corner.
 test "a tie in where the center is goes the same way in a mirror" with scenarios {
-  var files = List<(Text, List<u8>)>()
-  for i, art in ["#55 ###", "55# ###", "#5 ##", "## #5"] {
-    files.append(slice_files("rib", "{i + 1}", art, art.replace("5", ".")))
-  }
-
+  scans = ["#55 ###", "55# ###", "#5 ##", "## #5"]
+  files = rib_files("rib", scans.map(scan => outlined(scan, scan.replace("5", "."))))
   expected = """
     slice,ring,cutoff,bone,cavity,damaged,compactness
     1,1,100,1,0,0,1
@@ -1364,8 +1301,8 @@ test "a stretch with no shared zone has nothing to rank" with scenarios {
     """
 
   files = rib_files("a", [
-    :masked(scan_with_bone(14), "#### .... .... ...."),
-    :clean(scan_with_bone(6)),
+    masked(scan_with_bone(14), "#### .... .... ...."),
+    clean(scan_with_bone(6)),
   ]) + rib_with_bone("b", [2, 8])
   with_files(files, () => {
     expect run_command("compare a b -c 100,150 --stretches 2 --rings 1 --rank")

@@ -47,6 +47,11 @@ fn brightness(symbol: u8) -> Int {
   }
 }
 
+// A picture of the same size that's all one value.
+pub fn painted_over(rows: Grid, value: Int) -> Grid {
+  rows.map(row => List.filled(row.size, value))
+}
+
 // A mask in which each pixel is marked, with any value but 0, by the given chance.
 pub fn speckled(edit rng: random.Rng, width: Size, height: Size, chance: F64) -> Grid {
   List.filled_by(height, _ => {
@@ -56,7 +61,7 @@ pub fn speckled(edit rng: random.Rng, width: Size, height: Size, chance: F64) ->
 
 // The same marks, but all of one value if there's no black, so that the mask isn't refused.
 pub fn valid_mask(take mask: Grid) -> Grid {
-  if mask.any(row => row.has(0)) { mask } else { mask.map(row => row.map(_ => mask[0][0])) }
+  if mask.any(row => row.has(0)) { mask } else { painted_over(mask, mask[0][0]) }
 }
 
 // The picture flipped or turned in each of the seven other ways that it can lie.
