@@ -1,14 +1,24 @@
-// These tests run the real main on a simulated machine.
+// Tests of the command line, and the helpers that run the real main on a simulated machine. The
+// tests of what it prints are in end_to_end/.
 import random
 import server/scenarios { CommandResult, run_command, start_command }
-import ./plain
-import ./sketches { File, Sketch, all_black, clean, drawn_file, masked, outlined, rib_files }
-import ./samples { Grid, valid_mask, drawn, painted_over, pgm_file, speckled }
 import ./counts { Counts }
+import ./plain
+import ./samples { drawn, painted_over, speckled, valid_mask }
+import ./sketches { File, Sketch, all_black, clean, drawn_file, masked, outlined, rib_files }
+
+pub fn with_files(files: [File], scene: fn()) {
+  scenarios.run(
+    main,
+    autostart: false,
+    files: files.map(((path, bytes)) => (path[..], bytes[..])),
+    scene,
+  )
+}
 
 // In `rib`, slice 1 is a tube whose core is partly filled, slice 2 is half damaged, and slice 3 is
 // all damaged.
-fn with_ribs(scene: fn()) {
+pub fn with_sample_ribs(scene: fn()) {
   rib = rib_files("rib", [
     outlined("99999999 99551199 99111199 99999999", "######## #......# #......# ########"),
     masked("9900 9900 9900 5500", "..## ..## ..## ..##"),
@@ -30,173 +40,8 @@ fn with_ribs(scene: fn()) {
   with_files(rib + others + misnamed, scene)
 }
 
-fn with_files(files: [File], scene: fn()) {
-  scenarios.run(
-    main,
-    autostart: false,
-    files: files.map(((path, bytes)) => (path[..], bytes[..])),
-    scene,
-  )
-}
-
-fn refused(exit_code: u8, message: Str) -> CommandResult {
+pub fn refused(exit_code: u8, message: Str) -> CommandResult {
   CommandResult { exit_code, stderr: "bonefold: {message}\n" }
-}
-
-// At the cutoff 60, slice 1 is an 8 by 4 box with a 4 by 2 hole, whose strengths are 40 and 20.
-test "a profile" with scenarios {
-  expected = """
-    Compactness from core to surface, % by cutoff
-    ring     damaged     40    60  spread
-    0-50%       37.5   40.0  20.0    20.0  ████▒▒▒▒············
-    50-100%     16.7  100.0  93.3     6.7  ███████████████████▒
-
-    Compactness along the rib, % by cutoff
-    slice      damaged     40    60  spread
-    1              0.0   81.3  75.0     6.3  ███████████████▒····
-    2             50.0  100.0  75.0    25.0  ███████████████▒▒▒▒▒
-    3            100.0      -     -       -
-    whole rib     23.1   85.0  75.0    10.0  ███████████████▒▒···
-    █ bone at every cutoff   ▒ depends on the cutoff   · never bone
-
-    Bending strength in the stiffest direction, px³ by cutoff
-    slice  damaged     40     60  spread
-    1          0.0  39.71  40.00    0.29
-    2         50.0   5.33   1.80    3.53
-    3        100.0      -      -       -
-
-    Bending strength across the stiffest direction, px³ by cutoff
-    slice  damaged     40     60  spread
-    1          0.0  19.64  20.00    0.36
-    2         50.0   0.89   0.67    0.22
-    3        100.0      -      -       -
-
-    Stiffest direction, degrees counterclockwise from the right by cutoff
-    slice  damaged     40    60  spread  ratio
-    1          0.0  179.6   0.0     0.4   4.00
-    2         50.0   90.0  90.0     0.0   2.25
-    3        100.0      -     -       -      -
-    ratio: stiffest over least stiff, at its lowest. Near 1, the direction means little.
-
-    Center of the bone, x,y in px from the top left by cutoff
-    slice  damaged       40       60   spread
-    1          0.0  3.9,2.0  4.0,2.0  0.1,0.0
-    2         50.0  1.0,2.0  1.0,1.5  0.0,0.5
-    3        100.0        -        -        -
-
-    """
-
-  with_ribs(() => {
-    expect run_command("profile rib --cutoffs 60,40 --rings 2")
-      == CommandResult { stdout: expected }
-  })
-}
-
-test "a pixel's size scales lengths once, and strengths three times" with scenarios {
-  with_ribs(() => {
-    report = run_command("profile rib -c 60 --pixel-mm 0.5").stdout
-    expect report.contains(
-      "mm³ by cutoff\nslice  damaged     60  spread\n1          0.0  5.000   0.000"
-    )
-    expect report.contains("1          0.0  2.00,1.00  0.00,0.00")
-    expect run_command("profile rib -c 60 --pixel-mm 0").exit_code == 2
-  })
-}
-
-test "CSV of the slices, and of their rings" with scenarios {
-  slices = """
-    slice,cutoff,bone,cavity,damaged,compactness,sum_x,sum_y,sum_xx,sum_xy,sum_yy,center_x,center_y,direction,i_max,i_min,z_stiffest,z_across,unit
-    1,60,24,8,0,0.75,84,36,452,126,92,2,1,0,10,2.5,5,2.5,mm
-    2,60,6,2,8,0.75,3,6,3,3,10,0.5,0.75,90,0.28125,0.125,0.225,0.08333333333333333,mm
-    3,60,0,0,4,,0,0,0,0,0,,,,,,,,mm
-
-    """
-
-  rings = """
-    slice,ring,cutoff,bone,cavity,damaged,compactness
-    1,1,60,0,8,0,0
-    1,2,60,24,0,0,1
-    2,1,60,2,0,2,1
-    2,2,60,4,2,6,0.6666666666666666
-    3,1,60,0,0,4,
-    3,2,60,0,0,0,
-
-    """
-
-  with_ribs(() => {
-    expect run_command("profile rib -c 60 --pixel-mm 0.5 --csv slices")
-      == CommandResult { stdout: slices }
-    expect run_command("profile rib -c 60 --rings 2 --csv rings") == CommandResult { stdout: rings }
-    expect run_command("profile named -c 60 --rings 1 --csv rings").stdout.lines()[1]
-      == `"a,""b""",1,60,1,0,0,1`
-  })
-}
-
-test "slices that are named by position go by value, unless two have the same" with scenarios {
-  names = each("-2 -1.5 -1.25 0 1.25 1.5 1.500000000000000000001 10", "1.1 1.9 1.10")
-  kinds = [("#5 55", "1,3,0,0.25"), ("## 55", "2,2,0,0.5"), ("## #5", "3,1,0,0.75")]
-  var slices = List<Sketch>()
-  var expected = "slice,ring,cutoff,bone,cavity,damaged,compactness\n"
-  for i, name in names.words().list() {
-    (scan, counts) = kinds[i % 3]
-    slices.push(clean(scan).named(name))
-    expected.add("{name},1,100,{counts}\n")
-  }
-
-  with_files(rib_files("rib", slices), () => {
-    expect run_command("profile rib -c 100 --rings 1 --csv rings")
-      == CommandResult { stdout: expected }
-  })
-}
-
-test "files that are named by position need no ending" with scenarios {
-  files: List<File> = [
-    drawn_file("rib/slices/-1.5", "#555"),
-    drawn_file("rib/outlines/-1.5", "####"),
-    drawn_file("rib/slices/-0.5", "##55"),
-    drawn_file("rib/outlines/-0.5.pnm", "####"),
-    drawn_file("rib/slices/0.5", "###5"),
-    drawn_file("rib/outlines/0.5", "####"),
-    drawn_file("rib/damage/0.5.pgm", "#..."),
-    drawn_file("rib/slices/1.5.PGM", "####"),
-    drawn_file("rib/outlines/1.5", "####"),
-    ("rib/slices/._1.5.PGM", []),
-    ("rib/outlines/.1.5.swp", []),
-  ]
-
-  expected = """
-    slice,ring,cutoff,bone,cavity,damaged,compactness,stretch
-    -1.5,1,100,1,3,0,0.25,1
-    -0.5,1,100,2,2,0,0.5,2
-    0.5,1,100,2,1,1,0.6666666666666666,3
-    1.5,1,100,4,0,0,1,4
-
-    """
-
-  with_files(files, () => {
-    expect run_command("profile rib -c 100 --rings 1 --stretches 4 --csv rings")
-      == CommandResult { stdout: expected }
-  })
-}
-
-test "a mask isn't put on a slice whose name just starts alike" with scenarios {
-  (slice, mask) = each(("1.25", "1.75"), ("1.pgm", "1.old"))
-  files = [
-    drawn_file("rib/slices/{slice}", "#5"),
-    drawn_file("rib/outlines/{slice}", "##"),
-    drawn_file("rib/damage/{mask}", ".#"),
-  ]
-
-  with_files(files, () => {
-    expect run_command("profile rib -c 100") == refused(1, "rib/damage/{mask}: it has no slice")
-  })
-}
-
-test "a position that starts with its point isn't taken for a hidden file" with scenarios {
-  reason = "its name is just a point and digits, so put a 0 first, as in 0.5.pgm"
-  with_files(rib_files("rib", [".5", "1", "1.5"].map(name => clean("#5").named(name))), () => {
-    expect run_command("profile rib -c 100") == refused(1, "rib/slices/.5.pgm: {reason}")
-  })
 }
 
 test "a comparison" with scenarios {
@@ -214,7 +59,7 @@ test "a comparison" with scenarios {
 
     """
 
-  with_ribs(() => {
+  with_sample_ribs(() => {
     expect run_command("compare rib solid dim -c 40,60") == CommandResult { stdout: expected }
     expect run_command("compare rib deep -c 40")
       == refused(1, "deep: its white is 65535, but that of rib is 255")
@@ -223,7 +68,7 @@ test "a comparison" with scenarios {
 }
 
 test "an empty outline has no numbers, and gets no verdict" with scenarios {
-  with_ribs(() => {
+  with_sample_ribs(() => {
     expect run_command("profile blank -c 50").stdout.contains("whole rib        -   -       -\n")
     expect run_command("compare solid blank -c 50").stdout
       .ends_with("blank has no intact pixels.\n")
@@ -274,85 +119,8 @@ test "neighbors that are left out go together, and a wholly damaged one isn't na
   })
 }
 
-test "input that can't be measured prints no report" with scenarios {
-  with_ribs(() => {
-    expect run_command("profile misnamed -c 50")
-      == refused(1, "misnamed/damage: no such file or folder")
-    expect run_command("profile rib -c 300")
-      == refused(1, "rib/slices/1.pgm: the cutoff 300 is above its white, 255")
-  })
-}
-
-test "an outline in black on white is refused, as a shape or as a line" with scenarios {
-  scan = "5555555 555#555 55###55 5##5##5 55###55 555#555 5555555"
-  outline = each(
-    "####### ###.### ##...## #.....# ##...## ###.### #######",
-    "###.### ##.#.## #.###.# #.###.# ##.#.## ###.### #######",
-  )
-
-  reason = "it marks all four corners of the picture. Draw it in white on black"
-  files = rib_files("good", [clean("## #5")]) + rib_files("rib", [outlined(scan, outline)])
-  with_files(files, () => {
-    for arguments in ["profile rib -c 100", "compare good rib -c 100"] {
-      expect run_command(arguments) == refused(1, "rib/outlines/1.pgm: {reason}")
-    }
-  })
-}
-
-test "an outline may mark all, the frame or three corners, and damage all four" with scenarios {
-  scan = "#### #55# ##5# ####"
-  files = rib_files("rib", [
-    clean(scan),
-    outlined(scan, "#### #..# #..# ####"),
-    outlined(scan, "#### #### #### ###."),
-    masked(scan, "#..# .... .... #..#"),
-  ])
-
-  expected = """
-    slice,ring,cutoff,bone,cavity,damaged,compactness
-    1,1,100,13,3,0,0.8125
-    2,1,100,13,3,0,0.8125
-    3,1,100,12,3,0,0.8
-    4,1,100,9,3,4,0.75
-
-    """
-
-  with_files(files, () => {
-    expect run_command("profile rib -c 100 --rings 1 --csv rings")
-      == CommandResult { stdout: expected }
-  })
-}
-
-test "an outline or a damage mask of labels is refused" with scenarios {
-  (scan, outline) = ("55555 5###5 5#5#5 5###5 55555", "..... .###. .###. .###. .....")
-  path = "rib/{each("outlines", "damage")}/1.pgm"
-  var files = ["good", "rib"].flat_map(rib => rib_files(rib, [outlined(scan, outline)]))
-  files.retain(((other, _)) => other != path)
-  files.push((path, pgm_file(drawn(outline).map(row => row.map(mark => 1 + Int(mark > 0))))))
-
-  reason = "it has no black pixel, and more than one value. The background has to be black"
-  with_files(files, () => {
-    for arguments in ["profile rib -c 100", "compare good rib -c 100"] {
-      expect run_command(arguments) == refused(1, "{path}: {reason}")
-    }
-  })
-}
-
-test "a BigTIFF is refused as what it is" with scenarios {
-  files: List<File> = [
-    ("rib/slices/1.tif", concat(["II+\u{0}", u32(8).le_bytes(), u64(16).le_bytes(), [0; 16]])),
-    drawn_file("rib/outlines/1.pgm", "## ##"),
-    ("rib/damage/.keep", []),
-  ]
-
-  with_files(files, () => {
-    expect run_command("profile rib -c 100")
-      == refused(1, "rib/slices/1.tif: it's a BigTIFF. Save it as an ordinary TIFF")
-  })
-}
-
 test "a wrong command line" with scenarios {
-  with_ribs(() => {
+  with_sample_ribs(() => {
     for arguments in ["profile rib", "profile rib -c 9-3", "profile rib -c 9 --rings 0", "-c 9"] {
       expect run_command(arguments) is CommandResult { exit_code: 2, stdout: "", .. }
     }
@@ -364,7 +132,7 @@ test "a wrong command line" with scenarios {
 // These two tie at 40, so a call would be made only if that cutoff were dropped.
 test "a second list of cutoffs can't replace the first" with scenarios {
   arguments = each("compare solid dim -c 40 -c 60", "--cutoffs 40 compare solid dim -c 60")
-  with_ribs(() => {
+  with_sample_ribs(() => {
     outcome = run_command(arguments)
     expect outcome is CommandResult { exit_code: 2, stdout: "", .. }
     expect outcome.stderr.contains("was given twice")
@@ -372,7 +140,7 @@ test "a second list of cutoffs can't replace the first" with scenarios {
 }
 
 test "a reader that goes away ends the tool with 141" with scenarios {
-  with_ribs(() => {
+  with_sample_ribs(() => {
     process = start_command("profile rib -c 50")
     process.close_output()
     expect process.wait_for_exit(1m) == 141
@@ -471,163 +239,6 @@ test "each compared slice is counted or said to be left out, and never both" (se
     }
 
     expect lines[next] == ""
-  })
-}
-
-// `long` has all-black outlines at both ends and within, and `short` has fewer slices than
-// stretches.
-fn with_stretched_ribs(scene: fn()) {
-  (a, b, c) = ("####+ #..+# ####.", ".#### #+..# #####", "##### #.+.# +###.")
-  long = rib_files("long", [
-    all_black(a),
-    clean(a),
-    clean(b),
-    clean(c),
-    clean(a),
-    masked(b, "##... ..... ....."),
-    all_black(a),
-    masked(a, "##... ..... ....."),
-    masked(b, "..... ..... ..###"),
-    masked(c, "....# ..... ....."),
-    all_black(a),
-    all_black(a),
-  ])
-
-  short = rib_files("short", [clean(a), all_black(a), masked(b, "##### ##### #####")])
-  with_files(long + short + rib_files("blank", [all_black(a)]), scene)
-}
-
-test "a profile by stretches" with scenarios {
-  expected = """
-    Compactness from core to surface, % by cutoff
-    ring    damaged   100   150  spread
-    0-100%      6.7  79.5  67.9    11.6  ██████████████▒▒····
-
-    Compactness along the rib, % by cutoff
-    stretch            damaged   100   150  spread
-    0-50% (2 to 5)         0.0  80.0  68.3    11.7  ██████████████▒▒····
-    50-100% (6 to 10)     13.3  78.8  67.3    11.5  █████████████▒▒▒····
-    whole rib              6.7  79.5  67.9    11.6  ██████████████▒▒····
-    █ bone at every cutoff   ▒ depends on the cutoff   · never bone
-
-    Bending strength in the stiffest direction, px³ by cutoff
-    stretch       damaged    100    150  spread
-    0-50% (3)         0.0  9.548  8.707   0.841
-    50-100% (10)      6.7  6.796  5.585   1.212
-
-    Bending strength across the stiffest direction, px³ by cutoff
-    stretch       damaged    100    150  spread
-    0-50% (3)         0.0  5.082  4.853   0.229
-    50-100% (10)      6.7  5.944  3.606   2.339
-
-    Stiffest direction, degrees counterclockwise from the right by cutoff
-    stretch       damaged  100    150  spread  ratio
-    0-50% (3)         0.0  7.3    8.3     1.0   2.62
-    50-100% (10)      6.7  0.0  168.8    11.2   2.18
-    ratio: stiffest over least stiff, at its lowest. Near 1, the direction means little.
-
-    Center of the bone, x,y in px from the top left by cutoff
-    stretch       damaged      100      150   spread
-    0-50% (3)         0.0  2.6,1.6  2.7,1.6  0.1,0.0
-    50-100% (10)      6.7  2.1,1.5  2.3,1.4  0.1,0.1
-
-    """
-
-  with_stretched_ribs(() => {
-    expect run_command("profile long -c 100,150 --rings 1 --stretches 2")
-      == CommandResult { stdout: expected }
-  })
-}
-
-test "a stretch may be empty, or have nothing outlined or nothing intact" with scenarios {
-  expected = """
-    Compactness from core to surface, % by cutoff
-    ring    damaged   100   150  spread
-    0-100%     50.0  80.0  66.7    13.3  █████████████▒▒▒····
-
-    Compactness along the rib, % by cutoff
-    stretch      damaged   100   150  spread
-    0-25% (1)        0.0  80.0  66.7    13.3  █████████████▒▒▒····
-    25-50%             -     -     -       -
-    50-75% (2)         -     -     -       -
-    75-100% (3)    100.0     -     -       -
-    whole rib       50.0  80.0  66.7    13.3  █████████████▒▒▒····
-    █ bone at every cutoff   ▒ depends on the cutoff   · never bone
-
-    Bending strength in the stiffest direction, px³ by cutoff
-    stretch      damaged    100    150  spread
-    0-25% (1)        0.0  9.548  6.632   2.916
-    75-100% (3)    100.0      -      -       -
-
-    Bending strength across the stiffest direction, px³ by cutoff
-    stretch      damaged    100    150  spread
-    0-25% (1)        0.0  5.082  5.889   0.806
-    75-100% (3)    100.0      -      -       -
-
-    Stiffest direction, degrees counterclockwise from the right by cutoff
-    stretch      damaged  100  150  spread  ratio
-    0-25% (1)        0.0  7.3  0.0     7.3   2.18
-    75-100% (3)    100.0    -    -       -      -
-    ratio: stiffest over least stiff, at its lowest. Near 1, the direction means little.
-
-    Center of the bone, x,y in px from the top left by cutoff
-    stretch      damaged      100      150   spread
-    0-25% (1)        0.0  2.4,1.4  2.1,1.5  0.3,0.1
-    75-100% (3)    100.0        -        -        -
-
-    """
-
-  with_stretched_ribs(() => {
-    expect run_command("profile short -c 100,150 --rings 1 --stretches 4")
-      == CommandResult { stdout: expected }
-  })
-}
-
-test "a rib with no outlined slice has only empty stretches" with scenarios {
-  with_stretched_ribs(() => {
-    report = run_command("profile blank -c 100 --stretches 2").stdout
-    expect report.contains("\n0-50%            -    -       -\n50-100%          -    -       -\n")
-    expect report.ends_with("from the top left by cutoff\nstretch  damaged  100  spread\n")
-  })
-}
-
-test "a slice that isn't shown doesn't set the decimal places" with scenarios {
-  (large, chip) = ("######### ".repeat(9), "#........ " + "......... ".repeat(8))
-  with_files(rib_files("rib", [masked(large, chip), clean("## ##")]), () => {
-    expect run_command("profile rib -c 100 --stretches 1").stdout
-        .count("\n0-100% (2)      0.0  1.333   0.000\n")
-      == 2
-  })
-}
-
-test "the CSV of rings numbers the stretch of each slice that's in one" with scenarios {
-  expected = """
-    slice,ring,cutoff,bone,cavity,damaged,compactness,stretch
-    1,1,100,0,0,0,,
-    2,1,100,3,1,0,0.75,1
-    3,1,100,0,0,0,,2
-    4,1,100,1,3,0,0.25,2
-
-    """
-
-  slices: List<Sketch> = [all_black("#+ .#"), clean("#+ .#"), all_black("#+ .#"), clean("#. ..")]
-  with_files(rib_files("rib", slices), () => {
-    expect run_command("profile rib -c 100 --rings 1 --stretches 2 --csv rings")
-      == CommandResult { stdout: expected }
-  })
-}
-
-test "either CSV gains a last column, and is otherwise the same" with scenarios {
-  command = "profile long -c 100,150 --rings 2 --csv {each("slices", "rings")}"
-  numbers = ["", "1", "1", "1", "1", "2", "2", "2", "2", "2", "", ""]
-  with_stretched_ribs(() => {
-    expected = run_command(command).stdout.lines().map(line => {
-      slice = line.cut(',').0.to_int() else return "{line},stretch"
-      "{line},{numbers[slice - 1]}"
-    })
-
-    expect expected.size > numbers.size
-    expect run_command("{command} --stretches 2").stdout == expected.join("\n") + "\n"
   })
 }
 
@@ -805,14 +416,14 @@ test "a rib with no outlined slice leaves no zone to share" with scenarios {
 
     """
 
-  with_ribs(() => {
+  with_sample_ribs(() => {
     report = run_command("compare solid dim blank -c 60 --stretches 1").stdout
     expect report.contains("bone\nRings not shared: 1 to 10.\n\n") and report.ends_with(expected)
   })
 }
 
 test "stretches aren't compared across different values for white" with scenarios {
-  with_ribs(() => {
+  with_sample_ribs(() => {
     expect run_command("compare rib deep -c 40 --stretches 2")
       == refused(1, "deep: its white is 65535, but that of rib is 255")
   })
@@ -820,7 +431,7 @@ test "stretches aren't compared across different values for white" with scenario
 
 test "a comparison's rings and limit on damage need stretches" with scenarios {
   (option, value) = each(("--max-damage", 5), ("--rings", 10))
-  with_ribs(() => {
+  with_sample_ribs(() => {
     outcome = run_command("compare solid dim -c 100 {option} {value}")
     expect outcome is CommandResult { exit_code: 2, stdout: "", .. }
     expect outcome.stderr.contains("{option} needs --stretches")
@@ -835,7 +446,7 @@ test "the ranges of stretches, rings and damage" with scenarios {
     ("compare rib dim --stretches 2 --max-damage", 0, 100),
   )
 
-  with_ribs(() => {
+  with_sample_ribs(() => {
     for value in [low, high] { expect run_command("{command} {value} -c 60").exit_code == 0 }
     for value in ["{low - 1}", "{high + 1}", "2.5"] {
       expect run_command("{command} {value} -c 60")
