@@ -1,6 +1,7 @@
 // What `profile` prints for each slice, as tables and as CSV.
 import server/scenarios { CommandResult, run_command }
-import ../main { with_sample_ribs }
+import ../main { with_files, with_sample_ribs }
+import ../sketches { outlined, rib_files }
 
 // At the cutoff 60, slice 1 is an 8 by 4 box with a 4 by 2 hole, whose strengths are 40 and 20.
 test "a profile" with scenarios {
@@ -88,5 +89,32 @@ test "CSV of the slices, and of their rings" with scenarios {
     expect run_command("profile rib -c 60 --rings 2 --csv rings") == CommandResult { stdout: rings }
     expect run_command("profile named -c 60 --rings 1 --csv rings").stdout.lines()[1]
       == `"a,""b""",1,60,1,0,0,1`
+  })
+}
+
+// The first two have a center that's halfway to an edge, and the others have it on a corner.
+test "a tie in where the center is goes the same way in a mirror" with scenarios {
+  scans = ["#55 ###", "55# ###", "#5 ##", "## #5"]
+  files = rib_files("rib", scans.map(scan => outlined(scan, scan.replace("5", "."))))
+  expected = """
+    slice,ring,cutoff,bone,cavity,damaged,compactness
+    1,1,100,1,0,0,1
+    1,2,100,3,0,0,1
+    1,3,100,0,0,0,
+    2,1,100,1,0,0,1
+    2,2,100,3,0,0,1
+    2,3,100,0,0,0,
+    3,1,100,0,0,0,
+    3,2,100,3,0,0,1
+    3,3,100,0,0,0,
+    4,1,100,0,0,0,
+    4,2,100,3,0,0,1
+    4,3,100,0,0,0,
+
+    """
+
+  with_files(files, () => {
+    expect run_command("profile rib -c 100 --rings 3 --csv rings")
+      == CommandResult { stdout: expected }
   })
 }
