@@ -1,7 +1,8 @@
 // What `compare` prints for whole ribs.
 import server/scenarios { CommandResult, run_command }
 import ../main { refused, with_files, with_sample_ribs }
-import ../sketches { all_black, clean, masked, rib_files }
+import ../samples { painted_over, pgm_file }
+import ../sketches { File, all_black, clean, masked, rib_files }
 
 test "a comparison" with scenarios {
   expected = """
@@ -23,6 +24,47 @@ test "a comparison" with scenarios {
     expect run_command("compare rib deep -c 40")
       == refused(1, "deep: its white is 65535, but that of rib is 255")
     expect run_command("compare rib -c 40").exit_code == 2
+  })
+}
+
+test "a comparison of 16-bit scans, with masks of either depth" with scenarios {
+  expected = """
+    Compactness, % by cutoff
+    specimen  damaged   5000  25000  35000  spread
+    a             0.0  100.0   62.5   50.0    50.0  ██████████▒▒▒▒▒▒▒▒▒▒
+    b             0.0  100.0   87.5   25.0    75.0  █████▒▒▒▒▒▒▒▒▒▒▒▒▒▒▒
+    c           100.0      -      -      -       -
+    █ bone at every cutoff   ▒ depends on the cutoff   · never bone
+
+    No call on a and b: a leads at 35000; b leads at 25000; they tie at 5000.
+    No call on a and c: c has no intact pixels.
+    No call on b and c: c has no intact pixels.
+
+    """
+
+  (high, middle, low) = (40_000, 30_000, 9000)
+  solid = List.filled(2, List.filled(4, high))
+
+  // A mark of 256 has a low byte of 0.
+  (wide_mask, narrow_mask) =
+    (pgm_file(painted_over(solid, 256), 65_535), pgm_file(painted_over(solid, 1), 1))
+  files: List<File> = [
+    ("a/slices/1.pgm", pgm_file([[high, high, high, high], [middle, low, low, low]], 65_535)),
+    ("a/outlines/1.pgm", wide_mask),
+    ("a/damage/.keep", []),
+    (
+      "b/slices/1.pgm",
+      pgm_file([[high, high, middle, middle], [middle, middle, middle, low]], 65_535),
+    ),
+    ("b/outlines/1.pgm", narrow_mask),
+    ("b/damage/.keep", []),
+    ("c/slices/1.pgm", pgm_file(solid, 65_535)),
+    ("c/outlines/1.pgm", wide_mask),
+    ("c/damage/1.pgm", wide_mask),
+  ]
+
+  with_files(files, () => {
+    expect run_command("compare a b c -c 35000,5000,25000") == CommandResult { stdout: expected }
   })
 }
 

@@ -1,7 +1,7 @@
 // Which of a specimen's files are measured, in what order, and which are refused.
 import server/scenarios { CommandResult, run_command }
 import ../main { refused, with_files, with_sample_ribs }
-import ../samples { drawn, pgm_file }
+import ../samples { TiffLayout, drawn, pgm_file, tiff_file }
 import ../sketches { File, Sketch, clean, drawn_file, masked, outlined, rib_files }
 
 test "slices that are named by position go by value, unless two have the same" with scenarios {
@@ -120,6 +120,13 @@ test "an outline may mark all, the frame or three corners, and damage all four" 
   })
 }
 
+test "an outline with a speck beside it is refused" with scenarios {
+  reason = "it has separate pieces at 0,0 and 4,2. Draw one closed line around the whole section"
+  with_files(rib_files("rib", [outlined("##### ##### #####", "###.. #.#.. ###.#")]), () => {
+    expect run_command("profile rib -c 100") == refused(1, "rib/outlines/1.pgm: {reason}")
+  })
+}
+
 test "an outline or a damage mask of labels is refused" with scenarios {
   (scan, outline) = ("55555 5###5 5#5#5 5###5 55555", "..... .###. .###. .###. .....")
   path = "rib/{each("outlines", "damage")}/1.pgm"
@@ -145,5 +152,21 @@ test "a BigTIFF is refused as what it is" with scenarios {
   with_files(files, () => {
     expect run_command("profile rib -c 100")
       == refused(1, "rib/slices/1.tif: it's a BigTIFF. Save it as an ordinary TIFF")
+  })
+}
+
+// It has two strips of 64 rows, and says that it's 64 high.
+test "a stack that lists the strips of both its pictures is refused as a stack" with scenarios {
+  rows = List.filled(64, List.filled(64, 120))
+  layout = TiffLayout { rows_per_strip: 64, is_in_order: true, tags: [(257, 64)] }
+  files: List<File> = [
+    ("rib/slices/1.tif", tiff_file(rows + rows, layout)),
+    ("rib/outlines/1.pgm", pgm_file(rows)),
+    ("rib/damage/.keep", []),
+  ]
+
+  reason = "there's more after its first picture, and a file has to hold just one"
+  with_files(files, () => {
+    expect run_command("profile rib -c 100") == refused(1, "rib/slices/1.tif: {reason}")
   })
 }

@@ -1,7 +1,7 @@
 // What `profile` prints for each slice, as tables and as CSV.
 import server/scenarios { CommandResult, run_command }
 import ../main { with_files, with_sample_ribs }
-import ../sketches { outlined, rib_files }
+import ../sketches { masked, outlined, rib_files }
 
 // At the cutoff 60, slice 1 is an 8 by 4 box with a 4 by 2 hole, whose strengths are 40 and 20.
 test "a profile" with scenarios {
@@ -49,6 +49,53 @@ test "a profile" with scenarios {
   with_sample_ribs(() => {
     expect run_command("profile rib --cutoffs 60,40 --rings 2")
       == CommandResult { stdout: expected }
+  })
+}
+
+test "a profile over a range whose steps miss its top" with scenarios {
+  expected = """
+    Compactness from core to surface, % by cutoff
+    ring     damaged    100   140   150  spread
+    0-50%        0.0   35.7   7.1   7.1    28.6  █▒▒▒▒▒▒·············
+    50-100%      7.7  100.0  95.8  95.8     4.2  ███████████████████▒
+
+    Compactness along the rib, % by cutoff
+    slice      damaged   100   140   150  spread
+    1              0.0  75.0  65.0  65.0    10.0  █████████████▒▒·····
+    2             10.0  77.8  61.1  61.1    16.7  ████████████▒▒▒▒····
+    whole rib      5.0  76.3  63.2  63.2    13.2  █████████████▒▒·····
+    █ bone at every cutoff   ▒ depends on the cutoff   · never bone
+
+    Bending strength in the stiffest direction, px³ by cutoff
+    slice  damaged    100    140    150  spread
+    1          0.0  13.69  12.11  12.11    1.57
+    2         10.0   9.60   8.92   8.92    0.68
+
+    Bending strength across the stiffest direction, px³ by cutoff
+    slice  damaged    100    140    150  spread
+    1          0.0  9.937  9.615  9.615   0.322
+    2         10.0  6.954  4.530  4.530   2.424
+
+    Stiffest direction, degrees counterclockwise from the right by cutoff
+    slice  damaged    100   140   150  spread  ratio
+    1          0.0  177.9   2.2   2.2     4.3   1.88
+    2         10.0   68.5  54.5  54.5    13.9   1.50
+    ratio: stiffest over least stiff, at its lowest. Near 1, the direction means little.
+
+    Center of the bone, x,y in px from the top left by cutoff
+    slice  damaged      100      140      150   spread
+    1          0.0  3.1,2.0  3.1,2.0  3.1,2.0  0.0,0.0
+    2         10.0  2.1,2.8  2.0,2.7  2.0,2.7  0.1,0.1
+
+    """
+
+  files = rib_files("rib", [
+    outlined("#####+ #+..## #...+# ######", ".####. #....# #....# .####."),
+    masked("#### #+.# #..# #.+# ###+", "##.. .... .... .... ...."),
+  ])
+
+  with_files(files, () => {
+    expect run_command("profile rib -c 100-150/40 --rings 2") == CommandResult { stdout: expected }
   })
 }
 

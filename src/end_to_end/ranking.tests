@@ -124,6 +124,15 @@ test "a ranking may have just one name" with scenarios {
 // By their means alone these would be top > b > murky > a > end, but murky leads b at 100.
 test "a call within a rank is left to its sentence" with scenarios {
   expected = """
+    Compactness, % by cutoff
+    specimen  damaged    100   150  spread
+    a             0.0   50.0  37.5    12.5  ████████▒▒··········
+    end           0.0   18.8   6.3    12.5  █▒▒▒················
+    b             0.0   62.5  50.0    12.5  ██████████▒▒▒·······
+    top           0.0  100.0  87.5    12.5  ██████████████████▒▒
+    murky         0.0   81.3  18.8    62.5  ████▒▒▒▒▒▒▒▒▒▒▒▒····
+    █ bone at every cutoff   ▒ depends on the cutoff   · never bone
+
     Most to least compact: top > b, murky, a > end.
     b is more compact than a at every cutoff, by 12.5 points.
     No call on a and murky: a leads at 150; murky leads at 100.
@@ -135,8 +144,8 @@ test "a call within a rank is left to its sentence" with scenarios {
   files.append(rib_with_bone("top", [14]) + rib_with_bone("end", [1]))
   files.append(rib_files("murky", [clean("###+ ++++ ++++ +...")]))
   with_files(files, () => {
-    report = run_command("compare a end b top murky -c 100,150 --rank").stdout
-    expect report.cut_text("\n\n").1 == expected
+    expect run_command("compare a end b top murky -c 100,150 --rank")
+      == CommandResult { stdout: expected }
   })
 }
 
@@ -213,6 +222,37 @@ test "a stretch with no shared zone has nothing to rank" with scenarios {
   ]) + rib_with_bone("b", [2, 8])
   with_files(files, () => {
     expect run_command("compare a b -c 100,150 --stretches 2 --rings 1 --rank")
+      == CommandResult { stdout: expected }
+  })
+}
+
+test "a folder that's given twice is ranked twice" with scenarios {
+  expected = """
+    0-100%: Compactness, % by cutoff
+    specimen  unused   100   150  spread
+    a            0.0  50.0  37.5    12.5  ████████▒▒··········
+    b            0.0  62.5  50.0    12.5  ██████████▒▒▒·······
+    a            0.0  50.0  37.5    12.5  ████████▒▒··········
+    █ bone at every cutoff   ▒ depends on the cutoff   · never bone
+
+    0-100%: Most to least compact: b > a, a.
+    0-100%: No call on a and a: they tie at every cutoff.
+
+    Whole rib: Compactness, % by cutoff
+    specimen  unused   100   150  spread
+    a            0.0  50.0  37.5    12.5  ████████▒▒··········
+    b            0.0  62.5  50.0    12.5  ██████████▒▒▒·······
+    a            0.0  50.0  37.5    12.5  ████████▒▒··········
+    █ bone at every cutoff   ▒ depends on the cutoff   · never bone
+
+    Whole rib: Most to least compact: b > a, a.
+    Whole rib: No call on a and a: they tie at every cutoff.
+
+    """
+
+  files = rib_with_bone("a", [6]) + rib_with_bone("b", [8])
+  with_files(files, () => {
+    expect run_command("compare a b a -c 100,150 --stretches 1 --rings 1 --rank")
       == CommandResult { stdout: expected }
   })
 }

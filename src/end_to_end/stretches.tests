@@ -146,6 +146,22 @@ test "the CSV of rings numbers the stretch of each slice that's in one" with sce
   })
 }
 
+test "the CSV of slices does too, and has no strength where there's no bone" with scenarios {
+  expected = """
+    slice,cutoff,bone,cavity,damaged,compactness,sum_x,sum_y,sum_xx,sum_xy,sum_yy,center_x,center_y,direction,i_max,i_min,z_stiffest,z_across,unit,stretch
+    1,100,12,0,0,1,30,6,110,15,6,1.5,0.5,0,2.25,0.25,1.5,0.5,mm,1
+    2,100,0,3,1,0,0,0,0,0,0,,,,,,,,mm,2
+    3,100,0,0,0,,0,0,0,0,0,,,,,,,,mm,
+
+    """
+
+  files = rib_files("rib", [clean("###### ######"), masked(".. ..", "#. .."), all_black("## ##")])
+  with_files(files, () => {
+    expect run_command("profile rib -c 100 --pixel-mm 0.5 --stretches 2 --csv slices")
+      == CommandResult { stdout: expected }
+  })
+}
+
 test "either CSV gains a last column, and is otherwise the same" with scenarios {
   command = "profile long -c 100,150 --rings 2 --csv {each("slices", "rings")}"
   numbers = ["", "1", "1", "1", "1", "2", "2", "2", "2", "2", "", ""]

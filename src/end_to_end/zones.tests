@@ -234,3 +234,11 @@ test "stretches aren't compared across different values for white" with scenario
       == refused(1, "deep: its white is 65535, but that of rib is 255")
   })
 }
+
+test "a different white is refused before the next folder is read" with scenarios {
+  options = each("-c 100", "-c 100 --stretches 1")
+  with_sample_ribs(() => {
+    expect run_command("compare solid deep missing {options}")
+      == refused(1, "deep: its white is 65535, but that of solid is 255")
+  })
+}
