@@ -3,24 +3,24 @@
 
 Its files are sparse, but reading them can fill 8 GB of the disk cache, so the gate leaves it out.
 """
-import csv
 import os
-import subprocess
+import sys
 import tempfile
 from pathlib import Path
 
+sys.path.insert(0, str(Path(__file__).resolve().parents[1] / "test"))
+from helpers import csv_rows, make_folders, pgm_header, run
+
 SIDE = 65535
-HEADER = b"P5 %d %d 255\n" % (SIDE, SIDE)
+HEADER = pgm_header(SIDE, SIDE)
 
 
 def sheet(folder, kind):
-    command = [os.environ["PROGRAM"], "profile", folder, "-c", "0", "--rings", "3", "--csv", kind]
-    return list(csv.DictReader(subprocess.check_output(command, text=True).splitlines()))
+    return csv_rows(run("profile", folder, "-c", 0, "--rings", 3, "--csv", kind))
 
 
 with tempfile.TemporaryDirectory() as rib:
-    for name in "slices", "outlines", "damage":
-        Path(rib, name).mkdir()
+    make_folders(rib)
     with open(Path(rib, "slices/1.pgm"), "wb") as scan:
         scan.write(HEADER)
         scan.truncate(len(HEADER) + SIDE * SIDE)

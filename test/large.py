@@ -3,13 +3,12 @@
 
 The counts and moments are checked against sums that are worked out here, pixel by pixel.
 """
-import csv
 import os
 import random
 import struct
-import subprocess
 import time
-from pathlib import Path
+
+from helpers import comma_list, csv_rows, pgm, run, save_slice
 
 
 def tiff(width, height, samples):
@@ -18,10 +17,6 @@ def tiff(width, height, samples):
     tags.append((279, len(samples)))
     entries = b"".join(struct.pack("<HHII", tag, 4, 1, value) for tag, value in tags)
     return b"II*\0" + struct.pack("<IH", 8, len(tags)) + entries + bytes(4) + samples
-
-
-def pgm(width, height, samples, white=255):
-    return b"P5 %d %d %d\n" % (width, height, white) + samples
 
 
 def oval(width, height, scale):
@@ -58,26 +53,16 @@ def check(name, width, height, slices, cutoffs, is_tiff):
     for at in range(0, len(damage) - 40, 1013):
         damage[at : at + 40] = b"\xff" * 40
 
-    files = {
-        "slices": tiff(width, height, stored) if is_tiff else pgm(width, height, stored, 65535),
-        "outlines": pgm(width, height, outline),
-        "damage": pgm(width, height, damage),
-    }
-    for kind, contents in files.items():
-        folder = Path(name, kind)
-        folder.mkdir(parents=True)
-        suffix = "tif" if is_tiff and kind == "slices" else "pgm"
-        (folder / f"0.{suffix}").write_bytes(contents)
+    scan = tiff(width, height, stored) if is_tiff else pgm(width, samples, 65535)
+    for path in save_slice(name, 0, scan, pgm(width, outline), pgm(width, damage)):
         for number in range(1, slices):
-            os.link(folder / f"0.{suffix}", folder / f"{number}.{suffix}")
+            os.link(path, path.with_stem(str(number)))
 
-    command = [os.environ["PROGRAM"], "profile", name, "--csv", "slices"]
     start = time.monotonic()
-    output = subprocess.check_output(command + ["-c", ",".join(map(str, cutoffs))], text=True)
+    rows = csv_rows(run("profile", name, "--csv", "slices", "-c", comma_list(cutoffs)))
     print(f"{name}: {slices} slices of {width} by {height} in {time.monotonic() - start:.2f} s")
 
     columns = "bone cavity damaged sum_x sum_y sum_xx sum_xy sum_yy".split()
-    rows = list(csv.DictReader(output.splitlines()))
     assert [row["slice"] for row in rows] == [str(n) for n in range(slices) for _ in cutoffs]
     expected = plain(width, samples, outline, damage, cutoffs)
     assert [[int(row[c]) for c in columns] for row in rows] == expected * slices, name

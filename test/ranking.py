@@ -1,34 +1,26 @@
 #!/usr/bin/env python3
 """Ranks 300 ribs in two orders, and 12 at the most cutoffs that allow a call, by exact fractions."""
-import os
 import random
-import subprocess
 from bisect import bisect_left
 from fractions import Fraction
 from itertools import combinations
-from pathlib import Path
+
+from helpers import pgm, run, save_slice
 
 WHITE = 65535
-
-
-def save(path, samples):
-    path.parent.mkdir(parents=True)
-    path.write_text(f"P2 {len(samples)} 1 {WHITE} {' '.join(map(str, samples))}\n")
 
 
 def make_rib(name, rng):
     bone = rng.randrange(1000)
     murky = [rng.randrange(WHITE) for _ in range(rng.randrange(8))]
     samples = sorted([WHITE] * bone + murky + [0] * (1000 - bone))
-    save(Path(name, "slices/1.pgm"), samples)
-    save(Path(name, "outlines/1.pgm"), [1] * len(samples))
-    Path(name, "damage").mkdir()
+    pictures = samples, [1] * len(samples)
+    save_slice(name, 1, *(pgm(len(row), row, WHITE, as_text=True) for row in pictures))
     return samples
 
 
 def compare(*arguments):
-    report = subprocess.check_output([os.environ["PROGRAM"], "compare", *arguments], encoding="utf-8")
-    return [part.splitlines() for part in report.split("\n\n")]
+    return [part.splitlines() for part in run("compare", *arguments).split("\n\n")]
 
 
 def check(names, step):

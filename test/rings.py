@@ -5,11 +5,9 @@ The outline is a bent and notched oval, so rows have several runs and shrunken c
 """
 import bisect
 import math
-import os
 import random
-import struct
-import subprocess
-from pathlib import Path
+
+from helpers import comma_list, pgm, run, save_slice
 
 WIDTH, HEIGHT = 523, 301
 rng = random.Random(1)
@@ -24,13 +22,8 @@ def is_inside(x, y):
 inside = {pixel for pixel in pixels if is_inside(*pixel)}
 damaged = {pixel for pixel in pixels if rng.random() < 0.05}
 scan = {pixel: rng.randrange(65536) for pixel in pixels}
-for kind, white, samples in [
-    ("slices", 65535, struct.pack(f">{len(pixels)}H", *scan.values())),
-    ("outlines", 1, bytes(pixel in inside for pixel in pixels)),
-    ("damage", 1, bytes(pixel in damaged for pixel in pixels)),
-]:
-    Path("bent", kind).mkdir(parents=True)
-    Path("bent", kind, "1.pgm").write_bytes(b"P5 %d %d %d\n" % (WIDTH, HEIGHT, white) + samples)
+masks = (pgm(WIDTH, [pixel in marked for pixel in pixels], 1) for marked in (inside, damaged))
+save_slice("bent", 1, pgm(WIDTH, scan.values(), 65535), *masks)
 
 
 def to_half_pixel(mean):
@@ -62,8 +55,7 @@ def check(count, cutoffs):
             cavity = bisect.bisect_left(intact, cutoff)
             expected.append([k, cutoff, len(intact) - cavity, cavity, len(ring) - len(intact)])
 
-    command = [os.environ["PROGRAM"], "profile", "bent", "--csv", "rings", "--rings", str(count)]
-    output = subprocess.check_output(command + ["-c", ",".join(map(str, cutoffs))], text=True)
+    output = run("profile", "bent", "--csv", "rings", "--rings", count, "-c", comma_list(cutoffs))
     found = [list(map(int, line.split(",")[1:6])) for line in output.splitlines()[1:]]
     assert found == expected, count
 
