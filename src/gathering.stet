@@ -4,7 +4,7 @@ part of rings
 // One ring's pixels in a band, end to end, so that even short runs fill whole vectors.
 pub type Gathered { pub readonly pixels: List<u8> = [], taken: Taken = Taken {} }
 
-// A stretch of each row that's been gathered for some ring. What was gathered apart from it has
+// A segment of each row that's been gathered for some ring. What was gathered apart from it has
 // been erased from the band, so no pixel is counted twice.
 type Taken { from: Column = [0; band_height], to: Column = [0; band_height] }
 
@@ -91,10 +91,10 @@ pub fn Gathered.take_ring(
   }
 
   spec is_ready = @has_taken(rings, ring, band, whole)
-  size = rings.gather_zone(ring + 1, edit band, edit @taken, edit @pixels)
+  size = rings.gather_inset(ring + 1, edit band, edit @taken, edit @pixels)
   spec found = @pixels[..size]
   proof if is_ready {
-    a_zone_adds_a_ring(rings, ring, @taken, band, old @taken, old band, whole, found)
+    an_inset_adds_a_ring(rings, ring, @taken, band, old @taken, old band, whole, found)
   }
 
   padded = size.round_up(batch_size * lanes)
@@ -103,8 +103,8 @@ pub fn Gathered.take_ring(
   padded
 }
 
-// Gathers what's new in zone `k` at the start of `out`, and returns its size.
-inline fn Rings.gather_zone(
+// Gathers what's new in inset `k` at the start of `out`, and returns its size.
+inline fn Rings.gather_inset(
   self,
   k: RingCount,
   edit band: Band,
@@ -114,7 +114,7 @@ inline fn Rings.gather_zone(
   require k <= @count
   claim result <= out.size, band.is_like(old band)
   claim if (old taken).fits(band.width) and band.width == @outline.width {
-    @has_zone(k, taken, band, old taken, old band)
+    @has_inset(k, taken, band, old taken, old band)
       and conserves(taken, band, out[..result], old taken, old band, [])
   }
 
@@ -123,22 +123,22 @@ inline fn Rings.gather_zone(
   proof shrinking_stays_within(@center_y, @count, k, @bottom, @outline.height())
   first = max(Int(down.at(u32(@top))) - band.top, 0)
   end = min(Int(down.at(u32(@bottom))) - band.top, band_height)
-  prove every row in 0..band_height { @is_zone_row(k, band.top + row, first <= row < end) } by {
-    rows_of_a_zone(self, k, band.top + row)
+  prove every row in 0..band_height { @is_inset_row(k, band.top + row, first <= row < end) } by {
+    rows_of_an_inset(self, k, band.top + row)
   }
 
   if first < end {
     return @gather(k, first, end, edit band, edit taken, edit out)
   }
 
-  prove every row in 0..band_height { @has_zone_row(k, row, taken, band, taken, band) } by {
+  prove every row in 0..band_height { @has_inset_row(k, row, taken, band, taken, band) } by {
     row_with_no_runs(self, k, row, taken, band, taken, band)
   }
 
   0
 }
 
-// The same, given that the zone is within the band's rows `first..end`. Each row has a lane.
+// The same, given that the inset is within the band's rows `first..end`. Each row has a lane.
 simd fn Rings.gather(
   self,
   k: RingCount,
@@ -151,10 +151,10 @@ simd fn Rings.gather(
   spec is_ready = (old taken).fits(old band.width) and old band.width == @outline.width
   require first < end <= band_height
   proved require k <= @count,
-    every row in 0..band_height { @is_zone_row(k, band.top + row, first <= row < end) }
+    every row in 0..band_height { @is_inset_row(k, band.top + row, first <= row < end) }
   claim result <= out.size, band.is_like(old band)
   claim if is_ready {
-    @has_zone(k, taken, band, old taken, old band)
+    @has_inset(k, taken, band, old taken, old band)
       and conserves(taken, band, out[..result], old taken, old band, [])
   }
 
@@ -190,7 +190,7 @@ simd fn Rings.gather(
 
     // The other rows are done, and every pixel that's gone from the band is in `out`.
     invariant if is_ready {
-      @has_zone_except(k, unusual, taken, band, old taken, old band)
+      @has_inset_except(k, unusual, taken, band, old taken, old band)
         and conserves(taken, band, out[..size], old taken, old band, [])
     }
 
@@ -230,7 +230,7 @@ inline fn Rings.only_runs_of(self, source: Ramp, first: Size, end: Size) -> Colu
   runs
 }
 
-// Nearly always, the zone has one run in a row, and it covers all that's been taken. Then what's
+// Nearly always, the inset has one run in a row, and it covers all that's been taken. Then what's
 // new is one piece on the left and one on the right.
 type Pieces {
   lefts: Column,
@@ -304,7 +304,7 @@ inline fn Pieces.unusual_rows(self, first: Size, end: Size) -> u64 {
   all & ((u64(1) << end) - (u64(1) << first))
 }
 
-// Adds what's new in a row of zone `k`, which is `runs` when they're shrunk, to `out[..size]`.
+// Adds what's new in a row of inset `k`, which is `runs` when they're shrunk, to `out[..size]`.
 simd fn Rings.gather_row(
   self,
   _k: RingCount,
@@ -324,7 +324,7 @@ simd fn Rings.gather_row(
   claim size <= out.size, band.is_like(old band)
   claim if is_ready {
     taken.fits(band.width)
-      and @has_zone_row(_k, row, taken, band, old taken, old band)
+      and @has_inset_row(_k, row, taken, band, old taken, old band)
       and keeps_other_rows(row, taken, band, old taken, old band)
       and conserves(taken, band, out[..size], old taken, old band, (old out)[..old size])
   }
@@ -348,9 +348,9 @@ simd fn Rings.gather_row(
   }
 
   prove every x in 0..band.width {
-    @is_in_zone(_k, x, band.top + row) == @reaches(_k, runs, runs.size, x)
+    @is_in_inset(_k, x, band.top + row) == @reaches(_k, runs, runs.size, x)
   } by {
-    zone_is_shrunken_runs(self, _k, x, band.top + row)
+    inset_is_shrunken_runs(self, _k, x, band.top + row)
   }
 }
 
@@ -437,7 +437,7 @@ inline fn append(pixels: [u8], from: u32, count: u32, edit out: [u8], edit size:
   claim old size <= size <= out.size
   claim every mark: Mark {
     mark.count_in(out[..size])
-      == mark.count_in((old out)[..old size]) + in_stretch(pixels, mark, from, count)
+      == mark.count_in((old out)[..old size]) + in_segment(pixels, mark, from, count)
   }
 
   copy_vectors(pixels, from, count, edit out, size)

@@ -1,8 +1,9 @@
 // Divides a section into rings from its core to its surface.
 //
-// Zone k of n is the outline shrunk to k/n of its size about its own center, and a pixel's ring is
-// the first zone that has it. So rings follow the rib's shape, and never move with the cutoff or
-// the damage. Positions here are in half pixels: pixel x starts at 2x, and its middle is at 2x + 1.
+// Inset k of n is a copy of the outline, shrunk to k/n of its size about its own center, and a
+// pixel's ring is the first inset that has it. So rings follow the rib's shape, and never move with
+// the cutoff or the damage. Positions here are in half pixels: pixel x starts at 2x, and its middle
+// is at 2x + 1.
 part gathering, symmetry, proofs/gathering, proofs/rings
 
 import masks
@@ -49,7 +50,7 @@ spec fn lands(center: Int, count: Int, k: Int, pixel: Int) -> Int {
   (center * k + distance * count - Int(distance > 0)).floor_div(2 * max(k, 1))
 }
 
-spec fn Rings.is_in_zone(self, k: Int, x: Int, y: Int) -> Bool {
+spec fn Rings.is_in_inset(self, k: Int, x: Int, y: Int) -> Bool {
   opaque
 
   @outline.has(lands(@center_x, @count, k, x), lands(@center_y, @count, k, y))
@@ -60,13 +61,13 @@ pub spec fn Rings.ring_of(self, x: Int, y: Int) -> Int {
   opaque
 
   claim 0 <= result < @count
-  claim every k in 1..result + 1 { not @is_in_zone(k, x, y) }
-  claim if @outline.has(x, y) { @is_in_zone(result + 1, x, y) }
+  claim every k in 1..result + 1 { not @is_in_inset(k, x, y) }
+  claim if @outline.has(x, y) { @is_in_inset(result + 1, x, y) }
 
-  proof last_zone_is_the_outline(self, x, y)
+  proof last_inset_is_the_outline(self, x, y)
 
   for ring in 0..@count - 1 {
-    if @is_in_zone(ring + 1, x, y) { return ring }
+    if @is_in_inset(ring + 1, x, y) { return ring }
   }
 
   @count - 1
@@ -189,7 +190,7 @@ inline fn Ramp.at(self, i: u32) -> u32 {
   u32((u64(@slope *% i +% offset) * u64(@reciprocal)) >> 32) >> @shift
 }
 
-// Gives the first pixel of zone `k` that lands at or past the start of pixel i, along one axis.
+// Gives the first pixel of inset `k` that lands at or past the start of pixel i, along one axis.
 fn Rings.shrinking(self, center: Size, k: RingCount) -> Ramp {
   claim every i in 0..max_side + 1 { result.exactly(i) == shrunk(center, @count, k, i) }
 
@@ -197,7 +198,7 @@ fn Rings.shrinking(self, center: Size, k: RingCount) -> Ramp {
   Ramp(2 * k, offset, 2 * @count, turn: center / 2 + 1, nudge: 1)
 }
 
-// Gives the row that row `y` + i of zone `k` lands in.
+// Gives the row that row `y` + i of inset `k` lands in.
 fn Rings.landing(self, y: Int, k: RingCount) -> Ramp {
   claim every i in 0..band_height { result.exactly(i) == lands(@center_y, @count, k, y + i) }
 

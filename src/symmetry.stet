@@ -30,7 +30,7 @@ pub proof fn moving_keeps_each_pixel_in_its_ring(a: Rings, b: Rings, move: Move,
 
   claim b.ring_of(u, v) == a.ring_of(x, y)
 
-  prove every k in 1..a.count + 1 { b.is_in_zone(k, u, v) == a.is_in_zone(k, x, y) } by {
+  prove every k in 1..a.count + 1 { b.is_in_inset(k, u, v) == a.is_in_inset(k, x, y) } by {
     landing_is_mirrored(a.center_x, a.count, k, x, if move.swaps { height } else { width })
     landing_is_mirrored(a.center_y, a.count, k, y, if move.swaps { width } else { height })
   }

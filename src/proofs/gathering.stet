@@ -1,4 +1,4 @@
-// Why gathering zone after zone gives each ring just its own pixels, once each.
+// Why gathering inset after inset gives each ring just its own pixels, once each.
 //
 // Two things are followed: which pixels are left in the band, and that whatever stops being left
 // has been copied out.
@@ -33,7 +33,7 @@ spec fn Taken.has_rings(self, rings: Rings, done: Int, band: Band, whole: Band) 
     }
 }
 
-spec fn Rings.has_zone_row(
+spec fn Rings.has_inset_row(
   self,
   k: Int,
   row: Int,
@@ -48,7 +48,7 @@ spec fn Rings.has_zone_row(
 
   every x in 0..band.width {
     taken.left(band, row, x)
-      == if @is_in_zone(k, x, band.top + row) { outside } else { had.left(was, row, x) }
+      == if @is_in_inset(k, x, band.top + row) { outside } else { had.left(was, row, x) }
   }
 }
 
@@ -62,12 +62,12 @@ spec fn keeps_other_rows(row: Int, taken: Taken, band: Band, had: Taken, was: Ba
   every other in 0..band_height { other == row or keeps_row(other, taken, band, had, was) }
 }
 
-spec fn Rings.has_zone(self, k: Int, taken: Taken, band: Band, had: Taken, was: Band) -> Bool {
+spec fn Rings.has_inset(self, k: Int, taken: Taken, band: Band, had: Taken, was: Band) -> Bool {
   taken.fits(band.width)
-    and every row in 0..band_height { @has_zone_row(k, row, taken, band, had, was) }
+    and every row in 0..band_height { @has_inset_row(k, row, taken, band, had, was) }
 }
 
-spec fn Rings.has_zone_except(
+spec fn Rings.has_inset_except(
   self,
   k: Int,
   rows: u64,
@@ -79,20 +79,20 @@ spec fn Rings.has_zone_except(
   opaque
 
   claim if result {
-    taken.fits(band.width) and (rows != 0 or @has_zone(k, taken, band, had, was))
+    taken.fits(band.width) and (rows != 0 or @has_inset(k, taken, band, had, was))
   }
 
   taken.fits(band.width) and every row in 0..band_height {
     if has_bit(rows, row) {
       keeps_row(row, taken, band, had, was)
     } else {
-      @has_zone_row(k, row, taken, band, had, was)
+      @has_inset_row(k, row, taken, band, had, was)
     }
   }
 }
 
-// A row that's gathered lands on the picture, and one that isn't has none of the zone.
-spec fn Rings.is_zone_row(self, k: Int, y: Int, is_gathered: Bool) -> Bool {
+// A row that's gathered lands on the picture, and one that isn't has none of the inset.
+spec fn Rings.is_inset_row(self, k: Int, y: Int, is_gathered: Bool) -> Bool {
   if is_gathered {
     0 <= lands(@center_y, @count, k, y) < @outline.height()
   } else {
@@ -111,7 +111,7 @@ proof fn row_with_no_runs(
 ) {
   require 1 <= k <= rings.count, 0 <= row < band_height
   require rings.sources(k, band.top + row).size == 0, keeps_row(row, taken, band, had, was)
-  claim rings.has_zone_row(k, row, taken, band, had, was)
+  claim rings.has_inset_row(k, row, taken, band, had, was)
 }
 
 proof fn ramp_shrinks(rings: Rings, k: Int, across: Ramp) {
@@ -139,10 +139,10 @@ proof fn one_more_row(
 ) {
   require 0 <= row < band_height, has_bit(more_rows, row), band.is_like(was), taken.fits(band.width)
   require every r in 0..band_height { has_bit(rows, r) == (has_bit(more_rows, r) and r != row) }
-  require rings.has_zone_except(k, more_rows, had, was, first_had, first_was)
-  require rings.has_zone_row(k, row, taken, band, had, was),
+  require rings.has_inset_except(k, more_rows, had, was, first_had, first_was)
+  require rings.has_inset_row(k, row, taken, band, had, was),
     keeps_other_rows(row, taken, band, had, was)
-  claim rings.has_zone_except(k, rows, taken, band, first_had, first_was)
+  claim rings.has_inset_except(k, rows, taken, band, first_had, first_was)
 }
 
 // How many are left
@@ -325,11 +325,11 @@ spec fn has_copy(out: [u8], was: [u8], to: Size, pixels: [u8], from: Size, count
     }
 }
 
-spec fn in_stretch(pixels: [u8], mark: Mark, from: Int, count: Int) -> Int {
+spec fn in_segment(pixels: [u8], mark: Mark, from: Int, count: Int) -> Int {
   decreases count
 
   if count <= 0 { return 0 }
-  in_stretch(pixels, mark, from, count - 1) + mark.of(pixels.get(from + count - 1) else outside)
+  in_segment(pixels, mark, from, count - 1) + mark.of(pixels.get(from + count - 1) else outside)
 }
 
 proof fn copying_adds(out: [u8], was: [u8], to: Size, pixels: [u8], from: Size, count: Size) {
@@ -337,14 +337,14 @@ proof fn copying_adds(out: [u8], was: [u8], to: Size, pixels: [u8], from: Size, 
   decreases count
   claim every mark: Mark {
     mark.count_in(out[..to + count])
-      == mark.count_in(was[..to]) + in_stretch(pixels, mark, from, count)
+      == mark.count_in(was[..to]) + in_segment(pixels, mark, from, count)
   }
 
   if count == 0 {} else { copying_adds(out, was, to, pixels, from, count - 1) }
 }
 
 spec fn in_piece(band: Band, mark: Mark, row: Int, from: Int, count: Int) -> Int {
-  in_stretch(band.pixels, mark, row * band.stride + margin + from, count)
+  in_segment(band.pixels, mark, row * band.stride + margin + from, count)
 }
 
 proof fn piece_is_in_its_row(band: Band, mark: Mark, row: Int, from: Int, count: Int) {
@@ -428,7 +428,7 @@ proof fn usual_row(
   claim if pieces.is_usual[row] == 0 {
     keeps_row(row, taken, band, had, band)
   } else {
-    run != 0 and rings.has_zone_row(k, row, taken, band, had, band)
+    run != 0 and rings.has_inset_row(k, row, taken, band, had, band)
   }
 
   claim pieces.account_for(row, run != 0, taken, had, band)
@@ -437,9 +437,9 @@ proof fn usual_row(
   prove from <= band.width and to <= band.width
   if run != 0 {
     prove every x in 0..band.width {
-      rings.is_in_zone(k, x, y) == (across.exactly(from) <= x < across.exactly(to))
+      rings.is_in_inset(k, x, y) == (across.exactly(from) <= x < across.exactly(to))
     } by {
-      zone_is_shrunken_runs(rings, k, x, y)
+      inset_is_shrunken_runs(rings, k, x, y)
     }
   }
 
@@ -525,7 +525,7 @@ proof fn usual_rows(
   }
 
   require every mark: Mark { mark.count_in(out) == pieces.count(band, mark, first, end) }
-  claim rings.has_zone_except(k, unusual, taken, band, had, band)
+  claim rings.has_inset_except(k, unusual, taken, band, had, band)
   claim conserves(taken, band, out, had, band, [])
 
   prove every row in 0..band_height {
@@ -534,7 +534,7 @@ proof fn usual_rows(
       and if has_bit(unusual, row) {
         keeps_row(row, taken, band, had, band)
       } else {
-        rings.has_zone_row(k, row, taken, band, had, band)
+        rings.has_inset_row(k, row, taken, band, had, band)
       }
   } by {
     usual_row(rings, k, across, runs[row], pieces, row, taken, had, band)
@@ -547,7 +547,7 @@ proof fn usual_rows(
   }
 }
 
-// From zones to rings
+// From insets to rings
 
 proof fn a_row_loses_a_ring(
   rings: Rings,
@@ -587,7 +587,7 @@ spec fn Taken.left_up_to(self, band: Band, mark: Mark, row: Int, n: Int) -> Int 
   }
 }
 
-proof fn a_zone_adds_a_ring(
+proof fn an_inset_adds_a_ring(
   rings: Rings,
   ring: Int,
   taken: Taken,
@@ -598,7 +598,8 @@ proof fn a_zone_adds_a_ring(
   out: [u8],
 ) {
   require 0 <= ring < rings.count, band.is_like(was), had.has_rings(rings, ring, was, whole)
-  require rings.has_zone(ring + 1, taken, band, had, was), conserves(taken, band, out, had, was, [])
+  require rings.has_inset(ring + 1, taken, band, had, was),
+    conserves(taken, band, out, had, was, [])
   claim taken.has_rings(rings, ring + 1, band, whole)
   claim every mark: Mark { mark.count_in(out) == rings.count_in(whole, ring, mark) }
 

@@ -43,11 +43,11 @@ proof fn shrinking_stays_within(center: Size, count: Int, k: Int, edge: Size, si
   claim 0 <= shrunk(center, count, k, edge) <= side
 }
 
-proof fn last_zone_is_the_outline(rings: Rings, x: Int, y: Int) {
-  claim rings.is_in_zone(rings.count, x, y) == rings.outline.has(x, y)
+proof fn last_inset_is_the_outline(rings: Rings, x: Int, y: Int) {
+  claim rings.is_in_inset(rings.count, x, y) == rings.outline.has(x, y)
 }
 
-// The outline's runs that are shrunk to make row `y` of zone `k`.
+// The outline's runs that are shrunk to make row `y` of inset `k`.
 spec fn Rings.sources(self, k: Int, y: Int) -> [Run] {
   @outline.runs_in(lands(@center_y, @count, k, y))
 }
@@ -61,12 +61,12 @@ spec fn Rings.reaches(self, k: Int, runs: [Run], n: Int, x: Int) -> Bool {
   any i in 0..n { @across(k, runs[i].from) <= x < @across(k, runs[i].to) }
 }
 
-proof fn zone_is_shrunken_runs(rings: Rings, k: Int, x: Int, y: Int) {
+proof fn inset_is_shrunken_runs(rings: Rings, k: Int, x: Int, y: Int) {
   runs = rings.sources(k, y)
 
   require 1 <= k <= rings.count
 
-  claim rings.is_in_zone(k, x, y) == rings.reaches(k, runs, runs.size, x)
+  claim rings.is_in_inset(k, x, y) == rings.reaches(k, runs, runs.size, x)
 
   landed = lands(rings.center_x, rings.count, k, x)
   prove every run in runs {
@@ -84,7 +84,7 @@ spec fn Ramp.shrinks(self, center: Int, count: Int, k: Int, side: Coordinate) ->
   }
 }
 
-proof fn rows_of_a_zone(rings: Rings, k: Int, y: Int) {
+proof fn rows_of_an_inset(rings: Rings, k: Int, y: Int) {
   center = rings.center_y
 
   require 1 <= k <= rings.count
