@@ -2,19 +2,19 @@
 import printf
 import ./counts { Counts, is_more_compact }
 import ./ranking { Ranking }
-import ./runs { Runs }
+import ./listing { Listing }
 import ./tables
 import ./verdict { Lead }
 import ./zones { Sharing, Zones, Zoning }
 
 // `left_out` has the names of the slices that aren't in `pooled`.
-pub data Compared { name: Text, pooled: Counts, left_out: Runs }
+pub data Compared { name: Text, pooled: Counts, left_out: Listing }
 
 // The same, for a comparison stretch by stretch.
-pub data Zoned { name: Text, zones: Zones, left_out: Runs }
+pub data Zoned { name: Text, zones: Zones, left_out: Listing }
 
 // A stretch or the whole rib, in which only shared zones are counted.
-pub data Place { name: Text, unshared_rings: Runs }
+pub data Place { name: Text, unshared_rings: Listing }
 
 // A report for each stretch, and then one for the whole rib.
 pub fn report_by_stretch(
@@ -83,19 +83,19 @@ fn stretch_report(
 }
 
 // Rings are numbered from 1.
-spec fn lists_unshared(is_shared: [Bool], listed: Runs) -> Bool {
-  listed.flat_map(run => run)
+spec fn lists_unshared(is_shared: [Bool], listed: Listing) -> Bool {
+  listed.flat_map(group => group)
     == range_list(1, is_shared.size + 1)
       .filter(number => is_shared.get(number - 1) == false)
       .map(number => ring_name(number))
 }
 
-fn unshared(is_shared: [Bool]) -> Runs {
+fn unshared(is_shared: [Bool]) -> Listing {
   claim lists_unshared(is_shared, result)
 
   numbers = List.filled_by(is_shared.size, ring => ring + 1)
   prove identical(numbers, range_list(1, is_shared.size + 1))
-  runs.of(numbers, number => not is_shared[number - 1], number => ring_name(number))
+  listing.of(numbers, number => not is_shared[number - 1], number => ring_name(number))
 }
 
 fn ring_name(number: Int) -> Text { "{number}" }
@@ -145,7 +145,7 @@ pub fn report(
   var text = tables.compactness(title, "specimen", cutoffs, totals, uncounted)
   text.add("{tables.bar_legend}\n")
   if place?.unshared_rings is some(rings) and not rings.is_empty() {
-    text.add("Rings not shared: {runs.text(rings)}.\n")
+    text.add("Rings not shared: {listing.text(rings)}.\n")
   }
 
   verdicts = conclusions(totals, cutoffs, is_zoned, wants_ranking).map(line => "{prefix}{line}")
@@ -158,7 +158,7 @@ pub fn report(
 
 fn left_out_line(rib: Compared) -> Text? {
   if rib.left_out.is_empty() { return none }
-  "All-black outlines left out of {rib.name}: {runs.text(rib.left_out)}."
+  "All-black outlines left out of {rib.name}: {listing.text(rib.left_out)}."
 }
 
 fn conclusions(

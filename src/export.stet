@@ -4,7 +4,7 @@ import cores
 import csv
 import ./counts { Counts }
 import ./profile { Scale }
-import ./specimen { Scan, Specimen }
+import ./specimen { MeasuredSlice, Specimen }
 import ./stretches { Stretch }
 
 pub type Sheet = slices | rings
@@ -49,7 +49,7 @@ fn row_end(cut: List<Stretch>?, at: Size) -> Text {
   ",{index + 1}\n"
 }
 
-fn slice_rows(slice: Scan, cutoffs: [u16], scale: Scale, end: Str) -> Text {
+fn slice_rows(slice: MeasuredSlice, cutoffs: [u16], scale: Scale, end: Str) -> Text {
   var out = ""
   (name, total) = (name_cell(slice.name), slice.section.total())
   for i, cutoff in cutoffs {
@@ -79,7 +79,7 @@ fn slice_rows(slice: Scan, cutoffs: [u16], scale: Scale, end: Str) -> Text {
   out
 }
 
-fn ring_rows(slice: Scan, cutoffs: [u16], end: Str) -> Text {
+fn ring_rows(slice: MeasuredSlice, cutoffs: [u16], end: Str) -> Text {
   var out = ""
   name = name_cell(slice.name)
   for index, ring in slice.section.rings() {

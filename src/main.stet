@@ -61,30 +61,30 @@ Compare is cli.Cli {
 
 // Nothing is printed until every slice has been measured.
 fn run(options: Options) {
-  levels = options.cutoffs.values
+  cutoffs = options.cutoffs.values
   match options.command {
     :profile(folder, wanted) => {
-      rib = specimen.measure(folder.path(), plan_for(wanted, levels))
+      rib = specimen.measure(folder.path(), plan_for(wanted, cutoffs))
       cut = wanted.stretches.map(count => stretches.cut(rib, count))
       scale = if wanted.pixel_mm is some(pixel) { Scale { unit: "mm", pixel } } else { Scale {} }
       if wanted.csv is some(sheet) {
-        export.print(sheet, rib, cut, levels, scale)
+        export.print(sheet, rib, cut, cutoffs, scale)
       } else {
-        Stdout.write(profile.report(rib, cut, levels, scale))
+        Stdout.write(profile.report(rib, cut, cutoffs, scale))
       }
     }
     :compare(folders, wanted) => if wanted.zoning() is some(zoning) {
-      Stdout.write(compare_by_stretch(folders, levels, zoning, wanted.rank))
+      Stdout.write(compare_by_stretch(folders, cutoffs, zoning, wanted.rank))
     } else {
-      Stdout.write(compare(folders, levels, wanted.rank))
+      Stdout.write(compare(folders, cutoffs, wanted.rank))
     }
   }
 }
 
 // Only what's printed is measured.
-fn plan_for(wanted: Profile, levels: [u16]) -> Plan {
+fn plan_for(wanted: Profile, cutoffs: [u16]) -> Plan {
   Plan {
-    cutoffs: levels,
+    cutoffs,
     ring_count: if wanted.csv == :slices { 1 } else { wanted.rings },
     wants_moments: wanted.csv != :rings,
   }
@@ -98,17 +98,17 @@ fn Compare.zoning(self) -> Zoning? {
   }
 }
 
-fn compare(folders: Several, levels: [u16], wants_ranking: Bool) -> Text {
+fn compare(folders: Several, cutoffs: [u16], wants_ranking: Bool) -> Text {
   // Each name is reported with the pooled counts of its own folder, at the cutoffs that were given,
   // and with the slices that aren't in them.
   claim before comparison.report(named, tested, _, is_ranked) {
-    tested == levels
+    tested == cutoffs
       and is_ranked == wants_ranking
       and named.size == folders.size
       and every i, entry in named {
         entry.name == folders[i].text() and any specimen.measure(path, plan) returned rib {
           path == folders[i].path()
-            and plan.cutoffs == levels
+            and plan.cutoffs == cutoffs
             and rib.is_total(entry.pooled)
             and rib.is_left_out(entry.left_out)
         }
@@ -117,35 +117,31 @@ fn compare(folders: Several, levels: [u16], wants_ranking: Bool) -> Text {
 
   var compared = List<Compared>(), first_white: u16? = none
   for folder in folders {
-    rib = specimen.measure(folder.path(), Plan {
-      cutoffs: levels,
-      ring_count: 1,
-      wants_moments: false,
-    })
+    rib = specimen.measure(folder.path(), Plan { cutoffs, ring_count: 1, wants_moments: false })
 
     check_white(folders[0].text(), edit first_white, folder.text(), rib)
     compared.push(Compared { name: folder.text(), pooled: rib.total(), left_out: rib.left_out() })
   }
 
-  comparison.report(compared, levels, none, wants_ranking)
+  comparison.report(compared, cutoffs, none, wants_ranking)
 }
 
 fn compare_by_stretch(
   folders: Several,
-  levels: [u16],
+  cutoffs: [u16],
   zoning: Zoning,
   wants_ranking: Bool,
 ) -> Text {
   // Each name is reported with the zones of its own folder, and with the slices that are left out.
   claim before comparison.report_by_stretch(named, tested, used, is_ranked) {
-    tested == levels
+    tested == cutoffs
       and is_ranked == wants_ranking
       and used == zoning
       and named.size == folders.size
       and every i, entry in named {
         entry.name == folders[i].text() and any specimen.measure(path, plan) returned rib {
           path == folders[i].path()
-            and plan.cutoffs == levels
+            and plan.cutoffs == cutoffs
             and plan.ring_count == zoning.ring_count
             and entry.zones.are_of(rib, stretches.cut(rib, zoning.stretch_count))
             and rib.is_left_out(entry.left_out)
@@ -156,7 +152,7 @@ fn compare_by_stretch(
   var compared = List<Zoned>(), first_white: u16? = none
   for folder in folders {
     rib = specimen.measure(folder.path(), Plan {
-      cutoffs: levels,
+      cutoffs,
       ring_count: zoning.ring_count,
       wants_moments: false,
     })
@@ -166,7 +162,7 @@ fn compare_by_stretch(
     compared.push(Zoned { name: folder.text(), zones: pooled, left_out: rib.left_out() })
   }
 
-  comparison.report_by_stretch(compared, levels, zoning, wants_ranking)
+  comparison.report_by_stretch(compared, cutoffs, zoning, wants_ranking)
 }
 
 // The first specimen sets the value for white, which the others have to match.

@@ -2,7 +2,7 @@
 import parallel
 import ./bending { Bending }
 import ./counts { Counts }
-import ./specimen { Scan, Specimen }
+import ./specimen { MeasuredSlice, Specimen }
 import ./stretches { Stretch }
 import ./tables { fixed, spread }
 
@@ -13,7 +13,7 @@ pub data Scale { unit: Text = "px", pixel: F64 = 1.0 }
 type Part = rings | slices | stiffest | across | direction | center
 
 // The slices whose strength, direction and center are printed, each with its row's label.
-data Selection { heading: Str, slices: List<(Text, read Scan)> }
+data Selection { heading: Str, slices: List<(Text, read MeasuredSlice)> }
 
 // If the rib has been cut into stretches, they have the rows in place of its slices.
 pub fn report(rib: Specimen, cut: List<Stretch>?, cutoffs: [u16], scale: Scale) -> Text {
@@ -60,8 +60,8 @@ fn stretch_label(rib: Specimen, cut: [Stretch], index: Size) -> Text {
   }
 }
 
-fn slices_to_show(rib: Specimen, cut: List<Stretch>?) -> List<(Text, read Scan)> {
-  var labeled = List<(Text, read Scan)>()
+fn slices_to_show(rib: Specimen, cut: List<Stretch>?) -> List<(Text, read MeasuredSlice)> {
+  var labeled = List<(Text, read MeasuredSlice)>()
   if cut is some(all) {
     for index, stretch in all {
       at = stretch.least_damaged(rib) else continue

@@ -173,7 +173,7 @@ pub proof fn each_is_listed_in_its_rank(specimens: [Counts], found: Ranking) {
     every at in rank { found.ranks[at] == number }
   }
 
-  runs_are_ranks(found.order, found.ranks, 0)
+  chunks_are_ranks(found.order, found.ranks, 0)
 }
 
 spec fn Ranking.is_above(self, a: Int, b: Int) -> Bool {

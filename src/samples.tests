@@ -5,7 +5,7 @@ import ./pgm
 import ./picture { Picture }
 import ./region { Region }
 import ./section { Plan }
-import ./specimen { Scan, Specimen }
+import ./specimen { MeasuredSlice, Specimen }
 
 pub type Grid = List<List<Int>>
 
@@ -78,17 +78,17 @@ pub fn flips_and_turns(rows: Grid) -> List<Grid> {
 
 // A specimen whose slices have these numbers of intact and damaged pixels.
 pub fn specimen_of(slices: [(Int, Int)]) -> Specimen {
-  var scans = List<Scan>()
+  var found = List<MeasuredSlice>()
   for index, (intact, damaged) in slices {
     width = intact + damaged + 1
     outline = picture_of([List.filled_by(width, x => Int(x < intact + damaged))])
     damage = picture_of([List.filled_by(width, x => Int(x < damaged))])
     plan = Plan { cutoffs: [1], ring_count: 1, wants_moments: false }
     measured = section.measure(outline, Region.marked_in(outline), damage, plan)
-    scans.push(Scan { name: "{index}", white: 255, section: measured, bending: [] })
+    found.push(MeasuredSlice { name: "{index}", white: 255, section: measured, bending: [] })
   }
 
-  Specimen { slices: scans }
+  Specimen { slices: found }
 }
 
 // Adds `count` pixels of row `y`, given the sums of their x and x².

@@ -16,8 +16,8 @@ fn measured(scan: Grid, outline: Grid, damage: Grid, cutoffs: [u16], rings: Ring
   found
 }
 
-fn noise(edit rng: random.Rng, width: Size, height: Size, levels: Int) -> Grid {
-  List.filled_by(height, _ => List.filled_by(width, _ => rng.below(levels)))
+fn noise(edit rng: random.Rng, width: Size, height: Size, shades: Int) -> Grid {
+  List.filled_by(height, _ => List.filled_by(width, _ => rng.below(shades)))
 }
 
 test "a small slice, counted by hand" {
@@ -31,11 +31,11 @@ test "counts and moments match the plain version" (seed: Int) {
   var rng = random.new(seed)
   (widest, tallest) = [(12, 9), (160, 9), (12, 80)][rng.below(3)]
   (width, height) = (1 + rng.below(widest), 1 + rng.below(tallest))
-  levels = [4, 256, 65_536][rng.below(3)]
-  scan = noise(edit rng, width, height, levels)
+  shades = [4, 256, 65_536][rng.below(3)]
+  scan = noise(edit rng, width, height, shades)
   outline = speckled(edit rng, width, height, [0.0, 0.6, 0.9, 1.0][rng.below(4)])
   damage = speckled(edit rng, width, height, [0.0, 0.02, 0.5, 1.0][rng.below(4)])
-  cutoffs = List.filled_by([1, 5, 16, 17, 29, 33][rng.below(6)], _ => u16(rng.below(levels)))
+  cutoffs = List.filled_by([1, 5, 16, 17, 29, 33][rng.below(6)], _ => u16(rng.below(shades)))
   ring_count = [1, 2, 5, 10][rng.below(4)]
 
   if plain.measure(scan, outline, damage, cutoffs, ring_count) is some((rings, sums)) {

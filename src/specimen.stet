@@ -8,7 +8,7 @@ import ./pgm
 import ./picture { Picture, Problem }
 import ./region { Region }
 import ./rings { NoCore }
-import ./runs { Runs }
+import ./listing { Listing }
 import ./section { Plan, Section }
 import ./source
 import ./tiff
@@ -16,7 +16,7 @@ import ./tiff
 // A file or folder that can't be measured as it is, and why not.
 pub data Refused { path: Text, reason: Text }
 
-pub data Scan {
+pub data MeasuredSlice {
   name: Text,
   white: u16,
   section: Section,
@@ -24,7 +24,7 @@ pub data Scan {
 }
 
 // The slices are in order along the rib.
-pub data Specimen { slices: List<Scan> } where slices.size > 0
+pub data Specimen { slices: List<MeasuredSlice> } where slices.size > 0
 
 pub fn Specimen.white(self) -> u16 { @slices[0].white }
 
@@ -49,19 +49,19 @@ pub spec fn Specimen.is_left_out(self, named: [List<Text>]) -> Bool {
     == @slices.filter(slice => not slice.is_counted()).map(slice => slice.name)
 }
 
-pub spec fn Scan.is_counted(self) -> Bool {
+pub spec fn MeasuredSlice.is_counted(self) -> Bool {
   @section.total_count(intact_mark) + @section.total_count(damaged_mark) > 0
 }
 
-// The names of the slices that have no pixel in the total, in runs of neighbors.
-pub fn Specimen.left_out(self) -> Runs {
+// The names of the slices that have no pixel in the total, in groups of neighbors.
+pub fn Specimen.left_out(self) -> Listing {
   claim @is_left_out(result)
 
-  runs.of(@slices, slice => not slice.is_outlined(), slice => slice.name)
+  listing.of(@slices, slice => not slice.is_outlined(), slice => slice.name)
 }
 
 // Every pixel inside an outline is intact or damaged, so only an all-black outline has neither.
-pub fn Scan.is_outlined(self) -> Bool {
+pub fn MeasuredSlice.is_outlined(self) -> Bool {
   claim result == @is_counted()
 
   @section.has_pixels()
@@ -263,7 +263,7 @@ fn natural_key(name: [u8]) -> List<u8> {
 }
 
 // A slice is measured afresh if a file is rewritten meanwhile, unless that keeps happening.
-fn again_if_changed(attempt: fn() -> Scan fails Refused | io.Error) -> Scan {
+fn again_if_changed(attempt: fn() -> MeasuredSlice fails Refused | io.Error) -> MeasuredSlice {
   for _ in 0..3 {
     return attempt() catch io.Error { reason: :changed, .. } { continue }
   }
@@ -273,7 +273,7 @@ fn again_if_changed(attempt: fn() -> Scan fails Refused | io.Error) -> Scan {
 
 const outline_advice = "Draw one closed line around the whole section"
 
-fn measure_slice(folder: Path, files: Files, plan: Plan) -> Scan {
+fn measure_slice(folder: Path, files: Files, plan: Plan) -> MeasuredSlice {
   // A slice is measured as planned, and its damage mask is never left out.
   claim if succeeds {
     any section.measure(_, _, damage, used) returned measured {
@@ -334,7 +334,7 @@ fn measure_slice(folder: Path, files: Files, plan: Plan) -> Scan {
     by_cutoff = measured.moments.map(bone => Bending.of(bone, surface))
   }
 
-  Scan { name: files.name, white: scan.white, section: measured, bending: by_cutoff }
+  MeasuredSlice { name: files.name, white: scan.white, section: measured, bending: by_cutoff }
 }
 
 fn path_in(folder: Path, kind: Str, file: Str) -> Path { "{folder}/{kind}/{file}" }

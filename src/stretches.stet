@@ -2,7 +2,7 @@
 part proofs/stretches
 
 import ./counts { Counts, damaged_mark, intact_mark }
-import ./specimen { Scan, Specimen }
+import ./specimen { MeasuredSlice, Specimen }
 
 pub type StretchCount = Int where 1 <= it <= 100
 
@@ -65,7 +65,7 @@ fn Stretch.border(self, index: Size, count: StretchCount) -> Size {
   @start + (2 * index * (@end - @start) + count - 1) / (2 * count)
 }
 
-pub spec fn Stretch.slices(self, rib: Specimen) -> [Scan] {
+pub spec fn Stretch.slices(self, rib: Specimen) -> [MeasuredSlice] {
   if @end <= rib.slices.size { rib.slices[@start..@end] } else { [] }
 }
 

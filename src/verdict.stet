@@ -64,7 +64,7 @@ pub proof fn size_and_damage_win_nothing(a: Counts, b: Counts, times: Size) {
   claim of(a, b) is :equal | :unmeasured
 }
 
-pub proof fn rankings_never_go_in_a_circle(a: Counts, b: Counts, c: Counts) {
+pub proof fn calls_never_go_in_a_circle(a: Counts, b: Counts, c: Counts) {
   require a.bone.size == b.bone.size, b.bone.size == c.bone.size
   claim if of(a, b) is :more_compact and of(b, c) is :more_compact { of(a, c) is :more_compact }
 }

@@ -11,8 +11,8 @@ OPTIONS = "-c", 128, "--stretches", STRETCHES, "--rings", RINGS
 
 
 def unshared_rings(table):
-    runs = table.splitlines()[-1].removeprefix("Rings not shared: ").removesuffix(".").split(", ")
-    ends = [[int(end) for end in text.split(" to ")] for text in runs]
+    groups = table.splitlines()[-1].removeprefix("Rings not shared: ").removesuffix(".").split(", ")
+    ends = [[int(end) for end in text.split(" to ")] for text in groups]
     return {ring for pair in ends for ring in range(pair[0], pair[-1] + 1)}
 
 

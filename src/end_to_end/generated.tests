@@ -92,8 +92,8 @@ fn paragraphs(arguments: Str) -> List<List<Text>> {
 // Reads a list such as "1 to 3, 7" back into its numbers. Neighbors have to be written together.
 fn numbers_in(list: Str) -> List<Int> {
   var numbers = List<Int>()
-  for stretch in list.split_text(", ") {
-    ends = stretch.split_text(" to ").map(name => name.to_int() else panic("a name is a number"))
+  for group in list.split_text(", ") {
+    ends = group.split_text(" to ").map(name => name.to_int() else panic("a name is a number"))
     (first, last) = (ends[0], ends[ends.size - 1])
     expect ends.size == 1 + Int(first < last) and numbers.last() != first - 1
     for number in first..=last { numbers.push(number) }

@@ -126,7 +126,7 @@ proof fn higher_ranks_stand_apart(specimens: [Counts], found: Ranking, a: Size) 
   }
 }
 
-proof fn runs_are_ranks(order: [Size], ranks: [Size?], top: Int) {
+proof fn chunks_are_ranks(order: [Size], ranks: [Size?], top: Int) {
   require every at in order { at < ranks.size and ranks[at] is not none }
   require order.size == 0 or (ranks[order[0]] else 0) == top
   require every k in 1..order.size {
@@ -134,12 +134,12 @@ proof fn runs_are_ranks(order: [Size], ranks: [Size?], top: Int) {
   }
 
   decreases order.size
-  claim every number, run in order.chunks_by(at => ranks[at]) {
-    every at in run { (ranks[at] else 0) == top + number }
+  claim every number, chunk in order.chunks_by(at => ranks[at]) {
+    every at in chunk { (ranks[at] else 0) == top + number }
   }
 
   if order.size > 0 {
     end = order.chunks_by(at => ranks[at])[0].size
-    runs_are_ranks(order[end..], ranks, top + 1)
+    chunks_are_ranks(order[end..], ranks, top + 1)
   }
 }
