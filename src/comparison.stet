@@ -3,7 +3,7 @@ import printf
 import ./counts { Counts, is_more_compact }
 import ./ranking { Ranking }
 import ./listing { Listing }
-import ./tables
+import ./tables { Row }
 import ./verdict { Lead }
 import ./zones { Sharing, Zones, Zoning }
 
@@ -134,13 +134,13 @@ pub fn report(
   claim before conclusions(judged, tested, _, is_ranked) {
     tested == cutoffs
       and is_ranked == wants_ranking
-      and judged == specimens.map(rib => (rib.name, rib.pooled))
+      and judged == specimens.map(rib => Row { name: rib.name, counts: rib.pooled })
   }
 
   is_zoned = place is not none
   prefix = if place is some(named) { "{named.name}: " } else { "" }
   uncounted = if is_zoned { "unused" } else { "damaged" }
-  totals: List<(Text, Counts)> = specimens.map(rib => (rib.name, rib.pooled))
+  totals = specimens.map(rib => Row { name: rib.name, counts: rib.pooled })
   title = "{prefix}Compactness, % by cutoff"
   var text = tables.compactness(title, "specimen", cutoffs, totals, uncounted)
   text.add("{tables.bar_legend}\n")
@@ -162,7 +162,7 @@ fn left_out_line(rib: Compared) -> Text? {
 }
 
 fn conclusions(
-  specimens: [(Text, Counts)],
+  specimens: [Row],
   cutoffs: [u16],
   is_zoned: Bool,
   wants_ranking: Bool,
@@ -172,17 +172,17 @@ fn conclusions(
     judged == specimens
       and tested == cutoffs
       and (used is not none) == wants_ranking
-      and if used is some(found) { found == ranking.of(specimens.map(rib => rib.1)) }
+      and if used is some(found) { found == ranking.of(specimens.map(rib => rib.counts)) }
   }
 
   claim before ranking_lines(named, used) {
-    named == specimens.map(rib => tables.shown_name(rib.0))
-      and used == ranking.of(specimens.map(rib => rib.1))
+    named == specimens.map(rib => tables.shown_name(rib.name))
+      and used == ranking.of(specimens.map(rib => rib.counts))
   }
 
   if not wants_ranking { return sentences(specimens, cutoffs, is_zoned, none) }
-  ranked = ranking.of(specimens.map(rib => rib.1))
-  names = specimens.map(rib => tables.shown_name(rib.0))
+  ranked = ranking.of(specimens.map(rib => rib.counts))
+  names = specimens.map(rib => tables.shown_name(rib.name))
   ranking_lines(names, ranked) + sentences(specimens, cutoffs, is_zoned, ranked)
 }
 
@@ -208,12 +208,7 @@ fn needs_sentence(ranked: Ranking?, i: Size, j: Size) -> Bool {
 }
 
 // Every pair that needs one gets a fair sentence, and nothing else is said.
-fn sentences(
-  specimens: [(Text, Counts)],
-  cutoffs: [u16],
-  is_zoned: Bool,
-  ranked: Ranking?,
-) -> List<Text> {
+fn sentences(specimens: [Row], cutoffs: [u16], is_zoned: Bool, ranked: Ranking?) -> List<Text> {
   require if ranked is some(found) { found.ranks.size == specimens.size }
   claim every j in 0..specimens.size {
     every i in 0..j {
@@ -247,42 +242,43 @@ fn sentences(
   lines
 }
 
-spec fn judges(lines: [Text], first: (Text, Counts), second: (Text, Counts)) -> Bool {
+spec fn judges(lines: [Text], first: Row, second: Row) -> Bool {
   any line in lines { is_fair(line, first, second) }
 }
 
 // Whether a sentence names the one that's more compact first, or else makes no call.
-spec fn is_fair(line: [u8], first: (Text, Counts), second: (Text, Counts)) -> Bool {
-  ((a_name, a), (b_name, b)) = (first, second)
+spec fn is_fair(line: [u8], first: Row, second: Row) -> Bool {
+  (a, b) = (first.counts, second.counts)
   if is_more_compact(a, b) {
-    line.starts_with("{a_name} is more compact than {b_name} at every cutoff")
+    line.starts_with("{first.name} is more compact than {second.name} at every cutoff")
   } else if is_more_compact(b, a) {
-    line.starts_with("{b_name} is more compact than {a_name} at every cutoff")
+    line.starts_with("{second.name} is more compact than {first.name} at every cutoff")
   } else {
-    line.starts_with("No call on {a_name} and {b_name}: ")
+    line.starts_with("No call on {first.name} and {second.name}: ")
   }
 }
 
-fn sentence(first: (Text, Counts), second: (Text, Counts), cutoffs: [u16], is_zoned: Bool) -> Text {
-  require first.1.bone.size == cutoffs.size, second.1.bone.size == cutoffs.size
+fn sentence(first: Row, second: Row, cutoffs: [u16], is_zoned: Bool) -> Text {
+  require first.counts.bone.size == cutoffs.size, second.counts.bone.size == cutoffs.size
   claim is_fair(result, first, second)
 
-  ((a_name, a), (b_name, b)) = (first, second)
-  no_call = "No call on {a_name} and {b_name}"
+  (a, b) = (first.counts, second.counts)
+  no_call = "No call on {first.name} and {second.name}"
   match verdict.of(a, b) {
-    :more_compact => call(a_name, a, b_name, b)
-    :less_compact => call(b_name, b, a_name, a)
+    :more_compact => call(first, second)
+    :less_compact => call(second, first)
     :equal => "{no_call}: they tie at every cutoff."
     // Every specimen has an intact pixel in any zone that's shared.
     :unmeasured if is_zoned => "{no_call}: no zone is shared."
-    :unmeasured => "{no_call}: {if a.intact == 0 { a_name } else { b_name }} has no intact pixels."
+    :unmeasured =>
+      "{no_call}: {if a.intact == 0 { first.name } else { second.name }} has no intact pixels."
     :depends => {
       standings = Lead.all.filter_map(lead => {
         at = List.filled_by(cutoffs.size, i => i).filter(i => verdict.lead(a, b, i) == lead)
         if at.is_empty() { return none }
         standing = match lead {
-          :ahead => "{a_name} leads"
-          :behind => "{b_name} leads"
+          :ahead => "{first.name} leads"
+          :behind => "{second.name} leads"
           :tied => "they tie"
         }
 
@@ -294,11 +290,11 @@ fn sentence(first: (Text, Counts), second: (Text, Counts), cutoffs: [u16], is_zo
   }
 }
 
-fn call(more_name: Str, more: Counts, less_name: Str, less: Counts) -> Text {
-  margins = List.filled_by(more.bone.size, i => margin(more, less, i)).sorted()
+fn call(more: Row, less: Row) -> Text {
+  margins = List.filled_by(more.counts.bone.size, i => margin(more.counts, less.counts, i)).sorted()
   (least, most) = (points(margins[0]), points(margins[margins.size - 1]))
   amount = if least == most { least } else { "{least} to {most}" }
-  "{more_name} is more compact than {less_name} at every cutoff, by {amount} points."
+  "{more.name} is more compact than {less.name} at every cutoff, by {amount} points."
 }
 
 // The lead at one cutoff, in whole twentieths of a point. That's enough to round it to tenths.

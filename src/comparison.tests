@@ -3,8 +3,8 @@ import ./counts { Counts }
 
 fn said(a: (Size, List<Size>), b: (Size, List<Size>)) -> Text {
   sentence(
-    ("a", Counts { intact: a.0, damaged: 0, bone: a.1 }),
-    ("b", Counts { intact: b.0, damaged: 7, bone: b.1 }),
+    Row { name: "a", counts: Counts { intact: a.0, damaged: 0, bone: a.1 } },
+    Row { name: "b", counts: Counts { intact: b.0, damaged: 7, bone: b.1 } },
     [90, 110, 130],
     is_zoned: false,
   )

@@ -1,10 +1,9 @@
 // The report on one specimen.
 import parallel
 import ./bending { Bending }
-import ./counts { Counts }
 import ./specimen { MeasuredSlice, Specimen }
 import ./stretches { Stretch }
-import ./tables { fixed, spread }
+import ./tables { Row, fixed, spread }
 
 // The unit of length, and how many of it a pixel's side is.
 pub data Scale { unit: Text = "px", pixel: F64 = 1.0 }
@@ -35,18 +34,22 @@ pub fn report(rib: Specimen, cut: List<Stretch>?, cutoffs: [u16], scale: Scale) 
 
 fn core_to_surface(rib: Specimen, cutoffs: [u16]) -> Text {
   rings = rib.rings()
-  areas = List.filled_by(rings.size, i => (tables.span_name(i, rings.size), rings[i]))
+  areas =
+    List.filled_by(rings.size, i => Row { name: tables.span_name(i, rings.size), counts: rings[i] })
   tables.compactness("Compactness from core to surface, % by cutoff", "ring", cutoffs, areas)
 }
 
 fn along_the_rib(rib: Specimen, cut: List<Stretch>?, heading: Str, cutoffs: [u16]) -> Text {
-  var areas: List<(Text, Counts)> = if cut is some(all) {
-    List.filled_by(all.size, i => (stretch_label(rib, all, i), all[i].total(rib)))
+  var areas: List<Row> = if cut is some(all) {
+    List.filled_by(all.size, i => Row {
+      name: stretch_label(rib, all, i),
+      counts: all[i].total(rib),
+    })
   } else {
-    rib.slices.map(slice => (slice.name, slice.section.total()))
+    rib.slices.map(slice => Row { name: slice.name, counts: slice.section.total() })
   }
 
-  areas.push(("whole rib", rib.total()))
+  areas.push(Row { name: "whole rib", counts: rib.total() })
   tables.compactness("Compactness along the rib, % by cutoff", heading, cutoffs, areas)
 }
 

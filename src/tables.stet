@@ -42,21 +42,24 @@ pub fn titled(title: Str, rows: [List<Text>]) -> Text {
 // A name as a table shows it, which is without control characters or direction marks.
 pub fn shown_name(name: Str) -> Text { unicode.format_table([[name]], []).trim_suffix("\n") }
 
-// A row for each named area, with its compactness at each cutoff.
+// A named area, such as a ring, a slice or a specimen.
+pub data Row { name: Text, counts: Counts }
+
+// Each row's compactness at each cutoff.
 pub fn compactness(
   title: Str,
   heading: Str,
   cutoffs: [u16],
-  areas: [(Text, Counts)],
+  areas: [Row],
   damaged_heading: Str = "damaged",
 ) -> Text {
   var rows: List<List<Text>> = [header([heading, damaged_heading], cutoffs, ["spread"])]
-  for (name, area) in areas {
-    percents = area.bone.map(bone => percent(bone, area.intact))
-    var row: List<Text> = [name, damaged(area)]
+  for area in areas {
+    percents = area.counts.bone.map(bone => percent(bone, area.counts.intact))
+    var row: List<Text> = [area.name, damaged(area.counts)]
     row.append(percents.map(value => fixed(value, 1)))
     row.push(fixed(spread(percents), 1))
-    if bar(area) is some(drawn) { row.push(drawn) }
+    if bar(area.counts) is some(drawn) { row.push(drawn) }
     rows.push(row)
   }
 
