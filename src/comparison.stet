@@ -7,79 +7,98 @@ import ./tables { Row }
 import ./verdict { Lead }
 import ./zones { Sharing, Zones, Zoning }
 
-// `left_out` has the names of the slices that aren't in `pooled`.
-pub data Compared { name: Text, pooled: Counts, left_out: Listing }
+// How specimens are to be compared. With no zoning, each rib is one zone that's always counted.
+pub data Request { cutoffs: [u16], zoning: Zoning? = none, wants_ranking: Bool = false }
 
-// The same, for a comparison stretch by stretch.
-pub data Zoned { name: Text, zones: Zones, left_out: Listing }
+// One specimen. `left_out` has the names of the slices that add no pixel to its zones.
+pub data Compared { name: Text, zones: Zones, left_out: Listing }
 
-// A stretch or the whole rib, in which only shared zones are counted.
-pub data Place { name: Text, unshared_rings: Listing }
+// What one table and its conclusions are about.
+type Place = stretch(Size) | whole_rib
 
-// A report for each stretch, and then one for the whole rib.
-pub fn report_by_stretch(
-  specimens: [Zoned],
-  cutoffs: [u16],
-  zoning: Zoning,
-  wants_ranking: Bool,
-) -> Text {
-  // Every report is on all the specimens, and on the zones that all of them share.
-  claim before stretch_report(ribs, tested, used, _, is_ranked) {
-    ribs == specimens
-      and is_ranked == wants_ranking
-      and tested == cutoffs
-      and zoning.is_sharing(specimens.map(rib => rib.zones), used)
-  }
-
-  claim before whole_rib_report(ribs, tested, used, is_ranked) {
-    ribs == specimens
-      and is_ranked == wants_ranking
-      and tested == cutoffs
-      and zoning.is_sharing(specimens.map(rib => rib.zones), used)
-  }
-
-  sharing = zoning.sharing(specimens.map(rib => rib.zones))
-  var text = ""
-  for stretch in 0..sharing.size {
-    text.add("{stretch_report(specimens, cutoffs, sharing, stretch, wants_ranking)}\n")
-  }
-
-  text + whole_rib_report(specimens, cutoffs, sharing, wants_ranking)
-}
-
-fn stretch_report(
-  specimens: [Zoned],
-  cutoffs: [u16],
-  sharing: Sharing,
-  stretch: Size,
-  wants_ranking: Bool,
-) -> Text {
-  require stretch < sharing.size, every rib in specimens { stretch < rib.zones.by_stretch.size }
-
-  // Each name has its own counts over the shared rings, and the others are listed.
-  claim before report(named, tested, place, is_ranked) {
-    tested == cutoffs
-      and is_ranked == wants_ranking
-      and place is some(here)
-      and lists_unshared(sharing[stretch], here.unshared_rings)
-      and named.size == specimens.size
-      and every i, rib in specimens {
-        named[i].name == rib.name
-          and zones.is_pooled(rib.zones.by_stretch[stretch], sharing[stretch], named[i].pooled)
+// A report for each stretch, if there are any, and then one for the whole rib.
+pub fn Request.report(self, specimens: [Compared]) -> Text {
+  // Every report is as requested, on all the specimens, and on the zones that all of them share.
+  claim before Request.report_on(asked, _, ribs, used) {
+    asked == self
+      and ribs == specimens
+      and if @zoning is some(zoning) {
+        zoning.is_sharing(specimens.map(rib => rib.zones), used)
+      } else {
+        used == [[true]]
       }
   }
 
-  compared = specimens.map(rib => {
-    Compared { name: rib.name, pooled: rib.zones.stretch_total(stretch, sharing), left_out: [] }
-  })
+  zoning = @zoning else return @report_on(:whole_rib, specimens, [[true]])
+  sharing = zoning.sharing(specimens.map(rib => rib.zones))
+  var text = ""
+  for stretch in 0..sharing.size {
+    text.add("{@report_on(:stretch(stretch), specimens, sharing)}\n")
+  }
 
-  name = tables.span_name(stretch, sharing.size)
-  report(
-    compared,
-    cutoffs,
-    Place { name, unshared_rings: unshared(sharing[stretch]) },
-    wants_ranking,
-  )
+  text + @report_on(:whole_rib, specimens, sharing)
+}
+
+fn Request.report_on(self, place: Place, specimens: [Compared], sharing: Sharing) -> Text {
+  // Each name is judged by its own counts, over the shared zones of this place.
+  claim before Request.conclusions(asked, judged) {
+    asked == self and judged.size == specimens.size and every i, rib in specimens {
+      judged[i].name == rib.name and place.is_pooled(rib.zones, sharing, judged[i].counts)
+    }
+  }
+
+  // A stretch's other rings are listed.
+  claim before unshared_line(listed) {
+    place is :stretch(index) and index < sharing.size and lists_unshared(sharing[index], listed)
+  }
+
+  rows = specimens.map(rib => Row { name: rib.name, counts: place.pooled(rib.zones, sharing) })
+  (prefix, uncounted) = if @zoning is none {
+    ("", "damaged")
+  } else {
+    ("{place.title(sharing)}: ", "unused")
+  }
+
+  title = "{prefix}Compactness, % by cutoff"
+  var text = tables.compactness(title, "specimen", @cutoffs, rows, uncounted)
+  text.add("{tables.bar_legend}\n")
+
+  notes: List<Text?> = match place {
+    :stretch(index) => [unshared_line(unshared(sharing[index]))]
+    :whole_rib => specimens.map(rib => left_out_line(rib))
+  }
+
+  verdicts = @conclusions(rows).map(line => "{prefix}{line}")
+  for line in notes.filter_map(note => note) + [""] + verdicts {
+    text.add("{printf.replace_control_chars(line)}\n")
+  }
+
+  text
+}
+
+fn Place.title(self, sharing: Sharing) -> Text {
+  match self {
+    :stretch(index) => tables.span_name(index, sharing.size)
+    :whole_rib => "Whole rib"
+  }
+}
+
+spec fn Place.is_pooled(self, rib: Zones, sharing: Sharing, pooled: Counts) -> Bool {
+  match self {
+    :stretch(index) => index < rib.by_stretch.size
+      and index < sharing.size
+      and zones.is_pooled(rib.by_stretch[index], sharing[index], pooled)
+    :whole_rib => rib.is_total(sharing, pooled)
+  }
+}
+
+fn Place.pooled(self, rib: Zones, sharing: Sharing) -> Counts {
+  claim @is_pooled(rib, sharing, result)
+
+  match self {
+    :stretch(index) => rib.stretch_total(index, sharing)
+    :whole_rib => rib.total(sharing)
+  }
 }
 
 // Rings are numbered from 1.
@@ -100,60 +119,9 @@ fn unshared(is_shared: [Bool]) -> Listing {
 
 fn ring_name(number: Int) -> Text { "{number}" }
 
-fn whole_rib_report(
-  specimens: [Zoned],
-  cutoffs: [u16],
-  sharing: Sharing,
-  wants_ranking: Bool,
-) -> Text {
-  claim before report(named, tested, _, is_ranked) {
-    tested == cutoffs
-      and is_ranked == wants_ranking
-      and named.size == specimens.size
-      and every i, rib in specimens {
-        named[i].name == rib.name
-          and named[i].left_out == rib.left_out
-          and rib.zones.is_total(sharing, named[i].pooled)
-      }
-  }
-
-  compared = specimens.map(rib => {
-    Compared { name: rib.name, pooled: rib.zones.total(sharing), left_out: rib.left_out }
-  })
-
-  report(compared, cutoffs, Place { name: "Whole rib", unshared_rings: [] }, wants_ranking)
-}
-
-pub fn report(
-  specimens: [Compared],
-  cutoffs: [u16],
-  place: Place? = none,
-  wants_ranking: Bool = false,
-) -> Text {
-  // Each name is judged by its own counts.
-  claim before conclusions(judged, tested, _, is_ranked) {
-    tested == cutoffs
-      and is_ranked == wants_ranking
-      and judged == specimens.map(rib => Row { name: rib.name, counts: rib.pooled })
-  }
-
-  is_zoned = place is not none
-  prefix = if place is some(named) { "{named.name}: " } else { "" }
-  uncounted = if is_zoned { "unused" } else { "damaged" }
-  totals = specimens.map(rib => Row { name: rib.name, counts: rib.pooled })
-  title = "{prefix}Compactness, % by cutoff"
-  var text = tables.compactness(title, "specimen", cutoffs, totals, uncounted)
-  text.add("{tables.bar_legend}\n")
-  if place?.unshared_rings is some(rings) and not rings.is_empty() {
-    text.add("Rings not shared: {listing.text(rings)}.\n")
-  }
-
-  verdicts = conclusions(totals, cutoffs, is_zoned, wants_ranking).map(line => "{prefix}{line}")
-  for line in specimens.filter_map(rib => left_out_line(rib)) + [""] + verdicts {
-    text.add("{printf.replace_control_chars(line)}\n")
-  }
-
-  text
+fn unshared_line(rings: Listing) -> Text? {
+  if rings.is_empty() { return none }
+  "Rings not shared: {listing.text(rings)}."
 }
 
 fn left_out_line(rib: Compared) -> Text? {
@@ -161,29 +129,24 @@ fn left_out_line(rib: Compared) -> Text? {
   "All-black outlines left out of {rib.name}: {listing.text(rib.left_out)}."
 }
 
-fn conclusions(
-  specimens: [Row],
-  cutoffs: [u16],
-  is_zoned: Bool,
-  wants_ranking: Bool,
-) -> List<Text> {
+fn Request.conclusions(self, rows: [Row]) -> List<Text> {
   // Any ranking is of these specimens' own counts. With none, every pair gets a sentence.
-  claim before sentences(judged, tested, _, used) {
-    judged == specimens
-      and tested == cutoffs
-      and (used is not none) == wants_ranking
-      and if used is some(found) { found == ranking.of(specimens.map(rib => rib.counts)) }
+  claim before Request.sentences(asked, judged, used) {
+    asked == self
+      and judged == rows
+      and (used is not none) == @wants_ranking
+      and if used is some(found) { found == ranking.of(rows.map(row => row.counts)) }
   }
 
   claim before ranking_lines(named, used) {
-    named == specimens.map(rib => tables.shown_name(rib.name))
-      and used == ranking.of(specimens.map(rib => rib.counts))
+    named == rows.map(row => tables.shown_name(row.name))
+      and used == ranking.of(rows.map(row => row.counts))
   }
 
-  if not wants_ranking { return sentences(specimens, cutoffs, is_zoned, none) }
-  ranked = ranking.of(specimens.map(rib => rib.counts))
-  names = specimens.map(rib => tables.shown_name(rib.name))
-  ranking_lines(names, ranked) + sentences(specimens, cutoffs, is_zoned, ranked)
+  if not @wants_ranking { return @sentences(rows, none) }
+  ranked = ranking.of(rows.map(row => row.counts))
+  names = rows.map(row => tables.shown_name(row.name))
+  ranking_lines(names, ranked) + @sentences(rows, ranked)
 }
 
 fn ranking_lines(names: [Text], ranked: Ranking) -> List<Text> {
@@ -208,34 +171,32 @@ fn needs_sentence(ranked: Ranking?, i: Size, j: Size) -> Bool {
 }
 
 // Every pair that needs one gets a fair sentence, and nothing else is said.
-fn sentences(specimens: [Row], cutoffs: [u16], is_zoned: Bool, ranked: Ranking?) -> List<Text> {
-  require if ranked is some(found) { found.ranks.size == specimens.size }
-  claim every j in 0..specimens.size {
+fn Request.sentences(self, rows: [Row], ranked: Ranking?) -> List<Text> {
+  require if ranked is some(found) { found.ranks.size == rows.size }
+  claim every j in 0..rows.size {
     every i in 0..j {
-      if needs_sentence(ranked, i, j) { judges(result, specimens[i], specimens[j]) }
+      if needs_sentence(ranked, i, j) { judges(result, rows[i], rows[j]) }
     }
   }
 
   claim every line in result {
-    any j in 0..specimens.size {
+    any j in 0..rows.size {
       any i in 0..j {
-        needs_sentence(ranked, i, j) and is_fair(line, specimens[i], specimens[j])
+        needs_sentence(ranked, i, j) and is_fair(line, rows[i], rows[j])
       }
     }
   }
 
   var lines = List<Text>()
-  for i, first in specimens {
-    invariant every b in 0..specimens.size {
+  for i, first in rows {
+    invariant every b in 0..rows.size {
       every a in 0..min(b, i) {
-        if needs_sentence(ranked, a, b) { judges(lines, specimens[a], specimens[b]) }
+        if needs_sentence(ranked, a, b) { judges(lines, rows[a], rows[b]) }
       }
     }
 
-    for j in i + 1..specimens.size {
-      if needs_sentence(ranked, i, j) {
-        lines.push(sentence(first, specimens[j], cutoffs, is_zoned))
-      }
+    for j in i + 1..rows.size {
+      if needs_sentence(ranked, i, j) { lines.push(@sentence(first, rows[j])) }
     }
   }
 
@@ -258,8 +219,8 @@ spec fn is_fair(line: [u8], first: Row, second: Row) -> Bool {
   }
 }
 
-fn sentence(first: Row, second: Row, cutoffs: [u16], is_zoned: Bool) -> Text {
-  require first.counts.bone.size == cutoffs.size, second.counts.bone.size == cutoffs.size
+fn Request.sentence(self, first: Row, second: Row) -> Text {
+  require first.counts.bone.size == @cutoffs.size, second.counts.bone.size == @cutoffs.size
   claim is_fair(result, first, second)
 
   (a, b) = (first.counts, second.counts)
@@ -269,12 +230,12 @@ fn sentence(first: Row, second: Row, cutoffs: [u16], is_zoned: Bool) -> Text {
     :less_compact => call(second, first)
     :equal => "{no_call}: they tie at every cutoff."
     // Every specimen has an intact pixel in any zone that's shared.
-    :unmeasured if is_zoned => "{no_call}: no zone is shared."
+    :unmeasured if @zoning is not none => "{no_call}: no zone is shared."
     :unmeasured =>
       "{no_call}: {if a.intact == 0 { first.name } else { second.name }} has no intact pixels."
     :depends => {
       standings = Lead.all.filter_map(lead => {
-        at = List.filled_by(cutoffs.size, i => i).filter(i => verdict.lead(a, b, i) == lead)
+        at = List.filled_by(@cutoffs.size, i => i).filter(i => verdict.lead(a, b, i) == lead)
         if at.is_empty() { return none }
         standing = match lead {
           :ahead => "{first.name} leads"
@@ -282,7 +243,7 @@ fn sentence(first: Row, second: Row, cutoffs: [u16], is_zoned: Bool) -> Text {
           :tied => "they tie"
         }
 
-        "{standing} at {at.map(i => "{cutoffs[i]}").join(", ")}"
+        "{standing} at {at.map(i => "{@cutoffs[i]}").join(", ")}"
       })
 
       "{no_call}: {standings.join("; ")}."

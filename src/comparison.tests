@@ -2,12 +2,14 @@ import random
 import ./counts { Counts }
 
 fn said(a: (Size, List<Size>), b: (Size, List<Size>)) -> Text {
-  sentence(
+  Request { cutoffs: [90, 110, 130] }.sentence(
     Row { name: "a", counts: Counts { intact: a.0, damaged: 0, bone: a.1 } },
     Row { name: "b", counts: Counts { intact: b.0, damaged: 7, bone: b.1 } },
-    [90, 110, 130],
-    is_zoned: false,
   )
+}
+
+fn rib_of_one_zone(name: Str, total: Counts, left_out: Listing = []) -> Compared {
+  Compared { name, zones: Zones { cutoff_count: total.bone.size, by_stretch: [[total]] }, left_out }
 }
 
 test "each kind of verdict" {
@@ -47,7 +49,8 @@ test "a specimen is printed as more compact just when it is at every cutoff" (se
     )
   })
 
-  text = report(specimens.map(((name, pooled)) => Compared { name, pooled, left_out: [] }), [1, 2])
+  ribs = specimens.map(((name, total)) => rib_of_one_zone(name, total))
+  text = Request { cutoffs: [1, 2] }.report(ribs)
   for (a_name, a) in specimens {
     for (b_name, b) in specimens {
       // With no intact pixels a fraction is NaN, which is neither more nor less than any other.
@@ -59,8 +62,8 @@ test "a specimen is printed as more compact just when it is at every cutoff" (se
 
 test "names that are left out can't add a line, or reach the terminal" {
   pooled = Counts { intact: 0, damaged: 0, bone: [0] }
-  rib = Compared { name: "r\tib", pooled, left_out: [["1\n"], ["3", "4", "\u{1b}[2J"]] }
-  expect report([rib], [1])
+  rib = rib_of_one_zone("r\tib", pooled, left_out: [["1\n"], ["3", "4", "\u{1b}[2J"]])
+  expect Request { cutoffs: [1] }.report([rib])
     .ends_with("bone\nAll-black outlines left out of r\u{fffd}ib: 1\u{fffd}, 3 to \u{fffd}[2J.\n\n")
 }
 
@@ -68,10 +71,10 @@ test "a ranking names specimens as the table does" {
   (name, shown) =
     each(("a\n\u{1b}b", "a\u{fffd}\u{fffd}b"), ("ضلع\u{200f}7", "ضلع7"), (" a/ ", " a/ "))
   ribs = [1, 0].map(intact => {
-    Compared { name, pooled: Counts { intact, damaged: 0, bone: [0] }, left_out: [] }
+    rib_of_one_zone(name, Counts { intact, damaged: 0, bone: [0] })
   })
 
-  text = report(ribs, [1], wants_ranking: true)
+  text = Request { cutoffs: [1], wants_ranking: true }.report(ribs)
   expect text.count("\n{shown}  ") == 2
   expect text.ends_with("\n\nMost to least compact: {shown}.\nNothing to rank in {shown}.\n")
 }

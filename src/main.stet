@@ -1,13 +1,13 @@
 import cli
 import io
 import system
-import ./comparison { Compared, Zoned }
+import ./comparison { Compared, Request }
 import ./cutoffs { Cutoffs }
 import ./export { Sheet }
 import ./profile { Scale }
 import ./rings { RingCount }
 import ./section { Plan }
-import ./specimen { Refused, Specimen }
+import ./specimen { Refused }
 import ./stretches { StretchCount }
 import ./zones { Percentage, Zoning }
 
@@ -73,10 +73,9 @@ fn run(options: Options) {
         Stdout.write(profile.report(rib, cut, cutoffs, scale))
       }
     }
-    :compare(folders, wanted) => if wanted.zoning() is some(zoning) {
-      Stdout.write(compare_by_stretch(folders, cutoffs, zoning, wanted.rank))
-    } else {
-      Stdout.write(compare(folders, cutoffs, wanted.rank))
+    :compare(folders, wanted) => {
+      request = Request { cutoffs, zoning: wanted.zoning(), wants_ranking: wanted.rank }
+      Stdout.write(compare(folders, request))
     }
   }
 }
@@ -98,78 +97,40 @@ fn Compare.zoning(self) -> Zoning? {
   }
 }
 
-fn compare(folders: Several, cutoffs: [u16], wants_ranking: Bool) -> Text {
-  // Each name is reported with the pooled counts of its own folder, at the cutoffs that were given,
-  // and with the slices that aren't in them.
-  claim before comparison.report(named, tested, _, is_ranked) {
-    tested == cutoffs
-      and is_ranked == wants_ranking
-      and named.size == folders.size
-      and every i, entry in named {
-        entry.name == folders[i].text() and any specimen.measure(path, plan) returned rib {
-          path == folders[i].path()
-            and plan.cutoffs == cutoffs
-            and rib.is_total(entry.pooled)
-            and rib.is_left_out(entry.left_out)
-        }
+fn compare(folders: Several, request: Request) -> Text {
+  // Each name is reported with the zones of its own folder, measured as requested, and with the
+  // slices that aren't in them.
+  claim before Request.report(asked, named) {
+    asked == request and named.size == folders.size and every i, entry in named {
+      entry.name == folders[i].text() and any specimen.measure(path, plan) returned rib {
+        path == folders[i].path()
+          and plan.cutoffs == request.cutoffs
+          and (if request.zoning is some(zoning) { plan.ring_count == zoning.ring_count })
+          and entry.zones.divide(rib, request.zoning)
+          and rib.is_left_out(entry.left_out)
       }
+    }
   }
 
+  ring_count = request.zoning?.ring_count else 1
+  plan = Plan { cutoffs: request.cutoffs, ring_count, wants_moments: false }
   var compared = List<Compared>(), first_white: u16? = none
   for folder in folders {
-    rib = specimen.measure(folder.path(), Plan { cutoffs, ring_count: 1, wants_moments: false })
+    rib = specimen.measure(folder.path(), plan)
 
-    check_white(folders[0].text(), edit first_white, folder.text(), rib)
-    compared.push(Compared { name: folder.text(), pooled: rib.total(), left_out: rib.left_out() })
-  }
+    // The first specimen sets the value for white, which the others have to match.
+    white = first_white else rib.white()
+    specimen.check_same_white(folder.text(), rib.white(), folders[0].text(), white)
+    first_white = white
 
-  comparison.report(compared, cutoffs, none, wants_ranking)
-}
-
-fn compare_by_stretch(
-  folders: Several,
-  cutoffs: [u16],
-  zoning: Zoning,
-  wants_ranking: Bool,
-) -> Text {
-  // Each name is reported with the zones of its own folder, and with the slices that are left out.
-  claim before comparison.report_by_stretch(named, tested, used, is_ranked) {
-    tested == cutoffs
-      and is_ranked == wants_ranking
-      and used == zoning
-      and named.size == folders.size
-      and every i, entry in named {
-        entry.name == folders[i].text() and any specimen.measure(path, plan) returned rib {
-          path == folders[i].path()
-            and plan.cutoffs == cutoffs
-            and plan.ring_count == zoning.ring_count
-            and entry.zones.are_of(rib, stretches.cut(rib, zoning.stretch_count))
-            and rib.is_left_out(entry.left_out)
-        }
-      }
-  }
-
-  var compared = List<Zoned>(), first_white: u16? = none
-  for folder in folders {
-    rib = specimen.measure(folder.path(), Plan {
-      cutoffs,
-      ring_count: zoning.ring_count,
-      wants_moments: false,
+    compared.push(Compared {
+      name: folder.text(),
+      zones: zones.of(rib, request.zoning),
+      left_out: rib.left_out(),
     })
-
-    check_white(folders[0].text(), edit first_white, folder.text(), rib)
-    pooled = zones.of(rib, stretches.cut(rib, zoning.stretch_count))
-    compared.push(Zoned { name: folder.text(), zones: pooled, left_out: rib.left_out() })
   }
 
-  comparison.report_by_stretch(compared, cutoffs, zoning, wants_ranking)
-}
-
-// The first specimen sets the value for white, which the others have to match.
-fn check_white(first_name: Str, edit first_white: u16?, name: Str, rib: Specimen) {
-  white = first_white else rib.white()
-  specimen.check_same_white(name, rib.white(), first_name, white)
-  first_white = white
+  request.report(compared)
 }
 
 // Prints the message on standard error, with any control characters escaped, and returns the code.

@@ -21,10 +21,25 @@ pub spec fn Zones.are_of(self, rib: Specimen, cut: [Stretch]) -> Bool {
     and every index, stretch in cut { stretch.are_rings(rib, @by_stretch[index]) }
 }
 
-pub fn of(rib: Specimen, cut: [Stretch]) -> Zones {
-  claim result.are_of(rib, cut)
+// Whether the rib is divided as `zoning` says, or else is all in one zone.
+pub spec fn Zones.divide(self, rib: Specimen, zoning: Zoning?) -> Bool {
+  if zoning is some(wanted) {
+    @are_of(rib, stretches.cut(rib, wanted.stretch_count))
+  } else {
+    @by_stretch is [[only]] and only.bone.size == @cutoff_count and rib.is_total(only)
+  }
+}
 
-  Zones { cutoff_count: rib.cutoff_count(), by_stretch: cut.map(stretch => stretch.rings(rib)) }
+pub fn of(rib: Specimen, zoning: Zoning?) -> Zones {
+  claim result.divide(rib, zoning)
+
+  by_stretch: List<List<Counts>> = if zoning is some(wanted) {
+    stretches.cut(rib, wanted.stretch_count).map(stretch => stretch.rings(rib))
+  } else {
+    [[rib.total()]]
+  }
+
+  Zones { cutoff_count: rib.cutoff_count(), by_stretch }
 }
 
 // Whether just those zones are shared that have an intact pixel in every specimen, and no more than
@@ -93,7 +108,8 @@ fn all_masked(zone: Counts) -> Counts {
 }
 
 pub spec fn Zones.is_total(self, sharing: Sharing, pooled: Counts) -> Bool {
-  pooled.intact + pooled.damaged
+  pooled.bone.size == @cutoff_count
+    and pooled.intact + pooled.damaged
       == @by_stretch.sum(rings => rings.sum(zone => zone.intact + zone.damaged))
     and every mark in 0..pooled.mark_count() {
       mark == damaged_mark
@@ -124,4 +140,10 @@ pub proof fn order_changes_no_zone(
   require is_permutation(given, shuffled)
   require zoning.is_sharing(given, a), zoning.is_sharing(shuffled, b)
   claim a == b
+}
+
+// With no zoning, a specimen is judged by the sums of all its slices.
+pub proof fn one_zone_counts_the_whole_rib(rib: Specimen, whole: Zones, pooled: Counts) {
+  require whole.divide(rib, none), whole.is_total([[true]], pooled)
+  claim rib.is_total(pooled)
 }
