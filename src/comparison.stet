@@ -5,7 +5,7 @@ import ./ranking { Ranking }
 import ./listing { Listing }
 import ./tables { Row }
 import ./verdict { Lead }
-import ./zones { Sharing, Zones, Zoning }
+import ./zones { Pooled, Sharing, Zones, Zoning }
 
 // How specimens are to be compared. With no zoning, each rib is one zone that's always counted.
 pub data Request { cutoffs: [u16], zoning: Zoning? = none, wants_ranking: Bool = false }
@@ -42,9 +42,9 @@ pub fn Request.report(self, specimens: [Compared]) -> Text {
 fn Request.report_on(self, place: Place, specimens: [Compared], sharing: Sharing) -> Text {
   // Each name is judged by its own counts, over the shared zones of this place.
   claim before Request.conclusions(asked, judged) {
-    asked == self and judged.size == specimens.size and every i, rib in specimens {
-      judged[i].name == rib.name and place.is_pooled(rib.zones, sharing, judged[i].counts)
-    }
+    asked == self
+      and judged.size == specimens.size
+      and every i, rib in specimens { place.is_row(rib, sharing, judged[i]) }
   }
 
   // A stretch's other rings are listed.
@@ -52,13 +52,9 @@ fn Request.report_on(self, place: Place, specimens: [Compared], sharing: Sharing
     place is :stretch(index) and index < sharing.size and lists_unshared(sharing[index], listed)
   }
 
-  rows = specimens.map(rib => Row { name: rib.name, counts: place.pooled(rib.zones, sharing) })
-  (prefix, uncounted) = if @zoning is none {
-    ("", "damaged")
-  } else {
-    ("{place.title(sharing)}: ", "unused")
-  }
-
+  rows = specimens.map(rib => place.row(rib, sharing))
+  prefix = if @zoning is none { "" } else { "{place.title(sharing)}: " }
+  uncounted = if @zoning is none { "damaged" } else { "unused" }
   title = "{prefix}Compactness, % by cutoff"
   var text = tables.compactness(title, "specimen", @cutoffs, rows, uncounted)
   text.add("{tables.bar_legend}\n")
@@ -83,22 +79,26 @@ fn Place.title(self, sharing: Sharing) -> Text {
   }
 }
 
-spec fn Place.is_pooled(self, rib: Zones, sharing: Sharing, pooled: Counts) -> Bool {
-  match self {
-    :stretch(index) => index < rib.by_stretch.size
+// Whether a row has the specimen's name, and its counts over the shared zones of this place.
+spec fn Place.is_row(self, rib: Compared, sharing: Sharing, row: Row) -> Bool {
+  pooled = Pooled { shared: row.counts, unshared: row.unshared }
+  row.name == rib.name and match self {
+    :stretch(index) => index < rib.zones.by_stretch.size
       and index < sharing.size
-      and zones.is_pooled(rib.by_stretch[index], sharing[index], pooled)
-    :whole_rib => rib.is_total(sharing, pooled)
+      and zones.is_pooled(rib.zones.by_stretch[index], sharing[index], pooled)
+    :whole_rib => rib.zones.is_total(sharing, pooled)
   }
 }
 
-fn Place.pooled(self, rib: Zones, sharing: Sharing) -> Counts {
-  claim @is_pooled(rib, sharing, result)
+fn Place.row(self, rib: Compared, sharing: Sharing) -> Row {
+  claim @is_row(rib, sharing, result)
 
-  match self {
-    :stretch(index) => rib.stretch_total(index, sharing)
-    :whole_rib => rib.total(sharing)
+  pooled = match self {
+    :stretch(index) => rib.zones.stretch_total(index, sharing)
+    :whole_rib => rib.zones.total(sharing)
   }
+
+  Row { name: rib.name, counts: pooled.shared, unshared: pooled.unshared }
 }
 
 // Rings are numbered from 1.

@@ -7,7 +7,7 @@ import ./section { Section }
 import ./specimen { Specimen }
 import ./stretches { Stretch, StretchCount }
 import ./verdict
-import ./zones { Sharing, Zones, Zoning }
+import ./zones { Pooled, Sharing, Zones, Zoning }
 
 // An area keeps its size under any mask, and all its counts unless one of the masks marks it.
 spec fn counts_agree(a: fn(Int) -> Int, b: fn(Int) -> Int, mark_count: Int) -> Bool {
@@ -156,24 +156,24 @@ pub proof fn agreeing_zones_get_no_call(
   b: Zones,
   zoning: Zoning,
   sharing: Sharing,
-  a_pooled: Counts,
-  b_pooled: Counts,
+  a_pooled: Pooled,
+  b_pooled: Pooled,
 ) {
   require all.has(a), all.has(b), zones_agree(a, b), a.by_stretch.size == sharing.size
   require zoning.max_damage == 0, zoning.is_sharing(all, sharing)
-  require a_pooled.bone.size == b_pooled.bone.size
+  require a_pooled.shared.bone.size == b_pooled.shared.bone.size
   require (a.is_total(sharing, a_pooled) and b.is_total(sharing, b_pooled))
     or any stretch, is_shared in sharing {
       zones.is_pooled(a.by_stretch[stretch], is_shared, a_pooled)
         and zones.is_pooled(b.by_stretch[stretch], is_shared, b_pooled)
     }
 
-  claim verdict.of(a_pooled, b_pooled) is :equal | :unmeasured
+  claim verdict.of(a_pooled.shared, b_pooled.shared) is :equal | :unmeasured
 
   shared_zones_are_equal(all, a, b, zoning, sharing)
-  prove every mark in 0..a_pooled.mark_count() {
-    mark == damaged_mark or a_pooled.count(mark) == b_pooled.count(mark)
+  prove every mark in 0..a_pooled.shared.mark_count() {
+    a_pooled.shared.count(mark) == b_pooled.shared.count(mark)
   }
 
-  prove a_pooled.count(intact_mark) == b_pooled.count(intact_mark)
+  prove a_pooled.shared.count(intact_mark) == b_pooled.shared.count(intact_mark)
 }

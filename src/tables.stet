@@ -42,8 +42,15 @@ pub fn titled(title: Str, rows: [List<Text>]) -> Text {
 // A name as a table shows it, which is without control characters or direction marks.
 pub fn shown_name(name: Str) -> Text { unicode.format_table([[name]], []).trim_suffix("\n") }
 
-// A named area, such as a ring, a slice or a specimen.
-pub data Row { name: Text, counts: Counts }
+// A named area, such as a ring, a slice or a specimen. `unshared` is how many more pixels it has,
+// in zones that aren't shared.
+pub data Row { name: Text, counts: Counts, unshared: Size = 0 }
+
+// The share of its pixels that its compactness leaves out, as a percentage.
+fn Row.uncounted(self) -> Text {
+  pixels = @counts.damaged + @unshared
+  fixed(percent(pixels, @counts.intact + pixels), 1)
+}
 
 // Each row's compactness at each cutoff.
 pub fn compactness(
@@ -51,12 +58,12 @@ pub fn compactness(
   heading: Str,
   cutoffs: [u16],
   areas: [Row],
-  damaged_heading: Str = "damaged",
+  uncounted_heading: Str = "damaged",
 ) -> Text {
-  var rows: List<List<Text>> = [header([heading, damaged_heading], cutoffs, ["spread"])]
+  var rows: List<List<Text>> = [header([heading, uncounted_heading], cutoffs, ["spread"])]
   for area in areas {
     percents = area.counts.bone.map(bone => percent(bone, area.counts.intact))
-    var row: List<Text> = [area.name, damaged(area.counts)]
+    var row: List<Text> = [area.name, area.uncounted()]
     row.append(percents.map(value => fixed(value, 1)))
     row.push(fixed(spread(percents), 1))
     if bar(area.counts) is some(drawn) { row.push(drawn) }

@@ -1,6 +1,6 @@
 // Decides which parts of several ribs are sound enough in all of them to be compared. A zone is one
 // ring of one stretch, pooled over its slices.
-import ./counts { Counts, damaged_mark }
+import ./counts { Counts, damaged_mark, intact_mark }
 import ./rings { RingCount }
 import ./specimen { Specimen }
 import ./stretches { Stretch, StretchCount }
@@ -74,12 +74,17 @@ fn Zones.is_sound(self, stretch: Size, ring: Size, max_damage: Percentage) -> Bo
   zone.intact > 0 and 100 * i128(zone.damaged) <= i128(max_damage) * (zone.intact + zone.damaged)
 }
 
-// Whether just the shared zones' intact pixels and bone are counted, and every other pixel is
-// unused.
-pub spec fn is_pooled(rings: [Counts], is_shared: [Bool], pooled: Counts) -> Bool {
-  pooled.intact + pooled.damaged == rings.sum(zone => zone.intact + zone.damaged)
-    and every mark in 0..pooled.mark_count() {
-      mark == damaged_mark or pooled.count(mark) == shared_count(rings, is_shared, mark)
+// Some of one specimen's zones: the counts of those that are shared, and how many pixels the others
+// have. A report calls those pixels unused, along with the damaged ones in shared zones.
+pub data Pooled { shared: Counts, unshared: Size }
+
+spec fn Pooled.pixel_count(self) -> Int { @shared.intact + @shared.damaged + @unshared }
+
+// Whether just the shared zones are counted, and every other pixel is unshared.
+pub spec fn is_pooled(rings: [Counts], is_shared: [Bool], pooled: Pooled) -> Bool {
+  pooled.pixel_count() == rings.sum(zone => zone.intact + zone.damaged)
+    and every mark in 0..pooled.shared.mark_count() {
+      pooled.shared.count(mark) == shared_count(rings, is_shared, mark)
     }
 }
 
@@ -89,43 +94,54 @@ pub spec fn shared_count(rings: [Counts], is_shared: [Bool], mark: Int) -> Int {
   })
 }
 
-// A zone that isn't shared counts as if it were all masked, so `damaged` has every unused pixel.
-pub fn Zones.stretch_total(self, stretch: Size, sharing: Sharing) -> Counts {
+pub fn Zones.stretch_total(self, stretch: Size, sharing: Sharing) -> Pooled {
   require stretch < @by_stretch.size, stretch < sharing.size
-  claim result.bone.size == @cutoff_count
+  claim result.shared.bone.size == @cutoff_count
   claim is_pooled(@by_stretch[stretch], sharing[stretch], result)
 
   rings = @by_stretch[stretch]
-  parts = List.filled_by(rings.size, ring => {
-    if sharing[stretch][ring] { rings[ring] } else { all_masked(rings[ring]) }
-  })
-
-  counts.total(parts, @cutoff_count)
+  parts = List.filled_by(rings.size, ring => Pooled.of(rings[ring], sharing[stretch][ring]))
+  add_up(parts, @cutoff_count)
 }
 
-fn all_masked(zone: Counts) -> Counts {
-  Counts { intact: 0, damaged: zone.intact + zone.damaged, bone: List.filled(zone.bone.size, 0) }
-}
-
-pub spec fn Zones.is_total(self, sharing: Sharing, pooled: Counts) -> Bool {
-  pooled.bone.size == @cutoff_count
-    and pooled.intact + pooled.damaged
+pub spec fn Zones.is_total(self, sharing: Sharing, pooled: Pooled) -> Bool {
+  pooled.shared.bone.size == @cutoff_count
+    and pooled.pixel_count()
       == @by_stretch.sum(rings => rings.sum(zone => zone.intact + zone.damaged))
-    and every mark in 0..pooled.mark_count() {
-      mark == damaged_mark
-        or pooled.count(mark) == range_list(0, @by_stretch.size).sum(stretch => {
-          shared_count(@by_stretch.get(stretch) else [], sharing.get(stretch) else [], mark)
-        })
+    and every mark in 0..pooled.shared.mark_count() {
+      pooled.shared.count(mark) == range_list(0, @by_stretch.size).sum(stretch => {
+        shared_count(@by_stretch.get(stretch) else [], sharing.get(stretch) else [], mark)
+      })
     }
 }
 
-pub fn Zones.total(self, sharing: Sharing) -> Counts {
+pub fn Zones.total(self, sharing: Sharing) -> Pooled {
   require sharing.size == @by_stretch.size
-  claim result.bone.size == @cutoff_count
   claim @is_total(sharing, result)
 
   parts = List.filled_by(@by_stretch.size, stretch => @stretch_total(stretch, sharing))
-  counts.total(parts, @cutoff_count)
+  add_up(parts, @cutoff_count)
+}
+
+fn Pooled.of(zone: Counts, is_shared: Bool) -> Pooled {
+  if is_shared { return Pooled { shared: zone, unshared: 0 } }
+  nothing = Counts { intact: 0, damaged: 0, bone: List.filled(zone.bone.size, 0) }
+  Pooled { shared: nothing, unshared: zone.intact + zone.damaged }
+}
+
+fn add_up(take parts: List<Pooled>, cutoff_count: Size) -> Pooled {
+  claim result.shared.bone.size == cutoff_count
+  claim result.pixel_count() == (old parts).sum(part => part.pixel_count())
+  claim every mark in 0..result.shared.mark_count() {
+    result.shared.count(mark) == (old parts).sum(part => part.shared.count(mark))
+  }
+
+  unshared = parts.sum(part => part.unshared)
+
+  // With many cutoffs the counts are large, so they're moved and not copied.
+  var shared = List<Counts>()
+  for part in take parts { shared.push(take part.shared) }
+  Pooled { shared: counts.total(shared, cutoff_count), unshared }
 }
 
 // The claims below are about what would mislead a researcher, whatever the rule is.
@@ -143,7 +159,12 @@ pub proof fn order_changes_no_zone(
 }
 
 // With no zoning, a specimen is judged by the sums of all its slices.
-pub proof fn one_zone_counts_the_whole_rib(rib: Specimen, whole: Zones, pooled: Counts) {
+pub proof fn one_zone_counts_the_whole_rib(rib: Specimen, whole: Zones, pooled: Pooled) {
   require whole.divide(rib, none), whole.is_total([[true]], pooled)
-  claim rib.is_total(pooled)
+  claim rib.is_total(pooled.shared) and pooled.unshared == 0
+
+  only = whole.by_stretch[0][0]
+  prove pooled.shared.count(intact_mark) == only.intact
+  prove pooled.shared.count(damaged_mark) == only.damaged
+  prove pooled.pixel_count() == only.intact + only.damaged
 }

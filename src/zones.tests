@@ -22,7 +22,7 @@ test shares {
   0, 0, 100       => false
 }
 
-test "only the intact pixels of shared zones are counted, and the rest are unused" {
+test "only shared zones are counted, and the others' pixels aren't taken for damage" {
   a = Zones {
     cutoff_count: 1,
     by_stretch: [[area(10, 0, 2), area(19, 1, 18)], [area(4, 0, 4), area(6, 0, 5)]],
@@ -31,8 +31,9 @@ test "only the intact pixels of shared zones are counted, and the rest are unuse
   b = Zones { cutoff_count: 1, by_stretch: [[area(5, 5, 5), area(30, 0, 20)], []] }
   sharing = Zoning { stretch_count: 2, ring_count: 2, max_damage: 5 }.sharing([a, b])
   expect sharing == [[false, true], [false, false]]
-  expect a.stretch_total(0, sharing) == area(19, 11, 18)
-  expect a.stretch_total(1, sharing) == area(0, 10)
-  expect b.stretch_total(1, sharing) == area(0, 0)
-  expect a.total(sharing) == area(19, 21, 18) and b.total(sharing) == area(30, 10, 20)
+  expect a.stretch_total(0, sharing) == Pooled { shared: area(19, 1, 18), unshared: 10 }
+  expect a.stretch_total(1, sharing) == Pooled { shared: area(0, 0), unshared: 10 }
+  expect b.stretch_total(1, sharing) == Pooled { shared: area(0, 0), unshared: 0 }
+  expect a.total(sharing) == Pooled { shared: area(19, 1, 18), unshared: 20 }
+  expect b.total(sharing) == Pooled { shared: area(30, 0, 20), unshared: 10 }
 }
