@@ -5,9 +5,10 @@ import ./comparison { Compared, Request }
 import ./cutoffs { Cutoffs }
 import ./export { Sheet }
 import ./profile { Scale }
+import ./refusals { Refused }
 import ./rings { RingCount }
 import ./section { Plan }
-import ./specimen { Refused }
+import ./specimen
 import ./stretches { StretchCount }
 import ./zones { Percentage, Zoning }
 

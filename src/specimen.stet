@@ -1,20 +1,18 @@
-// Reads and measures a specimen's folder, which has slices/, outlines/ and damage/ in it. A slice's
-// outline and damage mask have its name, though their endings may differ.
+// Reads and measures a specimen's slices, and pools their counts.
 import cores
 import io
 import ./bending { Bending, Surface }
 import ./counts { Counts, damaged_mark, first_bone_mark, intact_mark }
+import ./listing { Listing }
+import ./pairing { Files, pair_files }
 import ./pgm
 import ./picture { Picture, Problem }
+import ./refusals { Refused }
 import ./region { Region }
 import ./rings { NoCore }
-import ./listing { Listing }
 import ./section { Plan, Section }
 import ./source
 import ./tiff
-
-// A file or folder that can't be measured as it is, and why not.
-pub data Refused { path: Text, reason: Text }
 
 pub data MeasuredSlice {
   name: Text,
@@ -115,19 +113,6 @@ pub proof fn order_changes_no_total(a: Specimen, b: Specimen, a_total: Counts, b
   prove a_total.count(damaged_mark) == b_total.count(damaged_mark)
 }
 
-// One slice's name, and the names of its files.
-type Files { name: Text, scan: Text, outline: Text, damage: Text? }
-  // A mask is used only for the slice that has its name.
-  claim is_named(@scan, @name) and is_named(@outline, @name)
-  claim if @damage is some(mask) { is_named(mask, @name) }
-
-// Whether a file has this name, with nothing after it but a picture's ending.
-spec fn is_named(file: [u8], name: [u8]) -> Bool {
-  name.is_prefix_of(file) and any ending in ["", ".pgm", ".pnm", ".tif", ".tiff"] {
-    file[name.size..].equals_no_case_ascii(ending)
-  }
-}
-
 pub fn measure(folder: Path, plan: Plan) -> Specimen {
   slices = cores.map(pair_files(folder), files => {
     again_if_changed(() => measure_slice(folder, files, plan))
@@ -145,121 +130,6 @@ pub fn check_same_white(path: Str, white: u16, first: Str, first_white: u16) {
   if white != first_white {
     fail Refused { path, reason: "its white is {white}, but that of {first} is {first_white}" }
   }
-}
-
-// damage/ has to exist even if it's empty, and a mask without a slice is refused. Otherwise a slip
-// in a name would have a damaged area counted as bone or cavity.
-fn pair_files(folder: Path) -> List<Files> {
-  scans = files_by_name("{folder}/slices")
-  if scans.is_empty() {
-    fail Refused { path: "{folder}/slices", reason: "it has no slices" }
-  }
-
-  outlines = masks_by_name("{folder}/outlines", scans)
-  damage = masks_by_name("{folder}/damage", scans)
-
-  var paired = List<Files>()
-  for name, scan in scans {
-    outline = outlines.get(name)
-      else fail Refused { path: "{folder}/slices/{scan}", reason: "it has no outline" }
-    paired.push(Files { name, scan, outline, damage: damage.get(name) })
-  }
-
-  in_order(paired)
-}
-
-fn masks_by_name(folder: Path, scans: Map<Text, Text>) -> Map<Text, Text> {
-  found = files_by_name(folder)
-  for name, file in found {
-    if not scans.has(name) {
-      fail Refused { path: "{folder}/{file}", reason: "it has no slice" }
-    }
-  }
-
-  found
-}
-
-// The files that aren't hidden, by their slice names.
-fn files_by_name(folder: Path) -> Map<Text, Text> {
-  claim if succeeds {
-    every name, file in result { is_named(file, name) }
-  }
-
-  var found = Map<Text, Text>()
-  for file in io.list_names(folder) {
-    name = slice_name(file)
-    if name.strip_prefix(".") is some(rest) and is_digits(rest) {
-      reason = "its name is just a point and digits, so put a 0 first, as in 0{file}"
-      fail Refused { path: "{folder}/{file}", reason }
-    }
-
-    if file.starts_with(".") { continue }
-    if found.get(name) is some(other) {
-      fail Refused { path: "{folder}/{file}", reason: "it's for the same slice as {other}" }
-    }
-
-    found[name] = file
-  }
-
-  found
-}
-
-// Only a picture's ending is dropped, since a name such as 1.25 may have a point of its own.
-fn slice_name(file: Str) -> Str {
-  for ending in [".pgm", ".pnm", ".tif", ".tiff"] {
-    if file.last_bytes(ending.size).equals_no_case_ascii(ending) {
-      return file[..file.size - ending.size]
-    }
-  }
-
-  file
-}
-
-// Names go by value if all are decimal numbers and no two are equal, as 1.1 and 1.10 would be.
-fn in_order(slices: [Files]) -> List<Files> {
-  claim is_permutation(result, slices)
-
-  places = slices.map(files => files.name.size).max() else return []
-  values = slices.filter_map(files => decimal_key(files.name, places))
-  if Set.of(values).size == slices.size {
-    slices.sorted_by(files => decimal_key(files.name, places) else panic("each has a value"))
-  } else {
-    slices.sorted_by(files => natural_key(files.name))
-  }
-}
-
-const digits = ascii_set("0123456789")
-
-fn is_digits(text: Str) -> Bool { not text.is_empty() and text.skip(0, digits) == text.size }
-
-// A key by which decimal numbers compare exactly: `places` digits on each side of the point, every
-// one with the number's sign. Any other name has none.
-fn decimal_key(name: Str, places: Size) -> List<i8>? {
-  (whole, after_point) = name.trim_prefix("-").cut('.')
-  fraction = after_point else "0"
-  if not (is_digits(whole) and is_digits(fraction)) { return none }
-
-  sign = if name.starts_with("-") { -1 } else { 1 }
-  padded = whole.pad_start(places, '0') + fraction.pad_end(places, '0')
-  padded.bytes.map(digit => i8(sign * Int(digit - '0')))
-}
-
-// A key by which "rib9" sorts before "rib10": each number is written after its count of digits.
-fn natural_key(name: [u8]) -> List<u8> {
-  var key = List<u8>(), at: Size = 0
-  while at < name.size {
-    end = name.skip(at, digits)
-    if end == at {
-      key.push(name[at])
-      at += 1
-    } else {
-      number = name[name.skip(at, "0")..end]
-      key.extend(concat([number.size.zero_pad(4), number]))
-      at = end
-    }
-  }
-
-  key
 }
 
 // A slice is measured afresh if a file is rewritten meanwhile, unless that keeps happening.

@@ -1,170 +1,19 @@
 import random
-import system { FakeDisk }
 import ./counts { Counts }
+import ./fake_disk { disk_with_rib, measured, refusal, replace_slices }
 import ./samples {
-  Grid, TiffLayout, valid_mask, drawn, flips_and_turns, pgm_file, picture_of, speckled, tiff_file,
+  Grid, TiffLayout, drawn, flips_and_turns, painted_over, pgm_file, picture_of, speckled, tiff_file,
+  valid_mask,
 }
-
-// Slice 9 has a line for its outline, and a damaged corner.
-fn disk_with_rib() -> FakeDisk {
-  var disk = FakeDisk.new()
-  for (path, art) in [
-    ("slices/s10.pgm", "99 91"),
-    ("outlines/s10.pgm", "## ##"),
-    ("slices/s9.pgm", "999 959 999"),
-    ("outlines/s9.PGM", "### #.# ###"),
-    ("damage/s9.pgm", "#.. ... ..."),
-  ] {
-    disk.files["rib/{path}"] = pgm_file(drawn(art))
-  }
-
-  disk.files["rib/slices/.DS_Store"] = []
-  disk
-}
+import ./sketches { Sketch }
 
 with Fs, Disk, FileInfo, FileControl = disk_with_rib()
 
-fn measured(cutoffs: [u16], ring_count: Int) -> Specimen {
-  measure("rib", Plan { cutoffs, ring_count })
-}
-
-fn refusal(cutoff: u16 = 50) -> Text {
-  _ = measured([cutoff], 1) catch Refused(e) { return "{e.path}: {e.reason}" }
-  "accepted"
-}
-
-test "slices are paired with their masks, and put in order" {
-  rib = measured([50, 60], 1)
-  expect rib.slices.map(slice => slice.name) == ["s9", "s10"]
-  expect rib.total() == Counts { intact: 12, damaged: 1, bone: [11, 10] }
-  expect rib.rings() == [rib.total()]
-}
-
-test "a TIFF slice can have PGM masks" {
-  expected = measured([50, 60], 2).rings()
-  _ = Fs.files.swap_remove("rib/slices/s9.pgm")
-  Fs.files["rib/slices/s9.tif"] = tiff_file(drawn("999 959 999"))
-  expect measured([50, 60], 2).rings() == expected
-}
-
-test "numbers in names sort by value" {
-  names = ["0", "1", "02", "2a", "2b", "10", "a", "a00", "a9-2", "a9-10", "a010", "b1"]
-  expect names.reversed().sorted_by(name => natural_key(name)) == names
-}
-
-// Measures a rib with these slices, and returns their order. Each has to keep its own numbers.
-fn order_of(names: [Text]) -> List<Text> {
-  Fs.files.clear()
-  Fs.files["rib/damage/.keep"] = []
-  for i, name in names {
-    for kind in ["slices", "outlines"] {
-      Fs.files["rib/{kind}/{name}.pgm"] = pgm_file(drawn("#".repeat(i + 1)))
-    }
-  }
-
-  rib = measured([50], 1)
-  for slice in rib.slices {
-    expect names[slice.section.total().bone[0] - 1] == slice.name
-  }
-
-  expect rib.total().bone[0] == names.size * (names.size + 1) / 2
-  rib.slices.map(slice => slice.name)
-}
-
-// Any of the ways to write a count of hundredths. The same `lead` before each keeps their order.
-fn spelled(edit rng: random.Rng, hundredths: Int, lead: Str) -> Text {
-  sign = if hundredths < 0 or (hundredths == 0 and rng.chance(0.5)) { "-" } else { "" }
-  var fraction = (hundredths.abs() % 100).zero_pad(2) + "0"
-  while fraction.ends_with("0") and rng.chance(0.7) { _ = fraction.pop() }
-  whole = "{sign}{"0".repeat(rng.below(3))}{lead}{hundredths.abs() / 100}"
-  if fraction.is_empty() { whole } else { "{whole}.{fraction}" }
-}
-
-test "decimal names go by value, however they're written and however long" (seed: Int) {
-  var rng = random.new(seed)
-  values = List.filled_by(1 + rng.below(12), _ => (rng.below(61) - 30) * [1, 5, 50][rng.below(3)])
-  lead = "7".repeat(each(0, 60))
-  names = Set.of(values).keys().sorted().map(value => spelled(edit rng, value, lead))
-  expect order_of(names) == names
-}
-
-test "with a name that's no decimal, or a value twice, each run of digits is a whole number" {
-  other =
-    each("a", "+3", "--3", "-", "3.", "-.5", "3.1.4", "3e1", "3.-1", " 3", "٣", "1.50", "-0.0")
-  names: List<Text> = ["-1", "-2", "0", "1.5", "1.25"]
-  expect order_of(names + [other]).filter(name => name != other) == names
-}
-
-test "1.9 and 1.10 alone are read as decimals" {
-  expect order_of(["1.9", "1.10"]) == ["1.10", "1.9"]
-}
-
-const stems: List<Text> = [
-  "1", "1.2", "1.7", "1.old", "1.", "-.5", "1pgm", "1.tif.x", "1.tiffs", "é",
-]
-
-const spellings: List<Text> = ["", ".pgm", ".pnm", ".tif", ".tiff", ".PGM", ".Pnm", ".tIF", ".TIFF"]
-
-// Each of the two slices is two pixels of bone, and the mask marks one.
-test "a mask is used just for the slice that has its name" (seed: Int) {
-  var rng = random.new(seed)
-  names = List.filled_by(3, _ => stems[rng.below(stems.size)] + ["", ".pgm"][rng.below(2)])
-
-  // A name that has an ending of its own needs another.
-  files = List.filled_by(5, i => {
-    (name, least) = (names[i / 2], Int(names[i / 2].ends_with(".pgm")))
-    name + spellings[least + rng.below(spellings.size - least)]
-  })
-
-  if names[0] == names[1] { return }
-  Fs.files.clear()
-  for i, kind in ["slices", "outlines", "slices", "outlines", "damage"] {
-    Fs.files["rib/{kind}/{files[i]}"] = pgm_file(drawn(if kind == "damage" { "#." } else { "##" }))
-  }
-
-  if names[..2].has(names[2]) {
-    expect measured([50], 1).slices
-        .map(slice => (slice.name, slice.section.total().damaged))
-        .sorted()
-      == names[..2].map(name => (name, Size(Int(name == names[2])))).sorted()
-  } else {
-    expect refusal() == "rib/damage/{files[4]}: it has no slice"
-  }
-}
-
-test "a name that starts with a point is refused if the rest is digits, and otherwise ignored" {
-  (kind, ending) = (each("slices", "outlines", "damage"), each(spellings))
-  expected = measured([50], 1).total()
-  for name in [".", ".x", "..5", ".5.", ".5x", ".-5", ".5.5", ".5.old", ".٥", "._5", ".5.pgm.x"] {
-    if name + ending != "." { Fs.files["rib/{kind}/{name}{ending}"] = [] }
-  }
-
-  expect measured([50], 1).total() == expected
-
-  file = each(".5", ".0", ".0123456789") + ending
-  Fs.files["rib/{kind}/{file}"] = []
-  expect refusal().starts_with("rib/{kind}/{file}: its name is just a point and digits")
-}
-
-test "no file is passed over" {
-  (path, contents, reason) = each(
-    ("damage/s09.pgm", "", "it has no slice"),
-    ("outlines/s11.pgm", "", "it has no slice"),
-    ("slices/s11.pgm", "", "it has no outline"),
-    ("damage/s9.tif", "", "it's for the same slice as s9.pgm"),
-    ("damage/s10.pgm", "P2 2 1 1 0 0", "it's 2 by 1, but its slice is 2 by 2"),
-    ("outlines/s10.pgm", "P2 1 2 1 1 1", "it's 1 by 2, but its slice is 2 by 2"),
-    ("damage/s10.pgm", "P5 2 2 255\nabc", "it's cut short"),
-    ("damage/s10.pgm", "", "it isn't a PGM or TIFF picture"),
-  )
-
-  Fs.files["rib/{path}"] = copy contents.bytes
-  expect refusal() == "rib/{path}: {reason}"
-}
-
-test "a specimen with no slices is refused" {
-  for name in ["s9", "s10"] { _ = Fs.files.swap_remove("rib/slices/{name}.pgm") }
-  expect refusal() == "rib/slices: it has no slices"
+// Makes the only slice one that's all bone, with this outline.
+fn use_outline(outline: Grid) {
+  replace_slices([
+    Sketch { scan: painted_over(outline, 99), outline, damage: painted_over(outline, 0) },
+  ])
 }
 
 test "a read that fails stops the run" {
@@ -215,18 +64,8 @@ test "no tag has a TIFF read over and over" {
 }
 
 test "an outline with a gap is refused" {
-  keep_only(drawn("###. #... ###."))
-  expect refusal().starts_with("rib/outlines/s9.PGM: it doesn't surround its own center")
-}
-
-// Makes the only slice one that's all bone, with this outline.
-fn keep_only(outline: Grid) {
-  Fs.files.retain((path, _) => not path.contains("s10"))
-  for (path, sample) in [("slices/s9.pgm", 99), ("damage/s9.pgm", 0)] {
-    Fs.files["rib/{path}"] = pgm_file(outline.map(row => List.filled(row.size, sample)))
-  }
-
-  Fs.files["rib/outlines/s9.PGM"] = pgm_file(outline)
+  use_outline(drawn("###. #... ###."))
+  expect refusal().starts_with("rib/outlines/1.pgm: it doesn't surround its own center")
 }
 
 test "so is one with a gap and a mark at its center, or with a speck beside it" {
@@ -235,13 +74,13 @@ test "so is one with a gap and a mark at its center, or with a speck beside it" 
     ("#####.. #...#.. #...#.. #...#.. #####.#", "6,4"),
   )
 
-  keep_only(drawn(art))
-  expect refusal().starts_with("rib/outlines/s9.PGM: it has separate pieces at 0,0 and {mark}.")
+  use_outline(drawn(art))
+  expect refusal().starts_with("rib/outlines/1.pgm: it has separate pieces at 0,0 and {mark}.")
 }
 
 test "four corners are complained of before a gap or a second piece" {
-  keep_only(drawn(each("### #.. ###", "##### #...# #.#.. #...# #####")))
-  expect refusal().starts_with("rib/outlines/s9.PGM: it marks all four corners")
+  use_outline(drawn(each("### #.. ###", "##### #...# #.#.. #...# #####")))
+  expect refusal().starts_with("rib/outlines/1.pgm: it marks all four corners")
 }
 
 test "a line is measured just if it's closed, and every separate mark is inside it" (seed: Int) {
@@ -266,11 +105,11 @@ test "a line is measured just if it's closed, and every separate mark is inside 
   for (x, y) in loops[radius] { outline[y][x] = Int(not has_gap or (x, y) != gap) }
   for (x, y) in other.first_items(if is_inside { each(0, 1, 99) } else { 1 }) { outline[y][x] = 1 }
 
-  keep_only(outline)
+  use_outline(outline)
   if is_inside and not has_gap {
     expect measured([50], 1).total().intact == loops[..radius + 1].sum(pixels => pixels.size)
   } else {
-    expect refusal().starts_with("rib/outlines/s9.PGM: ")
+    expect refusal().starts_with("rib/outlines/1.pgm: ")
   }
 }
 
@@ -288,7 +127,7 @@ test "with four corners, only the whole picture or its frame is measured" (seed:
   var outline = copy [whole, frame, striped, noise][each(0..4)]
   for _ in 0..each(0, 1, 2) { outline[rng.below(height)][rng.below(width)] ^= 1 }
 
-  keep_only(valid_mask(outline.map(row => row.map(mark => mark * (1 + rng.below(255))))))
+  use_outline(valid_mask(outline.map(row => row.map(mark => mark * (1 + rng.below(255))))))
   if outline == whole or outline == frame {
     expect measured([50], 1).total().intact == width * height
   } else {
@@ -299,10 +138,10 @@ test "with four corners, only the whole picture or its frame is measured" (seed:
 
 // Gives the only slice this outline or damage mask. Otherwise its outline is just one pixel.
 fn expect_black_or_one_value(kind: Str, mask: Grid, file: [u8]) {
-  var dot = mask.map(row => List.filled(row.size, 0))
+  var dot = painted_over(mask, 0)
   dot[0][0] = 1
-  keep_only(dot)
-  path = if kind == "outline" { "rib/outlines/s9.PGM" } else { "rib/damage/s9.pgm" }
+  use_outline(dot)
+  path = if kind == "outline" { "rib/outlines/1.pgm" } else { "rib/damage/1.pgm" }
   Fs.files[path] = copy file
 
   samples = mask.flat_map(row => row)
@@ -348,11 +187,7 @@ test "that goes for every row of a mask that takes several reads" {
 
 // The rings of a rib whose only slice has these pictures, or none if it's refused.
 fn rings_of(scan: Grid, outline: Grid, damage: Grid, ring_count: Int) -> List<Counts>? {
-  Fs.files.clear()
-  for (kind, rows) in [("slices", scan), ("outlines", outline), ("damage", damage)] {
-    Fs.files["rib/{kind}/1.pgm"] = pgm_file(rows)
-  }
-
+  replace_slices([Sketch { scan, outline, damage }])
   rib = measured([60, 140], ring_count) catch Refused(_) { return none }
   rib.rings()
 }
@@ -376,7 +211,7 @@ test "flipping or turning a slice changes no ring, and not whether it's refused"
 
 // Nothing tells this from a filled shape with a notch.
 test "a line with a gap is measured as it's drawn, if it's joined to a mark at its center" {
-  keep_only(drawn("..#.. .#... #.#.# .#.#. ..#.."))
+  use_outline(drawn("..#.. .#... #.#.# .#.#. ..#.."))
   expect measured([50], 1).total().intact == 10
 }
 
