@@ -1,9 +1,10 @@
 // A disk that has one specimen, in rib/, and helpers for the tests that measure it.
 import system { FakeDisk }
+import ./measuring { measure }
 import ./refusals { Refused }
 import ./section { Plan }
 import ./sketches { File, Sketch, drawn_file, rib_files }
-import ./specimen { Specimen, measure }
+import ./specimen { Specimen }
 
 with Fs, Disk, FileInfo, FileControl = disk_with_rib()
 

@@ -4,11 +4,11 @@ import system
 import ./comparison { Compared, Request }
 import ./cutoffs { Cutoffs }
 import ./export { Sheet }
+import ./measuring
 import ./profile { Scale }
 import ./refusals { Refused }
 import ./rings { RingCount }
 import ./section { Plan }
-import ./specimen
 import ./stretches { StretchCount }
 import ./zones { Percentage, Zoning }
 
@@ -65,7 +65,7 @@ fn run(options: Options) {
   cutoffs = options.cutoffs.values
   match options.command {
     :profile(folder, wanted) => {
-      rib = specimen.measure(folder.path(), plan_for(wanted, cutoffs))
+      rib = measuring.measure(folder.path(), plan_for(wanted, cutoffs))
       cut = wanted.stretches.map(count => stretches.cut(rib, count))
       scale = if wanted.pixel_mm is some(pixel) { Scale { unit: "mm", pixel } } else { Scale {} }
       if wanted.csv is some(sheet) {
@@ -103,7 +103,7 @@ fn compare(folders: Several, request: Request) -> Text {
   // slices that aren't in them.
   claim before Request.report(asked, named) {
     asked == request and named.size == folders.size and every i, entry in named {
-      entry.name == folders[i].text() and any specimen.measure(path, plan) returned rib {
+      entry.name == folders[i].text() and any measuring.measure(path, plan) returned rib {
         path == folders[i].path()
           and plan.cutoffs == request.cutoffs
           and (if request.zoning is some(zoning) { plan.ring_count == zoning.ring_count })
@@ -117,11 +117,11 @@ fn compare(folders: Several, request: Request) -> Text {
   plan = Plan { cutoffs: request.cutoffs, ring_count, wants_moments: false }
   var compared = List<Compared>(), first_white: u16? = none
   for folder in folders {
-    rib = specimen.measure(folder.path(), plan)
+    rib = measuring.measure(folder.path(), plan)
 
     // The first specimen sets the value for white, which the others have to match.
     white = first_white else rib.white()
-    specimen.check_same_white(folder.text(), rib.white(), folders[0].text(), white)
+    measuring.check_same_white(folder.text(), rib.white(), folders[0].text(), white)
     first_white = white
 
     compared.push(Compared {
