@@ -2,6 +2,7 @@
 // still in the processor's cache when they're used.
 import ./moments { max_side }
 import ./source { Source }
+import ./spans { Span }
 
 pub type Side = Int where 1 <= it <= max_side
 
@@ -42,6 +43,19 @@ pub type Picture {
 // last.
 pub data Strips { rows: Side, starts: List<Size> }
 
+pub fn Strips.span(self, index: Size, height: Side, row_size: Size) -> Span {
+  Span { start: @starts[index], size: min(@rows, height - index * @rows) * row_size }
+}
+
+pub fn Strips.fit(self, file: Source, height: Side, row_size: Size) -> Bool {
+  for index in 0..@starts.size {
+    span = @span(index, height, row_size)
+    if span.start + span.size > file.size() { return false }
+  }
+
+  true
+}
+
 pub fn side(pixels: Int) -> Side { Side.of(pixels) else fail Problem.bad_size }
 
 pub fn Picture.new(
@@ -54,12 +68,7 @@ pub fn Picture.new(
 ) -> Picture {
   require strips.starts.size == height.ceil_div(strips.rows)
 
-  size = source.size()
-  for i, start in strips.starts {
-    rows = min(strips.rows, height - i * strips.rows)
-    if start + rows * width * encoding.sample_size > size { fail Problem.truncated }
-  }
-
+  if not strips.fit(source, height, width * encoding.sample_size) { fail Problem.truncated }
   Picture { width, height, white, encoding, source, strips }
 }
 

@@ -176,3 +176,21 @@ fn TiffLayout.put(self, edit out: List<u8>, value: Int, size: Int) {
   bytes = u32(value).le_bytes()
   out.append(if @is_big_endian { bytes[..size].reversed() } else { copy bytes[..size] })
 }
+
+// A tag, a type, a count, and a value or its offset.
+pub type RawEntry = (Int, Int, Int, Int)
+
+// A file of 8-bit rows of 64, with `body` from offset 8, and then a directory with these entries
+// too.
+pub fn tiff_with_entries(body: [u8], height: Int, more: [RawEntry]) -> List<u8> {
+  usual: List<RawEntry> = [(256, 4, 1, 64), (257, 4, 1, height), (258, 3, 1, 8), (262, 3, 1, 1)]
+  var file = concat(["II*\u{0}", u32(8 + body.size).le_bytes(), body])
+  file.put_le16(u16(usual.size + more.size))
+  for (code, kind, count, value) in usual + more {
+    for short in [code, kind] { file.put_le16(u16(short)) }
+    for long in [count, value] { file.put_le32(u32(long)) }
+  }
+
+  file.put_le32(0)
+  file
+}

@@ -5,6 +5,8 @@
 // either its values or, if they take more than four bytes, their offset.
 import ./picture { Encoding, Picture, Problem, Side, Strips }
 import ./source { Source }
+import ./spans { Span, covered_size }
+import ./stacks
 
 table Tag         | code: u16 {
   width           | 256
@@ -37,9 +39,6 @@ table value_size(kind: Size) -> Size {
   5 or 10 or 12      => 8
   else               => 0
 }
-
-// Fewer spare bytes than this are taken for padding, however small the picture is.
-const padding_limit = 4096
 
 pub fn is_tiff(file: Source) -> Bool {
   header = file.read_up_to(0, 4)
@@ -75,34 +74,13 @@ pub fn decode(take file: Source) -> Picture {
   picture_size = height * row_size
   if picture_size > file.size() { fail Problem.truncated }
 
-  // Some programs give a stack just one directory, and each has its own way to tell of the rest.
-  // A file with room for more, wherever its strips lie, is called a stack even if they're damaged.
-  (file_size, room) = (file.size(), max(picture_size, padding_limit))
-  var used = directory.spans + [Span { start: 0, size: header.size }]
-  if file_size - covered_size(used, file_size) - picture_size >= room { fail Problem.several }
+  // A stack's strips may look damaged, as when it lists those of all its pictures. So that's only
+  // reported once the file is known not to be one.
+  metadata = directory.spans + [Span { start: 0, size: header.size }]
+  placed = directory.sound_strips(file, height, row_size)
+  stacks.check_room(file.size(), metadata, picture_size, placed)
 
-  strips = directory.strips(height, row_size)
-  for i, start in strips.starts {
-    used.push(Span { start, size: min(strips.rows, height - i * strips.rows) * row_size })
-  }
-
-  decoded = Picture(width, height, white, encoding, file, strips)
-  if file_size - covered_size(used, file_size) >= room { fail Problem.several }
-  decoded
-}
-
-// Some of a file's bytes. It may run past the file's end.
-data Span { start: Size, size: Size }
-
-// How many of the bytes before `limit` are in any of the spans.
-fn covered_size(spans: [Span], limit: Int) -> Int {
-  var covered = 0, reached = 0
-  for span in spans.sorted_by(span => span.start) {
-    (from, to) = (max(span.start, reached), min(span.start + span.size, limit))
-    if from < to { (covered, reached) = (covered + to - from, to) }
-  }
-
-  covered
+  Picture(width, height, white, encoding, file, directory.strips(height, row_size))
 }
 
 type Directory {
@@ -112,65 +90,87 @@ type Directory {
 
 fn read_directory(file: Source, start: Size, order: ByteOrder) -> Directory {
   size = entry_size * number_at(read_exact(file, start, 2), 0, 2, order)
-  entries = read_exact(file, start + 2, size + 4)
-  if number_at(entries, size, 4, order) != 0 { fail Problem.several }
+  stored = read_exact(file, start + 2, size + 4)
+  stacks.check_next_directory(number_at(stored, size, 4, order))
 
-  var values = Map<Tag, List<u32>>(), spans: List<Span> = [Span { start, size: 2 + entries.size }]
-  var descriptions = Set<Span>(), read_size: Size = 0
-  for entry in entries[..size].chunks(entry_size) {
-    stored_size = number_at(entry, 4, 4, order) * value_size(number_at(entry, 2, 2, order))
-    span = Span { start: number_at(entry, 8, 4, order), size: stored_size }
-    if stored_size > 4 { spans.push(span) }
+  entries = stored[..size].chunks(entry_size).map(bytes => Entry.of(bytes, order))
+  values = read_values(file, needed(entries), order)
 
-    code = number_at(entry, 0, 2, order)
-    known = Tag.all.first_where(tag => tag.code == code)
-    is_new_description = code == description_code and stored_size > 4 and descriptions.add(span)
-    if known is none and not is_new_description { continue }
-
-    // Values could overlap, and so have a file read thousands of times over.
-    read_size += stored_size
-    if read_size > file.size() { fail Problem.truncated }
-
-    if known is some(tag) {
-      if values.has(tag) { fail Problem.bad_header }
-      values[tag] = entry_values(file, entry, order)
-    } else if describes_stack(read_exact(file, span.start, span.size)) {
-      fail Problem.several
-    }
-  }
-
+  spans = entries.filter_map(entry => entry.span) + [Span { start, size: 2 + stored.size }]
   if covered_size(spans, Int.max_value()) > file.size() { fail Problem.truncated }
   Directory { values, spans }
 }
 
-// ImageJ's description tells of a stack even if the rest of it has been cut off.
-fn describes_stack(description: [u8]) -> Bool {
-  text = description[..description.find_or_end(0)]
-  text.starts_with("ImageJ=") and text.replace("\r\n", "\n").split('\n').any(line => {
-    line.strip_prefix("images=") is some(count) and is_above_one(count)
-  })
+type Entry {
+  code: Size,
+  tag: Tag?,  // It's none unless it's one that this reader uses.
+  kind: Size,
+  size: Size,   // Of all its values, in bytes.
+  span: Span?,  // Where they are, unless they fit in `field`.
+  field: [u8],
 }
 
-// A number may have any count of digits.
-fn is_above_one(number: [u8]) -> Bool {
-  digits = number[number.skip(0, "0")..]
-  digits.all(byte => byte.is_digit()) and digits != "" and digits != "1"
+fn Entry.of(bytes: [u8], order: ByteOrder) -> Entry {
+  (code, kind) = (number_at(bytes, 0, 2, order), number_at(bytes, 2, 2, order))
+  size = number_at(bytes, 4, 4, order) * value_size(kind)
+  Entry {
+    code,
+    tag: Tag.all.first_where(tag => tag.code == code),
+    kind,
+    size,
+    span: if size > 4 { Span { start: number_at(bytes, 8, 4, order), size } } else { none },
+    field: bytes[8..],
+  }
 }
 
-fn entry_values(file: Source, entry: [u8], order: ByteOrder) -> List<u32> {
-  kind = number_at(entry, 2, 2, order)
-  if kind != short_type and kind != long_type { fail Problem.bad_header }
-  size = value_size(kind)
-  count = number_at(entry, 4, 4, order)
-  stored = if count * size <= 4 {
-    copy entry[8..]
-  } else {
-    read_exact(file, number_at(entry, 8, 4, order), count * size)
+// The entries of known tags, and of each description that's long enough to tell of a stack.
+fn needed(entries: [Entry]) -> List<Entry> {
+  var descriptions = Set<Span>(), found = List<Entry>()
+  for entry in entries {
+    is_new_description =
+      entry.code == description_code and entry.span is some(span) and descriptions.add(span)
+    if entry.tag is not none or is_new_description { found.push(entry) }
   }
 
-  var values = List<u32>()
-  for i in 0..count { values.push(u32(number_at(stored, i * size, size, order))) }
+  found
+}
+
+// Entries are read in order, so a file is refused for the first one that's wrong.
+fn read_values(file: Source, entries: [Entry], order: ByteOrder) -> Map<Tag, List<u32>> {
+  readable = count_within(entries, file.size())
+  var values = Map<Tag, List<u32>>()
+  for entry in entries[..readable] {
+    match entry.tag {
+      some(tag) if values.has(tag) => fail Problem.bad_header
+      some(tag) => values[tag] = entry.numbers(file, order)
+      none => stacks.check_description(entry.bytes(file))
+    }
+  }
+
+  if readable < entries.size { fail Problem.truncated }
   values
+}
+
+// How many entries can be read before their values come to more than `limit` bytes. Values could
+// overlap, and so have a file read thousands of times over.
+fn count_within(entries: [Entry], limit: Size) -> Size {
+  var total = 0
+  for at, entry in entries {
+    total += entry.size
+    if total > limit { return at }
+  }
+
+  entries.size
+}
+
+fn Entry.bytes(self, file: Source) -> List<u8> {
+  if @span is some(span) { read_exact(file, span.start, span.size) } else { copy @field[..@size] }
+}
+
+fn Entry.numbers(self, file: Source, order: ByteOrder) -> List<u32> {
+  if @kind != short_type and @kind != long_type { fail Problem.bad_header }
+  (stored, size) = (@bytes(file), value_size(@kind))
+  List.filled_by(@size / size, i => u32(number_at(stored, i * size, size, order)))
 }
 
 fn read_exact(file: Source, at: Size, size: Size) -> List<u8> {
@@ -218,4 +218,11 @@ fn Directory.strips(self, height: Side, row_size: Size) -> Strips {
   }
 
   Strips { rows, starts: offsets.map(offset => Size(offset)) }
+}
+
+// The bytes of each strip, or none if the strips are damaged or aren't all in the file.
+fn Directory.sound_strips(self, file: Source, height: Side, row_size: Size) -> List<Span>? {
+  strips = @strips(height, row_size) catch Problem(_) { return none }
+  if not strips.fit(file, height, row_size) { return none }
+  List.filled_by(strips.starts.size, i => strips.span(i, height, row_size))
 }
