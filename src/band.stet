@@ -3,6 +3,7 @@ part proofs/band
 
 import ./counter { Marks, batch_size }
 import ./levels { Grader, lanes, outside }
+import ./mask { Mask }
 import ./moments { Coordinate, Term, max_side }
 import ./picture { Encoding, Picture, Side }
 import ./region { Region, Run, are_in_order, covers }
@@ -32,9 +33,9 @@ pub spec fn Samples.damage(self, row: Int, x: Int) -> u8 {
   if @has_mask { @mask.get(row * @width + x) else 0 } else { 0 }
 }
 
-fn Samples.new(scan: Picture, damage: Picture?) -> Samples {
+fn Samples.new(scan: Picture, damage: Mask?) -> Samples {
   rows = min(band_height, scan.height)
-  mask_size = if damage is some(mask) { rows * mask.row_size() } else { scan.width }
+  mask_size = if damage is some(mask) { rows * mask.picture.row_size() } else { scan.width }
   Samples {
     width: scan.width,
     encoding: scan.encoding,
@@ -46,11 +47,11 @@ fn Samples.new(scan: Picture, damage: Picture?) -> Samples {
   }
 }
 
-fn Samples.read(edit self, top: Size, bottom: Size, scan: Picture, damage: Picture?) {
+fn Samples.read(edit self, top: Size, bottom: Size, scan: Picture, damage: Mask?) {
   require scan.width == @width, scan.encoding == @encoding, (damage is not none) == @has_mask
 
   scan.read_rows(top, bottom, edit @scan)
-  if damage is some(mask) { mask.read_mask_rows(top, bottom, edit @mask) }
+  if damage is some(mask) { mask.read_rows(top, bottom, edit @mask) }
 }
 
 pub type Band {
@@ -104,7 +105,7 @@ pub spec fn Band.is_like(self, other: Band) -> Bool {
     and @top == other.top
 }
 
-pub fn Band.new(scan: Picture, damage: Picture?) -> Band {
+pub fn Band.new(scan: Picture, damage: Mask?) -> Band {
   claim result.width == scan.width, result.height == scan.height
 
   // An odd number of cache lines keeps a column's rows from evicting each other.
@@ -170,7 +171,7 @@ pub fn Band.load(
   top: Coordinate,
   scan: Picture,
   outline: Region,
-  damage: Picture?,
+  damage: Mask?,
   grader: Grader,
 ) {
   require outline.width == @width, outline.height() == @height

@@ -1,8 +1,8 @@
 import random
 import ./levels { Grader }
+import ./mask { Mask }
 import ./picture { Picture }
-import ./region { Region }
-import ./samples { Grid, TiffLayout, picture_of, speckled, tiff_file }
+import ./samples { Grid, TiffLayout, mask_of, picture_of, speckled, tiff_file, valid_mask }
 import ./tiff
 
 // A PGM, or a TIFF of any layout.
@@ -29,8 +29,8 @@ test "a band's samples are those of its rows of the pictures" (seed: Int) {
     .map(row => row.map(value => value << (8 * rng.below(mask_size))))
 
   scan = stored_any_way(edit rng, rows, scan_size)
-  damage = some(stored_any_way(edit rng, mask, mask_size))
-  outline = Region.marked_in(picture_of(speckled(edit rng, width, height, 0.5)))
+  damage = some(Mask.of(stored_any_way(edit rng, valid_mask(mask), mask_size)))
+  outline = mask_of(speckled(edit rng, width, height, 0.5)).region()
   var band = Band(scan, damage)
   for top in rng.below(height)..height by band_height {
     band.load(top, scan, outline, damage, Grader([1]))

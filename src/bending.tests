@@ -2,7 +2,7 @@ import math { pi }
 import random
 import ./moments { Moments }
 import ./region { Region, Run }
-import ./samples { Grid, add_row, drawn, picture_of, speckled }
+import ./samples { Grid, add_row, drawn, mask_of, speckled }
 
 // Takes the marked pixels as bone, and what they enclose as the outline.
 fn bend(bone: Grid) -> Bending? {
@@ -13,7 +13,7 @@ fn bend(bone: Grid) -> Bending? {
     }
   }
 
-  Bending.of(sums, Surface.of(Region.marked_in(picture_of(bone)).filled()))
+  Bending.of(sums, Surface.of(mask_of(bone).region().filled()))
 }
 
 fn bent(bone: Grid) -> Bending { bend(bone) else panic("no bone") }

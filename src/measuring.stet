@@ -2,10 +2,10 @@
 import cores
 import io
 import ./bending { Bending, Surface }
+import ./mask { Mask }
 import ./pairing { Files, pair_files }
 import ./reading { outline_advice, read_mask, read_outline, read_picture }
 import ./refusals { Refused }
-import ./region { Region }
 import ./rings { NoCore }
 import ./section { Plan }
 import ./specimen { MeasuredSlice, Specimen }
@@ -62,7 +62,7 @@ fn measure_slice(folder: Path, files: Files, plan: Plan) -> MeasuredSlice {
 
   // An outline that marks all four corners is measured only if it's the whole picture or its frame.
   claim before section.measure(_, inside, _, _) {
-    any Region.marked_in(mask) returned drawn {
+    any Mask.region(mask) returned drawn {
       (if drawn.has_corners() { drawn.is_whole() or drawn.is_frame() })
         and identical(inside, drawn.filled())
         and any read_mask(path, _) returned found {

@@ -50,15 +50,19 @@ test "a failing disk never changes a number" {
   })
 }
 
-test "a file that changes while it's open is noticed" {
-  mask = read_picture("rib/outlines/s10.pgm")
-  Fs.files["rib/outlines/s10.pgm"] = pgm_file(drawn(each("##", "## ## ##")))
-  expect Region.marked_in(mask) fails io.Error { reason: :changed, .. }
+test "a mask that changes while it's open is noticed, as it's checked or as it's read" {
+  (unchecked, checked) =
+    (read_picture("rib/outlines/s10.pgm"), Mask.of(read_picture("rib/damage/s9.pgm")))
+  rewritten = pgm_file(drawn(each("##", "### ### ### ###")))
+  for path in ["rib/outlines/s10.pgm", "rib/damage/s9.pgm"] { Fs.files[path] = rewritten }
+  expect Mask.of(unchecked) fails io.Error { reason: :changed, .. }
+  expect checked.region() fails io.Error { reason: :changed, .. }
 }
 
 test "so is a scan or a damage mask that changes" {
-  (scan, damage) = (read_picture("rib/slices/s9.pgm"), some(read_picture("rib/damage/s9.pgm")))
-  outline = Region.marked_in(scan)
+  scan = read_picture("rib/slices/s9.pgm")
+  outline = read_outline("rib/outlines/s9.PGM", scan)
+  damage = some(read_mask("rib/damage/s9.pgm", scan))
   Fs.files["rib/{each("slices", "damage")}/s9.pgm"] = pgm_file(drawn("### ### ### ###"))
   plan = Plan { cutoffs: [50], ring_count: 1 }
   expect section.measure(scan, outline, damage, plan) fails io.Error { reason: :changed, .. }

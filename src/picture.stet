@@ -34,7 +34,6 @@ pub type Picture {
   pub readonly height: Side,
   pub readonly white: u16,  // The brightest value that the format allows.
   pub readonly encoding: Encoding,
-  pub readonly is_all_marked: Bool = false,  // `as_mask` found no black, so it isn't read again.
   source: Source,
   strips: Strips,
 }
@@ -104,53 +103,6 @@ pub fn Picture.read_rows(self, top: Size, bottom: Size, edit into: [u8]) {
   }
 }
 
-// Refuses a picture that has no black, unless it's all one value. Labels such as 1 for the
-// background and 2 for the section would mark every pixel.
-pub fn Picture.as_mask(take self) -> Picture {
-  var stored = List<u8>(), darkest = u16.max_value(), brightest = u16(0), top: Size = 0
-  while top < @height {
-    // Nearly every mask has black in its first row, so that's read by itself.
-    bottom = if top == 0 { 1 } else { min(top + @rows_per_read(), @height) }
-    size = (bottom - top) * @row_size()
-    stored.grow_to(size, 0)
-    @read_rows(top, bottom, edit stored)
-    (low, high) = extremes(stored[..size], @encoding)
-    if low == 0 { return self }
-    (darkest, brightest) = (min(darkest, low), max(brightest, high))
-    top = bottom
-  }
-
-  @check_unchanged()
-  if darkest != brightest { fail Problem.no_background }
-  Picture { ..self, is_all_marked: true }
-}
-
-// Like `read_rows`, but leaves one byte for each pixel, which is 0 only if the pixel is black.
-pub fn Picture.read_mask_rows(self, top: Size, bottom: Size, edit into: [u8]) {
-  if @is_all_marked {
-    into[..(bottom - top) * @width].fill(1)
-    return
-  }
-
-  @read_rows(top, bottom, edit into)
-  if @encoding is not :one_byte { merge_pairs(edit into[..(bottom - top) * @row_size()]) }
-}
-
-simd fn merge_pairs(edit bytes: [u8]) {
-  var at: Size = 0
-  while 2 * at + 64 <= bytes.size {
-    var merged = [u8(0); 32]
-    for k in 0..32 {
-      merged[k] = if bytes.load_le16(2 * (at + k)) == 0 { 0 } else { 1 }
-    }
-
-    for k in 0..32 { bytes[at + k] = merged[k] }
-    at += 32
-  }
-
-  for i in at..bytes.size / 2 { bytes[i] = bytes[2 * i] | bytes[2 * i + 1] }
-}
-
 pub fn Picture.check_unchanged(self) { @source.check_unchanged() }
 
 // Sample `i` of some stored rows, or 0 if they have none.
@@ -193,7 +145,7 @@ pub fn Picture.brightest(self) -> u16 {
 }
 
 // The darkest of some stored samples, and the brightest.
-simd fn extremes(stored: [u8], encoding: Encoding) -> (u16, u16) {
+pub simd fn extremes(stored: [u8], encoding: Encoding) -> (u16, u16) {
   var darkest = u16.max_value(), brightest = u16(0)
   match encoding {
     :one_byte => {

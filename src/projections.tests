@@ -3,8 +3,7 @@ import ./band { Band, band_height }
 import ./counter { Marks }
 import ./levels { Grader, outside }
 import ./moments { Moments }
-import ./region { Region }
-import ./samples { add_row, picture_of, speckled }
+import ./samples { add_row, mask_of, picture_of, speckled }
 
 test "the moments of any shape, over several bands and vectors" (seed: Int) {
   var rng = random.new(seed)
@@ -18,7 +17,7 @@ test "the moments of any shape, over several bands and vectors" (seed: Int) {
   }
 
   (scan, marks) = (picture_of(mask), Marks(1, (level, _) => level != outside))
-  shape = Region.marked_in(scan)
+  shape = mask_of(mask).region()
   var band = Band(scan, none), projections = Projections(width, height)
   for top in 0..height by band_height {
     band.load(top, scan, shape, none, Grader([1]))

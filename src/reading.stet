@@ -1,4 +1,5 @@
 // Reads a slice's pictures, and refuses any that can't be measured.
+import ./mask { Mask }
 import ./pgm
 import ./picture { Picture, Problem }
 import ./refusals { Refused }
@@ -15,18 +16,18 @@ pub fn read_picture(path: Path) -> Picture {
   }
 }
 
-pub fn read_mask(path: Path, scan: Picture) -> Picture {
-  mask = read_picture(path)
-  if mask.width != scan.width or mask.height != scan.height {
-    reason = "it's {mask.width} by {mask.height}, but its slice is {scan.width} by {scan.height}"
+pub fn read_mask(path: Path, scan: Picture) -> Mask {
+  found = read_picture(path)
+  if found.width != scan.width or found.height != scan.height {
+    reason = "it's {found.width} by {found.height}, but its slice is {scan.width} by {scan.height}"
     fail Refused { path: "{path}", reason }
   }
 
-  mask.as_mask() catch Problem(problem) { fail Refused { path: "{path}", reason: problem.message } }
+  Mask.of(found) catch Problem(problem) { fail Refused { path: "{path}", reason: problem.message } }
 }
 
 pub fn read_outline(path: Path, scan: Picture) -> Region {
-  drawn = Region.marked_in(read_mask(path, scan))
+  drawn = read_mask(path, scan).region()
   if drawn.looks_inverted() {
     reason = "it marks all four corners of the picture. Draw it in white on black"
     fail Refused { path: "{path}", reason }

@@ -3,7 +3,6 @@
 import graph { UnionFind }
 import masks
 import ./moments { Coordinate, max_side }
-import ./picture { Picture }
 
 // The pixels in `from..to` of one row. A row's runs are in order, and don't overlap.
 pub data Run { from: Coordinate, to: Coordinate } where from <= to
@@ -119,28 +118,12 @@ pub inline fn Region.extent(self, y: Size) -> Run? {
   if runs.is_empty() { none } else { Run { from: runs[0].from, to: runs[runs.size - 1].to } }
 }
 
-// The pixels of a mask that aren't black.
-pub fn Region.marked_in(mask: Picture) -> Region {
-  (width, step) = (mask.width, mask.rows_per_read())
-  if mask.is_all_marked {
-    return Region.of_rows(width, List.filled(mask.height, [Run { from: 0, to: width }]))
-  }
-
-  var pixels = List.filled(step * mask.row_size() + 64, u8(0)), region = Region { width }
-  for top in 0..mask.height by step {
-    bottom = min(top + step, mask.height)
-    mask.read_mask_rows(top, bottom, edit pixels)
-    for i in 0..bottom - top {
-      add_marked_runs(pixels[i * width..], width, edit region.runs)
-      region.end_row()
-    }
-  }
-
-  mask.check_unchanged()
-  region
+// Adds a row of the pixels that aren't 0. They have to go on for 64 bytes past the width.
+pub fn Region.add_row(edit self, pixels: [u8]) {
+  add_marked_runs(pixels, @width, edit @runs)
+  @end_row()
 }
 
-// `row` has to go on for 64 bytes past `width`.
 simd fn add_marked_runs(row: [u8], width: Coordinate, edit runs: List<Run>) {
   require width + 64 <= row.size
 

@@ -1,8 +1,8 @@
 import random
 import ./plain
-import ./samples { Grid, drawn, picture_of, speckled }
+import ./samples { Grid, drawn, mask_of, picture_of, speckled }
 
-fn region_of(mask: Grid) -> Region { Region.marked_in(picture_of(mask)) }
+fn region_of(mask: Grid) -> Region { mask_of(mask).region() }
 
 fn Region.rows(self) -> List<List<Run>> { List.filled_by(@height(), y => copy @row(y)) }
 
@@ -18,17 +18,20 @@ fn pixels(runs: [Run], width: Size) -> List<Bool> {
 test "a mask's runs hold just its marked pixels" (seed: Int) {
   var rng = random.new(seed)
   width = each(1, 31, 32, 33, 63, 64, 65, 100, 192)
-  mask = speckled(edit rng, width, 2, each(0.0, 0.5, 0.95, 1.0))
+  var mask = speckled(edit rng, width, 2, each(0.0, 0.5, 0.95, 1.0))
+
+  // With a black row below them, even full rows have to be read.
+  if each(false, true) { mask.push(List.filled(width, 0)) }
   for y, runs in region_of(mask).rows() { expect pixels(runs, width) == mask[y].map(v => v != 0) }
 }
 
-expect Region.marked_in(picture_of([[0, 256, 1]], 65_535)).rows() == [[Run { from: 1, to: 3 }]]
+expect mask_of([[0, 256, 1]], 65_535).region().rows() == [[Run { from: 1, to: 3 }]]
 
 test "a 16-bit mask is marked by either byte" (seed: Int) {
   var rng = random.new(seed)
   mask = speckled(edit rng, 1 + rng.below(100), 3, 0.5)
   deep = mask.map(row => row.map(value => value << (8 * rng.below(2))))
-  expect Region.marked_in(picture_of(deep, 65_535)) == region_of(mask)
+  expect mask_of(deep, 65_535).region() == region_of(mask)
 }
 
 test "filling matches the plain version" (seed: Int, width: u8, height: u8) {

@@ -1,12 +1,11 @@
 import random
 import ./levels { Grader, max_cutoffs }
 import ./plain
-import ./region { Region }
-import ./samples { Grid, drawn, picture_of, speckled }
+import ./samples { Grid, drawn, mask_of, picture_of, speckled }
 
 // Finds the pixels' rings a few at a time, by giving those pixels levels that no others have.
 fn ring_numbers(mask: Grid, count: RingCount) -> Grid {
-  outline = Region.marked_in(picture_of(mask)).filled()
+  outline = mask_of(mask).region().filled()
   var numbers = mask.map(row => List.filled(row.size, 0))
   rings = Rings.of(outline, count) else return numbers
   (width, grader) = (mask[0].size, Grader(List.filled_by(max_cutoffs, i => u16(i + 1))))

@@ -1,9 +1,9 @@
 // Helpers that make pictures for the other tests, and read them back.
 import random
+import ./mask { Mask }
 import ./moments { Moments }
 import ./pgm
 import ./picture { Picture }
-import ./region { Region }
 import ./section { Plan }
 import ./specimen { MeasuredSlice, Specimen }
 
@@ -31,6 +31,10 @@ pub fn grid_of(picture: Picture) -> Grid {
 
 pub fn picture_of(rows: Grid, white: Int = 255) -> Picture {
   pgm.decode(:held(pgm_file(rows, white)))
+}
+
+pub fn mask_of(rows: Grid, white: Int = 255) -> Mask {
+  Mask.of(picture_of(valid_mask(rows), white))
 }
 
 // Reads rows such as "#.# #+#", for a scan or a mask.
@@ -81,10 +85,10 @@ pub fn specimen_of(slices: [(Int, Int)]) -> Specimen {
   var found = List<MeasuredSlice>()
   for index, (intact, damaged) in slices {
     width = intact + damaged + 1
-    outline = picture_of([List.filled_by(width, x => Int(x < intact + damaged))])
-    damage = picture_of([List.filled_by(width, x => Int(x < damaged))])
+    outline = mask_of([List.filled_by(width, x => Int(x < intact + damaged))])
+    damage = mask_of([List.filled_by(width, x => Int(x < damaged))])
     plan = Plan { cutoffs: [1], ring_count: 1, wants_moments: false }
-    measured = section.measure(outline, Region.marked_in(outline), damage, plan)
+    measured = section.measure(outline.picture, outline.region(), damage, plan)
     found.push(MeasuredSlice { name: "{index}", white: 255, section: measured, bending: [] })
   }
 

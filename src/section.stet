@@ -1,6 +1,7 @@
 // One slice's counts and moments.
 import ./band { Band }
 import ./counts { Counts, damaged_mark, first_bone_mark, intact_mark }
+import ./mask { Mask }
 import ./meaning { Pixels, was_read }
 import ./moments { Moments }
 import ./picture { Picture }
@@ -97,9 +98,12 @@ pub spec fn Section.is_blank(self) -> Bool {
 }
 
 // `outline` has to be filled already.
-pub fn measure(scan: Picture, outline: Region, damage: Picture?, plan: Plan) -> Section {
+pub fn measure(scan: Picture, outline: Region, damage: Mask?, plan: Plan) -> Section {
   require outline.width == scan.width, outline.height() == scan.height
-  require if damage is some(mask) { mask.width == scan.width and mask.height == scan.height }
+  require if damage is some(mask) {
+    mask.picture.width == scan.width and mask.picture.height == scan.height
+  }
+
   claim if succeeds {
     result.ring_count == plan.ring_count
       and result.mark_count == first_bone_mark + plan.cutoffs.size
@@ -132,11 +136,11 @@ pub fn measure(scan: Picture, outline: Region, damage: Picture?, plan: Plan) -> 
   }
 
   scan.check_unchanged()
-  if damage is some(mask) { mask.check_unchanged() }
+  if damage is some(mask) { mask.picture.check_unchanged() }
   section
 }
 
-fn measure_rings(scan: Picture, rings: Rings, damage: Picture?, plan: Plan) -> Section {
+fn measure_rings(scan: Picture, rings: Rings, damage: Mask?, plan: Plan) -> Section {
   claim if succeeds {
     result.ring_count == rings.count and result.mark_count == first_bone_mark + plan.cutoffs.size
   }

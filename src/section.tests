@@ -2,13 +2,12 @@ import random
 import ./counts { Counts }
 import ./moments { Moments }
 import ./plain
-import ./region { Region }
 import ./rings { NoCore, RingCount }
-import ./samples { Grid, drawn, picture_of, speckled }
+import ./samples { Grid, drawn, mask_of, picture_of, speckled }
 
 fn measured(scan: Grid, outline: Grid, damage: Grid, cutoffs: [u16], rings: RingCount) -> Section {
-  inside = Region.marked_in(picture_of(outline)).filled()
-  (picture, mask) = (picture_of(scan, 65_535), some(picture_of(damage)))
+  inside = mask_of(outline).region().filled()
+  (picture, mask) = (picture_of(scan, 65_535), some(mask_of(damage)))
   plan = Plan { cutoffs, ring_count: rings }
   found = measure(picture, inside, mask, plan)
   expect measure(picture, inside, mask, Plan { ..plan, wants_moments: false }).rings()

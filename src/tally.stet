@@ -5,6 +5,7 @@ import ./band { Band, band_height, margin, pixel_has_level }
 import ./counter { Counter, Marks, batch_size, level_at }
 import ./counts { damaged_mark, first_bone_mark, intact_mark }
 import ./levels { Grader, lanes, max_cutoffs, outside }
+import ./mask { Mask }
 import ./meaning { Pixels, is_counted, was_read }
 import ./moments { Moments, Term }
 import ./picture { Picture }
@@ -15,7 +16,7 @@ import ./rings { Gathered, Mark, Rings, outline_is_within_its_rows }
 // Returns each ring's count of each mark, and any moments of the bone at each cutoff.
 pub fn all_passes(
   scan: Picture,
-  damage: Picture?,
+  damage: Mask?,
   rings: Rings,
   cutoffs: [u16],
   wants_moments: Bool,
@@ -69,7 +70,7 @@ fn add_bone_counts(edit by_ring: List<List<Size>>, more: [List<Size>]) {
 fn one_pass(
   edit band: Band,
   scan: Picture,
-  damage: Picture?,
+  damage: Mask?,
   rings: Rings,
   cutoffs: [u16],
   wants_moments: Bool,
