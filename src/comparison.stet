@@ -1,8 +1,8 @@
 // The report on several specimens: their compactness, and a verdict on each pair or a ranking.
 import printf
 import ./counts { Counts, is_more_compact }
-import ./ranking { Ranking }
 import ./listing { Listing }
+import ./ranking { Ranking }
 import ./tables { Row }
 import ./verdict { Lead }
 import ./zones { Pooled, Sharing, Zones, Zoning }

@@ -100,8 +100,17 @@ pub fn Zones.stretch_total(self, stretch: Size, sharing: Sharing) -> Pooled {
   claim is_pooled(@by_stretch[stretch], sharing[stretch], result)
 
   rings = @by_stretch[stretch]
-  parts = List.filled_by(rings.size, ring => Pooled.of(rings[ring], sharing[stretch][ring]))
-  add_up(parts, @cutoff_count)
+  var parts = List<Counts>()
+  for ring, zone in rings {
+    invariant every mark: Int {
+      parts.sum(part => part.count(mark)) == shared_count(rings[..ring], sharing[stretch], mark)
+    }
+
+    if sharing[stretch][ring] { parts.push(zone) }
+  }
+
+  shared = counts.total(parts, @cutoff_count)
+  Pooled { unshared: pixels_in(rings) - shared.intact - shared.damaged, shared }
 }
 
 pub spec fn Zones.is_total(self, sharing: Sharing, pooled: Pooled) -> Bool {
@@ -119,30 +128,13 @@ pub fn Zones.total(self, sharing: Sharing) -> Pooled {
   require sharing.size == @by_stretch.size
   claim @is_total(sharing, result)
 
-  parts = List.filled_by(@by_stretch.size, stretch => @stretch_total(stretch, sharing))
-  add_up(parts, @cutoff_count)
+  parts = List.filled_by(@by_stretch.size, stretch => @stretch_total(stretch, sharing).shared)
+  shared = counts.total(parts, @cutoff_count)
+  all = @by_stretch.sum(rings => pixels_in(rings))
+  Pooled { unshared: all - shared.intact - shared.damaged, shared }
 }
 
-fn Pooled.of(zone: Counts, is_shared: Bool) -> Pooled {
-  if is_shared { return Pooled { shared: zone, unshared: 0 } }
-  nothing = Counts { intact: 0, damaged: 0, bone: List.filled(zone.bone.size, 0) }
-  Pooled { shared: nothing, unshared: zone.intact + zone.damaged }
-}
-
-fn add_up(take parts: List<Pooled>, cutoff_count: Size) -> Pooled {
-  claim result.shared.bone.size == cutoff_count
-  claim result.pixel_count() == (old parts).sum(part => part.pixel_count())
-  claim every mark in 0..result.shared.mark_count() {
-    result.shared.count(mark) == (old parts).sum(part => part.shared.count(mark))
-  }
-
-  unshared = parts.sum(part => part.unshared)
-
-  // With many cutoffs the counts are large, so they're moved and not copied.
-  var shared = List<Counts>()
-  for part in take parts { shared.push(take part.shared) }
-  Pooled { shared: counts.total(shared, cutoff_count), unshared }
-}
+fn pixels_in(areas: [Counts]) -> Int { areas.sum(area => area.intact + area.damaged) }
 
 // The claims below are about what would mislead a researcher, whatever the rule is.
 
