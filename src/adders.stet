@@ -70,6 +70,7 @@ inline fn add_pixels<width>(
         has_added(low[s], eights[s], start[s], tables[s], pixels, stride, i + 1)
       }
 
+      // The other tables have yet to get these rows.
       invariant every s in t..width {
         has_added(low[s], eights[s], start[s], tables[s], pixels, stride, i)
       }

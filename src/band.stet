@@ -129,6 +129,7 @@ pub fn Band.extent(self) -> Run? {
 
   var from: Coordinate = max_side, to: Coordinate = 0
   for extent in @extents {
+    // No row's extent goes off the picture, so neither does the widest.
     invariant to <= @width
 
     if extent.size() > 0 { (from, to) = (min(from, extent.from), max(to, extent.to)) }

@@ -131,9 +131,7 @@ inline fn Rings.gather_inset(
     return @gather(k, first, end, edit band, edit taken, edit out)
   }
 
-  prove every row in 0..band_height { @has_inset_row(k, row, taken, band, taken, band) } by {
-    row_with_no_runs(self, k, row, taken, band, taken, band)
-  }
+  prove every row in 0..band_height { @has_inset_row(k, row, taken, band, taken, band) }
 
   0
 }

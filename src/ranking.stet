@@ -134,6 +134,7 @@ fn ranks_along(sorted: [Counts]) -> List<Size> {
     ranks.push(rank)
     last_in_rank = max(last_in_rank, at)
     for later in last_in_rank + 1..sorted.size {
+      // The rank reaches this specimen at least, and none that's yet to be looked at.
       invariant at <= last_in_rank < later and last_in_rank < sorted.size
       invariant every i in 0..at {
         every j in last_in_rank + 1..sorted.size { is_more_compact(sorted[i], sorted[j]) }

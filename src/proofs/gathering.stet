@@ -100,28 +100,10 @@ spec fn Rings.is_inset_row(self, k: Int, y: Int, is_gathered: Bool) -> Bool {
   }
 }
 
-proof fn row_with_no_runs(
-  rings: Rings,
-  k: Int,
-  row: Int,
-  taken: Taken,
-  band: Band,
-  had: Taken,
-  was: Band,
-) {
-  require 1 <= k <= rings.count, 0 <= row < band_height
-  require rings.sources(k, band.top + row).size == 0, keeps_row(row, taken, band, had, was)
-  claim rings.has_inset_row(k, row, taken, band, had, was)
-}
-
 proof fn ramp_shrinks(rings: Rings, k: Int, across: Ramp) {
   require 1 <= k <= rings.count,
     every edge in 0..max_side + 1 { across.exactly(edge) == rings.across(k, edge) }
   claim across.shrinks(rings.center_x, rings.count, k, rings.outline.width)
-
-  prove every edge in 0..rings.outline.width + 1 {
-    0 <= rings.across(k, edge) <= rings.outline.width
-  }
 }
 
 proof fn one_more_row(

@@ -19,6 +19,8 @@ proof fn reciprocal_divides(n: Int, divisor: Int, reciprocal: Int, shift: Shift)
 
   (quotient, excess) = (n / divisor, reciprocal * divisor - scale)
   prove n * excess <= (1 << 27) * divisor < scale
+
+  // The product is bounded from below, and then from above.
   scaling_keeps_order(quotient * scale, n * reciprocal, divisor)
   scaling_keeps_order(n * reciprocal, (quotient + 1) * scale, divisor)
 
