@@ -22,6 +22,22 @@ fn is_close(a: F64?, b: F64, tolerance: F64 = 1e-9) -> Bool {
   a is some(v) and (v - b).abs() <= tolerance
 }
 
+// The resistance to a load along a direction, from each pixel's middle and corners.
+fn plain_resistance(bone: Grid, center_x: F64, center_y: F64, degrees: F64) -> Resistance {
+  (right, up) = (degrees.to_radians().cos(), degrees.to_radians().sin())
+  var stiffness = 0.0, farthest = 0.0
+  for y, row in bone {
+    for x, sample in row {
+      if sample == 0 { continue }
+      offset = (F64(x) + 0.5 - center_x) * right - (F64(y) + 0.5 - center_y) * up
+      stiffness += offset * offset + 1.0 / 12.0
+      farthest = max(farthest, offset.abs() + (right.abs() + up.abs()) / 2.0)
+    }
+  }
+
+  Resistance { stiffness, strength: stiffness / farthest }
+}
+
 test "a rectangle has the textbook's bh³/12 and bh²/6" {
   expect bent(drawn("....... .###### .######")) == Bending {
     center_x: 4.0,
@@ -55,22 +71,6 @@ test "a tilted hollow ellipse is within 2% of its formulas" {
   expect is_close(found.across.stiffness / least, 1.0, 0.02)
   expect is_close(found.stiffest.strength / (most / 60.0), 1.0, 0.02)
   expect is_close(found.across.strength / (least / 40.0), 1.0, 0.02)
-}
-
-// The resistance to a load along a direction, from each pixel's middle and corners.
-fn plain_resistance(bone: Grid, center_x: F64, center_y: F64, degrees: F64) -> Resistance {
-  (right, up) = (degrees.to_radians().cos(), degrees.to_radians().sin())
-  var stiffness = 0.0, farthest = 0.0
-  for y, row in bone {
-    for x, sample in row {
-      if sample == 0 { continue }
-      offset = (F64(x) + 0.5 - center_x) * right - (F64(y) + 0.5 - center_y) * up
-      stiffness += offset * offset + 1.0 / 12.0
-      farthest = max(farthest, offset.abs() + (right.abs() + up.abs()) / 2.0)
-    }
-  }
-
-  Resistance { stiffness, strength: stiffness / farthest }
 }
 
 test "no direction is stiffer than the stiffest" (seed: Int) {

@@ -6,6 +6,7 @@ import ./section { Plan }
 import ./sketches { File, Sketch, drawn_file, rib_files }
 import ./specimen { Specimen }
 
+// Each file that uses these helpers needs this line too.
 with Fs, Disk, FileInfo, FileControl = disk_with_rib()
 
 // Slice 9 has a line for its outline, and a damaged corner.

@@ -9,6 +9,16 @@ fn ranked(specimens: [Counts]) -> List<List<Int>> {
   ranking.by_rank().map(rank => rank.map(at => Int(at)))
 }
 
+// Few pixels make ties common, and little change between cutoffs makes calls common.
+fn any_specimens(edit rng: random.Rng) -> List<Counts> {
+  (cutoff_count, most) = (1 + rng.below(3), [4, 12, 40][rng.below(3)])
+  List.filled_by(rng.below(13), _ => {
+    intact = rng.below(most)
+    base = rng.below(intact + 1)
+    area(intact, List.filled_by(cutoff_count, _ => min(base + rng.below(4), intact)))
+  })
+}
+
 expect ranked([area(10, [6, 5]), area(100, [61, 51]), area(5, [2, 2])]) == [[1], [0], [2]]
 
 test "equal means keep the order given, and any higher one goes first" {
@@ -43,16 +53,6 @@ test "a specimen with no bone is ranked, and one with no intact pixels isn't" {
   expect of([empty, hollow, empty]) == Ranking { order: [1], ranks: [none, 0, none] }
   expect of([empty, hollow, empty]).unranked() == [0, 2]
   expect ranked([empty, empty]).is_empty()
-}
-
-// Few pixels make ties common, and little change between cutoffs makes calls common.
-fn any_specimens(edit rng: random.Rng) -> List<Counts> {
-  (cutoff_count, most) = (1 + rng.below(3), [4, 12, 40][rng.below(3)])
-  List.filled_by(rng.below(13), _ => {
-    intact = rng.below(most)
-    base = rng.below(intact + 1)
-    area(intact, List.filled_by(cutoff_count, _ => min(base + rng.below(4), intact)))
-  })
 }
 
 test "rankings match the plain version" (seed: Int) {

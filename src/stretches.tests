@@ -6,6 +6,11 @@ fn pieces(art: Str, count: StretchCount) -> Text {
   cut(rib, count).map(stretch => "{art[stretch.start..stretch.end]}").join("|")
 }
 
+// Each slice has these numbers of intact and damaged pixels.
+fn chosen(slices: [(Int, Int)]) -> Size? {
+  Stretch { start: 0, end: slices.size }.least_damaged(specimen_of(slices))
+}
+
 test pieces {
   "####", 2      => "##|##"
   "###", 2       => "#|##"  // A middle that's on a border goes to the later stretch.
@@ -28,11 +33,6 @@ test "each slice is in just the stretch that holds its middle" {
       }
     }
   }
-}
-
-// Each slice has these numbers of intact and damaged pixels.
-fn chosen(slices: [(Int, Int)]) -> Size? {
-  Stretch { start: 0, end: slices.size }.least_damaged(specimen_of(slices))
 }
 
 test "the share of damage decides, and not its size or its rounded percentage" {
