@@ -98,7 +98,8 @@ slice's strength, stiffest direction and center:
 | `--pixel-mm MM` | A pixel's side. Without it, lengths are in pixels. |
 | `--csv slices`, `--csv rings` | Unrounded CSV in place of the tables. `slices` has the integer moments, which are always in pixels, the second moments of area (`i_`) and the section moduli (`z_`). |
 
-The program exits with 1 for input that it can't measure, 2 for a wrong command line and 3 if output was lost.
+The program exits with 1 for input that it can't measure, 2 for a wrong command line and 3 if
+output was lost.
 
 ## What the numbers mean
 
